@@ -1,0 +1,16 @@
+// The family that the rules' tests share.
+import time { Date }
+import ./family { Family, Person }
+
+pub fn day(text: Str) -> Date { Date.parse(text) else panic("that isn't a date") }
+
+pub const dan = Person { id: 1, name: "Dan", relation: :employee, born: day("1979-05-14") }
+pub const pia = Person { id: 2, name: "Pia", relation: :spouse, born: day("1986-09-02") }
+pub const maya = Person { id: 3, name: "Maya", relation: :child, born: day("2001-04-17") }
+pub const theo = Person { id: 4, name: "Theo", relation: :child, born: day("2026-12-27") }
+
+pub fn family_of(people: [Person]) -> Family {
+  var all = Family()
+  for person in people { expect all.put(person) }
+  all
+}
