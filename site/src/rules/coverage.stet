@@ -1,0 +1,65 @@
+// Who is on which plan at one time, and what that costs.
+import json { Json }
+import ./family { Family, Person, PersonId }
+import ./plans { Benefit, Plan, Tier, Usd }
+
+// The choice for one benefit. The employee holds the plan, so with no plan nobody is covered.
+pub data Election { plan: Plan? = none, dependents: List<PersonId> = [] }
+
+pub fn Election.plan_for(self, person: Person) -> Plan? {
+  if person.relation == :employee or @dependents.has(person.id) { @plan } else { none }
+}
+
+pub fn Election.covers(self, person: Person) -> Bool { @plan_for(person) is not none }
+
+pub data Coverage {
+  medical: Election = Election {},
+  dental: Election = Election {},
+  vision: Election = Election {},
+}
+
+pub Coverage is Json
+
+pub fn Coverage.of(self, benefit: Benefit) -> read Election {
+  match benefit {
+    :medical => @medical
+    :dental => @dental
+    :vision => @vision
+  }
+}
+
+pub fn Coverage.set(edit self, benefit: Benefit, take election: Election) {
+  match benefit {
+    :medical => @medical = election
+    :dental => @dental = election
+    :vision => @vision = election
+  }
+}
+
+// What one plan costs. No Charge can exist whose tier or price doesn't fit its people.
+pub type Charge {
+  pub readonly plan: Plan,
+  pub readonly people: List<Person>,
+  pub readonly tier: Tier,
+  pub readonly price: Usd,
+}
+  claim @tier.matches(@people)
+  claim @price == @plan.monthly_price(@tier)
+
+pub fn Election.charge(self, family: Family) -> Charge? {
+  claim result?.plan == @plan
+  claim if result is some(charge) {
+    every person: Person {
+      charge.people.has(person) == (family.people.has(person) and @covers(person))
+    }
+  }
+
+  plan = try @plan
+  people = family.people.filter(person => @covers(person))
+  tier = plans.tier_for(people)
+  Charge { plan, people, tier, price: plan.monthly_price(tier) }
+}
+
+pub fn Coverage.monthly_total(self, family: Family) -> Usd {
+  Benefit.all.filter_map(benefit => @of(benefit).charge(family)).sum(charge => charge.price)
+}
