@@ -1,5 +1,6 @@
 // The family that the rules' tests share.
 import time { Date }
+import ./events { Event, Kind }
 import ./family { Family, Person }
 
 pub fn day(text: Str) -> Date { Date.parse(text) else panic("that isn't a date") }
@@ -13,4 +14,8 @@ pub fn family_of(people: [Person]) -> Family {
   var all = Family()
   for person in people { expect all.put(person) }
   all
+}
+
+pub fn event(id: Int, kind: Kind, date: Str, named: [Person]) -> Event {
+  Event { id, kind, date: day(date), named: named.map(person => person.id) }
 }
