@@ -1,0 +1,70 @@
+// The facts that the employee enters, and what follows from them before any choice is made.
+import time { Date }
+import ./coverage { Coverage }
+import ./events { Event }
+import ./family { Family, Person }
+
+pub data Household {
+  family: Family = Family(),
+  // The coverage on file, before any of this form's changes.
+  current: Coverage = Coverage {},
+  events: List<Event> = [],
+  // Whether home is in the HMO's area. It only counts if no move says otherwise.
+  lives_in_area: Bool = true,
+}
+
+// Why a person can't be added on a given day.
+pub type Bar = not_born | not_joined | divorced | too_old
+
+pub fn Household.bar(self, person: Person, day: Date) -> Bar? {
+  if person.relation == :employee { return none }
+  if day < person.born { return :not_born }
+  if person.is_too_old(day) { return :too_old }
+  if @events.any(event => event.must_drop(person) and event.date <= day) { return :divorced }
+  if not @has_joined(person, day) { return :not_joined }
+  none
+}
+
+// Someone whom no event brings into the family has always been in it.
+fn Household.has_joined(self, person: Person, day: Date) -> Bool {
+  arrivals = @events.filter(
+    event => event.kind is :birth | :adoption | :marriage and event.named.has(person.id)
+  )
+  arrivals.is_empty() or arrivals.any(event => event.date <= day)
+}
+
+// The HMO can be chosen only by a family that's in its area on that day, and doesn't leave later.
+pub fn Household.stays_in_area(self, from: Date) -> Bool {
+  moves = @events.filter(event => event.kind is :moved_in | :moved_out)
+  last = moves.max_by(event => (event.date, event.id)) else return @lives_in_area
+  last.kind == :moved_in and last.date <= from
+}
+
+// Every event that can change coverage today, in the order that their changes start. On the same
+// day, coverage ends first, so that nobody is moved to a plan that they'll never be on.
+pub fn Household.open_events(self, today: Date) -> List<Event> {
+  claim every event in result { event.status(today) == :open and @has_event(event) }
+  claim every event in @events {
+    if event.status(today) == :open { result.has(event) }
+  }
+
+  claim every child in @family.people {
+    if child.relation == :child { result.has(events.aging_out(child)) }
+  }
+
+  claim every i in 0..result.size {
+    every j in 0..i { result[j].start() <= result[i].start() }
+  }
+
+  children = @family.people.filter(person => person.relation == :child)
+  var open = children.map(events.aging_out) + @events.filter(event => event.status(today) == :open)
+  open.sort_by(event => (event.start(), not event.kind.ends, event.date))
+  open
+}
+
+// The event was entered, or is the 26th birthday of one of the children.
+pub spec fn Household.has_event(self, event: Event) -> Bool {
+  @events.has(event) or any child in @family.people {
+    child.relation == :child and event == events.aging_out(child)
+  }
+}

@@ -1,0 +1,42 @@
+import ./samples { dan, day, event, family_of, maya, pia, theo }
+
+fn home(happened: List<Event>) -> Household {
+  Household { family: family_of([dan, pia, maya, theo]), events: happened }
+}
+
+test "nobody can be added before they're born, or once they've aged out" {
+  expect home([]).bar(theo, day("2026-12-26")) == :not_born
+  expect home([]).bar(theo, day("2026-12-27")) is none
+  expect home([]).bar(maya, day("2027-04-30")) is none
+  expect home([]).bar(maya, day("2027-05-01")) == :too_old
+}
+
+test "a spouse can be added from the wedding until the divorce" {
+  brief =
+    home([event(10, :marriage, "2027-01-02", [pia]), event(11, :divorce, "2027-03-05", [pia])])
+  expect brief.bar(pia, day("2027-01-01")) == :not_joined
+  expect brief.bar(pia, day("2027-01-02")) is none
+  expect brief.bar(pia, day("2027-03-04")) is none
+  expect brief.bar(pia, day("2027-03-05")) == :divorced
+  expect brief.bar(maya, day("2027-01-01")) is none
+}
+
+test "the last move across the county line says whether the HMO can be chosen" {
+  (left, came) = (event(10, :moved_out, "2027-01-02", []), event(11, :moved_in, "2027-01-05", []))
+  expect home([]).stays_in_area(day("2027-01-01"))
+  expect not Household { lives_in_area: false }.stays_in_area(day("2027-01-01"))
+  expect not home([left]).stays_in_area(day("2027-01-01"))
+  expect not home([came]).stays_in_area(day("2027-01-04"))
+  expect home([came, left]).stays_in_area(day("2027-01-05"))
+}
+
+test "open events come in the order that they start, with each child's birthday among them" {
+  busy = home([
+    event(10, :marriage, "2026-12-20", [pia]),
+    event(11, :birth, "2026-12-27", [theo]),
+    event(12, :moved_out, "2026-12-08", []),
+    event(13, :lost_other, "2027-01-09", [pia]),
+  ])
+
+  expect busy.open_events(day("2027-01-08")).map(it => it.id) == [11, 10, maya.id, theo.id]
+}
