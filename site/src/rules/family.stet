@@ -39,6 +39,10 @@ pub fn Family.new() -> Family { Family {} }
 
 pub fn Family.find(self, id: PersonId) -> Person? { @people.first_where(person => person.id == id) }
 
+pub fn Family.dependents(self) -> List<Person> {
+  @people.filter(person => person.relation != :employee)
+}
+
 pub fn Family.has_room_for(self, relation: Relation) -> Bool {
   match relation {
     :employee => @people.is_empty()
