@@ -20,6 +20,10 @@ pub data Coverage {
 
 pub Coverage is Json
 
+pub fn build(elect: fn(Benefit) -> Election) -> Coverage {
+  Coverage { medical: elect(:medical), dental: elect(:dental), vision: elect(:vision) }
+}
+
 pub fn Coverage.of(self, benefit: Benefit) -> read Election {
   match benefit {
     :medical => @medical

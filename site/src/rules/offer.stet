@@ -1,16 +1,11 @@
 // The choices that one event opens for one benefit, and the election that comes of making them.
 import ./coverage { Election }
 import ./events { Event }
-import ./family { Person, PersonId }
+import ./family { Person }
 import ./handbook
 import ./household { Bar, Household }
 import ./plans { Benefit, Plan }
-
-pub type PlanWish = keep | cancel | choose(Plan)
-
-// What the employee asked for. The facts may have changed since, so a wish can ask for anything,
-// and an Offer grants only the parts of it that are permitted.
-pub data Wish { plan: PlanWish = :keep, added: List<PersonId> = [], dropped: List<PersonId> = [] }
+import ./wishes { Wish }
 
 // The plan that a family is moved to if it leaves the HMO's area and doesn't choose another.
 pub const fallback_plan = Plan.open_ppo

@@ -1,4 +1,6 @@
+import ./family { PersonId }
 import ./samples { dan, event, family_of, maya, pia, theo }
+import ./wishes { PlanWish }
 
 const hmo_with_maya = Election { plan: :alder_hmo, dependents: [maya.id] }
 const everyone: List<PersonId> = [pia.id, maya.id, theo.id]

@@ -1,0 +1,94 @@
+// The family's coverage on every day, past and future, once the form's changes are made.
+import time { Date }
+import ./coverage { Coverage }
+import ./events { Event }
+import ./handbook
+import ./household { Household }
+import ./offer { Offer }
+import ./plans { Benefit }
+import ./wishes { Wishes }
+
+// What one event does, on the day that its changes start. That may be nothing.
+pub data Step { event: Event, before: Coverage, after: Coverage }
+
+pub spec fn Step.is_permitted(self, home: Household) -> Bool {
+  every person in home.family.people {
+    every benefit: Benefit {
+      handbook.permits(
+        @event,
+        home.family,
+        person,
+        benefit,
+        @before.of(benefit),
+        @after.of(benefit),
+      )
+    }
+  }
+}
+
+// Whoever has to leave does, and nobody joins who isn't eligible.
+pub spec fn Step.heeds_eligibility(self, home: Household) -> Bool {
+  every person in home.family.people {
+    every benefit: Benefit {
+      if @after.of(benefit).covers(person) {
+        not @event.must_drop(person)
+          and (@before.of(benefit).covers(person) or home.bar(person, @event.start()) is none)
+      }
+    }
+  }
+}
+
+fn take_step(home: Household, event: Event, before: Coverage, wishes: Wishes) -> Step {
+  claim result.event == event and result.before == before
+  claim result.is_permitted(home) and result.heeds_eligibility(home)
+
+  after = coverage.build(benefit => {
+    Offer { household: home, event, benefit, before: before.of(benefit) }.grant(
+      wishes.get(event.id, benefit)
+    )
+  })
+
+  Step { event, before, after }
+}
+
+pub type History {
+  pub readonly household: Household,
+  pub readonly today: Date,
+  pub readonly steps: List<Step>,
+}
+  // The steps start from the coverage on file, and follow each other in order with no gaps.
+  claim every i in 0..@steps.size {
+    @steps[i].before == if i == 0 { @household.current } else { @steps[i - 1].after }
+  }
+  claim every i in 0..@steps.size {
+    every j in 0..i { @steps[j].event.start() <= @steps[i].event.start() }
+  }
+  // Each comes from one of the household's events, which is open today and permits it.
+  claim every step in @steps {
+    @household.has_event(step.event) and step.event.status(@today) == :open
+  }
+  claim every step in @steps {
+    step.is_permitted(@household) and step.heeds_eligibility(@household)
+  }
+  // No child's 26th birthday is missed.
+  claim every child in @household.family.people {
+    if child.relation == :child {
+      any step in @steps { step.event == events.aging_out(child) }
+    }
+  }
+
+pub fn History.new(home: Household, wishes: Wishes, today: Date) -> History {
+  claim result.household == home and result.today == today
+
+  var steps = List<Step>()
+  for event in home.open_events(today) {
+    before = steps.last()?.after else home.current
+    steps.push(take_step(home, event, before, wishes))
+  }
+
+  History { household: home, today, steps }
+}
+
+pub fn History.on(self, day: Date) -> Coverage {
+  @steps.last_where(step => step.event.start() <= day)?.after else @household.current
+}

@@ -1,0 +1,25 @@
+// The changes that the employee has asked for, under each event and benefit.
+import ./family { PersonId }
+import ./plans { Benefit, Plan }
+
+pub type PlanWish = keep | cancel | choose(Plan)
+
+// What the employee asked for. The facts may have changed since, so a wish can ask for anything,
+// and an Offer grants only the parts of it that are permitted.
+pub data Wish { plan: PlanWish = :keep, added: List<PersonId> = [], dropped: List<PersonId> = [] }
+
+data Entry { event: Int, benefit: Benefit, wish: Wish }
+
+pub type Wishes { entries: List<Entry> = [] }
+
+pub fn Wishes.new() -> Wishes { Wishes {} }
+
+pub fn Wishes.get(self, event: Int, benefit: Benefit) -> Wish {
+  @entries.first_where(entry => entry.event == event and entry.benefit == benefit)?.wish
+    else Wish {}
+}
+
+pub fn Wishes.set(edit self, event: Int, benefit: Benefit, take wish: Wish) {
+  @entries.retain(entry => entry.event != event or entry.benefit != benefit)
+  if wish != Wish {} { @entries.push(Entry { event, benefit, wish }) }
+}
