@@ -89,6 +89,18 @@ pub fn History.new(home: Household, wishes: Wishes, today: Date) -> History {
   History { household: home, today, steps }
 }
 
-pub fn History.on(self, day: Date) -> Coverage {
-  @steps.last_where(step => step.event.start() <= day)?.after else @household.current
+// How many of the steps have started by this day.
+pub fn History.steps_by(self, day: Date) -> Size {
+  claim result <= @steps.size
+  claim every i in 0..@steps.size { (i < result) == (@steps[i].event.start() <= day) }
+
+  @steps.find_where(step => step.event.start() > day) else @steps.size
 }
+
+pub fn History.after_steps(self, count: Size) -> Coverage {
+  require count <= @steps.size
+
+  if count == 0 { @household.current } else { @steps[count - 1].after }
+}
+
+pub fn History.on(self, day: Date) -> Coverage { @after_steps(@steps_by(day)) }

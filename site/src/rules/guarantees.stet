@@ -1,0 +1,163 @@
+// The form's rules, proved for every household, every set of wishes and every day.
+import time { Date }
+import ./events
+import ./family { Person }
+import ./handbook
+import ./history { History }
+import ./plans { Benefit }
+import ./statement { Period, Statement }
+
+// Every change names an event that permits it, and whose deadline hasn't passed.
+pub proof fn every_change_is_permitted(history: History, listed: Statement) {
+  require listed == Statement(history)
+
+  spec home = history.household
+  claim every change in listed.changes {
+    home.has_event(change.event)
+      and change.event.status(history.today) == :open
+      and any step in history.steps {
+        change == statement.change_of(step, change.person, change.benefit)
+          and handbook.permits(
+            change.event,
+            home.family,
+            change.person,
+            change.benefit,
+            step.before.of(change.benefit),
+            step.after.of(change.benefit),
+          )
+      }
+  }
+}
+
+// If someone's plan differs between two days, the statement has a change for them in between.
+pub proof fn every_change_is_listed(
+  history: History,
+  listed: Statement,
+  person: Person,
+  benefit: Benefit,
+  early: Date,
+  late: Date,
+) {
+  require listed == Statement(history) and history.household.family.people.has(person)
+  require early <= late
+  require history.on(early).of(benefit).plan_for(person)
+    != history.on(late).of(benefit).plan_for(person)
+  claim any change in listed.changes {
+    change.person == person and change.benefit == benefit and early < change.event.start() <= late
+  }
+
+  at = last_to_change(history, person, benefit, history.steps_by(early), history.steps_by(late))
+  prove listed.changes.has(statement.change_of(history.steps[at], person, benefit))
+}
+
+// Whoever is covered on one day and not on a later one is named among the losses in between.
+pub proof fn every_loss_is_listed(
+  history: History,
+  listed: Statement,
+  person: Person,
+  benefit: Benefit,
+  early: Date,
+  late: Date,
+) {
+  require listed == Statement(history) and history.household.family.people.has(person)
+  require early <= late
+  require history.on(early).of(benefit).covers(person)
+  require not history.on(late).of(benefit).covers(person)
+  claim any loss in listed.losses {
+    loss.person == person and loss.benefits.has(benefit) and early < loss.event.start() <= late
+  }
+
+  at = last_to_change(history, person, benefit, history.steps_by(early), history.steps_by(late))
+  prove statement.has_loss(listed.losses, history.steps[at], person, benefit)
+}
+
+// On every day of a period, the tier that it's priced at fits the people who are covered that day.
+pub proof fn every_tier_matches(
+  history: History,
+  listed: Statement,
+  period: Period,
+  benefit: Benefit,
+  day: Date,
+) {
+  require listed == Statement(history)
+    and listed.periods.has(period)
+    and includes(listed, period, day)
+
+  spec family = history.household.family
+  spec election = history.on(day).of(benefit)
+  claim match period.coverage.of(benefit).charge(family) {
+    some(charge) => charge.tier.matches(family.people.filter(person => election.covers(person)))
+    none => every person in family.people { not election.covers(person) }
+  }
+
+  taken = if period.from is some(from) { history.steps_by(from) } else { 0 }
+  prove every person in family.people {
+    period.coverage.of(benefit).plan_for(person) == election.plan_for(person)
+  } by {
+    if period.coverage.of(benefit).plan_for(person) != election.plan_for(person) {
+      at = last_to_change(history, person, benefit, taken, history.steps_by(day))
+      prove listed.changes.has(statement.change_of(history.steps[at], person, benefit))
+    }
+  }
+}
+
+// The period has begun by this day, and no later one has.
+spec fn includes(listed: Statement, period: Period, day: Date) -> Bool {
+  (if period.from is some(from) { from <= day } else { true }) and every other in listed.periods {
+    if other.from is some(next) and next <= day { period.from is some(own) and next <= own }
+  }
+}
+
+pub proof fn no_child_is_covered_past_the_age_limit(
+  history: History,
+  child: Person,
+  benefit: Benefit,
+  day: Date,
+) {
+  require history.household.family.people.has(child) and child.is_too_old(day)
+  claim not history.on(day).of(benefit).covers(child)
+
+  if history.steps.find_where(step => step.event == events.aging_out(child)) is some(at) {
+    stays_aged_out(history, child, benefit, at, history.steps_by(day))
+  }
+}
+
+// Finds the step that gave a person the plan that they have after `to` steps.
+spec fn last_to_change(
+  history: History,
+  person: Person,
+  benefit: Benefit,
+  from: Size,
+  to: Size,
+) -> Size {
+  require from <= to <= history.steps.size
+  require history.after_steps(from).of(benefit).plan_for(person)
+    != history.after_steps(to).of(benefit).plan_for(person)
+  claim from <= result < to
+  claim history.steps[result].after.of(benefit).plan_for(person)
+    == history.after_steps(to).of(benefit).plan_for(person)
+  claim history.steps[result].before.of(benefit).plan_for(person)
+    != history.steps[result].after.of(benefit).plan_for(person)
+  decreases to
+
+  step = history.steps[to - 1]
+  if step.before.of(benefit).plan_for(person) != step.after.of(benefit).plan_for(person) {
+    return to - 1
+  }
+
+  last_to_change(history, person, benefit, from, to - 1)
+}
+
+proof fn stays_aged_out(history: History, child: Person, benefit: Benefit, at: Size, count: Size) {
+  require history.household.family.people.has(child) and child.relation == :child
+  require at < count <= history.steps.size and history.steps[at].event == events.aging_out(child)
+  claim not history.after_steps(count).of(benefit).covers(child)
+  decreases count
+
+  prove history.steps[count - 1].heeds_eligibility(history.household)
+
+  if count - 1 > at {
+    stays_aged_out(history, child, benefit, at, count - 1)
+    prove child.is_too_old(history.steps[count - 1].event.start())
+  }
+}

@@ -1,0 +1,125 @@
+// The lists that the review page shows. guarantees.stet proves that they leave nothing out.
+import time { Date }
+import ./coverage { Coverage }
+import ./events { Event }
+import ./family { Family, Person }
+import ./history { History, Step }
+import ./plans { Benefit, Plan }
+
+// One person's move between two plans, where none stands for having no coverage.
+pub data Change { person: Person, benefit: Benefit, before: Plan?, after: Plan?, event: Event }
+
+// The benefits that one event takes from one person.
+pub data Loss { person: Person, benefits: List<Benefit>, event: Event }
+
+// The coverage from one day until the next period begins. The first period has no beginning.
+pub data Period { from: Date?, coverage: Coverage }
+
+pub data Statement { changes: List<Change>, losses: List<Loss>, periods: List<Period> }
+
+pub fn Statement.new(history: History) -> Statement {
+  spec people = history.household.family.people
+  claim every change in result.changes {
+    people.has(change.person)
+      and any step in history.steps { change == change_of(step, change.person, change.benefit) }
+  }
+
+  claim every step in history.steps {
+    every person in people {
+      every benefit: Benefit {
+        has_change(result.changes, step, person, benefit)
+          and has_loss(result.losses, step, person, benefit)
+      }
+    }
+  }
+
+  claim every period in result.periods { period.agrees_with(history) }
+  claim every change in result.changes {
+    any period in result.periods { period.from == change.event.start() }
+  }
+
+  family = history.household.family
+  changes = history.steps.flat_map(step => changes_in(step, family))
+  losses = history.steps.flat_map(step => losses_in(step, family))
+  prove every step in history.steps {
+    (every change in changes_in(step, family) { changes.has(change) })
+      and (every loss in losses_in(step, family) { losses.has(loss) })
+  }
+
+  Statement { changes, losses, periods: periods_of(history, changes) }
+}
+
+// If the step changes this person's plan, that's in the list.
+pub spec fn has_change(changes: [Change], step: Step, person: Person, benefit: Benefit) -> Bool {
+  change = change_of(step, person, benefit)
+  change.before == change.after or changes.has(change)
+}
+
+// If the step ends this person's coverage, that's in the list.
+pub spec fn has_loss(losses: [Loss], step: Step, person: Person, benefit: Benefit) -> Bool {
+  if step.before.of(benefit).covers(person) and not step.after.of(benefit).covers(person) {
+    any loss in losses {
+      loss.person == person and loss.event == step.event and loss.benefits.has(benefit)
+    }
+  } else {
+    true
+  }
+}
+
+pub fn change_of(step: Step, person: Person, benefit: Benefit) -> Change {
+  before = step.before.of(benefit).plan_for(person)
+  after = step.after.of(benefit).plan_for(person)
+  Change { person, benefit, before, after, event: step.event }
+}
+
+fn changes_in(step: Step, family: Family) -> List<Change> {
+  claim every change in result {
+    family.people.has(change.person) and change == change_of(step, change.person, change.benefit)
+  }
+
+  claim every person in family.people {
+    every benefit: Benefit { has_change(result, step, person, benefit) }
+  }
+
+  family.people
+    .flat_map(person => Benefit.all.map(benefit => change_of(step, person, benefit)))
+    .filter(change => change.before != change.after)
+}
+
+fn loss_of(step: Step, person: Person) -> Loss {
+  benefits = Benefit.all.filter(benefit => {
+    step.before.of(benefit).covers(person) and not step.after.of(benefit).covers(person)
+  })
+
+  Loss { person, benefits, event: step.event }
+}
+
+fn losses_in(step: Step, family: Family) -> List<Loss> {
+  claim every person in family.people {
+    every benefit: Benefit { has_loss(result, step, person, benefit) }
+  }
+
+  family.people.map(person => loss_of(step, person)).filter(loss => not loss.benefits.is_empty())
+}
+
+pub spec fn Period.agrees_with(self, history: History) -> Bool {
+  @coverage == if @from is some(day) { history.on(day) } else { history.household.current }
+}
+
+fn periods_of(history: History, changes: [Change]) -> List<Period> {
+  claim result.first() is some(first) and first.from is none
+  claim every period in result { period.agrees_with(history) }
+  claim every change in changes {
+    any period in result { period.from == change.event.start() }
+  }
+
+  var periods: List<Period> = [Period { from: none, coverage: history.household.current }]
+  for change in changes {
+    day = change.event.start()
+    if not periods.any(period => period.from == day) {
+      periods.push(Period { from: day, coverage: history.on(day) })
+    }
+  }
+
+  periods
+}
