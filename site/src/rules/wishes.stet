@@ -1,4 +1,5 @@
 // The changes that the employee has asked for, under each event and benefit.
+import json { Json }
 import ./family { PersonId }
 import ./plans { Benefit, Plan }
 
@@ -11,6 +12,7 @@ pub data Wish { plan: PlanWish = :keep, added: List<PersonId> = [], dropped: Lis
 data Entry { event: Int, benefit: Benefit, wish: Wish }
 
 pub type Wishes { entries: List<Entry> = [] }
+pub Wishes is Json
 
 pub fn Wishes.new() -> Wishes { Wishes {} }
 

@@ -1,0 +1,119 @@
+// Everything that the employee has entered, and the ways to change it.
+import json { Json }
+import unicode
+import ./calendar { EnteredDate }
+import ./coverage { Election }
+import ./events { Event, Kind }
+import ./family { Person, PersonId, Relation }
+import ./household { Household }
+import ./mistakes { Mistake }
+import ./plans { Benefit }
+import ./wishes { Wish, Wishes }
+
+// `outdated` means that the edit was begun on a form that has since changed, as from another tab.
+pub type Refusal = mistake(Mistake) | outdated | still_covered(name: Text) | still_named(name: Text)
+
+pub type Form {
+  pub readonly household: Household = Household {},
+  pub readonly wishes: Wishes = Wishes(),
+  // An id is never used twice, so an old wish can't come to mean someone else.
+  next_id: Int = 1,
+}
+
+pub Form is Json
+
+pub fn Form.new() -> Form { Form {} }
+
+pub fn Form.clear(edit self) { self = Form { next_id: @next_id } }
+
+// Adds a person, or corrects the one who has that id. Returns their id.
+pub fn Form.save_person(
+  edit self,
+  id: PersonId?,
+  name: Str,
+  relation: Relation,
+  born: EnteredDate,
+) -> PersonId {
+  claim if fails { identical(self, old self) }
+
+  if id is some(known) and @household.family.find(known) is none { fail Refusal.outdated }
+  person = Person { id: id else @next_id, name: unicode.trim(name), relation, born }
+  var home = @household
+  if not home.family.put(person) { fail Refusal.outdated }
+  for edit event in home.events {
+    if event.kind == :birth and event.named.has(person.id) { event.date = born }
+  }
+
+  @accept(home)
+  person.id
+}
+
+// Adds an event, or corrects the one that has that id. Returns its id.
+pub fn Form.save_event(
+  edit self,
+  id: Int?,
+  kind: Kind,
+  date: EnteredDate,
+  named: [PersonId],
+) -> Int {
+  claim if fails { identical(self, old self) }
+
+  var event = Event { id: id else @next_id, kind, date, named }
+  if kind == :birth and named is [child] and @household.family.find(child) is some(baby) {
+    event.date = baby.born
+  }
+
+  var home = @household
+  if id is some(known) {
+    at = home.events.find_where(other => other.id == known) else fail Refusal.outdated
+    home.events[at] = event
+  } else {
+    home.events.push(event)
+  }
+
+  @accept(home)
+  event.id
+}
+
+fn Form.accept(edit self, take home: Household) {
+  if mistakes.find(home) is some(mistake) { fail Refusal.mistake(mistake) }
+  @household = home
+  @next_id += 1
+}
+
+// Deleting someone who's covered would end their coverage with no event, and with no word of it on
+// the review page.
+pub fn Form.remove_person(edit self, id: PersonId) {
+  claim every person in old @household.family.people {
+    if Benefit.all.any(benefit => @household.current.of(benefit).covers(person)) {
+      @household.family.people.has(person)
+    }
+  }
+
+  claim @household.current == old @household.current
+
+  person = @household.family.find(id) else return
+  if Benefit.all.any(benefit => @household.current.of(benefit).covers(person)) {
+    fail Refusal.still_covered(person.name)
+  }
+
+  if @household.events.any(event => event.named.has(id)) { fail Refusal.still_named(person.name) }
+  @household.family.remove(id)
+}
+
+pub fn Form.remove_event(edit self, id: Int) {
+  @household.events.retain(event => event.id != id)
+  for benefit in Benefit.all { @wishes.set(id, benefit, Wish {}) }
+}
+
+pub fn Form.set_current(edit self, benefit: Benefit, take election: Election) {
+  @household.current.set(benefit, election)
+}
+
+pub fn Form.set_lives_in_area(edit self, lives_in_area: Bool) {
+  @household.lives_in_area = lives_in_area
+}
+
+pub fn Form.set_wish(edit self, event: Int, benefit: Benefit, take wish: Wish) {
+  @wishes.set(event, benefit, wish)
+}
