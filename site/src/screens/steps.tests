@@ -1,0 +1,22 @@
+// The steps that the page tests share. Their clock starts on March 1, 2027.
+import test_tabs { BrowserTab, open_tab }
+
+pub fn save_person(tab: BrowserTab, name: Str, born: Str) {
+  tab.type("Full name", name)
+  tab.type("Date of birth", born)
+  tab.click("Save")
+}
+
+// Maya turns 26 on June 17, and Theo is 12 days old.
+pub fn open_with_family() -> BrowserTab {
+  tab = open_tab("/family")
+  save_person(tab, "Dan", "1979-05-14")
+  tab.click("Add a spouse")
+  save_person(tab, "Pia", "1986-09-02")
+  for (name, born) in [("Maya", "2001-06-17"), ("Theo", "2027-02-17")] {
+    tab.click("Add a child")
+    save_person(tab, name, born)
+  }
+
+  tab
+}

@@ -1,0 +1,29 @@
+// The form, which is saved in this browser, and everything that follows from it today.
+import locale
+import storage
+import time { Date }
+import ./rules/form { Form }
+
+live saved = storage.slot("benefits-change-form", Form())
+
+pub var today = local_date()
+
+pub live form = @saved.value
+pub live household = @form.household
+pub live family = @household.family
+
+pub fn change<R: Owned, E>(make_change: pure fn(edit Form) -> R fails E) -> R fails E {
+  @saved.change(make_change)
+}
+
+fn local_date() -> Date {
+  locale.local_date(Clock.now()) else panic("the device's clock is outside the calendar")
+}
+
+// A deadline can pass while the page is open.
+task follow_the_date {
+  loop {
+    await sleep(1m)
+    @today = local_date()
+  }
+}

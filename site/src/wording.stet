@@ -1,0 +1,34 @@
+// The words that several screens use for the same things.
+import locale
+import time { Date }
+import ./rules/calendar
+import ./rules/events { Event }
+import ./rules/family { Person }
+import ./rules/form { Refusal }
+
+pub fn age(person: Person, today: Date) -> Text {
+  months = person.born.months_until(today)
+  if months >= 24 { return "age {months / 12}" }
+  if months >= 1 { return "{months.with_noun("month", "months")} old" }
+  "newborn"
+}
+
+// The last day of any coverage that this event ends.
+pub fn last_day(event: Event) -> Text { locale.date(calendar.days_after(event.start(), -1)) }
+
+pub fn refusal(reason: Refusal) -> Text {
+  match reason {
+    :mistake(:no_name) => "Enter a name."
+    :mistake(:same_name(name)) =>
+      "There's already a {name} on this form. Add an initial or “Jr.” to tell them apart."
+    :mistake(:names_nobody) => "Choose who this happened to."
+    :mistake(:names_wrong_people) => "A marriage or a divorce has to include your spouse."
+    :mistake(:before_birth(name)) =>
+      "That would date one of {name}'s life events before they were born."
+    :mistake(:repeated) => "That event is already on this form."
+    :mistake(:divorce_before_marriage) => "The divorce has to come after the marriage."
+    :outdated => "This form was changed in another tab. Close this and try again."
+    :still_covered(name) => "{name} is on your current coverage, which only a life event can end. If that was a slip, untick them in step 2."
+    :still_named(name) => "{name} is part of a life event. Change or remove that event first."
+  }
+}
