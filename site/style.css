@@ -15,7 +15,7 @@
 
 h1 { font: 600 clamp(1.8rem, 4vw, 2.3rem) / 1.15 var(--font-display); letter-spacing: -0.01em }
 h2 { font-size: 1.1rem }
-h1, h2, h3, p, li, label { margin: 0; overflow-wrap: anywhere }
+h1, h2, h3, p, li, label { margin-block: 0; overflow-wrap: anywhere }
 h1:focus { outline: none }
 .card { background: var(--card) }
 dialog { width: 32rem }
@@ -44,6 +44,7 @@ dialog { width: 32rem }
   display: flex;
   align-items: center;
   gap: 0.8rem;
+  margin: 0;
 
   &.card { padding: 0.9rem 1.1rem }
   & > div { flex: 1; min-width: 0 }
@@ -52,3 +53,4 @@ dialog { width: 32rem }
 }
 
 .entries { display: grid; gap: 0.6rem; margin: 0; padding: 0; list-style: none }
+.tiles { display: grid; grid-template-columns: repeat(auto-fill, minmax(9.6rem, 1fr)); gap: 0.5rem }

@@ -2,6 +2,7 @@
 // form is in state.stet, and each screen has a file in screens/.
 import calls { CallError }
 import ./parts/frame { Layout }
+import ./screens/coverage_screen
 import ./screens/family_screen
 
 view NotFound(error: CallError) at else in Layout {

@@ -5,6 +5,9 @@ import ./rules/calendar
 import ./rules/events { Event }
 import ./rules/family { Person }
 import ./rules/form { Refusal }
+import ./rules/plans { Usd }
+
+pub fn money(amount: Usd) -> Text { locale.money(amount, "USD") }
 
 pub fn age(person: Person, today: Date) -> Text {
   months = person.born.months_until(today)

@@ -7,6 +7,11 @@ pub const age_limit = 26
 
 pub type PersonId = Int
 
+pub fn set_listed(edit ids: List<PersonId>, id: PersonId, is_listed: Bool) {
+  ids.retain(other => other != id)
+  if is_listed { ids.push(id) }
+}
+
 pub table Relation | label: Str {
   employee         | "Employee"
   spouse           | "Spouse"

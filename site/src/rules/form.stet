@@ -7,7 +7,7 @@ import ./events { Event, Kind }
 import ./family { Person, PersonId, Relation }
 import ./household { Household }
 import ./mistakes { Mistake }
-import ./plans { Benefit }
+import ./plans { Benefit, Plan }
 import ./wishes { Wish, Wishes }
 
 // `outdated` means that the edit was begun on a form that has since changed, as from another tab.
@@ -106,7 +106,14 @@ pub fn Form.remove_event(edit self, id: Int) {
   for benefit in Benefit.all { @wishes.set(id, benefit, Wish {}) }
 }
 
-pub fn Form.set_current(edit self, benefit: Benefit, take election: Election) {
+pub fn Form.set_current_plan(edit self, benefit: Benefit, plan: Plan?) {
+  dependents = if plan is none { [] } else { @household.current.of(benefit).dependents }
+  @household.current.set(benefit, Election { plan, dependents })
+}
+
+pub fn Form.set_currently_covered(edit self, benefit: Benefit, id: PersonId, is_covered: Bool) {
+  var election = copy @household.current.of(benefit)
+  family.set_listed(edit election.dependents, id, is_covered)
   @household.current.set(benefit, election)
 }
 

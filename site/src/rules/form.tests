@@ -53,7 +53,8 @@ test "a family can move twice, but not in the same way on the same day" {
 
 test "someone can be removed only if no plan covers them and no event names them" {
   var form = family_form()
-  form.set_current(:vision, Election { plan: :clear_sight, dependents: [maya.id] })
+  form.set_current_plan(:vision, Plan.clear_sight)
+  form.set_currently_covered(:vision, maya.id, true)
   birth = form.save_event(none, :birth, theo.born, [theo.id])
   expect form.remove_person(maya.id) fails :still_covered("Maya")
   expect form.remove_person(theo.id) fails :still_named("Theo")

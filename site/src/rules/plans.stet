@@ -23,7 +23,10 @@ pub table Plan | benefit: Benefit | label: Str     | summary: Str {
   clear_sight  | :vision          | "ClearSight"   | "An exam and glasses each year"
 }
 
-pub fn Benefit.plans(self) -> List<Plan> { Plan.all.filter(plan => plan.benefit == self) }
+// The benefit's plans, and then none for going without.
+pub fn Benefit.choices(self) -> List<Plan?> {
+  Plan.all.filter(plan => plan.benefit == self).map(plan => some(plan)) + [none]
+}
 
 pub table Tier  | label: Str {
   employee_only | "Employee only"

@@ -20,3 +20,16 @@ pub fn open_with_family() -> BrowserTab {
 
   tab
 }
+
+// Everyone but Theo has the HMO, Dan and Maya have dental, and nobody has vision.
+pub fn open_with_coverage() -> BrowserTab {
+  tab = open_with_family()
+  for target in [
+    "Next: Coverage", "Alder HMO", "Medical for Pia", "Medical for Maya", "Dental Basic",
+    "Dental for Maya",
+  ] {
+    tab.click(target)
+  }
+
+  tab
+}
