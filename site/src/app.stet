@@ -3,6 +3,7 @@
 import calls { CallError }
 import ./parts/frame { Layout }
 import ./screens/coverage_screen
+import ./screens/events_screen
 import ./screens/family_screen
 
 view NotFound(error: CallError) at else in Layout {

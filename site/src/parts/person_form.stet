@@ -1,5 +1,4 @@
 // The fields for adding a person, or correcting one.
-import unicode
 import widgets/dialog
 import ../rules/calendar { EnteredDate }
 import ../rules/family { Person, PersonId, Relation }
@@ -49,7 +48,7 @@ pub view PersonDialog(subject: PersonEdit, on.save: PersonId, on.close) {
   live title = if subject.existing is some(person) {
     "Edit {person.name}"
   } else {
-    "Add a {unicode.lower(subject.relation.label)}"
+    "Add a {subject.relation.name}"
   }
 
   <dialog.Dialog aria-label={@title} on.close={on.close()}>

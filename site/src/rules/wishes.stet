@@ -25,3 +25,5 @@ pub fn Wishes.set(edit self, event: Int, benefit: Benefit, take wish: Wish) {
   @entries.retain(entry => entry.event != event or entry.benefit != benefit)
   if wish != Wish {} { @entries.push(Entry { event, benefit, wish }) }
 }
+
+pub fn Wishes.has_any(self, event: Int) -> Bool { @entries.any(entry => entry.event == event) }

@@ -1,5 +1,5 @@
 // The steps that the page tests share. Their clock starts on March 1, 2027.
-import test_tabs { BrowserTab, open_tab }
+import test_tabs { BrowserTab, css, open_tab }
 
 pub fn save_person(tab: BrowserTab, name: Str, born: Str) {
   tab.type("Full name", name)
@@ -32,4 +32,12 @@ pub fn open_with_coverage() -> BrowserTab {
   }
 
   tab
+}
+
+pub fn add_event(tab: BrowserTab, kind: Str, date: Str? = none, tick: [Str] = []) {
+  tab.click("Life events")
+  tab.click(kind)
+  if date is some(day) { tab.type(css("input[type=date]"), day) }
+  for name in tick { tab.click(name) }
+  tab.click("Save event")
 }
