@@ -2,6 +2,7 @@
 // form is in state.stet, and each screen has a file in screens/.
 import calls { CallError }
 import ./parts/frame { Layout }
+import ./screens/changes_screen
 import ./screens/coverage_screen
 import ./screens/events_screen
 import ./screens/family_screen

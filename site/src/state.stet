@@ -3,6 +3,8 @@ import locale
 import storage
 import time { Date }
 import ./rules/form { Form }
+import ./rules/history { History }
+import ./rules/statement { Statement }
 
 live saved = storage.slot("benefits-change-form", Form())
 
@@ -11,6 +13,8 @@ pub var today = local_date()
 pub live form = @saved.value
 pub live household = @form.household
 pub live family = @household.family
+pub live history = History(@household, @form.wishes, @today)
+pub live statement = Statement(@history)
 
 pub fn change<R: Owned, E>(make_change: pure fn(edit Form) -> R fails E) -> R fails E {
   @saved.change(make_change)

@@ -5,9 +5,31 @@ import ./rules/calendar
 import ./rules/events { Event }
 import ./rules/family { Person }
 import ./rules/form { Refusal }
-import ./rules/plans { Usd }
+import ./rules/plans { Benefit, Usd }
+import ./rules/statement { Loss, Period }
 
 pub fn money(amount: Usd) -> Text { locale.money(amount, "USD") }
+
+pub fn difference(amount: Usd) -> Text {
+  if amount == 0 {
+    "same price"
+  } else if amount > 0 {
+    "+{money(amount)}"
+  } else {
+    "−{money(-amount)}"
+  }
+}
+
+pub fn benefits(list: [Benefit]) -> Text { locale.list(list.map(benefit => "{benefit.name}")) }
+
+pub fn period(priced: Period) -> Text {
+  if priced.from is some(from) { "From {locale.date(from)}" } else { "Before" }
+}
+
+// This follows the person's name.
+pub fn loss(lost: Loss) -> Text {
+  "loses {benefits(lost.benefits)} coverage after {last_day(lost.event)}"
+}
 
 pub fn age(person: Person, today: Date) -> Text {
   months = person.born.months_until(today)

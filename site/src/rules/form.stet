@@ -121,6 +121,8 @@ pub fn Form.set_lives_in_area(edit self, lives_in_area: Bool) {
   @household.lives_in_area = lives_in_area
 }
 
-pub fn Form.set_wish(edit self, event: Int, benefit: Benefit, take wish: Wish) {
+pub fn Form.change_wish(edit self, event: Int, benefit: Benefit, change: pure fn(edit Wish)) {
+  var wish = @wishes.get(event, benefit)
+  change(edit wish)
   @wishes.set(event, benefit, wish)
 }

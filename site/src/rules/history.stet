@@ -1,5 +1,6 @@
 // The family's coverage on every day, past and future, once the form's changes are made.
 import time { Date }
+import ./calendar
 import ./coverage { Coverage }
 import ./events { Event }
 import ./handbook
@@ -104,3 +105,6 @@ pub fn History.after_steps(self, count: Size) -> Coverage {
 }
 
 pub fn History.on(self, day: Date) -> Coverage { @after_steps(@steps_by(day)) }
+
+// The form looks a year ahead, since every child ages out in the end.
+pub fn History.horizon(self) -> Date { calendar.years_after(@today.with_day(1), 1) }

@@ -5,7 +5,7 @@ import ./family { Person }
 import ./handbook
 import ./household { Bar, Household }
 import ./plans { Benefit, Plan }
-import ./wishes { Wish }
+import ./wishes { PlanWish, Wish }
 
 // The plan that a family is moved to if it leaves the HMO's area and doesn't choose another.
 pub const fallback_plan = Plan.open_ppo
@@ -49,6 +49,18 @@ pub fn Offer.option(self, person: Person) -> Option {
   if @event.must_drop(person) { return :stays_off }
   if @household.bar(person, @event.start()) is some(bar) { return :barred(bar) }
   if @event.may_add(person) { :may_add } else { :stays_off }
+}
+
+// Whether there's anything here to choose, or to be told about.
+pub fn Offer.is_open(self) -> Bool {
+  if @benefit.choices().any(plan => plan != @before.plan and @lock(plan) is none) { return true }
+  @household.family.dependents().any(person => @option(person) is :may_add | :may_drop | :must_drop)
+}
+
+// To choose the plan that one already has is to ask for nothing.
+pub fn Offer.wish_for(self, plan: Plan?) -> PlanWish {
+  if plan == @before.plan { return :keep }
+  if plan is some(chosen) { :choose(chosen) } else { :cancel }
 }
 
 fn Offer.plan_after(self, wish: Wish) -> Plan? {

@@ -1,6 +1,5 @@
 import ./family { PersonId }
 import ./samples { dan, event, family_of, maya, pia, theo }
-import ./wishes { PlanWish }
 
 const hmo_with_maya = Election { plan: :alder_hmo, dependents: [maya.id] }
 const everyone: List<PersonId> = [pia.id, maya.id, theo.id]

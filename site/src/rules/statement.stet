@@ -123,3 +123,7 @@ fn periods_of(history: History, changes: [Change]) -> List<Period> {
 
   periods
 }
+
+pub fn Statement.periods_before(self, horizon: Date) -> List<Period> {
+  @periods.filter(period => if period.from is some(from) { from < horizon } else { true })
+}

@@ -1,0 +1,82 @@
+// Step 4: the choices that each event opens, beside what they'll cost.
+import locale
+import ../event_wording
+import ../parts/event_heading { EventHeading }
+import ../parts/frame { Layout, StagePage }
+import ../parts/offer_picker { OfferPicker }
+import ../rules/history { Step }
+import ../rules/offer { Offer }
+import ../rules/plans { Benefit }
+import ../state
+import ../wording
+
+// A birthday gets a card only if it's near, and ends someone's coverage.
+fn is_shown(step: Step) -> Bool {
+  if step.event.kind != :aged_out { return true }
+  step.event.start() < state.history.horizon()
+    and state.statement.losses.any(loss => loss.event == step.event)
+}
+
+view ChangesScreen() at "/changes" in Layout {
+  <StagePage
+    stage={:changes}
+    hint="Each event opens only some choices. They're in the order that they start, and each builds on the one before."
+  >
+    <div class="workspace">
+      <div class="stack">
+        if state.history.steps.all(step => step.event.kind == :aged_out) {
+          <div class="card empty">
+            <p>"You have no open life event, so there's nothing to choose."</p>
+            <a class="button" href="/events">"Add a life event"</a>
+          </div>
+        }
+        for step in state.history.steps.filter(it => is_shown(it)) key step.event.id {
+          <EventCard step={step}/>
+        }
+      </div>
+      <Costs/>
+    </div>
+  </StagePage>
+}
+
+view EventCard(step: Step) {
+  <article class="card stack" data-kind={step.event.kind}>
+    <EventHeading event={step.event}/>
+    <p>
+      {event_wording.permits(step.event.kind)}
+      if step.event.kind is not :aged_out | :moved_nearby {
+        " " <b>"Changes start on {locale.date(step.event.start())}."</b>
+      }
+    </p>
+    for benefit in Benefit.all if step.event.kind is not :aged_out | :moved_nearby {
+      before = step.before.of(benefit)
+      <OfferPicker
+        offered={Offer { household: state.household, event: step.event, benefit, before }}
+        after={step.after.of(benefit)}
+      />
+    }
+    for loss in state.statement.losses.filter(it => it.event == step.event) key loss.person.id {
+      <p class="alert warning loss">"{loss.person.name} {wording.loss(loss)}."</p>
+    }
+  </article>
+}
+
+view Costs() {
+  live periods = state.statement.periods_before(state.history.horizon())
+  live totals = @periods.map(period => period.coverage.monthly_total(state.family))
+
+  <aside class="card costs">
+    <h2>"What you pay each month"</h2>
+    <ol>
+      for index, period in @periods key index {
+        <li>
+          <small>{wording.period(period)}</small>
+          <b>{wording.money(@totals[index])}</b>
+          if index > 0 {
+            <span class="badge">{wording.difference(@totals[index] - @totals[index - 1])}</span>
+          }
+        </li>
+      }
+    </ol>
+  </aside>
+}

@@ -1,0 +1,96 @@
+import test_tabs { BrowserTab, css }
+import ./steps { add_event, open_with_coverage }
+
+with test_tabs
+
+fn after_event(kind: Str, date: Str? = none, tick: [Str] = []) -> BrowserTab {
+  tab = open_with_coverage()
+  add_event(tab, kind, date: date, tick: tick)
+  tab.click("Changes")
+  tab
+}
+
+fn medical_notes(tab: BrowserTab) -> List<Text> {
+  tab.texts(css("[data-benefit=medical] .person small"))
+}
+
+test "with no event there's nothing to choose, but a child still ages out" {
+  tab = open_with_coverage()
+  tab.click("Changes")
+  expect tab.count(css(".tile")) == 0 and tab.is_visible("Add a life event")
+  expect tab.texts(css(".loss")) == ["Maya loses medical and dental coverage after Jun 30, 2027."]
+  expect tab.texts(css(".costs b")) == ["$358.50", "$237.50"]
+}
+
+test "a birth opens the baby's places and the medical plan, and nothing else" {
+  tab = after_event("Birth", tick: ["Theo"])
+  for open in ["Medical for Theo", "Dental for Theo", "Dental for Pia", "Open PPO", "ClearSight"] {
+    expect tab.is_enabled(open)
+  }
+
+  for shut in ["Medical for Pia", "Medical for Maya", "No medical plan", "Dental Plus"] {
+    expect tab.is_disabled(shut)
+  }
+
+  expect medical_notes(tab) == ["Holds the plan", "Stays covered", "Stays covered", "Can be added"]
+}
+
+test "the price on each date follows the choices, and goes back when they're undone" {
+  tab = after_event("Birth", tick: ["Theo"])
+  for choice in ["Medical for Theo", "Open PPO", "Dental for Pia"] { tab.click(choice) }
+  expect tab.texts(css(".offer .tier")) == ["Family", "Family", "Not enrolled"]
+  expect tab.texts(css(".costs small")) == ["Before", "From Feb 17, 2027", "From Jul 1, 2027"]
+  expect tab.texts(css(".costs b")) == ["$358.50", "$534.00", "$518.00"]
+  expect tab.texts(css(".costs .badge")) == ["+$175.50", "−$16.00"]
+
+  for choice in ["Medical for Theo", "Alder HMO", "Dental for Pia"] { tab.click(choice) }
+  expect tab.texts(css(".costs b")) == ["$358.50", "$237.50"]
+}
+
+test "a move out of the county puts the family on the PPO, and leaves dental shut" {
+  tab = after_event("Move out of Alder County", date: "2027-02-25")
+  expect tab.is_checked("Open PPO")
+  expect tab.texts(css(".cost")) == ["Outside its area", "$497.00", "$189.00", "Not for this event"]
+  expect tab.is_visible("This event opens no dental changes.")
+}
+
+test "the HMO is shut to someone whose address is outside the county" {
+  tab = after_event("Birth", tick: ["Theo"])
+  for target in ["Coverage", "Open PPO", "My address on file is in Alder County", "Changes"] {
+    tab.click(target)
+  }
+
+  expect tab.is_disabled("Alder HMO")
+}
+
+test "canceling a plan says at once who loses it" {
+  tab = after_event("Gained other coverage", date: "2027-03-01", tick: ["Dan"])
+  tab.click("No dental plan")
+  expect tab.texts(css(".loss")) == [
+    "Dan loses dental coverage after Mar 31, 2027.",
+    "Maya loses dental coverage after Mar 31, 2027.",
+    "Maya loses medical coverage after Jun 30, 2027.",
+  ]
+}
+
+test "only the person who gained other coverage can be dropped" {
+  tab = after_event("Gained other coverage", date: "2027-03-01", tick: ["Maya"])
+  tab.click("Medical for Maya")
+  expect medical_notes(tab)
+    == ["Holds the plan", "Stays covered", "Losing coverage", "Not for this event"]
+  expect tab.texts(css(".costs b")) == ["$358.50", "$252.50", "$237.50"]
+}
+
+test "a former spouse can't be kept on" {
+  tab = after_event("Divorce", date: "2027-02-10")
+  expect tab.is_disabled("Medical for Pia") and not tab.is_checked("Medical for Pia")
+  expect tab.texts(css(".offer .tier"))[0] == "Employee + children"
+}
+
+test "removing an event asks first, and takes its choices with it" {
+  tab = after_event("Birth", tick: ["Theo"])
+  for target in ["Medical for Theo", "Back", "Remove Birth of Theo", "Remove"] { tab.click(target) }
+  add_event(tab, "Birth", tick: ["Theo"])
+  tab.click("Changes")
+  expect not tab.is_checked("Medical for Theo")
+}
