@@ -54,3 +54,7 @@ dialog { width: 32rem }
 
 .entries { display: grid; gap: 0.6rem; margin: 0; padding: 0; list-style: none }
 .tiles { display: grid; grid-template-columns: repeat(auto-fill, minmax(9.6rem, 1fr)); gap: 0.5rem }
+
+/* Equal columns line up from one person's table to the next. */
+.card table { table-layout: fixed }
+.card tbody tr:last-child, .card tbody tr:last-child > * { border-bottom: 0 }

@@ -6,6 +6,7 @@ import ./screens/changes_screen
 import ./screens/coverage_screen
 import ./screens/events_screen
 import ./screens/family_screen
+import ./screens/review_screen
 
 view NotFound(error: CallError) at else in Layout {
   <title>"Not found"</title>

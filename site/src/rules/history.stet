@@ -106,5 +106,7 @@ pub fn History.after_steps(self, count: Size) -> Coverage {
 
 pub fn History.on(self, day: Date) -> Coverage { @after_steps(@steps_by(day)) }
 
-// The form looks a year ahead, since every child ages out in the end.
-pub fn History.horizon(self) -> Date { calendar.years_after(@today.with_day(1), 1) }
+// Every child ages out in the end, so the form dwells only on the changes that start by this day.
+pub fn History.horizon(self) -> Date {
+  calendar.first_of_next_month(calendar.years_after(@today, 1))
+}

@@ -124,6 +124,10 @@ fn periods_of(history: History, changes: [Change]) -> List<Period> {
   periods
 }
 
-pub fn Statement.periods_before(self, horizon: Date) -> List<Period> {
-  @periods.filter(period => if period.from is some(from) { from < horizon } else { true })
+pub fn Statement.periods_by(self, horizon: Date) -> List<Period> {
+  @periods.filter(period => if period.from is some(from) { from <= horizon } else { true })
+}
+
+pub fn Statement.changes_by(self, horizon: Date) -> List<Change> {
+  @changes.filter(change => change.event.start() <= horizon)
 }

@@ -13,7 +13,7 @@ import ../wording
 // A birthday gets a card only if it's near, and ends someone's coverage.
 fn is_shown(step: Step) -> Bool {
   if step.event.kind != :aged_out { return true }
-  step.event.start() < state.history.horizon()
+  step.event.start() <= state.history.horizon()
     and state.statement.losses.any(loss => loss.event == step.event)
 }
 
@@ -62,7 +62,7 @@ view EventCard(step: Step) {
 }
 
 view Costs() {
-  live periods = state.statement.periods_before(state.history.horizon())
+  live periods = state.statement.periods_by(state.history.horizon())
   live totals = @periods.map(period => period.coverage.monthly_total(state.family))
 
   <aside class="card costs">

@@ -1,0 +1,20 @@
+// Step 5: the statement.
+import ../parts/cost_table { CostTable }
+import ../parts/frame { Layout, StagePage }
+import ../parts/losses { Losses }
+import ../parts/person_statement { PersonStatement }
+import ../state
+
+view ReviewScreen() at "/review" in Layout {
+  <StagePage stage={:review} hint="Check who has what, and from when.">
+    <Losses/>
+    <section>
+      <h2>"Before and after, for each person"</h2>
+      for person in state.family.people { <PersonStatement person={person}/> }
+    </section>
+    <section>
+      <h2>"What you pay"</h2>
+      <CostTable/>
+    </section>
+  </StagePage>
+}
