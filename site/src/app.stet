@@ -7,6 +7,7 @@ import ./screens/coverage_screen
 import ./screens/events_screen
 import ./screens/family_screen
 import ./screens/review_screen
+import ./screens/welcome_screen
 
 view NotFound(error: CallError) at else in Layout {
   <title>"Not found"</title>

@@ -2,6 +2,8 @@
 import locale
 import storage
 import time { Date }
+import widgets/dialog
+import ./examples { Example }
 import ./rules/form { Form }
 import ./rules/history { History }
 import ./rules/statement { Statement }
@@ -18,6 +20,31 @@ pub live statement = Statement(@history)
 
 pub fn change<R: Owned, E>(make_change: pure fn(edit Form) -> R fails E) -> R fails E {
   @saved.change(make_change)
+}
+
+// Puts an example in place of the form, or else a blank one. Returns false if the person declines.
+pub fn replace_with(example: Example?) -> Bool {
+  if @family.people.first() is some(employee) {
+    question = "Erase {employee.name}'s form?"
+    detail = "The family, the events and the choices on it will be gone from this browser."
+    if not await dialog.confirm(
+      question,
+      detail: detail,
+      accept: "Erase it",
+      is_destructive: true,
+    ) {
+      return false
+    }
+  }
+
+  day = @today
+  change(it => if example is some(chosen) {
+    examples.fill(edit it, chosen, day)
+  } else {
+    it.clear()
+  })
+
+  true
 }
 
 fn local_date() -> Date {

@@ -1,5 +1,6 @@
 // What surrounds every screen, and what the form's five stages have in common.
 import icons { Icon }
+import router
 import widgets/dialog
 import widgets/toasts
 import ../rules/plans
@@ -13,6 +14,12 @@ pub table Stage | label: Str    | question: Str {
   review        | "Review"      | "Your statement of changes"
 }
 
+action start_over() {
+  skip if running
+
+  if await state.replace_with(none) { router.push("/family") }
+}
+
 pub view Layout(children: view()) {
   <div class="page">
     <header class="masthead">
@@ -20,6 +27,12 @@ pub view Layout(children: view()) {
         <span class="emblem"><Icon name={icons.umbrella}/></span>
         <span><b>"Benefits Change Form"</b><small>{plans.employer}</small></span>
       </a>
+      if not state.family.people.is_empty() {
+        <button class="ghost" aria-label="Start over" on.click={start_over()}>
+          <Icon name={icons.rotate_ccw}/>
+          <span class="wide-only">"Start over"</span>
+        </button>
+      }
     </header>
     <main>children()</main>
     <dialog.ConfirmDialog/>

@@ -1,5 +1,6 @@
 .timeline { --names: clamp(4.2rem, 12vw, 8rem); display: grid; grid-template-columns: minmax(0, 1fr); gap: 1rem; print-color-adjust: exact }
 .jumps button { height: auto; min-height: 1.9rem; max-width: 100%; white-space: normal; overflow-wrap: anywhere }
+.jumps [aria-pressed="true"] { background: var(--foreground); color: var(--background) }
 
 .plot { position: relative; padding: 1.5rem 0 1.9rem }
 .overlay { position: absolute; inset: 0 0 0 var(--names) }
@@ -11,6 +12,9 @@
 .lanes { display: grid; gap: 2px }
 .lane { position: relative; height: 1.1rem }
 .bar { position: absolute; inset-block: 0; overflow: hidden; background: var(--tint); color: var(--ink); font-size: 0.73rem; font-weight: 600; line-height: 1.1rem; text-indent: 0.45rem; text-overflow: ellipsis; white-space: nowrap }
+
+/* The cursor passes behind a label, so as not to strike it out. */
+.bar span, .totals span { position: relative; z-index: 1; background: inherit; pointer-events: none }
 
 /* New coverage is drawn solid, so that it stands out from what was there before. */
 .bar.begins { border-radius: 0.55rem 0 0 0.55rem; background: var(--ink); color: var(--card) }

@@ -79,7 +79,7 @@ view Lanes(chart: Chart, person: Person) {
               style.left="{chart.percent(chart.from, bar.from)}%"
               style.width="{chart.percent(bar.from, bar.until)}%"
             >
-              {bar.plan.label}
+              <span>{bar.plan.label}</span>
             </span>
           }
         </div>
