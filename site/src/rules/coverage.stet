@@ -32,6 +32,10 @@ pub fn Coverage.of(self, benefit: Benefit) -> read Election {
   }
 }
 
+pub fn Coverage.covers(self, person: Person) -> Bool {
+  Benefit.all.any(benefit => @of(benefit).covers(person))
+}
+
 pub fn Coverage.set(edit self, benefit: Benefit, take election: Election) {
   match benefit {
     :medical => @medical = election

@@ -65,6 +65,11 @@ pub fn Event.status(self, today: Date) -> Status {
   if today < @date { :upcoming } else if today <= deadline { :open } else { :closed }
 }
 
+// Whether this is how the person came into the family.
+pub fn Event.welcomes(self, person: Person) -> Bool {
+  @kind is :birth | :adoption | :marriage and @named.has(person.id)
+}
+
 fn Event.includes(self, who: Who, person: Person) -> Bool {
   is_named = @named.has(person.id)
   match who {

@@ -93,9 +93,7 @@ pub fn Form.remove_person(edit self, id: PersonId) {
   claim @household.current == old @household.current
 
   person = @household.family.find(id) else return
-  if Benefit.all.any(benefit => @household.current.of(benefit).covers(person)) {
-    fail Refusal.still_covered(person.name)
-  }
+  if @household.current.covers(person) { fail Refusal.still_covered(person.name) }
 
   if @household.events.any(event => event.named.has(id)) { fail Refusal.still_named(person.name) }
   @household.family.remove(id)

@@ -27,9 +27,7 @@ pub fn Household.bar(self, person: Person, day: Date) -> Bar? {
 
 // Someone whom no event brings into the family has always been in it.
 fn Household.has_joined(self, person: Person, day: Date) -> Bool {
-  arrivals = @events.filter(
-    event => event.kind is :birth | :adoption | :marriage and event.named.has(person.id)
-  )
+  arrivals = @events.filter(event => event.welcomes(person))
   arrivals.is_empty() or arrivals.any(event => event.date <= day)
 }
 

@@ -1,6 +1,7 @@
 // Step 4: the choices that each event opens, beside what they'll cost.
 import locale
 import ../event_wording
+import ../parts/caution_list { CautionList }
 import ../parts/event_heading { EventHeading }
 import ../parts/frame { Layout, StagePage }
 import ../parts/offer_picker { OfferPicker }
@@ -33,6 +34,8 @@ view ChangesScreen() at "/changes" in Layout {
         for step in state.history.steps.filter(it => is_shown(it)) key step.event.id {
           <EventCard step={step}/>
         }
+        // These come last, so that the controls don't move as a caution comes and goes.
+        <CautionList here={:changes}/>
       </div>
       <Costs/>
     </div>

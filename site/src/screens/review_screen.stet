@@ -1,4 +1,5 @@
 // Step 5: the statement.
+import ../parts/caution_list { CautionList }
 import ../parts/cost_table { CostTable }
 import ../parts/frame { Layout, StagePage }
 import ../parts/losses { Losses }
@@ -9,6 +10,7 @@ import ../state
 view ReviewScreen() at "/review" in Layout {
   <StagePage stage={:review} hint="Check who has what, and from when.">
     <Losses/>
+    <CautionList here={:review}/>
     <section>
       <h2>"Day by day"</h2>
       <Timeline history={state.history}/>

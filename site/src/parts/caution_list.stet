@@ -1,0 +1,44 @@
+// Warns of what the employee may have missed, and links to where they can mend it.
+import icons { Icon }
+import locale
+import ../event_wording
+import ../rules/cautions { Caution }
+import ../rules/events { Event }
+import ../rules/plans { hmo_area }
+import ../state
+import ./frame { Stage }
+
+fn deadline(event: Event) -> Text {
+  locale.date(event.deadline() else panic("every event that can be entered has a deadline"))
+}
+
+fn message(caution: Caution) -> Text {
+  match caution {
+    :unusable(event) if event.date > state.history.today => "“{event_wording.title(event, state.family)}” is left out until it happens, on {locale.date(event.date)}."
+    :unusable(event) => "The deadline for “{event_wording.title(event, state.family)}” was {deadline(event)}, so it's left out, along with anything chosen under it."
+    :unreported_birth(baby) => "To cover {baby.name} from birth, enter the birth as a life event."
+    :left_out(person, event) => "{person.name} isn't being added to a medical plan. It isn't automatic, and the last day to do it is {deadline(event)}."
+    :covered_too_soon(person, event) => "{person.name} joined your family on {locale.date(event.date)}, but is marked as covered already. If they aren't on your cards yet, untick them in step 2 so that this form adds them."
+    :covered_too_long(person) => "{person.name} hasn't been eligible since the divorce, but it's too late for this form to remove them. Call the benefits office."
+    :hmo_out_of_area => "This leaves you on the Alder HMO, which has no doctors outside {hmo_area}. If no event lets you switch, call the benefits office."
+  }
+}
+
+table where_to_mend(caution: Caution) -> Stage? {
+  :unusable(_) or :unreported_birth(_)     => :events
+  :left_out(_, _)                          => :changes
+  :covered_too_soon(_, _)                  => :coverage
+  :covered_too_long(_) or :hmo_out_of_area => none
+}
+
+pub view CautionList(here: Stage) {
+  for index, caution in cautions.find(state.history) key index {
+    <div class="caution">
+      <Icon name={icons.info}/>
+      <p>{message(caution)}</p>
+      if where_to_mend(caution) is some(stage) and stage != here {
+        <a href="/{stage.name}">"Go to step {Int(stage) + 1}"</a>
+      }
+    </div>
+  }
+}

@@ -1,0 +1,63 @@
+// Things that the rules allow, but that the employee probably doesn't mean or hasn't noticed.
+import ./events { Event }
+import ./family { Person }
+import ./history { History }
+
+pub type Caution =
+  // An event's deadline has passed, or it hasn't happened yet.
+  | unusable(Event)
+  // A new baby is in the family, but the birth hasn't been entered.
+  | unreported_birth(Person)
+  // An event lets someone join the medical plan, and they haven't.
+  | left_out(Person, Event)
+  // A newcomer is marked as covered already, so the form won't ask for them to be added.
+  | covered_too_soon(Person, Event)
+  // A divorce's deadline has passed, and someone whom it names is still covered.
+  | covered_too_long(Person)
+  | hmo_out_of_area
+
+pub fn find(history: History) -> List<Caution> {
+  home = history.household
+  var found = List<Caution>()
+  for event in home.events {
+    if event.status(history.today) != :open { found.push(:unusable(event)) }
+    named = home.family.people.filter(person => event.named.has(person.id))
+    found += named.filter_map(person => about(person, event, history))
+  }
+
+  for person in home.family.people {
+    if is_unreported_baby(person, history) { found.push(:unreported_birth(person)) }
+  }
+
+  horizon = history.horizon()
+  if history.on(horizon).medical.plan == :alder_hmo and not home.stays_in_area(horizon) {
+    found.push(:hmo_out_of_area)
+  }
+
+  found
+}
+
+fn about(person: Person, event: Event, history: History) -> Caution? {
+  home = history.household
+  match event.status(history.today) {
+    :closed if event.must_drop(person) and history.on(history.today).covers(person) =>
+      :covered_too_long(person)
+    :open if event.welcomes(person) and home.current.covers(person) =>
+      :covered_too_soon(person, event)
+    :open if event.may_add(person) and is_uninsured_by_choice(person, event, history) =>
+      :left_out(person, event)
+    else => none
+  }
+}
+
+fn is_uninsured_by_choice(person: Person, event: Event, history: History) -> Bool {
+  start = event.start()
+  history.household.bar(person, start) is none and not history.on(start).medical.covers(person)
+}
+
+fn is_unreported_baby(person: Person, history: History) -> Bool {
+  birth = Event { id: person.id, kind: :birth, date: person.born }
+  person.relation == :child
+    and birth.status(history.today) == :open
+    and not history.household.events.any(event => event.welcomes(person))
+}
