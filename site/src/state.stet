@@ -4,22 +4,44 @@ import storage
 import time { Date }
 import widgets/dialog
 import ./examples { Example }
+import ./rules/filing { Consent, Filing }
 import ./rules/form { Form }
-import ./rules/history { History }
 import ./rules/statement { Statement }
 
-live saved = storage.slot("benefits-change-form", Form())
+live saved = storage.slot("benefits-change-form", Filing())
 
 pub var today = local_date()
 
-pub live form = @saved.value
+pub live form = @saved.value.form
+pub live signed_on = @saved.value.signed_on
 pub live household = @form.household
 pub live family = @household.family
-pub live history = History(@household, @form.wishes, @today)
+pub live history = @saved.value.history(@today)
 pub live statement = Statement(@history)
 
 pub fn change<R: Owned, E>(make_change: pure fn(edit Form) -> R fails E) -> R fails E {
-  @saved.change(make_change)
+  @saved.change(filed => {
+    var edited = copy filed.form
+    answer = make_change(edit edited)
+    filed.update(edited)
+    answer
+  })
+}
+
+// This reads the clock again, since a deadline may have passed in the last minute.
+pub fn sign(consent: Consent) {
+  day = local_date()
+  @today = day
+  @saved.change(filed => filed.sign(consent, day))
+}
+
+pub action reopen() {
+  skip if running
+
+  detail = "Your signature will be removed, along with any change whose deadline has passed."
+  if await dialog.confirm("Reopen this form?", detail: detail, accept: "Reopen") {
+    @saved.change(filed => filed.withdraw_signature())
+  }
 }
 
 // Puts an example in place of the form, or else a blank one. Returns false if the person declines.

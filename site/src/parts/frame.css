@@ -20,5 +20,5 @@
 
 @media print {
   .page { padding: 0 }
-  .progress, .neighbors, .hint, .masthead > :not(.home) { display: none }
+  .progress, .neighbors, .masthead > :not(.home) { display: none }
 }

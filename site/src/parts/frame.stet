@@ -53,6 +53,14 @@ pub view StagePage(stage: Stage, hint: Str, children: view()) {
         <p>"This form doesn't know who you are yet."</p>
         <a class="button primary" href="/family">"Start with your family"</a>
       </div>
+    } else if stage != :review and state.signed_on is not none {
+      <div class="card empty">
+        <p>"You've signed this form, so it can't be changed unless you reopen it."</p>
+        <div class="row">
+          <a class="button" href="/review">"See your statement"</a>
+          <button on.click={state.reopen()}>"Reopen the form"</button>
+        </div>
+      </div>
     } else {
       children()
     }

@@ -1,15 +1,12 @@
 // Everyone who loses any coverage, by name. Each loss is in one of the two lists here.
 import icons { Icon }
 import ../event_wording
-import ../rules/statement { Loss }
 import ../state
 import ../wording
 
-fn is_soon(loss: Loss) -> Bool { loss.event.start() <= state.history.horizon() }
-
 pub view Losses() {
-  live soon = state.statement.losses.filter(loss => is_soon(loss))
-  live later = state.statement.losses.filter(loss => not is_soon(loss))
+  live soon = state.statement.losses_by(state.history.horizon())
+  live later = state.statement.losses.filter(loss => not @soon.has(loss))
 
   <section class="card stack losses" class.some={not @soon.is_empty()}>
     if @soon.is_empty() {

@@ -131,3 +131,7 @@ pub fn Statement.periods_by(self, horizon: Date) -> List<Period> {
 pub fn Statement.changes_by(self, horizon: Date) -> List<Change> {
   @changes.filter(change => change.event.start() <= horizon)
 }
+
+pub fn Statement.losses_by(self, horizon: Date) -> List<Loss> {
+  @losses.filter(loss => loss.event.start() <= horizon)
+}

@@ -1,14 +1,22 @@
 // Step 5: the statement.
+import locale
 import ../parts/caution_list { CautionList }
 import ../parts/cost_table { CostTable }
 import ../parts/frame { Layout, StagePage }
 import ../parts/losses { Losses }
 import ../parts/person_statement { PersonStatement }
+import ../parts/signature { Signature }
 import ../parts/timeline { Timeline }
 import ../state
 
+fn summary() -> Text {
+  count = state.statement.changes_by(state.history.horizon()).size.with_noun("change", "changes")
+  if state.signed_on is some(day) { return "{count}, signed on {locale.date(day)}." }
+  "{count}, as of {locale.date(state.today)}. Check who has what and from when, then sign at the end."
+}
+
 view ReviewScreen() at "/review" in Layout {
-  <StagePage stage={:review} hint="Check who has what, and from when.">
+  <StagePage stage={:review} hint={summary()}>
     <Losses/>
     <CautionList here={:review}/>
     <section>
@@ -22,6 +30,10 @@ view ReviewScreen() at "/review" in Layout {
     <section>
       <h2>"What you pay"</h2>
       <CostTable/>
+    </section>
+    <section>
+      <h2>"Signature"</h2>
+      <Signature/>
     </section>
   </StagePage>
 }

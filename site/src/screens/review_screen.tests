@@ -15,6 +15,7 @@ test "each person's statement has a date and an event for every change" {
   add_event(tab, "Move out of Alder County", date: "2027-03-01")
   tab.click("Review")
 
+  expect tab.texts(css(".hint"))[0].starts_with("8 changes, as of Mar 1, 2027.")
   expect rows(tab, "Statement for Pia") == [
     "Medical | Alder HMO | Open PPO | Apr 1, 2027 | Move out of Alder County",
     "Dental | Not covered | Dental Basic | Feb 17, 2027 | Birth of Theo",

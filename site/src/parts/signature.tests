@@ -1,0 +1,93 @@
+import test_tabs { BrowserTab, css, open_tab, wait }
+import ../screens/steps { add_event, open_with_coverage, open_with_family }
+
+with test_tabs
+
+const maya_ages_out = "I understand that Maya loses medical and dental coverage after Jun 30, 2027."
+
+// Today is the last day for this marriage.
+fn open_draft() -> BrowserTab {
+  tab = open_with_coverage()
+  tab.click("Medical for Pia")
+  add_event(tab, "Marriage", date: "2027-01-30")
+  for target in ["Changes", "Medical for Pia", "Review"] { tab.click(target) }
+  tab
+}
+
+fn sign(tab: BrowserTab, name: Str) {
+  tab.type("Type your name to sign", name)
+  tab.click("Sign the statement")
+}
+
+fn open_signed() -> BrowserTab {
+  tab = open_draft()
+  tab.click(maya_ages_out)
+  sign(tab, "Dan")
+  tab
+}
+
+test "signing takes a tick for each loss, and the employee's own name" {
+  tab = open_draft()
+  sign(tab, "Dan")
+  expect tab.is_visible("Confirm that you've seen that Maya loses coverage.")
+  tab.click(maya_ages_out)
+  sign(tab, "Pia")
+  expect tab.is_visible("Type your name as it is on this form: Dan.")
+  sign(tab, " dan ")
+  expect tab.is_visible("Signed on Mar 1, 2027.")
+}
+
+test "the date to sign by is the earliest deadline among the events that are used" {
+  tab = open_draft()
+  add_event(tab, "Move out of Alder County", date: "2027-02-20")
+  tab.click("Review")
+  expect tab.texts(css(".sign-by b")) == ["Mar 1, 2027"]
+  tab.click("Changes")
+  tab.click(css("[data-kind=marriage] [aria-label='Medical for Pia']"))
+  tab.click("Review")
+  expect tab.texts(css(".sign-by b")) == ["Mar 22, 2027"]
+}
+
+test "a signed form keeps its changes past the deadline, until it's reopened" {
+  open_signed().close()
+  wait(48h)
+  tab = open_tab("/review")
+  expect tab.texts(css(".statement .success")) == ["Alder HMO"]
+  tab.click("Changes")
+  expect tab.count(css(".tile")) == 0
+  for target in ["Reopen the form", "Reopen", "Review"] { tab.click(target) }
+  expect tab.texts(css(".statement .success")) == []
+}
+
+test "a form can't be signed just after midnight, before the page has noticed the date" {
+  open_draft().close()
+  wait(14h + 59m + 30s)
+  tab = open_tab("/review")
+  tab.click(maya_ages_out)
+  wait(35s)
+  expect tab.texts(css(".sign-by b")) == ["Mar 1, 2027"]
+  sign(tab, "Dan")
+  expect tab.is_visible("The statement has just changed. Read it again before you sign.")
+  expect tab.texts(css(".statement .success")) == []
+}
+
+test "a tick goes when another tab changes that loss" {
+  tab = open_draft()
+  tab.click(maya_ages_out)
+  open_tab("/coverage").click("Dental for Maya")
+  sign(tab, "Dan")
+  expect tab.is_visible("Confirm that you've seen that Maya loses coverage.")
+}
+
+test "starting over takes the signature away too" {
+  tab = open_signed()
+  for target in ["Start over", "Erase it"] { tab.click(target) }
+  expect tab.is_visible("Start with yourself")
+}
+
+test "a form with no changes has nothing to sign" {
+  tab = open_with_family()
+  tab.click("Review")
+  expect tab.is_visible("There are no changes to sign for.")
+    and not tab.is_visible("Sign the statement")
+}
