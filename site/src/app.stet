@@ -6,6 +6,7 @@ import ./screens/changes_screen
 import ./screens/coverage_screen
 import ./screens/events_screen
 import ./screens/family_screen
+import ./screens/handbook_screen
 import ./screens/review_screen
 import ./screens/welcome_screen
 

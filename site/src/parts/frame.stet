@@ -27,6 +27,10 @@ pub view Layout(children: view()) {
         <span class="emblem"><Icon name={icons.umbrella}/></span>
         <span><b>"Benefits Change Form"</b><small>{plans.employer}</small></span>
       </a>
+      <a class="button ghost" href="/handbook" aria-label="Handbook">
+        <Icon name={icons.book_open}/>
+        <span class="wide-only">"Handbook"</span>
+      </a>
       if not state.family.people.is_empty() {
         <button class="ghost" aria-label="Start over" on.click={start_over()}>
           <Icon name={icons.rotate_ccw}/>

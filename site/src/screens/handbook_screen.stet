@@ -1,0 +1,80 @@
+// The employer's rules and prices. The numbers come from the same tables that the form uses.
+import fields
+import extra/data_table
+import ../event_wording
+import ../parts/frame { Layout }
+import ../parts/whole_table { column, every_row }
+import ../rules/events { Kind }
+import ../rules/offer
+import ../rules/plans { Plan, Tier }
+import ../wording
+
+data Rule { event: Text, deadline: Text, start: Text, permits: Text }
+Rule is fields.Fields
+
+data Rate { name: Text, plan: Plan }
+Rate is fields.Fields
+
+fn rule_for(kind: Kind) -> Rule {
+  Rule {
+    event: event_wording.label(kind),
+    deadline: if kind.days is some(days) { "{days} days" } else { "None" },
+    start: match kind.start {
+      :same_day => "On the day itself"
+      :next_month => "On the 1st of the next month"
+    },
+    permits: event_wording.permits(kind),
+  }
+}
+
+view HandbookScreen() at "/handbook" in Layout {
+  <title>"Handbook · Benefits Change Form"</title>
+  <div class="handbook">
+    <h1 tabindex="-1" autofocus>"The {plans.employer} handbook"</h1>
+    <ul>
+      <li>"You can use an event from the day that it happens to the last day of its deadline."</li>
+      <li>"You hold each plan, so your family can be on it only while you are."</li>
+      <li>
+        "If you leave {plans.hmo_area} and don't choose a new plan, the HMO becomes the {offer.fallback_plan.label}."
+      </li>
+      <li>
+        "You never choose a price tier. For each benefit, it follows from who is covered that day."
+      </li>
+    </ul>
+    <h2>"Life events"</h2>
+    <Rules/>
+    <h2>"What you pay each month"</h2>
+    <Rates/>
+    <p><a class="button" href="/family">"Go to your form"</a></p>
+  </div>
+}
+
+view Rules() {
+  live columns = [
+    column("event", "Event"), column("deadline", "Deadline"), column("start", "Changes start"),
+    column("permits", "What it permits"),
+  ]
+  live table =
+    data_table.table(Kind.all.map(rule_for), rule => rule.event, @columns, every_row(Kind.all.size))
+
+  <div class="card rules"><data_table.Table table={@table} label="Life events"/></div>
+}
+
+view Rates() {
+  live columns = [column("name", "Plan")].list()
+    + Tier.all.map(tier => data_table.column(tier.name, tier.label, numeric: true, has_data: false))
+  live rates = Plan.all.map(plan => Rate { name: plan.label, plan })
+  live table = data_table.table(@rates, rate => rate.name, @columns, every_row(@rates.size))
+
+  <div class="card rates">
+    <data_table.Table table={@table} label="Prices">
+      view cell(rate, field) {
+        if Tier.from_name(field) is some(tier) {
+          {wording.money(rate.plan.monthly_price(tier))}
+        } else {
+          {rate.name}
+        }
+      }
+    </data_table.Table>
+  </div>
+}

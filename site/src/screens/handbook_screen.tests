@@ -1,0 +1,19 @@
+import test_tabs { css, open_tab }
+
+test "the handbook gives each event's deadline and start, and each plan's prices" with test_tabs {
+  tab = open_tab("/family")
+  tab.click("Handbook")
+  rules = tab.texts(css(".rules tbody tr > *")).chunks(4).map(row => row[..3].join(" | "))
+  expect rules.size == 10
+  expect rules[1] == "Birth | 60 days | On the day itself"
+  expect rules[3] == "Marriage | 30 days | On the 1st of the next month"
+  expect tab.texts(css(".rates tr > *")).chunks(5).map(row => row.join(" | ")) == [
+    "Plan | Employee only | Employee + spouse | Employee + children | Family",
+    "Alder HMO | $96.00 | $228.00 | $187.00 | $334.00",
+    "Open PPO | $148.00 | $342.00 | $281.00 | $497.00",
+    "Saver HDHP | $44.00 | $126.00 | $98.00 | $189.00",
+    "Dental Basic | $9.50 | $21.00 | $24.50 | $37.00",
+    "Dental Plus | $19.00 | $41.50 | $48.00 | $72.50",
+    "ClearSight | $5.25 | $10.50 | $11.75 | $17.00",
+  ]
+}
