@@ -58,3 +58,4 @@ dialog { width: 32rem }
 /* Equal columns line up from one person's table to the next. */
 .card table { table-layout: fixed }
 .card tbody tr:last-child, .card tbody tr:last-child > * { border-bottom: 0 }
+td .badge { height: auto; white-space: normal }

@@ -13,7 +13,12 @@ fn change_wish(offered: Offer, change: pure fn(edit Wish)) {
 }
 
 fn choose(offered: Offer, plan: Plan?) {
-  change_wish(offered, wish => wish.plan = offered.wish_for(plan))
+  change_wish(offered, wish => {
+    // Going without a plan forgets its people, so that no unseen tick comes back with the next
+    // plan.
+    if plan is none { wish = Wish {} }
+    wish.plan = offered.wish_for(plan)
+  })
 }
 
 fn set_covered(offered: Offer, person: Person, is_covered: Bool) {
@@ -25,21 +30,28 @@ fn set_covered(offered: Offer, person: Person, is_covered: Bool) {
 }
 
 pub view OfferPicker(offered: Offer, after: Election) {
-  live wish = state.form.wishes.get(offered.event.id, offered.benefit)
+  // Another event may start on the same day, and the tier has to fit everyone who's covered then.
+  live that_day = state.history.on(offered.event.start())
+  live charge = @that_day.of(offered.benefit).charge(state.family)
 
   benefit = offered.benefit
+  tier = @charge?.tier else offered.before.charge(state.family)?.tier else :employee_only
 
   <section class="offer" data-benefit={benefit}>
-    <BenefitHeading benefit={benefit} charge={after.charge(state.family)}/>
+    <BenefitHeading benefit={benefit} charge={@charge}/>
+    if @charge != after.charge(state.family) {
+      <p class="aside">
+        <Icon name={icons.info}/>"This price includes a change below that starts on the same day."
+      </p>
+    }
     if offered.is_open() {
       <div class="tiles" role="radiogroup" aria-label="{benefit.label} plan">
         for index, plan in benefit.choices() key index {
-          if_chosen = offered.grant(Wish { ..@wish, plan: offered.wish_for(plan) })
           <PlanTile
             group="plan-{offered.event.id}-{benefit.name}"
             benefit={benefit}
             plan={plan}
-            price={if_chosen.charge(state.family)?.price else 0}
+            tier={tier}
             is_chosen={after.plan == plan}
             lock={offered.lock(plan).map(lock_reason)}
             on.choose={choose(offered, plan)}
@@ -50,7 +62,7 @@ pub view OfferPicker(offered: Offer, after: Election) {
         <People offered={offered} after={after}/>
       }
     } else {
-      <p class="shut"><Icon name={icons.lock}/>"This event opens no {benefit.name} changes."</p>
+      <p class="aside"><Icon name={icons.lock}/>"This event opens no {benefit.name} changes."</p>
     }
   </section>
 }

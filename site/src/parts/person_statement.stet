@@ -36,7 +36,8 @@ fn changed_line(change: Change) -> Line {
     id: "{change.benefit.name}-{change.event.id}",
     benefit: change.benefit.label,
     before: plan_name(change.before),
-    after: plan_name(change.after),
+    after: plan_name(change.after)
+      + if state.statement.is_replaced(change) { " (replaced that day)" } else { "" },
     effect: if change.before is none {
       :gained
     } else if change.after is none {

@@ -2,7 +2,7 @@
 import icons { Icon }
 import ../rules/coverage { Charge }
 import ../rules/family { Person }
-import ../rules/plans { Benefit, Plan, Usd }
+import ../rules/plans { Benefit, Plan, Tier }
 import ../wording
 
 table benefit_icon(benefit: Benefit) -> icons.Drawing {
@@ -31,7 +31,7 @@ pub view PlanTile(
   group: HtmlName,
   benefit: Benefit,
   plan: Plan?,
-  price: Usd,
+  tier: Tier,
   is_chosen: Bool,
   lock: Text? = none,
   on.choose,
@@ -52,7 +52,7 @@ pub view PlanTile(
     if lock is some(reason) {
       <span class="cost"><Icon name={icons.lock}/>{reason}</span>
     } else {
-      <span class="cost">{wording.money(price)}</span>
+      <span class="cost">{wording.money(plan?.monthly_price(tier) else 0)}</span>
     }
   </label>
 }

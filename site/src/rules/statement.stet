@@ -135,3 +135,11 @@ pub fn Statement.changes_by(self, horizon: Date) -> List<Change> {
 pub fn Statement.losses_by(self, horizon: Date) -> List<Loss> {
   @losses.filter(loss => loss.event.start() <= horizon)
 }
+
+// Whether another event changes this person's plan again on the same day.
+pub fn Statement.is_replaced(self, change: Change) -> Bool {
+  change != @changes.last_where(other => {
+    (other.person, other.benefit, other.event.start())
+      == (change.person, change.benefit, change.event.start())
+  })
+}

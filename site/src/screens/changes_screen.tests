@@ -94,3 +94,21 @@ test "removing an event asks first, and takes its choices with it" {
   tab.click("Changes")
   expect not tab.is_checked("Medical for Theo")
 }
+
+test "when two events start on the same day, both show that day's tier" {
+  tab = after_event("Gained other coverage", date: "2027-02-20", tick: ["Maya"])
+  tab.click("Medical for Maya")
+  add_event(tab, "Divorce", date: "2027-02-10")
+  tab.click("Changes")
+  expect tab.texts(css("[data-benefit=medical] .tier")) == ["Employee only", "Employee only"]
+  expect tab.texts(css("[data-benefit=medical] .price b")) == ["$96.00", "$96.00"]
+  expect tab.is_visible("This price includes a change below that starts on the same day.")
+}
+
+test "a plan that's canceled and chosen again costs what its tile said" {
+  tab = after_event("Gained other coverage", date: "2027-02-20", tick: ["Dan", "Maya"])
+  for target in ["Medical for Maya", "No medical plan"] { tab.click(target) }
+  expect tab.texts(css(".cost"))[0] == "$334.00"
+  tab.click("Alder HMO")
+  expect tab.texts(css(".price b"))[0] == "$334.00"
+}

@@ -50,7 +50,7 @@ view CurrentElection(benefit: Benefit) {
           group="plan-{benefit.name}"
           benefit={benefit}
           plan={plan}
-          price={plan?.monthly_price(@charge?.tier else :employee_only) else 0}
+          tier={@charge?.tier else :employee_only}
           is_chosen={@election.plan == plan}
           on.choose={set_plan(benefit, plan)}
         />

@@ -67,3 +67,17 @@ test "a loss counts as in the next year up to the end of this month a year on" {
     expect tab.count(css(list)) == 1 and tab.count(css(".losses li")) == 1
   }
 }
+
+test "a plan that another event replaces on its first day is marked, and never charged for" {
+  tab = open_with_coverage()
+  tab.click("Medical for Pia")
+  add_event(tab, "Marriage", date: "2027-02-13")
+  for target in ["Changes", "Medical for Pia"] { tab.click(target) }
+  add_event(tab, "Move out of Alder County", date: "2027-02-20")
+  tab.click("Review")
+  expect rows(tab, "Statement for Pia")[..2] == [
+    "Medical | Not covered | Alder HMO (replaced that day) | Mar 1, 2027 | Marriage to Pia",
+    "Medical | Alder HMO | Open PPO | Mar 1, 2027 | Move out of Alder County",
+  ]
+  expect rows(tab, "What you pay")[1].starts_with("From Mar 1, 2027 | $497.00 Family")
+}
