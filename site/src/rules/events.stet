@@ -38,6 +38,11 @@ pub fn aging_out(child: Person) -> Event {
 // The first day on which the event's changes apply.
 pub fn Event.start(self) -> Date {
   claim result >= @date
+  claim if @kind is :birth | :adoption {
+    result == @date
+  } else {
+    result == calendar.first_of_next_month(@date)
+  }
 
   match @kind.start {
     :same_day => @date

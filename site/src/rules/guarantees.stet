@@ -1,6 +1,6 @@
 // The form's rules, proved for every household, every set of wishes and every day.
 import time { Date }
-import ./events
+import ./events { Event }
 import ./family { Person }
 import ./handbook
 import ./history { History }
@@ -118,7 +118,26 @@ pub proof fn no_child_is_covered_past_the_age_limit(
   claim not history.on(day).of(benefit).covers(child)
 
   if history.steps.find_where(step => step.event == events.aging_out(child)) is some(at) {
-    stays_aged_out(history, child, benefit, at, history.steps_by(day))
+    stays_off(history, child, benefit, at, history.steps_by(day))
+  }
+}
+
+// A divorce that's reported in time ends the coverage of those whom it names, for good.
+pub proof fn nobody_is_covered_past_a_divorce(
+  history: History,
+  divorce: Event,
+  person: Person,
+  benefit: Benefit,
+  day: Date,
+) {
+  require history.household.events.has(divorce) and divorce.kind == :divorce
+  require divorce.status(history.today) == :open and divorce.start() <= day
+  require history.household.family.people.has(person) and person.relation != :employee
+  require divorce.named.has(person.id)
+  claim not history.on(day).of(benefit).covers(person)
+
+  if history.steps.find_where(step => step.event == divorce) is some(at) {
+    stays_off(history, person, benefit, at, history.steps_by(day))
   }
 }
 
@@ -148,16 +167,19 @@ spec fn last_to_change(
   last_to_change(history, person, benefit, from, to - 1)
 }
 
-proof fn stays_aged_out(history: History, child: Person, benefit: Benefit, at: Size, count: Size) {
-  require history.household.family.people.has(child) and child.relation == :child
-  require at < count <= history.steps.size and history.steps[at].event == events.aging_out(child)
-  claim not history.after_steps(count).of(benefit).covers(child)
+// Once the step `at` has ended someone's eligibility, no later step covers them.
+proof fn stays_off(history: History, person: Person, benefit: Benefit, at: Size, count: Size) {
+  require history.household.family.people.has(person) and at < count <= history.steps.size
+  require history.steps[at].event.must_drop(person)
+  require history.household.events.has(history.steps[at].event)
+    or person.is_too_old(history.steps[at].event.start())
+  claim not history.after_steps(count).of(benefit).covers(person)
   decreases count
 
   prove history.steps[count - 1].heeds_eligibility(history.household)
 
   if count - 1 > at {
-    stays_aged_out(history, child, benefit, at, count - 1)
-    prove child.is_too_old(history.steps[count - 1].event.start())
+    stays_off(history, person, benefit, at, count - 1)
+    prove history.household.bar(person, history.steps[count - 1].event.start()) is not none
   }
 }

@@ -71,7 +71,12 @@ pub type History {
   claim every step in @steps {
     step.is_permitted(@household) and step.heeds_eligibility(@household)
   }
-  // No child's 26th birthday is missed.
+  // No open event is missed, and nor is any child's 26th birthday.
+  claim every event in @household.events {
+    if event.status(@today) == :open {
+      any step in @steps { step.event == event }
+    }
+  }
   claim every child in @household.family.people {
     if child.relation == :child {
       any step in @steps { step.event == events.aging_out(child) }
