@@ -18,6 +18,7 @@ h2 { font-size: 1.1rem }
 h1, h2, h3, p, li, label { margin-block: 0; overflow-wrap: anywhere }
 h1:focus { outline: none }
 .card { background: var(--card) }
+.badge { height: auto; max-width: 100%; white-space: normal }
 dialog { width: 32rem }
 
 /* Each benefit keeps its color on every screen. */
@@ -52,10 +53,10 @@ dialog { width: 32rem }
   & .avatar { width: 2.4rem; height: 2.4rem; font-size: 0.85rem }
 }
 
-.entries { display: grid; gap: 0.6rem; margin: 0; padding: 0; list-style: none }
+.entries { display: grid; grid-template-columns: minmax(0, 1fr); gap: 0.6rem; margin: 0; padding: 0; list-style: none }
 .tiles { display: grid; grid-template-columns: repeat(auto-fill, minmax(9.6rem, 1fr)); gap: 0.5rem }
 
 /* Equal columns line up from one person's table to the next. */
 .card table { table-layout: fixed }
 .card tbody tr:last-child, .card tbody tr:last-child > * { border-bottom: 0 }
-td .badge { height: auto; white-space: normal }
+

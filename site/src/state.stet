@@ -13,6 +13,7 @@ live saved = storage.slot("benefits-change-form", Filing())
 pub var today = local_date()
 
 pub live form = @saved.value.form
+pub live is_unreadable = @saved.is_unreadable
 pub live signed_on = @saved.value.signed_on
 pub live household = @form.household
 pub live family = @household.family

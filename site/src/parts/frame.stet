@@ -38,6 +38,11 @@ pub view Layout(children: view()) {
         </button>
       }
     </header>
+    if state.is_unreadable {
+      <p class="alert warning" role="alert">
+        "The form that was saved in this browser couldn't be read, so this one is blank."
+      </p>
+    }
     <main>children()</main>
     <dialog.ConfirmDialog/>
     <toasts.ToastList/>

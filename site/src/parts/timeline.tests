@@ -53,3 +53,14 @@ test "a child who aged out years ago doesn't stretch the chart, but is still lis
   expect tab.count(css("[data-person='3'] .bar")) == 0
   expect tab.has_text(css(".soon"), "Maya loses medical and dental coverage after Jun 30, 2024.")
 }
+
+test "dragging across the chart moves the cursor to the day under the pointer" {
+  tab = open_timeline()
+  lane = tab.bounding_box(css(".totals"))
+  (margin, day_width) = (lane.x - tab.bounding_box("Day").x, lane.width / 243.0)
+  tab.point_at("Day", margin + 10.0 * day_width, 100.0)
+  tab.pointer_down()
+  tab.point_at("Day", margin + 200.5 * day_width, 100.0)
+  tab.pointer_up()
+  expect tab.texts(css(".cursor")) == ["Jul 20, 2027"]
+}
