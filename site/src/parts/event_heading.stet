@@ -39,7 +39,9 @@ pub view EventHeading(event: Event, children: view()) {
       <h2>{event_wording.title(event, state.family)}</h2>
       <p class="dates">
         {locale.date(event.date)}
-        if event.deadline() is some(deadline) { " · deadline {locale.date(deadline)}" }
+        if event.deadline() is some(deadline) {
+          " · " <span class="whole">"deadline {locale.date(deadline)}"</span>
+        }
         " "
         <span class="badge {tone(event)}">{event_wording.time_left(event, state.today)}</span>
       </p>

@@ -39,11 +39,6 @@ pub view OfferPicker(offered: Offer, after: Election) {
 
   <section class="offer" data-benefit={benefit}>
     <BenefitHeading benefit={benefit} charge={@charge}/>
-    if @charge != after.charge(state.family) {
-      <p class="aside">
-        <Icon name={icons.info}/>"This price includes a change below that starts on the same day."
-      </p>
-    }
     if offered.is_open() {
       <div class="tiles" role="radiogroup" aria-label="{benefit.label} plan">
         for index, plan in benefit.choices() key index {
@@ -63,6 +58,11 @@ pub view OfferPicker(offered: Offer, after: Election) {
       }
     } else {
       <p class="aside"><Icon name={icons.lock}/>"This event opens no {benefit.name} changes."</p>
+    }
+    if @charge != after.charge(state.family) {
+      <p class="aside">
+        <Icon name={icons.info}/>"This price includes a change below that starts on the same day."
+      </p>
     }
   </section>
 }

@@ -23,6 +23,13 @@ h3 { font-size: 1.05rem }
   &.locked { border: 1px dashed var(--border); background: var(--muted); color: var(--muted-foreground); cursor: default; opacity: 1 }
 }
 
-.cost { display: flex; align-items: center; gap: 0.3rem; margin-top: 0.25rem; font-variant-numeric: tabular-nums }
+.cost {
+  display: flex;
+  align-items: center;
+  gap: 0.3rem;
+  margin-top: 0.25rem;
+  font-variant-numeric: tabular-nums;
+}
+
 .locked .cost { font-size: 0.85rem }
 .cost :global(svg) { flex: none; width: 0.85rem; height: 0.85rem }

@@ -4,7 +4,14 @@ form { max-width: none; margin: 0 }
 .line button, input.hand { height: 2.9rem }
 .hand { font: italic 1.4rem var(--font-display) }
 .signed { border-color: var(--success) }
-.signed .hand { max-width: 26rem; margin-bottom: 0.5rem; border-bottom: 1px solid var(--input); color: var(--primary-text); font-size: 2rem }
+
+.signed .hand {
+  max-width: 26rem;
+  margin-bottom: 0.5rem;
+  border-bottom: 1px solid var(--input);
+  color: var(--primary-text);
+  font-size: 2rem;
+}
 
 @media print {
   button, .next, form .line { display: none }

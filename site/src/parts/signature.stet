@@ -39,7 +39,12 @@ view SignatureForm() {
       typed_name: @typed_name,
     }
 
-    state.sign(consent) catch reason { @problem = explain(reason) }
+    state.sign(consent) catch reason {
+      @problem = explain(reason)
+      return
+    }
+
+    Window.focus("print")
   }
 
   <form class="card" on.submit={submit()} on.input={@problem = none}>
@@ -83,6 +88,8 @@ view Signed(day: Date) {
       </p>
     </div>
     <button on.click={state.reopen()}>"Reopen the form"</button>
-    <button class="primary" on.click={Window.print()}><Icon name={icons.printer}/>"Print"</button>
+    <button id="print" class="primary" on.click={Window.print()}>
+      <Icon name={icons.printer}/>"Print"
+    </button>
   </div>
 }

@@ -34,7 +34,7 @@ test "signing takes a tick for each loss, and the employee's own name" {
   sign(tab, "Pia")
   expect tab.is_visible("Type your name as it is on this form: Dan.")
   sign(tab, " dan ")
-  expect tab.is_visible("Signed on Mar 1, 2027.")
+  expect tab.is_visible("Signed on Mar 1, 2027.") and tab.is_focused("Print")
 }
 
 test "the date to sign by is the earliest deadline among the events that are used" {

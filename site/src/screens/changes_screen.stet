@@ -48,7 +48,7 @@ view EventCard(step: Step) {
     <p>
       {event_wording.permits(step.event.kind)}
       if step.event.kind is not :aged_out | :moved_nearby {
-        " " <b>"Changes start on {locale.date(step.event.start())}."</b>
+        " " <b class="whole">"Changes start on {locale.date(step.event.start())}."</b>
       }
     </p>
     for benefit in Benefit.all if step.event.kind is not :aged_out | :moved_nearby {
