@@ -53,6 +53,7 @@ test "a signed form keeps its changes past the deadline, until it's reopened" {
   wait(48h)
   tab = open_tab("/review")
   expect tab.texts(css(".statement .success")) == ["Alder HMO"]
+  expect tab.is_visible("Day signed") and tab.texts(css(".cursor")) == ["Mar 1, 2027"]
   tab.click("Changes")
   expect tab.count(css(".tile")) == 0
   for target in ["Reopen the form", "Reopen", "Review"] { tab.click(target) }

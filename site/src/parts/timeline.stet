@@ -13,7 +13,7 @@ import ../wording
 import ./event_heading
 import ./pickers { BenefitEmblem }
 
-pub view Timeline(history: History) {
+pub view Timeline(history: History, is_signed: Bool = false) {
   var picked: Date? = none
   live chart = Chart(history)
   live day = if @picked is some(chosen) and @chart.from <= chosen < @chart.until {
@@ -27,7 +27,7 @@ pub view Timeline(history: History) {
   <div class="card timeline">
     <div class="row jumps">
       <button class="small" aria-pressed={@day == history.today} on.click={@picked = none}>
-        "Today"
+        if is_signed { "Day signed" } else { "Today" }
       </button>
       for cause in @chart.events {
         <button

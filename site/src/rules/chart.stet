@@ -25,10 +25,7 @@ fn month_start(day: Date, months_later: Int) -> Date {
 // The chart takes in today and the coming year's changes, with a margin. It doesn't stretch back
 // for a child who aged out long ago.
 pub fn Chart.new(history: History) -> Chart {
-  changes = Statement(history).changes_by(history.horizon())
-  changing = history.steps
-    .map(step => step.event)
-    .filter(event => changes.any(change => change.event == event))
+  changing = Statement(history).events_by(history.horizon())
   var (earliest, latest) = (history.today, history.today)
   for event in changing {
     if event.kind != :aged_out { earliest = min(earliest, event.start()) }

@@ -143,3 +143,13 @@ pub fn Statement.is_replaced(self, change: Change) -> Bool {
       == (change.person, change.benefit, change.event.start())
   })
 }
+
+// The events that those changes name, each once.
+pub fn Statement.events_by(self, horizon: Date) -> List<Event> {
+  var named = List<Event>()
+  for change in @changes_by(horizon) {
+    if not named.has(change.event) { named.push(change.event) }
+  }
+
+  named
+}

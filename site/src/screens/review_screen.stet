@@ -2,6 +2,7 @@
 import locale
 import ../parts/caution_list { CautionList }
 import ../parts/cost_table { CostTable }
+import ../parts/event_table { EventTable }
 import ../parts/frame { Layout, StagePage }
 import ../parts/losses { Losses }
 import ../parts/person_statement { PersonStatement }
@@ -16,17 +17,25 @@ fn summary() -> Text {
 }
 
 view ReviewScreen() at "/review" in Layout {
+  live causes = state.statement.events_by(state.history.horizon())
+
   <StagePage stage={:review} hint={summary()}>
     <Losses/>
     <CautionList here={:review}/>
     <section>
       <h2>"Day by day"</h2>
-      <Timeline history={state.history}/>
+      <Timeline history={state.history} is_signed={state.signed_on is not none}/>
     </section>
     <section>
       <h2>"Before and after, for each person"</h2>
       for person in state.family.people { <PersonStatement person={person}/> }
     </section>
+    if not @causes.is_empty() {
+      <section>
+        <h2>"The life events behind these changes"</h2>
+        <EventTable listed={@causes}/>
+      </section>
+    }
     <section>
       <h2>"What you pay"</h2>
       <CostTable/>

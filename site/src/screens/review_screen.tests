@@ -5,7 +5,8 @@ with test_tabs
 
 fn rows(tab: BrowserTab, table: Str) -> List<Text> {
   cells = tab.texts(css("[aria-label='{table}'] tbody tr > *"))
-  cells.chunks(5).map(row => row.filter(cell => not cell.is_empty()).join(" | "))
+  cells.chunks(tab.count(css("[aria-label='{table}'] thead th")))
+    .map(row => row.filter(cell => not cell.is_empty()).join(" | "))
 }
 
 test "each person's statement has a date and an event for every change" {
@@ -30,6 +31,11 @@ test "each person's statement has a date and an event for every change" {
   expect rows(tab, "Statement for Theo")[0]
     == "Medical | Not covered | Alder HMO | Feb 17, 2027 | Birth of Theo"
   expect rows(tab, "Statement for Dan")[1] == "Dental | Dental Basic | No change"
+  expect rows(tab, "Events relied on") == [
+    "Birth of Theo | Feb 17, 2027 | Apr 18, 2027 | Feb 17, 2027",
+    "Move out of Alder County | Mar 1, 2027 | Mar 31, 2027 | Apr 1, 2027",
+    "Maya turns 26 | Jun 17, 2027 | None | Jul 1, 2027",
+  ]
   expect rows(tab, "What you pay") == [
     "Before | $334.00 Family | $24.50 Employee + children | Not enrolled | $358.50",
     "From Feb 17, 2027 | $334.00 Family | $37.00 Family | Not enrolled | $371.00",
