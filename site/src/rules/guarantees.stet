@@ -176,6 +176,7 @@ proof fn stays_off(history: History, person: Person, benefit: Benefit, at: Size,
   claim not history.after_steps(count).of(benefit).covers(person)
   decreases count
 
+  // The last step either drops them, or finds them uncovered and barred from joining.
   prove history.steps[count - 1].heeds_eligibility(history.household)
 
   if count - 1 > at {

@@ -113,5 +113,7 @@ pub fn History.on(self, day: Date) -> Coverage { @after_steps(@steps_by(day)) }
 
 // Every child ages out in the end, so the form dwells only on the changes that start by this day.
 pub fn History.horizon(self) -> Date {
+  claim result.day == 1 and result.year * 12 + result.month == @today.year * 12 + @today.month + 13
+
   calendar.first_of_next_month(calendar.years_after(@today, 1))
 }
