@@ -11,12 +11,15 @@ fn open_timeline() -> BrowserTab {
   tab
 }
 
-// Measures a person's medical bars, in days from the left edge of the chart.
 fn bars(tab: BrowserTab, person: Int) -> List<(F64, F64)> {
-  selector = "[data-person='{person}'] [data-benefit=medical]"
-  lane = tab.bounding_box(css(selector))
+  edges(tab, "[data-person='{person}'] [data-benefit=medical] .bar")
+}
+
+// Measures where elements begin and end, in days from the left edge of the chart.
+fn edges(tab: BrowserTab, selector: Str) -> List<(F64, F64)> {
+  lane = tab.bounding_box(css(".totals"))
   day_width = lane.width / 243.0
-  tab.bounding_boxes(css("{selector} .bar")).map(bar => {
+  tab.bounding_boxes(css(selector)).map(bar => {
     (((bar.x - lane.x) / day_width).round(), ((bar.x + bar.width - lane.x) / day_width).round())
   })
 }
@@ -29,6 +32,13 @@ test "each bar begins and ends on its own dates" {
   expect bars(tab, 4) == [(47.0, 243.0)]
   expect tab.texts(css("[data-person='3'] .bar")) == ["Alder HMO", "Open PPO", "Dental Basic"]
   expect tab.texts(css(".totals span")) == ["$358.50", "$521.50", "$506.50"]
+}
+
+test "the months, the prices and the cursor are on the same scale as the bars" {
+  tab = open_timeline()
+  expect edges(tab, ".month").map(it => it.0) == [0.0, 31.0, 59.0, 90.0, 120.0, 151.0, 181.0, 212.0]
+  expect edges(tab, ".totals div") == [(0.0, 47.0), (47.0, 181.0), (181.0, 243.0)]
+  expect edges(tab, ".cursor")[0].0 == 59.0
 }
 
 test "the slider reads off the people, the tier and the price on its day" {

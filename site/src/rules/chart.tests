@@ -87,3 +87,20 @@ test "a form reads back as it was saved" (entries: [Entered; 4]) {
   filled = filled_with(entries)
   expect json.decode<Form>(json.encode(filled)) == filled
 }
+
+test "a month without coverage shows as a gap between two bars" {
+  left = Entered {
+    kind: :gained_other,
+    days_ago: 25,
+    named: 3,
+    plan: :keep,
+    added: [],
+    dropped: [3],
+  }
+
+  returned = Entered { ..left, kind: :lost_other, days_ago: 2, added: [3], dropped: [] }
+  filled = filled_with([left, returned])
+  bars = Chart(History(filled.household, filled.wishes, today)).bars(maya, :medical)
+  expect bars.map(bar => "{bar.from} {bar.until}")
+    == ["2026-12-01 2027-01-01", "2027-02-01 2027-05-01"]
+}

@@ -40,3 +40,16 @@ test "open events come in the order that they start, with each child's birthday 
 
   expect busy.open_events(day("2027-01-08")).map(it => it.id) == [11, 10, maya.id, theo.id]
 }
+
+test "a child ages out before any other change on that day" {
+  moved = home([event(10, :moved_out, "2027-04-02", [])])
+  expect moved.open_events(day("2027-04-08")).map(it => it.id) == [maya.id, 10, theo.id]
+}
+
+test "a stepchild who's adopted later has been family since the wedding" {
+  blended = home([
+    event(10, :marriage, "2027-01-02", [pia, theo]),
+    event(11, :adoption, "2027-02-20", [theo]),
+  ])
+  expect blended.bar(theo, day("2027-02-01")) is none
+}
