@@ -14,6 +14,9 @@ pub fn Filing.new() -> Filing { Filing {} }
 
 // A signature stops the clock, so a form that's signed in time keeps its changes.
 pub fn Filing.history(self, today: Date) -> History {
+  claim result.household == @form.household
+  claim if @signed_on is some(day) { result.today == day } else { result.today == today }
+
   History(@form.household, @form.wishes, @signed_on else today)
 }
 
@@ -21,11 +24,16 @@ pub fn Filing.history(self, today: Date) -> History {
 pub fn Filing.update(edit self, take edited: Form) {
   claim @form == edited
   claim @signed_on is none or (@signed_on == old @signed_on and @form == old @form)
+  claim if @form == old @form { @signed_on == old @signed_on }
 
   if edited != @form { self = Filing { form: edited } }
 }
 
-pub fn Filing.withdraw_signature(edit self) { @signed_on = none }
+pub fn Filing.withdraw_signature(edit self) {
+  claim @signed_on is none and @form == old @form
+
+  @signed_on = none
+}
 
 // What the employee was shown, and how they answered.
 pub data Consent { shown: Statement, acknowledged: List<Loss>, typed_name: Text }
@@ -34,19 +42,33 @@ pub type Unsigned = outdated | no_changes | unacknowledged(name: Text) | wrong_n
 
 pub fn Filing.sign(edit self, consent: Consent, today: Date) {
   spec as_of_today = History(old @form.household, old @form.wishes, today)
+  spec horizon = as_of_today.horizon()
+  spec has_changes = any change in consent.shown.changes { change.event.start() <= horizon }
+  spec has_ticks = every loss in consent.shown.losses {
+    loss.event.start() > horizon or consent.acknowledged.has(loss)
+  }
+
+  spec has_name = old @form.household.family.people.first() is some(signer)
+    and unicode.name_key(consent.typed_name) == unicode.name_key(signer.name)
   claim @form == old @form
   claim @signed_on == if succeeds { some(today) } else { old @signed_on }
   claim if succeeds { consent.shown == Statement(as_of_today) }
+  claim if succeeds { has_changes and has_ticks and has_name }
+  claim if consent.shown == Statement(as_of_today) and has_changes and has_ticks and has_name {
+    succeeds
+  }
+
+  // However much later the form is opened, it shows the statement that was signed.
   claim if succeeds {
-    every loss in consent.shown.losses {
-      loss.event.start() > as_of_today.horizon() or consent.acknowledged.has(loss)
-    }
+    every later: Date { Statement(@history(later)) == consent.shown }
   }
 
   history = History(@form.household, @form.wishes, today)
   if Statement(history) != consent.shown { fail Unsigned.outdated }
   employee = @form.household.family.people.first() else fail Unsigned.no_changes
-  if consent.shown.changes_by(history.horizon()).is_empty() { fail Unsigned.no_changes }
+  changes = consent.shown.changes_by(history.horizon())
+  if changes.is_empty() { fail Unsigned.no_changes }
+  prove consent.shown.changes.has(changes[0]) and changes[0].event.start() <= horizon
   for loss in consent.shown.losses_by(history.horizon()) {
     if not consent.acknowledged.has(loss) { fail Unsigned.unacknowledged(loss.person.name) }
   }

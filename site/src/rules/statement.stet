@@ -129,10 +129,16 @@ pub fn Statement.periods_by(self, horizon: Date) -> List<Period> {
 }
 
 pub fn Statement.changes_by(self, horizon: Date) -> List<Change> {
+  claim every change in result { @changes.has(change) and change.event.start() <= horizon }
+  claim every change in @changes { change.event.start() > horizon or result.has(change) }
+
   @changes.filter(change => change.event.start() <= horizon)
 }
 
 pub fn Statement.losses_by(self, horizon: Date) -> List<Loss> {
+  claim every loss in result { @losses.has(loss) and loss.event.start() <= horizon }
+  claim every loss in @losses { loss.event.start() > horizon or result.has(loss) }
+
   @losses.filter(loss => loss.event.start() <= horizon)
 }
 

@@ -1,0 +1,52 @@
+import ./plans { Plan }
+import ./samples { dan, day, theo }
+
+// The last day to add Theo is February 25.
+fn draft() -> Filing {
+  var filled = Form()
+  for person in [dan, theo] {
+    _ = filled.save_person(none, person.name, person.relation, person.born)
+  }
+
+  baby = filled.household.family.people[1].id
+  filled.set_current_plan(:medical, Plan.saver)
+  birth = filled.save_event(none, :birth, theo.born, [baby])
+  filled.change_wish(birth, :medical, wish => wish.added = [baby])
+  Filing { form: filled }
+}
+
+fn consent_on(filed: Filing, today: Str) -> Consent {
+  Consent { shown: Statement(filed.history(day(today))), acknowledged: [], typed_name: "Dan" }
+}
+
+fn signed_in_time() -> Filing {
+  var filed = draft()
+  filed.sign(consent_on(draft(), "2027-02-25"), day("2027-02-25"))
+  filed
+}
+
+fn adds_theo(filed: Filing, today: Str) -> Bool {
+  not filed.history(day(today)).on(theo.born).medical.dependents.is_empty()
+}
+
+test "a draft is judged as of today, and a signed form as of its signing day" {
+  days = ["2026-12-26", "2026-12-27", "2027-02-25", "2027-02-26", "2200-12-31"]
+  expect days.map(today => adds_theo(draft(), today)) == [false, true, true, false, false]
+  expect days.all(today => adds_theo(signed_in_time(), today))
+}
+
+test "an old signature doesn't let a lapsed change be signed for again" {
+  var filed = signed_in_time()
+  consent = consent_on(filed, "2027-02-26")
+  expect filed.sign(consent, day("2027-02-26")) fails :outdated
+  expect filed == signed_in_time()
+}
+
+test "an edit starts the clock again, unless it changes nothing" {
+  var filed = signed_in_time(), edited = draft().form
+  filed.update(edited)
+  expect adds_theo(filed, "2027-02-26")
+  edited.set_lives_in_area(false)
+  filed.update(edited)
+  expect filed.signed_on is none and not adds_theo(filed, "2027-02-26")
+}
