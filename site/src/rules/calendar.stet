@@ -20,6 +20,8 @@ pub fn first_of_next_month(day: Date) -> Date {
 // The anniversary of February 29 is February 28, except in a leap year.
 pub fn years_after(day: Date, years: Int) -> Date {
   require 0 <= years <= 9999 - day.year
+  claim result.year == day.year + years and result.month == day.month
+  claim result.day == day.day or (day.month, day.day, result.day) == (2, 29, 28)
 
   year = day.year + years
   Date { year, month: day.month, day: min(day.day, time.days_in_month(year, day.month)) }

@@ -7,10 +7,17 @@ import ./plans { Benefit, Plan, Tier, Usd }
 pub data Election { plan: Plan? = none, dependents: List<PersonId> = [] }
 
 pub fn Election.plan_for(self, person: Person) -> Plan? {
+  claim result is none or result == @plan
+
   if person.relation == :employee or @dependents.has(person.id) { @plan } else { none }
 }
 
-pub fn Election.covers(self, person: Person) -> Bool { @plan_for(person) is not none }
+pub fn Election.covers(self, person: Person) -> Bool {
+  claim result
+    == (@plan is not none and (person.relation == :employee or @dependents.has(person.id)))
+
+  @plan_for(person) is not none
+}
 
 pub data Coverage {
   medical: Election = Election {},
@@ -37,6 +44,9 @@ pub fn Coverage.covers(self, person: Person) -> Bool {
 }
 
 pub fn Coverage.set(edit self, benefit: Benefit, take election: Election) {
+  claim @of(benefit) == election
+  claim every other: Benefit { other == benefit or @of(other) == (old self).of(other) }
+
   match benefit {
     :medical => @medical = election
     :dental => @dental = election
@@ -69,5 +79,12 @@ pub fn Election.charge(self, family: Family) -> Charge? {
 }
 
 pub fn Coverage.monthly_total(self, family: Family) -> Usd {
+  claim result.units
+    == cents_for(@medical, family) + cents_for(@dental, family) + cents_for(@vision, family)
+
   Benefit.all.filter_map(benefit => @of(benefit).charge(family)).sum(charge => charge.price)
+}
+
+spec fn cents_for(election: Election, family: Family) -> Int {
+  if election.charge(family) is some(charge) { charge.price.units } else { 0 }
 }

@@ -32,6 +32,9 @@ pub data Event { key id: Int, kind: Kind, date: Date, named: List<PersonId> = []
 
 // People and events share one series of ids, so a birthday can use its child's.
 pub fn aging_out(child: Person) -> Event {
+  claim result.kind == :aged_out and result.named == [child.id]
+  claim result.date.year == child.born.year + 26 and result.date.month == child.born.month
+
   Event { id: child.id, kind: :aged_out, date: child.limit_birthday(), named: [child.id] }
 }
 

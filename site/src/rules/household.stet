@@ -3,6 +3,7 @@ import time { Date }
 import ./coverage { Coverage }
 import ./events { Event }
 import ./family { Family, Person }
+import ./handbook
 
 pub data Household {
   family: Family = Family(),
@@ -17,6 +18,8 @@ pub data Household {
 pub type Bar = not_born | not_joined | divorced | too_old
 
 pub fn Household.bar(self, person: Person, day: Date) -> Bar? {
+  claim (result is none) == handbook.is_eligible(self, person, day)
+
   if person.relation == :employee { return none }
   if day < person.born { return :not_born }
   if person.is_too_old(day) { return :too_old }
@@ -33,6 +36,13 @@ fn Household.has_joined(self, person: Person, day: Date) -> Bool {
 
 // The HMO can be chosen only by a family that's in its area on that day, and doesn't leave later.
 pub fn Household.stays_in_area(self, from: Date) -> Bool {
+  claim if every event in @events { not handbook.crosses_line(event) } { result == @lives_in_area }
+  claim every event in @events {
+    if handbook.is_last_move(self, event) {
+      result == (event.kind == :moved_in and event.date <= from)
+    }
+  }
+
   moves = @events.filter(event => event.kind is :moved_in | :moved_out)
   last = moves.max_by(event => (event.date, event.id)) else return @lives_in_area
   last.kind == :moved_in and last.date <= from
