@@ -5,7 +5,8 @@ import ./coverage { Election }
 import ./events { Event }
 import ./family { Family, Person }
 import ./household { Household }
-import ./plans { Benefit }
+import ./plans { Benefit, Plan }
+import ./wishes { Wish }
 
 // Whether the event permits what happens to this person between two elections.
 pub spec fn permits(
@@ -21,6 +22,58 @@ pub spec fn permits(
   if had is none { return lets_join(event, person) }
   if has is not none { return lets_switch(event, benefit) }
   lets_leave(event, person) or (after.plan is none and lets_cancel(event, family))
+}
+
+// Whether `after` has all of the wish that the event opens, whatever it forces, and nothing else.
+pub spec fn grants(
+  home: Household,
+  event: Event,
+  benefit: Benefit,
+  wish: Wish,
+  before: Election,
+  after: Election,
+) -> Bool {
+  plan: Plan? = match wish.plan {
+    :choose(chosen) if lets_choose(home, event, benefit, before.plan, chosen) => chosen
+    :cancel if lets_choose(home, event, benefit, before.plan, none) => none
+    else => if takes_hmo(event, benefit, before.plan) { Plan.open_ppo } else { before.plan }
+  }
+
+  after.plan == plan and every person in home.family.people {
+    if person.relation != :employee and plan is not none {
+      after.covers(person)
+        == if before.covers(person) {
+          not makes_leave(event, person)
+            and not (lets_leave(event, person) and wish.dropped.has(person.id))
+        } else {
+          lets_add(home, event, person) and wish.added.has(person.id)
+        }
+    }
+  }
+}
+
+// Whether the event lets the employee go from the plan that they hold to the one that they want.
+pub spec fn lets_choose(
+  home: Household,
+  event: Event,
+  benefit: Benefit,
+  held: Plan?,
+  wanted: Plan?,
+) -> Bool {
+  if wanted == held { return not takes_hmo(event, benefit, held) }
+  plan = wanted else return lets_cancel(event, home.family)
+  employee = home.family.people.first() else return false
+  plan.benefit == benefit
+    and (plan != :alder_hmo or home.stays_in_area(event.start()))
+    and if held is none { lets_join(event, employee) } else { lets_switch(event, benefit) }
+}
+
+spec fn takes_hmo(event: Event, benefit: Benefit, held: Plan?) -> Bool {
+  event.kind == :moved_out and benefit == :medical and held == :alder_hmo
+}
+
+pub spec fn lets_add(home: Household, event: Event, person: Person) -> Bool {
+  lets_join(event, person) and is_eligible(home, person, event.start())
 }
 
 spec fn lets_join(event: Event, person: Person) -> Bool {
@@ -41,7 +94,7 @@ spec fn lets_switch(event: Event, benefit: Benefit) -> Bool {
   }
 }
 
-spec fn lets_leave(event: Event, person: Person) -> Bool {
+pub spec fn lets_leave(event: Event, person: Person) -> Bool {
   is_named = event.named.has(person.id)
   match event.kind {
     :marriage => not is_named

@@ -17,6 +17,8 @@ pub type Lock = not_opened | outside_area
 
 // A plan of none stands for having no coverage.
 pub fn Offer.lock(self, plan: Plan?) -> Lock? {
+  claim (result is none) == handbook.lets_choose(@household, @event, @benefit, @before.plan, plan)
+
   if plan == @before.plan {
     return if @must_switch() { :outside_area } else { none }
   }
@@ -41,6 +43,11 @@ pub fn Offer.must_switch(self) -> Bool {
 pub type Option = may_add | may_drop | must_drop | stays_on | stays_off | barred(Bar)
 
 pub fn Offer.option(self, person: Person) -> Option {
+  spec is_covered = @before.covers(person)
+  claim (result == :may_add) == (not is_covered and handbook.lets_add(@household, @event, person))
+  claim (result == :must_drop) == (is_covered and handbook.makes_leave(@event, person))
+  claim (result is :may_drop | :must_drop) == (is_covered and handbook.lets_leave(@event, person))
+
   if @before.covers(person) {
     if @event.must_drop(person) { return :must_drop }
     return if @event.may_drop(person) { :may_drop } else { :stays_on }
@@ -53,6 +60,12 @@ pub fn Offer.option(self, person: Person) -> Option {
 
 // Whether there's anything here to choose, or to be told about.
 pub fn Offer.is_open(self) -> Bool {
+  // The page hides an offer that isn't open, so such an offer has to have no choice in it.
+  claim result or every plan: Plan? { plan == @before.plan or @lock(plan) is not none }
+  claim result or every person in @household.family.people {
+    person.relation == :employee or @option(person) is not :may_add | :may_drop | :must_drop
+  }
+
   if @benefit.choices().any(plan => plan != @before.plan and @lock(plan) is none) { return true }
   @household.family.dependents().any(person => @option(person) is :may_add | :may_drop | :must_drop)
 }
@@ -82,6 +95,7 @@ fn Offer.keeps(self, person: Person, wish: Wish) -> Bool {
 
 pub fn Offer.grant(self, wish: Wish) -> Election {
   spec people = @household.family.people
+  claim handbook.grants(@household, @event, @benefit, wish, @before, result)
   claim every person in people {
     handbook.permits(@event, @household.family, person, @benefit, @before, result)
   }
