@@ -14,7 +14,7 @@ pub fn Filing.new() -> Filing { Filing {} }
 
 // A signature stops the clock, so a form that's signed in time keeps its changes.
 pub fn Filing.history(self, today: Date) -> History {
-  claim result.household == @form.household
+  claim result.household == @form.household and result.wishes == @form.wishes
   claim if @signed_on is some(day) { result.today == day } else { result.today == today }
 
   History(@form.household, @form.wishes, @signed_on else today)

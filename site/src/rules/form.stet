@@ -120,6 +120,14 @@ pub fn Form.set_lives_in_area(edit self, lives_in_area: Bool) {
 }
 
 pub fn Form.change_wish(edit self, event: Int, benefit: Benefit, change: pure fn(edit Wish)) {
+  claim @household == old @household
+  claim every other_event: Int {
+    every other_benefit: Benefit {
+      (other_event == event and other_benefit == benefit)
+        or @wishes.get(other_event, other_benefit) == (old @wishes).get(other_event, other_benefit)
+    }
+  }
+
   var wish = @wishes.get(event, benefit)
   change(edit wish)
   @wishes.set(event, benefit, wish)

@@ -39,9 +39,24 @@ pub spec fn Step.heeds_eligibility(self, home: Household) -> Bool {
   }
 }
 
+// The step does what was asked under its own event, as far as that's permitted, and no more.
+pub spec fn Step.follows(self, home: Household, wishes: Wishes) -> Bool {
+  every benefit: Benefit {
+    handbook.grants(
+      home,
+      @event,
+      benefit,
+      wishes.get(@event.id, benefit),
+      @before.of(benefit),
+      @after.of(benefit),
+    )
+  }
+}
+
 fn take_step(home: Household, event: Event, before: Coverage, wishes: Wishes) -> Step {
   claim result.event == event and result.before == before
   claim result.is_permitted(home) and result.heeds_eligibility(home)
+  claim result.follows(home, wishes)
 
   after = coverage.build(benefit => {
     Offer { household: home, event, benefit, before: before.of(benefit) }.grant(
@@ -54,6 +69,7 @@ fn take_step(home: Household, event: Event, before: Coverage, wishes: Wishes) ->
 
 pub type History {
   pub readonly household: Household,
+  pub readonly wishes: Wishes,
   pub readonly today: Date,
   pub readonly steps: List<Step>,
 }
@@ -71,6 +87,7 @@ pub type History {
   claim every step in @steps {
     step.is_permitted(@household) and step.heeds_eligibility(@household)
   }
+  claim every step in @steps { step.follows(@household, @wishes) }
   // No open event is missed, and nor is any child's 26th birthday.
   claim every event in @household.events {
     if event.status(@today) == :open {
@@ -84,7 +101,7 @@ pub type History {
   }
 
 pub fn History.new(home: Household, wishes: Wishes, today: Date) -> History {
-  claim result.household == home and result.today == today
+  claim result.household == home and result.wishes == wishes and result.today == today
 
   var steps = List<Step>()
   for event in home.open_events(today) {
@@ -92,7 +109,7 @@ pub fn History.new(home: Household, wishes: Wishes, today: Date) -> History {
     steps.push(take_step(home, event, before, wishes))
   }
 
-  History { household: home, today, steps }
+  History { household: home, wishes, today, steps }
 }
 
 // How many of the steps have started by this day.

@@ -14,7 +14,15 @@ data Entry { event: Int, benefit: Benefit, wish: Wish }
 pub type Wishes { entries: List<Entry> = [] }
 pub Wishes is Json
 
-pub fn Wishes.new() -> Wishes { Wishes {} }
+pub fn Wishes.new() -> Wishes {
+  claim every event: Int {
+    every benefit: Benefit {
+      result.get(event, benefit) == Wish { plan: :keep, added: [], dropped: [] }
+    }
+  }
+
+  Wishes {}
+}
 
 pub fn Wishes.get(self, event: Int, benefit: Benefit) -> Wish {
   @entries.first_where(entry => entry.event == event and entry.benefit == benefit)?.wish
@@ -22,6 +30,14 @@ pub fn Wishes.get(self, event: Int, benefit: Benefit) -> Wish {
 }
 
 pub fn Wishes.set(edit self, event: Int, benefit: Benefit, take wish: Wish) {
+  claim @get(event, benefit) == wish
+  claim every other_event: Int {
+    every other_benefit: Benefit {
+      (other_event == event and other_benefit == benefit)
+        or @get(other_event, other_benefit) == (old self).get(other_event, other_benefit)
+    }
+  }
+
   @entries.retain(entry => entry.event != event or entry.benefit != benefit)
   if wish != Wish {} { @entries.push(Entry { event, benefit, wish }) }
 }
