@@ -142,3 +142,12 @@ pub spec fn is_last_move(home: Household, move: Event) -> Bool {
     }
   }
 }
+
+// Among events whose changes start on one day, those that end eligibility go first, and then the
+// oldest.
+pub spec fn is_in_order(first: Event, second: Event) -> Bool {
+  if first.start() != second.start() { return first.start() < second.start() }
+  (first_ends, second_ends) =
+    (first.kind is :divorce | :aged_out, second.kind is :divorce | :aged_out)
+  if first_ends == second_ends { first.date <= second.date } else { first_ends }
+}

@@ -80,6 +80,9 @@ pub type History {
   claim every i in 0..@steps.size {
     every j in 0..i { @steps[j].event.start() <= @steps[i].event.start() }
   }
+  claim every i in 0..@steps.size {
+    every j in 0..i { handbook.is_in_order(@steps[j].event, @steps[i].event) }
+  }
   // Each comes from one of the household's events, which is open today and permits it.
   claim every step in @steps {
     @household.has_event(step.event) and step.event.status(@today) == :open

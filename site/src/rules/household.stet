@@ -64,6 +64,10 @@ pub fn Household.open_events(self, today: Date) -> List<Event> {
     every j in 0..i { result[j].start() <= result[i].start() }
   }
 
+  claim every i in 0..result.size {
+    every j in 0..i { handbook.is_in_order(result[j], result[i]) }
+  }
+
   children = @family.people.filter(person => person.relation == :child)
   var open = children.map(events.aging_out) + @events.filter(event => event.status(today) == :open)
   open.sort_by(event => (event.start(), not event.kind.ends, event.date))

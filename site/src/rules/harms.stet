@@ -1,0 +1,148 @@
+// What must never happen to a family, in its own terms. These claims use neither the handbook nor
+// an Offer, so they would still catch a mistake that's made in both.
+import time { Date }
+import ./events { Event }
+import ./family { Person }
+import ./handbook
+import ./history { History }
+import ./plans { Benefit }
+
+// An employee who holds a plan and asks within 60 days has the baby on it from the day of birth.
+pub proof fn no_baby_is_turned_away(
+  history: History,
+  birth: Event,
+  baby: Person,
+  benefit: Benefit,
+) {
+  require history.household.family.people.has(baby) and baby.relation == :child
+  require history.household.events.has(birth) and birth.kind == :birth
+  require birth.named.has(baby.id) and birth.date == baby.born
+  require 0 <= time.days_between(baby.born, history.today) <= 60
+  require history.wishes.get(birth.id, benefit).added.has(baby.id)
+  require keeps_a_plan(history, benefit) and stays_in_family(history, baby, baby.born)
+  claim history.on(baby.born).of(benefit).covers(baby)
+
+  count = history.steps_by(baby.born)
+  employee = history.household.family.people[0]
+  if history.steps.find_where(step => step.event == birth) is some(at) {
+    // The employee still has a plan, so the birth puts the baby on it.
+    if not is_covered(history, employee, benefit, at + 1) {
+      canceled = last_to_flip(history, employee, benefit, 0, at + 1)
+      drop_has_a_cause(history, employee, benefit, canceled)
+    }
+
+    prove history.steps[at].follows(history.household, history.wishes)
+    prove history.steps[at].after.of(benefit).plan is not none
+    prove handbook.lets_add(history.household, birth, baby)
+    prove history.steps[at].after.of(benefit).covers(baby)
+
+    // Only a birth or an adoption can follow on that day, and those drop nobody.
+    if not is_covered(history, baby, benefit, count) {
+      later = last_to_flip(history, baby, benefit, at + 1, count)
+      prove handbook.is_in_order(birth, history.steps[later].event)
+      drop_has_a_cause(history, baby, benefit, later)
+    }
+  }
+}
+
+// Whoever is covered now stays covered while they're eligible, unless the employee asks otherwise.
+pub proof fn nobody_is_dropped_unasked(
+  history: History,
+  person: Person,
+  benefit: Benefit,
+  day: Date,
+) {
+  require history.household.family.people.has(person)
+  require history.household.current.of(benefit).covers(person) and keeps_a_plan(history, benefit)
+  require every event in history.household.events {
+    not history.wishes.get(event.id, benefit).dropped.has(person.id)
+  }
+
+  require stays_in_family(history, person, day) and not person.is_too_old(day)
+  claim history.on(day).of(benefit).covers(person)
+
+  count = history.steps_by(day)
+  if not is_covered(history, person, benefit, count) {
+    drop_has_a_cause(history, person, benefit, last_to_flip(history, person, benefit, 0, count))
+  }
+}
+
+// The employee never pays for a new dependent who wasn't asked for, or who isn't born yet.
+pub proof fn nobody_is_added_unasked(
+  history: History,
+  person: Person,
+  benefit: Benefit,
+  day: Date,
+) {
+  require history.household.family.people.has(person) and person.relation != :employee
+  require not history.household.current.of(benefit).covers(person)
+  require history.on(day).of(benefit).covers(person)
+  claim person.born <= day
+  claim any event in history.household.events {
+    event.date <= day and history.wishes.get(event.id, benefit).added.has(person.id)
+  }
+
+  at = last_to_flip(history, person, benefit, 0, history.steps_by(day))
+  prove history.steps[at].follows(history.household, history.wishes)
+}
+
+// There's a plan on file, and the employee hasn't asked to cancel it under any event.
+spec fn keeps_a_plan(history: History, benefit: Benefit) -> Bool {
+  history.household.current.of(benefit).plan is not none
+    and every event in history.household.events {
+      history.wishes.get(event.id, benefit).plan != :cancel
+    }
+}
+
+// No event that was entered takes this person out of the family by this day.
+spec fn stays_in_family(history: History, person: Person, day: Date) -> Bool {
+  every event in history.household.events {
+    if event.kind is :divorce | :aged_out and event.named.has(person.id) { day < event.date }
+  }
+}
+
+spec fn is_covered(history: History, person: Person, benefit: Benefit, count: Size) -> Bool {
+  require count <= history.steps.size
+
+  history.after_steps(count).of(benefit).covers(person)
+}
+
+// Finds the step that last put a person on a plan, or took them off it.
+spec fn last_to_flip(
+  history: History,
+  person: Person,
+  benefit: Benefit,
+  from: Size,
+  to: Size,
+) -> Size {
+  require from <= to <= history.steps.size
+  require is_covered(history, person, benefit, from) != is_covered(history, person, benefit, to)
+  claim from <= result < to
+  claim history.steps[result].before.of(benefit).covers(person)
+    == is_covered(history, person, benefit, from)
+  claim history.steps[result].after.of(benefit).covers(person)
+    == is_covered(history, person, benefit, to)
+  decreases to
+
+  if is_covered(history, person, benefit, to - 1) != is_covered(history, person, benefit, to) {
+    return to - 1
+  }
+
+  last_to_flip(history, person, benefit, from, to - 1)
+}
+
+proof fn drop_has_a_cause(history: History, person: Person, benefit: Benefit, at: Size) {
+  require history.household.family.people.has(person) and at < history.steps.size
+  require history.steps[at].before.of(benefit).covers(person)
+  require not history.steps[at].after.of(benefit).covers(person)
+
+  spec event = history.steps[at].event
+  spec wish = history.wishes.get(event.id, benefit)
+  claim if event.kind is :marriage | :gained_other {
+    history.household.events.has(event) and (wish.plan == :cancel or wish.dropped.has(person.id))
+  } else {
+    person.is_too_old(event.start()) or not stays_in_family(history, person, event.start())
+  }
+
+  prove history.steps[at].follows(history.household, history.wishes)
+}
