@@ -5,7 +5,7 @@ import ./family { Person }
 import ./handbook
 import ./history { History }
 import ./plans { Benefit }
-import ./statement { Period, Statement }
+import ./statement { Change, Loss, Period, Statement }
 
 // Every change names an event that permits it, and whose deadline hasn't passed.
 pub proof fn every_change_is_permitted(history: History, listed: Statement) {
@@ -50,6 +50,44 @@ pub proof fn every_change_is_listed(
   prove listed.changes.has(statement.change_of(history.steps[at], person, benefit))
 }
 
+// A listed change goes from the person's plan on the day before to their plan on the day itself,
+// unless it follows on from another change that's listed for that day, or leads into one.
+pub proof fn every_change_is_real(history: History, listed: Statement, change: Change, eve: Date) {
+  require listed == Statement(history) and listed.changes.has(change)
+  require time.days_between(eve, change.event.start()) == 1
+
+  spec (person, benefit, day) = (change.person, change.benefit, change.event.start())
+  claim change.before != change.after
+  claim change.before == history.on(eve).of(benefit).plan_for(person)
+    or any other in listed.changes {
+      is_about(other, person, benefit, day) and other.after == change.before
+    }
+
+  claim change.after == history.on(day).of(benefit).plan_for(person)
+    or any other in listed.changes {
+      is_about(other, person, benefit, day) and other.before == change.after
+    }
+
+  if history.steps.find_where(step => change == statement.change_of(step, person, benefit))
+      is some(at) {
+    if change.before != history.on(eve).of(benefit).plan_for(person) {
+      previous = last_to_change(history, person, benefit, history.steps_by(eve), at)
+      prove listed.changes.has(statement.change_of(history.steps[previous], person, benefit))
+      prove history.steps[previous].event.start() == day
+    }
+
+    if change.after != history.on(day).of(benefit).plan_for(person) {
+      next = first_to_change(history, person, benefit, at + 1, history.steps_by(day))
+      prove listed.changes.has(statement.change_of(history.steps[next], person, benefit))
+      prove history.steps[next].event.start() == day
+    }
+  }
+}
+
+spec fn is_about(change: Change, person: Person, benefit: Benefit, day: Date) -> Bool {
+  change.person == person and change.benefit == benefit and change.event.start() == day
+}
+
 // Whoever is covered on one day and not on a later one is named among the losses in between.
 pub proof fn every_loss_is_listed(
   history: History,
@@ -69,6 +107,30 @@ pub proof fn every_loss_is_listed(
 
   at = last_to_change(history, person, benefit, history.steps_by(early), history.steps_by(late))
   prove statement.has_loss(listed.losses, history.steps[at], person, benefit)
+}
+
+// Whoever is told that they lose a benefit is without it that day, unless a listed change puts them
+// back on at once.
+pub proof fn every_loss_is_real(history: History, listed: Statement, loss: Loss, benefit: Benefit) {
+  require listed == Statement(history) and listed.losses.has(loss) and loss.benefits.has(benefit)
+
+  spec (person, day) = (loss.person, loss.event.start())
+  claim any change in listed.changes {
+    is_about(change, person, benefit, day) and change.event == loss.event and change.after is none
+  }
+
+  claim not history.on(day).of(benefit).covers(person) or any other in listed.changes {
+    is_about(other, person, benefit, day) and other.before is none
+  }
+
+  if history.steps.find_where(step => loss.comes_of(step)) is some(at) {
+    prove listed.changes.has(statement.change_of(history.steps[at], person, benefit))
+    if history.on(day).of(benefit).covers(person) {
+      next = first_to_change(history, person, benefit, at + 1, history.steps_by(day))
+      prove listed.changes.has(statement.change_of(history.steps[next], person, benefit))
+      prove history.steps[next].event.start() == day
+    }
+  }
 }
 
 // On every day of a period, the tier that it's priced at fits the people who are covered that day.
@@ -165,6 +227,32 @@ spec fn last_to_change(
   }
 
   last_to_change(history, person, benefit, from, to - 1)
+}
+
+// Finds the step that takes a person off the plan that they have after `from` steps.
+spec fn first_to_change(
+  history: History,
+  person: Person,
+  benefit: Benefit,
+  from: Size,
+  to: Size,
+) -> Size {
+  require from <= to <= history.steps.size
+  require history.after_steps(from).of(benefit).plan_for(person)
+    != history.after_steps(to).of(benefit).plan_for(person)
+  claim from <= result < to
+  claim history.steps[result].before.of(benefit).plan_for(person)
+    == history.after_steps(from).of(benefit).plan_for(person)
+  claim history.steps[result].before.of(benefit).plan_for(person)
+    != history.steps[result].after.of(benefit).plan_for(person)
+  decreases to - from
+
+  step = history.steps[from]
+  if step.before.of(benefit).plan_for(person) != step.after.of(benefit).plan_for(person) {
+    return from
+  }
+
+  first_to_change(history, person, benefit, from + 1, to)
 }
 
 // Once the step `at` has ended someone's eligibility, no later step covers them.

@@ -1,4 +1,5 @@
-// The lists that the review page shows. guarantees.stet proves that they leave nothing out.
+// The lists that the review page shows. guarantees.stet proves that they leave nothing out, and
+// make nothing up.
 import time { Date }
 import ./coverage { Coverage }
 import ./events { Event }
@@ -22,6 +23,11 @@ pub fn Statement.new(history: History) -> Statement {
   claim every change in result.changes {
     people.has(change.person)
       and any step in history.steps { change == change_of(step, change.person, change.benefit) }
+  }
+
+  claim every change in result.changes { change.before != change.after }
+  claim every loss in result.losses {
+    people.has(loss.person) and any step in history.steps { loss.comes_of(step) }
   }
 
   claim every step in history.steps {
@@ -66,7 +72,19 @@ pub spec fn has_loss(losses: [Loss], step: Step, person: Person, benefit: Benefi
   }
 }
 
+// The step takes these benefits from the person, and no others, and there's at least one.
+pub spec fn Loss.comes_of(self, step: Step) -> Bool {
+  @event == step.event and not @benefits.is_empty() and every benefit: Benefit {
+    @benefits.has(benefit)
+      == (step.before.of(benefit).covers(@person) and not step.after.of(benefit).covers(@person))
+  }
+}
+
 pub fn change_of(step: Step, person: Person, benefit: Benefit) -> Change {
+  claim result.person == person and result.benefit == benefit and result.event == step.event
+  claim result.before == step.before.of(benefit).plan_for(person)
+  claim result.after == step.after.of(benefit).plan_for(person)
+
   before = step.before.of(benefit).plan_for(person)
   after = step.after.of(benefit).plan_for(person)
   Change { person, benefit, before, after, event: step.event }
@@ -77,6 +95,7 @@ fn changes_in(step: Step, family: Family) -> List<Change> {
     family.people.has(change.person) and change == change_of(step, change.person, change.benefit)
   }
 
+  claim every change in result { change.before != change.after }
   claim every person in family.people {
     every benefit: Benefit { has_change(result, step, person, benefit) }
   }
@@ -95,6 +114,7 @@ fn loss_of(step: Step, person: Person) -> Loss {
 }
 
 fn losses_in(step: Step, family: Family) -> List<Loss> {
+  claim every loss in result { family.people.has(loss.person) and loss.comes_of(step) }
   claim every person in family.people {
     every benefit: Benefit { has_loss(result, step, person, benefit) }
   }
