@@ -163,6 +163,23 @@ pub proof fn every_tier_matches(
   }
 }
 
+// Every day falls in one period, and in no other.
+pub proof fn every_day_has_one_period(history: History, listed: Statement, day: Date) {
+  require listed == Statement(history)
+  claim any period in listed.periods { includes(listed, period, day) }
+  claim every i in 0..listed.periods.size {
+    every j in 0..i {
+      not (includes(listed, listed.periods[i], day) and includes(listed, listed.periods[j], day))
+    }
+  }
+
+  prove listed.periods[0].from is none
+
+  if listed.periods.find_last_where(period => (period.from else day) <= day) is some(at) {
+    prove includes(listed, listed.periods[at], day)
+  }
+}
+
 // The period has begun by this day, and no later one has.
 spec fn includes(listed: Statement, period: Period, day: Date) -> Bool {
   (if period.from is some(from) { from <= day } else { true }) and every other in listed.periods {

@@ -44,15 +44,11 @@ pub fn Statement.new(history: History) -> Statement {
     any period in result.periods { period.from == change.event.start() }
   }
 
-  family = history.household.family
-  changes = history.steps.flat_map(step => changes_in(step, family))
-  losses = history.steps.flat_map(step => losses_in(step, family))
-  prove every step in history.steps {
-    (every change in changes_in(step, family) { changes.has(change) })
-      and (every loss in losses_in(step, family) { losses.has(loss) })
-  }
+  claim runs_in_order(result.periods)
+  claim every period in result.periods { period.has_cause(result.changes) }
 
-  Statement { changes, losses, periods: periods_of(history, changes) }
+  changes = changes_of(history)
+  Statement { changes, losses: losses_of(history), periods: periods_of(history, changes) }
 }
 
 // If the step changes this person's plan, that's in the list.
@@ -105,6 +101,31 @@ fn changes_in(step: Step, family: Family) -> List<Change> {
     .filter(change => change.before != change.after)
 }
 
+fn changes_of(history: History) -> List<Change> {
+  spec people = history.household.family.people
+  claim every change in result {
+    people.has(change.person)
+      and change.before != change.after
+      and any step in history.steps { change == change_of(step, change.person, change.benefit) }
+  }
+
+  claim every step in history.steps {
+    every person in people {
+      every benefit: Benefit { has_change(result, step, person, benefit) }
+    }
+  }
+
+  claim is_by_date(result)
+
+  history.steps.flat_map(step => changes_in(step, history.household.family))
+}
+
+spec fn is_by_date(changes: [Change]) -> Bool {
+  every i in 0..changes.size {
+    every j in 0..i { changes[j].event.start() <= changes[i].event.start() }
+  }
+}
+
 fn loss_of(step: Step, person: Person) -> Loss {
   benefits = Benefit.all.filter(benefit => {
     step.before.of(benefit).covers(person) and not step.after.of(benefit).covers(person)
@@ -122,19 +143,51 @@ fn losses_in(step: Step, family: Family) -> List<Loss> {
   family.people.map(person => loss_of(step, person)).filter(loss => not loss.benefits.is_empty())
 }
 
+fn losses_of(history: History) -> List<Loss> {
+  spec people = history.household.family.people
+  claim every loss in result {
+    people.has(loss.person) and any step in history.steps { loss.comes_of(step) }
+  }
+
+  claim every step in history.steps {
+    every person in people {
+      every benefit: Benefit { has_loss(result, step, person, benefit) }
+    }
+  }
+
+  history.steps.flat_map(step => losses_in(step, history.household.family))
+}
+
+// "Before" comes first, and each of the others begins on a later day than those above it.
+pub spec fn runs_in_order(periods: [Period]) -> Bool {
+  periods.size > 0 and periods[0].from is none and every i in 1..periods.size {
+    periods[i].from is some(day)
+      and every j in 1..i { periods[j].from is some(earlier) and earlier < day }
+  }
+}
+
+pub spec fn Period.has_cause(self, changes: [Change]) -> Bool {
+  @from is none or any change in changes { @from == change.event.start() }
+}
+
 pub spec fn Period.agrees_with(self, history: History) -> Bool {
   @coverage == if @from is some(day) { history.on(day) } else { history.household.current }
 }
 
 fn periods_of(history: History, changes: [Change]) -> List<Period> {
-  claim result.first() is some(first) and first.from is none
+  proved require is_by_date(changes)
+  claim runs_in_order(result)
+  claim every period in result { period.has_cause(changes) }
   claim every period in result { period.agrees_with(history) }
   claim every change in changes {
     any period in result { period.from == change.event.start() }
   }
 
   var periods: List<Period> = [Period { from: none, coverage: history.household.current }]
-  for change in changes {
+  for at, change in changes {
+    invariant runs_in_order(periods)
+    invariant every period in periods { period.has_cause(changes[..at]) }
+
     day = change.event.start()
     if not periods.any(period => period.from == day) {
       periods.push(Period { from: day, coverage: history.on(day) })
