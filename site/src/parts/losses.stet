@@ -6,7 +6,7 @@ import ../wording
 
 pub view Losses() {
   live soon = state.statement.losses_by(state.history.horizon())
-  live later = state.statement.losses.filter(loss => not @soon.has(loss))
+  live later = state.statement.losses_after(state.history.horizon())
 
   <section class="card stack losses" class.some={not @soon.is_empty()}>
     if @soon.is_empty() {

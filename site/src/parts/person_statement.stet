@@ -51,8 +51,7 @@ fn changed_line(change: Change) -> Line {
 }
 
 fn lines_for(person: Person, benefit: Benefit) -> List<Line> {
-  changes = state.statement.changes_by(state.history.horizon())
-    .filter(change => change.person == person and change.benefit == benefit)
+  changes = state.statement.changes_for(person, benefit, state.history.horizon())
   if not changes.is_empty() { return changes.map(change => changed_line(change)) }
   before = plan_name(state.household.current.of(benefit).plan_for(person))
   [

@@ -143,13 +143,17 @@ pub proof fn every_tier_matches(
 ) {
   require listed == Statement(history)
     and listed.periods.has(period)
-    and includes(listed, period, day)
+    and includes(listed.periods, period, day)
 
   spec family = history.household.family
   spec election = history.on(day).of(benefit)
   claim match period.coverage.of(benefit).charge(family) {
     some(charge) => charge.tier.matches(family.people.filter(person => election.covers(person)))
     none => every person in family.people { not election.covers(person) }
+  }
+
+  claim every person in family.people {
+    period.coverage.of(benefit).plan_for(person) == election.plan_for(person)
   }
 
   taken = if period.from is some(from) { history.steps_by(from) } else { 0 }
@@ -166,23 +170,24 @@ pub proof fn every_tier_matches(
 // Every day falls in one period, and in no other.
 pub proof fn every_day_has_one_period(history: History, listed: Statement, day: Date) {
   require listed == Statement(history)
-  claim any period in listed.periods { includes(listed, period, day) }
+  claim any period in listed.periods { includes(listed.periods, period, day) }
   claim every i in 0..listed.periods.size {
     every j in 0..i {
-      not (includes(listed, listed.periods[i], day) and includes(listed, listed.periods[j], day))
+      not (includes(listed.periods, listed.periods[i], day)
+        and includes(listed.periods, listed.periods[j], day))
     }
   }
 
   prove listed.periods[0].from is none
 
   if listed.periods.find_last_where(period => (period.from else day) <= day) is some(at) {
-    prove includes(listed, listed.periods[at], day)
+    prove includes(listed.periods, listed.periods[at], day)
   }
 }
 
 // The period has begun by this day, and no later one has.
-spec fn includes(listed: Statement, period: Period, day: Date) -> Bool {
-  (if period.from is some(from) { from <= day } else { true }) and every other in listed.periods {
+pub spec fn includes(periods: [Period], period: Period, day: Date) -> Bool {
+  (if period.from is some(from) { from <= day } else { true }) and every other in periods {
     if other.from is some(next) and next <= day { period.from is some(own) and next <= own }
   }
 }

@@ -198,14 +198,35 @@ fn periods_of(history: History, changes: [Change]) -> List<Period> {
 }
 
 pub fn Statement.periods_by(self, horizon: Date) -> List<Period> {
+  claim result == @periods.filter(period => (period.from else horizon) <= horizon)
+  claim if runs_in_order(@periods) { runs_in_order(result) }
+
   @periods.filter(period => if period.from is some(from) { from <= horizon } else { true })
 }
 
 pub fn Statement.changes_by(self, horizon: Date) -> List<Change> {
   claim every change in result { @changes.has(change) and change.event.start() <= horizon }
   claim every change in @changes { change.event.start() > horizon or result.has(change) }
+  claim result.size == @changes.count(change => change.event.start() <= horizon)
 
   @changes.filter(change => change.event.start() <= horizon)
+}
+
+// The rows of one person's statement for one benefit, in the order that they happen.
+pub fn Statement.changes_for(
+  self,
+  person: Person,
+  benefit: Benefit,
+  horizon: Date,
+) -> List<Change> {
+  claim every change: Change {
+    result.has(change)
+      == (@changes_by(horizon).has(change)
+        and change.person == person
+        and change.benefit == benefit)
+  }
+
+  @changes_by(horizon).filter(change => change.person == person and change.benefit == benefit)
 }
 
 pub fn Statement.losses_by(self, horizon: Date) -> List<Loss> {
@@ -213,6 +234,13 @@ pub fn Statement.losses_by(self, horizon: Date) -> List<Loss> {
   claim every loss in @losses { loss.event.start() > horizon or result.has(loss) }
 
   @losses.filter(loss => loss.event.start() <= horizon)
+}
+
+pub fn Statement.losses_after(self, horizon: Date) -> List<Loss> {
+  claim every loss in result { loss.event.start() > horizon }
+  claim is_permutation(@losses_by(horizon) + result, @losses)
+
+  @losses.filter(loss => loss.event.start() > horizon)
 }
 
 // Whether another event changes this person's plan again on the same day.
@@ -225,6 +253,15 @@ pub fn Statement.is_replaced(self, change: Change) -> Bool {
 
 // The events that those changes name, each once.
 pub fn Statement.events_by(self, horizon: Date) -> List<Event> {
+  claim every change in @changes { change.event.start() > horizon or result.has(change.event) }
+  claim every event in result {
+    event.start() <= horizon and any change in @changes { change.event == event }
+  }
+
+  claim every i in 0..result.size {
+    every j in 0..i { result[i] != result[j] }
+  }
+
   var named = List<Event>()
   for change in @changes_by(horizon) {
     if not named.has(change.event) { named.push(change.event) }
