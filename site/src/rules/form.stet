@@ -19,12 +19,21 @@ pub type Form {
   // An id is never used twice, so an old wish can't come to mean someone else.
   next_id: Int = 1,
 }
+  // Wishes find their event by its id, and so do the rows that are drawn.
+  // allow(slow-guard): A form has a handful of people and events.
+  claim @household.has_distinct_ids() and @household.has_ids_below(@next_id)
+  // A birthday that could be entered would be a way to drop anyone, with no deadline.
+  claim every event in @household.events { event.kind != :aged_out }
 
 pub Form is Json
 
 pub fn Form.new() -> Form { Form {} }
 
-pub fn Form.clear(edit self) { self = Form { next_id: @next_id } }
+pub fn Form.clear(edit self) {
+  claim @next_id == old @next_id
+
+  self = Form { next_id: @next_id }
+}
 
 // Adds a person, or corrects the one who has that id. Returns their id.
 pub fn Form.save_person(
@@ -35,6 +44,13 @@ pub fn Form.save_person(
   born: EnteredDate,
 ) -> PersonId {
   claim if fails { identical(self, old self) }
+  claim @household.current == old @household.current and @wishes == old @wishes
+  claim if succeeds and id is none { result == old @next_id }
+
+  // A correction can't take anyone out of the family, or change how they're related.
+  claim every was in old @household.family.people {
+    any now in @household.family.people { now.id == was.id and now.relation == was.relation }
+  }
 
   if id is some(known) and @household.family.find(known) is none { fail Refusal.outdated }
   person = Person { id: id else @next_id, name: unicode.trim(name), relation, born }
@@ -57,6 +73,9 @@ pub fn Form.save_event(
   named: [PersonId],
 ) -> Int {
   claim if fails { identical(self, old self) }
+  claim @household == Household { ..old @household, events: @household.events }
+    and @wishes == old @wishes
+  claim if succeeds and id is none { result == old @next_id }
 
   var event = Event { id: id else @next_id, kind, date, named }
   if kind == :birth and named is [child] and @household.family.find(child) is some(baby) {
@@ -76,6 +95,8 @@ pub fn Form.save_event(
 }
 
 fn Form.accept(edit self, take home: Household) {
+  proved require home.has_distinct_ids() and home.has_ids_below(@next_id + 1)
+
   if mistakes.find(home) is some(mistake) { fail Refusal.mistake(mistake) }
   @household = home
   @next_id += 1
@@ -100,6 +121,9 @@ pub fn Form.remove_person(edit self, id: PersonId) {
 }
 
 pub fn Form.remove_event(edit self, id: Int) {
+  claim @household == Household { ..old @household, events: @household.events }
+  claim every event in old @household.events { @household.events.has(event) == (event.id != id) }
+
   @household.events.retain(event => event.id != id)
   for benefit in Benefit.all { @wishes.set(id, benefit, Wish {}) }
 }

@@ -71,3 +71,18 @@ test "a correction to something that has gone is refused" {
   expect form.save_person(dan.id, "Daniel", :employee, dan.born) fails :outdated
   expect form.save_event(moved, :moved_in, day("2027-01-04"), []) fails :outdated
 }
+
+test "a saved form is refused if its ids clash, or if a birthday has been entered in it" {
+  var form = family_form()
+  _ = form.save_event(none, :gained_other, day("2027-01-03"), [pia.id])
+  _ = form.save_event(none, :moved_in, day("2027-01-03"), [])
+  saved = json.encode(form)
+  expect json.try_decode<Form>(saved) == form
+  (sound, damaged) = each(
+    (`"id":6`, `"id":5`),
+    (`"id":6`, `"id":3`),
+    (`"next_id":7`, `"next_id":6`),
+    ("gained_other", "aged_out"),
+  )
+  expect json.try_decode<Form>(saved.replace(sound, damaged)) is none
+}

@@ -80,3 +80,16 @@ pub spec fn Household.has_event(self, event: Event) -> Bool {
     child.relation == :child and event == events.aging_out(child)
   }
 }
+
+// No event shares an id with another, or with a person, whose 26th birthday would use it.
+pub spec fn Household.has_distinct_ids(self) -> Bool {
+  every i in 0..@events.size {
+    (every j in 0..i { @events[i].id != @events[j].id })
+      and every person in @family.people { @events[i].id != person.id }
+  }
+}
+
+pub spec fn Household.has_ids_below(self, limit: Int) -> Bool {
+  (every event in @events { event.id < limit })
+    and every person in @family.people { person.id < limit }
+}

@@ -21,6 +21,10 @@ pub table can_name(kind: Kind, relation: Relation) -> Bool {
 }
 
 pub fn find(home: Household) -> Mistake? {
+  claim if result is none {
+    every event in home.events { event.kind != :aged_out }
+  }
+
   if in_names(home.family) is some(mistake) { return mistake }
   for event in home.events {
     if in_event(event, home.family) is some(mistake) { return mistake }
