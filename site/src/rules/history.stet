@@ -91,6 +91,8 @@ pub type History {
     step.is_permitted(@household) and step.heeds_eligibility(@household)
   }
   claim every step in @steps { step.follows(@household, @wishes) }
+  // No event is used twice.
+  claim if @household.has_distinct_ids() { @steps.all_distinct(step => step.event.id) }
   // No open event is missed, and nor is any child's 26th birthday.
   claim every event in @household.events {
     if event.status(@today) == :open {

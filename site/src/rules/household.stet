@@ -68,6 +68,8 @@ pub fn Household.open_events(self, today: Date) -> List<Event> {
     every j in 0..i { handbook.is_in_order(result[j], result[i]) }
   }
 
+  claim if @has_distinct_ids() { result.all_distinct(event => event.id) }
+
   children = @family.people.filter(person => person.relation == :child)
   var open = children.map(events.aging_out) + @events.filter(event => event.status(today) == :open)
   open.sort_by(event => (event.start(), not event.kind.ends, event.date))

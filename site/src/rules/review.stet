@@ -51,6 +51,30 @@ pub proof fn every_change_is_drawn(
   guarantees.every_change_is_listed(history, listed, person, benefit, early, late)
 }
 
+// No event has two rows for one person's benefit, or names one person twice among the losses.
+pub proof fn nothing_is_drawn_twice(
+  filed: Filing,
+  today: Date,
+  history: History,
+  listed: Statement,
+  person: Person,
+  benefit: Benefit,
+  horizon: Date,
+) {
+  require history == filed.history(today) and listed == Statement(history)
+  claim listed.changes_by(horizon).all_distinct(statement.change_key)
+  claim listed.changes_for(person, benefit, horizon).all_distinct(statement.change_key)
+  claim (listed.losses_by(horizon) + listed.losses_after(horizon)).all_distinct(statement.loss_key)
+
+  prove history.household.has_distinct_ids()
+
+  permutation_distinct(
+    listed.losses_by(horizon) + listed.losses_after(horizon),
+    listed.losses,
+    statement.loss_key,
+  )
+}
+
 // The tables leave out nothing that the employee chose.
 pub proof fn only_birthdays_are_cut_off(history: History, listed: Statement, change: Change) {
   require listed == Statement(history) and listed.changes.has(change)

@@ -46,10 +46,19 @@ pub fn Statement.new(history: History) -> Statement {
 
   claim runs_in_order(result.periods)
   claim every period in result.periods { period.has_cause(result.changes) }
+  claim if history.household.has_distinct_ids() {
+    result.changes.all_distinct(change_key) and result.losses.all_distinct(loss_key)
+  }
 
   changes = changes_of(history)
   Statement { changes, losses: losses_of(history), periods: periods_of(history, changes) }
 }
+
+pub spec fn change_key(change: Change) -> (Int, Int, Benefit) {
+  (change.event.id, change.person.id, change.benefit)
+}
+
+pub spec fn loss_key(loss: Loss) -> (Int, Int) { (loss.event.id, loss.person.id) }
 
 // If the step changes this person's plan, that's in the list.
 pub spec fn has_change(changes: [Change], step: Step, person: Person, benefit: Benefit) -> Bool {
@@ -92,12 +101,24 @@ fn changes_in(step: Step, family: Family) -> List<Change> {
   }
 
   claim every change in result { change.before != change.after }
+  claim result.all_distinct(change_key)
   claim every person in family.people {
     every benefit: Benefit { has_change(result, step, person, benefit) }
   }
 
-  family.people
-    .flat_map(person => Benefit.all.map(benefit => change_of(step, person, benefit)))
+  family.people.flat_map(person => changes_to(step, person))
+}
+
+fn changes_to(step: Step, person: Person) -> List<Change> {
+  claim every change in result {
+    change == change_of(step, person, change.benefit) and change.before != change.after
+  }
+
+  claim every benefit: Benefit { has_change(result, step, person, benefit) }
+  claim result.all_distinct(change_key)
+
+  Benefit.all
+    .map(benefit => change_of(step, person, benefit))
     .filter(change => change.before != change.after)
 }
 
@@ -116,6 +137,7 @@ fn changes_of(history: History) -> List<Change> {
   }
 
   claim is_by_date(result)
+  claim if history.household.has_distinct_ids() { result.all_distinct(change_key) }
 
   history.steps.flat_map(step => changes_in(step, history.household.family))
 }
@@ -136,6 +158,7 @@ fn loss_of(step: Step, person: Person) -> Loss {
 
 fn losses_in(step: Step, family: Family) -> List<Loss> {
   claim every loss in result { family.people.has(loss.person) and loss.comes_of(step) }
+  claim result.all_distinct(loss_key) and every loss in result { loss.event.id == step.event.id }
   claim every person in family.people {
     every benefit: Benefit { has_loss(result, step, person, benefit) }
   }
@@ -154,6 +177,8 @@ fn losses_of(history: History) -> List<Loss> {
       every benefit: Benefit { has_loss(result, step, person, benefit) }
     }
   }
+
+  claim if history.household.has_distinct_ids() { result.all_distinct(loss_key) }
 
   history.steps.flat_map(step => losses_in(step, history.household.family))
 }
@@ -208,6 +233,7 @@ pub fn Statement.changes_by(self, horizon: Date) -> List<Change> {
   claim every change in result { @changes.has(change) and change.event.start() <= horizon }
   claim every change in @changes { change.event.start() > horizon or result.has(change) }
   claim result.size == @changes.count(change => change.event.start() <= horizon)
+  claim if @changes.all_distinct(change_key) { result.all_distinct(change_key) }
 
   @changes.filter(change => change.event.start() <= horizon)
 }
@@ -225,6 +251,8 @@ pub fn Statement.changes_for(
         and change.person == person
         and change.benefit == benefit)
   }
+
+  claim if @changes.all_distinct(change_key) { result.all_distinct(change_key) }
 
   @changes_by(horizon).filter(change => change.person == person and change.benefit == benefit)
 }
