@@ -54,3 +54,11 @@ test "a former spouse leaves, and another event can't bring them back" {
   expect not history.on(day("2027-01-01")).medical.covers(pia)
   expect not history.on(day("2027-02-01")).medical.covers(pia)
 }
+
+test "a family that moves out and back in one month gets the HMO again only by the second move" {
+  moves = [event(10, :moved_out, "2027-01-02", []), event(11, :moved_in, "2027-01-05", [])]
+  for (asked_under, plan) in [(10, plans.Plan.open_ppo), (11, plans.Plan.alder_hmo)] {
+    history = history_on("2027-01-08", moves, [(asked_under, Wish { plan: :choose(:alder_hmo) })])
+    expect history.on(day("2027-02-01")).medical.plan == plan
+  }
+}

@@ -1,5 +1,8 @@
+import random
 import ./coverage { Election }
 import ./household { Household }
+import ./invented { days_from, invent }
+import ./model { Model }
 import ./samples { dan, day, event, family_of, maya, pia }
 import ./wishes { Wish, Wishes }
 
@@ -39,4 +42,43 @@ test "a new plan is a change for each person on it, and a loss for none" {
 test "an event that changes nothing starts no period" {
   listed = statement_for(event(10, :moved_nearby, "2027-01-04", []), Wish { plan: :choose(:saver) })
   expect listed.periods.map(period => period.from) == [none, day("2027-05-01")]
+}
+
+// The days run over two years' ends and a leap day.
+fn models_from(seed: Int, count: Int) -> List<Model> {
+  var rng = random.new(seed), models = List<Model>()
+  for _ in 0..count {
+    today = days_from(day("2026-01-01"), rng.below(900))
+    models.push(Model(invent(edit rng, today)))
+  }
+
+  models
+}
+
+test "the statement agrees with a plain model of the handbook" (seed: u32) {
+  set_time_limit(120s)
+  for plain in models_from(seed, 20) {
+    home = plain.given.form.household
+    listed = Statement(History(home, plain.given.form.wishes, plain.given.today))
+    expect listed.changes.map(it => (it.person, it.benefit, it.before, it.after, it.event))
+      == plain.rows.map(it => (it.person, it.benefit, it.before, it.after, it.event))
+    expect listed.losses.map(loss => (loss.person, loss.event, loss.benefits))
+      == plain.losses().map(rows => (rows[0].person, rows[0].event, rows.map(row => row.benefit)))
+    expect listed.periods.map(it => (it.from, it.coverage.monthly_total(home.family).units))
+      == plain.period_starts().map(from => (from, plain.total_cents(from)))
+  }
+}
+
+test "the invented forms reach each kind of change that an event permits, and every price" {
+  var changes = Set<(events.Kind, Bool, Bool)>(), prices = Set<(Plan, Text)>()
+  for plain in models_from(1, 500) {
+    for row in plain.rows {
+      changes.add((row.event.kind, row.before is none, row.after is none))
+      if plain.bill(row.benefit, row.from) is some(bill) { prices.add((bill.plan, bill.tier)) }
+    }
+  }
+
+  // Five kinds of event add people, six switch plans and four drop people.
+  expect changes.size == 5 + 6 + 4
+  expect prices.size == 6 * 4
 }
