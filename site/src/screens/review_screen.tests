@@ -1,10 +1,20 @@
-import test_tabs { BrowserTab, css }
+import json
+import random { Rng }
+import test_tabs { BrowserTab, css, open_tab, wait }
+import time { Date }
+import ../rules/filing { Consent, Filing }
+import ../rules/invented { Invented, days_from, invent }
+import ../rules/model { Model }
+import ../rules/samples
+import ../rules/statement { Statement }
+import ./expected_review as expected
 import ./steps { add_event, open_with_coverage, open_with_family }
 
 with test_tabs
 
 fn rows(tab: BrowserTab, table: Str) -> List<Text> {
   cells = tab.texts(css("[aria-label='{table}'] tbody tr > *"))
+  if cells.is_empty() { return [] }
   cells.chunks(tab.count(css("[aria-label='{table}'] thead th")))
     .map(row => row.filter(cell => not cell.is_empty()).join(" | "))
 }
@@ -86,4 +96,71 @@ test "a plan that another event replaces on its first day is marked, and never c
     "Medical | Alder HMO | Open PPO | Mar 1, 2027 | Move out of Alder County",
   ]
   expect rows(tab, "What you pay")[1].starts_with("From Mar 1, 2027 | $497.00 Family")
+}
+
+// A form that was filled in on an earlier day. Some were signed that day, and the rest are drafts.
+fn filed_before(edit rng: Rng, today: Date) -> (Filing, Model) {
+  wants_to_sign = rng.chance(0.4)
+  given = invent(edit rng, days_from(today, -rng.below(if wants_to_sign { 500 } else { 3 })))
+  var filed = Filing()
+  filed.update(given.form)
+  plain = Model(given)
+  if not wants_to_sign or expected.drawn_rows(plain).is_empty() {
+    return (filed, Model(Invented { ..given, today }))
+  }
+
+  shown = Statement(filed.history(given.today))
+  filed.sign(Consent { shown, acknowledged: shown.losses, typed_name: "Dan" }, given.today)
+  (filed, plain)
+}
+
+fn expect_review(tab: BrowserTab, plain: Model, is_signed: Bool) {
+  expect tab.texts(css(".hint"))[0].starts_with(expected.summary(plain, is_signed))
+  expect tab.texts(css(".soon li")) == expected.losses_soon(plain)
+  expect tab.texts(css(".later li")) == expected.losses_later(plain)
+  expect tab.is_visible("Nobody loses coverage in the next year")
+    == expected.ticks(plain).is_empty()
+  expect tab.texts(css(".statement h3")) == plain.people.map(person => person.name)
+  for person in plain.people {
+    expect rows(tab, "Statement for {person.name}") == expected.statement(plain, person)
+  }
+
+  expect rows(tab, "Events relied on") == expected.causes(plain)
+  expect rows(tab, "What you pay") == expected.prices(plain)
+  if not is_signed {
+    expect tab.texts(css("form > label")) == expected.ticks(plain)
+    expect tab.texts(css(".sign-by b")).first() == expected.sign_by(plain)
+  }
+}
+
+// The timeline has a button for the day that the form is judged on, and then one for each event.
+fn expect_readouts(tab: BrowserTab, plain: Model) {
+  tab.click(css(".jumps button:nth-child(1)"))
+  expect tab.texts(css(".readout .entry div > *")) == expected.readout(plain, plain.given.today)
+  for nth in 2..=tab.count(css(".jumps button")) {
+    tab.click(css(".jumps button:nth-child({nth})"))
+    cursor = tab.texts(css(".cursor"))[0]
+    row = plain.rows.first_where(it => expected.date(it.from) == cursor)
+      else panic("nothing changes that day")
+    expect tab.texts(css(".readout .entry div > *")) == expected.readout(plain, row.from)
+  }
+}
+
+// Drawing is slow, so this has a dozen seeds. The rules meet many more forms in statement.tests.
+test "the names, dates, tiers and prices agree with the model, on invented forms" {
+  set_time_limit(120s)
+  var rng = random.new(each(0..12))
+  days_waited = rng.below(400)
+
+  // A wait that comes before the first tab counts twice on the page's clock.
+  open_tab("/review").close()
+  wait(24h * days_waited)
+  today = days_from(samples.day("2027-03-01"), days_waited)
+  tab = open_tab("/review")
+  for _ in 0..10 {
+    (filed, plain) = filed_before(edit rng, today)
+    tab.store(:local, "benefits-change-form", json.encode(filed))
+    expect_review(tab, plain, filed.signed_on is not none)
+    expect_readouts(tab, plain)
+  }
 }
