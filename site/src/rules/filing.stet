@@ -70,6 +70,7 @@ pub fn Filing.sign(edit self, consent: Consent, today: Date) {
   if changes.is_empty() { fail Unsigned.no_changes }
   prove consent.shown.changes.has(changes[0]) and changes[0].event.start() <= horizon
   for loss in consent.shown.losses_by(history.horizon()) {
+    prove consent.shown.losses.has(loss) and loss.event.start() <= horizon
     if not consent.acknowledged.has(loss) { fail Unsigned.unacknowledged(loss.person.name) }
   }
 

@@ -139,7 +139,19 @@ fn changes_of(history: History) -> List<Change> {
   claim is_by_date(result)
   claim if history.household.has_distinct_ids() { result.all_distinct(change_key) }
 
-  history.steps.flat_map(step => changes_in(step, history.household.family))
+  var changes = List<Change>()
+  for at, step in history.steps {
+    invariant every change in changes {
+      any done in 0..at { change.event == history.steps[done].event }
+    }
+
+    invariant is_by_date(changes)
+    invariant if history.household.has_distinct_ids() { changes.all_distinct(change_key) }
+
+    changes += changes_in(step, history.household.family)
+  }
+
+  changes
 }
 
 spec fn is_by_date(changes: [Change]) -> Bool {
@@ -180,7 +192,18 @@ fn losses_of(history: History) -> List<Loss> {
 
   claim if history.household.has_distinct_ids() { result.all_distinct(loss_key) }
 
-  history.steps.flat_map(step => losses_in(step, history.household.family))
+  var losses = List<Loss>()
+  for at, step in history.steps {
+    invariant every loss in losses {
+      any done in 0..at { loss.event.id == history.steps[done].event.id }
+    }
+
+    invariant if history.household.has_distinct_ids() { losses.all_distinct(loss_key) }
+
+    losses += losses_in(step, history.household.family)
+  }
+
+  losses
 }
 
 // "Before" comes first, and each of the others begins on a later day than those above it.
