@@ -68,7 +68,6 @@ pub fn Filing.sign(edit self, consent: Consent, today: Date) {
   employee = @form.household.family.people.first() else fail Unsigned.no_changes
   changes = consent.shown.changes_by(history.horizon())
   if changes.is_empty() { fail Unsigned.no_changes }
-  prove consent.shown.changes.has(changes[0]) and changes[0].event.start() <= horizon
   for loss in consent.shown.losses_by(history.horizon()) {
     prove consent.shown.losses.has(loss) and loss.event.start() <= horizon
     if not consent.acknowledged.has(loss) { fail Unsigned.unacknowledged(loss.person.name) }

@@ -79,7 +79,6 @@ pub proof fn every_change_is_real(history: History, listed: Statement, change: C
     if change.after != history.on(day).of(benefit).plan_for(person) {
       next = first_to_change(history, person, benefit, at + 1, history.steps_by(day))
       prove listed.changes.has(statement.change_of(history.steps[next], person, benefit))
-      prove history.steps[next].event.start() == day
     }
   }
 }

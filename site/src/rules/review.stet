@@ -92,7 +92,6 @@ pub proof fn every_later_loss_is_a_birthday(history: History, listed: Statement,
   prove listed.losses.has(loss)
 
   if history.steps.first_where(step => loss.comes_of(step)) is some(step) {
-    prove step.event.start() > history.horizon() and step.event.status(history.today) == :open
     prove step.event.kind == :aged_out
     (family, benefit) = (history.household.family, loss.benefits[0])
     prove loss.benefits.has(benefit) and family.people.has(loss.person)

@@ -145,7 +145,10 @@ fn changes_of(history: History) -> List<Change> {
       any done in 0..at { change.event == history.steps[done].event }
     }
 
+    // The steps are in order, so their changes are too.
     invariant is_by_date(changes)
+
+    // Each step has an event of its own, so it can't repeat an earlier one's change.
     invariant if history.household.has_distinct_ids() { changes.all_distinct(change_key) }
 
     changes += changes_in(step, history.household.family)
@@ -233,6 +236,7 @@ fn periods_of(history: History, changes: [Change]) -> List<Period> {
 
   var periods: List<Period> = [Period { from: none, coverage: history.household.current }]
   for at, change in changes {
+    // The changes are in order, so a day that's new is later than all the others.
     invariant runs_in_order(periods)
     invariant every period in periods { period.has_cause(changes[..at]) }
 
