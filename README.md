@@ -26,30 +26,58 @@ sign and print. The **handbook** lists every event's rules and every price.
 
 ## The rules, and what's proved
 
-These are proved for every family, every set of choices and every day. The first four are in
-[guarantees.stet](site/src/rules/guarantees.stet).
+These are proved for every family, every set of choices and every day.
 
-1. **Every change names a life event that permits it, and whose deadline hasn't passed.** If anyone's plan
-   differs between two days, the statement has a change for them in between. What each event permits is
-   written out apart from the code, in [handbook.stet](site/src/rules/handbook.stet).
-2. **The price tier matches the people covered,** on every day of each period that the statement prices.
+1. **Every change names a life event that permits it, and whose deadline hasn't passed.** A draft is judged as
+   of today, and a signed form as of its signing day. If anyone's plan differs between two days, the
+   statement has a change for them in between.
+2. **The price tier matches the people covered.** The price table's rows are in order, and every day up to the
+   end of the tables falls in one. That row has the day's plans, each at the price of the tier that fits
+   those who are on it, and its total is their sum.
 3. **Nobody loses coverage without being listed.** Whoever has a benefit on one day and not on a later
-   one is among the statement's losses, with that benefit and a date in between.
+   one is in one of the review's two lists of losses, with that benefit and a date in between.
 4. No child is covered after the month of their 26th birthday. No former spouse is covered after the
    month of a divorce that's reported in time.
-5. An event adds a dependent only if that was asked for, and drops someone only if that was asked for,
-   the plan was canceled, or the event ends their eligibility. A choice that's open and asked for is granted.
-6. Someone on the current coverage can't be deleted from the family.
-7. Signing succeeds only if the statement that it's given is the form's statement for that day, and each
-   loss up to a year ahead has been acknowledged. Any edit removes the signature.
+5. **The statement holds what was asked for, and no more.** Each event that's in time opens just the choices
+   that the handbook gives it, and grants those that were asked for under it. Unasked, it only drops those
+   whose eligibility it ends, or puts a family that has left the HMO's area on the PPO. Nobody is added
+   before they're born or join the family. A baby who's asked for within 60 days is covered on the day
+   of birth, if the employee keeps a plan and no divorce by then names the baby.
+6. Someone on the current coverage can't be deleted from the family, short of erasing the whole form.
+7. Signing succeeds just when it's given the form's statement for that day, there's a change to sign for, each
+   loss up to a year ahead has been acknowledged, and the name is the employee's. The statement is then the
+   same on every later day. Any edit that changes the form removes the signature.
+8. **Each listed change and loss is real, and is listed once.** A change goes from the person's plan on the
+   day before to a different one on its own day, and whoever is told of a loss is without that benefit on
+   its day. The exception is another change to that person's benefit on the same day, which is listed too.
+9. **The review's tables leave out nothing but distant birthdays.** They have every change that starts by
+   their end, and each event behind those, once. Any later change or loss is a child turning 26.
 
-The proofs cover the rules in site/src/rules, for calls that return. They don't rule out a panic.
+The claims are in site/src/rules, on the functions and types that they're about, and in these files:
 
-**Only tested:** all that the page draws, including that the review shows the proved lists, and that the
-page passes the rules the right date and ticks. Also that an event opens every choice that it should,
-that each choice reaches its own event, that nobody is added before they're born or join the family, the
-HMO's area, the prices and their totals, the order of the price periods, the timeline, the cautions, the
-checks on what's typed, and saving.
+| File | What it has |
+|-|-|
+| [handbook.stet](site/src/rules/handbook.stet) | What each event permits and grants, and who's eligible, written apart from the code |
+| [guarantees.stet](site/src/rules/guarantees.stet) | The whole statement, set beside each day's coverage |
+| [review.stet](site/src/rules/review.stet) | The same, from the saved form to the shorter lists that the review draws |
+| [harms.stet](site/src/rules/harms.stet) | No baby is turned away, and nobody is added or dropped unasked, whatever the handbook says |
+
+**Where the proofs stop.** They begin with a form and a date, and end with the lists and prices that a view
+is given. They cover calls that return, and don't rule out a panic. They take the amounts in the price list
+as given.
+
+**Only tested:**
+- All that the page draws. The review is read back on 120 invented forms, both drafts and signed, and its
+  names, dates, tiers and prices are compared with [a plain model](site/src/rules/model.tests) that has its
+  own rules and prices. The statement itself is compared with that model on many more.
+- That the page passes the rules the right date, ticks and name, and that each click is saved as the right
+  choice under the right event.
+- The amounts in the price list, the order of the changes and losses, and the mark "replaced that day".
+- The timeline, the cautions, the checks on what's typed, that a valid person or event is accepted, and saving.
+
+**Checked at run time:** a saved form is checked each time that it's read. If its ids clash, it has an entered
+26th birthday, or its family doesn't begin with its one employee, the page says that it couldn't be read. It's
+proved that the form's own edits never make such a form.
 
 ## Other rules that a user would notice
 
@@ -57,6 +85,7 @@ checks on what's typed, and saving.
   if that's already past. An event in the future opens nothing until it happens.
 - Events apply in the order that their changes start. On one day, those that end eligibility go first. If
   one event drops someone and another adds them back that day, both are listed, and so is the loss.
+- A move out of the county always ends the HMO. A family that moves back has to choose it again, under that move.
 - A baby isn't added automatically. The form warns until they're on a medical plan.
 - The tables go to the end of this month next year. A child who ages out later is still named among the losses.
 - Prices are monthly rates, which aren't prorated and don't change with the year.
