@@ -47,3 +47,10 @@ test "a divorce or a move that's reported too late is sent to the benefits offic
     and divorce.starts_with("Pia hasn't")
     and moved.contains("Alder HMO")
 }
+
+test "a plan to move back next year doesn't hide that the HMO is out of reach now" {
+  tab = open_with_coverage()
+  add_event(tab, "Move out of Alder County", date: "2026-11-01")
+  add_event(tab, "Move into Alder County", date: "2028-03-20")
+  expect shown(tab).any(text => text.starts_with("This leaves you on the Alder HMO"))
+}

@@ -112,3 +112,23 @@ test "a plan that's canceled and chosen again costs what its tile said" {
   tab.click("Alder HMO")
   expect tab.texts(css(".price b"))[0] == "$334.00"
 }
+
+test "a move that hasn't happened doesn't open the HMO under another event" {
+  tab = after_event("Lost other coverage", date: "2027-03-01", tick: ["Pia"])
+  for target in ["Coverage", "Open PPO", "My address on file is in Alder County"] {
+    tab.click(target)
+  }
+
+  (date, is_open) = each(("2027-03-01", true), ("2027-03-02", false))
+  add_event(tab, "Move into Alder County", date: date)
+  tab.click("Changes")
+  expect tab.is_enabled(css("[data-kind=lost_other] [aria-label='Alder HMO']")) == is_open
+}
+
+test "a wedding that hasn't happened doesn't let another event add the spouse" {
+  tab = after_event("Lost other coverage", date: "2027-03-01", tick: ["Pia"])
+  (date, is_open) = each(("2027-03-01", true), ("2027-03-02", false))
+  add_event(tab, "Marriage", date: date)
+  tab.click("Changes")
+  expect tab.is_enabled(css("[data-kind=lost_other] [aria-label='Dental for Pia']")) == is_open
+}
