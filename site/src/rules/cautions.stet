@@ -1,6 +1,7 @@
 // Things that the rules allow, but that the employee probably doesn't mean or hasn't noticed.
 import ./events { Event }
 import ./family { Person }
+import ./harms
 import ./history { History }
 
 pub type Caution =
@@ -17,6 +18,11 @@ pub type Caution =
   | hmo_out_of_area
 
 pub fn find(history: History) -> List<Caution> {
+  // A family that's left on the HMO is told if it lives outside the county.
+  claim if history.on(history.horizon()).medical.plan == :alder_hmo {
+    harms.is_in_county_today(history) or result.has(:hmo_out_of_area)
+  }
+
   home = history.household
   var found = List<Caution>()
   for event in home.events {

@@ -4,7 +4,7 @@ import time { Date }
 import ./events { Event }
 import ./family { Person }
 import ./handbook
-import ./history { History }
+import ./history { History, Step }
 import ./plans { Benefit }
 
 // An employee who holds a plan and asks within 60 days has the baby on it from the day of birth.
@@ -84,6 +84,50 @@ pub proof fn nobody_is_added_unasked(
 
   at = last_to_flip(history, person, benefit, 0, history.steps_by(day))
   prove history.steps[at].follows(history.household, history.wishes)
+}
+
+// Someone who comes into the family by an event isn't added while that's still only planned.
+pub proof fn nobody_is_added_on_a_promise(
+  history: History,
+  person: Person,
+  benefit: Benefit,
+  day: Date,
+) {
+  require history.household.family.people.has(person) and person.relation != :employee
+  require not history.household.current.of(benefit).covers(person)
+  require history.on(day).of(benefit).covers(person)
+  require any event in history.household.events { is_arrival(event, person) }
+  claim any event in history.household.events {
+    is_arrival(event, person) and event.date <= history.today and event.date <= day
+  }
+
+  at = last_to_flip(history, person, benefit, 0, history.steps_by(day))
+  prove history.steps[at].heeds_eligibility(history.household)
+}
+
+// No event puts a family on the HMO while they live beyond its doctors.
+pub proof fn nobody_joins_the_hmo_from_outside(history: History, step: Step) {
+  require history.steps.has(step)
+  require step.before.medical.plan != :alder_hmo and step.after.medical.plan == :alder_hmo
+  claim is_in_county_today(history)
+
+  prove step.follows(history.household, history.wishes)
+  prove history.household.stays_in_area(step.event.start())
+}
+
+// By today the family has moved in, if it began outside, and has come back from any move out.
+pub spec fn is_in_county_today(history: History) -> Bool {
+  (home, today) = (history.household, history.today)
+  (home.lives_in_area or any move in home.events { move.kind == :moved_in and move.date <= today })
+    and every left in home.events {
+      if left.kind == :moved_out and left.date <= today {
+        any move in home.events { move.kind == :moved_in and left.date <= move.date <= today }
+      }
+    }
+}
+
+spec fn is_arrival(event: Event, person: Person) -> Bool {
+  event.kind is :birth | :adoption | :marriage and event.named.has(person.id)
 }
 
 // There's a plan on file, and the employee hasn't asked to cancel it under any event.
