@@ -52,6 +52,9 @@ These are proved for every family, every set of choices and every day.
    its day. The exception is another change to that person's benefit on the same day, which is listed too.
 9. **The review's tables leave out nothing but distant birthdays.** They have every change that starts by
    their end, and each event behind those, once. Any later change or loss is a child turning 26.
+10. **Nobody joins a plan on an event that's only planned.** Someone whom a wedding or an adoption brings into
+    the family isn't added until it has happened. No event puts a family on the HMO while it lives outside
+    the county, and such a family is warned if the form leaves it on the HMO.
 
 The claims are in site/src/rules, on the functions and types that they're about, and in these files:
 
@@ -73,7 +76,7 @@ as given.
 - That the page passes the rules the right date, ticks and name, and that each click is saved as the right
   choice under the right event.
 - The amounts in the price list, the order of the changes and losses, and the mark "replaced that day".
-- The timeline, the cautions, the checks on what's typed, that a valid person or event is accepted, and saving.
+- The timeline, the other cautions, the checks on what's typed, that a valid person or event is accepted, and saving.
 
 **Checked at run time:** a saved form is checked each time that it's read. If its ids clash, it has an entered
 26th birthday, or its family doesn't begin with its one employee, the page says that it couldn't be read. It's
@@ -82,7 +85,8 @@ proved that the form's own edits never make such a form.
 ## Other rules that a user would notice
 
 - A birth or an adoption counts from its own day. Other changes start on the first of the next month, even
-  if that's already past. An event in the future opens nothing until it happens.
+  if that's already past. An event in the future opens nothing until it happens, even under another event.
+  It can shut a choice, though: a family that plans to leave the county can't pick the HMO.
 - Events apply in the order that their changes start. On one day, those that end eligibility go first. If
   one event drops someone and another adds them back that day, both are listed, and so is the loss.
 - A move out of the county always ends the HMO. A family that moves back has to choose it again, under that move.

@@ -104,7 +104,7 @@ fn note(offered: Offer, after: Election, person: Person) -> Text {
     :stays_on => "Stays covered"
     :stays_off | :must_drop => "Not for this event"
     :barred(:not_born) => "Not yet born then"
-    :barred(:not_joined) => "Not yet family then"
+    :barred(:not_joined) => "Not yet family"
     :barred(:divorced) => "No longer eligible"
     :barred(:too_old) => "Over the age limit"
   }

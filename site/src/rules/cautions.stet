@@ -36,7 +36,8 @@ pub fn find(history: History) -> List<Caution> {
   }
 
   horizon = history.horizon()
-  if history.on(horizon).medical.plan == :alder_hmo and not home.stays_in_area(horizon) {
+  if history.on(horizon).medical.plan == :alder_hmo
+      and not home.stays_in_area(horizon, history.today) {
     found.push(:hmo_out_of_area)
   }
 
@@ -58,7 +59,8 @@ fn about(person: Person, event: Event, history: History) -> Caution? {
 
 fn is_uninsured_by_choice(person: Person, event: Event, history: History) -> Bool {
   start = event.start()
-  history.household.bar(person, start) is none and not history.on(start).medical.covers(person)
+  history.household.bar(person, start, history.today) is none
+    and not history.on(start).medical.covers(person)
 }
 
 fn is_unreported_baby(person: Person, history: History) -> Bool {

@@ -286,10 +286,11 @@ proof fn stays_off(history: History, person: Person, benefit: Benefit, at: Size,
   decreases count
 
   // The last step either drops them, or finds them uncovered and barred from joining.
-  prove history.steps[count - 1].heeds_eligibility(history.household)
+  prove history.steps[count - 1].heeds_eligibility(history.household, history.today)
 
   if count - 1 > at {
     stays_off(history, person, benefit, at, count - 1)
-    prove history.household.bar(person, history.steps[count - 1].event.start()) is not none
+    prove history.household.bar(person, history.steps[count - 1].event.start(), history.today)
+      is not none
   }
 }

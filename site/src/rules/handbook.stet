@@ -27,6 +27,7 @@ pub spec fn permits(
 // Whether `after` has all of the wish that the event opens, whatever it forces, and nothing else.
 pub spec fn grants(
   home: Household,
+  today: Date,
   event: Event,
   benefit: Benefit,
   wish: Wish,
@@ -34,8 +35,8 @@ pub spec fn grants(
   after: Election,
 ) -> Bool {
   plan: Plan? = match wish.plan {
-    :choose(chosen) if lets_choose(home, event, benefit, before.plan, chosen) => chosen
-    :cancel if lets_choose(home, event, benefit, before.plan, none) => none
+    :choose(chosen) if lets_choose(home, today, event, benefit, before.plan, chosen) => chosen
+    :cancel if lets_choose(home, today, event, benefit, before.plan, none) => none
     else => if takes_hmo(event, benefit, before.plan) { Plan.open_ppo } else { before.plan }
   }
 
@@ -46,7 +47,7 @@ pub spec fn grants(
           not makes_leave(event, person)
             and not (lets_leave(event, person) and wish.dropped.has(person.id))
         } else {
-          lets_add(home, event, person) and wish.added.has(person.id)
+          lets_add(home, today, event, person) and wish.added.has(person.id)
         }
     }
   }
@@ -55,6 +56,7 @@ pub spec fn grants(
 // Whether the event lets the employee go from the plan that they hold to the one that they want.
 pub spec fn lets_choose(
   home: Household,
+  today: Date,
   event: Event,
   benefit: Benefit,
   held: Plan?,
@@ -64,7 +66,7 @@ pub spec fn lets_choose(
   plan = wanted else return lets_cancel(event, home.family)
   employee = home.family.people.first() else return false
   plan.benefit == benefit
-    and (plan != :alder_hmo or home.stays_in_area(event.start()))
+    and (plan != :alder_hmo or home.stays_in_area(event.start(), today))
     and if held is none { lets_join(event, employee) } else { lets_switch(event, benefit) }
 }
 
@@ -72,8 +74,8 @@ spec fn takes_hmo(event: Event, benefit: Benefit, held: Plan?) -> Bool {
   event.kind == :moved_out and benefit == :medical and held == :alder_hmo
 }
 
-pub spec fn lets_add(home: Household, event: Event, person: Person) -> Bool {
-  lets_join(event, person) and is_eligible(home, person, event.start())
+pub spec fn lets_add(home: Household, today: Date, event: Event, person: Person) -> Bool {
+  lets_join(event, person) and is_eligible(home, person, event.start(), today)
 }
 
 spec fn lets_join(event: Event, person: Person) -> Bool {
@@ -114,12 +116,15 @@ pub spec fn makes_leave(event: Event, person: Person) -> Bool {
   event.kind is :divorce | :aged_out and person.relation != :employee and event.named.has(person.id)
 }
 
-// Whether this person can be put on a plan that starts on this day.
-pub spec fn is_eligible(home: Household, person: Person, day: Date) -> Bool {
+// Whether, as of today, this person can be put on a plan that starts on this day.
+pub spec fn is_eligible(home: Household, person: Person, day: Date, today: Date) -> Bool {
   if person.relation == :employee { return true }
   months_old = (day.year - person.born.year) * 12 + day.month - person.born.month
   is_newcomer = any event in home.events { brings_in(event, person) }
-  has_arrived = any event in home.events { brings_in(event, person) and event.date <= day }
+  has_arrived = any event in home.events {
+    brings_in(event, person) and event.date <= day and event.date <= today
+  }
+
   has_left = any event in home.events { makes_leave(event, person) and event.date <= day }
   person.born <= day
     and (person.relation == :spouse or months_old <= 26 * 12)

@@ -23,17 +23,11 @@ pub proof fn no_baby_is_turned_away(
   claim history.on(baby.born).of(benefit).covers(baby)
 
   count = history.steps_by(baby.born)
-  employee = history.household.family.people[0]
   if history.steps.find_where(step => step.event == birth) is some(at) {
     // The employee still has a plan, so the birth puts the baby on it.
-    if not is_covered(history, employee, benefit, at + 1) {
-      canceled = last_to_flip(history, employee, benefit, 0, at + 1)
-      drop_has_a_cause(history, employee, benefit, canceled)
-    }
-
-    prove history.steps[at].follows(history.household, history.wishes)
-    prove history.steps[at].after.of(benefit).plan is not none
-    prove handbook.lets_add(history.household, birth, baby)
+    plan_is_kept(history, benefit, at)
+    prove history.steps[at].follows(history.household, history.today, history.wishes)
+    prove handbook.lets_add(history.household, history.today, birth, baby)
     prove history.steps[at].after.of(benefit).covers(baby)
 
     // Only a birth or an adoption can follow on that day, and those drop nobody.
@@ -83,7 +77,7 @@ pub proof fn nobody_is_added_unasked(
   }
 
   at = last_to_flip(history, person, benefit, 0, history.steps_by(day))
-  prove history.steps[at].follows(history.household, history.wishes)
+  prove history.steps[at].follows(history.household, history.today, history.wishes)
 }
 
 // Someone who comes into the family by an event isn't added while that's still only planned.
@@ -102,7 +96,7 @@ pub proof fn nobody_is_added_on_a_promise(
   }
 
   at = last_to_flip(history, person, benefit, 0, history.steps_by(day))
-  prove history.steps[at].heeds_eligibility(history.household)
+  prove history.steps[at].heeds_eligibility(history.household, history.today)
 }
 
 // No event puts a family on the HMO while they live beyond its doctors.
@@ -111,8 +105,8 @@ pub proof fn nobody_joins_the_hmo_from_outside(history: History, step: Step) {
   require step.before.medical.plan != :alder_hmo and step.after.medical.plan == :alder_hmo
   claim is_in_county_today(history)
 
-  prove step.follows(history.household, history.wishes)
-  prove history.household.stays_in_area(step.event.start())
+  prove step.follows(history.household, history.today, history.wishes)
+  prove history.household.stays_in_area(step.event.start(), history.today)
 }
 
 // By today the family has moved in, if it began outside, and has come back from any move out.
@@ -188,5 +182,15 @@ proof fn drop_has_a_cause(history: History, person: Person, benefit: Benefit, at
     person.is_too_old(event.start()) or not stays_in_family(history, person, event.start())
   }
 
-  prove history.steps[at].follows(history.household, history.wishes)
+  prove history.steps[at].follows(history.household, history.today, history.wishes)
+}
+
+proof fn plan_is_kept(history: History, benefit: Benefit, at: Size) {
+  require keeps_a_plan(history, benefit) and at < history.steps.size
+  claim history.steps[at].after.of(benefit).plan is not none
+  decreases at
+
+  if at > 0 { plan_is_kept(history, benefit, at - 1) }
+  prove history.steps[at].before.of(benefit).plan is not none
+  prove history.steps[at].follows(history.household, history.today, history.wishes)
 }

@@ -28,22 +28,24 @@ pub spec fn Step.is_permitted(self, home: Household) -> Bool {
 }
 
 // Whoever has to leave does, and nobody joins who isn't eligible.
-pub spec fn Step.heeds_eligibility(self, home: Household) -> Bool {
+pub spec fn Step.heeds_eligibility(self, home: Household, today: Date) -> Bool {
   every person in home.family.people {
     every benefit: Benefit {
       if @after.of(benefit).covers(person) {
         not @event.must_drop(person)
-          and (@before.of(benefit).covers(person) or home.bar(person, @event.start()) is none)
+          and (@before.of(benefit).covers(person)
+            or home.bar(person, @event.start(), today) is none)
       }
     }
   }
 }
 
 // The step does what was asked under its own event, as far as that's permitted, and no more.
-pub spec fn Step.follows(self, home: Household, wishes: Wishes) -> Bool {
+pub spec fn Step.follows(self, home: Household, today: Date, wishes: Wishes) -> Bool {
   every benefit: Benefit {
     handbook.grants(
       home,
+      today,
       @event,
       benefit,
       wishes.get(@event.id, benefit),
@@ -53,13 +55,13 @@ pub spec fn Step.follows(self, home: Household, wishes: Wishes) -> Bool {
   }
 }
 
-fn take_step(home: Household, event: Event, before: Coverage, wishes: Wishes) -> Step {
+fn take_step(home: Household, today: Date, event: Event, before: Coverage, wishes: Wishes) -> Step {
   claim result.event == event and result.before == before
-  claim result.is_permitted(home) and result.heeds_eligibility(home)
-  claim result.follows(home, wishes)
+  claim result.is_permitted(home) and result.heeds_eligibility(home, today)
+  claim result.follows(home, today, wishes)
 
   after = coverage.build(benefit => {
-    Offer { household: home, event, benefit, before: before.of(benefit) }.grant(
+    Offer { household: home, today, event, benefit, before: before.of(benefit) }.grant(
       wishes.get(event.id, benefit)
     )
   })
@@ -88,9 +90,9 @@ pub type History {
     @household.has_event(step.event) and step.event.status(@today) == :open
   }
   claim every step in @steps {
-    step.is_permitted(@household) and step.heeds_eligibility(@household)
+    step.is_permitted(@household) and step.heeds_eligibility(@household, @today)
   }
-  claim every step in @steps { step.follows(@household, @wishes) }
+  claim every step in @steps { step.follows(@household, @today, @wishes) }
   // No event is used twice.
   claim if @household.has_distinct_ids() { @steps.all_distinct(step => step.event.id) }
   // No open event is missed, and nor is any child's 26th birthday.
@@ -111,10 +113,16 @@ pub fn History.new(home: Household, wishes: Wishes, today: Date) -> History {
   var steps = List<Step>()
   for event in home.open_events(today) {
     before = steps.last()?.after else home.current
-    steps.push(take_step(home, event, before, wishes))
+    steps.push(take_step(home, today, event, before, wishes))
   }
 
   History { household: home, wishes, today, steps }
+}
+
+// The choices that were open at one of the steps.
+pub fn History.offer(self, step: Step, benefit: Benefit) -> Offer {
+  before = step.before.of(benefit)
+  Offer { household: @household, today: @today, event: step.event, benefit, before }
 }
 
 // How many of the steps have started by this day.

@@ -14,17 +14,17 @@ pub data Household {
   lives_in_area: Bool = true,
 }
 
-// Why a person can't be added on a given day.
+// Why a person can't be added on a given day, as things stand today.
 pub type Bar = not_born | not_joined | divorced | too_old
 
-pub fn Household.bar(self, person: Person, day: Date) -> Bar? {
-  claim (result is none) == handbook.is_eligible(self, person, day)
+pub fn Household.bar(self, person: Person, day: Date, today: Date) -> Bar? {
+  claim (result is none) == handbook.is_eligible(self, person, day, today)
 
   if person.relation == :employee { return none }
   if day < person.born { return :not_born }
   if person.is_too_old(day) { return :too_old }
   if @events.any(event => event.must_drop(person) and event.date <= day) { return :divorced }
-  if not @has_joined(person, day) { return :not_joined }
+  if not @has_joined(person, min(day, today)) { return :not_joined }
   none
 }
 
@@ -35,17 +35,18 @@ fn Household.has_joined(self, person: Person, day: Date) -> Bool {
 }
 
 // The HMO can be chosen only by a family that's in its area on that day, and doesn't leave later.
-pub fn Household.stays_in_area(self, from: Date) -> Bool {
+// A move in counts only once it has happened.
+pub fn Household.stays_in_area(self, from: Date, today: Date) -> Bool {
   claim if every event in @events { not handbook.crosses_line(event) } { result == @lives_in_area }
   claim every event in @events {
     if handbook.is_last_move(self, event) {
-      result == (event.kind == :moved_in and event.date <= from)
+      result == (event.kind == :moved_in and event.date <= from and event.date <= today)
     }
   }
 
   moves = @events.filter(event => event.kind is :moved_in | :moved_out)
   last = moves.max_by(event => (event.date, event.id)) else return @lives_in_area
-  last.kind == :moved_in and last.date <= from
+  last.kind == :moved_in and last.date <= min(from, today)
 }
 
 // Every event that can change coverage today, in the order that their changes start. On the same

@@ -147,7 +147,7 @@ fn Model.is_in_county(self, from: Date) -> Bool {
   var is_in = @given.form.household.lives_in_area
   for event in @given.form.household.events.sorted_by(it => it.date) {
     if event.kind == :moved_out { is_in = false }
-    if event.kind == :moved_in { is_in = event.date <= from }
+    if event.kind == :moved_in { is_in = event.date <= from and event.date <= @given.today }
   }
 
   is_in
@@ -158,7 +158,7 @@ fn Model.is_family(self, person: Person, day: Date) -> Bool {
     event => event.named.has(person.id)
   )
   arrivals = theirs.filter(event => event.kind is :birth | :adoption | :marriage)
-  (arrivals.map(event => event.date).min() else person.born) <= day
+  (arrivals.map(event => event.date).min() else person.born) <= min(day, @given.today)
     and not theirs.any(event => event.kind == :divorce and event.date <= day)
     and not theirs.any(event => event.kind == :aged_out and start(event) <= day)
 }

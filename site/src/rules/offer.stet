@@ -1,4 +1,5 @@
 // The choices that one event opens for one benefit, and the election that comes of making them.
+import time { Date }
 import ./coverage { Election }
 import ./events { Event }
 import ./family { Person }
@@ -10,21 +11,31 @@ import ./wishes { PlanWish, Wish }
 // The plan that a family is moved to if it leaves the HMO's area and doesn't choose another.
 pub const fallback_plan = Plan.open_ppo
 
-pub data Offer { household: Household, event: Event, benefit: Benefit, before: Election }
+pub data Offer {
+  household: Household,
+  today: Date,
+  event: Event,
+  benefit: Benefit,
+  before: Election,
+}
 
 // Why a plan can't be chosen.
 pub type Lock = not_opened | outside_area
 
 // A plan of none stands for having no coverage.
 pub fn Offer.lock(self, plan: Plan?) -> Lock? {
-  claim (result is none) == handbook.lets_choose(@household, @event, @benefit, @before.plan, plan)
+  claim (result is none)
+    == handbook.lets_choose(@household, @today, @event, @benefit, @before.plan, plan)
 
   if plan == @before.plan {
     return if @must_switch() { :outside_area } else { none }
   }
 
   if not @opens(plan) { return :not_opened }
-  if plan == :alder_hmo and not @household.stays_in_area(@event.start()) { return :outside_area }
+  if plan == :alder_hmo and not @household.stays_in_area(@event.start(), @today) {
+    return :outside_area
+  }
+
   none
 }
 
@@ -44,7 +55,8 @@ pub type Option = may_add | may_drop | must_drop | stays_on | stays_off | barred
 
 pub fn Offer.option(self, person: Person) -> Option {
   spec is_covered = @before.covers(person)
-  claim (result == :may_add) == (not is_covered and handbook.lets_add(@household, @event, person))
+  claim (result == :may_add)
+    == (not is_covered and handbook.lets_add(@household, @today, @event, person))
   claim (result == :must_drop) == (is_covered and handbook.makes_leave(@event, person))
   claim (result is :may_drop | :must_drop) == (is_covered and handbook.lets_leave(@event, person))
 
@@ -54,7 +66,7 @@ pub fn Offer.option(self, person: Person) -> Option {
   }
 
   if @event.must_drop(person) { return :stays_off }
-  if @household.bar(person, @event.start()) is some(bar) { return :barred(bar) }
+  if @household.bar(person, @event.start(), @today) is some(bar) { return :barred(bar) }
   if @event.may_add(person) { :may_add } else { :stays_off }
 }
 
@@ -95,7 +107,7 @@ fn Offer.keeps(self, person: Person, wish: Wish) -> Bool {
 
 pub fn Offer.grant(self, wish: Wish) -> Election {
   spec people = @household.family.people
-  claim handbook.grants(@household, @event, @benefit, wish, @before, result)
+  claim handbook.grants(@household, @today, @event, @benefit, wish, @before, result)
   claim every person in people {
     handbook.permits(@event, @household.family, person, @benefit, @before, result)
   }
@@ -103,7 +115,7 @@ pub fn Offer.grant(self, wish: Wish) -> Election {
   // A dependent joins only if they were asked for, and are eligible.
   claim every person in people {
     if person.relation != :employee and result.covers(person) and not @before.covers(person) {
-      wish.added.has(person.id) and @household.bar(person, @event.start()) is none
+      wish.added.has(person.id) and @household.bar(person, @event.start(), @today) is none
     }
   }
 

@@ -6,7 +6,6 @@ import ../parts/event_heading { EventHeading }
 import ../parts/frame { Layout, StagePage }
 import ../parts/offer_picker { OfferPicker }
 import ../rules/history { Step }
-import ../rules/offer { Offer }
 import ../rules/plans { Benefit }
 import ../state
 import ../wording
@@ -52,11 +51,7 @@ view EventCard(step: Step) {
       }
     </p>
     for benefit in Benefit.all if step.event.kind is not :aged_out | :moved_nearby {
-      before = step.before.of(benefit)
-      <OfferPicker
-        offered={Offer { household: state.household, event: step.event, benefit, before }}
-        after={step.after.of(benefit)}
-      />
+      <OfferPicker offered={state.history.offer(step, benefit)} after={step.after.of(benefit)}/>
     }
     for loss in state.statement.losses.filter(it => it.event == step.event) key loss.person.id {
       <p class="alert warning loss">"{loss.person.name} {wording.loss(loss)}."</p>

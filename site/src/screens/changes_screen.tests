@@ -127,8 +127,9 @@ test "a move that hasn't happened doesn't open the HMO under another event" {
 
 test "a wedding that hasn't happened doesn't let another event add the spouse" {
   tab = after_event("Lost other coverage", date: "2027-03-01", tick: ["Pia"])
-  (date, is_open) = each(("2027-03-01", true), ("2027-03-02", false))
+  (date, open_ticks) = each(("2027-03-01", 1), ("2027-03-02", 0))
   add_event(tab, "Marriage", date: date)
   tab.click("Changes")
-  expect tab.is_enabled(css("[data-kind=lost_other] [aria-label='Dental for Pia']")) == is_open
+  expect tab.count(css("[data-kind=lost_other] [aria-label='Dental for Pia']:enabled"))
+    == open_ticks
 }
