@@ -62,3 +62,14 @@ test "a family that moves out and back in one month gets the HMO again only by t
     expect history.on(day("2027-02-01")).medical.plan == plan
   }
 }
+
+test "a stepchild who left with a divorce comes back by being adopted" {
+  history = history_on(
+    "2027-01-08",
+    [event(10, :divorce, "2026-12-20", [pia, maya]), event(11, :adoption, "2027-01-05", [maya])],
+    [(11, Wish { added: [pia.id, maya.id] })],
+  )
+
+  expect history.on(day("2027-01-04")).medical.dependents == []
+  expect history.on(day("2027-01-05")).medical.dependents == [maya.id]
+}
