@@ -39,6 +39,38 @@ pub proof fn no_baby_is_turned_away(
   }
 }
 
+// The same goes for an adopted child and the day of placement, even after a divorce.
+pub proof fn no_adopted_child_is_turned_away(
+  history: History,
+  adoption: Event,
+  child: Person,
+  benefit: Benefit,
+) {
+  require history.household.family.people.has(child) and child.relation == :child
+  require history.household.events.has(adoption) and adoption.kind == :adoption
+  require adoption.named.has(child.id)
+  require child.born <= adoption.date and not child.is_too_old(adoption.date)
+  require 0 <= time.days_between(adoption.date, history.today) <= 60
+  require history.wishes.get(adoption.id, benefit).added.has(child.id)
+  require keeps_a_plan(history, benefit)
+  claim history.on(adoption.date).of(benefit).covers(child)
+
+  count = history.steps_by(adoption.date)
+  if history.steps.find_where(step => step.event == adoption) is some(at) {
+    plan_is_kept(history, benefit, at)
+    prove history.steps[at].follows(history.household, history.today, history.wishes)
+    prove handbook.lets_add(history.household, history.today, adoption, child)
+    prove history.steps[at].after.of(benefit).covers(child)
+
+    if not is_covered(history, child, benefit, count) {
+      later = last_to_flip(history, child, benefit, at + 1, count)
+      prove handbook.is_in_order(adoption, history.steps[later].event)
+      prove history.steps[later].event.kind is :birth | :adoption
+      prove history.steps[later].follows(history.household, history.today, history.wishes)
+    }
+  }
+}
+
 // Whoever is covered now stays covered while they're eligible, unless the employee asks otherwise.
 pub proof fn nobody_is_dropped_unasked(
   history: History,
