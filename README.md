@@ -36,13 +36,14 @@ These are proved for every family, every set of choices and every day.
    those who are on it, and its total is their sum.
 3. **Nobody loses coverage without being listed.** Whoever has a benefit on one day and not on a later
    one is in one of the review's two lists of losses, with that benefit and a date in between.
-4. No child is covered after the month of their 26th birthday. No former spouse is covered after the
-   month of a divorce that's reported in time.
+4. No child is covered after the month of their 26th birthday. Nobody whom a divorce names is covered after
+   its month, if it's reported in time, except a stepchild whom the employee has adopted since.
 5. **The statement holds what was asked for, and no more.** Each event that's in time opens just the choices
    that the handbook gives it, and grants those that were asked for under it. Unasked, it only drops those
    whose eligibility it ends, or puts a family that has left the HMO's area on the PPO. Nobody is added
    before they're born or join the family. A baby who's asked for within 60 days is covered on the day
-   of birth, if the employee keeps a plan and no divorce by then names the baby.
+   of birth, if the employee keeps a plan and no divorce by then names the baby. So is an adopted child who's
+   within the age limit, on the day of placement, even after a divorce.
 6. Someone on the current coverage can't be deleted from the family, short of erasing the whole form.
 7. Signing succeeds just when it's given the form's statement for that day, there's a change to sign for, each
    loss up to a year ahead has been acknowledged, and the name is the employee's. The statement is then the
@@ -63,7 +64,7 @@ The claims are in site/src/rules, on the functions and types that they're about,
 | [handbook.stet](site/src/rules/handbook.stet) | What each event permits and grants, and who's eligible, written apart from the code |
 | [guarantees.stet](site/src/rules/guarantees.stet) | The whole statement, set beside each day's coverage |
 | [review.stet](site/src/rules/review.stet) | The same, from the saved form to the shorter lists that the review draws |
-| [harms.stet](site/src/rules/harms.stet) | No baby is turned away, and nobody is added or dropped unasked, whatever the handbook says |
+| [harms.stet](site/src/rules/harms.stet) | No baby or adopted child is turned away, and nobody is added or dropped unasked, whatever the handbook says |
 
 **Where the proofs stop.** They begin with a form and a date, and end with the lists and prices that a view
 is given. They cover calls that return, and don't rule out a panic. They take the amounts in the price list
@@ -75,6 +76,7 @@ as given.
   own rules and prices. The statement itself is compared with that model on many more.
 - That the page passes the rules the right date, ticks and name, and that each click is saved as the right
   choice under the right event.
+- That a divorce has to name the spouse.
 - The amounts in the price list, the order of the changes and losses, and the mark "replaced that day".
 - The timeline, the other cautions, the checks on what's typed, that a valid person or event is accepted, and saving.
 

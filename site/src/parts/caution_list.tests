@@ -54,3 +54,11 @@ test "a plan to move back next year doesn't hide that the HMO is out of reach no
   add_event(tab, "Move into Alder County", date: "2028-03-20")
   expect shown(tab).any(text => text.starts_with("This leaves you on the Alder HMO"))
 }
+
+test "a former stepchild who has been adopted since isn't called ineligible" {
+  tab = open_with_coverage()
+  add_event(tab, "Divorce", date: "2026-11-01", tick: ["Maya"])
+  expect shown(tab).any(text => text.starts_with("Maya hasn't been eligible"))
+  add_event(tab, "Adoption", date: "2026-12-10", tick: ["Maya"])
+  expect not shown(tab).any(text => text.starts_with("Maya hasn't been eligible"))
+}

@@ -205,7 +205,8 @@ pub proof fn no_child_is_covered_past_the_age_limit(
   }
 }
 
-// A divorce that's reported in time ends the coverage of those whom it names, for good.
+// A divorce that's reported in time ends the coverage of those whom it names. That's for good,
+// unless it's a stepchild whom the employee has adopted since.
 pub proof fn nobody_is_covered_past_a_divorce(
   history: History,
   divorce: Event,
@@ -217,6 +218,7 @@ pub proof fn nobody_is_covered_past_a_divorce(
   require divorce.status(history.today) == :open and divorce.start() <= day
   require history.household.family.people.has(person) and person.relation != :employee
   require divorce.named.has(person.id)
+  require not handbook.is_adopted_between(history.household, person, divorce.date, day)
   claim not history.on(day).of(benefit).covers(person)
 
   if history.steps.find_where(step => step.event == divorce) is some(at) {
@@ -280,8 +282,9 @@ spec fn first_to_change(
 proof fn stays_off(history: History, person: Person, benefit: Benefit, at: Size, count: Size) {
   require history.household.family.people.has(person) and at < count <= history.steps.size
   require history.steps[at].event.must_drop(person)
-  require history.household.events.has(history.steps[at].event)
-    or person.is_too_old(history.steps[at].event.start())
+  require person.is_too_old(history.steps[at].event.start())
+    or (history.household.events.has(history.steps[at].event)
+      and not handbook.is_adopted_between(history.household, person, history.steps[at].event.date, history.steps[count - 1].event.start()))
   claim not history.after_steps(count).of(benefit).covers(person)
   decreases count
 

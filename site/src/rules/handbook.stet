@@ -125,11 +125,17 @@ pub spec fn is_eligible(home: Household, person: Person, day: Date, today: Date)
     brings_in(event, person) and event.date <= day and event.date <= today
   }
 
-  has_left = any event in home.events { makes_leave(event, person) and event.date <= day }
+  has_left = any event in home.events { makes_leave(event, person) and event.date <= day and not is_adopted_between(home, person, event.date, min(day, today)) }
   person.born <= day
     and (person.relation == :spouse or months_old <= 26 * 12)
     and (has_arrived or not is_newcomer)
     and not has_left
+}
+
+pub spec fn is_adopted_between(home: Household, person: Person, first: Date, last: Date) -> Bool {
+  person.relation == :child and any event in home.events {
+    event.kind == :adoption and event.named.has(person.id) and first <= event.date <= last
+  }
 }
 
 spec fn brings_in(event: Event, person: Person) -> Bool {

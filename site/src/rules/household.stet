@@ -23,9 +23,19 @@ pub fn Household.bar(self, person: Person, day: Date, today: Date) -> Bar? {
   if person.relation == :employee { return none }
   if day < person.born { return :not_born }
   if person.is_too_old(day) { return :too_old }
-  if @events.any(event => event.must_drop(person) and event.date <= day) { return :divorced }
+  if @has_left(person, day, today) { return :divorced }
   if not @has_joined(person, min(day, today)) { return :not_joined }
   none
+}
+
+// A stepchild who leaves with a divorce is family again once the employee has adopted them.
+fn Household.has_left(self, person: Person, day: Date, today: Date) -> Bool {
+  adoptions = @events.filter(event => event.kind == :adoption and event.named.has(person.id))
+  @events.any(event => {
+    is_back =
+      person.relation == :child and adoptions.any(it => event.date <= it.date <= min(day, today))
+    event.must_drop(person) and event.date <= day and not is_back
+  })
 }
 
 // Someone whom no event brings into the family has always been in it.
