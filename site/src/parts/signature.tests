@@ -92,3 +92,35 @@ test "a form with no changes has nothing to sign" {
   expect tab.is_visible("There are no changes to sign for.")
     and not tab.is_visible("Sign the statement")
 }
+
+fn tick_all_and_sign(tab: BrowserTab) {
+  tab.click("Review")
+  for tick in tab.texts(css("form > label")) { tab.click(tick) }
+  sign(tab, "Dan")
+}
+
+test "a divorce that drops the employee's own baby can't be signed until that's mended" {
+  tab = open_with_coverage()
+  add_event(tab, "Birth", tick: ["Theo"])
+  for target in ["Changes", "Medical for Theo"] { tab.click(target) }
+  add_event(tab, "Divorce", date: "2027-02-20", tick: ["Theo"])
+  tick_all_and_sign(tab)
+  expect not tab.is_visible("Signed on Mar 1, 2027.")
+  expect tab.has_text(css("form .alert"), "Theo is your own child")
+
+  for target in ["Go to step 3", "Edit Divorce from Pia", "Theo", "Save event"] {
+    tab.click(target)
+  }
+
+  tick_all_and_sign(tab)
+  expect tab.is_visible("Signed on Mar 1, 2027.")
+}
+
+test "a divorce that keeps a stepchild on the plan can't be signed" {
+  tab = open_with_coverage()
+  add_event(tab, "Marriage", date: "2020-02-20", tick: ["Maya"])
+  add_event(tab, "Divorce", date: "2027-02-20")
+  tick_all_and_sign(tab)
+  expect not tab.is_visible("Signed on Mar 1, 2027.")
+  expect tab.has_text(css("form .alert"), "Maya is your stepchild")
+}
