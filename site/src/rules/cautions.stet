@@ -47,7 +47,8 @@ pub fn find(history: History) -> List<Caution> {
 fn about(person: Person, event: Event, history: History) -> Caution? {
   home = history.household
   match event.status(history.today) {
-    :closed if event.must_drop(person) and is_overstaying(person, history) => :covered_too_long(person)
+    :closed if event.must_drop(person) and is_overstaying(person, history) =>
+      :covered_too_long(person)
     :open if event.welcomes(person) and home.current.covers(person) =>
       :covered_too_soon(person, event)
     :open if event.may_add(person) and is_uninsured_by_choice(person, event, history) =>

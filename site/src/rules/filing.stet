@@ -3,6 +3,7 @@ import json { Json }
 import time { Date }
 import unicode
 import ./form { Form }
+import ./handbook
 import ./history { History }
 import ./statement { Loss, Statement }
 
@@ -50,10 +51,11 @@ pub fn Filing.sign(edit self, consent: Consent, today: Date) {
 
   spec has_name = old @form.household.family.people.first() is some(signer)
     and unicode.name_key(consent.typed_name) == unicode.name_key(signer.name)
+  spec is_sound = handbook.divorce_takes_the_right_children(old @form.household, today)
   claim @form == old @form
   claim @signed_on == if succeeds { some(today) } else { old @signed_on }
   claim if succeeds { consent.shown == Statement(as_of_today) }
-  claim if succeeds { has_changes and has_ticks and has_name }
+  claim if succeeds { has_changes and has_ticks and has_name and is_sound }
   claim if consent.shown == Statement(as_of_today) and has_changes and has_ticks and has_name {
     succeeds
   }

@@ -284,7 +284,12 @@ proof fn stays_off(history: History, person: Person, benefit: Benefit, at: Size,
   require history.steps[at].event.must_drop(person)
   require person.is_too_old(history.steps[at].event.start())
     or (history.household.events.has(history.steps[at].event)
-      and not handbook.is_adopted_between(history.household, person, history.steps[at].event.date, history.steps[count - 1].event.start()))
+      and not handbook.is_adopted_between(
+        history.household,
+        person,
+        history.steps[at].event.date,
+        history.steps[count - 1].event.start(),
+      ))
   claim not history.after_steps(count).of(benefit).covers(person)
   decreases count
 

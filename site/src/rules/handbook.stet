@@ -116,6 +116,29 @@ pub spec fn makes_leave(event: Event, person: Person) -> Bool {
   event.kind is :divorce | :aged_out and person.relation != :employee and event.named.has(person.id)
 }
 
+// A divorce takes away the stepchildren, and never the employee's own children. Where no event says
+// which a child is, the employee's word stands.
+pub spec fn divorce_takes_the_right_children(home: Household, today: Date) -> Bool {
+  every divorce in home.events {
+    every child in home.family.people {
+      is_own = any event in home.events {
+        event.kind is :birth | :adoption
+          and event.named.has(child.id)
+          and event.date < divorce.start()
+          and event.date <= today
+      }
+
+      came_by_marriage = any event in home.events {
+        event.kind == :marriage and event.named.has(child.id)
+      }
+
+      if divorce.kind == :divorce and divorce.date <= today and child.relation == :child {
+        if makes_leave(divorce, child) { not is_own } else { is_own or not came_by_marriage }
+      }
+    }
+  }
+}
+
 // Whether, as of today, this person can be put on a plan that starts on this day.
 pub spec fn is_eligible(home: Household, person: Person, day: Date, today: Date) -> Bool {
   if person.relation == :employee { return true }
@@ -125,7 +148,12 @@ pub spec fn is_eligible(home: Household, person: Person, day: Date, today: Date)
     brings_in(event, person) and event.date <= day and event.date <= today
   }
 
-  has_left = any event in home.events { makes_leave(event, person) and event.date <= day and not is_adopted_between(home, person, event.date, min(day, today)) }
+  has_left = any event in home.events {
+    makes_leave(event, person)
+      and event.date <= day
+      and not is_adopted_between(home, person, event.date, min(day, today))
+  }
+
   person.born <= day
     and (person.relation == :spouse or months_old <= 26 * 12)
     and (has_arrived or not is_newcomer)

@@ -158,9 +158,14 @@ fn Model.is_family(self, person: Person, day: Date) -> Bool {
     event => event.named.has(person.id)
   )
   arrivals = theirs.filter(event => event.kind is :birth | :adoption | :marriage)
-  adoptions = arrivals.filter(event => event.kind == :adoption and event.date <= min(day, @given.today))
+  adoptions =
+    arrivals.filter(event => event.kind == :adoption and event.date <= min(day, @given.today))
   (arrivals.map(event => event.date).min() else person.born) <= min(day, @given.today)
-    and not theirs.any(event => event.kind == :divorce and event.date <= day and adoptions.all(it => it.date < event.date))
+    and not theirs.any(
+      event => event.kind == :divorce
+        and event.date <= day
+        and adoptions.all(it => it.date < event.date)
+    )
     and not theirs.any(event => event.kind == :aged_out and start(event) <= day)
 }
 
