@@ -46,8 +46,10 @@ These are proved for every family, every set of choices and every day.
    within the age limit, on the day of placement, even after a divorce.
 6. Someone on the current coverage can't be deleted from the family, short of erasing the whole form.
 7. Signing succeeds just when it's given the form's statement for that day, there's a change to sign for, each
-   loss up to a year ahead has been acknowledged, and the name is the employee's. The statement is then the
-   same on every later day. Any edit that changes the form removes the signature.
+   loss up to a year ahead has been acknowledged, the name is the employee's, and no entries conflict. The
+   statement is then the same on every later day. Any edit that changes the form removes the signature.
+   A divorce conflicts if it names a child whose birth or adoption is on the form, or leaves out any other
+   child whom the marriage brought. An adoption counts if it has happened, and before the divorce's changes start.
 8. **Each listed change and loss is real, and is listed once.** A change goes from the person's plan on the
    day before to a different one on its own day, and whoever is told of a loss is without that benefit on
    its day. The exception is another change to that person's benefit on the same day, which is listed too.

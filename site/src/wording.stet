@@ -2,6 +2,7 @@
 import locale
 import time { Date }
 import ./rules/calendar
+import ./rules/conflicts { Conflict }
 import ./rules/events { Event }
 import ./rules/family { Person }
 import ./rules/form { Refusal }
@@ -55,5 +56,12 @@ pub fn refusal(reason: Refusal) -> Text {
     :outdated => "This form was changed in another tab. Close this and try again."
     :still_covered(name) => "{name} is on your current coverage, which only a life event can end. If that was a slip, untick them in step 2."
     :still_named(name) => "{name} is part of a life event. Change or remove that event first."
+  }
+}
+
+pub fn conflict(found: Conflict) -> Text {
+  match found {
+    :own_child_divorced(child) => "{child.name} is your own child, so a divorce can't end their coverage. Before you sign, untick them in the divorce."
+    :stepchild_kept(child) => "{child.name} is your stepchild, so the divorce ends their coverage. Before you sign, tick them in the divorce, or enter their adoption if there was one."
   }
 }

@@ -6,6 +6,7 @@ import ../rules/cautions { Caution }
 import ../rules/events { Event }
 import ../rules/plans { hmo_area }
 import ../state
+import ../wording
 import ./frame { Stage }
 
 fn deadline(event: Event) -> Text {
@@ -14,6 +15,7 @@ fn deadline(event: Event) -> Text {
 
 fn message(caution: Caution) -> Text {
   match caution {
+    :conflict(conflict) => wording.conflict(conflict)
     :unusable(event) if event.date > state.history.today => "“{event_wording.title(event, state.family)}” is left out until it happens, on {locale.date(event.date)}."
     :unusable(event) => "The deadline for “{event_wording.title(event, state.family)}” was {deadline(event)}, so it's left out, along with anything chosen under it."
     :unreported_birth(baby) => "To cover {baby.name} from birth, enter the birth as a life event."
@@ -25,6 +27,7 @@ fn message(caution: Caution) -> Text {
 }
 
 table where_to_mend(caution: Caution) -> Stage? {
+  :conflict(_)                             => :events
   :unusable(_) or :unreported_birth(_)     => :events
   :left_out(_, _)                          => :changes
   :covered_too_soon(_, _)                  => :coverage

@@ -10,6 +10,7 @@ import ../wording
 fn explain(reason: Unsigned) -> Text {
   match reason {
     :outdated => "The statement has just changed. Read it again before you sign."
+    :conflict(conflict) => wording.conflict(conflict)
     :no_changes => "There are no changes to sign for."
     :unacknowledged(name) => "Confirm that you've seen that {name} loses coverage."
     :wrong_name(expected) => "Type your name as it is on this form: {expected}."

@@ -124,3 +124,13 @@ test "a divorce that keeps a stepchild on the plan can't be signed" {
   expect not tab.is_visible("Signed on Mar 1, 2027.")
   expect tab.has_text(css("form .alert"), "Maya is your stepchild")
 }
+
+test "a stepchild who's adopted before the divorce's changes start can stay" {
+  tab = open_with_coverage()
+  (adopted, can_stay) = each(("2027-02-28", true), ("2027-03-01", false))
+  add_event(tab, "Marriage", date: "2020-02-20", tick: ["Maya"])
+  add_event(tab, "Divorce", date: "2027-02-20")
+  add_event(tab, "Adoption", date: adopted, tick: ["Maya"])
+  tick_all_and_sign(tab)
+  expect tab.is_visible("Signed on Mar 1, 2027.") == can_stay
+}

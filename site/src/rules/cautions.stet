@@ -1,10 +1,13 @@
-// Things that the rules allow, but that the employee probably doesn't mean or hasn't noticed.
+// Things that the employee probably doesn't mean or hasn't noticed.
+import ./conflicts { Conflict }
 import ./events { Event }
 import ./family { Person }
 import ./harms
 import ./history { History }
 
 pub type Caution =
+  // This kind alone stops the form from being signed.
+  | conflict(Conflict)
   // An event's deadline has passed, or it hasn't happened yet.
   | unusable(Event)
   // A new baby is in the family, but the birth hasn't been entered.
@@ -25,6 +28,7 @@ pub fn find(history: History) -> List<Caution> {
 
   home = history.household
   var found = List<Caution>()
+  if conflicts.first(history) is some(conflict) { found.push(:conflict(conflict)) }
   for event in home.events {
     if event.status(history.today) != :open { found.push(:unusable(event)) }
     named = home.family.people.filter(person => event.named.has(person.id))

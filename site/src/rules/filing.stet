@@ -2,6 +2,7 @@
 import json { Json }
 import time { Date }
 import unicode
+import ./conflicts { Conflict }
 import ./form { Form }
 import ./handbook
 import ./history { History }
@@ -39,7 +40,12 @@ pub fn Filing.withdraw_signature(edit self) {
 // What the employee was shown, and how they answered.
 pub data Consent { shown: Statement, acknowledged: List<Loss>, typed_name: Text }
 
-pub type Unsigned = outdated | no_changes | unacknowledged(name: Text) | wrong_name(expected: Text)
+pub type Unsigned =
+  | outdated
+  | conflict(Conflict)
+  | no_changes
+  | unacknowledged(name: Text)
+  | wrong_name(expected: Text)
 
 pub fn Filing.sign(edit self, consent: Consent, today: Date) {
   spec as_of_today = History(old @form.household, old @form.wishes, today)
@@ -56,7 +62,11 @@ pub fn Filing.sign(edit self, consent: Consent, today: Date) {
   claim @signed_on == if succeeds { some(today) } else { old @signed_on }
   claim if succeeds { consent.shown == Statement(as_of_today) }
   claim if succeeds { has_changes and has_ticks and has_name and is_sound }
-  claim if consent.shown == Statement(as_of_today) and has_changes and has_ticks and has_name {
+  claim if consent.shown == Statement(as_of_today)
+      and has_changes
+      and has_ticks
+      and has_name
+      and is_sound {
     succeeds
   }
 
@@ -67,6 +77,7 @@ pub fn Filing.sign(edit self, consent: Consent, today: Date) {
 
   history = History(@form.household, @form.wishes, today)
   if Statement(history) != consent.shown { fail Unsigned.outdated }
+  if conflicts.first(history) is some(conflict) { fail Unsigned.conflict(conflict) }
   employee = @form.household.family.people.first() else fail Unsigned.no_changes
   changes = consent.shown.changes_by(history.horizon())
   if changes.is_empty() { fail Unsigned.no_changes }

@@ -110,7 +110,13 @@ fn filed_before(edit rng: Rng, today: Date) -> (Filing, Model) {
   }
 
   shown = Statement(filed.history(given.today))
-  filed.sign(Consent { shown, acknowledged: shown.losses, typed_name: "Dan" }, given.today)
+  filed.sign(
+    Consent { shown, acknowledged: shown.losses, typed_name: "Dan" },
+    given.today,
+  ) catch :conflict(_) {
+    return (filed, Model(Invented { ..given, today }))
+  }
+
   (filed, plain)
 }
 
