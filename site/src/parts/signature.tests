@@ -134,3 +134,20 @@ test "a stepchild who's adopted before the divorce's changes start can stay" {
   tick_all_and_sign(tab)
   expect tab.is_visible("Signed on Mar 1, 2027.") == can_stay
 }
+
+test "a statement that charges for a baby before the birth can't be signed until that's mended" {
+  tab = open_with_coverage()
+  for target in ["Medical for Maya", "Medical for Theo"] { tab.click(target) }
+  add_event(tab, "Move out of Alder County", date: "2027-01-31")
+  tick_all_and_sign(tab)
+  expect not tab.is_visible("Signed on Mar 1, 2027.")
+  expect tab.has_text(css("form .alert"), "Theo is marked as covered already, but wasn't born")
+
+  for target in ["Go to step 2", "Medical for Theo"] { tab.click(target) }
+  add_event(tab, "Birth", tick: ["Theo"])
+  tab.click("Changes")
+  tab.click(css("[data-kind=birth] [aria-label='Medical for Theo']"))
+  expect tab.texts(css("[data-benefit=medical] .tier")) == ["Employee + spouse", "Family"]
+  tick_all_and_sign(tab)
+  expect tab.is_visible("Signed on Mar 1, 2027.")
+}
