@@ -5,6 +5,7 @@ import unicode
 import ./conflicts { Conflict }
 import ./form { Form }
 import ./handbook
+import ./harms
 import ./history { History }
 import ./statement { Loss, Statement }
 
@@ -69,6 +70,8 @@ pub fn Filing.sign(edit self, consent: Consent, today: Date) {
       and is_sound {
     succeeds
   }
+
+  claim if succeeds { harms.spares_the_unborn(as_of_today, consent.shown.changes) }
 
   // However much later the form is opened, it shows the statement that was signed.
   claim if succeeds {

@@ -6,6 +6,7 @@ import ./family { Person }
 import ./handbook
 import ./history { History, Step }
 import ./plans { Benefit }
+import ./statement { Change }
 
 // An employee who holds a plan and asks within 60 days has the baby on it from the day of birth.
 pub proof fn no_baby_is_turned_away(
@@ -154,6 +155,23 @@ pub spec fn is_in_county_today(history: History) -> Bool {
 
 spec fn is_arrival(event: Event, person: Person) -> Bool {
   event.kind is :birth | :adoption | :marriage and event.named.has(person.id)
+}
+
+// From the first change that an entered event makes, no dependent is on a plan before they're born.
+pub spec fn spares_the_unborn(history: History, changes: [Change]) -> Bool {
+  every change in changes {
+    every person in history.household.family.people {
+      every benefit: Benefit {
+        every day: Date {
+          if change.event.kind != :aged_out
+              and person.relation != :employee
+              and change.event.start() <= day < person.born {
+            not history.on(day).of(benefit).covers(person)
+          }
+        }
+      }
+    }
+  }
 }
 
 // There's a plan on file, and the employee hasn't asked to cancel it under any event.
