@@ -50,6 +50,8 @@ These are proved for every family, every set of choices and every day.
    statement is then the same on every later day. Any edit that changes the form removes the signature.
    A divorce conflicts if it names a child whose birth or adoption is on the form, or leaves out any other
    child whom the marriage brought. An adoption counts if it has happened, and before the divorce's changes start.
+   A baby of up to 60 days conflicts if they're on the current coverage, but were born after a change starts.
+   So from a signed form's first change under an entered event, no dependent is covered before they're born.
 8. **Each listed change and loss is real, and is listed once.** A change goes from the person's plan on the
    day before to a different one on its own day, and whoever is told of a loss is without that benefit on
    its day. The exception is another change to that person's benefit on the same day, which is listed too.

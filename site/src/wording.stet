@@ -62,6 +62,7 @@ pub fn refusal(reason: Refusal) -> Text {
 pub fn conflict(found: Conflict) -> Text {
   match found {
     :own_child_divorced(child) => "{child.name} is your own child, so a divorce can't end their coverage. Before you sign, untick them in the divorce."
+    :covered_before_birth(baby) => "{baby.name} is marked as covered already, but wasn't born when these changes start, so the prices would be wrong. Before you sign, untick them in step 2, and add them under their birth."
     :stepchild_kept(child) => "{child.name} is your stepchild, so the divorce ends their coverage. Before you sign, tick them in the divorce, or enter their adoption if there was one."
   }
 }

@@ -73,8 +73,7 @@ fn is_uninsured_by_choice(person: Person, event: Event, history: History) -> Boo
 }
 
 fn is_unreported_baby(person: Person, history: History) -> Bool {
-  birth = Event { id: person.id, kind: :birth, date: person.born }
   person.relation == :child
-    and birth.status(history.today) == :open
+    and events.birth_of(person).status(history.today) == :open
     and not history.household.events.any(event => event.welcomes(person))
 }

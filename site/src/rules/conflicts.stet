@@ -6,10 +6,57 @@ import ./family { Person }
 import ./handbook
 import ./history { History }
 import ./household { Household }
+import ./statement { Change, Statement }
 
-pub type Conflict = own_child_divorced(Person) | stepchild_kept(Person)
+pub type Conflict =
+  | own_child_divorced(Person)
+  | stepchild_kept(Person)
+  | covered_before_birth(Person)
+
+pub spec fn has_none(history: History) -> Bool {
+  handbook.divorce_takes_the_right_children(history.household, history.today)
+    and are_babies_born_first(history, Statement(history).changes)
+}
+
+// Whoever is on file and is up to 60 days old was born by the day of the first change.
+spec fn are_babies_born_first(history: History, changes: [Change]) -> Bool {
+  every person in history.household.family.people {
+    if person.relation != :employee
+        and history.household.current.covers(person)
+        and time.days_between(person.born, history.today) <= 60 {
+      every change in changes { person.born <= change.event.start() }
+    }
+  }
+}
 
 pub fn first(history: History) -> Conflict? {
+  claim (result is none) == has_none(history)
+
+  if in_divorces(history) is some(conflict) { return conflict }
+  in_births(history, Statement(history).changes)
+}
+
+// The coverage on file has no dates, so a baby who's on it would count in the tier before the
+// birth. That's mended by adding them under the birth, so it's only asked for while the birth is in
+// time.
+fn in_births(history: History, changes: [Change]) -> Conflict? {
+  claim (result is none) == are_babies_born_first(history, changes)
+
+  home = history.household
+  for person in home.family.people {
+    if person.relation == :employee or events.birth_of(person).status(history.today) == :closed {
+      continue
+    }
+
+    if home.current.covers(person) and changes.any(change => change.event.start() < person.born) {
+      return :covered_before_birth(person)
+    }
+  }
+
+  none
+}
+
+fn in_divorces(history: History) -> Conflict? {
   claim (result is none)
     == handbook.divorce_takes_the_right_children(history.household, history.today)
 

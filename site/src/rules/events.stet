@@ -38,6 +38,11 @@ pub fn aging_out(child: Person) -> Event {
   Event { id: child.id, kind: :aged_out, date: child.limit_birthday(), named: [child.id] }
 }
 
+// A person's birth, whether or not it has been entered.
+pub fn birth_of(person: Person) -> Event {
+  Event { id: person.id, kind: :birth, date: person.born, named: [person.id] }
+}
+
 // The first day on which the event's changes apply.
 pub fn Event.start(self) -> Date {
   claim result >= @date

@@ -4,7 +4,6 @@ import time { Date }
 import unicode
 import ./conflicts { Conflict }
 import ./form { Form }
-import ./handbook
 import ./harms
 import ./history { History }
 import ./statement { Loss, Statement }
@@ -58,7 +57,7 @@ pub fn Filing.sign(edit self, consent: Consent, today: Date) {
 
   spec has_name = old @form.household.family.people.first() is some(signer)
     and unicode.name_key(consent.typed_name) == unicode.name_key(signer.name)
-  spec is_sound = handbook.divorce_takes_the_right_children(old @form.household, today)
+  spec is_sound = conflicts.has_none(as_of_today)
   claim @form == old @form
   claim @signed_on == if succeeds { some(today) } else { old @signed_on }
   claim if succeeds { consent.shown == Statement(as_of_today) }
@@ -93,5 +92,6 @@ pub fn Filing.sign(edit self, consent: Consent, today: Date) {
     fail Unsigned.wrong_name(employee.name)
   }
 
+  proof harms.nobody_is_covered_unborn(history, consent.shown)
   @signed_on = today
 }

@@ -1,12 +1,13 @@
 // What must never happen to a family, in its own terms. These claims use neither the handbook nor
 // an Offer, so they would still catch a mistake that's made in both.
 import time { Date }
+import ./conflicts
 import ./events { Event }
 import ./family { Person }
 import ./handbook
 import ./history { History, Step }
 import ./plans { Benefit }
-import ./statement { Change }
+import ./statement { Change, Statement }
 
 // An employee who holds a plan and asks within 60 days has the baby on it from the day of birth.
 pub proof fn no_baby_is_turned_away(
@@ -155,6 +156,33 @@ pub spec fn is_in_county_today(history: History) -> Bool {
 
 spec fn is_arrival(event: Event, person: Person) -> Bool {
   event.kind is :birth | :adoption | :marriage and event.named.has(person.id)
+}
+
+pub proof fn nobody_is_covered_unborn(history: History, listed: Statement) {
+  require listed == Statement(history) and conflicts.has_none(history)
+  claim spares_the_unborn(history, listed.changes)
+
+  prove every change in listed.changes {
+    change.event.kind == :aged_out or time.days_between(change.event.start(), history.today) <= 60
+  }
+
+  prove every person in history.household.family.people {
+    every benefit: Benefit {
+      every day: Date {
+        if person.relation != :employee
+            and day < person.born
+            and history.on(day).of(benefit).covers(person) {
+          history.household.current.covers(person)
+        }
+      }
+    }
+  } by {
+    if person.relation != :employee
+        and history.on(day).of(benefit).covers(person)
+        and not history.household.current.of(benefit).covers(person) {
+      nobody_is_added_unasked(history, person, benefit, day)
+    }
+  }
 }
 
 // From the first change that an entered event makes, no dependent is on a plan before they're born.
