@@ -62,3 +62,16 @@ test "a former stepchild who has been adopted since isn't called ineligible" {
   add_event(tab, "Adoption", date: "2026-12-10", tick: ["Maya"])
   expect not shown(tab).any(text => text.starts_with("Maya hasn't been eligible"))
 }
+
+test "a baby who has only dental so far is still pointed out as having no medical plan" {
+  tab = open_with_coverage()
+  tab.click("Dental for Theo")
+  add_event(tab, "Birth", tick: ["Theo"])
+  expect shown(tab).any(text => text.starts_with("Theo isn't being added to a medical plan."))
+}
+
+test "a wedding that's months away doesn't hide an unreported birth" {
+  tab = open_with_coverage()
+  add_event(tab, "Marriage", date: "2027-06-05", tick: ["Theo"])
+  expect shown(tab).has("To cover Theo from birth, enter the birth as a life event.")
+}
