@@ -96,7 +96,7 @@ proved that the form's own edits never make such a form.
 - Events apply in the order that their changes start. On one day, those that end eligibility go first. If
   one event drops someone and another adds them back that day, both are listed, and so is the loss.
 - A move out of the county always ends the HMO. A family that moves back has to choose it again, under that move.
-- A baby isn't added automatically. The form warns until they're on a medical plan.
+- A baby isn't added automatically. For the first 60 days, the form warns until they're on a medical plan.
 - The tables go to the end of this month next year. A child who ages out later is still named among the losses.
 - Prices are monthly rates, which aren't prorated and don't change with the year.
 - A form has one spouse, one marriage and one divorce at most, so a divorce and a remarriage take two

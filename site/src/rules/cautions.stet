@@ -32,7 +32,10 @@ pub fn find(history: History) -> List<Caution> {
   for event in home.events {
     if event.status(history.today) != :open { found.push(:unusable(event)) }
     named = home.family.people.filter(person => event.named.has(person.id))
-    found += named.filter_map(person => about(person, event, history))
+    for person in named {
+      if wrongly_covered(person, event, history) is some(caution) { found.push(caution) }
+      if is_left_out(person, event, history) { found.push(:left_out(person, event)) }
+    }
   }
 
   for person in home.family.people {
@@ -48,15 +51,13 @@ pub fn find(history: History) -> List<Caution> {
   found
 }
 
-fn about(person: Person, event: Event, history: History) -> Caution? {
+fn wrongly_covered(person: Person, event: Event, history: History) -> Caution? {
   home = history.household
   match event.status(history.today) {
     :closed if event.must_drop(person) and is_overstaying(person, history) =>
       :covered_too_long(person)
     :open if event.welcomes(person) and home.current.covers(person) =>
       :covered_too_soon(person, event)
-    :open if event.may_add(person) and is_uninsured_by_choice(person, event, history) =>
-      :left_out(person, event)
     else => none
   }
 }
@@ -66,14 +67,20 @@ fn is_overstaying(person: Person, history: History) -> Bool {
   history.household.bar(person, today, today) == :divorced and history.on(today).covers(person)
 }
 
-fn is_uninsured_by_choice(person: Person, event: Event, history: History) -> Bool {
+fn is_left_out(person: Person, event: Event, history: History) -> Bool {
   start = event.start()
-  history.household.bar(person, start, history.today) is none
+  event.status(history.today) == :open
+    and event.may_add(person)
+    and history.household.bar(person, start, history.today) is none
     and not history.on(start).medical.covers(person)
 }
 
+// A wedding that names the baby stands in for the birth only while it can be used to add them.
 fn is_unreported_baby(person: Person, history: History) -> Bool {
   person.relation == :child
     and events.birth_of(person).status(history.today) == :open
-    and not history.household.events.any(event => event.welcomes(person))
+    and not history.household.events.any(
+      event => event.welcomes(person)
+        and (event.kind != :marriage or event.status(history.today) == :open)
+    )
 }
