@@ -133,3 +133,11 @@ test "a wedding that hasn't happened doesn't let another event add the spouse" {
   expect tab.count(css("[data-kind=lost_other] [aria-label='Dental for Pia']:enabled"))
     == open_ticks
 }
+
+test "a plan costs what its tile said, even if it brings back a tick that was out of sight" {
+  tab = after_event("Birth", tick: ["Theo"])
+  for target in ["Medical for Theo", "Coverage", "No medical plan", "Changes"] { tab.click(target) }
+  promised = tab.texts(css(".cost"))[0]
+  tab.click("Alder HMO")
+  expect (promised, tab.texts(css(".price b"))[0]) == ("$187.00", "$187.00")
+}
