@@ -1,4 +1,12 @@
-import test_tabs { BrowserTab, css }
+import json
+import random
+import test_tabs { BrowserTab, css, open_tab }
+import ../rules/events { Event }
+import ../rules/filing { Filing }
+import ../rules/history { History }
+import ../rules/invented { invent }
+import ../rules/plans { Plan }
+import ../rules/samples
 import ./steps { add_event, open_with_coverage }
 
 with test_tabs
@@ -140,4 +148,37 @@ test "a plan costs what its tile said, even if it brings back a tick that was ou
   promised = tab.texts(css(".cost"))[0]
   tab.click("Alder HMO")
   expect (promised, tab.texts(css(".price b"))[0]) == ("$187.00", "$187.00")
+}
+
+const today = samples.day("2027-03-01")
+
+fn saved_history(tab: BrowserTab) -> History {
+  saved = tab.stored(:local, "benefits-change-form") else panic("nothing is saved")
+  json.decode<Filing>(saved).history(today)
+}
+
+// Another event may replace the plan that same day, so this compares the tier that it's priced at.
+fn expect_honest_tile(tab: BrowserTab, event: Event, plan: Plan) {
+  radio = "[name='plan-{event.id}-{plan.benefit.name}'][aria-label='{plan.label}']"
+  if tab.count(css("{radio}:enabled")) == 0 { return }
+  promised = tab.texts(css("{radio} ~ .cost"))
+  tab.click(css(radio))
+  chosen = saved_history(tab)
+  if chosen.on(event.start()).of(plan.benefit).charge(chosen.household.family) is some(charge) {
+    expect promised == ["${plan.monthly_price(charge.tier)}"]
+  }
+}
+
+test "choosing a plan gives the tier that its tile was priced at, on invented forms" {
+  set_time_limit(120s)
+  var rng = random.new(each(0..5))
+  tab = open_tab("/changes")
+  for _ in 0..5 {
+    var filed = Filing()
+    filed.update(invent(edit rng, today).form)
+    tab.store(:local, "benefits-change-form", json.encode(filed))
+    for event in filed.form.household.events {
+      for plan in [Plan.saver, :dental_plus, :clear_sight] { expect_honest_tile(tab, event, plan) }
+    }
+  }
 }
