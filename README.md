@@ -80,7 +80,7 @@ as given.
   own rules and prices. The statement itself is compared with that model on many more.
 - That the page passes the rules the right date, ticks and name, and that each click is saved as the right
   choice under the right event.
-- That a divorce has to name the spouse.
+- That each plan's tile has the price of choosing it, and that a divorce has to name the spouse.
 - The amounts in the price list, the order of the changes and losses, and the mark "replaced that day".
 - The timeline, the other cautions, the checks on what's typed, that a valid person or event is accepted, and saving.
 

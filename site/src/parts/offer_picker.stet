@@ -35,7 +35,6 @@ pub view OfferPicker(offered: Offer, after: Election) {
   live charge = @that_day.of(offered.benefit).charge(state.family)
 
   benefit = offered.benefit
-  tier = @charge?.tier else offered.before.charge(state.family)?.tier else :employee_only
 
   <section class="offer" data-benefit={benefit}>
     <BenefitHeading benefit={benefit} charge={@charge}/>
@@ -46,7 +45,7 @@ pub view OfferPicker(offered: Offer, after: Election) {
             group="plan-{offered.event.id}-{benefit.name}"
             benefit={benefit}
             plan={plan}
-            tier={tier}
+            tier={state.history.tier_if_chosen(offered, plan) else :employee_only}
             is_chosen={after.plan == plan}
             lock={offered.lock(plan).map(lock_reason)}
             on.choose={choose(offered, plan)}

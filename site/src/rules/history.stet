@@ -6,8 +6,8 @@ import ./events { Event }
 import ./handbook
 import ./household { Household }
 import ./offer { Offer }
-import ./plans { Benefit }
-import ./wishes { Wishes }
+import ./plans { Benefit, Plan, Tier }
+import ./wishes { Wish, Wishes }
 
 // What one event does, on the day that its changes start. That may be nothing.
 pub data Step { event: Event, before: Coverage, after: Coverage }
@@ -140,6 +140,19 @@ pub fn History.after_steps(self, count: Size) -> Coverage {
 }
 
 pub fn History.on(self, day: Date) -> Coverage { @after_steps(@steps_by(day)) }
+
+// The tier that would apply on the offer's first day if this plan were chosen. That can differ from
+// the present one, since a plan brings the offer's ticks into force, and affects later events that
+// day.
+pub fn History.tier_if_chosen(self, offered: Offer, plan: Plan?) -> Tier? {
+  (event, benefit, family) = (offered.event, offered.benefit, @household.family)
+  wish = Wish { ..@wishes.get(event.id, benefit), plan: offered.wish_for(plan) }
+  var wanted = copy @wishes
+  wanted.set(event.id, benefit, wish)
+  that_day = History(@household, wanted, @today).on(event.start()).of(benefit)
+  if that_day.plan is none { return offered.grant(wish).charge(family)?.tier }
+  that_day.charge(family)?.tier
+}
 
 // Every child ages out in the end, so the form dwells only on the changes that start by this day.
 pub fn History.horizon(self) -> Date {
