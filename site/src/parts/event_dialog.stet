@@ -54,14 +54,14 @@ pub view EventDialog(subject: EventEdit, on.close) {
   }
 
   fn submit() {
-    (id, kind, people) = (subject.existing?.id, subject.kind, @named)
+    (known, kind, people) = (subject.existing, subject.kind, @named)
     baby = people.first().map(first => state.family.find(first)) else none
     day = (if kind == :birth { baby?.born } else { @date }) else {
       @problem = if kind == :birth { "Choose the baby, or add them." } else { "Enter the date." }
       return
     }
 
-    _ = state.change(form => form.save_event(id, kind, day, people)) catch refusal {
+    _ = state.change(form => form.save_event(known, kind, day, people)) catch refusal {
       @problem = wording.refusal(refusal)
       return
     }

@@ -24,7 +24,7 @@ pub view PersonForm(subject: PersonEdit, on.save: PersonId, children: view()) {
       return
     }
 
-    (known, typed, relation) = (subject.existing?.id, @name, subject.relation)
+    (known, typed, relation) = (subject.existing, @name, subject.relation)
     id = state.change(form => form.save_person(known, typed, relation, date)) catch refusal {
       @problem = wording.refusal(refusal)
       return

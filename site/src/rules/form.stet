@@ -35,25 +35,28 @@ pub fn Form.clear(edit self) {
   self = Form { next_id: @next_id }
 }
 
-// Adds a person, or corrects the one who has that id. Returns their id.
+// Adds a person, or corrects the `existing` one, as the caller last saw them. Returns their id.
 pub fn Form.save_person(
   edit self,
-  id: PersonId?,
+  existing: Person?,
   name: Str,
   relation: Relation,
   born: EnteredDate,
 ) -> PersonId {
   claim if fails { identical(self, old self) }
   claim @household.current == old @household.current and @wishes == old @wishes
-  claim if succeeds and id is none { result == old @next_id }
+  claim if succeeds and existing is none { result == old @next_id }
+
+  // A correction never replaces anything that its author hasn't seen.
+  claim if succeeds and existing is some(seen) { old @household.family.people.has(seen) }
 
   // A correction can't take anyone out of the family, or change how they're related.
   claim every was in old @household.family.people {
     any now in @household.family.people { now.id == was.id and now.relation == was.relation }
   }
 
-  if id is some(known) and @household.family.find(known) is none { fail Refusal.outdated }
-  person = Person { id: id else @next_id, name: unicode.trim(name), relation, born }
+  if existing is some(seen) and @household.family.find(seen.id) is none { fail Refusal.outdated }
+  person = Person { id: existing?.id else @next_id, name: unicode.trim(name), relation, born }
   var home = @household
   if not home.family.put(person) { fail Refusal.outdated }
   for edit event in home.events {
@@ -64,10 +67,10 @@ pub fn Form.save_person(
   person.id
 }
 
-// Adds an event, or corrects the one that has that id. Returns its id.
+// Adds an event, or corrects the `existing` one, as the caller last saw it. Returns its id.
 pub fn Form.save_event(
   edit self,
-  id: Int?,
+  existing: Event?,
   kind: Kind,
   date: EnteredDate,
   named: [PersonId],
@@ -75,16 +78,17 @@ pub fn Form.save_event(
   claim if fails { identical(self, old self) }
   claim @household == Household { ..old @household, events: @household.events }
     and @wishes == old @wishes
-  claim if succeeds and id is none { result == old @next_id }
+  claim if succeeds and existing is none { result == old @next_id }
+  claim if succeeds and existing is some(seen) { old @household.events.has(seen) }
 
-  var event = Event { id: id else @next_id, kind, date, named }
+  var event = Event { id: existing?.id else @next_id, kind, date, named }
   if kind == :birth and named is [child] and @household.family.find(child) is some(baby) {
     event.date = baby.born
   }
 
   var home = @household
-  if id is some(known) {
-    at = home.events.find_where(other => other.id == known) else fail Refusal.outdated
+  if existing is some(seen) {
+    at = home.events.find_where(other => other.id == seen.id) else fail Refusal.outdated
     home.events[at] = event
   } else {
     home.events.push(event)

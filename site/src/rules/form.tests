@@ -21,7 +21,7 @@ test "a birth is always on the child's date of birth" {
   var form = family_form()
   _ = form.save_event(none, :birth, day("2027-01-05"), [theo.id])
   expect form.household.events[0].date == theo.born
-  _ = form.save_person(theo.id, "Theo", :child, day("2026-12-29"))
+  _ = form.save_person(theo, "Theo", :child, day("2026-12-29"))
   expect form.household.events[0].date == day("2026-12-29")
 }
 
@@ -65,10 +65,11 @@ test "someone can be removed only if no plan covers them and no event names them
 
 test "a correction to something that has gone is refused" {
   var form = family_form()
-  moved = form.save_event(none, :moved_in, day("2027-01-03"), [])
+  _ = form.save_event(none, :moved_in, day("2027-01-03"), [])
+  moved = form.household.events[0]
   form.clear()
   _ = form.save_person(none, "Ann", :employee, dan.born)
-  expect form.save_person(dan.id, "Daniel", :employee, dan.born) fails :outdated
+  expect form.save_person(dan, "Daniel", :employee, dan.born) fails :outdated
   expect form.save_event(moved, :moved_in, day("2027-01-04"), []) fails :outdated
 }
 
