@@ -60,6 +60,7 @@ These are proved for every family, every set of choices and every day.
 10. **Nobody joins a plan on an event that's only planned.** Someone whom a wedding or an adoption brings into
     the family isn't added until it has happened. No event puts a family on the HMO while it lives outside
     the county, and such a family is warned if the form leaves it on the HMO.
+11. A correction to a person or an event is refused if that entry has changed since, as from another tab.
 
 The claims are in site/src/rules, on the functions and types that they're about, and in these files:
 
@@ -81,6 +82,7 @@ as given.
 - That the page passes the rules the right date, ticks and name, and that each click is saved as the right
   choice under the right event.
 - That each plan's tile has the price of choosing it, and that a divorce has to name the spouse.
+- That a yes to erasing, removing or reopening does nothing if another tab has changed the form meanwhile.
 - The amounts in the price list, the order of the changes and losses, and the mark "replaced that day".
 - The timeline, the other cautions, the checks on what's typed, that a valid person or event is accepted, and saving.
 

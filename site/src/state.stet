@@ -3,6 +3,7 @@ import locale
 import storage
 import time { Date }
 import widgets/dialog
+import widgets/toasts
 import ./examples { Example }
 import ./rules/filing { Consent, Filing }
 import ./rules/form { Form }
@@ -36,11 +37,29 @@ pub fn sign(consent: Consent) {
   @saved.change(filed => filed.sign(consent, day))
 }
 
+// A yes counts only for the form that was asked about, which another tab may have changed
+// meanwhile.
+pub fn confirm(question: Str, detail: Str, accept: Str, is_destructive: Bool = true) -> Bool {
+  asked_about = copy @saved.value
+  if not await dialog.confirm(
+    question,
+    detail: detail,
+    accept: accept,
+    is_destructive: is_destructive,
+  ) {
+    return false
+  }
+
+  if @saved.value == asked_about { return true }
+  toasts.show("This form was changed in another tab, so that wasn't done.", kind: :warning)
+  false
+}
+
 pub action reopen() {
   skip if running
 
   detail = "Your signature will be removed, along with any change whose deadline has passed."
-  if await dialog.confirm("Reopen this form?", detail: detail, accept: "Reopen") {
+  if await confirm("Reopen this form?", detail, "Reopen", is_destructive: false) {
     @saved.change(filed => filed.withdraw_signature())
   }
 }
@@ -50,14 +69,7 @@ pub fn replace_with(example: Example?) -> Bool {
   if @family.people.first() is some(employee) {
     question = "Erase {employee.name}'s form?"
     detail = "The family, the events and the choices on it will be gone from this browser."
-    if not await dialog.confirm(
-      question,
-      detail: detail,
-      accept: "Erase it",
-      is_destructive: true,
-    ) {
-      return false
-    }
+    if not await confirm(question, detail, "Erase it") { return false }
   }
 
   day = @today

@@ -55,7 +55,7 @@ pub fn Form.save_person(
     any now in @household.family.people { now.id == was.id and now.relation == was.relation }
   }
 
-  if existing is some(seen) and @household.family.find(seen.id) is none { fail Refusal.outdated }
+  if existing is some(seen) and not @household.family.people.has(seen) { fail Refusal.outdated }
   person = Person { id: existing?.id else @next_id, name: unicode.trim(name), relation, born }
   var home = @household
   if not home.family.put(person) { fail Refusal.outdated }
@@ -88,7 +88,7 @@ pub fn Form.save_event(
 
   var home = @household
   if existing is some(seen) {
-    at = home.events.find_where(other => other.id == seen.id) else fail Refusal.outdated
+    at = home.events.find_where(other => other == seen) else fail Refusal.outdated
     home.events[at] = event
   } else {
     home.events.push(event)

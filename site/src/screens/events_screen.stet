@@ -1,7 +1,6 @@
 // Step 3: the dated life events.
 import icons { Icon }
 import locale
-import widgets/dialog
 import ../event_wording
 import ../parts/event_dialog { EventDialog, EventEdit }
 import ../parts/event_heading { EventHeading }
@@ -14,12 +13,7 @@ action remove(event: Event) {
 
   (id, detail) = (event.id, "The changes that you chose under it will go too.")
   if not state.form.wishes.has_any(id)
-      or await dialog.confirm(
-        "Remove this event?",
-        detail: detail,
-        accept: "Remove",
-        is_destructive: true,
-      ) {
+      or await state.confirm("Remove this event?", detail, "Remove") {
     state.change(form => form.remove_event(id))
   }
 }
