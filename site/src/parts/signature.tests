@@ -151,3 +151,12 @@ test "a statement that charges for a baby before the birth can't be signed until
   tick_all_and_sign(tab)
   expect tab.is_visible("Signed on Mar 1, 2027.")
 }
+
+test "the employee can sign with their name as the page shows it" {
+  tab = open_draft()
+  for target in ["Family", "Edit Dan"] { tab.click(target) }
+  steps.save_person(tab, each("Dan  Ray", "Dan\u{a0}Ray", "Dan Ray\u{202c}"), "1979-05-14")
+  for target in ["Review", maya_ages_out] { tab.click(target) }
+  sign(tab, "Dan Ray")
+  expect tab.is_visible("Signed on Mar 1, 2027.")
+}

@@ -17,6 +17,17 @@ test "everyone needs a name of their own" {
   expect form == family_form()
 }
 
+test "names that differ only in what can't be seen are the same name" {
+  var form = family_form()
+  _ = form.save_person(none, "Ivy Ray", :child, theo.born)
+  for name in ["Ivy  Ray", "Ivy\u{a0}Ray", "Ivy \u{200b} Ray", "I\u{ad}vy Ray\u{202c}"] {
+    expect form.save_person(none, name, :child, theo.born) fails :mistake(:same_name(_))
+  }
+
+  expect form.save_person(none, "\u{3164}", :child, theo.born) fails :mistake(:no_name)
+  expect form.save_person(none, "IvyRay", :child, theo.born) succeeds
+}
+
 test "a birth is always on the child's date of birth" {
   var form = family_form()
   _ = form.save_event(none, :birth, day("2027-01-05"), [theo.id])
