@@ -84,7 +84,8 @@ as given.
 - That each plan's tile has the price of choosing it, and that a divorce has to name the spouse.
 - That a yes to erasing, removing or reopening does nothing if another tab has changed the form meanwhile.
 - The amounts in the price list, the order of the changes and losses, and the mark "replaced that day".
-- The timeline, the other cautions, the checks on what's typed, that a valid person or event is accepted, and saving.
+- The timeline, the other cautions, the checks on what's typed, how names are compared,
+  that a valid person or event is accepted, and saving.
 
 **Checked at run time:** a saved form is checked each time that it's read. If its ids clash, it has an entered
 26th birthday, or its family doesn't begin with its one employee, the page says that it couldn't be read. It's
@@ -102,7 +103,8 @@ proved that the form's own edits never make such a form.
 - The tables go to the end of this month next year. A child who ages out later is still named among the losses.
 - Prices are monthly rates, which aren't prorated and don't change with the year.
 - A form has one spouse, one marriage and one divorce at most, so a divorce and a remarriage take two
-  forms. Twins are two births. No two people can share a name.
+  forms. Twins are two births. No two people can share a name. There and in the signature, case, extra spaces
+  and invisible characters are ignored.
 
 ## The code
 

@@ -1,6 +1,7 @@
 // The employee and the people who could be on their insurance.
 import json { Json }
 import time { Date }
+import unicode
 import ./calendar { EnteredDate }
 
 pub const age_limit = 26
@@ -19,6 +20,12 @@ pub table Relation | label: Str {
 }
 
 pub data Person { key id: PersonId, name: Text, relation: Relation, born: EnteredDate }
+
+// Names are compared as they read on the page, which shows no extra spaces or invisible marks.
+pub fn name_key(name: Str) -> Text {
+  visible = unicode.split_where(name, unicode.is_default_ignorable).join("")
+  unicode.name_key(unicode.words(visible).join(" "))
+}
 
 pub fn Person.limit_birthday(self) -> Date { calendar.years_after(@born, age_limit) }
 

@@ -1,8 +1,8 @@
 // The form together with its signature. This is what's saved.
 import json { Json }
 import time { Date }
-import unicode
 import ./conflicts { Conflict }
+import ./family { name_key }
 import ./form { Form }
 import ./harms
 import ./history { History }
@@ -56,7 +56,7 @@ pub fn Filing.sign(edit self, consent: Consent, today: Date) {
   }
 
   spec has_name = old @form.household.family.people.first() is some(signer)
-    and unicode.name_key(consent.typed_name) == unicode.name_key(signer.name)
+    and name_key(consent.typed_name) == name_key(signer.name)
   spec is_sound = conflicts.has_none(as_of_today)
   claim @form == old @form
   claim @signed_on == if succeeds { some(today) } else { old @signed_on }
@@ -88,7 +88,7 @@ pub fn Filing.sign(edit self, consent: Consent, today: Date) {
     if not consent.acknowledged.has(loss) { fail Unsigned.unacknowledged(loss.person.name) }
   }
 
-  if unicode.name_key(consent.typed_name) != unicode.name_key(employee.name) {
+  if name_key(consent.typed_name) != name_key(employee.name) {
     fail Unsigned.wrong_name(employee.name)
   }
 

@@ -1,7 +1,6 @@
 // Finds entries that can't all be true, so that the form can refuse them.
-import unicode
 import ./events { Event, Kind }
-import ./family { Family, Relation }
+import ./family { Family, Relation, name_key }
 import ./household { Household }
 
 pub type Mistake =
@@ -40,7 +39,7 @@ pub fn find(home: Household) -> Mistake? {
 fn in_names(family: Family) -> Mistake? {
   var seen = Set<Text>()
   for person in family.people {
-    name = unicode.name_key(person.name)
+    name = name_key(person.name)
     if name.is_blank() { return :no_name }
     if seen.has(name) { return :same_name(person.name) }
     seen.add(name)
