@@ -98,6 +98,22 @@ test "a plan that another event replaces on its first day is marked, and never c
   expect rows(tab, "What you pay")[1].starts_with("From Mar 1, 2027 | $497.00 Family")
 }
 
+test "a loss that another event undoes that same day says so, in the list and in the tick" {
+  tab = open_with_coverage()
+  add_event(tab, "Gained other coverage", date: "2027-02-05", tick: ["Maya"])
+  for target in ["Changes", "Medical for Maya", "Dental for Maya"] { tab.click(target) }
+  add_event(tab, "Lost other coverage", date: "2027-02-20", tick: ["Maya"])
+  tab.click("Changes")
+  tab.click(css("[data-kind=lost_other] [aria-label='Medical for Maya']"))
+  tab.click("Review")
+  loss = "Maya loses medical and dental coverage after Feb 28, 2027, but another event restores medical with no gap."
+  expect tab.texts(css(".soon li"))[0] == "{loss} Life event: Maya gained other coverage"
+  expect tab.texts(css("form > label")) == [
+    "I understand that {loss}",
+    "I understand that Maya loses medical coverage after Jun 30, 2027.",
+  ]
+}
+
 // A form that was filled in on an earlier day. Some were signed that day, and the rest are drafts.
 fn filed_before(edit rng: Rng, today: Date) -> (Filing, Model) {
   wants_to_sign = rng.chance(0.4)
