@@ -53,9 +53,19 @@ pub fn summary(plain: Model, is_signed: Bool) -> Text {
   "{count}, {if is_signed { "signed on" } else { "as of" }} {date(plain.given.today)}."
 }
 
-fn loss(rows: [Row]) -> Text {
+// Any benefit that the person still has on the day has to be pointed out.
+fn loss(plain: Model, rows: [Row]) -> Text {
   benefits = in_a_sentence(rows.map(row => "{row.benefit.name}"))
-  "{rows[0].person.name} loses {benefits} coverage after {date(days_from(rows[0].from, -1))}."
+  kept = rows
+    .filter(row => plain.plan_on(row.person, row.benefit, row.from) is not none)
+    .map(row => "{row.benefit.name}")
+  remark = if kept.is_empty() {
+    ""
+  } else {
+    ", but another event restores {in_a_sentence(kept)} with no gap"
+  }
+
+  "{rows[0].person.name} loses {benefits} coverage after {date(days_from(rows[0].from, -1))}{remark}."
 }
 
 fn losses(plain: Model, is_soon: Bool) -> List<List<Row>> {
@@ -63,15 +73,15 @@ fn losses(plain: Model, is_soon: Bool) -> List<List<Row>> {
 }
 
 pub fn losses_soon(plain: Model) -> List<Text> {
-  losses(plain, true).map(rows => "{loss(rows)} Life event: {title(plain, rows[0].event)}")
+  losses(plain, true).map(rows => "{loss(plain, rows)} Life event: {title(plain, rows[0].event)}")
 }
 
 pub fn losses_later(plain: Model) -> List<Text> {
-  losses(plain, false).map(rows => "Later, at 26, {loss(rows)}")
+  losses(plain, false).map(rows => "Later, at 26, {loss(plain, rows)}")
 }
 
 pub fn ticks(plain: Model) -> List<Text> {
-  losses(plain, true).map(rows => "I understand that {loss(rows)}")
+  losses(plain, true).map(rows => "I understand that {loss(plain, rows)}")
 }
 
 pub fn sign_by(plain: Model) -> Text? {

@@ -186,3 +186,18 @@ test "the names, dates, tiers and prices agree with the model, on invented forms
     expect_readouts(tab, plain)
   }
 }
+
+// These are too rare for the seeds above to meet.
+test "so do those of invented forms where someone is dropped and put back on one day" {
+  set_time_limit(120s)
+  var rng = random.new(1), found = 0
+  tab = open_tab("/review")
+  while found < 6 {
+    (filed, plain) = filed_before(edit rng, samples.day("2027-03-01"))
+    drops = plain.rows.filter(row => row.after is none)
+    if drops.all(row => plain.plan_on(row.person, row.benefit, row.from) is none) { continue }
+    tab.store(:local, "benefits-change-form", json.encode(filed))
+    expect_review(tab, plain, filed.signed_on is not none)
+    found += 1
+  }
+}
