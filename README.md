@@ -83,7 +83,8 @@ as given.
   choice under the right event.
 - That each plan's tile has the price of choosing it, and that a divorce has to name the spouse.
 - That a yes to erasing, removing or reopening does nothing if another tab has changed the form meanwhile.
-- The amounts in the price list, the order of the changes and losses, and the mark "replaced that day".
+- The amounts in the price list, the order of the changes and losses, and the remarks that a change is
+  replaced or a loss restored that day.
 - The timeline, the other cautions, the checks on what's typed, how names are compared,
   that a valid person or event is accepted, and saving.
 
@@ -97,7 +98,8 @@ proved that the form's own edits never make such a form.
   if that's already past. An event in the future opens nothing until it happens, even under another event.
   It can shut a choice, though: a family that plans to leave the county can't pick the HMO.
 - Events apply in the order that their changes start. On one day, those that end eligibility go first. If
-  one event drops someone and another adds them back that day, both are listed, and so is the loss.
+  one event drops someone and another adds them back that day, both are listed. So is the loss, which says
+  that it's restored.
 - A move out of the county always ends the HMO. A family that moves back has to choose it again, under that move.
 - A baby isn't added automatically. For the first 60 days, the form warns until they're on a medical plan.
 - The tables go to the end of this month next year. A child who ages out later is still named among the losses.

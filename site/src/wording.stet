@@ -6,6 +6,7 @@ import ./rules/conflicts { Conflict }
 import ./rules/events { Event }
 import ./rules/family { Person }
 import ./rules/form { Refusal }
+import ./rules/history { History }
 import ./rules/plans { Benefit, Usd }
 import ./rules/statement { Loss, Period }
 
@@ -28,8 +29,11 @@ pub fn period(priced: Period) -> Text {
 }
 
 // This follows the person's name.
-pub fn loss(lost: Loss) -> Text {
-  "loses {benefits(lost.benefits)} coverage after {last_day(lost.event)}"
+pub fn loss(lost: Loss, history: History) -> Text {
+  ending = "loses {benefits(lost.benefits)} coverage after {last_day(lost.event)}"
+  restored = lost.restored(history)
+  if restored.is_empty() { return ending }
+  "{ending}, but another event restores {benefits(restored)} with no gap"
 }
 
 pub fn age(person: Person, today: Date) -> Text {

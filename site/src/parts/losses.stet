@@ -16,7 +16,7 @@ pub view Losses() {
       <ul class="soon">
         for loss in @soon key "{loss.event.id}-{loss.person.id}" {
           <li>
-            <b>{loss.person.name}</b> " {wording.loss(loss)}. "
+            <b>{loss.person.name}</b> " {wording.loss(loss, state.history)}. "
             <small>"Life event: {event_wording.title(loss.event, state.family)}"</small>
           </li>
         }
@@ -25,7 +25,7 @@ pub view Losses() {
     if not @later.is_empty() {
       <ul class="later">
         for loss in @later key "{loss.event.id}-{loss.person.id}" {
-          <li>"Later, at 26, {loss.person.name} {wording.loss(loss)}."</li>
+          <li>"Later, at 26, {loss.person.name} {wording.loss(loss, state.history)}."</li>
         }
       </ul>
     }

@@ -62,7 +62,7 @@ view SignatureForm() {
           checked={@acknowledged.has(loss)}
           on.change={acknowledge(loss, checked)}
         />
-        "I understand that {loss.person.name} {wording.loss(loss)}."
+        "I understand that {loss.person.name} {wording.loss(loss, state.history)}."
       </label>
     }
     if @changes.is_empty() {

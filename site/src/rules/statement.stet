@@ -85,6 +85,12 @@ pub spec fn Loss.comes_of(self, step: Step) -> Bool {
   }
 }
 
+// The benefits that another event gives back on the same day.
+pub fn Loss.restored(self, history: History) -> List<Benefit> {
+  that_day = history.on(@event.start())
+  @benefits.filter(benefit => that_day.of(benefit).covers(@person))
+}
+
 pub fn change_of(step: Step, person: Person, benefit: Benefit) -> Change {
   claim result.person == person and result.benefit == benefit and result.event == step.event
   claim result.before == step.before.of(benefit).plan_for(person)

@@ -54,7 +54,7 @@ view EventCard(step: Step) {
       <OfferPicker offered={state.history.offer(step, benefit)} after={step.after.of(benefit)}/>
     }
     for loss in state.statement.losses.filter(it => it.event == step.event) key loss.person.id {
-      <p class="alert warning loss">"{loss.person.name} {wording.loss(loss)}."</p>
+      <p class="alert warning loss">"{loss.person.name} {wording.loss(loss, state.history)}."</p>
     }
   </article>
 }
