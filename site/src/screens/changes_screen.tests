@@ -182,3 +182,16 @@ test "choosing a plan gives the tier that its tile was priced at, on invented fo
     }
   }
 }
+
+test "twins are each covered from birth, for one price" {
+  tab = after_event("Birth", tick: ["Theo"])
+  for target in ["Family", "Add a child"] { tab.click(target) }
+  steps.save_person(tab, "Ivy", "2027-02-17")
+  add_event(tab, "Birth", tick: ["Ivy"])
+  tab.click("Changes")
+  for name in ["Ivy", "Theo"] { tab.click(css("[aria-label='Medical for {name}']:enabled")) }
+  tab.click("Review")
+  tab.click(css(".jumps button", text: "Birth of Theo"))
+  expect tab.texts(css(".readout [data-benefit=medical] div > *"))
+    == ["Alder HMO · $334.00", "Family", "Dan, Pia, Maya, Theo, Ivy"]
+}

@@ -130,7 +130,9 @@ fn filed_before(edit rng: Rng, today: Date) -> (Filing, Model) {
     Consent { shown, acknowledged: shown.losses, typed_name: "Dan" },
     given.today,
   ) catch :conflict(_) {
-    return (filed, Model(Invented { ..given, today }))
+    // An earlier version of the page could have signed this, and it still has to be drawn.
+    saved = "\{\"form\": {json.encode(given.form)}, \"signed_on\": \"{given.today}\"}"
+    return (json.decode<Filing>(saved), plain)
   }
 
   (filed, plain)
