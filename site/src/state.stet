@@ -58,7 +58,7 @@ pub fn confirm(question: Str, detail: Str, accept: Str, is_destructive: Bool = t
 pub action reopen() {
   skip if running
 
-  detail = "Your signature will be removed, along with any change whose deadline has passed."
+  detail = "Your signature will be removed, along with any change whose deadline has passed. If you've already handed this form in, update step 2 to match your new cards."
   if await confirm("Reopen this form?", detail, "Reopen", is_destructive: false) {
     @saved.change(filed => filed.withdraw_signature())
   }

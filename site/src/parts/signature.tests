@@ -56,7 +56,9 @@ test "a signed form keeps its changes past the deadline, until it's reopened" {
   expect tab.is_visible("Day signed") and tab.texts(css(".cursor")) == ["Mar 1, 2027"]
   tab.click("Changes")
   expect tab.count(css(".tile")) == 0
-  for target in ["Reopen the form", "Reopen", "Review"] { tab.click(target) }
+  tab.click("Reopen the form")
+  expect tab.has_text(css("dialog"), "If you've already handed this form in, update step 2")
+  for target in ["Reopen", "Review"] { tab.click(target) }
   expect tab.texts(css(".statement .success")) == []
 }
 
