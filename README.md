@@ -17,10 +17,21 @@ sign and print. The **handbook** lists every event's rules and every price.
 
 ## Questions that the brief leaves open
 
+- **Should a signed form's changes become the current coverage?** They don't, since the page can't tell if it
+  was handed in. Reopening it says to update step 2. If the employee doesn't, a baby whom it added is missing
+  once the birth's deadline has passed, and isn't named among the losses if the plan is then canceled.
 - **Is aging out a change that needs an event?** Here the 26th birthday is its event. Nobody has to
   enter it, and it has no deadline.
 - **What if a divorce, or a move out of the HMO's area, is reported late?** The deadline wins. The form
-  changes nothing, and says to call the benefits office.
+  changes nothing, and says to call the benefits office. Until then the former spouse stays in the tier, and
+  follows the family to any new plan. The alternative is to end their coverage with no deadline, as at 26.
+- **Can an event count if it only happened to someone who isn't eligible?** It does. If a former spouse loses
+  other coverage, they can't be added, but the employee can still enroll or change medical plans.
+- **Should a family that moves out and back in one month keep the HMO?** A move out always ends it. Unless they
+  choose it again under the move back, they're put on the PPO, which costs a family $163 more a month.
+- **Since when has the current coverage applied?** The form doesn't ask, and takes it to have always applied. So
+  a newcomer who's ticked there counts in the "Before" price and along the whole timeline. A new spouse or an
+  adopted child also counts in any change before they arrived. The form warns while their event is in time.
 - **When does a deadline stop mattering?** When the form is signed. A draft loses a change the day after
   its deadline, and says so. "Today" is the device's date, which the page has to trust.
 
@@ -46,20 +57,17 @@ These are proved for every family, every set of choices and every day.
    within the age limit, on the day of placement, even after a divorce.
 6. Someone on the current coverage can't be deleted from the family, short of erasing the whole form.
 7. Signing succeeds just when it's given the form's statement for that day, there's a change to sign for, each
-   loss up to a year ahead has been acknowledged, the name is the employee's, and no entries conflict. The
+   loss up to a year ahead has been acknowledged, the name is the employee's, and no entries conflict (see below). The
    statement is then the same on every later day. Any edit that changes the form removes the signature.
-   A divorce conflicts if it names a child whose birth or adoption is on the form, or leaves out any other
-   child whom the marriage brought. An adoption counts if it has happened, and before the divorce's changes start.
-   A baby of up to 60 days conflicts if they're on the current coverage, but were born after a change starts.
-   So from a signed form's first change under an entered event, no dependent is covered before they're born.
+   From its first change under an entered event, what's signed covers no dependent before they're born.
 8. **Each listed change and loss is real, and is listed once.** A change goes from the person's plan on the
    day before to a different one on its own day, and whoever is told of a loss is without that benefit on
    its day. The exception is another change to that person's benefit on the same day, which is listed too.
 9. **The review's tables leave out nothing but distant birthdays.** They have every change that starts by
    their end, and each event behind those, once. Any later change or loss is a child turning 26.
-10. **Nobody joins a plan on an event that's only planned.** Someone whom a wedding or an adoption brings into
-    the family isn't added until it has happened. No event puts a family on the HMO while it lives outside
-    the county, and such a family is warned if the form leaves it on the HMO.
+10. **Nobody joins a plan on an event that's only planned.** A newcomer who isn't on it already isn't added until
+    a birth, an adoption or a wedding that names them has happened. No event puts a family on the HMO if it
+    lives outside the county today, and such a family is warned if the form leaves it on the HMO.
 11. A correction to a person or an event is refused if that entry has changed since, as from another tab.
 
 The claims are in site/src/rules, on the functions and types that they're about, and in these files:
@@ -72,8 +80,9 @@ The claims are in site/src/rules, on the functions and types that they're about,
 | [harms.stet](site/src/rules/harms.stet) | No baby or adopted child is turned away, and nobody is added or dropped unasked, whatever the handbook says |
 
 **Where the proofs stop.** They begin with a form and a date, and end with the lists and prices that a view
-is given. They cover calls that return, and don't rule out a panic. They take the amounts in the price list
-as given.
+is given. They cover calls that return, and don't rule out a panic. They take the current coverage and the amounts
+in the price list as given. A signed statement is worked out again each time that it's shown, so a release with
+other rules or prices would change it.
 
 **Only tested:**
 - All that the page draws. The review is read back on 120 invented forms, both drafts and signed, and its
@@ -100,8 +109,13 @@ proved that the form's own edits never make such a form.
 - Events apply in the order that their changes start. On one day, those that end eligibility go first. If
   one event drops someone and another adds them back that day, both are listed. So is the loss, which says
   that it's restored.
-- A move out of the county always ends the HMO. A family that moves back has to choose it again, under that move.
+- A form can't be signed while its entries conflict, and it says how to mend them. There are two kinds:
+  - A divorce names a child whose birth or adoption is on the form, or leaves out any other child whom the
+    marriage brought. An adoption counts once it has happened, if that's before the divorce's changes start.
+  - A baby of up to 60 days is on the current coverage, but was born after one of the changes starts.
 - A baby isn't added automatically. For the first 60 days, the form warns until they're on a medical plan.
+- Each edit is saved at once, but a browser that's killed can lose the last minute's. What's typed in a dialog
+  isn't kept until it's saved.
 - The tables go to the end of this month next year. A child who ages out later is still named among the losses.
 - Prices are monthly rates, which aren't prorated and don't change with the year.
 - A form has one spouse, one marriage and one divorce at most, so a divorce and a remarriage take two
