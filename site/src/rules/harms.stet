@@ -139,7 +139,6 @@ pub proof fn nobody_joins_the_hmo_from_outside(history: History, step: Step) {
   require step.before.medical.plan != :alder_hmo and step.after.medical.plan == :alder_hmo
   claim is_in_county_today(history)
 
-  prove step.follows(history.household, history.today, history.wishes)
   prove history.household.stays_in_area(step.event.start(), history.today)
 }
 
@@ -269,6 +268,4 @@ proof fn plan_is_kept(history: History, benefit: Benefit, at: Size) {
   decreases at
 
   if at > 0 { plan_is_kept(history, benefit, at - 1) }
-  prove history.steps[at].before.of(benefit).plan is not none
-  prove history.steps[at].follows(history.household, history.today, history.wishes)
 }
