@@ -22,18 +22,24 @@ sign and print. The **handbook** lists every event's rules and every price.
   once the birth's deadline has passed, and isn't named among the losses if the plan is then canceled.
 - **Is aging out a change that needs an event?** Here the 26th birthday is its event. Nobody has to
   enter it, and it has no deadline.
-- **What if a divorce, or a move out of the HMO's area, is reported late?** The deadline wins. The form
-  changes nothing, and says to call the benefits office. Until then the former spouse stays in the tier, and
-  follows the family to any new plan. The alternative is to end their coverage with no deadline, as at 26.
 - **Can an event count if it only happened to someone who isn't eligible?** It does. If a former spouse loses
   other coverage, they can't be added, but the employee can still enroll or change medical plans.
-- **Should a family that moves out and back in one month keep the HMO?** A move out always ends it. Unless they
-  choose it again under the move back, they're put on the PPO, which costs a family $163 more a month.
-- **Since when has the current coverage applied?** The form doesn't ask, and takes it to have always applied. So
-  a newcomer who's ticked there counts in the "Before" price and along the whole timeline. A new spouse or an
-  adopted child also counts in any change before they arrived. The form warns while their event is in time.
 - **When does a deadline stop mattering?** When the form is signed. A draft loses a change the day after
   its deadline, and says so. "Today" is the device's date, which the page has to trust.
+
+## Decided rules and limits
+
+- **For a late divorce or a late move out, the deadline wins.** The form changes nothing, and says to call the
+  benefits office. Until then the former spouse stays in the tier, and follows the family to any new plan.
+- **A move out ends the HMO, even if the family moves back.** If the form puts them on the PPO unasked and leaves
+  them there, though a move back that's in time opens the HMO, it warns them and gives the last day to choose it.
+  They can still sign.
+- **Current coverage has no start dates,** whether it's typed or carried forward. So a newcomer who's ticked there
+  counts in the "Before" price and along the whole timeline. A new spouse, a stepchild or an adopted child also
+  counts in any change before they arrived. The form warns while their event is in time.
+- **A signed statement is worked out afresh** each time that it's shown, so a release with other rules or prices
+  would change it. The printed copy is the record.
+- **A killed browser may lose its last minute's edits.**
 
 ## The rules, and what's proved
 
@@ -81,8 +87,7 @@ The claims are in site/src/rules, on the functions and types that they're about,
 
 **Where the proofs stop.** They begin with a form and a date, and end with the lists and prices that a view
 is given. They cover calls that return, and don't rule out a panic. They take the current coverage and the amounts
-in the price list as given. A signed statement is worked out again each time that it's shown, so a release with
-other rules or prices would change it.
+in the price list as given.
 
 **Only tested:**
 - All that the page draws. The review is read back on 120 invented forms, both drafts and signed, and its
@@ -114,8 +119,7 @@ proved that the form's own edits never make such a form.
     marriage brought. An adoption counts once it has happened, if that's before the divorce's changes start.
   - A baby of up to 60 days is on the current coverage, but was born after one of the changes starts.
 - A baby isn't added automatically. For the first 60 days, the form warns until they're on a medical plan.
-- Each edit is saved at once, but a browser that's killed can lose the last minute's. What's typed in a dialog
-  isn't kept until it's saved.
+- Each edit is saved at once. What's typed in a dialog isn't kept until it's saved.
 - The tables go to the end of this month next year. A child who ages out later is still named among the losses.
 - Prices are monthly rates, which aren't prorated and don't change with the year.
 - A form has one spouse, one marriage and one divorce at most, so a divorce and a remarriage take two
