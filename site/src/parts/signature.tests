@@ -1,5 +1,7 @@
 import test_tabs { BrowserTab, css, open_tab, wait }
-import ../screens/steps { add_event, open_with_coverage, open_with_family }
+import ../screens/steps {
+  add_child, add_event, open_with_couple, open_with_coverage, open_with_family,
+}
 
 with test_tabs
 
@@ -151,6 +153,55 @@ test "a statement that charges for a baby before the birth can't be signed until
   tab.click(css("[data-kind=birth] [aria-label='Medical for Theo']"))
   expect tab.texts(css("[data-benefit=medical] .tier")) == ["Employee + spouse", "Family"]
   tick_all_and_sign(tab)
+  expect tab.is_visible("Signed on Mar 1, 2027.")
+}
+
+test "a statement that charges for a spouse before the wedding can't be signed until that's mended" {
+  tab = open_with_couple()
+  for target in ["Coverage", "Alder HMO", "Medical for Pia"] { tab.click(target) }
+  add_event(tab, "Move out of Alder County", date: "2027-01-31")
+  add_event(tab, "Marriage", date: "2027-02-20")
+  tick_all_and_sign(tab)
+  expect not tab.is_visible("Signed on Mar 1, 2027.")
+  expect tab.has_text(
+    css("form .alert"),
+    "Pia is marked as covered already, but you weren't married",
+  )
+  expect tab.has_text(css("form .alert"), "untick them in step 2, and add them under the marriage")
+
+  tab.click(css(".losses + .caution a"))
+  for target in ["Medical for Pia", "Changes"] { tab.click(target) }
+  tab.click(css("[data-kind=marriage] [aria-label='Medical for Pia']"))
+  expect tab.texts(css(".costs small")) == ["Before", "From Feb 1, 2027", "From Mar 1, 2027"]
+  expect tab.texts(css(".costs b")) == ["$96.00", "$148.00", "$342.00"]
+  tick_all_and_sign(tab)
+  expect tab.is_visible("Signed on Mar 1, 2027.")
+}
+
+test "a covered spouse stops the signing only if a change starts before a wedding that's in time" {
+  (born, wedding, can_sign) = each(
+    ("2027-01-29", "2027-01-30", false),
+    ("2027-01-30", "2027-01-30", true),
+    ("2027-01-28", "2027-01-29", true),
+  )
+  tab = open_with_couple()
+  add_child(tab, "Theo", born)
+  for target in ["Coverage", "Alder HMO", "Dental Basic", "Dental for Pia"] { tab.click(target) }
+  add_event(tab, "Birth", tick: ["Theo"])
+  for target in ["Changes", "Medical for Theo"] { tab.click(target) }
+  add_event(tab, "Marriage", date: wedding)
+  tick_all_and_sign(tab)
+  expect tab.is_visible("Signed on Mar 1, 2027.") == can_sign
+}
+
+test "a stepchild or an adopted child who's covered before arriving gets only a warning" {
+  tab = open_with_couple()
+  add_child(tab, "Wren", "2015-04-02")
+  for target in ["Coverage", "Alder HMO", "Medical for Wren"] { tab.click(target) }
+  add_event(tab, "Move out of Alder County", date: "2027-01-31")
+  add_event(tab, each("Marriage", "Adoption"), date: "2027-02-20", tick: ["Wren"])
+  tick_all_and_sign(tab)
+  expect tab.texts(css(".caution p")).any(text => text.starts_with("Wren joined your family"))
   expect tab.is_visible("Signed on Mar 1, 2027.")
 }
 

@@ -7,17 +7,24 @@ pub fn save_person(tab: BrowserTab, name: Str, born: Str) {
   tab.click("Save")
 }
 
-// Maya turns 26 on June 17, and Theo is 12 days old.
-pub fn open_with_family() -> BrowserTab {
+pub fn open_with_couple() -> BrowserTab {
   tab = open_tab("/family")
   save_person(tab, "Dan", "1979-05-14")
   tab.click("Add a spouse")
   save_person(tab, "Pia", "1986-09-02")
-  for (name, born) in [("Maya", "2001-06-17"), ("Theo", "2027-02-17")] {
-    tab.click("Add a child")
-    save_person(tab, name, born)
-  }
+  tab
+}
 
+pub fn add_child(tab: BrowserTab, name: Str, born: Str) {
+  tab.click("Add a child")
+  save_person(tab, name, born)
+}
+
+// Maya turns 26 on June 17, and Theo is 12 days old.
+pub fn open_with_family() -> BrowserTab {
+  tab = open_with_couple()
+  add_child(tab, "Maya", "2001-06-17")
+  add_child(tab, "Theo", "2027-02-17")
   tab
 }
 
