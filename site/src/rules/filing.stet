@@ -71,6 +71,9 @@ pub fn Filing.sign(edit self, consent: Consent, today: Date) {
   }
 
   claim if succeeds { harms.spares_the_unborn(as_of_today, consent.shown.changes) }
+  claim if succeeds {
+    harms.waits_for_the_wedding(as_of_today, consent.shown.changes)
+  }
 
   // However much later the form is opened, it shows the statement that was signed.
   claim if succeeds {

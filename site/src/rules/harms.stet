@@ -201,6 +201,33 @@ pub spec fn spares_the_unborn(history: History, changes: [Change]) -> Bool {
   }
 }
 
+// From the first change, a spouse who's married within the last 30 days is on no plan before
+// joining the family.
+pub spec fn waits_for_the_wedding(history: History, changes: [Change]) -> Bool {
+  home = history.household
+  every change in changes {
+    every person in home.family.people {
+      every benefit: Benefit {
+        every day: Date {
+          if is_newlywed(history, person)
+              and change.event.start() <= day
+              and history.on(day).of(benefit).covers(person) {
+            any event in home.events { is_arrival(event, person) and event.date <= day }
+          }
+        }
+      }
+    }
+  }
+}
+
+spec fn is_newlywed(history: History, person: Person) -> Bool {
+  person.relation == :spouse and any event in history.household.events {
+    event.kind == :marriage
+      and event.named.has(person.id)
+      and 0 <= time.days_between(event.date, history.today) <= 30
+  }
+}
+
 // There's a plan on file, and the employee hasn't asked to cancel it under any event.
 spec fn keeps_a_plan(history: History, benefit: Benefit) -> Bool {
   history.household.current.of(benefit).plan is not none
