@@ -35,8 +35,8 @@ sign and print. The **handbook** lists every event's rules and every price.
   them there, though a move back that's in time opens the HMO, it warns them and gives the last day to choose it.
   They can still sign.
 - **Current coverage has no start dates,** whether it's typed or carried forward. So a newcomer who's ticked there
-  counts in the "Before" price and along the whole timeline. A new spouse, a stepchild or an adopted child also
-  counts in any change before they arrived. The form warns while their event is in time.
+  counts in the "Before" price and along the whole timeline. A stepchild or an adopted child also counts in any
+  change before they arrived, since they may really have been covered. The form warns while their event is in time.
 - **A signed statement is worked out afresh** each time that it's shown, so a release with other rules or prices
   would change it. The printed copy is the record.
 - **A killed browser may lose its last minute's edits.**
@@ -65,7 +65,8 @@ These are proved for every family, every set of choices and every day.
 7. Signing succeeds just when it's given the form's statement for that day, there's a change to sign for, each
    loss up to a year ahead has been acknowledged, the name is the employee's, and no entries conflict (see below). The
    statement is then the same on every later day. Any edit that changes the form removes the signature.
-   From its first change under an entered event, what's signed covers no dependent before they're born.
+   From its first change under an entered event, what's signed covers no dependent before they're born. Nor does
+   it cover a spouse before a wedding that's in time.
 8. **Each listed change and loss is real, and is listed once.** A change goes from the person's plan on the
    day before to a different one on its own day, and whoever is told of a loss is without that benefit on
    its day. The exception is another change to that person's benefit on the same day, which is listed too.
@@ -114,10 +115,11 @@ proved that the form's own edits never make such a form.
 - Events apply in the order that their changes start. On one day, those that end eligibility go first. If
   one event drops someone and another adds them back that day, both are listed. So is the loss, which says
   that it's restored.
-- A form can't be signed while its entries conflict, and it says how to mend them. There are two kinds:
+- A form can't be signed while its entries conflict, and it says how to mend them. There are three kinds:
   - A divorce names a child whose birth or adoption is on the form, or leaves out any other child whom the
     marriage brought. An adoption counts once it has happened, if that's before the divorce's changes start.
   - A baby of up to 60 days is on the current coverage, but was born after one of the changes starts.
+  - A spouse whose marriage is in time is on the current coverage, but one of the changes starts before the wedding.
 - A baby isn't added automatically. For the first 60 days, the form warns until they're on a medical plan.
 - Each edit is saved at once. What's typed in a dialog isn't kept until it's saved.
 - The tables go to the end of this month next year. A child who ages out later is still named among the losses.

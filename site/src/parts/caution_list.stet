@@ -28,6 +28,7 @@ fn message(caution: Caution) -> Text {
 
 table where_to_mend(caution: Caution) -> Stage? {
   :conflict(:covered_before_birth(_))      => :coverage
+  :conflict(:covered_before_wedding(_))    => :coverage
   :conflict(_)                             => :events
   :unusable(_) or :unreported_birth(_)     => :events
   :left_out(_, _)                          => :changes

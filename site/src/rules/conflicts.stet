@@ -12,10 +12,12 @@ pub type Conflict =
   | own_child_divorced(Person)
   | stepchild_kept(Person)
   | covered_before_birth(Person)
+  | covered_before_wedding(Person)
 
 pub spec fn has_none(history: History) -> Bool {
   handbook.divorce_takes_the_right_children(history.household, history.today)
     and are_babies_born_first(history, Statement(history).changes)
+    and is_spouse_married_first(history, Statement(history).changes)
 }
 
 // Whoever is on file and is up to 60 days old was born by the day of the first change.
@@ -29,11 +31,28 @@ spec fn are_babies_born_first(history: History, changes: [Change]) -> Bool {
   }
 }
 
+// A spouse who's on file, and whose marriage is in time, was married by the day of the first
+// change.
+spec fn is_spouse_married_first(history: History, changes: [Change]) -> Bool {
+  every wedding in history.household.events {
+    every person in history.household.family.people {
+      if wedding.kind == :marriage
+          and 0 <= time.days_between(wedding.date, history.today) <= 30
+          and person.relation == :spouse
+          and history.household.current.covers(person) {
+        every change in changes { wedding.date <= change.event.start() }
+      }
+    }
+  }
+}
+
 pub fn first(history: History) -> Conflict? {
   claim (result is none) == has_none(history)
 
   if in_divorces(history) is some(conflict) { return conflict }
-  in_births(history, Statement(history).changes)
+  changes = Statement(history).changes
+  if in_births(history, changes) is some(conflict) { return conflict }
+  in_weddings(history, changes)
 }
 
 // The coverage on file has no dates, so a baby who's on it would count in the tier before the
@@ -50,6 +69,24 @@ fn in_births(history: History, changes: [Change]) -> Conflict? {
 
     if home.current.covers(person) and changes.any(change => change.event.start() < person.born) {
       return :covered_before_birth(person)
+    }
+  }
+
+  none
+}
+
+// The same goes for a new spouse. A stepchild or an adopted child may really have been covered
+// before they arrived.
+fn in_weddings(history: History, changes: [Change]) -> Conflict? {
+  claim (result is none) == is_spouse_married_first(history, changes)
+
+  home = history.household
+  spouse =
+    try home.family.people.first_where(it => it.relation == :spouse and home.current.covers(it))
+  for event in home.events {
+    if event.kind != :marriage or event.status(history.today) != :open { continue }
+    if changes.any(change => change.event.start() < event.date) {
+      return :covered_before_wedding(spouse)
     }
   }
 

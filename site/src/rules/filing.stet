@@ -96,5 +96,6 @@ pub fn Filing.sign(edit self, consent: Consent, today: Date) {
   }
 
   proof harms.nobody_is_covered_unborn(history, consent.shown)
+  proof harms.no_spouse_is_covered_unwed(history, consent.shown)
   @signed_on = today
 }

@@ -201,6 +201,29 @@ pub spec fn spares_the_unborn(history: History, changes: [Change]) -> Bool {
   }
 }
 
+pub proof fn no_spouse_is_covered_unwed(history: History, listed: Statement) {
+  require listed == Statement(history) and conflicts.has_none(history)
+  claim waits_for_the_wedding(history, listed.changes)
+
+  home = history.household
+  prove every person in home.family.people {
+    every benefit: Benefit {
+      every day: Date {
+        if is_newlywed(history, person) and history.on(day).of(benefit).covers(person) {
+          home.current.covers(person)
+            or any event in home.events { is_arrival(event, person) and event.date <= day }
+        }
+      }
+    }
+  } by {
+    if is_newlywed(history, person)
+        and history.on(day).of(benefit).covers(person)
+        and not home.current.of(benefit).covers(person) {
+      nobody_is_added_on_a_promise(history, person, benefit, day)
+    }
+  }
+}
+
 // From the first change, a spouse who's married within the last 30 days is on no plan before
 // joining the family.
 pub spec fn waits_for_the_wedding(history: History, changes: [Change]) -> Bool {
