@@ -7,7 +7,7 @@ import ../rules/history { History }
 import ../rules/invented { invent }
 import ../rules/plans { Plan }
 import ../rules/samples
-import ./steps { add_event, open_with_coverage }
+import ./steps { add_child, add_event, open_with_couple, open_with_coverage }
 
 with test_tabs
 
@@ -140,6 +140,51 @@ test "a wedding that hasn't happened doesn't let another event add the spouse" {
   tab.click("Changes")
   expect tab.count(css("[data-kind=lost_other] [aria-label='Dental for Pia']:enabled"))
     == open_ticks
+}
+
+// Dan alone is on the HMO, and picks the Saver HDHP since he and this person lost other coverage.
+fn after_loss_with(name: Str) -> BrowserTab {
+  tab = open_with_couple()
+  add_child(tab, "Leo", "2001-02-10")
+  for target in ["Coverage", "Alder HMO"] { tab.click(target) }
+  add_event(tab, "Divorce", date: "2026-06-15")
+  add_event(tab, "Lost other coverage", date: "2027-02-20", tick: ["Dan", name])
+  for target in ["Changes", "Saver HDHP"] { tab.click(target) }
+  tab
+}
+
+test "lost coverage that names the employee opens his choices, but doesn't add a former spouse" {
+  tab = after_loss_with("Pia")
+  expect tab.texts(css(".costs small")) == ["Before", "From Mar 1, 2027"]
+  expect tab.texts(css(".costs b")) == ["$96.00", "$44.00"]
+  expect tab.is_disabled("Medical for Pia") and not tab.has_text(css("main"), "opens no changes")
+}
+
+test "lost coverage that names nobody who's eligible opens nothing, and the form says why" {
+  (name, why) = each(
+    ("Pia", "Pia isn't eligible after the divorce."),
+    ("Leo", "Leo is over the age limit by then."),
+  )
+  tab = after_loss_with(name)
+  for target in [
+    "Back",
+    "Edit Dan and {name} lost other coverage",
+    "Dan",
+    "Save event",
+    "Changes",
+  ] {
+    tab.click(target)
+  }
+
+  reason = "opens no changes, since it names nobody who's eligible on Mar 1, 2027. {why}"
+  expect tab.texts(css(".costs b")) == ["$96.00"] and tab.count(css(".tile")) == 0
+  expect tab.texts(css("[data-kind=lost_other] > p")) == ["This {reason}"]
+  tab.click("Back")
+  expect tab.texts(css(".effect"))[1] == "This {reason}"
+  tab.click("Review")
+  expect tab.has_text(css(".hint"), "0 changes")
+  expect tab.texts(css(".caution p")).last()
+    == "“{name} lost other coverage” {reason} Anything chosen under it is left out."
 }
 
 test "a plan costs what its tile said, even if it brings back a tick that was out of sight" {
