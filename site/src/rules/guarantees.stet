@@ -226,6 +226,28 @@ pub proof fn nobody_is_covered_past_a_divorce(
   }
 }
 
+// Lost coverage that names only people who aren't eligible changes nobody's plan, whatever was
+// chosen under it.
+pub proof fn ineligible_loss_changes_nothing(history: History, listed: Statement, lost: Event) {
+  require listed == Statement(history) and lost.kind == :lost_other
+  require every person in history.household.family.people {
+    not (lost.named.has(person.id)
+      and handbook.is_eligible(history.household, person, lost.start(), history.today))
+  }
+
+  claim every step in history.steps {
+    every person in history.household.family.people {
+      every benefit: Benefit {
+        if step.event == lost {
+          step.after.of(benefit).plan_for(person) == step.before.of(benefit).plan_for(person)
+        }
+      }
+    }
+  }
+
+  claim every change in listed.changes { change.event != lost }
+}
+
 // Finds the step that gave a person the plan that they have after `to` steps.
 spec fn last_to_change(
   history: History,
