@@ -22,8 +22,6 @@ sign and print. The **handbook** lists every event's rules and every price.
   once the birth's deadline has passed, and isn't named among the losses if the plan is then canceled.
 - **Is aging out a change that needs an event?** Here the 26th birthday is its event. Nobody has to
   enter it, and it has no deadline.
-- **Can an event count if it only happened to someone who isn't eligible?** It does. If a former spouse loses
-  other coverage, they can't be added, but the employee can still enroll or change medical plans.
 - **When does a deadline stop mattering?** When the form is signed. A draft loses a change the day after
   its deadline, and says so. "Today" is the device's date, which the page has to trust.
 
@@ -76,6 +74,8 @@ These are proved for every family, every set of choices and every day.
     a birth, an adoption or a wedding that names them has happened. No event puts a family on the HMO if it
     lives outside the county today, and such a family is warned if the form leaves it on the HMO.
 11. A correction to a person or an event is refused if that entry has changed since, as from another tab.
+12. **Lost coverage that names only people who aren't eligible changes nothing,** whatever was chosen under it. It
+    opens its choices just when it names the employee, or someone who's eligible on the day that its changes start.
 
 The claims are in site/src/rules, on the functions and types that they're about, and in these files:
 

@@ -3,6 +3,7 @@ import locale
 import time { Date }
 import ./rules/events { Event, Kind }
 import ./rules/family { Family, age_limit }
+import ./rules/household { Bar, Household }
 import ./rules/plans { hmo_area }
 
 pub fn label(kind: Kind) -> Text {
@@ -47,6 +48,25 @@ pub fn title(event: Event, family: Family) -> Text {
     :gained_other => "{names} gained other coverage"
     :moved_out | :moved_in | :moved_nearby => label(event.kind)
   }
+}
+
+// This follows the event's title, or "This".
+pub fn why_moot(event: Event, home: Household, today: Date) -> Text {
+  var text =
+    "opens no changes, since it names nobody who's eligible on {locale.date(event.start())}."
+  for person in home.family.people {
+    if event.named.has(person.id) and home.bar(person, event.start(), today) is some(bar) {
+      text.add(" {person.name} {why_barred(bar)}.")
+    }
+  }
+
+  text
+}
+
+table why_barred(bar: Bar) -> Str {
+  :not_born or :not_joined => "isn't yet part of your family"
+  :divorced                => "isn't eligible after the divorce"
+  :too_old                 => "is over the age limit by then"
 }
 
 pub fn time_left(event: Event, today: Date) -> Text {

@@ -18,6 +18,7 @@ fn message(caution: Caution) -> Text {
     :conflict(conflict) => wording.conflict(conflict)
     :unusable(event) if event.date > state.history.today => "“{event_wording.title(event, state.family)}” is left out until it happens, on {locale.date(event.date)}."
     :unusable(event) => "The deadline for “{event_wording.title(event, state.family)}” was {deadline(event)}, so it's left out, along with anything chosen under it."
+    :moot(event) => "“{event_wording.title(event, state.family)}” {event_wording.why_moot(event, state.household, state.history.today)} Anything chosen under it is left out."
     :unreported_birth(baby) => "To cover {baby.name} from birth, enter the birth as a life event."
     :left_out(person, event) => "{person.name} isn't being added to a medical plan. It isn't automatic, and the last day to do it is {deadline(event)}."
     :covered_too_soon(person, event) => "{person.name} joined your family on {locale.date(event.date)}, but is marked as covered already. If they aren't on your cards yet, untick them in step 2 so that this form adds them."
@@ -29,7 +30,7 @@ fn message(caution: Caution) -> Text {
 table where_to_mend(caution: Caution) -> Stage? {
   :conflict(:covered_before_birth(_))      => :coverage
   :conflict(:covered_before_wedding(_))    => :coverage
-  :conflict(_)                             => :events
+  :conflict(_) or :moot(_)                 => :events
   :unusable(_) or :unreported_birth(_)     => :events
   :left_out(_, _)                          => :changes
   :covered_too_soon(_, _)                  => :coverage

@@ -10,6 +10,8 @@ pub type Caution =
   | conflict(Conflict)
   // An event's deadline has passed, or it hasn't happened yet.
   | unusable(Event)
+  // Lost coverage is in time, but names nobody who's eligible.
+  | moot(Event)
   // A new baby is in the family, but the birth hasn't been entered.
   | unreported_birth(Person)
   // An event lets someone join the medical plan, and they haven't.
@@ -30,7 +32,12 @@ pub fn find(history: History) -> List<Caution> {
   var found = List<Caution>()
   if conflicts.first(history) is some(conflict) { found.push(:conflict(conflict)) }
   for event in home.events {
-    if event.status(history.today) != :open { found.push(:unusable(event)) }
+    if event.status(history.today) != :open {
+      found.push(:unusable(event))
+    } else if home.is_moot(event, history.today) {
+      found.push(:moot(event))
+    }
+
     named = home.family.people.filter(person => event.named.has(person.id))
     for person in named {
       if wrongly_covered(person, event, history) is some(caution) { found.push(caution) }

@@ -246,6 +246,15 @@ pub proof fn ineligible_loss_changes_nothing(history: History, listed: Statement
   }
 
   claim every change in listed.changes { change.event != lost }
+
+  // The event opens no plan, so the step keeps the one that's held.
+  prove every step in history.steps {
+    every benefit: Benefit {
+      if step.event == lost { step.after.of(benefit).plan == step.before.of(benefit).plan }
+    }
+  } by {
+    prove step.follows(history.household, history.today, history.wishes)
+  }
 }
 
 // Finds the step that gave a person the plan that they have after `to` steps.

@@ -66,8 +66,15 @@ pub spec fn lets_choose(
   plan = wanted else return lets_cancel(event, home.family)
   employee = home.family.people.first() else return false
   plan.benefit == benefit
+    and (event.kind != :lost_other or names_someone_eligible(home, today, event))
     and (plan != :alder_hmo or home.stays_in_area(event.start(), today))
     and if held is none { lets_join(event, employee) } else { lets_switch(event, benefit) }
+}
+
+spec fn names_someone_eligible(home: Household, today: Date, event: Event) -> Bool {
+  any person in home.family.people {
+    event.named.has(person.id) and is_eligible(home, person, event.start(), today)
+  }
 }
 
 spec fn takes_hmo(event: Event, benefit: Benefit, held: Plan?) -> Bool {

@@ -44,6 +44,13 @@ fn Household.has_joined(self, person: Person, day: Date) -> Bool {
   arrivals.is_empty() or arrivals.any(event => event.date <= day)
 }
 
+// Lost coverage opens nothing unless it names someone who's eligible, as the employee always is.
+pub fn Household.is_moot(self, event: Event, today: Date) -> Bool {
+  event.kind == :lost_other and not @family.people.any(person => {
+    event.named.has(person.id) and @bar(person, event.start(), today) is none
+  })
+}
+
 // The HMO can be chosen only by a family that's in its area on that day, and doesn't leave later.
 // A move in counts only once it has happened.
 pub fn Household.stays_in_area(self, from: Date, today: Date) -> Bool {

@@ -122,6 +122,8 @@ fn Model.plan_chosen(self, event: Event, benefit: Benefit) -> Plan? {
   held = @plan_on(@people[0], benefit, start(event))
   may_choose = match event.kind {
     :marriage => true
+    :lost_other if not @people.any(it => event.named.has(it.id) and @is_family(it, start(event))) =>
+      false
     :birth | :adoption | :lost_other => held is none or benefit == :medical
     :divorce => held is none
     :moved_in | :moved_out => held is not none and benefit == :medical

@@ -40,6 +40,7 @@ pub fn Offer.lock(self, plan: Plan?) -> Lock? {
 }
 
 fn Offer.opens(self, plan: Plan?) -> Bool {
+  if @household.is_moot(@event, @today) { return false }
   employee = @household.family.people.first() else return false
   chosen = plan else return @event.may_drop(employee)
   if chosen.benefit != @benefit { return false }

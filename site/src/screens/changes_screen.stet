@@ -44,14 +44,18 @@ view ChangesScreen() at "/changes" in Layout {
 view EventCard(step: Step) {
   <article class="card stack" data-kind={step.event.kind}>
     <EventHeading event={step.event}/>
-    <p>
-      {event_wording.permits(step.event.kind)}
-      if step.event.kind is not :aged_out | :moved_nearby {
-        " " <b class="whole">"Changes start on {locale.date(step.event.start())}."</b>
+    if state.household.is_moot(step.event, state.today) {
+      <p>"This {event_wording.why_moot(step.event, state.household, state.today)}"</p>
+    } else {
+      <p>
+        {event_wording.permits(step.event.kind)}
+        if step.event.kind is not :aged_out | :moved_nearby {
+          " " <b class="whole">"Changes start on {locale.date(step.event.start())}."</b>
+        }
+      </p>
+      for benefit in Benefit.all if step.event.kind is not :aged_out | :moved_nearby {
+        <OfferPicker offered={state.history.offer(step, benefit)} after={step.after.of(benefit)}/>
       }
-    </p>
-    for benefit in Benefit.all if step.event.kind is not :aged_out | :moved_nearby {
-      <OfferPicker offered={state.history.offer(step, benefit)} after={step.after.of(benefit)}/>
     }
     for loss in state.statement.losses.filter(it => it.event == step.event) key loss.person.id {
       <p class="alert warning loss">"{loss.person.name} {wording.loss(loss, state.history)}."</p>

@@ -70,6 +70,8 @@ fn effect(event: Event) -> Text {
   permits = event_wording.permits(event.kind)
   if event.kind == :moved_nearby { return permits }
   match event.status(state.today) {
+    :open if state.household.is_moot(event, state.today) =>
+      "This {event_wording.why_moot(event, state.household, state.today)}"
     :open => "{permits} Changes start on {locale.date(event.start())}."
     :upcoming => "This hasn't happened yet. Come back on the day, and its choices will be open."
     :closed => "It's too late for this event to change anything on this form."

@@ -38,6 +38,9 @@ view HandbookScreen() at "/handbook" in Layout {
         "If you leave {plans.hmo_area} and don't choose a new plan, the HMO becomes the {offer.fallback_plan.label}."
       </li>
       <li>
+        "Lost other coverage opens choices only if it names you, or someone who's eligible on the day that its changes start. A former spouse isn't eligible, and nor is a child who's over the age limit."
+      </li>
+      <li>
         "You never choose a price tier. For each benefit, it follows from who is covered that day."
       </li>
     </ul>

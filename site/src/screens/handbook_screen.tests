@@ -17,3 +17,8 @@ test "the handbook gives each event's deadline and start, and each plan's prices
     "ClearSight | $5.25 | $10.50 | $11.75 | $17.00",
   ]
 }
+
+test "the handbook says whose lost coverage counts" with test_tabs {
+  rule = "Lost other coverage opens choices only if it names you, or someone who's eligible"
+  expect open_tab("/handbook").has_text(css(".handbook > ul"), rule)
+}
