@@ -1,6 +1,7 @@
 import test_tabs { BrowserTab, css, open_tab, wait }
 import ../screens/steps {
-  add_child, add_event, open_with_couple, open_with_coverage, open_with_family,
+  add_child, add_event, open_with_couple, open_with_coverage, open_with_family, sign,
+  tick_all_and_sign,
 }
 
 with test_tabs
@@ -14,11 +15,6 @@ fn open_draft() -> BrowserTab {
   add_event(tab, "Marriage", date: "2027-01-30")
   for target in ["Changes", "Medical for Pia", "Review"] { tab.click(target) }
   tab
-}
-
-fn sign(tab: BrowserTab, name: Str) {
-  tab.type("Type your name to sign", name)
-  tab.click("Sign the statement")
 }
 
 fn open_signed() -> BrowserTab {
@@ -95,12 +91,6 @@ test "a form with no changes has nothing to sign" {
   tab.click("Review")
   expect tab.is_visible("There are no changes to sign for.")
     and not tab.is_visible("Sign the statement")
-}
-
-fn tick_all_and_sign(tab: BrowserTab) {
-  tab.click("Review")
-  for tick in tab.texts(css("form > label")) { tab.click(tick) }
-  sign(tab, "Dan")
 }
 
 test "a divorce that drops the employee's own baby can't be signed until that's mended" {

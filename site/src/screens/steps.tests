@@ -48,3 +48,14 @@ pub fn add_event(tab: BrowserTab, kind: Str, date: Str? = none, tick: [Str] = []
   for name in tick { tab.click(name) }
   tab.click("Save event")
 }
+
+pub fn sign(tab: BrowserTab, name: Str) {
+  tab.type("Type your name to sign", name)
+  tab.click("Sign the statement")
+}
+
+pub fn tick_all_and_sign(tab: BrowserTab) {
+  tab.click("Review")
+  for tick in tab.texts(css("form > label")) { tab.click(tick) }
+  sign(tab, "Dan")
+}
