@@ -37,6 +37,9 @@ pub fn Filing.withdraw_signature(edit self) {
   @signed_on = none
 }
 
+// The draft that follows this form, once it has been handed in.
+pub fn Filing.next(self, _today: Date) -> Filing { Filing { form: @form } }
+
 // What the employee was shown, and how they answered.
 pub data Consent { shown: Statement, acknowledged: List<Loss>, typed_name: Text }
 
