@@ -13,13 +13,11 @@ sent anywhere. It's written in Stet, whose pages are experimental, and has been 
 Try an example on the first screen, or start your own form. Enter your **family**, your current
 **coverage** and your **life events**, and then pick among the **changes** that they open. The
 **review** has a timeline to drag across, and a dated before-and-after statement for each person, to
-sign and print. The **handbook** lists every event's rules and every price.
+sign and print. The **handbook** lists every event's rules and every price. Once you've handed
+the form in, **Start my next form** carries it forward.
 
 ## Questions that the brief leaves open
 
-- **Should a signed form's changes become the current coverage?** They don't, since the page can't tell if it
-  was handed in. Reopening it says to update step 2. If the employee doesn't, a baby whom it added is missing
-  once the birth's deadline has passed, and isn't named among the losses if the plan is then canceled.
 - **Is aging out a change that needs an event?** Here the 26th birthday is its event. Nobody has to
   enter it, and it has no deadline.
 - **When does a deadline stop mattering?** When the form is signed. A draft loses a change the day after
@@ -38,6 +36,23 @@ sign and print. The **handbook** lists every event's rules and every price.
 - **A signed statement is worked out afresh** each time that it's shown, so a release with other rules or prices
   would change it. The printed copy is the record.
 - **A killed browser may lose its last minute's edits.**
+
+## Starting the next form
+
+A signed form offers this beside reopening. It asks whether the form was handed in, and says to print it first.
+While a signed change under an entered event has yet to start, it's refused, and names the first day on which it
+can be done. Otherwise it gives an unsigned draft:
+
+- The current coverage is what the signed statement has in force today.
+- Events dated up to the signing day go, with their choices, and the address follows the moves among them. Later
+  events stay, with theirs.
+- A divorce that was late on the signing day stays, with its people and its warning, while anyone whom it made
+  ineligible is covered. It stops naming a child whose adoption goes, so that they stay eligible.
+- Those named by a divorce that goes leave the family, unless they have an adoption on the form or are still
+  covered today. The latter is a stepchild whose coverage is about to end for their 26th birthday.
+- A later event stops naming those who left, and goes if it named nobody else.
+
+The next form doesn't have the events that went, so it can't tell if one is entered again, or who's a stepchild.
 
 ## The rules, and what's proved
 

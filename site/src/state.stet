@@ -1,5 +1,6 @@
 // The form, which is saved in this browser, and everything that follows from it today.
 import locale
+import router
 import storage
 import time { Date }
 import widgets/dialog
@@ -8,6 +9,7 @@ import ./examples { Example }
 import ./rules/filing { Consent, Filing }
 import ./rules/form { Form }
 import ./rules/statement { Statement }
+import ./wording
 
 live saved = storage.slot("benefits-change-form", Filing())
 
@@ -58,9 +60,26 @@ pub fn confirm(question: Str, detail: Str, accept: Str, is_destructive: Bool = t
 pub action reopen() {
   skip if running
 
-  detail = "Your signature will be removed, along with any change whose deadline has passed. If you've already handed this form in, update step 2 to match your new cards."
+  detail = "Your signature will be removed, along with any change whose deadline has passed. If you've already handed this form in, use “Start my next form” instead."
   if await confirm("Reopen this form?", detail, "Reopen", is_destructive: false) {
     @saved.change(filed => filed.withdraw_signature())
+  }
+}
+
+pub action start_next() {
+  skip if running
+
+  {
+    // If it's too soon, the employee is told so without being asked anything.
+    _ = @saved.value.next(local_date())
+    detail = "Print it first, since its statement will be gone. Your next form starts from the coverage that this one gives you today."
+    if not await confirm("Have you handed this form in?", detail, "Yes, I handed it in") { return }
+    day = local_date()
+    @today = day
+    @saved.change(filed => filed = (copy filed).next(day))
+    router.push("/family")
+  } catch reason {
+    toasts.show(wording.not_yet(reason), kind: :warning, duration: 12s)
   }
 }
 

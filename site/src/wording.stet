@@ -5,6 +5,7 @@ import ./rules/calendar
 import ./rules/conflicts { Conflict }
 import ./rules/events { Event }
 import ./rules/family { Person }
+import ./rules/filing { NotYet }
 import ./rules/form { Refusal }
 import ./rules/history { History }
 import ./rules/plans { Benefit, Usd }
@@ -60,6 +61,13 @@ pub fn refusal(reason: Refusal) -> Text {
     :outdated => "This form was changed in another tab. Close this and try again."
     :still_covered(name) => "{name} is on your current coverage, which only a life event can end. If that was a slip, untick them in step 2."
     :still_named(name) => "{name} is part of a life event. Change or remove that event first."
+  }
+}
+
+pub fn not_yet(reason: NotYet) -> Text {
+  match reason {
+    :unsigned => "Sign this form before you start the next one."
+    :pending(day) => "A change that you signed for has yet to start. You can start your next form on {locale.date(day)}."
   }
 }
 

@@ -68,6 +68,7 @@ pub view StagePage(stage: Stage, hint: Str, children: view()) {
         <div class="row">
           <a class="button" href="/review">"See your statement"</a>
           <button on.click={state.reopen()}>"Reopen the form"</button>
+          <button on.click={state.start_next()}>"Start my next form"</button>
         </div>
       </div>
     } else {

@@ -89,6 +89,7 @@ view Signed(day: Date) {
       </p>
     </div>
     <button on.click={state.reopen()}>"Reopen the form"</button>
+    <button on.click={state.start_next()}>"Start my next form"</button>
     <button id="print" class="primary" on.click={Window.print()}>
       <Icon name={icons.printer}/>"Print"
     </button>

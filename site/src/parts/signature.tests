@@ -55,7 +55,10 @@ test "a signed form keeps its changes past the deadline, until it's reopened" {
   tab.click("Changes")
   expect tab.count(css(".tile")) == 0
   tab.click("Reopen the form")
-  expect tab.has_text(css("dialog"), "If you've already handed this form in, update step 2")
+  expect tab.has_text(
+    css("dialog"),
+    "If you've already handed this form in, use “Start my next form”",
+  )
   for target in ["Reopen", "Review"] { tab.click(target) }
   expect tab.texts(css(".statement .success")) == []
 }

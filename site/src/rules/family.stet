@@ -84,3 +84,8 @@ pub fn Family.put(edit self, person: Person) -> Bool {
 pub fn Family.remove(edit self, id: PersonId) {
   if @people.find_where(person => person.id == id) is some(at) and at > 0 { _ = @people.remove(at) }
 }
+
+// The employee always stays.
+pub fn Family.without(self, leaves: pure fn(Person) -> Bool) -> Family {
+  Family { people: @people.filter(person => person.relation == :employee or not leaves(person)) }
+}

@@ -1,6 +1,7 @@
 // The form together with its signature. This is what's saved.
 import json { Json }
 import time { Date }
+import ./carry
 import ./conflicts { Conflict }
 import ./family { name_key }
 import ./form { Form }
@@ -37,8 +38,25 @@ pub fn Filing.withdraw_signature(edit self) {
   @signed_on = none
 }
 
+pub type NotYet = unsigned | pending(first_day: Date)
+
 // The draft that follows this form, once it has been handed in.
-pub fn Filing.next(self, _today: Date) -> Filing { Filing { form: @form } }
+pub fn Filing.next(self, today: Date) -> Filing {
+  spec signed = @history(today)
+  spec has_started = every change in Statement(signed).changes {
+    change.event.kind == :aged_out or change.event.start() <= today
+  }
+
+  claim succeeds == (@signed_on is not none and has_started)
+  claim if fails :pending(day) { day == carry.first_day(signed) }
+  claim if succeeds {
+    result.signed_on is none and result.form.household.current == signed.on(today)
+  }
+
+  signed_on = @signed_on else fail NotYet.unsigned
+  if carry.first_day(@history(today)) is some(day) and today < day { fail NotYet.pending(day) }
+  Filing { form: @form.carried_forward(signed_on, today) }
+}
 
 // What the employee was shown, and how they answered.
 pub data Consent { shown: Statement, acknowledged: List<Loss>, typed_name: Text }

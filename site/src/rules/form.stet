@@ -1,10 +1,13 @@
 // Everything that the employee has entered, and the ways to change it.
 import json { Json }
+import time { Date }
 import unicode
 import ./calendar { EnteredDate }
+import ./carry
 import ./coverage { Election }
 import ./events { Event, Kind }
 import ./family { Person, PersonId, Relation }
+import ./history { History }
 import ./household { Household }
 import ./mistakes { Mistake }
 import ./plans { Benefit, Plan }
@@ -33,6 +36,11 @@ pub fn Form.clear(edit self) {
   claim @next_id == old @next_id
 
   self = Form { next_id: @next_id }
+}
+
+pub fn Form.carried_forward(self, signed_on: Date, today: Date) -> Form {
+  household = carry.forward(History(@household, @wishes, signed_on), today)
+  Form { ..self, household, wishes: @wishes.under(household.events.map(event => event.id)) }
 }
 
 // Adds a person, or corrects the `existing` one, as the caller last saw them. Returns their id.

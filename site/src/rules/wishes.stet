@@ -43,3 +43,8 @@ pub fn Wishes.set(edit self, event: Int, benefit: Benefit, take wish: Wish) {
 }
 
 pub fn Wishes.has_any(self, event: Int) -> Bool { @entries.any(entry => entry.event == event) }
+
+// Just the wishes that were made under these events.
+pub fn Wishes.under(self, events: [Int]) -> Wishes {
+  Wishes { entries: @entries.filter(entry => events.has(entry.event)) }
+}

@@ -1,12 +1,12 @@
 // Starting the next form from one that's signed, and what each screen then shows.
 import json
-import test_tabs { BrowserTab, css, open_tab }
+import test_tabs { BrowserTab, css, open_tab, wait }
 import ../rules/filing { Consent, Filing }
 import ../rules/form { Form }
 import ../rules/plans { Plan }
 import ../rules/samples { dan, day, pia }
 import ../rules/statement { Statement }
-import ./steps { add_event }
+import ./steps { add_child, add_event, open_with_couple, tick_all_and_sign }
 
 with test_tabs
 
@@ -18,6 +18,22 @@ fn start_next(tab: BrowserTab) {
 fn on_file(tab: BrowserTab) -> List<Text> {
   tab.click("Coverage")
   tab.texts(css("[data-benefit=medical] .tile:has(:checked) b, .total b"))
+}
+
+// The people in step 1, or the events in step 3.
+fn entries(tab: BrowserTab, stage: Str) -> List<Text> {
+  tab.click(stage)
+  tab.texts(css("li h2"))
+}
+
+fn warnings(tab: BrowserTab) -> List<Text> {
+  tab.click("Review")
+  tab.texts(css(".caution p"))
+}
+
+fn hold_hmo(tab: BrowserTab, dependents: [Str]) {
+  for target in ["Coverage", "Alder HMO"] { tab.click(target) }
+  for name in dependents { tab.click("Medical for {name}") }
 }
 
 // Mia is born on December 1, and Dan adds her and signs on December 10.
@@ -45,8 +61,7 @@ test "a baby whom one form added is among the losses when the next one cancels t
   tab = open_signed_for_mia()
   start_next(tab)
   expect on_file(tab) == ["Open PPO", "Dan", "Pia", "Mia", "$497.00"]
-  tab.click("Life events")
-  expect tab.texts(css("li h2")) == []
+  expect entries(tab, "Life events") == []
 
   add_event(tab, "Gained other coverage", date: "2027-02-20", tick: ["Dan", "Pia"])
   for target in ["Changes", "No medical plan"] { tab.click(target) }
@@ -68,4 +83,115 @@ test "the employee is told to print first, and declining changes nothing" {
   tab.click("Cancel")
   expect tab.is_visible("Signed on Dec 10, 2026.")
   expect tab.stored(:local, "benefits-change-form") == before
+}
+
+test "the next form waits for the last signed change to start, and names that day" {
+  first = open_with_couple()
+  hold_hmo(first, [])
+  add_event(first, "Marriage", date: "2027-03-01")
+  for target in ["Changes", "Medical for Pia"] { first.click(target) }
+  tick_all_and_sign(first)
+  first.close()
+
+  // These are March 1 and March 31. The button is on the locked steps too.
+  for (address, days_after) in [("/review", 30), ("/coverage", 1)] {
+    early = open_tab(address)
+    early.click("Start my next form")
+    expect early.has_text(css("body"), "You can start your next form on Apr 1, 2027.")
+    expect not early.is_visible("Yes, I handed it in") and early.is_visible("Reopen the form")
+    early.close()
+    wait(24h * days_after)
+  }
+
+  tab = open_tab("/coverage")
+  start_next(tab)
+  expect on_file(tab) == ["Alder HMO", "Dan", "Pia", "$228.00"]
+  expect warnings(tab) == []
+}
+
+test "a former spouse and past events go, the address moves, and what's to come stays" {
+  tab = open_with_couple()
+  add_child(tab, "Maya", "2001-06-10")
+  hold_hmo(tab, ["Pia", "Maya"])
+  add_event(tab, "Divorce", date: "2027-02-05")
+  add_event(tab, "Move out of Alder County", date: "2027-02-10")
+  add_event(tab, "Gained other coverage", date: "2027-03-15", tick: ["Dan"])
+  tick_all_and_sign(tab)
+  start_next(tab)
+
+  expect entries(tab, "Family") == ["Dan", "Maya"]
+  expect on_file(tab) == ["Open PPO", "Dan", "Maya", "$281.00"]
+  expect not tab.is_checked("My address on file is in Alder County")
+  expect entries(tab, "Life events") == ["Dan gained other coverage"]
+  tab.click("Changes")
+  expect tab.texts(css(".costs small")) == ["Before", "From Jul 1, 2027"]
+  expect tab.texts(css(".costs b")) == ["$281.00", "$148.00"]
+  tab.click("Review")
+  expect tab.texts(css(".losses li"))
+    == ["Maya loses medical coverage after Jun 30, 2027. Life event: Maya turns 26"]
+}
+
+const pia_overstays = "Pia hasn't been eligible since the divorce, but it's too late for this form to remove them. Call the benefits office."
+
+test "a late divorce stays, with its warning, while the former spouse is covered" {
+  tab = open_with_couple()
+  hold_hmo(tab, ["Pia"])
+  add_event(tab, "Divorce", date: "2026-12-15")
+  add_event(tab, "Move out of Alder County", date: "2027-02-20")
+  tick_all_and_sign(tab)
+  start_next(tab)
+  expect on_file(tab) == ["Open PPO", "Dan", "Pia", "$342.00"]
+  expect entries(tab, "Life events") == ["Divorce from Pia"]
+  expect warnings(tab).has(pia_overstays)
+}
+
+test "a stepchild who was adopted after a late divorce stays eligible, and doesn't keep it there" {
+  is_pia_covered = each(true, false)
+  tab = open_with_couple()
+  add_child(tab, "Wren", "2015-04-02")
+  hold_hmo(tab, ["Wren"])
+  if is_pia_covered { tab.click("Medical for Pia") }
+  add_event(tab, "Divorce", date: "2026-12-15", tick: ["Wren"])
+  add_event(tab, "Adoption", date: "2027-01-10", tick: ["Wren"])
+  add_event(tab, "Move out of Alder County", date: "2027-02-20")
+  tick_all_and_sign(tab)
+  start_next(tab)
+  expect on_file(tab).has("Wren") and entries(tab, "Family").has("Pia") == is_pia_covered
+  expect warnings(tab).has(pia_overstays) == is_pia_covered
+  expect not warnings(tab).any(text => text.contains("Wren"))
+}
+
+test "a stepchild whom a divorce names keeps the month in which they turn 26" {
+  tab = open_with_couple()
+  add_child(tab, "Wren", "2001-03-01")
+  hold_hmo(tab, ["Wren"])
+  add_event(tab, "Divorce", date: "2027-03-01", tick: ["Wren"])
+  tick_all_and_sign(tab)
+  start_next(tab)
+  expect on_file(tab) == ["Alder HMO", "Dan", "Wren", "$187.00"]
+  tab.click("Review")
+  expect tab.texts(css(".losses li"))
+    == ["Wren loses medical coverage after Mar 31, 2027. Life event: Wren turns 26"]
+}
+
+test "a later event forgets a former spouse, and goes if it named nobody else" {
+  tab = open_with_couple()
+  hold_hmo(tab, ["Pia"])
+  add_event(tab, "Divorce", date: "2027-02-05")
+  add_event(tab, "Gained other coverage", date: "2027-03-10", tick: ["Pia"])
+  add_event(tab, "Lost other coverage", date: "2027-03-15", tick: ["Dan", "Pia"])
+  tick_all_and_sign(tab)
+  start_next(tab)
+  add_event(tab, "Other move", date: "2027-03-01")
+  expect entries(tab, "Life events") == ["Other move", "Dan lost other coverage"]
+}
+
+test "a yes does nothing if another tab has reopened the form meanwhile" {
+  tab = open_signed_for_mia()
+  tab.click("Start my next form")
+  other = open_tab("/review")
+  for target in ["Reopen the form", "Reopen"] { other.click(target) }
+  tab.click("Yes, I handed it in")
+  expect tab.has_text(css("body"), "changed in another tab")
+  expect entries(other, "Life events") == ["Birth of Mia"]
 }

@@ -1,0 +1,76 @@
+// What a signed form leaves for the next one. Each `signed` history here is as of its signing day,
+// and `today` is when the next form is started.
+import time { Date }
+import ./events { Event }
+import ./family { Family, Person, PersonId }
+import ./history { History }
+import ./household { Household }
+import ./statement { Statement }
+
+// The day on which the last signed change under an entered event starts. The next form has to wait
+// for it, since the current coverage has no dates.
+pub fn first_day(signed: History) -> Date? {
+  spec changes = Statement(signed).changes
+  claim every change in changes {
+    change.event.kind == :aged_out or (result is some(day) and change.event.start() <= day)
+  }
+
+  claim if result is some(day) {
+    any change in changes {
+      change.event.kind != :aged_out and change.event.start() == day
+    }
+  }
+
+  entered = Statement(signed).changes.filter(change => change.event.kind != :aged_out)
+  entered.map(change => change.event.start()).max()
+}
+
+pub fn forward(signed: History, today: Date) -> Household {
+  home = signed.household
+  family = home.family.without(person => leaves(signed, today, person))
+  past = Household { ..home, events: home.events.filter(event => event.date <= signed.today) }
+  Household {
+    family,
+    current: signed.on(today),
+    events: home.events.filter_map(event => remainder(signed, today, event, family)),
+    lives_in_area: past.stays_in_area(signed.today, signed.today),
+  }
+}
+
+// Nobody leaves while they're covered. A stepchild can be, even by a divorce that goes, if it's
+// their 26th birthday that ends their coverage.
+fn leaves(signed: History, today: Date, person: Person) -> Bool {
+  events = signed.household.events
+  events.any(event => event.must_drop(person) and not stays(signed, today, event))
+    and not events.any(event => event.kind == :adoption and event.named.has(person.id))
+    and not signed.on(today).covers(person)
+}
+
+fn stays(signed: History, today: Date, event: Event) -> Bool {
+  if event.date > signed.today { return true }
+  home = signed.household
+  event.status(signed.today) == :closed and home.family.people.any(person => {
+    event.must_drop(person)
+      and signed.on(today).covers(person)
+      and not is_adopted_by(home, person.id, today)
+  })
+}
+
+// What's left of an event on the next form, which has this family.
+fn remainder(signed: History, today: Date, event: Event, family: Family) -> Event? {
+  if not stays(signed, today, event) { return none }
+  var named = event.named.filter(id => family.find(id) is not none)
+
+  // A late divorce outlasts the adoption that made a stepchild eligible again.
+  if event.date <= signed.today {
+    named.retain(id => not is_adopted_by(signed.household, id, signed.today))
+  }
+
+  // The form would refuse every edit while it had an event that happened to nobody.
+  if named.is_empty() and not event.named.is_empty() { return none }
+  Event { ..event, named }
+}
+
+fn is_adopted_by(home: Household, child: PersonId, day: Date) -> Bool {
+  home.events.any(event => event.kind == :adoption and event.named.has(child) and event.date <= day)
+}
