@@ -135,7 +135,8 @@ proved that the form's own edits never make such a form.
     marriage brought. An adoption counts once it has happened, if that's before the divorce's changes start.
   - A baby of up to 60 days is on the current coverage, but was born after one of the changes starts.
   - A spouse whose marriage is in time is on the current coverage, but one of the changes starts before the wedding.
-- A baby isn't added automatically. For the first 60 days, the form warns until they're on a medical plan.
+- A baby isn't added automatically. For the first 60 days, the form warns until they're on a medical plan. A tick
+  in step 2 isn't enough, unless their arrival was on an earlier form.
 - Each edit is saved at once. What's typed in a dialog isn't kept until it's saved.
 - The tables go to the end of this month next year. A child who ages out later is still named among the losses.
 - Prices are monthly rates, which aren't prorated and don't change with the year.

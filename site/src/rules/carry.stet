@@ -29,11 +29,13 @@ pub fn forward(signed: History, today: Date) -> Household {
   home = signed.household
   family = home.family.without(person => leaves(signed, today, person))
   past = Household { ..home, events: home.events.filter(event => event.date <= signed.today) }
+  newcomers = family.people.filter(person => past.events.any(event => event.welcomes(person)))
   Household {
     family,
     current: signed.on(today),
     events: home.events.filter_map(event => remainder(signed, today, event, family)),
     lives_in_area: past.stays_in_area(signed.today, signed.today),
+    welcomed: home.welcomed + newcomers.map(person => person.id),
   }
 }
 

@@ -84,9 +84,12 @@ fn is_left_out(person: Person, event: Event, history: History) -> Bool {
 
 // A wedding that names the baby stands in for the birth only while it can be used to add them.
 fn is_unreported_baby(person: Person, history: History) -> Bool {
+  home = history.household
+  is_carried_forward = home.welcomed.has(person.id) and home.current.medical.covers(person)
   person.relation == :child
+    and not is_carried_forward
     and events.birth_of(person).status(history.today) == :open
-    and not history.household.events.any(
+    and not home.events.any(
       event => event.welcomes(person)
         and (event.kind != :marriage or event.status(history.today) == :open)
     )

@@ -2,7 +2,7 @@
 import time { Date }
 import ./coverage { Coverage }
 import ./events { Event }
-import ./family { Family, Person }
+import ./family { Family, Person, PersonId }
 import ./handbook
 
 pub data Household {
@@ -12,6 +12,8 @@ pub data Household {
   events: List<Event> = [],
   // Whether home is in the HMO's area. It only counts if no move says otherwise.
   lives_in_area: Bool = true,
+  // Those whose birth, adoption or wedding was on an earlier form.
+  welcomed: List<PersonId> = [],
 }
 
 // Why a person can't be added on a given day, as things stand today.

@@ -195,3 +195,28 @@ test "a yes does nothing if another tab has reopened the form meanwhile" {
   expect tab.has_text(css("body"), "changed in another tab")
   expect entries(other, "Life events") == ["Birth of Mia"]
 }
+
+const report_theo = "To cover Theo from birth, enter the birth as a life event."
+
+test "the next form asks for a reported birth again only if the baby has no medical plan" {
+  is_added = each(true, false)
+  tab = open_with_couple()
+  add_child(tab, "Theo", "2027-02-17")
+  hold_hmo(tab, [])
+  add_event(tab, "Birth", tick: ["Theo"])
+  for target in ["Changes", "Open PPO"] { tab.click(target) }
+  if is_added { tab.click("Medical for Theo") }
+  tick_all_and_sign(tab)
+  start_next(tab)
+  expect warnings(tab) == if is_added { [] } else { [report_theo] }
+}
+
+test "a baby who was only ticked in step 2 is still pointed out on the next form" {
+  tab = open_with_couple()
+  add_child(tab, "Theo", "2027-02-17")
+  hold_hmo(tab, ["Theo"])
+  add_event(tab, "Move out of Alder County", date: "2027-02-20")
+  tick_all_and_sign(tab)
+  start_next(tab)
+  expect warnings(tab) == [report_theo]
+}
