@@ -29,7 +29,10 @@ pub fn forward(signed: History, today: Date) -> Household {
   home = signed.household
   family = home.family.without(person => leaves(signed, today, person))
   past = Household { ..home, events: home.events.filter(event => event.date <= signed.today) }
-  newcomers = family.people.filter(person => past.events.any(event => event.welcomes(person)))
+  newcomers = family.people.filter(person => {
+    person.relation == :child and past.events.any(event => event.welcomes(person))
+  })
+
   Household {
     family,
     current: signed.on(today),

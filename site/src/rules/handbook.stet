@@ -150,7 +150,8 @@ pub spec fn divorce_takes_the_right_children(home: Household, today: Date) -> Bo
 pub spec fn is_eligible(home: Household, person: Person, day: Date, today: Date) -> Bool {
   if person.relation == :employee { return true }
   months_old = (day.year - person.born.year) * 12 + day.month - person.born.month
-  is_newcomer = any event in home.events { brings_in(event, person) }
+  came_earlier = person.relation == :child and home.welcomed.has(person.id)
+  is_newcomer = not came_earlier and any event in home.events { brings_in(event, person) }
   has_arrived = any event in home.events {
     brings_in(event, person) and event.date <= day and event.date <= today
   }

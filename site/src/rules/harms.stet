@@ -114,7 +114,7 @@ pub proof fn nobody_is_added_unasked(
   prove history.steps[at].follows(history.household, history.today, history.wishes)
 }
 
-// Someone who comes into the family by an event isn't added while that's still only planned.
+// Someone who comes into the family on this form isn't added while that's still only planned.
 pub proof fn nobody_is_added_on_a_promise(
   history: History,
   person: Person,
@@ -125,6 +125,7 @@ pub proof fn nobody_is_added_on_a_promise(
   require not history.household.current.of(benefit).covers(person)
   require history.on(day).of(benefit).covers(person)
   require any event in history.household.events { is_arrival(event, person) }
+  require person.relation == :spouse or not history.household.welcomed.has(person.id)
   claim any event in history.household.events {
     is_arrival(event, person) and event.date <= history.today and event.date <= day
   }

@@ -12,7 +12,7 @@ pub data Household {
   events: List<Event> = [],
   // Whether home is in the HMO's area. It only counts if no move says otherwise.
   lives_in_area: Bool = true,
-  // Those whose birth, adoption or wedding was on an earlier form.
+  // The children who came into the family on an earlier form.
   welcomed: List<PersonId> = [],
 }
 
@@ -42,6 +42,7 @@ fn Household.has_left(self, person: Person, day: Date, today: Date) -> Bool {
 
 // Someone whom no event brings into the family has always been in it.
 fn Household.has_joined(self, person: Person, day: Date) -> Bool {
+  if person.relation == :child and @welcomed.has(person.id) { return true }
   arrivals = @events.filter(event => event.welcomes(person))
   arrivals.is_empty() or arrivals.any(event => event.date <= day)
 }

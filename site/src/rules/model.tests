@@ -162,7 +162,9 @@ fn Model.is_family(self, person: Person, day: Date) -> Bool {
   arrivals = theirs.filter(event => event.kind is :birth | :adoption | :marriage)
   adoptions =
     arrivals.filter(event => event.kind == :adoption and event.date <= min(day, @given.today))
-  (arrivals.map(event => event.date).min() else person.born) <= min(day, @given.today)
+  came_earlier = @given.form.household.welcomed.has(person.id)
+  joined = if came_earlier { none } else { arrivals.map(event => event.date).min() }
+  (joined else person.born) <= min(day, @given.today)
     and not theirs.any(
       event => event.kind == :divorce
         and event.date <= day

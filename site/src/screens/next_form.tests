@@ -174,6 +174,20 @@ test "a stepchild whom a divorce names keeps the month in which they turn 26" {
     == ["Wren loses medical coverage after Mar 31, 2027. Life event: Wren turns 26"]
 }
 
+test "a stepchild whose adoption is planned is still family once the marriage has gone" {
+  tab = open_with_couple()
+  add_child(tab, "Wren", "2015-04-02")
+  hold_hmo(tab, [])
+  add_event(tab, "Marriage", date: "2027-02-20", tick: ["Wren"])
+  for target in ["Changes", "Medical for Pia"] { tab.click(target) }
+  add_event(tab, "Adoption", date: "2027-06-01", tick: ["Wren"])
+  tick_all_and_sign(tab)
+  start_next(tab)
+  add_event(tab, "Lost other coverage", date: "2027-03-01", tick: ["Wren"])
+  tab.click("Changes")
+  expect tab.is_enabled("Medical for Wren")
+}
+
 test "a later event forgets a former spouse, and goes if it named nobody else" {
   tab = open_with_couple()
   hold_hmo(tab, ["Pia"])
