@@ -86,11 +86,15 @@ These are proved for every family, every set of choices and every day.
 9. **The review's tables leave out nothing but distant birthdays.** They have every change that starts by
    their end, and each event behind those, once. Any later change or loss is a child turning 26.
 10. **Nobody joins a plan on an event that's only planned.** A newcomer who isn't on it already isn't added until
-    a birth, an adoption or a wedding that names them has happened. No event puts a family on the HMO if it
-    lives outside the county today, and such a family is warned if the form leaves it on the HMO.
+    a birth, an adoption or a wedding that names them has happened, on this form or an earlier one. No event puts a
+    family on the HMO if it lives outside the county today, and such a family is warned if the form leaves it on the HMO.
 11. A correction to a person or an event is refused if that entry has changed since, as from another tab.
 12. **Lost coverage that names only people who aren't eligible changes nothing,** whatever was chosen under it. It
     opens its choices just when it names the employee, or someone who's eligible on the day that its changes start.
+13. **Starting the next form changes nobody's coverage or price,** on that day or any later one, until an event on
+    the new form does. It's refused just while the form is unsigned, or a signed change under an entered event has yet
+    to start, and the day that it names is the last such start. Only someone whom a divorce names leaves the family,
+    and never one who's covered or has an adoption. No event dated up to the signing day stays, except a late divorce.
 
 The claims are in site/src/rules, on the functions and types that they're about, and in these files:
 
@@ -99,6 +103,7 @@ The claims are in site/src/rules, on the functions and types that they're about,
 | [handbook.stet](site/src/rules/handbook.stet) | What each event permits and grants, and who's eligible, written apart from the code |
 | [guarantees.stet](site/src/rules/guarantees.stet) | The whole statement, set beside each day's coverage |
 | [review.stet](site/src/rules/review.stet) | The same, from the saved form to the shorter lists that the review draws |
+| [continuity.stet](site/src/rules/continuity.stet) | The next form's plans and prices, set beside the signed form's |
 | [harms.stet](site/src/rules/harms.stet) | No baby or adopted child is turned away, and nobody is added or dropped unasked, whatever the handbook says |
 
 **Where the proofs stop.** They begin with a form and a date, and end with the lists and prices that a view
@@ -112,7 +117,10 @@ in the price list as given.
 - That the page passes the rules the right date, ticks and name, and that each click is saved as the right
   choice under the right event.
 - That each plan's tile has the price of choosing it, and that a divorce has to name the spouse.
-- That a yes to erasing, removing or reopening does nothing if another tab has changed the form meanwhile.
+- That a yes to erasing, removing, reopening or starting the next form does nothing if another tab has changed the
+  form meanwhile.
+- That the next form has the right address, keeps the later events, their choices and a late divorce, and leaves out
+  a former spouse. Invented forms are carried forward to test this.
 - The amounts in the price list, the order of the changes and losses, and the remarks that a change is
   replaced or a loss restored that day.
 - The timeline, the other cautions, the checks on what's typed, how names are compared,

@@ -26,6 +26,27 @@ pub fn first_day(signed: History) -> Date? {
 }
 
 pub fn forward(signed: History, today: Date) -> Household {
+  spec was = signed.household
+  claim result.current == signed.on(today)
+  claim every person in result.family.people { was.family.people.has(person) }
+
+  // Only a divorce takes anyone out of the family, and never someone who's covered or adopted.
+  claim every person in was.family.people {
+    result.family.people.has(person)
+      or (not result.current.covers(person)
+        and (any event in was.events { event.must_drop(person) and event.date <= signed.today })
+        and not any event in was.events { event.kind == :adoption and event.named.has(person.id) })
+  }
+
+  // No event that was in time for the signed form can be used again.
+  claim every event in result.events {
+    (any known in was.events { event == Event { ..known, named: event.named } })
+      and (event.date > signed.today
+        or (event.kind == :divorce and event.status(signed.today) == :closed))
+  }
+
+  claim if was.has_distinct_ids() { result.has_distinct_ids() }
+
   home = signed.household
   family = home.family.without(person => leaves(signed, today, person))
   past = Household { ..home, events: home.events.filter(event => event.date <= signed.today) }
@@ -36,7 +57,7 @@ pub fn forward(signed: History, today: Date) -> Household {
   Household {
     family,
     current: signed.on(today),
-    events: home.events.filter_map(event => remainder(signed, today, event, family)),
+    events: events_left(signed, today, family),
     lives_in_area: past.stays_in_area(signed.today, signed.today),
     welcomed: home.welcomed + newcomers.map(person => person.id),
   }
@@ -61,8 +82,28 @@ fn stays(signed: History, today: Date, event: Event) -> Bool {
   })
 }
 
+fn events_left(signed: History, today: Date, family: Family) -> List<Event> {
+  spec events = signed.household.events
+  claim every rest in result {
+    any event in events { remainder(signed, today, event, family) == rest }
+  }
+
+  claim if events.all_distinct(event => event.id) { result.all_distinct(event => event.id) }
+
+  var left = List<Event>()
+  for event in signed.household.events {
+    if remainder(signed, today, event, family) is some(rest) { left.push(rest) }
+  }
+
+  left
+}
+
 // What's left of an event on the next form, which has this family.
 fn remainder(signed: History, today: Date, event: Event, family: Family) -> Event? {
+  claim if result is some(rest) {
+    stays(signed, today, event) and rest == Event { ..event, named: rest.named }
+  }
+
   if not stays(signed, today, event) { return none }
   var named = event.named.filter(id => family.find(id) is not none)
 

@@ -1,8 +1,10 @@
 // Starting the next form changes nobody's coverage or price, on that day or any later one, until an
 // event on the new form does. That holds whenever the new form is looked at.
 import time { Date }
+import ./events
 import ./family { Person }
 import ./filing { Filing }
+import ./guarantees
 import ./history { History }
 import ./plans { Benefit }
 import ./statement { Statement }
@@ -16,7 +18,7 @@ pub proof fn next_form_keeps_every_plan(
   benefit: Benefit,
   day: Date,
 ) {
-  require filed.signed_on is not none and started_on <= day
+  require filed.next(started_on) succeeds and started_on <= day
   require is_uneventful_until(filed.next(started_on).history(seen_on), day)
   require filed.form.household.family.people.has(person)
 
@@ -27,6 +29,15 @@ pub proof fn next_form_keeps_every_plan(
   } else {
     signed_for is none
   }
+
+  signed = filed.history(started_on)
+  only_age_tells(signed, person, benefit, signed.steps_by(started_on), day)
+  if next.household.family.people.has(person) {
+    only_age_tells(next, person, benefit, 0, day)
+  } else {
+    prove not signed.on(started_on).covers(person)
+    prove not signed.on(started_on).of(benefit).covers(person)
+  }
 }
 
 pub proof fn next_form_keeps_every_price(
@@ -36,18 +47,63 @@ pub proof fn next_form_keeps_every_price(
   benefit: Benefit,
   day: Date,
 ) {
-  require filed.signed_on is not none and started_on <= day
+  require filed.next(started_on) succeeds and started_on <= day
   require is_uneventful_until(filed.next(started_on).history(seen_on), day)
   require not filed.form.household.family.people.is_empty()
 
   spec (signed, next) = (filed.history(started_on), filed.next(started_on).history(seen_on))
   claim next.on(day).of(benefit).charge(next.household.family)?.price
     == signed.on(day).of(benefit).charge(signed.household.family)?.price
+
+  prove every person in signed.household.family.people {
+    signed.on(day).of(benefit).plan_for(person)
+      == if next.household.family.people.has(person) {
+        next.on(day).of(benefit).plan_for(person)
+      } else {
+        none
+      }
+  } by {
+    next_form_keeps_every_plan(filed, started_on, seen_on, person, benefit, day)
+  }
+
+  prove every person in next.household.family.people { signed.household.family.people.has(person) }
+  prove next.household.family.people.has(signed.household.family.people[0])
+  prove next.on(day).of(benefit).plan == signed.on(day).of(benefit).plan
 }
 
 // No entered event has changed anything by this day.
 spec fn is_uneventful_until(history: History, day: Date) -> Bool {
   every change in Statement(history).changes {
     change.event.kind == :aged_out or change.event.start() > day
+  }
+}
+
+// While no entered event changes a person's plan, they keep it until they're too old.
+proof fn only_age_tells(history: History, person: Person, benefit: Benefit, from: Size, day: Date) {
+  require history.household.family.people.has(person) and from <= history.steps_by(day)
+  require every event in history.household.events { event.kind != :aged_out }
+  require every change in Statement(history).changes {
+    change.event.kind == :aged_out
+      or every at in from..history.steps_by(day) { history.steps[at].event != change.event }
+  }
+
+  claim history.on(day).of(benefit).plan_for(person)
+    == if person.is_too_old(day) {
+      none
+    } else {
+      history.after_steps(from).of(benefit).plan_for(person)
+    }
+
+  if person.is_too_old(day) {
+    guarantees.no_child_is_covered_past_the_age_limit(history, person, benefit, day)
+  } else if history.on(day).of(benefit).plan_for(person)
+      != history.after_steps(from).of(benefit).plan_for(person) {
+    step = history.steps[
+      guarantees.last_to_change(history, person, benefit, from, history.steps_by(day))
+    ]
+    prove Statement(history).changes.has(statement.change_of(step, person, benefit))
+    prove step.event.kind == :aged_out and step.is_permitted(history.household)
+    prove step.event.named.has(person.id)
+    prove step.event == events.aging_out(person)
   }
 }

@@ -50,7 +50,7 @@ pub fn Filing.next(self, today: Date) -> Filing {
   claim succeeds == (@signed_on is not none and has_started)
   claim if fails :pending(day) { day == carry.first_day(signed) }
   claim if succeeds {
-    result.signed_on is none and result.form.household.current == signed.on(today)
+    result.signed_on is none and result.form.household == carry.forward(signed, today)
   }
 
   signed_on = @signed_on else fail NotYet.unsigned

@@ -258,7 +258,7 @@ pub proof fn ineligible_loss_changes_nothing(history: History, listed: Statement
 }
 
 // Finds the step that gave a person the plan that they have after `to` steps.
-spec fn last_to_change(
+pub spec fn last_to_change(
   history: History,
   person: Person,
   benefit: Benefit,
