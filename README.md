@@ -29,7 +29,7 @@ the form in, **Start my next form** carries it forward.
   benefits office. Until then the former spouse stays in the tier, and follows the family to any new plan.
 - **A move out ends the HMO, even if the family moves back.** If the form puts them on the PPO unasked and leaves
   them there, though a move back that's in time opens the HMO, it warns them and gives the last day to choose it.
-  They can still sign.
+  They can still sign. A choice of the PPO under the move out, or under a later event that opens it, counts as asking.
 - **Current coverage has no start dates,** whether it's typed or carried forward. So a newcomer who's ticked there
   counts in the "Before" price and along the whole timeline. A stepchild or an adopted child also counts in any
   change before they arrived, since they may really have been covered. The form warns while their event is in time.

@@ -4,6 +4,7 @@ import locale
 import ../event_wording
 import ../rules/cautions { Caution }
 import ../rules/events { Event }
+import ../rules/offer { fallback_plan }
 import ../rules/plans { hmo_area }
 import ../state
 import ../wording
@@ -24,6 +25,7 @@ fn message(caution: Caution) -> Text {
     :covered_too_soon(person, event) => "{person.name} joined your family on {locale.date(event.date)}, but is marked as covered already. If they aren't on your cards yet, untick them in step 2 so that this form adds them."
     :covered_too_long(person) => "{person.name} hasn't been eligible since the divorce, but it's too late for this form to remove them. Call the benefits office."
     :hmo_out_of_area => "This leaves you on the Alder HMO, which has no doctors outside {hmo_area}. If no event lets you switch, call the benefits office."
+    :hmo_open_again(move) => "Your move out put you on the {fallback_plan.label}. Since you've moved back, you can choose the Alder HMO under “{event_wording.title(move, state.family)}” until {deadline(move)}."
   }
 }
 
@@ -32,7 +34,7 @@ table where_to_mend(caution: Caution) -> Stage? {
   :conflict(:covered_before_wedding(_))    => :coverage
   :conflict(_) or :moot(_)                 => :events
   :unusable(_) or :unreported_birth(_)     => :events
-  :left_out(_, _)                          => :changes
+  :left_out(_, _) or :hmo_open_again(_)    => :changes
   :covered_too_soon(_, _)                  => :coverage
   :covered_too_long(_) or :hmo_out_of_area => none
 }

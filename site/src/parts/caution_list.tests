@@ -1,5 +1,5 @@
 import test_tabs { BrowserTab, css, open_tab, wait }
-import ../screens/steps { add_event, open_with_coverage }
+import ../screens/steps { add_event, open_with_couple, open_with_coverage, tick_all_and_sign }
 
 with test_tabs
 
@@ -74,4 +74,40 @@ test "a wedding that's months away doesn't hide an unreported birth" {
   tab = open_with_coverage()
   add_event(tab, "Marriage", date: "2027-06-05", tick: ["Theo"])
   expect shown(tab).has("To cover Theo from birth, enter the birth as a life event.")
+}
+
+const hmo_is_open = "Your move out put you on the Open PPO. Since you've moved back, you can choose the Alder HMO under “Move into Alder County” until Mar 22, 2027."
+
+fn after_moving_back() -> BrowserTab {
+  tab = open_with_couple()
+  for target in ["Coverage", "Alder HMO", "Medical for Pia"] { tab.click(target) }
+  add_event(tab, "Move out of Alder County", date: "2027-02-03")
+  add_event(tab, "Move into Alder County", date: "2027-02-20")
+  tab.click("Review")
+  tab
+}
+
+test "a family that moves back is told until when it can choose the HMO, and can sign anyway" {
+  tab = after_moving_back()
+  expect tab.texts(css(".caution p")) == [hmo_is_open]
+  tab.click("Go to step 4")
+  expect tab.texts(css(".costs small")) == ["Before", "From Mar 1, 2027"]
+  expect tab.texts(css(".costs b")) == ["$228.00", "$342.00"]
+  tick_all_and_sign(tab)
+  expect tab.is_visible("Signed on Mar 1, 2027.")
+}
+
+test "that warning goes once the family chooses a plan, even the PPO" {
+  tab = after_moving_back()
+  (move, plan, prices) = each(
+    ("moved_in", "Alder HMO", "$228.00 $228.00"),
+    ("moved_in", "Saver HDHP", "$228.00 $126.00"),
+    ("moved_out", "Saver HDHP", "$228.00 $126.00"),
+    ("moved_out", "Open PPO", "$228.00 $342.00"),
+  )
+  tab.click("Go to step 4")
+  for label in ["Saver HDHP", plan] { tab.click(css("[data-kind={move}] [aria-label='{label}']")) }
+  expect tab.texts(css(".costs b")).join(" ") == prices
+  tab.click("Review")
+  expect tab.count(css(".caution")) == 0
 }

@@ -4,6 +4,8 @@ import ./events { Event }
 import ./family { Person }
 import ./harms
 import ./history { History }
+import ./offer { Offer, fallback_plan }
+import ./plans { Plan }
 
 pub type Caution =
   // This kind alone stops the form from being signed.
@@ -21,6 +23,8 @@ pub type Caution =
   // A divorce's deadline has passed, and someone whom it names is still covered.
   | covered_too_long(Person)
   | hmo_out_of_area
+  // A move out put the family on the PPO unasked, and this move back lets them choose the HMO.
+  | hmo_open_again(Event)
 
 pub fn find(history: History) -> List<Caution> {
   // A family that's left on the HMO is told if it lives outside the county.
@@ -55,7 +59,27 @@ pub fn find(history: History) -> List<Caution> {
     found.push(:hmo_out_of_area)
   }
 
+  if way_back_to_hmo(history) is some(move) { found.push(:hmo_open_again(move)) }
   found
+}
+
+fn way_back_to_hmo(history: History) -> Event? {
+  at = try history.steps.find_last_where(
+    step => step.before.medical.plan != step.after.medical.plan
+  )
+  (leaving, since) = (history.offer(history.steps[at], :medical), history.steps[at..])
+  if not leaving.must_switch() or since[0].after.medical.plan != fallback_plan { return none }
+
+  // A later event's choice of the PPO counts too, since it would replace the HMO.
+  is_asked = since.any(step => {
+    history.wishes.get(step.event.id, :medical).plan == :choose(fallback_plan)
+      and Offer { ..leaving, event: step.event }.lock(fallback_plan) is none
+  })
+
+  if is_asked { return none }
+  since.last_where(step => {
+    step.event.kind == :moved_in and history.offer(step, :medical).lock(Plan.alder_hmo) is none
+  })?.event
 }
 
 fn wrongly_covered(person: Person, event: Event, history: History) -> Caution? {
