@@ -38,7 +38,7 @@ pub fn forward(signed: History, today: Date) -> Household {
         and not any event in was.events { event.kind == :adoption and event.named.has(person.id) })
   }
 
-  // No event that was in time for the signed form can be used again.
+  // Only later events and a late divorce stay.
   claim every event in result.events {
     (any known in was.events { event == Event { ..known, named: event.named } })
       and (event.date > signed.today
@@ -50,8 +50,10 @@ pub fn forward(signed: History, today: Date) -> Household {
   home = signed.household
   family = home.family.without(person => leaves(signed, today, person))
   past = Household { ..home, events: home.events.filter(event => event.date <= signed.today) }
-  newcomers = family.people.filter(person => {
-    person.relation == :child and past.events.any(event => event.welcomes(person))
+  welcomed = family.people.filter(person => {
+    person.relation == :child
+      and (home.welcomed.has(person.id) or past.events.any(event => event.welcomes(person)))
+      and past.bar(person, signed.today, signed.today) != :divorced
   })
 
   Household {
@@ -59,12 +61,12 @@ pub fn forward(signed: History, today: Date) -> Household {
     current: signed.on(today),
     events: events_left(signed, today, family),
     lives_in_area: past.stays_in_area(signed.today, signed.today),
-    welcomed: home.welcomed + newcomers.map(person => person.id),
+    welcomed: welcomed.map(person => person.id),
   }
 }
 
-// Nobody leaves while they're covered. A stepchild can be, even by a divorce that goes, if it's
-// their 26th birthday that ends their coverage.
+// A stepchild who turns 26 in the month of the divorce may still be covered, since the next form
+// doesn't wait for a birthday's change to start.
 fn leaves(signed: History, today: Date, person: Person) -> Bool {
   events = signed.household.events
   events.any(event => event.must_drop(person) and not stays(signed, today, event))

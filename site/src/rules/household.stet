@@ -12,7 +12,7 @@ pub data Household {
   events: List<Event> = [],
   // Whether home is in the HMO's area. It only counts if no move says otherwise.
   lives_in_area: Bool = true,
-  // The children who came into the family on an earlier form.
+  // The children who came into the family on an earlier form, and haven't left with a divorce.
   welcomed: List<PersonId> = [],
 }
 

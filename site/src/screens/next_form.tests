@@ -188,6 +188,19 @@ test "a stepchild whose adoption is planned is still family once the marriage ha
   expect tab.is_enabled("Medical for Wren")
 }
 
+test "but one who left with a divorce isn't family again until the adoption" {
+  tab = open_with_couple()
+  add_child(tab, "Wren", "2015-04-02")
+  hold_hmo(tab, ["Pia", "Wren"])
+  add_event(tab, "Marriage", date: "2020-02-20", tick: ["Wren"])
+  add_event(tab, "Divorce", date: "2027-02-05", tick: ["Wren"])
+  add_event(tab, "Adoption", date: "2027-06-01", tick: ["Wren"])
+  tick_all_and_sign(tab)
+  start_next(tab)
+  add_event(tab, "Lost other coverage", date: "2027-03-01", tick: ["Wren"])
+  expect warnings(tab).any(text => text.contains("Wren isn't yet part of your family."))
+}
+
 test "a later event forgets a former spouse, and goes if it named nobody else" {
   tab = open_with_couple()
   hold_hmo(tab, ["Pia"])
