@@ -22,6 +22,10 @@ the form in, **Start my next form** carries it forward.
   enter it, and it has no deadline.
 - **When does a deadline stop mattering?** When the form is signed. A draft loses a change the day after
   its deadline, and says so. "Today" is the device's date, which the page has to trust.
+- **Should a fiancée who's ticked in step 2 stop the signing?** Only a marriage that's in time does. With the wedding
+  still to come, she's charged for, and the form says only that the marriage is left out until it happens.
+- **Does adopting someone who's over the age limit open changes?** It does, though they can't be added. Only lost
+  coverage has to name someone who's eligible.
 
 ## Decided rules and limits
 
@@ -52,7 +56,8 @@ can be done. Otherwise it gives an unsigned draft:
   covered today. The latter is a stepchild whose coverage is about to end for their 26th birthday.
 - A later event stops naming those who left, and goes if it named nobody else.
 
-The next form doesn't have the events that went, so it can't tell if one is entered again, or who's a stepchild.
+The next form doesn't have the events that went, so it can't tell if one is entered again, who's a stepchild,
+or when the wedding was.
 
 ## The rules, and what's proved
 
@@ -123,8 +128,8 @@ in the price list as given.
   a former spouse. Invented forms are carried forward to test this.
 - The amounts in the price list, the order of the changes and losses, and the remarks that a change is
   replaced or a loss restored that day.
-- The timeline, the other cautions, the checks on what's typed, how names are compared,
-  that a valid person or event is accepted, and saving.
+- The timeline, the other cautions (the one about moving back too), the checks on what's typed, how names are
+  compared, that a valid person or event is accepted, and saving.
 
 **Checked at run time:** a saved form is checked each time that it's read. If its ids clash, it has an entered
 26th birthday, or its family doesn't begin with its one employee, the page says that it couldn't be read. It's
