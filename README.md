@@ -13,7 +13,7 @@ sent anywhere. It's written in Stet, whose pages are experimental, and has been 
 Try an example on the first screen, or start your own form. Enter your **family**, your current
 **coverage** and your **life events**, and then pick among the **changes** that they open. The
 **review** has a timeline to drag across, and a dated before-and-after statement for each person, to
-sign and print. The **handbook** lists every event's rules and every price. Once you've handed
+sign and print with your paychecks. The **handbook** lists every event's rules and every price. Once you've handed
 the form in, **Start my next form** carries it forward.
 
 ## Questions that the brief leaves open
@@ -22,10 +22,6 @@ the form in, **Start my next form** carries it forward.
   enter it, and it has no deadline.
 - **When does a deadline stop mattering?** When the form is signed. A draft loses a change the day after
   its deadline, and says so. "Today" is the device's date, which the page has to trust.
-- **Should a fiancée who's ticked in step 2 stop the signing?** Only a marriage that's in time does. With the wedding
-  still to come, she's charged for, and the form says only that the marriage is left out until it happens.
-- **Does adopting someone who's over the age limit open changes?** It does, though they can't be added. Only lost
-  coverage has to name someone who's eligible.
 
 ## Decided rules and limits
 
@@ -37,9 +33,30 @@ the form in, **Start my next form** carries it forward.
 - **Current coverage has no start dates,** whether it's typed or carried forward. So a newcomer who's ticked there
   counts in the "Before" price and along the whole timeline. A stepchild or an adopted child also counts in any
   change before they arrived, since they may really have been covered. The form warns while their event is in time.
-- **A signed statement is worked out afresh** each time that it's shown, so a release with other rules or prices
-  would change it. The printed copy is the record.
+- **Payroll is assumed to have been charging for the current coverage,** on every payday before the form reaches
+  it. The form can't see what was really taken. That goes for a next form too, so if one of its events reaches back
+  before the last form's changes, its working starts from the coverage that was carried forward.
+- **An adoption that names nobody within the age limit on its day opens nothing,** not even a place for the spouse.
+  The page says why, once on each screen, as it does for lost coverage that names nobody who's eligible.
+- **A signed statement is worked out afresh** each time that it's shown, with its paychecks, so a release with other
+  rules or prices would change it. The printed copy is the record.
 - **A killed browser may lose its last minute's edits.**
+
+## Paychecks
+
+For a signed form, "today" is its signing day in all of these.
+
+- A month's premium is the average of its days' monthly totals, rounded once to the nearest cent, halves up. The
+  15th and the month's last day each take half, even on a weekend, and the 15th takes any odd cent.
+- A form reaches payroll on the first payday at least five days after today. Earlier paydays take the old amount,
+  which is what the current coverage costs with no entered event. 26th birthdays count in it.
+- The balance is what those paydays should have taken, less their old amounts. A refund is given whole on the payday
+  that the form reaches. A back premium is taken from then on at $100 a paycheck, or all at once if the employee
+  chooses that in step 4. The choice is an edit, and is kept even while nothing is owed.
+- Signing takes a tick that names the back premium. The tick goes if the amount changes, even if it changes back.
+- The review has the balance, the earlier paydays whose amounts differ, and each payday from today on. That list
+  ends with next month, or the month after the last adjustment if that's later.
+- A form that was saved before there were paychecks opens with $100 a paycheck chosen, and stays signed if it was.
 
 ## Starting the next form
 
@@ -55,6 +72,10 @@ can be done. Otherwise it gives an unsigned draft:
 - Those named by a divorce that goes leave the family, unless they have an adoption on the form or are still
   covered today. The latter is a stepchild whose coverage is about to end for their 26th birthday.
 - A later event stops naming those who left, and goes if it named nobody else.
+- Each payday from today on keeps the signed form's total, so a balance needn't be settled first. What differs from
+  the new form's old amount is an adjustment "From an earlier form". Those stay fixed whatever is entered, and pass
+  on to later forms. They're outside the balance, its tick and the $100 limit, and go if the form is erased.
+- $100 a paycheck is chosen again.
 
 The next form doesn't have the events that went, so it can't tell if one is entered again, who's a stepchild,
 or when the wedding was.
@@ -143,16 +164,17 @@ proved that the form's own edits never make such a form.
 - Events apply in the order that their changes start. On one day, those that end eligibility go first. If
   one event drops someone and another adds them back that day, both are listed. So is the loss, which says
   that it's restored.
-- A form can't be signed while its entries conflict, and it says how to mend them. There are three kinds:
+- A form can't be signed while its entries conflict, and it says how to mend them. There are four kinds:
   - A divorce names a child whose birth or adoption is on the form, or leaves out any other child whom the
     marriage brought. An adoption counts once it has happened, if that's before the divorce's changes start.
   - A baby of up to 60 days is on the current coverage, but was born after one of the changes starts.
   - A spouse whose marriage is in time is on the current coverage, but one of the changes starts before the wedding.
+  - A spouse is on the current coverage, and the wedding is still to come.
 - A baby isn't added automatically. For the first 60 days, the form warns until they're on a medical plan. A tick
   in step 2 isn't enough, unless their arrival was on an earlier form.
 - Each edit is saved at once. What's typed in a dialog isn't kept until it's saved.
 - The tables go to the end of this month next year. A child who ages out later is still named among the losses.
-- Prices are monthly rates, which aren't prorated and don't change with the year.
+- Prices are monthly rates, which don't change with the year. Only the paychecks prorate them.
 - A form has one spouse, one marriage and one divorce at most, so a divorce and a remarriage take two
   forms. Twins are two births. No two people can share a name. There and in the signature, case, extra spaces
   and invisible characters are ignored.
