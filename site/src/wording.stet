@@ -76,6 +76,7 @@ pub fn conflict(found: Conflict) -> Text {
     :own_child_divorced(child) => "{child.name} is your own child, so a divorce can't end their coverage. Before you sign, untick them in the divorce."
     :covered_before_birth(baby) => "{baby.name} is marked as covered already, but wasn't born when these changes start, so the prices would be wrong. Before you sign, untick them in step 2, and add them under their birth."
     :covered_before_wedding(spouse) => "{spouse.name} is marked as covered already, but you weren't married when these changes start, so the prices would be wrong. Before you sign, untick them in step 2, and add them under the marriage."
+    :covered_while_engaged(spouse) => "{spouse.name} is marked as covered already, but your wedding is still to come. Before you sign, untick them in step 2."
     :stepchild_kept(child) => "{child.name} is your stepchild, so the divorce ends their coverage. Before you sign, tick them in the divorce, or enter their adoption if there was one."
   }
 }

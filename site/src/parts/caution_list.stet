@@ -32,6 +32,7 @@ fn message(caution: Caution) -> Text {
 table where_to_mend(caution: Caution) -> Stage? {
   :conflict(:covered_before_birth(_))      => :coverage
   :conflict(:covered_before_wedding(_))    => :coverage
+  :conflict(:covered_while_engaged(_))     => :coverage
   :conflict(_) or :moot(_)                 => :events
   :unusable(_) or :unreported_birth(_)     => :events
   :left_out(_, _) or :hmo_open_again(_)    => :changes

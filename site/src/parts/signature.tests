@@ -187,6 +187,32 @@ test "a covered spouse stops the signing only if a change starts before a weddin
   expect tab.is_visible("Signed on Mar 1, 2027.") == can_sign
 }
 
+test "a spouse who's ticked while the wedding is still to come stops the signing, until unticked" {
+  tab = open_with_couple()
+  for target in ["Coverage", "Alder HMO", "Medical for Pia"] { tab.click(target) }
+  add_event(tab, "Move out of Alder County", date: "2027-02-03")
+  add_event(tab, "Marriage", date: each("2027-03-02", "2027-04-20", "2200-12-31"))
+  tick_all_and_sign(tab)
+  expect tab.texts(css("form .alert")) == [
+    "Pia is marked as covered already, but your wedding is still to come. Before you sign, untick them in step 2.",
+  ]
+
+  for target in ["Go to step 2", "Medical for Pia", "Changes"] { tab.click(target) }
+  expect tab.texts(css(".costs small")) == ["Before", "From Mar 1, 2027"]
+  expect tab.texts(css(".costs b")) == ["$96.00", "$148.00"]
+  tick_all_and_sign(tab)
+  expect tab.is_visible("Signed on Mar 1, 2027.")
+}
+
+test "a spouse who's ticked doesn't stop it on the wedding day" {
+  tab = open_with_couple()
+  for target in ["Coverage", "Alder HMO", "Medical for Pia"] { tab.click(target) }
+  add_event(tab, "Move out of Alder County", date: "2027-02-03")
+  add_event(tab, "Marriage", date: "2027-03-01")
+  tick_all_and_sign(tab)
+  expect tab.is_visible("Signed on Mar 1, 2027.")
+}
+
 test "a stepchild or an adopted child who's covered before arriving gets only a warning" {
   tab = open_with_couple()
   add_child(tab, "Wren", "2015-04-02")

@@ -13,11 +13,13 @@ pub type Conflict =
   | stepchild_kept(Person)
   | covered_before_birth(Person)
   | covered_before_wedding(Person)
+  | covered_while_engaged(Person)
 
 pub spec fn has_none(history: History) -> Bool {
   handbook.divorce_takes_the_right_children(history.household, history.today)
     and are_babies_born_first(history, Statement(history).changes)
     and is_spouse_married_first(history, Statement(history).changes)
+    and is_spouse_married_by_now(history)
 }
 
 // Whoever is on file and is up to 60 days old was born by the day of the first change.
@@ -42,6 +44,16 @@ spec fn is_spouse_married_first(history: History, changes: [Change]) -> Bool {
           and history.household.current.covers(person) {
         every change in changes { wedding.date <= change.event.start() }
       }
+    }
+  }
+}
+
+// A spouse who's on file has no wedding still to come.
+spec fn is_spouse_married_by_now(history: History) -> Bool {
+  home = history.household
+  every person in home.family.people {
+    if person.relation == :spouse and home.current.covers(person) {
+      every event in home.events { event.kind != :marriage or event.date <= history.today }
     }
   }
 }
@@ -78,13 +90,15 @@ fn in_births(history: History, changes: [Change]) -> Conflict? {
 // The same goes for a new spouse. A stepchild or an adopted child may really have been covered
 // before they arrived.
 fn in_weddings(history: History, changes: [Change]) -> Conflict? {
-  claim (result is none) == is_spouse_married_first(history, changes)
+  claim (result is none)
+    == (is_spouse_married_first(history, changes) and is_spouse_married_by_now(history))
 
   home = history.household
   spouse =
     try home.family.people.first_where(it => it.relation == :spouse and home.current.covers(it))
   for event in home.events {
-    if event.kind != :marriage or event.status(history.today) != :open { continue }
+    if event.kind != :marriage or event.status(history.today) == :closed { continue }
+    if event.date > history.today { return :covered_while_engaged(spouse) }
     if changes.any(change => change.event.start() < event.date) {
       return :covered_before_wedding(spouse)
     }

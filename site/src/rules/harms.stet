@@ -211,8 +211,7 @@ pub proof fn no_spouse_is_covered_unwed(history: History, listed: Statement) {
     every benefit: Benefit {
       every day: Date {
         if is_newlywed(history, person) and history.on(day).of(benefit).covers(person) {
-          home.current.covers(person)
-            or any event in home.events { is_arrival(event, person) and event.date <= day }
+          home.current.covers(person) or has_arrived(history, person, day)
         }
       }
     }
@@ -225,8 +224,8 @@ pub proof fn no_spouse_is_covered_unwed(history: History, listed: Statement) {
   }
 }
 
-// From the first change, a spouse who's married within the last 30 days is on no plan before
-// joining the family.
+// From the first change, a spouse whose wedding is within the last 30 days, or still to come, is on
+// no plan until they've really joined the family.
 pub spec fn waits_for_the_wedding(history: History, changes: [Change]) -> Bool {
   home = history.household
   every change in changes {
@@ -236,7 +235,7 @@ pub spec fn waits_for_the_wedding(history: History, changes: [Change]) -> Bool {
           if is_newlywed(history, person)
               and change.event.start() <= day
               and history.on(day).of(benefit).covers(person) {
-            any event in home.events { is_arrival(event, person) and event.date <= day }
+            has_arrived(history, person, day)
           }
         }
       }
@@ -248,7 +247,13 @@ spec fn is_newlywed(history: History, person: Person) -> Bool {
   person.relation == :spouse and any event in history.household.events {
     event.kind == :marriage
       and event.named.has(person.id)
-      and 0 <= time.days_between(event.date, history.today) <= 30
+      and time.days_between(event.date, history.today) <= 30
+  }
+}
+
+spec fn has_arrived(history: History, person: Person, day: Date) -> Bool {
+  any event in history.household.events {
+    is_arrival(event, person) and event.date <= day and event.date <= history.today
   }
 }
 
