@@ -42,6 +42,8 @@ table where_to_mend(caution: Caution) -> Stage? {
 
 pub view CautionList(here: Stage) {
   for index, caution in cautions.find(state.history) key index {
+    // In step 4, the event's own card gives the reason.
+    if here == :changes and caution is :moot(_) { continue }
     <div class="caution">
       <Icon name={icons.info}/>
       <p>{message(caution)}</p>

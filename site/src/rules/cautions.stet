@@ -12,7 +12,7 @@ pub type Caution =
   | conflict(Conflict)
   // An event's deadline has passed, or it hasn't happened yet.
   | unusable(Event)
-  // Lost coverage is in time, but names nobody who's eligible.
+  // Lost coverage or an adoption is in time, but names nobody who's eligible.
   | moot(Event)
   // A new baby is in the family, but the birth hasn't been entered.
   | unreported_birth(Person)

@@ -257,6 +257,28 @@ pub proof fn ineligible_loss_changes_nothing(history: History, listed: Statement
   }
 }
 
+// Nor does an adoption that names only people who are over the age limit on its day.
+pub proof fn overage_adoption_changes_nothing(
+  history: History,
+  listed: Statement,
+  adoption: Event,
+) {
+  require listed == Statement(history) and adoption.kind == :adoption
+  require every person in history.household.family.people {
+    not (adoption.named.has(person.id) and handbook.is_within_age_limit(person, adoption.date))
+  }
+
+  claim every change in listed.changes { change.event != adoption }
+
+  prove every step in history.steps {
+    every benefit: Benefit {
+      if step.event == adoption { step.after.of(benefit).plan == step.before.of(benefit).plan }
+    }
+  } by {
+    prove step.follows(history.household, history.today, history.wishes)
+  }
+}
+
 // Finds the step that gave a person the plan that they have after `to` steps.
 pub spec fn last_to_change(
   history: History,

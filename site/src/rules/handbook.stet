@@ -66,14 +66,21 @@ pub spec fn lets_choose(
   plan = wanted else return lets_cancel(event, home.family)
   employee = home.family.people.first() else return false
   plan.benefit == benefit
-    and (event.kind != :lost_other or names_someone_eligible(home, today, event))
+    and opens_choices(home, today, event)
     and (plan != :alder_hmo or home.stays_in_area(event.start(), today))
     and if held is none { lets_join(event, employee) } else { lets_switch(event, benefit) }
 }
 
-spec fn names_someone_eligible(home: Household, today: Date, event: Event) -> Bool {
-  any person in home.family.people {
-    event.named.has(person.id) and is_eligible(home, person, event.start(), today)
+// Lost coverage has to name someone who's eligible, and an adoption someone within the age limit.
+spec fn opens_choices(home: Household, today: Date, event: Event) -> Bool {
+  match event.kind {
+    :lost_other => any person in home.family.people {
+      event.named.has(person.id) and is_eligible(home, person, event.start(), today)
+    }
+    :adoption => any person in home.family.people {
+      event.named.has(person.id) and is_within_age_limit(person, event.date)
+    }
+    else => true
   }
 }
 
@@ -82,7 +89,9 @@ spec fn takes_hmo(event: Event, benefit: Benefit, held: Plan?) -> Bool {
 }
 
 pub spec fn lets_add(home: Household, today: Date, event: Event, person: Person) -> Bool {
-  lets_join(event, person) and is_eligible(home, person, event.start(), today)
+  opens_choices(home, today, event)
+    and lets_join(event, person)
+    and is_eligible(home, person, event.start(), today)
 }
 
 spec fn lets_join(event: Event, person: Person) -> Bool {
@@ -149,7 +158,6 @@ pub spec fn divorce_takes_the_right_children(home: Household, today: Date) -> Bo
 // Whether, as of today, this person can be put on a plan that starts on this day.
 pub spec fn is_eligible(home: Household, person: Person, day: Date, today: Date) -> Bool {
   if person.relation == :employee { return true }
-  months_old = (day.year - person.born.year) * 12 + day.month - person.born.month
   came_earlier = person.relation == :child and home.welcomed.has(person.id)
   is_newcomer = not came_earlier and any event in home.events { brings_in(event, person) }
   has_arrived = any event in home.events {
@@ -163,9 +171,14 @@ pub spec fn is_eligible(home: Household, person: Person, day: Date, today: Date)
   }
 
   person.born <= day
-    and (person.relation == :spouse or months_old <= 26 * 12)
+    and is_within_age_limit(person, day)
     and (has_arrived or not is_newcomer)
     and not has_left
+}
+
+pub spec fn is_within_age_limit(person: Person, day: Date) -> Bool {
+  months_old = (day.year - person.born.year) * 12 + day.month - person.born.month
+  person.relation != :child or months_old <= 26 * 12
 }
 
 pub spec fn is_adopted_between(home: Household, person: Person, first: Date, last: Date) -> Bool {

@@ -48,10 +48,17 @@ fn Household.has_joined(self, person: Person, day: Date) -> Bool {
 }
 
 // Lost coverage opens nothing unless it names someone who's eligible, as the employee always is.
+// Nor does an adoption, unless it names someone within the age limit.
 pub fn Household.is_moot(self, event: Event, today: Date) -> Bool {
-  event.kind == :lost_other and not @family.people.any(person => {
-    event.named.has(person.id) and @bar(person, event.start(), today) is none
-  })
+  match event.kind {
+    :lost_other => not @family.people.any(person => {
+      event.named.has(person.id) and @bar(person, event.start(), today) is none
+    })
+    :adoption => not @family.people.any(person => {
+      event.named.has(person.id) and not person.is_too_old(event.date)
+    })
+    else => false
+  }
 }
 
 // The HMO can be chosen only by a family that's in its area on that day, and doesn't leave later.

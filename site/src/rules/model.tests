@@ -98,6 +98,7 @@ fn Model.outcome(self, event: Event, person: Person, benefit: Benefit) -> Plan? 
   is_named = event.named.has(person.id)
   is_on = if @plan_on(person, benefit, start(event)) is none {
     may_join = match event.kind {
+      :adoption if @names_only_grown_children(event) => false
       :birth | :adoption => is_named or person.relation == :spouse
       :marriage | :lost_other => is_named
       :divorce => not is_named
@@ -114,6 +115,11 @@ fn Model.outcome(self, event: Event, person: Person, benefit: Benefit) -> Plan? 
   if is_on { plan } else { none }
 }
 
+fn Model.names_only_grown_children(self, event: Event) -> Bool {
+  birthdays = usable_events(@given).filter(it => it.kind == :aged_out)
+  event.named.all(id => birthdays.any(it => it.named.has(id) and start(it) <= event.date))
+}
+
 fn may_leave(event: Event, person: Person) -> Bool {
   event.kind == if event.named.has(person.id) { :gained_other } else { :marriage }
 }
@@ -124,6 +130,7 @@ fn Model.plan_chosen(self, event: Event, benefit: Benefit) -> Plan? {
     :marriage => true
     :lost_other if not @people.any(it => event.named.has(it.id) and @is_family(it, start(event))) =>
       false
+    :adoption if @names_only_grown_children(event) => false
     :birth | :adoption | :lost_other => held is none or benefit == :medical
     :divorce => held is none
     :moved_in | :moved_out => held is not none and benefit == :medical

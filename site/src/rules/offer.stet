@@ -68,6 +68,7 @@ pub fn Offer.option(self, person: Person) -> Option {
 
   if @event.must_drop(person) { return :stays_off }
   if @household.bar(person, @event.start(), @today) is some(bar) { return :barred(bar) }
+  if @household.is_moot(@event, @today) { return :stays_off }
   if @event.may_add(person) { :may_add } else { :stays_off }
 }
 

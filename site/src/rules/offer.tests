@@ -46,6 +46,14 @@ test "the HMO opens to a family that moves into the county" {
     == :outside_area
 }
 
+test "an adoption opens its choices if just one of those whom it names is within the age limit" {
+  greedy = Wish { plan: :choose(:saver), added: everyone }
+  alone = Election { plan: :alder_hmo }
+  expect medical(event(10, :adoption, "2027-05-01", [maya]), before: alone).grant(greedy) == alone
+  expect medical(event(10, :adoption, "2027-05-01", [maya, theo]), before: alone).grant(greedy)
+    == Election { plan: :saver, dependents: [pia.id, theo.id] }
+}
+
 test "a child who is too old by the start can't be added" {
   offer = medical(event(10, :lost_other, "2027-04-02", [maya]), before: Election { plan: :saver })
   expect offer.option(maya) == :barred(:too_old)

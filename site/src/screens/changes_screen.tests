@@ -179,12 +179,47 @@ test "lost coverage that names nobody who's eligible opens nothing, and the form
   reason = "opens no changes, since it names nobody who's eligible on Mar 1, 2027. {why}"
   expect tab.texts(css(".costs b")) == ["$96.00"] and tab.count(css(".tile")) == 0
   expect tab.texts(css("[data-kind=lost_other] > p")) == ["This {reason}"]
+  expect tab.texts(css("main p")).count(text => text.contains(reason)) == 1
   tab.click("Back")
   expect tab.texts(css(".effect"))[1] == "This {reason}"
   tab.click("Review")
   expect tab.has_text(css(".hint"), "0 changes")
   expect tab.texts(css(".caution p")).last()
     == "“{name} lost other coverage” {reason} Anything chosen under it is left out."
+}
+
+// Dan alone is on the HMO. He adopts Leo in the month of Leo's 26th birthday, and picks the Saver.
+fn after_adopting_leo() -> BrowserTab {
+  tab = open_with_couple()
+  add_child(tab, "Leo", "2001-02-01")
+  for target in ["Coverage", "Alder HMO"] { tab.click(target) }
+  add_event(tab, "Adoption", date: "2027-02-03", tick: ["Leo"])
+  for target in ["Changes", "Saver HDHP"] { tab.click(target) }
+  tab
+}
+
+test "an adoption opens its choices to the end of the month of the 26th birthday" {
+  tab = after_adopting_leo()
+  expect tab.texts(css(".costs small")) == ["Before", "From Feb 3, 2027"]
+  expect tab.texts(css(".costs b")) == ["$96.00", "$44.00"]
+  expect tab.is_enabled("Medical for Pia") and not tab.has_text(css("main"), "opens no changes")
+}
+
+test "an adoption of someone who's older opens nothing, even for the spouse, and the form says why" {
+  tab = after_adopting_leo()
+  for target in ["Medical for Pia", "Family", "Edit Leo"] { tab.click(target) }
+  steps.save_person(tab, "Leo", "2001-01-31")
+  tab.click("Changes")
+
+  reason = "opens no changes, since it names nobody who's eligible on Feb 3, 2027. Leo is over the age limit by then."
+  expect tab.texts(css(".costs b")) == ["$96.00"] and tab.count(css(".tile")) == 0
+  expect tab.texts(css("main p")).filter(text => text.contains(reason)) == ["This {reason}"]
+  tab.click("Back")
+  expect tab.texts(css(".effect")) == ["This {reason}"]
+  tab.click("Review")
+  expect tab.has_text(css(".hint"), "0 changes")
+  expect tab.texts(css(".caution p"))
+    == ["“Adoption of Leo” {reason} Anything chosen under it is left out."]
 }
 
 test "a plan costs what its tile said, even if it brings back a tick that was out of sight" {

@@ -41,6 +41,9 @@ view HandbookScreen() at "/handbook" in Layout {
         "Lost other coverage opens choices only if it names you, or someone who's eligible on the day that its changes start. A former spouse isn't eligible, and nor is a child who's over the age limit."
       </li>
       <li>
+        "An adoption opens choices only if it names someone who's within the age limit on its day."
+      </li>
+      <li>
         "You never choose a price tier. For each benefit, it follows from who is covered that day."
       </li>
     </ul>

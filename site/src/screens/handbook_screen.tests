@@ -18,7 +18,10 @@ test "the handbook gives each event's deadline and start, and each plan's prices
   ]
 }
 
-test "the handbook says whose lost coverage counts" with test_tabs {
-  rule = "Lost other coverage opens choices only if it names you, or someone who's eligible"
+test "the handbook says whose lost coverage or adoption counts" with test_tabs {
+  rule = each(
+    "Lost other coverage opens choices only if it names you, or someone who's eligible",
+    "An adoption opens choices only if it names someone who's within the age limit on its day.",
+  )
   expect open_tab("/handbook").has_text(css(".handbook > ul"), rule)
 }
