@@ -23,6 +23,16 @@ pub fn difference(amount: Usd) -> Text {
   }
 }
 
+pub fn balance(amount: Usd) -> Text {
+  if amount == 0 {
+    "This form has no balance to pay or refund."
+  } else if amount > 0 {
+    "You owe a back premium of {money(amount)}."
+  } else {
+    "You're due a refund of {money(-amount)}."
+  }
+}
+
 pub fn benefits(list: [Benefit]) -> Text { locale.list(list.map(benefit => "{benefit.name}")) }
 
 pub fn period(priced: Period) -> Text {

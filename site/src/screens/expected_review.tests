@@ -4,13 +4,16 @@ import ../rules/events { Event }
 import ../rules/family { Person }
 import ../rules/invented { days_from }
 import ../rules/model { Model, Row }
+import ../rules/payroll_model { Pay }
 import ../rules/plans { Benefit, Plan }
 
 pub fn date(day: Date) -> Text {
   "{time.month_names[day.month - 1][..3]} {day.day}, {day.year}"
 }
 
-fn dollars(cents: Int) -> Text { "${cents / 100}.{(cents % 100).zero_pad(2)}" }
+fn dollars(cents: Int) -> Text { "${(cents / 100).with_commas()}.{(cents % 100).zero_pad(2)}" }
+
+fn signed(cents: Int) -> Text { "{if cents < 0 { "−" } else { "+" }}{dollars(cents.abs())}" }
 
 fn in_a_sentence(words: [Text]) -> Text {
   if words.size <= 2 { return words.join(" and ") }
@@ -130,6 +133,31 @@ pub fn prices(plain: Model) -> List<Text> {
   }
 
   lines
+}
+
+pub fn balance(pay: Pay) -> Text {
+  if pay.balance > 0 { return "You owe a back premium of {dollars(pay.balance)}." }
+  if pay.balance < 0 { return "You're due a refund of {dollars(-pay.balance)}." }
+  "This form has no balance to pay or refund."
+}
+
+pub fn working(pay: Pay) -> List<Text> {
+  pay.working.map(it => {
+    amounts = "{dollars(it.old_amount)} | {dollars(it.right_amount)}"
+    "{date(it.payday)} | {amounts} | {signed(it.right_amount - it.old_amount)}"
+  })
+}
+
+pub fn paychecks(pay: Pay) -> List<Text> {
+  pay.checks.map(it => {
+    mark = if it.is_too_soon { " Too soon for this form" } else { "" }
+    var adjustments = List<Text>()
+    if it.settlement > 0 { adjustments.push("{signed(it.settlement)} Back premium") }
+    if it.settlement < 0 { adjustments.push("{signed(it.settlement)} Refund") }
+    if adjustments.is_empty() { adjustments.push("None") }
+    total = "{dollars(it.total().abs())}{if it.total() < 0 { " back" } else { "" }}"
+    "{date(it.payday)}{mark} | {dollars(it.premium)} | {adjustments.join(" ")} | {total}"
+  })
 }
 
 pub fn readout(plain: Model, day: Date) -> List<Text> {

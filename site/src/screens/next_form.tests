@@ -6,7 +6,7 @@ import ../rules/form { Form }
 import ../rules/plans { Plan }
 import ../rules/samples { dan, day, pia }
 import ../rules/statement { Statement }
-import ./steps { add_child, add_event, open_with_couple, tick_all_and_sign }
+import ./steps { add_child, add_event, hold, open_with_couple, tick_all_and_sign }
 
 with test_tabs
 
@@ -29,11 +29,6 @@ fn entries(tab: BrowserTab, stage: Str) -> List<Text> {
 fn warnings(tab: BrowserTab) -> List<Text> {
   tab.click("Review")
   tab.texts(css(".caution p"))
-}
-
-fn hold_hmo(tab: BrowserTab, dependents: [Str]) {
-  for target in ["Coverage", "Alder HMO"] { tab.click(target) }
-  for name in dependents { tab.click("Medical for {name}") }
 }
 
 // Mia is born on December 1, and Dan adds her and signs on December 10.
@@ -87,7 +82,7 @@ test "the employee is told to print first, and declining changes nothing" {
 
 test "the next form waits for the last signed change to start, and names that day" {
   first = open_with_couple()
-  hold_hmo(first, [])
+  hold(first, "Alder HMO", [])
   add_event(first, "Marriage", date: "2027-03-01")
   for target in ["Changes", "Medical for Pia"] { first.click(target) }
   tick_all_and_sign(first)
@@ -112,7 +107,7 @@ test "the next form waits for the last signed change to start, and names that da
 test "a former spouse and past events go, the address moves, and what's to come stays" {
   tab = open_with_couple()
   add_child(tab, "Maya", "2001-06-10")
-  hold_hmo(tab, ["Pia", "Maya"])
+  hold(tab, "Alder HMO", ["Pia", "Maya"])
   add_event(tab, "Divorce", date: "2027-02-05")
   add_event(tab, "Move out of Alder County", date: "2027-02-10")
   add_event(tab, "Gained other coverage", date: "2027-03-15", tick: ["Dan"])
@@ -135,7 +130,7 @@ const pia_overstays = "Pia hasn't been eligible since the divorce, but it's too 
 
 test "a late divorce stays, with its warning, while the former spouse is covered" {
   tab = open_with_couple()
-  hold_hmo(tab, ["Pia"])
+  hold(tab, "Alder HMO", ["Pia"])
   add_event(tab, "Divorce", date: "2026-12-15")
   add_event(tab, "Move out of Alder County", date: "2027-02-20")
   tick_all_and_sign(tab)
@@ -149,7 +144,7 @@ test "a stepchild who was adopted after a late divorce stays eligible, and doesn
   is_pia_covered = each(true, false)
   tab = open_with_couple()
   add_child(tab, "Wren", "2015-04-02")
-  hold_hmo(tab, ["Wren"])
+  hold(tab, "Alder HMO", ["Wren"])
   if is_pia_covered { tab.click("Medical for Pia") }
   add_event(tab, "Divorce", date: "2026-12-15", tick: ["Wren"])
   add_event(tab, "Adoption", date: "2027-01-10", tick: ["Wren"])
@@ -164,7 +159,7 @@ test "a stepchild who was adopted after a late divorce stays eligible, and doesn
 test "a stepchild whom a divorce names keeps the month in which they turn 26" {
   tab = open_with_couple()
   add_child(tab, "Wren", "2001-03-01")
-  hold_hmo(tab, ["Wren"])
+  hold(tab, "Alder HMO", ["Wren"])
   add_event(tab, "Divorce", date: "2027-03-01", tick: ["Wren"])
   tick_all_and_sign(tab)
   start_next(tab)
@@ -177,7 +172,7 @@ test "a stepchild whom a divorce names keeps the month in which they turn 26" {
 test "a stepchild whose adoption is planned is still family once the marriage has gone" {
   tab = open_with_couple()
   add_child(tab, "Wren", "2015-04-02")
-  hold_hmo(tab, [])
+  hold(tab, "Alder HMO", [])
   add_event(tab, "Marriage", date: "2027-02-20", tick: ["Wren"])
   for target in ["Changes", "Medical for Pia"] { tab.click(target) }
   add_event(tab, "Adoption", date: "2027-06-01", tick: ["Wren"])
@@ -191,7 +186,7 @@ test "a stepchild whose adoption is planned is still family once the marriage ha
 test "but one who left with a divorce isn't family again until the adoption" {
   tab = open_with_couple()
   add_child(tab, "Wren", "2015-04-02")
-  hold_hmo(tab, ["Pia", "Wren"])
+  hold(tab, "Alder HMO", ["Pia", "Wren"])
   add_event(tab, "Marriage", date: "2020-02-20", tick: ["Wren"])
   add_event(tab, "Divorce", date: "2027-02-05", tick: ["Wren"])
   add_event(tab, "Adoption", date: "2027-06-01", tick: ["Wren"])
@@ -203,7 +198,7 @@ test "but one who left with a divorce isn't family again until the adoption" {
 
 test "a later event forgets a former spouse, and goes if it named nobody else" {
   tab = open_with_couple()
-  hold_hmo(tab, ["Pia"])
+  hold(tab, "Alder HMO", ["Pia"])
   add_event(tab, "Divorce", date: "2027-02-05")
   add_event(tab, "Gained other coverage", date: "2027-03-10", tick: ["Pia"])
   add_event(tab, "Lost other coverage", date: "2027-03-15", tick: ["Dan", "Pia"])
@@ -229,7 +224,7 @@ test "the next form asks for a reported birth again only if the baby has no medi
   is_added = each(true, false)
   tab = open_with_couple()
   add_child(tab, "Theo", "2027-02-17")
-  hold_hmo(tab, [])
+  hold(tab, "Alder HMO", [])
   add_event(tab, "Birth", tick: ["Theo"])
   for target in ["Changes", "Open PPO"] { tab.click(target) }
   if is_added { tab.click("Medical for Theo") }
@@ -241,7 +236,7 @@ test "the next form asks for a reported birth again only if the baby has no medi
 test "a baby who was only ticked in step 2 is still pointed out on the next form" {
   tab = open_with_couple()
   add_child(tab, "Theo", "2027-02-17")
-  hold_hmo(tab, ["Theo"])
+  hold(tab, "Alder HMO", ["Theo"])
   add_event(tab, "Move out of Alder County", date: "2027-02-20")
   tick_all_and_sign(tab)
   start_next(tab)

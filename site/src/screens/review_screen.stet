@@ -5,6 +5,7 @@ import ../parts/cost_table { CostTable }
 import ../parts/event_table { EventTable }
 import ../parts/frame { Layout, StagePage }
 import ../parts/losses { Losses }
+import ../parts/paychecks { Paychecks }
 import ../parts/person_statement { PersonStatement }
 import ../parts/signature { Signature }
 import ../parts/timeline { Timeline }
@@ -39,6 +40,10 @@ view ReviewScreen() at "/review" in Layout {
     <section>
       <h2>"What you pay"</h2>
       <CostTable/>
+    </section>
+    <section>
+      <h2>"Your paychecks"</h2>
+      <Paychecks/>
     </section>
     <section>
       <h2>"Signature"</h2>

@@ -5,19 +5,13 @@ import time { Date }
 import ../rules/filing { Consent, Filing }
 import ../rules/invented { Invented, days_from, invent }
 import ../rules/model { Model }
+import ../rules/payroll_model
 import ../rules/samples
 import ../rules/statement { Statement }
 import ./expected_review as expected
-import ./steps { add_event, open_with_coverage, open_with_family }
+import ./steps { add_event, open_with_coverage, open_with_family, rows }
 
 with test_tabs
-
-fn rows(tab: BrowserTab, table: Str) -> List<Text> {
-  cells = tab.texts(css("[aria-label='{table}'] tbody tr > *"))
-  if cells.is_empty() { return [] }
-  cells.chunks(tab.count(css("[aria-label='{table}'] thead th")))
-    .map(row => row.filter(cell => not cell.is_empty()).join(" | "))
-}
 
 test "each person's statement has a date and an event for every change" {
   tab = open_with_coverage()
@@ -151,6 +145,10 @@ fn expect_review(tab: BrowserTab, plain: Model, is_signed: Bool) {
 
   expect rows(tab, "Events relied on") == expected.causes(plain)
   expect rows(tab, "What you pay") == expected.prices(plain)
+  pay = payroll_model.pay_for(plain)
+  expect tab.texts(css(".balance h3")) == [expected.balance(pay)]
+  expect rows(tab, "How the balance is worked out") == expected.working(pay)
+  expect rows(tab, "Your paychecks") == expected.paychecks(pay)
   if not is_signed {
     expect tab.texts(css("form > label")) == expected.ticks(plain)
     expect tab.texts(css(".sign-by b")).first() == expected.sign_by(plain)

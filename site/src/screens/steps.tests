@@ -49,6 +49,21 @@ pub fn add_event(tab: BrowserTab, kind: Str, date: Str? = none, tick: [Str] = []
   tab.click("Save event")
 }
 
+pub fn hold(tab: BrowserTab, medical_plan: Str, dependents: [Str]) {
+  for target in ["Coverage", medical_plan] { tab.click(target) }
+  for name in dependents { tab.click("Medical for {name}") }
+}
+
+// Dan and Pia are on the PPO, and he adds Mia on her 60th day, so he owes $315. This is step 4.
+pub fn open_owing_for_mia() -> BrowserTab {
+  tab = open_with_couple()
+  add_child(tab, "Mia", "2026-12-31")
+  hold(tab, "Open PPO", ["Pia"])
+  add_event(tab, "Birth", tick: ["Mia"])
+  for target in ["Changes", "Medical for Mia"] { tab.click(target) }
+  tab
+}
+
 pub fn sign(tab: BrowserTab, name: Str) {
   tab.type("Type your name to sign", name)
   tab.click("Sign the statement")
@@ -58,4 +73,21 @@ pub fn tick_all_and_sign(tab: BrowserTab) {
   tab.click("Review")
   for tick in tab.texts(css("form > label")) { tab.click(tick) }
   sign(tab, "Dan")
+}
+
+pub fn rows(tab: BrowserTab, table: Str) -> List<Text> {
+  cells = tab.texts(css("[aria-label='{table}'] tbody tr > *"))
+  if cells.is_empty() { return [] }
+  cells.chunks(tab.count(css("[aria-label='{table}'] thead th")))
+    .map(row => row.filter(cell => not cell.is_empty()).join(" | "))
+}
+
+pub fn balance(tab: BrowserTab) -> Text {
+  tab.click("Review")
+  tab.texts(css(".balance h3")).join(" ")
+}
+
+pub fn paychecks(tab: BrowserTab) -> List<Text> {
+  tab.click("Review")
+  rows(tab, "Your paychecks")
 }

@@ -1,0 +1,2 @@
+h3 { font-size: 1.05rem }
+small { display: block }

@@ -1,0 +1,111 @@
+// The balance with its working, and what each paycheck takes from today on.
+import fields
+import locale
+import extra/data_table { Column }
+import ../rules/paydays
+import ../rules/payroll { Correction, Paycheck, Payroll, installment }
+import ../rules/plans { Usd }
+import ../state
+import ../wording
+import ./whole_table { column, every_row }
+
+fn amount_column(field: Str, label: Str, has_data: Bool = true) -> Column {
+  data_table.column(field, label, sortable: false, numeric: true, has_data: has_data)
+}
+
+fn how_it_is_settled(paid: Payroll, is_signed: Bool) -> Text {
+  subject = if is_signed { "This form" } else { "If it's signed today, this form" }
+  arrival = "{subject} reaches payroll on {locale.date(paydays.date_of(paid.reached))}."
+  if paid.balance == 0 { return arrival }
+  if paid.balance < 0 { return "{arrival} That paycheck gives you the whole refund." }
+  "{arrival} From then on, each paycheck takes {wording.money(installment)} of the back premium, or what's left."
+}
+
+pub view Paychecks() {
+  <div class="card stack balance">
+    <div>
+      <h3>{wording.balance(state.payroll.balance)}</h3>
+      <p>{how_it_is_settled(state.payroll, state.signed_on is not none)}</p>
+    </div>
+    if not state.payroll.working.is_empty() { <Working corrections={state.payroll.working}/> }
+  </div>
+  <Schedule listed={state.payroll.listed()}/>
+}
+
+data Earlier { payday: Text, old_amount: Text, right_amount: Text, difference: Text }
+Earlier is fields.Fields
+
+view Working(corrections: [Correction]) {
+  live columns = [
+    column("payday", "Earlier payday"),
+    amount_column("old_amount", "Old amount"),
+    amount_column("right_amount", "Right amount"),
+    amount_column("difference", "Difference"),
+  ]
+  live lines = corrections.map(it => Earlier {
+    payday: locale.date(it.payday),
+    old_amount: wording.money(it.old_amount),
+    right_amount: wording.money(it.right_amount),
+    difference: wording.difference(it.right_amount - it.old_amount),
+  })
+
+  live table = data_table.table(@lines, line => line.payday, @columns, every_row(@lines.size))
+
+  <data_table.Table table={@table} label="How the balance is worked out"/>
+}
+
+data Line { payday: Text, premium: Text, total: Text, paycheck: Paycheck }
+Line is fields.Fields
+
+fn line_for(paycheck: Paycheck) -> Line {
+  total = paycheck.total()
+  Line {
+    payday: locale.date(paycheck.payday),
+    premium: wording.money(paycheck.premium),
+    total: if total < 0 { "{wording.money(-total)} back" } else { wording.money(total) },
+    paycheck,
+  }
+}
+
+view Schedule(listed: [Paycheck]) {
+  live columns = [
+    column("payday", "Payday"),
+    amount_column("premium", "Premium"),
+    amount_column("adjustments", "Adjustments", has_data: false),
+    amount_column("total", "Total"),
+  ]
+  live lines = listed.map(it => line_for(it))
+  live table = data_table.table(@lines, line => line.payday, @columns, every_row(@lines.size))
+
+  <div class="card">
+    <data_table.Table table={@table} label="Your paychecks">
+      view cell(line, field) {
+        match field {
+          "payday" => <span>
+            {line.payday}
+            if line.paycheck.is_too_soon {
+              " " <small class="muted">"Too soon for this form"</small>
+            }
+          </span>
+          "adjustments" => <Adjustments paycheck={line.paycheck}/>
+          "total" => <b>{line.total}</b>
+          else => "{line.premium}"
+        }
+      }
+    </data_table.Table>
+  </div>
+}
+
+view Adjustments(paycheck: Paycheck) {
+  settlement = paycheck.settlement
+
+  if settlement == 0 {
+    <span class="muted">"None"</span>
+  } else {
+    <Adjustment amount={settlement} label={if settlement > 0 { "Back premium" } else { "Refund" }}/>
+  }
+}
+
+view Adjustment(amount: Usd, label: Str) {
+  <div>{wording.difference(amount)} " " <small class="muted">{label}</small></div>
+}
