@@ -8,7 +8,6 @@ import widgets/toasts
 import ./examples { Example }
 import ./rules/filing { Consent, Filing }
 import ./rules/form { Form }
-import ./rules/payroll { Payroll }
 import ./rules/statement { Statement }
 import ./wording
 
@@ -23,7 +22,7 @@ pub live household = @form.household
 pub live family = @household.family
 pub live history = @saved.value.history(@today)
 pub live statement = Statement(@history)
-pub live payroll = Payroll(@history)
+pub live payroll = @saved.value.payroll(@today)
 
 pub fn change<R: Owned, E>(make_change: pure fn(edit Form) -> R fails E) -> R fails E {
   @saved.change(filed => {

@@ -18,6 +18,10 @@ fn how_it_is_settled(paid: Payroll, is_signed: Bool) -> Text {
   arrival = "{subject} reaches payroll on {locale.date(paydays.date_of(paid.reached))}."
   if paid.balance == 0 { return arrival }
   if paid.balance < 0 { return "{arrival} That paycheck gives you the whole refund." }
+  if paid.repayment == :at_once {
+    return "{arrival} That paycheck takes the whole back premium, as you chose."
+  }
+
   "{arrival} From then on, each paycheck takes {wording.money(installment)} of the back premium, or what's left."
 }
 

@@ -35,6 +35,22 @@ test "a baby who's added on her 60th day brings a back premium, taken at $100 a 
   ]
 }
 
+test "it can be paid all at once instead, and that choice is saved" {
+  tab = open_owing_for_mia()
+  tab.click("All at once")
+  tab.reload()
+  expect tab.is_checked("All at once")
+  expect paychecks(tab) == [
+    "Mar 15, 2027 | $248.50 | +$315.00 Back premium | $563.50",
+    "Mar 31, 2027 | $248.50 | None | $248.50",
+    "Apr 15, 2027 | $248.50 | None | $248.50",
+    "Apr 30, 2027 | $248.50 | None | $248.50",
+  ]
+  expect tab.has_text(css(".balance p"), "That paycheck takes the whole back premium")
+  for target in ["Changes", "$100.00 a paycheck"] { tab.click(target) }
+  expect paychecks(tab)[0].ends_with("| $348.50")
+}
+
 // Dan has the HMO and ClearSight, and adds Theo to both. The form is left open on March 10.
 fn open_for_theo() -> BrowserTab {
   first = open_with_couple()

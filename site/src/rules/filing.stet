@@ -7,6 +7,7 @@ import ./family { name_key }
 import ./form { Form }
 import ./harms
 import ./history { History }
+import ./payroll { Payroll }
 import ./statement { Loss, Statement }
 
 pub type Filing { pub readonly form: Form = Form(), pub readonly signed_on: Date? = none }
@@ -22,6 +23,8 @@ pub fn Filing.history(self, today: Date) -> History {
 
   History(@form.household, @form.wishes, @signed_on else today)
 }
+
+pub fn Filing.payroll(self, today: Date) -> Payroll { Payroll(@history(today), @form.repayment) }
 
 // A signature never stays on a form that has changed since.
 pub fn Filing.update(edit self, take edited: Form) {

@@ -10,6 +10,7 @@ import ./family { Person, PersonId, Relation }
 import ./history { History }
 import ./household { Household }
 import ./mistakes { Mistake }
+import ./payroll { Repayment }
 import ./plans { Benefit, Plan }
 import ./wishes { Wish, Wishes }
 
@@ -19,6 +20,7 @@ pub type Refusal = mistake(Mistake) | outdated | still_covered(name: Text) | sti
 pub type Form {
   pub readonly household: Household = Household {},
   pub readonly wishes: Wishes = Wishes(),
+  pub readonly repayment: Repayment = :installments,
   // An id is never used twice, so an old wish can't come to mean someone else.
   next_id: Int = 1,
 }
@@ -40,7 +42,8 @@ pub fn Form.clear(edit self) {
 
 pub fn Form.carried_forward(self, signed_on: Date, today: Date) -> Form {
   household = carry.forward(History(@household, @wishes, signed_on), today)
-  Form { ..self, household, wishes: @wishes.under(household.events.map(event => event.id)) }
+  wishes = @wishes.under(household.events.map(event => event.id))
+  Form { ..self, household, wishes, repayment: :installments }
 }
 
 // Adds a person, or corrects the `existing` one, as the caller last saw them. Returns their id.
@@ -154,6 +157,8 @@ pub fn Form.set_currently_covered(edit self, benefit: Benefit, id: PersonId, is_
 pub fn Form.set_lives_in_area(edit self, lives_in_area: Bool) {
   @household.lives_in_area = lives_in_area
 }
+
+pub fn Form.set_repayment(edit self, repayment: Repayment) { @repayment = repayment }
 
 pub fn Form.change_wish(edit self, event: Int, benefit: Benefit, change: pure fn(edit Wish)) {
   claim @household == old @household

@@ -7,6 +7,9 @@ import ./premiums
 
 pub const installment: Usd = 100.00
 
+// The two ways to pay a back premium.
+pub type Repayment = installments | at_once
+
 // A payday that comes before the form reaches payroll, and takes the wrong amount.
 pub data Correction { payday: Date, old_amount: Usd, right_amount: Usd }
 
@@ -17,6 +20,7 @@ pub fn Paycheck.total(self) -> Usd { @premium + @settlement }
 
 pub type Payroll {
   pub readonly history: History,
+  pub readonly repayment: Repayment,
   // The payday on which the form reaches payroll.
   pub readonly reached: Payday,
   // The earlier paydays whose amounts differ.
@@ -25,7 +29,7 @@ pub type Payroll {
   pub readonly balance: Usd,
 }
 
-pub fn Payroll.new(history: History) -> Payroll {
+pub fn Payroll.new(history: History, repayment: Repayment) -> Payroll {
   reached = paydays.reached_from(history.today)
   var working = List<Correction>(), balance: Usd = 0
   for payday in 2 * first_month(history)..reached {
@@ -37,7 +41,7 @@ pub fn Payroll.new(history: History) -> Payroll {
     }
   }
 
-  Payroll { history, reached, working, balance }
+  Payroll { history, repayment, reached, working, balance }
 }
 
 // No entered event changes anything before this month.
@@ -63,7 +67,8 @@ pub fn Payroll.paycheck(self, payday: Payday) -> Paycheck {
 // How much of the balance the paychecks before this one have taken or given back.
 fn Payroll.settled_before(self, payday: Int) -> Usd {
   if payday <= @reached { return 0 }
-  if @balance < 0 { @balance } else { min(@balance, installment * (payday - @reached)) }
+  if @balance < 0 or @repayment == :at_once { return @balance }
+  min(@balance, installment * (payday - @reached))
 }
 
 // The list ends with next month, or the month after the last adjustment if that's later.

@@ -21,15 +21,21 @@ pub fn pay_for(plain: Model) -> Pay {
   var payday = payday_after(days_from(today, -120))
   while payday < days_from(today, 5) {
     (old_amount, right_amount) = (amount_on(unchanged, payday), amount_on(plain, payday))
-    if old_amount != right_amount { pay.working.push(Earlier { payday, old_amount, right_amount }) }
-    if payday >= today { pay.checks.push(Check { payday, is_too_soon: true, premium: old_amount }) }
+    if old_amount != right_amount {
+      pay.working.push(Earlier { payday, old_amount, right_amount })
+    }
+
+    if payday >= today {
+      pay.checks.push(Check { payday, is_too_soon: true, premium: old_amount })
+    }
+
     pay.balance += right_amount - old_amount
     payday = payday_after(payday)
   }
 
   var left = pay.balance, last_adjusted = today
   while left != 0 or months_apart(last_adjusted, payday) <= 1 {
-    settlement = min(left, 100_00)
+    settlement = if plain.given.form.repayment == :at_once { left } else { min(left, 100_00) }
     left -= settlement
     if settlement != 0 { last_adjusted = payday }
     premium = amount_on(plain, payday)

@@ -2,10 +2,10 @@
 
 @media (width > 60rem) {
   .workspace { grid-template-columns: minmax(0, 1fr) 17rem }
-  .costs { position: sticky; top: 1rem }
+  .money { position: sticky; top: 1rem }
 }
 
-.costs h2 { font-size: 1rem }
+.money h2 { font-size: 1rem }
 .costs ol { margin: 1rem 0 0; padding: 0; list-style: none }
 
 .costs li {

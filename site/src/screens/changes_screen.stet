@@ -6,6 +6,8 @@ import ../parts/event_heading { EventHeading }
 import ../parts/frame { Layout, StagePage }
 import ../parts/offer_picker { OfferPicker }
 import ../rules/history { Step }
+import ../rules/paydays
+import ../rules/payroll { Repayment, installment }
 import ../rules/plans { Benefit }
 import ../state
 import ../wording
@@ -36,7 +38,10 @@ view ChangesScreen() at "/changes" in Layout {
         // These come last, so that the controls don't move as a caution comes and goes.
         <CautionList here={:changes}/>
       </div>
-      <Costs/>
+      <aside class="stack money">
+        <Costs/>
+        <Balance/>
+      </aside>
     </div>
   </StagePage>
 }
@@ -67,7 +72,7 @@ view Costs() {
   live periods = state.statement.periods_by(state.history.horizon())
   live totals = @periods.map(period => period.coverage.monthly_total(state.family))
 
-  <aside class="card costs">
+  <div class="card costs">
     <h2>"What you pay each month"</h2>
     <ol>
       for index, period in @periods key index {
@@ -80,5 +85,38 @@ view Costs() {
         </li>
       }
     </ol>
-  </aside>
+  </div>
+}
+
+fn repayment_label(repayment: Repayment) -> Text {
+  match repayment {
+    :installments => "{wording.money(installment)} a paycheck"
+    :at_once => "All at once"
+  }
+}
+
+view Balance() {
+  payday = locale.date(paydays.date_of(state.payroll.reached))
+
+  <div class="card stack balance">
+    <h2>{wording.balance(state.payroll.balance)}</h2>
+    if state.payroll.balance > 0 {
+      <fieldset>
+        <legend>"How to pay it, starting {payday}"</legend>
+        for repayment in Repayment.all {
+          <label>
+            <input
+              type="radio"
+              name="repayment"
+              checked={state.form.repayment == repayment}
+              on.change={state.change(form => form.set_repayment(repayment))}
+            />
+            {repayment_label(repayment)}
+          </label>
+        }
+      </fieldset>
+    } else if state.payroll.balance < 0 {
+      <p>"If you sign today, you'll get it on {payday}."</p>
+    }
+  </div>
 }

@@ -7,7 +7,7 @@ import ../rules/history { History }
 import ../rules/invented { invent }
 import ../rules/plans { Plan }
 import ../rules/samples
-import ./steps { add_child, add_event, open_with_couple, open_with_coverage }
+import ./steps { add_child, add_event, open_with_couple, open_with_coverage, open_owing_for_mia }
 
 with test_tabs
 
@@ -53,6 +53,22 @@ test "the price on each date follows the choices, and goes back when they're und
 
   for choice in ["Medical for Theo", "Alder HMO", "Dental for Pia"] { tab.click(choice) }
   expect tab.texts(css(".costs b")) == ["$358.50", "$237.50"]
+}
+
+test "the balance follows the choices, and only a back premium has ways to pay" {
+  tab = open_owing_for_mia()
+  expect tab.texts(css(".balance :is(h2, legend, label)")) == [
+    "You owe a back premium of $315.00.", "How to pay it, starting Mar 15, 2027",
+    "$100.00 a paycheck", "All at once",
+  ]
+  expect tab.is_checked("$100.00 a paycheck")
+
+  // December's premium is then $337.06, and January's and February's are $189.00.
+  tab.click("Saver HDHP")
+  expect tab.texts(css(".balance > *"))
+    == ["You're due a refund of $310.94.", "If you sign today, you'll get it on Mar 15, 2027."]
+  for target in ["Open PPO", "Medical for Mia"] { tab.click(target) }
+  expect tab.texts(css(".balance > *")) == ["This form has no balance to pay or refund."]
 }
 
 test "a move out of the county puts the family on the PPO, and leaves dental shut" {
