@@ -3,6 +3,7 @@ import icons { Icon }
 import locale
 import time { Date }
 import ../rules/filing { Consent, Unsigned }
+import ../rules/plans { Usd }
 import ../rules/statement { Loss }
 import ../state
 import ../wording
@@ -13,6 +14,8 @@ fn explain(reason: Unsigned) -> Text {
     :conflict(conflict) => wording.conflict(conflict)
     :no_changes => "There are no changes to sign for."
     :unacknowledged(name) => "Confirm that you've seen that {name} loses coverage."
+    :unacknowledged_debt(amount) =>
+      "Confirm that you've seen that you owe a back premium of {wording.money(amount)}."
     :wrong_name(expected) => "Type your name as it is on this form: {expected}."
   }
 }
@@ -24,9 +27,17 @@ pub view Signature() {
 view SignatureForm() {
   // A tick belongs to one exact loss, so it goes if that loss changes.
   var acknowledged: List<Loss> = []
+  var agreed_to_owe: Usd? = none
   var typed_name = ""
   var problem: Text? = none
   live changes = state.statement.changes_by(state.history.horizon())
+  live balance = state.payroll.balance
+
+  task untick_back_premium {
+    restart on @balance
+
+    @agreed_to_owe = none
+  }
 
   fn acknowledge(loss: Loss, is_ticked: Bool) {
     @acknowledged.retain(other => other != loss)
@@ -36,7 +47,9 @@ view SignatureForm() {
   fn submit() {
     consent = Consent {
       shown: state.statement,
+      paychecks: state.payroll.listed(),
       acknowledged: @acknowledged,
+      agreed_to_owe: @agreed_to_owe,
       typed_name: @typed_name,
     }
 
@@ -63,6 +76,16 @@ view SignatureForm() {
           on.change={acknowledge(loss, checked)}
         />
         "I understand that {loss.person.name} {wording.loss(loss, state.history)}."
+      </label>
+    }
+    if @balance > 0 {
+      <label>
+        <input
+          type="checkbox"
+          checked={@agreed_to_owe == @balance}
+          on.change={@agreed_to_owe = if checked { @balance } else { none }}
+        />
+        "I understand that I owe a back premium of {wording.money(@balance)}."
       </label>
     }
     if @changes.is_empty() {

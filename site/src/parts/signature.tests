@@ -1,14 +1,16 @@
 import test_tabs { BrowserTab, css, open_tab, wait }
 import ../screens/steps {
-  add_child, add_event, open_with_couple, open_with_coverage, open_with_family, sign,
-  tick_all_and_sign,
+  add_child, add_event, open_with_couple, open_with_coverage, open_with_family, open_owing_for_mia,
+  sign, tick_all_and_sign,
 }
 
 with test_tabs
 
 const maya_ages_out = "I understand that Maya loses medical and dental coverage after Jun 30, 2027."
 
-// Today is the last day for this marriage.
+const owes_147 = "I understand that I owe a back premium of $147.00."
+
+// Today is the last day for this marriage, which raises February's premium from $187 to $334.
 fn open_draft() -> BrowserTab {
   tab = open_with_coverage()
   tab.click("Medical for Pia")
@@ -19,7 +21,7 @@ fn open_draft() -> BrowserTab {
 
 fn open_signed() -> BrowserTab {
   tab = open_draft()
-  tab.click(maya_ages_out)
+  for tick in [maya_ages_out, owes_147] { tab.click(tick) }
   sign(tab, "Dan")
   tab
 }
@@ -28,7 +30,7 @@ test "signing takes a tick for each loss, and the employee's own name" {
   tab = open_draft()
   sign(tab, "Dan")
   expect tab.is_visible("Confirm that you've seen that Maya loses coverage.")
-  tab.click(maya_ages_out)
+  for tick in [maya_ages_out, owes_147] { tab.click(tick) }
   sign(tab, "Pia")
   expect tab.is_visible("Type your name as it is on this form: Dan.")
   sign(tab, " dan ")
@@ -81,6 +83,55 @@ test "a tick goes when another tab changes that loss" {
   open_tab("/coverage").click("Dental for Maya")
   sign(tab, "Dan")
   expect tab.is_visible("Confirm that you've seen that Maya loses coverage.")
+}
+
+const owes_315 = "I understand that I owe a back premium of $315.00."
+
+test "signing takes a tick that names the back premium, however it's paid" {
+  tab = open_owing_for_mia()
+  for target in [each("$100.00 a paycheck", "All at once"), "Review"] { tab.click(target) }
+
+  // A tick that's taken back doesn't count.
+  for _ in 0..each(0, 2) { tab.click(owes_315) }
+  sign(tab, "Dan")
+  expect tab.is_visible("Confirm that you've seen that you owe a back premium of $315.00.")
+  tab.click(owes_315)
+  sign(tab, "Dan")
+  expect tab.is_visible("Signed on Mar 1, 2027.")
+}
+
+test "that tick goes when another tab changes the amount, and stays gone if it changes back" {
+  tab = open_owing_for_mia()
+  for target in ["Review", owes_315] { tab.click(target) }
+  other = open_tab("/changes")
+  other.click("All at once")
+  expect tab.is_checked(owes_315)
+  other.click("ClearSight")
+  expect not tab.is_checked("I understand that I owe a back premium of $325.67.")
+  other.click("No vision plan")
+  expect not tab.is_checked(owes_315)
+  sign(tab, "Dan")
+  expect tab.is_visible("Confirm that you've seen that you owe a back premium of $315.00.")
+}
+
+test "a back premium that grows at midnight has to be read and ticked again" {
+  first = open_with_couple()
+  add_child(first, "Theo", "2027-02-01")
+  steps.hold(first, "Alder HMO", [])
+  add_event(first, "Birth", tick: ["Theo"])
+  for target in ["Changes", "Medical for Theo"] { first.click(target) }
+  first.close()
+
+  // March 10 is the last day that reaches payroll by March 15.
+  wait(24h * 9 + 14h + 59m + 30s)
+  tab = open_tab("/review")
+  tab.click("I understand that I owe a back premium of $91.00.")
+  wait(35s)
+  sign(tab, "Dan")
+  expect tab.is_visible("The statement has just changed. Read it again before you sign.")
+  expect not tab.is_checked("I understand that I owe a back premium of $136.50.")
+  tick_all_and_sign(tab)
+  expect tab.is_visible("Signed on Mar 11, 2027.")
 }
 
 test "starting over takes the signature away too" {
@@ -228,7 +279,7 @@ test "the employee can sign with their name as the page shows it" {
   tab = open_draft()
   for target in ["Family", "Edit Dan"] { tab.click(target) }
   steps.save_person(tab, each("Dan  Ray", "Dan\u{a0}Ray", "Dan Ray\u{202c}"), "1979-05-14")
-  for target in ["Review", maya_ages_out] { tab.click(target) }
+  for target in ["Review", maya_ages_out, owes_147] { tab.click(target) }
   sign(tab, "Dan Ray")
   expect tab.is_visible("Signed on Mar 1, 2027.")
 }

@@ -7,7 +7,8 @@ import ./family { name_key }
 import ./form { Form }
 import ./harms
 import ./history { History }
-import ./payroll { Payroll }
+import ./payroll { Paycheck, Payroll }
+import ./plans { Usd }
 import ./statement { Loss, Statement }
 
 pub type Filing { pub readonly form: Form = Form(), pub readonly signed_on: Date? = none }
@@ -62,13 +63,21 @@ pub fn Filing.next(self, today: Date) -> Filing {
 }
 
 // What the employee was shown, and how they answered.
-pub data Consent { shown: Statement, acknowledged: List<Loss>, typed_name: Text }
+pub data Consent {
+  shown: Statement,
+  paychecks: List<Paycheck>,
+  acknowledged: List<Loss>,
+  // The back premium that they ticked.
+  agreed_to_owe: Usd?,
+  typed_name: Text,
+}
 
 pub type Unsigned =
   | outdated
   | conflict(Conflict)
   | no_changes
   | unacknowledged(name: Text)
+  | unacknowledged_debt(amount: Usd)
   | wrong_name(expected: Text)
 
 pub fn Filing.sign(edit self, consent: Consent, today: Date) {
@@ -82,15 +91,17 @@ pub fn Filing.sign(edit self, consent: Consent, today: Date) {
   spec has_name = old @form.household.family.people.first() is some(signer)
     and name_key(consent.typed_name) == name_key(signer.name)
   spec is_sound = conflicts.has_none(as_of_today)
+  spec pay = Payroll(as_of_today, old @form.repayment)
+  spec is_current = consent.shown == Statement(as_of_today) and consent.paychecks == pay.listed()
+  spec has_amount = pay.balance <= 0 or consent.agreed_to_owe == pay.balance
   claim @form == old @form
   claim @signed_on == if succeeds { some(today) } else { old @signed_on }
-  claim if succeeds { consent.shown == Statement(as_of_today) }
-  claim if succeeds { has_changes and has_ticks and has_name and is_sound }
-  claim if consent.shown == Statement(as_of_today)
-      and has_changes
-      and has_ticks
-      and has_name
-      and is_sound {
+  claim if succeeds { is_current }
+  claim if succeeds {
+    has_changes and has_ticks and has_amount and has_name and is_sound
+  }
+
+  claim if is_current and has_changes and has_ticks and has_amount and has_name and is_sound {
     succeeds
   }
 
@@ -99,13 +110,20 @@ pub fn Filing.sign(edit self, consent: Consent, today: Date) {
     harms.waits_for_the_wedding(as_of_today, consent.shown.changes)
   }
 
-  // However much later the form is opened, it shows the statement that was signed.
+  // However much later the form is opened, it shows the statement and the paychecks that were
+  // signed.
   claim if succeeds {
     every later: Date { Statement(@history(later)) == consent.shown }
   }
 
+  claim if succeeds {
+    every later: Date { @payroll(later) == pay }
+  }
+
   history = History(@form.household, @form.wishes, today)
   if Statement(history) != consent.shown { fail Unsigned.outdated }
+  paid = Payroll(history, @form.repayment)
+  if paid.listed() != consent.paychecks { fail Unsigned.outdated }
   if conflicts.first(history) is some(conflict) { fail Unsigned.conflict(conflict) }
   employee = @form.household.family.people.first() else fail Unsigned.no_changes
   changes = consent.shown.changes_by(history.horizon())
@@ -113,6 +131,10 @@ pub fn Filing.sign(edit self, consent: Consent, today: Date) {
   for loss in consent.shown.losses_by(history.horizon()) {
     prove consent.shown.losses.has(loss) and loss.event.start() <= horizon
     if not consent.acknowledged.has(loss) { fail Unsigned.unacknowledged(loss.person.name) }
+  }
+
+  if paid.balance > 0 and consent.agreed_to_owe != paid.balance {
+    fail Unsigned.unacknowledged_debt(paid.balance)
   }
 
   if name_key(consent.typed_name) != name_key(employee.name) {

@@ -1,5 +1,5 @@
 import ./plans { Plan }
-import ./samples { dan, day, theo }
+import ./samples { dan, day, full_consent, theo }
 
 // The last day to add Theo is February 25.
 fn draft() -> Filing {
@@ -15,9 +15,7 @@ fn draft() -> Filing {
   Filing { form: filled }
 }
 
-fn consent_on(filed: Filing, today: Str) -> Consent {
-  Consent { shown: Statement(filed.history(day(today))), acknowledged: [], typed_name: "Dan" }
-}
+fn consent_on(filed: Filing, today: Str) -> Consent { full_consent(filed, day(today)) }
 
 fn signed_in_time() -> Filing {
   var filed = draft()
@@ -49,6 +47,26 @@ test "an edit starts the clock again, unless it changes nothing" {
   edited.set_lives_in_area(false)
   filed.update(edited)
   expect filed.signed_on is none and not adds_theo(filed, "2027-02-26")
+}
+
+// December's premium is $52.71, and January's and February's are $98.00, against $44.00.
+test "signing takes a tick for just the amount that's owed" {
+  var filed = draft()
+  consent = Consent {
+    ..consent_on(filed, "2027-02-25"),
+    agreed_to_owe: each<Usd?>(none, 0.00, 116.70, 116.72),
+  }
+
+  expect filed.sign(consent, day("2027-02-25")) fails :unacknowledged_debt(owed) and owed == 116.71
+  expect filed == draft()
+}
+
+test "paychecks that have changed since they were shown can't be signed for" {
+  var filed = draft(), edited = draft().form
+  consent = consent_on(filed, "2027-02-25")
+  edited.set_repayment(:at_once)
+  filed.update(edited)
+  expect filed.sign(consent, day("2027-02-25")) fails :outdated
 }
 
 test "choosing how to pay is an edit like any other" {

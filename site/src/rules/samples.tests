@@ -2,6 +2,8 @@
 import time { Date }
 import ./events { Event, Kind }
 import ./family { Family, Person }
+import ./filing { Consent, Filing }
+import ./statement { Statement }
 
 pub fn day(text: Str) -> Date { Date.parse(text) else panic("that isn't a date") }
 
@@ -18,4 +20,16 @@ pub fn family_of(people: [Person]) -> Family {
 
 pub fn event(id: Int, kind: Kind, date: Str, named: [Person]) -> Event {
   Event { id, kind, date: day(date), named: named.map(person => person.id) }
+}
+
+// Dan reads the form on this day, ticks everything and types his name.
+pub fn full_consent(filed: Filing, today: Date) -> Consent {
+  (shown, paid) = (Statement(filed.history(today)), filed.payroll(today))
+  Consent {
+    shown,
+    paychecks: paid.listed(),
+    acknowledged: shown.losses,
+    agreed_to_owe: if paid.balance > 0 { paid.balance } else { none },
+    typed_name: "Dan",
+  }
 }

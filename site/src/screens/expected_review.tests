@@ -141,6 +141,11 @@ pub fn balance(pay: Pay) -> Text {
   "This form has no balance to pay or refund."
 }
 
+pub fn money_ticks(pay: Pay) -> List<Text> {
+  if pay.balance <= 0 { return [] }
+  ["I understand that I owe a back premium of {dollars(pay.balance)}."]
+}
+
 pub fn working(pay: Pay) -> List<Text> {
   pay.working.map(it => {
     amounts = "{dollars(it.old_amount)} | {dollars(it.right_amount)}"

@@ -1,11 +1,10 @@
 // Starting the next form from one that's signed, and what each screen then shows.
 import json
 import test_tabs { BrowserTab, css, open_tab, wait }
-import ../rules/filing { Consent, Filing }
+import ../rules/filing { Filing }
 import ../rules/form { Form }
 import ../rules/plans { Plan }
-import ../rules/samples { dan, day, pia }
-import ../rules/statement { Statement }
+import ../rules/samples { dan, day, full_consent, pia }
 import ./steps { add_child, add_event, hold, open_with_couple, tick_all_and_sign }
 
 with test_tabs
@@ -44,8 +43,7 @@ fn open_signed_for_mia() -> BrowserTab {
   birth = filled.save_event(none, :birth, day("2026-12-01"), [mia])
   filled.change_wish(birth, :medical, wish => wish.added = [mia])
   filed.update(filled)
-  shown = Statement(filed.history(day("2026-12-10")))
-  filed.sign(Consent { shown, acknowledged: [], typed_name: "Dan" }, day("2026-12-10"))
+  filed.sign(full_consent(filed, day("2026-12-10")), day("2026-12-10"))
 
   tab = open_tab("/review")
   tab.store(:local, "benefits-change-form", json.encode(filed))

@@ -2,12 +2,11 @@ import json
 import random { Rng }
 import test_tabs { BrowserTab, css, open_tab, wait }
 import time { Date }
-import ../rules/filing { Consent, Filing }
+import ../rules/filing { Filing }
 import ../rules/invented { Invented, days_from, invent }
 import ../rules/model { Model }
 import ../rules/payroll_model
 import ../rules/samples
-import ../rules/statement { Statement }
 import ./expected_review as expected
 import ./steps { add_event, open_with_coverage, open_with_family, rows }
 
@@ -119,11 +118,7 @@ fn filed_before(edit rng: Rng, today: Date) -> (Filing, Model) {
     return (filed, Model(Invented { ..given, today }))
   }
 
-  shown = Statement(filed.history(given.today))
-  filed.sign(
-    Consent { shown, acknowledged: shown.losses, typed_name: "Dan" },
-    given.today,
-  ) catch :conflict(_) {
+  filed.sign(samples.full_consent(filed, given.today), given.today) catch :conflict(_) {
     // An earlier version of the page could have signed this, and it still has to be drawn.
     saved = "\{\"form\": {json.encode(given.form)}, \"signed_on\": \"{given.today}\"}"
     return (json.decode<Filing>(saved), plain)
@@ -150,7 +145,7 @@ fn expect_review(tab: BrowserTab, plain: Model, is_signed: Bool) {
   expect rows(tab, "How the balance is worked out") == expected.working(pay)
   expect rows(tab, "Your paychecks") == expected.paychecks(pay)
   if not is_signed {
-    expect tab.texts(css("form > label")) == expected.ticks(plain)
+    expect tab.texts(css("form > label")) == expected.ticks(plain) + expected.money_ticks(pay)
     expect tab.texts(css(".sign-by b")).first() == expected.sign_by(plain)
   }
 }
