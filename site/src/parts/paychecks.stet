@@ -101,13 +101,16 @@ view Schedule(listed: [Paycheck]) {
 }
 
 view Adjustments(paycheck: Paycheck) {
-  settlement = paycheck.settlement
+  (settlement, carried) = (paycheck.settlement, paycheck.carried)
 
-  if settlement == 0 {
-    <span class="muted">"None"</span>
-  } else {
-    <Adjustment amount={settlement} label={if settlement > 0 { "Back premium" } else { "Refund" }}/>
-  }
+  <div>
+    if settlement > 0 { <Adjustment amount={settlement} label="Back premium"/> }
+    if settlement < 0 { <Adjustment amount={settlement} label="Refund"/> }
+    if carried != 0 {
+      <Adjustment amount={carried} label="From an earlier form"/>
+    }
+    if settlement == 0 and carried == 0 { <span class="muted">"None"</span> }
+  </div>
 }
 
 view Adjustment(amount: Usd, label: Str) {

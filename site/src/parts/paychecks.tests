@@ -1,8 +1,8 @@
 // The figures here were worked out by hand. Today is March 1, 2027, unless a test waits.
-import test_tabs { BrowserTab, css, open_tab, wait }
+import test_tabs { BrowserTab, css }
 import ../screens/steps {
-  add_child, add_event, balance, hold, open_owing_for_mia, open_with_couple, paychecks, rows,
-  tick_all_and_sign,
+  add_child, add_event, balance, hold, open_owing_for_mia, open_with_couple, paychecks,
+  reopen_after, rows, tick_all_and_sign,
 }
 
 with test_tabs
@@ -59,12 +59,6 @@ fn open_for_theo() -> BrowserTab {
   add_event(first, "Birth", tick: ["Theo"])
   for target in ["Changes", "Medical for Theo", "Vision for Theo"] { first.click(target) }
   reopen_after(first, 9)
-}
-
-fn reopen_after(tab: BrowserTab, days: Int) -> BrowserTab {
-  tab.close()
-  wait(24h * days)
-  open_tab("/review")
 }
 
 fn expect_march_10(tab: BrowserTab) {

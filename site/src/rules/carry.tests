@@ -7,11 +7,13 @@ import ./filing { Filing }
 import ./invented { days_from, invent }
 import ./mistakes
 import ./model { Model }
+import ./payroll { Payroll }
+import ./payroll_model
 import ./plans { Benefit }
 import ./samples
 import ./wishes { Wish }
 
-data Carried { plain: Model, signed: History, next: History }
+data Carried { plain: Model, signed: History, next: History, next_pay: Payroll }
 
 // Each is tried on some day from its signing on, and again on the day that a refusal names. Forms
 // that have a conflict count too, since an earlier version of the page could have signed them.
@@ -19,7 +21,9 @@ fn carried_from(seed: Int) -> List<Carried> {
   var rng = random.new(seed), all = List<Carried>()
   for _ in 0..10 {
     signed_on = days_from(samples.day("2027-01-01"), rng.below(365))
-    plain = Model(invent(edit rng, signed_on))
+    var given = invent(edit rng, signed_on)
+    if rng.chance(0.3) { given.form.set_repayment(:at_once) }
+    plain = Model(given)
     saved = "\{\"form\": {json.encode(plain.given.form)}, \"signed_on\": \"{signed_on}\"}"
     filed = json.decode<Filing>(saved)
     var today = days_from(signed_on, if rng.chance(0.5) { 0 } else { rng.below(70) })
@@ -36,6 +40,7 @@ fn carried_from(seed: Int) -> List<Carried> {
       plain,
       signed: filed.history(today),
       next: filed.next(today).history(today),
+      next_pay: filed.next(today).payroll(today),
     })
   }
 
@@ -62,6 +67,25 @@ test "the next form has the plans and prices that were signed for" (seed: u32) {
           expect held == plain.plan_on(person, benefit, day)
         }
       }
+    }
+  }
+}
+
+test "the next form has the paychecks that were signed for, and lists all that's left" (seed: u32) {
+  set_time_limit(120s)
+  for Carried { plain, next, next_pay, .. } in carried_from(seed) {
+    expect next_pay.repayment == :installments
+    listed = next_pay.listed()
+    for owed in payroll_model.pay_for(plain).checks {
+      if owed.payday >= next.today and owed.settlement != 0 {
+        expect listed.any(it => it.payday == owed.payday)
+      }
+    }
+
+    // Paychecks that are too soon for the new form stay as they were, whatever its events do.
+    is_uneventful = Statement(next).changes.all(change => change.event.kind == :aged_out)
+    for paycheck in listed.filter(it => is_uneventful or it.is_too_soon) {
+      expect paycheck.total().units == payroll_model.total_on(plain, paycheck.payday)
     }
   }
 }
@@ -99,7 +123,7 @@ test "the next form makes nobody eligible or ineligible, and warns of whoever ov
   seed: u32,
 ) {
   set_time_limit(120s)
-  for Carried { plain, signed, next } in carried_from(seed) {
+  for Carried { plain, signed, next, .. } in carried_from(seed) {
     // A divorce that names the employee's own child is itself wrong about who's eligible.
     if conflicts.first(signed) is some(:own_child_divorced(_) | :stepchild_kept(_)) { continue }
     today = next.today

@@ -25,7 +25,9 @@ pub fn Filing.history(self, today: Date) -> History {
   History(@form.household, @form.wishes, @signed_on else today)
 }
 
-pub fn Filing.payroll(self, today: Date) -> Payroll { Payroll(@history(today), @form.repayment) }
+pub fn Filing.payroll(self, today: Date) -> Payroll {
+  Payroll(@history(today), @form.repayment, @form.carried)
+}
 
 // A signature never stays on a form that has changed since.
 pub fn Filing.update(edit self, take edited: Form) {
@@ -91,7 +93,7 @@ pub fn Filing.sign(edit self, consent: Consent, today: Date) {
   spec has_name = old @form.household.family.people.first() is some(signer)
     and name_key(consent.typed_name) == name_key(signer.name)
   spec is_sound = conflicts.has_none(as_of_today)
-  spec pay = Payroll(as_of_today, old @form.repayment)
+  spec pay = Payroll(as_of_today, old @form.repayment, old @form.carried)
   spec is_current = consent.shown == Statement(as_of_today) and consent.paychecks == pay.listed()
   spec has_amount = pay.balance <= 0 or consent.agreed_to_owe == pay.balance
   claim @form == old @form
@@ -122,7 +124,7 @@ pub fn Filing.sign(edit self, consent: Consent, today: Date) {
 
   history = History(@form.household, @form.wishes, today)
   if Statement(history) != consent.shown { fail Unsigned.outdated }
-  paid = Payroll(history, @form.repayment)
+  paid = Payroll(history, @form.repayment, @form.carried)
   if paid.listed() != consent.paychecks { fail Unsigned.outdated }
   if conflicts.first(history) is some(conflict) { fail Unsigned.conflict(conflict) }
   employee = @form.household.family.people.first() else fail Unsigned.no_changes

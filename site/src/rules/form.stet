@@ -10,7 +10,7 @@ import ./family { Person, PersonId, Relation }
 import ./history { History }
 import ./household { Household }
 import ./mistakes { Mistake }
-import ./payroll { Repayment }
+import ./payroll { Adjustment, Payroll, Repayment }
 import ./plans { Benefit, Plan }
 import ./wishes { Wish, Wishes }
 
@@ -21,6 +21,8 @@ pub type Form {
   pub readonly household: Household = Household {},
   pub readonly wishes: Wishes = Wishes(),
   pub readonly repayment: Repayment = :installments,
+  // What earlier forms left on the paychecks. No edit changes it, short of erasing the form.
+  pub readonly carried: List<Adjustment> = [],
   // An id is never used twice, so an old wish can't come to mean someone else.
   next_id: Int = 1,
 }
@@ -37,13 +39,15 @@ pub fn Form.new() -> Form { Form {} }
 pub fn Form.clear(edit self) {
   claim @next_id == old @next_id
 
-  self = Form { next_id: @next_id }
+  self = Form { repayment: :installments, carried: [], next_id: @next_id }
 }
 
 pub fn Form.carried_forward(self, signed_on: Date, today: Date) -> Form {
-  household = carry.forward(History(@household, @wishes, signed_on), today)
+  signed = History(@household, @wishes, signed_on)
+  household = carry.forward(signed, today)
+  carried = Payroll(signed, @repayment, @carried).left_for(household, today)
   wishes = @wishes.under(household.events.map(event => event.id))
-  Form { ..self, household, wishes, repayment: :installments }
+  Form { ..self, household, wishes, repayment: :installments, carried }
 }
 
 // Adds a person, or corrects the `existing` one, as the caller last saw them. Returns their id.

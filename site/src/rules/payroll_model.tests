@@ -46,6 +46,12 @@ pub fn pay_for(plain: Model) -> Pay {
   pay
 }
 
+// What any payday from today on takes, even one beyond the list.
+pub fn total_on(plain: Model, payday: Date) -> Int {
+  pay_for(plain).checks.first_where(it => it.payday == payday)?.total()
+    else amount_on(plain, payday)
+}
+
 fn without_events(plain: Model) -> Model {
   var bare: Form = plain.given.form
   for event in plain.given.form.household.events { bare.remove_event(event.id) }

@@ -5,13 +5,9 @@ import ../rules/filing { Filing }
 import ../rules/form { Form }
 import ../rules/plans { Plan }
 import ../rules/samples { dan, day, full_consent, pia }
-import ./steps { add_child, add_event, hold, open_with_couple, tick_all_and_sign }
+import ./steps { add_child, add_event, hold, open_with_couple, start_next, tick_all_and_sign }
 
 with test_tabs
-
-fn start_next(tab: BrowserTab) {
-  for target in ["Start my next form", "Yes, I handed it in"] { tab.click(target) }
-}
 
 // Step 2's medical plan, those who are ticked for it, and the total.
 fn on_file(tab: BrowserTab) -> List<Text> {

@@ -1,5 +1,5 @@
 // The steps that the page tests share. Their clock starts on March 1, 2027.
-import test_tabs { BrowserTab, css, open_tab }
+import test_tabs { BrowserTab, css, open_tab, wait }
 
 pub fn save_person(tab: BrowserTab, name: Str, born: Str) {
   tab.type("Full name", name)
@@ -90,4 +90,14 @@ pub fn balance(tab: BrowserTab) -> Text {
 pub fn paychecks(tab: BrowserTab) -> List<Text> {
   tab.click("Review")
   rows(tab, "Your paychecks")
+}
+
+pub fn start_next(tab: BrowserTab) {
+  for target in ["Start my next form", "Yes, I handed it in"] { tab.click(target) }
+}
+
+pub fn reopen_after(tab: BrowserTab, days: Int) -> BrowserTab {
+  tab.close()
+  wait(24h * days)
+  open_tab("/review")
 }
