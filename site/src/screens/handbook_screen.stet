@@ -6,6 +6,8 @@ import ../parts/frame { Layout }
 import ../parts/whole_table { column, every_row }
 import ../rules/events { Kind }
 import ../rules/offer
+import ../rules/paydays { notice_days }
+import ../rules/payroll { installment }
 import ../rules/plans { Plan, Tier }
 import ../wording
 
@@ -51,6 +53,8 @@ view HandbookScreen() at "/handbook" in Layout {
     <Rules/>
     <h2>"What you pay each month"</h2>
     <Rates/>
+    <h2>"Your paychecks"</h2>
+    <PayrollRules/>
     <p><a class="button" href="/family">"Go to your form"</a></p>
   </div>
 }
@@ -83,4 +87,33 @@ view Rates() {
       }
     </data_table.Table>
   </div>
+}
+
+view PayrollRules() {
+  <ul class="payroll">
+    <li>
+      "A month's premium is the average of its days' monthly totals, rounded once to the nearest cent, with halves going up."
+    </li>
+    <li>
+      "Paydays are the 15th and the month's last day, even on weekends. Each takes half of that month's premium, and the 15th takes any odd cent."
+    </li>
+    <li>
+      "Your form reaches payroll on the first payday at least {notice_days} days after you sign it. A draft shows what would happen if you signed today."
+    </li>
+    <li>
+      "Paydays before that take the old amount, which is what your current coverage costs without the events that you entered. A 26th birthday still counts, since it needs no form."
+    </li>
+    <li>
+      "Your balance is what those paydays should have taken, less their old amounts, over all your events and benefits together."
+    </li>
+    <li>
+      "If you've paid too little, that's a back premium, and you confirm its amount when you sign. From the payday that your form reaches, each paycheck takes {wording.money(installment)} of it, or what's left. You can choose to pay it all on that payday instead."
+    </li>
+    <li>
+      "If you've paid too much, you get the whole refund on that payday. If it's more than the paycheck would take, you get money back."
+    </li>
+    <li>
+      "You can start your next form before a balance is settled. Each paycheck keeps its total, and any difference from the new form's old amount is marked “From an earlier form”. Those adjustments stay whatever you then enter, even if you cancel every plan. They aren't part of the new form's balance, or of its {wording.money(installment)} limit."
+    </li>
+  </ul>
 }

@@ -23,5 +23,15 @@ test "the handbook says whose lost coverage or adoption counts" with test_tabs {
     "Lost other coverage opens choices only if it names you, or someone who's eligible",
     "An adoption opens choices only if it names someone who's within the age limit on its day.",
   )
-  expect open_tab("/handbook").has_text(css(".handbook > ul"), rule)
+  expect open_tab("/handbook").has_text(css(".handbook > h1 + ul"), rule)
+}
+
+test "the handbook explains the paychecks, with payroll's own numbers" with test_tabs {
+  rules = open_tab("/handbook").texts(css(".payroll li")).join(" ")
+  for words in [
+    "the 15th takes any odd cent", "at least 5 days after you sign", "take the old amount",
+    "each paycheck takes $100.00 of it", "the whole refund", "“From an earlier form”",
+  ] {
+    expect rules.contains(words)
+  }
 }
