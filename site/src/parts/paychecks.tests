@@ -91,6 +91,23 @@ test "a signed form keeps the figures of its signing day" {
   tab = reopen_after(early, 30)
   expect_march_10(tab)
   expect tab.has_text(css(".balance p"), "This form reaches payroll on Mar 15, 2027.")
+  expect tab.texts(css(".schedule h3")) == ["Each payday from Mar 10, 2027 on"]
+}
+
+test "the paychecks fit a small phone, and are printed with the statement" {
+  set_time_limit(120s)
+  tab = open_owing_for_mia()
+  tick_all_and_sign(tab)
+  tab.resize(340, 700)
+  for part in ["html", ".balance", ".schedule"] {
+    expect (part, tab.overflows_horizontally(css(part))) == (part, false)
+  }
+
+  tab.set_printing(true)
+  expect not tab.is_visible("Print")
+  for text in ["You owe a back premium of $315.00.", "Dec 15, 2026", "May 31, 2027", "$263.50"] {
+    expect tab.is_visible(text)
+  }
 }
 
 test "a refund is given whole, and is netted against a back premium" {

@@ -102,7 +102,7 @@ view Balance() {
     <h2>{wording.balance(state.payroll.balance)}</h2>
     if state.payroll.balance > 0 {
       <fieldset>
-        <legend>"How to pay it, starting {payday}"</legend>
+        <legend>"How to pay it, " <span class="whole">"starting {payday}"</span></legend>
         for repayment in Repayment.all {
           <label>
             <input
