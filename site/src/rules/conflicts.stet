@@ -96,9 +96,12 @@ fn in_weddings(history: History, changes: [Change]) -> Conflict? {
   home = history.household
   spouse =
     try home.family.people.first_where(it => it.relation == :spouse and home.current.covers(it))
+  if home.events.any(event => event.kind == :marriage and event.date > history.today) {
+    return :covered_while_engaged(spouse)
+  }
+
   for event in home.events {
-    if event.kind != :marriage or event.status(history.today) == :closed { continue }
-    if event.date > history.today { return :covered_while_engaged(spouse) }
+    if event.kind != :marriage or event.status(history.today) != :open { continue }
     if changes.any(change => change.event.start() < event.date) {
       return :covered_before_wedding(spouse)
     }

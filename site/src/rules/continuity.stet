@@ -1,11 +1,12 @@
 // Starting the next form changes nobody's coverage or price, on that day or any later one, until an
 // event on the new form does. That holds whenever the new form is looked at.
 import time { Date }
+import ./coverage
 import ./events
 import ./family { Person }
 import ./filing { Filing }
 import ./guarantees
-import ./history { History }
+import ./history { History, Step }
 import ./plans { Benefit }
 import ./statement { Statement }
 
@@ -31,6 +32,8 @@ pub proof fn next_form_keeps_every_plan(
   }
 
   signed = filed.history(started_on)
+  unlisted_steps_are_quiet(signed, Statement(signed))
+  unlisted_steps_are_quiet(next, Statement(next))
   only_age_tells(signed, person, benefit, signed.steps_by(started_on), day)
   if next.household.family.people.has(person) {
     only_age_tells(next, person, benefit, 0, day)
@@ -68,25 +71,54 @@ pub proof fn next_form_keeps_every_price(
 
   prove every person in next.household.family.people { signed.household.family.people.has(person) }
   prove next.household.family.people.has(signed.household.family.people[0])
-  prove next.on(day).of(benefit).plan == signed.on(day).of(benefit).plan
+  coverage.same_people_cost_the_same(
+    signed.on(day).of(benefit),
+    signed.household.family,
+    next.on(day).of(benefit),
+    next.household.family,
+  )
 }
 
 // No entered event has changed anything by this day.
-spec fn is_uneventful_until(history: History, day: Date) -> Bool {
+pub spec fn is_uneventful_until(history: History, day: Date) -> Bool {
   every change in Statement(history).changes {
     change.event.kind == :aged_out or change.event.start() > day
   }
 }
 
-// While no entered event changes a person's plan, they keep it until they're too old.
-proof fn only_age_tells(history: History, person: Person, benefit: Benefit, from: Size, day: Date) {
-  require history.household.family.people.has(person) and from <= history.steps_by(day)
-  require every event in history.household.events { event.kind != :aged_out }
-  require every change in Statement(history).changes {
-    change.event.kind == :aged_out
-      or every at in from..history.steps_by(day) { history.steps[at].event != change.event }
+// The step is a 26th birthday, or changes nobody's plan.
+pub spec fn is_quiet(history: History, step: Step) -> Bool {
+  step.event.kind == :aged_out or every person in history.household.family.people {
+    every benefit: Benefit {
+      step.before.of(benefit).plan_for(person) == step.after.of(benefit).plan_for(person)
+    }
+  }
+}
+
+pub proof fn unlisted_steps_are_quiet(history: History, listed: Statement) {
+  require listed == Statement(history)
+  claim every step in history.steps {
+    is_quiet(history, step) or any change in listed.changes { change.event == step.event }
   }
 
+  prove every step in history.steps {
+    every person in history.household.family.people {
+      every benefit: Benefit { statement.has_change(listed.changes, step, person, benefit) }
+    }
+  }
+}
+
+// While no entered event changes a person's plan, they keep it until they're too old.
+pub proof fn only_age_tells(
+  history: History,
+  person: Person,
+  benefit: Benefit,
+  from: Size,
+  day: Date,
+) {
+  require history.household.family.people.has(person) and from <= history.steps_by(day)
+  require every event in history.household.events { event.kind != :aged_out }
+  require every at in from..history.steps_by(day) { is_quiet(history, history.steps[at]) }
   claim history.on(day).of(benefit).plan_for(person)
     == if person.is_too_old(day) {
       none
@@ -101,7 +133,7 @@ proof fn only_age_tells(history: History, person: Person, benefit: Benefit, from
     step = history.steps[
       guarantees.last_to_change(history, person, benefit, from, history.steps_by(day))
     ]
-    prove Statement(history).changes.has(statement.change_of(step, person, benefit))
+    prove is_quiet(history, step)
     prove step.event.kind == :aged_out and step.is_permitted(history.household)
     prove step.event.named.has(person.id)
     prove step.event == events.aging_out(person)

@@ -86,5 +86,31 @@ pub fn Coverage.monthly_total(self, family: Family) -> Usd {
 }
 
 spec fn cents_for(election: Election, family: Family) -> Int {
+  claim 0 <= result <= 1_000_000
+
   if election.charge(family) is some(charge) { charge.price.units } else { 0 }
+}
+
+// Two elections cost the same if they put the same people on the same plan.
+pub proof fn same_people_cost_the_same(
+  election: Election,
+  family: Family,
+  other: Election,
+  fewer: Family,
+) {
+  require not fewer.people.is_empty() and every person in fewer.people { family.people.has(person) }
+  require every person in family.people {
+    election.plan_for(person)
+      == if fewer.people.has(person) { other.plan_for(person) } else { none }
+  }
+
+  claim election.charge(family)?.price == other.charge(fewer)?.price
+
+  prove family.people.has(fewer.people[0])
+  prove election.plan == other.plan
+
+  if election.charge(family) is some(charge) and other.charge(fewer) is some(same) {
+    prove every person: Person { charge.people.has(person) == same.people.has(person) }
+    prove charge.tier == same.tier
+  }
 }

@@ -26,6 +26,9 @@ pub fn Filing.history(self, today: Date) -> History {
 }
 
 pub fn Filing.payroll(self, today: Date) -> Payroll {
+  claim result.history == @history(today)
+  claim result.repayment == @form.repayment and result.carried == @form.carried
+
   Payroll(@history(today), @form.repayment, @form.carried)
 }
 
@@ -57,6 +60,11 @@ pub fn Filing.next(self, today: Date) -> Filing {
   claim if fails :pending(day) { day == carry.first_day(signed) }
   claim if succeeds {
     result.signed_on is none and result.form.household == carry.forward(signed, today)
+  }
+
+  claim if succeeds {
+    result.form.repayment == :installments
+      and @payroll(today).is_kept_by(result.form.carried, result.form.household, today)
   }
 
   signed_on = @signed_on else fail NotYet.unsigned

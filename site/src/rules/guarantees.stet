@@ -277,6 +277,18 @@ pub proof fn overage_adoption_changes_nothing(
   } by {
     prove step.follows(history.household, history.today, history.wishes)
   }
+
+  prove every step in history.steps {
+    every person in history.household.family.people {
+      every benefit: Benefit {
+        if step.event == adoption {
+          step.after.of(benefit).plan_for(person) == step.before.of(benefit).plan_for(person)
+        }
+      }
+    }
+  } by {
+    prove step.follows(history.household, history.today, history.wishes)
+  }
 }
 
 // Finds the step that gave a person the plan that they have after `to` steps.

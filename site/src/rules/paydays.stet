@@ -25,7 +25,19 @@ pub fn last_day(month: Month) -> Date {
   Date { ..first, day: time.days_in_month(first.year, first.month) }
 }
 
+pub fn days_of(month: Month) -> List<Date> {
+  claim never panics
+  claim 28 <= result.size <= 31
+  claim every day: Date { result.has(day) == (month_of(day) == month) }
+
+  first_day(month).through(last_day(month))
+}
+
 pub fn date_of(payday: Payday) -> Date {
+  claim month_of(result) == payday / 2
+  claim result.day
+    == if payday % 2 == 0 { 15 } else { time.days_in_month(result.year, result.month) }
+
   month = payday / 2
   if payday % 2 == 0 { Date { ..first_day(month), day: 15 } } else { last_day(month) }
 }

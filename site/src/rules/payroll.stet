@@ -27,7 +27,13 @@ pub data Paycheck {
   carried: Usd,
 }
 
-pub fn Paycheck.total(self) -> Usd { @premium + @settlement + @carried }
+pub fn Paycheck.total(self) -> Usd {
+  claim result.units == @cents()
+
+  @premium + @settlement + @carried
+}
+
+pub spec fn Paycheck.cents(self) -> Int { @premium.units + @settlement.units + @carried.units }
 
 pub type Payroll {
   pub readonly history: History,
@@ -39,12 +45,37 @@ pub type Payroll {
   pub readonly working: List<Correction>,
   // A back premium if it's positive, and a refund if it's negative.
   pub readonly balance: Usd,
+  // The list ends with next month, or the month after the last adjustment if that's later.
+  pub readonly last_month: Month,
+}
+  claim @last_month > paydays.month_of(@history.today)
+  claim settled_by(@balance, @repayment, 2 * @last_month - @reached) == @balance
+  claim every adjustment in @carried { paydays.month_of(adjustment.payday) < @last_month }
+  claim every payday: Payday {
+    (@reached <= payday) == (time.days_between(@history.today, paydays.date_of(payday)) >= 5)
+  }
+  claim @balance.units == shortfall(@history, 2 * first_month(@history), @reached)
+
+// What the paydays from `first` up to `end` should take, less their old amounts, in cents.
+pub spec fn shortfall(history: History, first: Payday, end: Payday) -> Int {
+  decreases end
+
+  if end <= first { return 0 }
+  shortfall(history, first, end - 1)
+    + premiums.right_amount(history, end - 1).units
+    - premiums.old_amount(history.household, end - 1).units
 }
 
 pub fn Payroll.new(history: History, repayment: Repayment, carried: [Adjustment]) -> Payroll {
+  claim result.history == history and result.repayment == repayment and result.carried == carried
+  claim result.balance.units
+    == result.working.sum(it => it.right_amount.units - it.old_amount.units)
+
   reached = paydays.reached_from(history.today)
   var working = List<Correction>(), balance: Usd = 0
   for payday in 2 * first_month(history)..reached {
+    invariant balance.units == shortfall(history, 2 * first_month(history), payday)
+
     old_amount = premiums.old_amount(history.household, payday)
     right_amount = premiums.right_amount(history, payday)
     if old_amount != right_amount {
@@ -53,11 +84,19 @@ pub fn Payroll.new(history: History, repayment: Repayment, carried: [Adjustment]
     }
   }
 
-  Payroll { history, repayment, carried, reached, working, balance }
+  var month = paydays.month_of(history.today)
+  while settled_by(balance, repayment, 2 * month + 2 - reached) != balance { month += 1 }
+  for adjustment in carried { month = max(month, paydays.month_of(adjustment.payday)) }
+  Payroll { history, repayment, carried, reached, working, balance, last_month: month + 1 }
 }
 
 // No entered event changes anything before this month.
-fn first_month(history: History) -> Month {
+pub fn first_month(history: History) -> Month {
+  claim result <= paydays.month_of(history.today)
+  claim every step in history.steps {
+    step.event.kind == :aged_out or result <= paydays.month_of(step.event.start())
+  }
+
   at = history.steps.find_where(step => step.event.kind != :aged_out)
     else return paydays.month_of(history.today)
   paydays.month_of(min(history.steps[at].event.start(), history.today))
@@ -65,6 +104,28 @@ fn first_month(history: History) -> Month {
 
 // This goes for any payday, past or future.
 pub fn Payroll.paycheck(self, payday: Payday) -> Paycheck {
+  claim result.payday == paydays.date_of(payday)
+  claim result.is_too_soon == (time.days_between(@history.today, result.payday) < 5)
+
+  claim result.premium
+    == if result.is_too_soon {
+      premiums.old_amount(@history.household, payday)
+    } else {
+      premiums.right_amount(@history, payday)
+    }
+
+  claim result.settlement.units
+    == if result.is_too_soon {
+      0
+    } else if @balance > 0 and @repayment == :installments {
+      max(0, min(100_00, @balance.units - 100_00 * (payday - @reached)))
+    } else {
+      if payday == @reached { @balance.units } else { 0 }
+    }
+
+  // No paycheck takes over $100 of the back premium, unless the employee chose that.
+  claim @repayment == :at_once or result.settlement <= 100.00
+
   is_too_soon = payday < @reached
   premium = if is_too_soon {
     premiums.old_amount(@history.household, payday)
@@ -77,42 +138,77 @@ pub fn Payroll.paycheck(self, payday: Payday) -> Paycheck {
   Paycheck { payday: paydays.date_of(payday), is_too_soon, premium, settlement, carried }
 }
 
-fn amount_on(adjustments: [Adjustment], payday: Payday) -> Usd {
-  adjustments.first_where(it => it.payday == paydays.date_of(payday))?.amount else 0
+pub fn amount_on(adjustments: [Adjustment], payday: Payday) -> Usd {
+  adjustments.first_where(it => paydays.first_from(it.payday) == payday)?.amount else 0
 }
 
 // How much of the balance the paychecks before this one have taken or given back.
-fn Payroll.settled_before(self, payday: Int) -> Usd {
-  if payday <= @reached { return 0 }
-  if @balance < 0 or @repayment == :at_once { return @balance }
-  min(@balance, installment * (payday - @reached))
+pub fn Payroll.settled_before(self, payday: Int) -> Usd {
+  settled_by(@balance, @repayment, payday - @reached)
 }
 
-// The list ends with next month, or the month after the last adjustment if that's later.
-fn Payroll.last_month(self) -> Month {
-  var month = paydays.month_of(@history.today)
-  while @settled_before(2 * month + 2) != @balance { month += 1 }
-  for adjustment in @carried { month = max(month, paydays.month_of(adjustment.payday)) }
-  month + 1
+// How much of a balance is settled by this many paychecks, once the form has reached payroll.
+fn settled_by(balance: Usd, repayment: Repayment, count: Int) -> Usd {
+  if count <= 0 { return 0 }
+  if balance < 0 or repayment == :at_once { balance } else { min(balance, installment * count) }
 }
 
 // Each paycheck from today on.
 pub fn Payroll.listed(self) -> List<Paycheck> {
+  spec from = paydays.first_from(@history.today)
+  claim from + result.size == 2 * @last_month + 2
+  claim every at, paycheck in result { paycheck == @paycheck(from + at) }
+
   first = paydays.first_from(@history.today)
-  paydays.between(first, 2 * @last_month() + 2).map(payday => @paycheck(payday))
+  paydays.between(first, 2 * @last_month + 2).map(payday => @paycheck(payday))
 }
 
 // What keeps each paycheck's total as it is here, from the day on which the next form is started
 // with this household. That day's month counts even if the list has ended.
 pub fn Payroll.left_for(self, next: Household, today: Date) -> List<Adjustment> {
-  end = 2 * max(@last_month(), paydays.month_of(today)) + 2
+  claim @is_kept_by(result, next, today)
+
+  end = 2 * max(@last_month, paydays.month_of(today)) + 2
   var left = List<Adjustment>()
   for payday in paydays.first_from(today)..end {
-    amount = @paycheck(payday).total() - premiums.old_amount(next, payday)
-    if amount != 0 {
-      left.push(Adjustment { payday: paydays.date_of(payday), amount })
+    invariant every it in left { paydays.first_from(it.payday) < payday }
+    invariant every done: Payday {
+      amount_on(left, done).units
+        == if paydays.first_from(today) <= done < payday {
+          @paycheck(done).cents() - premiums.old_amount(next, done).units
+        } else {
+          0
+        }
     }
+
+    amount = @paycheck(payday).total() - premiums.old_amount(next, payday)
+    if amount != 0 { put(edit left, payday, amount) }
   }
 
   left
+}
+
+// With the next form's old amounts, these adjustments give the same totals. None comes after that.
+pub spec fn Payroll.is_kept_by(self, left: [Adjustment], next: Household, today: Date) -> Bool {
+  every payday: Payday {
+    if today <= paydays.date_of(payday) {
+      amount_on(left, payday).units
+        == if payday / 2 <= max(@last_month, paydays.month_of(today)) {
+          @paycheck(payday).cents() - premiums.old_amount(next, payday).units
+        } else {
+          0
+        }
+    }
+  }
+}
+
+fn put(edit adjustments: List<Adjustment>, payday: Payday, amount: Usd) {
+  proved require every it in adjustments { paydays.first_from(it.payday) < payday }
+  claim every it in adjustments { paydays.first_from(it.payday) <= payday }
+  claim every other: Payday {
+    amount_on(adjustments, other)
+      == if other == payday { amount } else { amount_on(old adjustments, other) }
+  }
+
+  adjustments.push(Adjustment { payday: paydays.date_of(payday), amount })
 }

@@ -68,7 +68,12 @@ table monthly_prices(plan: Plan) -> [Usd; 4] {
   :clear_sight  => [5.25, 10.50, 11.75, 17.00]
 }
 
-pub fn Plan.monthly_price(self, tier: Tier) -> Usd { monthly_prices(self)[Int(tier)] }
+pub fn Plan.monthly_price(self, tier: Tier) -> Usd {
+  // The bound only shows that a month's sums can't overflow.
+  claim 0 <= result <= 10_000.00
+
+  monthly_prices(self)[Int(tier)]
+}
 
 // Taking someone off a plan never raises its price.
 pub proof fn fewer_people_never_cost_more(plan: Plan, fewer: [Person], more: [Person]) {
