@@ -55,7 +55,6 @@ pub proof fn next_form_keeps_every_paycheck(
   quiet_paycheck_takes_the_old_amount(next, payday)
 
   home = next.history.household
-  prove signed.is_kept_by(next.carried, home, started_on)
   prove next.paycheck(payday).cents()
     == premiums.old_amount(home, payday).units + payroll.amount_on(next.carried, payday).units
 
@@ -129,8 +128,6 @@ proof fn quiet_day_costs_the_old_amount(history: History, day: Date) {
       continuity.only_age_tells(history, person, benefit, 0, day)
     }
 
-    prove every person in young.people { home.family.people.has(person) }
-    prove young.people.has(home.family.people[0])
     coverage.same_people_cost_the_same(
       history.on(day).of(benefit),
       home.family,

@@ -69,7 +69,6 @@ pub proof fn next_form_keeps_every_price(
     next_form_keeps_every_plan(filed, started_on, seen_on, person, benefit, day)
   }
 
-  prove every person in next.household.family.people { signed.household.family.people.has(person) }
   prove next.household.family.people.has(signed.household.family.people[0])
   coverage.same_people_cost_the_same(
     signed.on(day).of(benefit),

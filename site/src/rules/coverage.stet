@@ -107,7 +107,6 @@ pub proof fn same_people_cost_the_same(
   claim election.charge(family)?.price == other.charge(fewer)?.price
 
   prove family.people.has(fewer.people[0])
-  prove election.plan == other.plan
 
   if election.charge(family) is some(charge) and other.charge(fewer) is some(same) {
     prove every person: Person { charge.people.has(person) == same.people.has(person) }

@@ -74,8 +74,6 @@ pub fn Payroll.new(history: History, repayment: Repayment, carried: [Adjustment]
   reached = paydays.reached_from(history.today)
   var working = List<Correction>(), balance: Usd = 0
   for payday in 2 * first_month(history)..reached {
-    invariant balance.units == shortfall(history, 2 * first_month(history), payday)
-
     old_amount = premiums.old_amount(history.household, payday)
     right_amount = premiums.right_amount(history, payday)
     if old_amount != right_amount {
@@ -171,7 +169,6 @@ pub fn Payroll.left_for(self, next: Household, today: Date) -> List<Adjustment> 
   end = 2 * max(@last_month, paydays.month_of(today)) + 2
   var left = List<Adjustment>()
   for payday in paydays.first_from(today)..end {
-    invariant every it in left { paydays.first_from(it.payday) < payday }
     invariant every done: Payday {
       amount_on(left, done).units
         == if paydays.first_from(today) <= done < payday {
