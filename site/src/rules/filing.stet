@@ -133,10 +133,12 @@ pub fn Filing.sign(edit self, consent: Consent, today: Date) {
   history = History(@form.household, @form.wishes, today)
   if Statement(history) != consent.shown { fail Unsigned.outdated }
   paid = Payroll(history, @form.repayment, @form.carried)
+  prove paid == pay
   if paid.listed() != consent.paychecks { fail Unsigned.outdated }
   if conflicts.first(history) is some(conflict) { fail Unsigned.conflict(conflict) }
   employee = @form.household.family.people.first() else fail Unsigned.no_changes
   changes = consent.shown.changes_by(history.horizon())
+  prove changes.is_empty() != has_changes
   if changes.is_empty() { fail Unsigned.no_changes }
   for loss in consent.shown.losses_by(history.horizon()) {
     prove consent.shown.losses.has(loss) and loss.event.start() <= horizon
