@@ -56,6 +56,7 @@ For a signed form, "today" is its signing day in all of these.
 - Signing takes a tick that names the back premium. The tick goes if the amount changes, even if it changes back.
 - The review has the balance, the earlier paydays whose amounts differ, and each payday from today on. That list
   ends with next month, or the month after the last adjustment if that's later.
+- Reopening a signed form works its balance out afresh, as if payroll had never had it.
 - A form that was saved before there were paychecks opens with $100 a paycheck chosen, and stays signed if it was.
 
 ## Starting the next form
@@ -101,11 +102,12 @@ These are proved for every family, every set of choices and every day.
    of birth, if the employee keeps a plan and no divorce by then names the baby. So is an adopted child who's
    within the age limit, on the day of placement, even after a divorce.
 6. Someone on the current coverage can't be deleted from the family, short of erasing the whole form.
-7. Signing succeeds just when it's given the form's statement for that day, there's a change to sign for, each
-   loss up to a year ahead has been acknowledged, the name is the employee's, and no entries conflict (see below). The
-   statement is then the same on every later day. Any edit that changes the form removes the signature.
+7. Signing succeeds just when it's given the form's statement and paychecks for that day, there's a change to sign
+   for, each loss up to a year ahead has been acknowledged, **any back premium's exact amount has been ticked,** the
+   name is the employee's, and no entries conflict (see below). The statement and the paychecks are then the same on
+   every later day. Any edit that changes the form removes the signature.
    From its first change under an entered event, what's signed covers no dependent before they're born. Nor does
-   it cover a spouse before a wedding that's in time.
+   it cover a spouse before a wedding that's in time, or one whose wedding is still to come.
 8. **Each listed change and loss is real, and is listed once.** A change goes from the person's plan on the
    day before to a different one on its own day, and whoever is told of a loss is without that benefit on
    its day. The exception is another change to that person's benefit on the same day, which is listed too.
@@ -117,10 +119,22 @@ These are proved for every family, every set of choices and every day.
 11. A correction to a person or an event is refused if that entry has changed since, as from another tab.
 12. **Lost coverage that names only people who aren't eligible changes nothing,** whatever was chosen under it. It
     opens its choices just when it names the employee, or someone who's eligible on the day that its changes start.
+    Nor does an adoption change anything if it names nobody within the age limit on its day.
 13. **Starting the next form changes nobody's coverage or price,** on that day or any later one, until an event on
     the new form does. It's refused just while the form is unsigned, or a signed change under an entered event has yet
     to start, and the day that it names is the last such start. Only someone whom a divorce names leaves the family,
     and never one who's covered or has an adoption. No event dated up to the signing day stays, except a late divorce.
+14. **Apart from an earlier form's adjustments, paychecks past and listed add up to their months' premiums,** to the
+    cent. A month's premium is the average of its days' totals, rounded halves up. The balance is what all the paydays
+    before the form reaches payroll should have taken, less their old amounts, and the working adds up to it. No
+    paycheck differs from its old amount, other than by an earlier form's adjustment, unless an entered event has
+    changed something by the end of its month.
+15. **No paycheck takes over $100 of this form's back premium, unless the employee chose that.** From the payday
+    that the form reaches, each takes $100 or what's left. A refund, or a back premium that's paid at once, falls
+    whole on that payday. Paydays less than five days away take the old amount, and none of the balance.
+16. **Starting the next form changes no paycheck's total,** from that day on, unless an event on the new form has
+    changed something by the end of that paycheck's month. That includes what earlier forms left. The new form has
+    $100 a paycheck chosen.
 
 The claims are in site/src/rules, on the functions and types that they're about, and in these files:
 
@@ -130,16 +144,21 @@ The claims are in site/src/rules, on the functions and types that they're about,
 | [guarantees.stet](site/src/rules/guarantees.stet) | The whole statement, set beside each day's coverage |
 | [review.stet](site/src/rules/review.stet) | The same, from the saved form to the shorter lists that the review draws |
 | [continuity.stet](site/src/rules/continuity.stet) | The next form's plans and prices, set beside the signed form's |
+| [accounts.stet](site/src/rules/accounts.stet) | The paychecks, set beside their months' premiums and the next form's paychecks |
 | [harms.stet](site/src/rules/harms.stet) | No baby or adopted child is turned away, and nobody is added or dropped unasked, whatever the handbook says |
 
 **Where the proofs stop.** They begin with a form and a date, and end with the lists and prices that a view
 is given. They cover calls that return, and don't rule out a panic. They take the current coverage and the amounts
-in the price list as given.
+in the price list as given. The sums in 14 and 16 are for a form that has its employee, as any with a review does.
 
 **Only tested:**
 - All that the page draws. The review is read back on 120 invented forms, both drafts and signed, and its
   names, dates, tiers and prices are compared with [a plain model](site/src/rules/model.tests) that has its
-  own rules and prices. The statement itself is compared with that model on many more.
+  own rules and prices. The statement itself is compared with that model on many more. The balance, its working
+  and the paychecks are compared in both ways with [a plain model of payroll](site/src/rules/payroll_model.tests).
+- The rows of the working, and that the list of paychecks ends no later than it should. That no edit changes an
+  earlier form's adjustments, that erasing removes them, and that the tick for a back premium goes when its amount
+  changes. That old saved forms still open.
 - That the page passes the rules the right date, ticks and name, and that each click is saved as the right
   choice under the right event.
 - That each plan's tile has the price of choosing it, and that a divorce has to name the spouse.
