@@ -13,11 +13,17 @@ sent anywhere. It's written in Stet, whose pages are experimental, and has been 
 Try an example on the first screen, or start your own form. Enter your **family**, your current
 **coverage** and your **life events**, and then pick among the **changes** that they open. The
 **review** has a timeline to drag across, and a dated before-and-after statement for each person, to
-sign and print with your paychecks. The **handbook** lists every event's rules and every price. Once you've handed
-the form in, **Start my next form** carries it forward.
+sign and print with your paychecks. After signing, you can still change how you pay a back premium there. The
+**handbook** lists every event's rules and every price. Once you've handed the form in, **Start my next form**
+carries it forward.
 
 ## Questions that the brief leaves open
 
+- **Is it ever too late to change the way of paying?** No limit was given, so there's none, and the paychecks are
+  worked out from the signing day as if the new way had been chosen then. That's wrong once payroll has acted on the
+  old way. If Mar 15 took all of $315, and $100 a paycheck is chosen on Mar 20, the review and the next form show
+  $215 still to take. The other way round, they show nothing left, though $215 is. The handbook says to call the
+  benefits office in that case.
 - **Is aging out a change that needs an event?** Here the 26th birthday is its event. Nobody has to
   enter it, and it has no deadline.
 - **When does a deadline stop mattering?** When the form is signed. A draft loses a change the day after
@@ -52,12 +58,24 @@ For a signed form, "today" is its signing day in all of these.
   which is what the current coverage costs with no entered event. 26th birthdays count in it.
 - The balance is what those paydays should have taken, less their old amounts. A refund is given whole on the payday
   that the form reaches. A back premium is taken from then on at $100 a paycheck, or all at once if the employee
-  chooses that in step 4. The choice is an edit, and is kept even while nothing is owed.
+  chooses that in step 4. There the choice is an edit, and is kept even while nothing is owed.
 - Signing takes a tick that names the back premium. The tick goes if the amount changes, even if it changes back.
 - The review has the balance, the earlier paydays whose amounts differ, and each payday from today on. That list
   ends with next month, or the month after the last adjustment if that's later.
 - Reopening a signed form works its balance out afresh, as if payroll had never had it.
 - A form that was saved before there were paychecks opens with $100 a paycheck chosen, and stays signed if it was.
+
+## Changing how to pay after signing
+
+- The review of a signed form with a back premium offers the two ways to pay, under the balance. Step 4 stays shut,
+  and points there. A draft's review doesn't offer them, and nor does one with a refund or no balance.
+- Choosing the other way keeps the signature and its day, and takes no name or tick. The choice is saved, and the
+  paychecks follow it. The coverage, the balance, its working and an earlier form's adjustments stay as they were.
+- The review then says "Way of paying changed on", with the device's date at the latest change, even if that went
+  back to the way that was signed for. That line prints. The two choices, and a reminder to print the form again for
+  the benefits office, are only on the screen.
+- Reopening keeps the latest choice, and the next form carries the paychecks as they then stand. Either removes the line.
+- Any other edit to a signed form still removes the signature.
 
 ## Starting the next form
 
