@@ -7,11 +7,17 @@ import ./family { name_key }
 import ./form { Form }
 import ./harms
 import ./history { History }
-import ./payroll { Paycheck, Payroll }
+import ./payroll { Paycheck, Payroll, Repayment }
 import ./plans { Usd }
 import ./statement { Loss, Statement }
 
-pub type Filing { pub readonly form: Form = Form(), pub readonly signed_on: Date? = none }
+pub type Filing {
+  pub readonly form: Form = Form(),
+  pub readonly signed_on: Date? = none,
+  // The last day on which the way of paying was changed under this signature.
+  pub readonly repayment_changed_on: Date? = none,
+}
+  claim @signed_on is not none or @repayment_changed_on is none
 
 pub Filing is Json
 
@@ -32,19 +38,43 @@ pub fn Filing.payroll(self, today: Date) -> Payroll {
   Payroll(@history(today), @form.repayment, @form.carried)
 }
 
-// A signature never stays on a form that has changed since.
+// Any edit removes the signature. Only `change_repayment` can change a form and keep it.
 pub fn Filing.update(edit self, take edited: Form) {
   claim @form == edited
   claim @signed_on is none or (@signed_on == old @signed_on and @form == old @form)
   claim if @form == old @form { @signed_on == old @signed_on }
+  claim if @form == old @form { @repayment_changed_on == old @repayment_changed_on }
 
   if edited != @form { self = Filing { form: edited } }
+}
+
+pub fn Filing.can_change_repayment(self) -> Bool {
+  @signed_on is some(day) and @payroll(day).balance > 0
+}
+
+// This does nothing unless the form offers the choice, since another tab may have just reopened it.
+pub fn Filing.change_repayment(edit self, repayment: Repayment, today: Date) {
+  spec is_offered = old @signed_on is not none and (old self).payroll(today).balance > 0
+  claim if is_offered and repayment != old @form.repayment {
+    @form.repayment == repayment and @repayment_changed_on == today
+  } else {
+    identical(self, old self)
+  }
+
+  claim @signed_on == old @signed_on
+  claim @form.household == old @form.household and @form.wishes == old @form.wishes
+  claim @form.carried == old @form.carried
+
+  if not @can_change_repayment() or repayment == @form.repayment { return }
+  @form.set_repayment(repayment)
+  @repayment_changed_on = today
 }
 
 pub fn Filing.withdraw_signature(edit self) {
   claim @signed_on is none and @form == old @form
 
   @signed_on = none
+  @repayment_changed_on = none
 }
 
 pub type NotYet = unsigned | pending(first_day: Date)
@@ -69,7 +99,7 @@ pub fn Filing.next(self, today: Date) -> Filing {
 
   signed_on = @signed_on else fail NotYet.unsigned
   if carry.first_day(@history(today)) is some(day) and today < day { fail NotYet.pending(day) }
-  Filing { form: @form.carried_forward(signed_on, today) }
+  Filing { form: @form.carried_forward(signed_on, today), repayment_changed_on: none }
 }
 
 // What the employee was shown, and how they answered.
@@ -106,6 +136,7 @@ pub fn Filing.sign(edit self, consent: Consent, today: Date) {
   spec has_amount = pay.balance <= 0 or consent.agreed_to_owe == pay.balance
   claim @form == old @form
   claim @signed_on == if succeeds { some(today) } else { old @signed_on }
+  claim @repayment_changed_on == if succeeds { none } else { old @repayment_changed_on }
   claim if succeeds { is_current }
   claim if succeeds {
     has_changes and has_ticks and has_amount and has_name and is_sound
@@ -156,4 +187,5 @@ pub fn Filing.sign(edit self, consent: Consent, today: Date) {
   proof harms.nobody_is_covered_unborn(history, consent.shown)
   proof harms.no_spouse_is_covered_unwed(history, consent.shown)
   @signed_on = today
+  @repayment_changed_on = none
 }

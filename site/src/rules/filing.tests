@@ -69,11 +69,64 @@ test "paychecks that have changed since they were shown can't be signed for" {
   expect filed.sign(consent, day("2027-02-25")) fails :outdated
 }
 
-test "choosing how to pay is an edit like any other" {
+test "choosing how to pay in step 4 is an edit like any other" {
   var filed = signed_in_time(), edited = draft().form
   edited.set_repayment(:at_once)
   filed.update(edited)
   expect filed.signed_on is none
+}
+
+fn changed_to_at_once(today: Str) -> Filing {
+  var filed = signed_in_time()
+  filed.change_repayment(:at_once, day(today))
+  filed
+}
+
+fn settlements(filed: Filing, today: Str) -> List<Usd> {
+  filed.payroll(day(today)).listed().map(it => it.settlement).filter(amount => amount != 0)
+}
+
+test "changing how a signed form is paid keeps the signature, the baby and the balance" {
+  // These are the signing day, a day past the deadline, and clocks that are far out.
+  today = each("2027-02-25", "2027-02-26", "2200-12-31", "2020-01-01")
+  filed = changed_to_at_once(today)
+  expect filed.signed_on == day("2027-02-25") and filed.repayment_changed_on == day(today)
+  expect adds_theo(filed, today) and filed.payroll(day(today)).balance == 116.71
+  expect settlements(signed_in_time(), today) == [100.00, 16.71]
+  expect settlements(filed, today) == [116.71]
+}
+
+test "choosing the present way isn't a change, but going back is" {
+  var filed = changed_to_at_once("2027-02-26")
+  filed.change_repayment(:at_once, day("2027-02-27"))
+  expect filed == changed_to_at_once("2027-02-26")
+  filed.change_repayment(:installments, day("2027-02-28"))
+  expect filed == Filing { ..signed_in_time(), repayment_changed_on: day("2027-02-28") }
+}
+
+test "a choice that comes after the form was reopened or carried forward does nothing" {
+  today = day("2027-02-25")
+  before = each(draft(), signed_in_time().next(day("2027-02-25")))
+  var filed = copy before
+  filed.change_repayment(:at_once, today)
+  expect filed == before
+}
+
+test "any other edit still removes the signature, and the day of the change with it" {
+  var filed = changed_to_at_once("2027-02-26")
+  var edited = copy filed.form
+  filed.update(edited)
+  expect filed == changed_to_at_once("2027-02-26")
+  edited.set_lives_in_area(false)
+  filed.update(edited)
+  expect filed == Filing { form: edited }
+}
+
+test "a new signature covers the way of paying as it stands" {
+  var filed = changed_to_at_once("2027-02-25")
+  consent = consent_on(filed, "2027-02-25")
+  filed.sign(consent, day("2027-02-25"))
+  expect filed.form.repayment == :at_once and filed.repayment_changed_on is none
 }
 
 test "a form that was saved before forms could be carried forward still opens" {
@@ -81,4 +134,5 @@ test "a form that was saved before forms could be carried forward still opens" {
   expect json.decode<Filing>(saved) == signed_in_time()
   opened = json.decode<Filing>(saved).form
   expect opened.repayment == :installments and opened.carried == []
+  expect json.decode<Filing>(saved).repayment_changed_on is none
 }
