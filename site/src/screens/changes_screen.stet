@@ -5,9 +5,9 @@ import ../parts/caution_list { CautionList }
 import ../parts/event_heading { EventHeading }
 import ../parts/frame { Layout, StagePage }
 import ../parts/offer_picker { OfferPicker }
+import ../parts/repayment_picker { RepaymentPicker }
 import ../rules/history { Step }
 import ../rules/paydays
-import ../rules/payroll { Repayment, installment }
 import ../rules/plans { Benefit }
 import ../state
 import ../wording
@@ -88,33 +88,16 @@ view Costs() {
   </div>
 }
 
-fn repayment_label(repayment: Repayment) -> Text {
-  match repayment {
-    :installments => "{wording.money(installment)} a paycheck"
-    :at_once => "All at once"
-  }
-}
-
 view Balance() {
   payday = locale.date(paydays.date_of(state.payroll.reached))
 
   <div class="card stack balance">
     <h2>{wording.balance(state.payroll.balance)}</h2>
     if state.payroll.balance > 0 {
-      <fieldset>
-        <legend>"How to pay it, " <span class="whole">"starting {payday}"</span></legend>
-        for repayment in Repayment.all {
-          <label>
-            <input
-              type="radio"
-              name="repayment"
-              checked={state.form.repayment == repayment}
-              on.change={state.change(form => form.set_repayment(repayment))}
-            />
-            {repayment_label(repayment)}
-          </label>
-        }
-      </fieldset>
+      <RepaymentPicker
+        paid={state.payroll}
+        on.choose={state.change(form => form.set_repayment(value))}
+      />
     } else if state.payroll.balance < 0 {
       <p>"If you sign today, you'll get it on {payday}."</p>
     }
