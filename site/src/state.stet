@@ -8,6 +8,7 @@ import widgets/toasts
 import ./examples { Example }
 import ./rules/filing { Consent, Filing }
 import ./rules/form { Form }
+import ./rules/payroll { Repayment }
 import ./rules/statement { Statement }
 import ./wording
 
@@ -18,6 +19,8 @@ pub var today = local_date()
 pub live form = @saved.value.form
 pub live is_unreadable = @saved.is_unreadable
 pub live signed_on = @saved.value.signed_on
+pub live can_change_repayment = @saved.value.can_change_repayment()
+pub live repayment_changed_on = @saved.value.repayment_changed_on
 pub live household = @form.household
 pub live family = @household.family
 pub live history = @saved.value.history(@today)
@@ -38,6 +41,12 @@ pub fn sign(consent: Consent) {
   day = local_date()
   @today = day
   @saved.change(filed => filed.sign(consent, day))
+}
+
+pub fn change_repayment(repayment: Repayment) {
+  day = local_date()
+  @today = day
+  @saved.change(filed => filed.change_repayment(repayment, day))
 }
 
 // A yes counts only for the form that was asked about, which another tab may have changed

@@ -7,6 +7,7 @@ import ../rules/payroll { Correction, Paycheck, Payroll, installment }
 import ../rules/plans { Usd }
 import ../state
 import ../wording
+import ./repayment_picker { RepaymentPicker }
 import ./whole_table { column, every_row }
 
 fn amount_column(field: Str, label: Str, has_data: Bool = true) -> Column {
@@ -31,6 +32,17 @@ pub view Paychecks() {
       <h3>{wording.balance(state.payroll.balance)}</h3>
       <p>{how_it_is_settled(state.payroll, state.signed_on is not none)}</p>
     </div>
+    if state.can_change_repayment {
+      <div class="screen-only">
+        <RepaymentPicker paid={state.payroll} on.choose={state.change_repayment(value)}/>
+      </div>
+    }
+    if state.repayment_changed_on is some(day) {
+      <div class="changed" role="status">
+        <p><b>"Way of paying changed on {locale.date(day)}"</b></p>
+        <p class="screen-only">"Print this form again, and give it to the benefits office."</p>
+      </div>
+    }
     if not state.payroll.working.is_empty() { <Working corrections={state.payroll.working}/> }
   </div>
   <Schedule listed={state.payroll.listed()}/>

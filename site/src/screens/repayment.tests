@@ -1,0 +1,147 @@
+// Changing how a signed form's back premium is paid. The figures are the ticket's.
+import test_tabs { BrowserTab, css, open_tab, wait }
+import ./steps {
+  add_event, balance, hold, open_owing_for_mia, open_with_couple, paychecks, reopen_after, rows,
+  tick_all_and_sign,
+}
+
+with test_tabs
+
+const gradually = "$100.00 a paycheck"
+const at_once = "All at once"
+const print_again = "Print this form again, and give it to the benefits office."
+
+const paid_gradually: List<Text> = [
+  "Mar 15, 2027 | $248.50 | +$100.00 Back premium | $348.50",
+  "Mar 31, 2027 | $248.50 | +$100.00 Back premium | $348.50",
+  "Apr 15, 2027 | $248.50 | +$100.00 Back premium | $348.50",
+  "Apr 30, 2027 | $248.50 | +$15.00 Back premium | $263.50",
+  "May 15, 2027 | $248.50 | None | $248.50",
+  "May 31, 2027 | $248.50 | None | $248.50",
+]
+
+const paid_at_once: List<Text> = [
+  "Mar 15, 2027 | $248.50 | +$315.00 Back premium | $563.50",
+  "Mar 31, 2027 | $248.50 | None | $248.50",
+  "Apr 15, 2027 | $248.50 | None | $248.50",
+  "Apr 30, 2027 | $248.50 | None | $248.50",
+]
+
+// Dan signs for $315 on March 1, which is the last day to add Mia.
+fn open_signed(way: Str) -> BrowserTab {
+  tab = open_owing_for_mia()
+  tab.click(way)
+  tick_all_and_sign(tab)
+  tab
+}
+
+fn choose_after(before: BrowserTab, days: Int, way: Str) -> BrowserTab {
+  tab = reopen_after(before, days)
+  tab.click(way)
+  tab
+}
+
+fn offered(tab: BrowserTab) -> List<Text> { tab.texts(css(".balance label")) }
+
+fn notice(tab: BrowserTab) -> List<Text> { tab.texts(css(".changed p")) }
+
+fn changed_on(day: Str) -> List<Text> { ["Way of paying changed on {day}, 2027", print_again] }
+
+fn statement_and_working(tab: BrowserTab) -> List<Text> {
+  tables: List<Text> = [
+    "Statement for Dan", "Statement for Pia", "Statement for Mia", "Events relied on",
+    "What you pay", "How the balance is worked out",
+  ]
+  tables.flat_map(table => rows(tab, table))
+}
+
+test "Dan can go to $100 a paycheck after the deadline, and Mia stays covered" {
+  signed = open_signed(at_once)
+  expect offered(signed) == [gradually, at_once]
+  expect signed.is_checked(at_once) and not signed.is_checked(gradually)
+  before = statement_and_working(signed)
+
+  tab = choose_after(signed, 1, gradually)
+  if each(false, true) { tab.reload() }
+  expect tab.is_checked(gradually) and not tab.is_checked(at_once)
+  expect tab.is_visible("Signed on Mar 1, 2027.") and notice(tab) == changed_on("Mar 2")
+  expect rows(tab, "Statement for Mia")[0]
+    == "Medical | Not covered | Open PPO | Dec 31, 2026 | Birth of Mia"
+  expect statement_and_working(tab) == before
+  expect balance(tab) == "You owe a back premium of $315.00." and paychecks(tab) == paid_gradually
+}
+
+test "the line is printed, and the two choices and the reminder aren't" {
+  set_time_limit(120s)
+  tab = choose_after(open_signed(at_once), 1, gradually)
+  tab.resize(340, 700)
+  expect not tab.overflows_horizontally(css("html"))
+  for text in [gradually, at_once, print_again] { expect tab.is_visible(text) }
+  tab.set_printing(true)
+  for text in [gradually, at_once, print_again] { expect not tab.is_visible(text) }
+  expect tab.is_visible("Way of paying changed on Mar 2, 2027")
+}
+
+test "he can change his mind again, and the line gives the latest day" {
+  signed = open_signed(gradually)
+  signed.click(gradually)
+  expect notice(signed) == []
+  first = choose_after(signed, 2, at_once)
+  expect paychecks(first) == paid_at_once and notice(first) == changed_on("Mar 3")
+  second = choose_after(first, 1, gradually)
+  expect paychecks(second) == paid_gradually and notice(second) == changed_on("Mar 4")
+  expect second.is_visible("Signed on Mar 1, 2027.")
+}
+
+test "the paychecks are still worked out from the signing day, however late the change" {
+  tab = choose_after(open_signed(gradually), each(11, 19, 400), at_once)
+  expect balance(tab) == "You owe a back premium of $315.00." and paychecks(tab) == paid_at_once
+}
+
+test "a change just after midnight has the new date, before the page has noticed it" {
+  open_signed(at_once).close()
+  wait(14h + 59m + 30s)
+  tab = open_tab("/review")
+  wait(35s)
+  tab.click(gradually)
+  expect notice(tab) == changed_on("Mar 2")
+}
+
+test "the review of a draft offers no ways to pay" {
+  tab = open_owing_for_mia()
+  expect balance(tab) == "You owe a back premium of $315.00." and offered(tab) == []
+}
+
+test "nor does that of a signed form with a refund, or with no balance" {
+  (divorced, expected) = each(
+    ("2027-01-05", "You're due a refund of $194.00."),
+    ("2027-02-05", "This form has no balance to pay or refund."),
+  )
+  tab = open_with_couple()
+  hold(tab, "Open PPO", ["Pia"])
+  add_event(tab, "Divorce", date: divorced)
+  tick_all_and_sign(tab)
+  expect tab.is_visible("Signed on Mar 1, 2027.") and balance(tab) == expected
+  expect offered(tab) == [] and notice(tab) == []
+}
+
+test "two tabs follow each other's choice, and a question that was left open can't undo it" {
+  tab = open_signed(at_once)
+  other = open_tab("/review")
+  tab.click("Start my next form")
+  other.click(gradually)
+  tab.click("Yes, I handed it in")
+  expect tab.has_text(css("body"), "changed in another tab")
+  expect tab.is_checked(gradually) and paychecks(tab) == paid_gradually
+  tab.click(at_once)
+  expect other.is_checked(at_once) and paychecks(other) == paid_at_once
+}
+
+test "a form that was signed before this could be done opens, and its way can be changed" {
+  tab = open_tab("/review")
+  saved = `{"form":{"household":{"family":{"people":[{"id":1,"name":"Dan","relation":"employee","born":"1979-05-14"},{"id":2,"name":"Theo","relation":"child","born":"2026-12-27"}]},"current":{"medical":{"plan":"saver","dependents":[]},"dental":{"dependents":[]},"vision":{"dependents":[]}},"events":[{"id":3,"kind":"birth","date":"2026-12-27","named":[2]}],"lives_in_area":true},"wishes":{"entries":[{"event":3,"benefit":"medical","wish":{"plan":"keep","added":[2],"dropped":[]}}]},"repayment":"at_once","carried":[],"next_id":4},"signed_on":"2027-02-25"}`
+  tab.store(:local, "benefits-change-form", saved)
+  expect tab.is_checked(at_once) and notice(tab) == []
+  tab.click(gradually)
+  expect tab.is_visible("Signed on Feb 25, 2027.") and notice(tab) == changed_on("Mar 1")
+}
