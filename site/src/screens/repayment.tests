@@ -1,8 +1,8 @@
 // Changing how a signed form's back premium is paid. The figures are the ticket's.
 import test_tabs { BrowserTab, css, open_tab, wait }
 import ./steps {
-  add_event, balance, hold, open_owing_for_mia, open_with_couple, paychecks, reopen_after, rows,
-  tick_all_and_sign,
+  add_child, add_event, balance, hold, open_owing_for_mia, open_with_couple, paychecks,
+  reopen_after, rows, sign, start_next, tick_all_and_sign,
 }
 
 with test_tabs
@@ -144,4 +144,77 @@ test "a form that was signed before this could be done opens, and its way can be
   expect tab.is_checked(at_once) and notice(tab) == []
   tab.click(gradually)
   expect tab.is_visible("Signed on Feb 25, 2027.") and notice(tab) == changed_on("Mar 1")
+}
+
+// Dan changes his way of paying this many days after signing, and starts the next form on March 5.
+fn open_next_form(signed_for: Str, days: Int, changed_to: Str) -> BrowserTab {
+  tab = reopen_after(choose_after(open_signed(signed_for), days, changed_to), 4 - days)
+  start_next(tab)
+  tab
+}
+
+test "the next form carries the paychecks as they then stand, and has no line" {
+  (signed_for, days, changed_to, expected) =
+    each((at_once, 1, gradually, paid_gradually), (gradually, 2, at_once, paid_at_once))
+  tab = open_next_form(signed_for, days, changed_to)
+  expect balance(tab) == "This form has no balance to pay or refund."
+  expect notice(tab) == [] and offered(tab) == []
+  expect paychecks(tab) == expected.map(row => row.replace("Back premium", "From an earlier form"))
+}
+
+test "changing how the next form is paid leaves the amounts from an earlier form" {
+  signed = open_next_form(at_once, 1, gradually)
+  add_child(signed, "Leo", "2020-06-01")
+  add_event(signed, "Adoption", date: "2027-01-10", tick: ["Leo"])
+  for target in ["Changes", "Medical for Leo", "Dental Plus", "Dental for Pia", "Dental for Leo"] {
+    signed.click(target)
+  }
+
+  tick_all_and_sign(signed)
+  later: List<Text> = [
+    "Apr 15, 2027 | $284.75 | +$100.00 From an earlier form | $384.75",
+    "Apr 30, 2027 | $284.75 | +$15.00 From an earlier form | $299.75",
+    "May 15, 2027 | $284.75 | None | $284.75",
+    "May 31, 2027 | $284.75 | None | $284.75",
+  ]
+  expect balance(signed) == "You owe a back premium of $123.95." and notice(signed) == []
+  expect paychecks(signed)[2..] == later
+  expect paychecks(signed)[..2] == [
+    "Mar 15, 2027 | $284.75 | +$100.00 Back premium +$100.00 From an earlier form | $484.75",
+    "Mar 31, 2027 | $284.75 | +$23.95 Back premium +$100.00 From an earlier form | $408.70",
+  ]
+
+  tab = choose_after(signed, 1, at_once)
+  expect tab.is_visible("Signed on Mar 5, 2027.") and notice(tab) == changed_on("Mar 6")
+  expect paychecks(tab)[2..] == later
+  expect paychecks(tab)[..2] == [
+    "Mar 15, 2027 | $284.75 | +$123.95 Back premium +$100.00 From an earlier form | $508.70",
+    "Mar 31, 2027 | $284.75 | +$100.00 From an earlier form | $384.75",
+  ]
+}
+
+test "reopening keeps the latest choice and removes the line, which signing doesn't bring back" {
+  signed = open_with_couple()
+  add_child(signed, "Mia", "2027-02-01")
+  hold(signed, "Open PPO", ["Pia"])
+  add_event(signed, "Birth", tick: ["Mia"])
+  for target in ["Changes", "Medical for Mia"] { signed.click(target) }
+  tick_all_and_sign(signed)
+  tab = choose_after(signed, 1, at_once)
+  expect notice(tab) == changed_on("Mar 2")
+
+  for target in ["Reopen the form", "Reopen"] { tab.click(target) }
+  expect notice(tab) == [] and offered(tab) == []
+  expect paychecks(tab)[0] == "Mar 15, 2027 | $248.50 | +$155.00 Back premium | $403.50"
+  tab.click("Changes")
+  expect tab.is_checked(at_once)
+
+  tab.click("Review")
+  sign(tab, "Dan")
+  expect tab.is_visible("Confirm that you've seen that you owe a back premium of $155.00.")
+  tab.click("I understand that I owe a back premium of $155.00.")
+  sign(tab, "")
+  expect tab.is_visible("Type your name as it is on this form: Dan.")
+  sign(tab, "Dan")
+  expect tab.is_visible("Signed on Mar 2, 2027.") and notice(tab) == [] and tab.is_checked(at_once)
 }

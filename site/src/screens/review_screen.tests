@@ -196,3 +196,24 @@ test "so do those of invented forms where someone is dropped and put back on one
     found += 1
   }
 }
+
+test "so do those of invented forms whose way of paying is changed after signing" {
+  set_time_limit(120s)
+  var rng = random.new(2), found = 0
+  tab = open_tab("/review")
+  while found < 8 {
+    (filed, plain) = filed_before(edit rng, samples.day("2027-03-01"))
+    if filed.signed_on is none { continue }
+    tab.store(:local, "benefits-change-form", json.encode(filed))
+    is_owing = payroll_model.pay_for(plain).balance > 0
+    expect tab.is_visible("All at once") == is_owing
+    if not is_owing { continue }
+
+    tab.click("All at once")
+    var given = copy plain.given
+    given.form.set_repayment(:at_once)
+    expect_review(tab, Model(given), true)
+    expect tab.is_visible("Way of paying changed on Mar 1, 2027")
+    found += 1
+  }
+}
