@@ -65,6 +65,9 @@ pub view StagePage(stage: Stage, hint: Str, children: view()) {
     } else if stage != :review and state.signed_on is not none {
       <div class="card empty">
         <p>"You've signed this form, so it can't be changed unless you reopen it."</p>
+        if stage == :changes and state.can_change_repayment {
+          <p>"To change only how you pay, there's no need to reopen it. Do that on your statement."</p>
+        }
         <div class="row">
           <a class="button" href="/review">"See your statement"</a>
           <button on.click={state.reopen()}>"Reopen the form"</button>

@@ -110,6 +110,12 @@ view PayrollRules() {
       "If you've paid too little, that's a back premium, and you confirm its amount when you sign. From the payday that your form reaches, each paycheck takes {wording.money(installment)} of it, or what's left. You can choose to pay it all on that payday instead."
     </li>
     <li>
+      "After you sign, you can still change how you pay a back premium, under the balance on your statement. You keep your signature, your coverage and the amount that you confirmed, even if a deadline has passed, and you can change your mind again. The statement gives the day of the latest change, so print it again for the benefits office."
+    </li>
+    <li>
+      "When you change how you pay, your paychecks are still worked out from the day that you signed. So if payroll has begun taking the back premium, or is about to, call the benefits office first."
+    </li>
+    <li>
       "If you've paid too much, you get the whole refund on that payday. If it's more than the paycheck would take, you get money back."
     </li>
     <li>

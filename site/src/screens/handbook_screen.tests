@@ -29,8 +29,14 @@ test "the handbook says whose lost coverage or adoption counts" with test_tabs {
 test "the handbook explains the paychecks, with payroll's own numbers" with test_tabs {
   rules = open_tab("/handbook").texts(css(".payroll li")).join(" ")
   for words in [
-    "the 15th takes any odd cent", "at least 5 days after you sign", "take the old amount",
-    "each paycheck takes $100.00 of it", "the whole refund", "“From an earlier form”",
+    "the 15th takes any odd cent",
+    "at least 5 days after you sign",
+    "take the old amount",
+    "each paycheck takes $100.00 of it",
+    "the whole refund",
+    "“From an earlier form”",
+    "After you sign, you can still change how you pay",
+    "print it again for the benefits office",
   ] {
     expect rules.contains(words)
   }

@@ -107,6 +107,14 @@ test "a change just after midnight has the new date, before the page has noticed
   expect notice(tab) == changed_on("Mar 2")
 }
 
+test "step 4 of a signed form stays shut, and says where to change how to pay" {
+  tab = choose_after(open_signed(at_once), 1, gradually)
+  tab.click("Changes")
+  expect tab.count(css("input")) == 0 and tab.has_text(css(".empty"), "no need to reopen it")
+  tab.click("See your statement")
+  expect tab.is_checked(gradually)
+}
+
 test "the review of a draft offers no ways to pay" {
   tab = open_owing_for_mia()
   expect balance(tab) == "You owe a back premium of $315.00." and offered(tab) == []
@@ -123,6 +131,8 @@ test "nor does that of a signed form with a refund, or with no balance" {
   tick_all_and_sign(tab)
   expect tab.is_visible("Signed on Mar 1, 2027.") and balance(tab) == expected
   expect offered(tab) == [] and notice(tab) == []
+  tab.click("Changes")
+  expect not tab.has_text(css(".empty"), "no need to reopen it")
 }
 
 test "two tabs follow each other's choice, and a question that was left open can't undo it" {
