@@ -66,7 +66,9 @@ pub view StagePage(stage: Stage, hint: Str, children: view()) {
       <div class="card empty">
         <p>"You've signed this form, so it can't be changed unless you reopen it."</p>
         if stage == :changes and state.can_change_repayment {
-          <p>"To change only how you pay, there's no need to reopen it. Do that on your statement."</p>
+          <p>
+            "To change only how you pay, there's no need to reopen it. Do that on your statement."
+          </p>
         }
         <div class="row">
           <a class="button" href="/review">"See your statement"</a>

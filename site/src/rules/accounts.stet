@@ -66,6 +66,16 @@ pub proof fn next_form_keeps_every_paycheck(
   }
 }
 
+// Whichever way it's paid, a form has the same balance and reaches payroll on the same day. A
+// paycheck differs only in its part of the back premium.
+pub proof fn only_the_settlement_follows_the_way(one: Payroll, other: Payroll, payday: Payday) {
+  require one.history == other.history and one.carried == other.carried
+
+  spec (was, now) = (one.paycheck(payday), other.paycheck(payday))
+  claim one.reached == other.reached and one.balance == other.balance
+  claim now == Paycheck { ..was, settlement: now.settlement }
+}
+
 // What the paychecks take by the end of this month, apart from an earlier form's adjustments.
 spec fn taken_through(paid: Payroll, month: Month) -> Int {
   decreases month

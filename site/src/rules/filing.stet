@@ -65,6 +65,18 @@ pub fn Filing.change_repayment(edit self, repayment: Repayment, today: Date) {
   claim @form.household == old @form.household and @form.wishes == old @form.wishes
   claim @form.carried == old @form.carried
 
+  // However much later the form is opened, nobody's coverage has changed, and nor has what's owed.
+  claim every later: Date { @history(later) == (old self).history(later) }
+  claim every later: Date {
+    Statement(@history(later)) == Statement((old self).history(later))
+  }
+
+  claim every later: Date {
+    if @payroll(later) returns now and (old self).payroll(later) returns was {
+      now.balance == was.balance and now.reached == was.reached
+    }
+  }
+
   if not @can_change_repayment() or repayment == @form.repayment { return }
   @form.set_repayment(repayment)
   @repayment_changed_on = today
