@@ -123,7 +123,8 @@ These are proved for every family, every set of choices and every day.
 7. Signing succeeds just when it's given the form's statement and paychecks for that day, there's a change to sign
    for, each loss up to a year ahead has been acknowledged, **any back premium's exact amount has been ticked,** the
    name is the employee's, and no entries conflict (see below). The statement and the paychecks are then the same on
-   every later day. Any edit that changes the form removes the signature.
+   every later day, unless the way of paying is changed as in 17. **Any other edit that changes the form removes the
+   signature.**
    From its first change under an entered event, what's signed covers no dependent before they're born. Nor does
    it cover a spouse before a wedding that's in time, or one whose wedding is still to come.
 8. **Each listed change and loss is real, and is listed once.** A change goes from the person's plan on the
@@ -153,6 +154,11 @@ These are proved for every family, every set of choices and every day.
 16. **Starting the next form changes no paycheck's total,** from that day on, unless an event on the new form has
     changed something by the end of that paycheck's month. That includes what earlier forms left. The new form has
     $100 a paycheck chosen.
+17. **Changing how a signed form is paid never changes anyone's coverage, the back premium or the signing day,**
+    however much later the form is opened. Each paycheck keeps its premium and any earlier form's adjustment, and
+    14 to 16 hold for the new way. The choice and its day are recorded just when the form is signed, has a back
+    premium and was being paid the other way. Otherwise nothing changes. A draft never has such a day, and nor does
+    a form that has just been signed.
 
 The claims are in site/src/rules, on the functions and types that they're about, and in these files:
 
@@ -168,15 +174,16 @@ The claims are in site/src/rules, on the functions and types that they're about,
 **Where the proofs stop.** They begin with a form and a date, and end with the lists and prices that a view
 is given. They cover calls that return, and don't rule out a panic. They take the current coverage and the amounts
 in the price list as given. The sums in 14 and 16 are for a form that has its employee, as any with a review does.
+They're about the paychecks that the form works out, and not what payroll really took before a late change of way.
 
 **Only tested:**
 - All that the page draws. The review is read back on 120 invented forms, both drafts and signed, and its
   names, dates, tiers and prices are compared with [a plain model](site/src/rules/model.tests) that has its
   own rules and prices. The statement itself is compared with that model on many more. The balance, its working
   and the paychecks are compared in both ways with [a plain model of payroll](site/src/rules/payroll_model.tests).
-- The rows of the working, and that the list of paychecks ends no later than it should. That no edit changes an
-  earlier form's adjustments, that erasing removes them, and that the tick for a back premium goes when its amount
-  changes. That old saved forms still open.
+- The rows of the working, that they're the same either way of paying, and that the list of paychecks ends no later
+  than it should. That no edit changes an earlier form's adjustments, that erasing removes them, and that the tick for
+  a back premium goes when its amount changes. That old saved forms still open.
 - That the page passes the rules the right date, ticks and name, and that each click is saved as the right
   choice under the right event.
 - That each plan's tile has the price of choosing it, and that a divorce has to name the spouse.
@@ -190,8 +197,8 @@ in the price list as given. The sums in 14 and 16 are for a form that has its em
   compared, that a valid person or event is accepted, and saving.
 
 **Checked at run time:** a saved form is checked each time that it's read. If its ids clash, it has an entered
-26th birthday, or its family doesn't begin with its one employee, the page says that it couldn't be read. It's
-proved that the form's own edits never make such a form.
+26th birthday, its family doesn't begin with its one employee, or it's a draft with a day on which the way of paying
+changed, the page says that it couldn't be read. It's proved that the form's own edits never make such a form.
 
 ## Other rules that a user would notice
 
