@@ -101,64 +101,97 @@ or when the wedding was.
 
 ## The rules, and what's proved
 
-These are proved for every family, every set of choices and every day.
+The numbered rules are proved for every family, every set of choices and every day. For a signed form, "today" is
+its signing day.
 
-1. **Every change names a life event that permits it, and whose deadline hasn't passed.** A draft is judged as
-   of today, and a signed form as of its signing day. If anyone's plan differs between two days, the
-   statement has a change for them in between.
+**Each form takes its current coverage on trust.** It assumes that the family has always had what's ticked in step 2,
+and that payroll has charged just for that. So these rules hold for what the form works out, which can differ from
+what really happened:
+- Unticking someone in step 2, or reopening a form after a deadline, can take coverage away with no listed loss.
+- A next form whose event reaches back before the last form's changes can have the wrong people and prices for
+  those days. It can miss a loss, and charge or refund the wrong amount.
+- Nothing proves that a back premium is charged only once. It can be charged again if an event is entered again on
+  the next form, or if a form is reopened or its way of paying is changed after payroll has acted. Such a late change
+  can also drop part of what's owed.
+
+[REVIEWS.md](REVIEWS.md) has cases of these.
+
+### Coverage
+
+1. **Every change names a life event that permits it, and whose deadline hasn't passed.** A 26th birthday counts as
+   an event, and has no deadline. If anyone's plan differs between two days, the statement has a change for them
+   in between.
 2. **The price tier matches the people covered.** The price table's rows are in order, and every day up to the
    end of the tables falls in one. That row has the day's plans, each at the price of the tier that fits
    those who are on it, and its total is their sum.
-3. **Nobody loses coverage without being listed.** Whoever has a benefit on one day and not on a later
-   one is in one of the review's two lists of losses, with that benefit and a date in between.
-4. No child is covered after the month of their 26th birthday. Nobody whom a divorce names is covered after
-   its month, if it's reported in time, except a stepchild whom the employee has adopted since.
-5. **The statement holds what was asked for, and no more.** Each event that's in time opens just the choices
-   that the handbook gives it, and grants those that were asked for under it. Unasked, it only drops those
-   whose eligibility it ends, or puts a family that has left the HMO's area on the PPO. Nobody is added
-   before they're born or join the family. A baby who's asked for within 60 days is covered on the day
-   of birth, if the employee keeps a plan and no divorce by then names the baby. So is an adopted child who's
-   within the age limit, on the day of placement, even after a divorce.
-6. Someone on the current coverage can't be deleted from the family, short of erasing the whole form.
-7. Signing succeeds just when it's given the form's statement and paychecks for that day, there's a change to sign
-   for, each loss up to a year ahead has been acknowledged, **any back premium's exact amount has been ticked,** the
-   name is the employee's, and no entries conflict (see below). The statement and the paychecks are then the same on
-   every later day, unless the way of paying is changed as in 17. **Any other edit that changes the form removes the
-   signature.**
-   From its first change under an entered event, what's signed covers no dependent before they're born. Nor does
-   it cover a spouse before a wedding that's in time, or one whose wedding is still to come.
+3. **Nobody loses coverage without being listed.** If the form gives someone a benefit on one day and not on a
+   later one, the review lists that loss, with a date in between.
+4. **Coverage ends with eligibility.** No child is covered after the month of their 26th birthday. If a divorce is
+   reported in time, nobody whom it names is covered after its month, except a stepchild whom the employee has
+   adopted since.
+5. **The statement holds what was asked for, and no more.**
+   - Each event that's in time opens just the choices that the handbook gives it, and grants those that were asked for.
+   - Unasked, an event only drops those whose eligibility it ends, or moves a family that has left the county from
+     the HMO to the PPO.
+   - Nobody is added before they're born or join the family.
+   - A baby who's asked for within 60 days is covered on the day of birth, unless a divorce by then names the baby.
+     An adopted child within the age limit is covered on the day of placement in the same way, even after a divorce.
+     Both assume that the employee already has a plan, and doesn't cancel it.
+6. **Someone who's ticked in step 2 can't be removed in step 1.**
+7. **A form can be signed just when all of these hold:**
+   - The statement and the paychecks that were shown are today's, and there's a change to sign for.
+   - Each loss up to a year ahead has been ticked, and so has any back premium's exact amount.
+   - The name is the employee's, and no entries conflict (see "Other rules" below).
+
+   What's signed is then the same on every later day, unless the way of paying is changed as in 17. **Any other edit
+   that changes the form removes the signature.** From its first change under an entered event, a signed form covers
+   no dependent before they're born. Nor does it cover a spouse before their wedding, if that's on this form, and is
+   in time or still to come.
 8. **Each listed change and loss is real, and is listed once.** A change goes from the person's plan on the
    day before to a different one on its own day, and whoever is told of a loss is without that benefit on
-   its day. The exception is another change to that person's benefit on the same day, which is listed too.
+   its day. The exception is when two events change one person's benefit on the same day. Both are then listed, even
+   if they cancel out.
 9. **The review's tables leave out nothing but distant birthdays.** They have every change that starts by
    their end, and each event behind those, once. Any later change or loss is a child turning 26.
-10. **Nobody joins a plan on an event that's only planned.** A newcomer who isn't on it already isn't added until
-    a birth, an adoption or a wedding that names them has happened, on this form or an earlier one. No event puts a
-    family on the HMO if it lives outside the county today, and such a family is warned if the form leaves it on the HMO.
-11. A correction to a person or an event is refused if that entry has changed since, as from another tab.
+10. **Nobody joins a plan on an event that's only planned.** Someone who comes into the family by a birth, an adoption
+    or a wedding on this form isn't added until it has happened. No event puts a family on the HMO if it lives outside
+    the county today, and such a family is warned if the form leaves it on the HMO.
+11. **A correction to a person or an event is refused if another tab has changed that entry meanwhile.**
 12. **Lost coverage that names only people who aren't eligible changes nothing,** whatever was chosen under it. It
     opens its choices just when it names the employee, or someone who's eligible on the day that its changes start.
     Nor does an adoption change anything if it names nobody within the age limit on its day.
 13. **Starting the next form changes nobody's coverage or price,** on that day or any later one, until an event on
-    the new form does. It's refused just while the form is unsigned, or a signed change under an entered event has yet
-    to start, and the day that it names is the last such start. Only someone whom a divorce names leaves the family,
-    and never one who's covered or has an adoption. No event dated up to the signing day stays, except a late divorce.
-14. **Apart from an earlier form's adjustments, paychecks past and listed add up to their months' premiums,** to the
-    cent. A month's premium is the average of its days' totals, rounded halves up. The balance is what all the paydays
-    before the form reaches payroll should have taken, less their old amounts, and the working adds up to it. No
-    paycheck differs from its old amount, other than by an earlier form's adjustment, unless an entered event has
-    changed something by the end of its month.
-15. **No paycheck takes over $100 of this form's back premium, unless the employee chose that.** From the payday
-    that the form reaches, each takes $100 or what's left. A refund, or a back premium that's paid at once, falls
-    whole on that payday. Paydays less than five days away take the old amount, and none of the balance.
+    the new form does.
+    - It's refused just while the form is unsigned, or a signed change under an entered event has yet to start. The
+      refusal names the day on which the last such change starts.
+    - Only someone whom a divorce names leaves the family, and never one who's covered or has an adoption.
+    - No event dated up to the signing day stays, except a late divorce.
+
+### Money
+
+14. **A form's paychecks add up to their months' premiums,** to the cent. That counts the listed paychecks and the
+    past ones at their old amounts, and leaves out an earlier form's adjustments.
+    - A month's premium is the average of its days' totals, rounded halves up.
+    - The balance is what the paydays before the form reaches payroll should have taken, less their old amounts. The
+      working adds up to it.
+    - Apart from those adjustments, a paycheck keeps its old amount unless an entered event has changed something by
+      the end of its month.
+15. **No paycheck takes over $100 of this form's back premium, unless the employee chose that.** An earlier form's
+    adjustment comes on top.
+    - From the payday that the form reaches, each takes $100 or what's left. A refund, or a back premium that's paid
+      at once, falls whole on that payday.
+    - Paydays less than five days after signing take the old amount, and none of the balance.
 16. **Starting the next form changes no paycheck's total,** from that day on, unless an event on the new form has
     changed something by the end of that paycheck's month. That includes what earlier forms left. The new form has
     $100 a paycheck chosen.
 17. **Changing how a signed form is paid never changes anyone's coverage, the back premium or the signing day,**
-    however much later the form is opened. Each paycheck keeps its premium and any earlier form's adjustment, and
-    14 to 16 hold for the new way. The choice and its day are recorded just when the form is signed, has a back
-    premium and was being paid the other way. Otherwise nothing changes. A draft never has such a day, and nor does
-    a form that has just been signed.
+    however much later the form is opened.
+    - Each paycheck keeps its premium and any earlier form's adjustment. The back premium is shared out as if the new
+      way had been chosen at signing, even over paydays that have passed.
+    - The choice and its day are recorded just when the form is signed, has a back premium and was being paid the
+      other way. Otherwise nothing changes. A draft never has such a day, and nor does a form that has just been signed.
+
+### Where the claims are, and where they stop
 
 The claims are in site/src/rules, on the functions and types that they're about, and in these files:
 
@@ -171,10 +204,9 @@ The claims are in site/src/rules, on the functions and types that they're about,
 | [accounts.stet](site/src/rules/accounts.stet) | The paychecks, set beside their months' premiums and the next form's paychecks |
 | [harms.stet](site/src/rules/harms.stet) | No baby or adopted child is turned away, and nobody is added or dropped unasked, whatever the handbook says |
 
-**Where the proofs stop.** They begin with a form and a date, and end with the lists and prices that a view
-is given. They cover calls that return, and don't rule out a panic. They take the current coverage and the amounts
-in the price list as given. The sums in 14 and 16 are for a form that has its employee, as any with a review does.
-They're about the paychecks that the form works out, and not what payroll really took before a late change of way.
+The proofs begin with a form and a date, and end with the lists and prices that a view is given. They cover calls
+that return, and don't rule out a panic. The sums in 14 and 16 are for a form that has its employee, as any with a
+review does.
 
 **Only tested:**
 - All that the page draws. The review is read back on 120 invented forms, both drafts and signed, and its
@@ -189,8 +221,8 @@ They're about the paychecks that the form works out, and not what payroll really
 - That each plan's tile has the price of choosing it, and that a divorce has to name the spouse.
 - That a yes to erasing, removing, reopening or starting the next form does nothing if another tab has changed the
   form meanwhile.
-- That the next form has the right address, keeps the later events, their choices and a late divorce, and leaves out
-  a former spouse. Invented forms are carried forward to test this.
+- That the next form has the right address, keeps the later events, their choices and a late divorce, remembers which
+  children have already joined the family, and leaves out a former spouse. Invented forms are carried forward to test this.
 - The amounts in the price list, the order of the changes and losses, and the remarks that a change is
   replaced or a loss restored that day.
 - The timeline, the other cautions (the one about moving back too), the checks on what's typed, how names are
