@@ -64,3 +64,55 @@ README.md names each of these gaps, and each can hurt someone. The worst is firs
 5. **A loss can be listed for coverage that never began.** Dan alone is on the PPO. Pia loses other coverage on Feb 5
    and is added, and then gains some on Feb 20 and is dropped. Both start on Mar 1. The signed review says "Pia loses
    medical coverage after Feb 28, 2027", though she never has it.
+
+## January 8, 2027, at c3b1ec9, a second look
+
+**No new bug, and six more gaps for the owner to decide.** The code hasn't changed since the review above, so its bug
+and its five gaps still stand.
+
+I drove the released site in Chromium, looking where that review didn't. These all came out right:
+- 400 random drafts, many dated near a leap day, a year's end or payroll's five-day limit. Their changes, losses, totals,
+  balances and paychecks matched a model that I wrote for the purpose.
+- Forms signed in three older builds and opened in this one, a saved form cut short, going offline, the Back button
+  after another tab's change, and signing just after a deadline's midnight.
+- Double-clicking Remove and holding Enter on it, printing in dark mode, five other browser languages, and long,
+  Hebrew or HTML-like names on a phone. With 32 people and 28 events, step 4 and the review each open in under 3 seconds.
+
+### For the owner to decide
+
+README.md names each of these gaps. The worst is first. Dates are in 2027, and Dan and Pia are on the Open PPO, unless a
+case says otherwise.
+
+1. **Two clicks in step 2 take the family off a next form, with no listed loss.** Dan signs on Mar 1 to add Mia, born
+   on Dec 31, 2026, and starts his next form on Mar 5. In step 2 he clicks "No medical plan", and then "Open PPO" again.
+   That unticks Pia and Mia, and so does passing over it with the arrow keys. He then signs for the Saver HDHP, under a
+   move out on Mar 2. The review says "Nobody loses coverage in the next year", has both of them as not covered, and
+   drops his premium from $248.50 a paycheck to $74.00 before the change starts. Should the next form warn when step 2
+   no longer matches what was signed?
+2. **The page's own wait leads into gap 1 above, with events entered in their right order.** Dan and Pia are on the HMO,
+   and move out on Mar 2. He signs on Mar 3, for the PPO from Apr 1. Mia is born on Mar 10, and the page won't start his
+   next form until Apr 1. That form puts her on the PPO from Mar 10, while her parents were on the HMO, and takes
+   $110.00 with no warning. One form with both events gives her the HMO for March, for $75.23.
+3. **A divorce on a next form leaves a stepchild covered.** Dan, alone on the PPO, marries Pia on Feb 10 and adds her and
+   her daughter Wren. On his next form he signs for a divorce on Sep 5, in which only Pia is ticked to begin with. Wren
+   stays covered, and he pays $281.00 a month in place of $148.00, with no warning. One form with both events won't be signed.
+4. **A spouse can be covered before the wedding.** Dan, alone on the PPO, marries Pia on Feb 10 and signs on Mar 1 to add
+   her. On his next form he enters Mia's birth on Jan 10, and signs for Dental Basic for Pia from that day. On one form
+   she's "Not yet family". It can also happen on one form, if she's ticked in step 2 and the wedding is past its deadline.
+   With a wedding on Jan 20 and a birth on Jan 5, he signs on Mar 1 to move her to the Saver HDHP from Jan 5.
+5. **"Start over" forgets what an earlier form still takes, and doesn't say so.** The next form in gap 1 here carries
+   $315.00. The question names only "the family, the events and the choices". If Dan erases the form and enters the same
+   family, Mar 15 shows $248.50, though payroll will take $348.50.
+6. **A signed statement can say more than really happened.** If the device's date is set back from Mar 20 to Mar 1, a
+   birth on Dec 31, 2026 can be signed for, and shows no sign of being late. And a form that was signed for that birth
+   before there were paychecks now shows a back premium of $315.00, above a signature that never agreed to it.
+
+### Too small to call bugs
+
+- **A tick outlasts its sentence.** Dan ticks "Pia loses medical coverage after Feb 28, 2027, but another event restores
+  medical with no gap". In another tab he unticks her under that other event. The first tab now shows a real loss,
+  already ticked, and signs.
+- **Two forms can differ from one by a cent.** On the HMO, Mia is born on Mar 4, and Leo is adopted on Mar 8 with a switch
+  to the PPO. Signed on Mar 10, March takes $449.93 over two forms, and $449.94 on one.
+- **A pasted name can spoil its line among the losses.** One that begins with U+202E turns the whole sentence backwards,
+  and U+2800 alone is accepted and shows as no name.
