@@ -93,9 +93,63 @@ test "he can change his mind again, and the line gives the latest day" {
   expect second.is_visible("Signed on Mar 1, 2027.")
 }
 
-test "the paychecks are still worked out from the signing day, however late the change" {
-  tab = choose_after(open_signed(gradually), each(11, 19, 400), at_once)
-  expect balance(tab) == "You owe a back premium of $315.00." and paychecks(tab) == paid_at_once
+test "a change leaves a payday that's past or under five days away, and shares out what's left" {
+  set_time_limit(120s)
+  days = each(10, 19)
+  changed = choose_after(open_signed(gradually), days, at_once)
+  expected: List<Text> = [
+    "Mar 15, 2027 | $248.50 | +$100.00 Back premium | $348.50",
+    "Mar 31, 2027 | $248.50 | +$215.00 Back premium | $463.50",
+    "Apr 15, 2027 | $248.50 | None | $248.50",
+    "Apr 30, 2027 | $248.50 | None | $248.50",
+  ]
+  expect balance(changed) == "You owe a back premium of $315.00." and paychecks(changed) == expected
+
+  // This is March 20.
+  tab = reopen_after(changed, 19 - days)
+  expect paychecks(tab) == expected
+  start_next(tab)
+  expect paychecks(tab)[0] == "Mar 31, 2027 | $248.50 | +$215.00 From an earlier form | $463.50"
+}
+
+test "a change reaches a payday that's just five days away" {
+  expect paychecks(choose_after(open_signed(gradually), 9, at_once)) == paid_at_once
+}
+
+test "the two ways aren't offered once it's too late to change the paycheck that takes it all" {
+  set_time_limit(120s)
+  early = reopen_after(open_signed(at_once), 9)
+  expect offered(early) == [gradually, at_once]
+  late = reopen_after(early, 1)
+  expect offered(late) == [] and paychecks(late) == paid_at_once
+
+  // This is March 20.
+  tab = reopen_after(late, 9)
+  expect offered(tab) == [] and paychecks(tab) == paid_at_once
+  tab.click("Changes")
+  expect not tab.has_text(css(".empty"), "no need to reopen it")
+  start_next(tab)
+  expect paychecks(tab) == paid_at_once[1..]
+}
+
+test "each of several changes reaches its own paydays, and the line outlasts the choice" {
+  set_time_limit(120s)
+  changed = choose_after(choose_after(open_signed(at_once), 9, gradually), 17, at_once)
+  expect notice(changed) == changed_on("Mar 27")
+  expect paychecks(changed) == [
+    "Mar 15, 2027 | $248.50 | +$100.00 Back premium | $348.50",
+    "Mar 31, 2027 | $248.50 | +$100.00 Back premium | $348.50",
+    "Apr 15, 2027 | $248.50 | +$115.00 Back premium | $363.50",
+    "Apr 30, 2027 | $248.50 | None | $248.50",
+    "May 15, 2027 | $248.50 | None | $248.50",
+    "May 31, 2027 | $248.50 | None | $248.50",
+  ]
+
+  // These are April 10 and April 11.
+  early = reopen_after(changed, 14)
+  expect offered(early) == [gradually, at_once]
+  late = reopen_after(early, 1)
+  expect offered(late) == [] and notice(late) == changed_on("Mar 27")
 }
 
 test "a change just after midnight has the new date, before the page has noticed it" {
@@ -173,6 +227,7 @@ test "the next form carries the paychecks as they then stand, and has no line" {
 }
 
 test "changing how the next form is paid leaves the amounts from an earlier form" {
+  set_time_limit(120s)
   signed = open_next_form(at_once, 1, gradually)
   add_child(signed, "Leo", "2020-06-01")
   add_event(signed, "Adoption", date: "2027-01-10", tick: ["Leo"])
