@@ -7,6 +7,7 @@ import ./family { name_key }
 import ./form { Form }
 import ./harms
 import ./history { History }
+import ./paydays { Payday }
 import ./payroll { Paycheck, Payroll, Repayment }
 import ./plans { Usd }
 import ./statement { Loss, Statement }
@@ -74,6 +75,15 @@ pub fn Filing.change_repayment(edit self, repayment: Repayment, today: Date) {
   claim every later: Date {
     if @payroll(later) returns now and (old self).payroll(later) returns was {
       now.balance == was.balance and now.reached == was.reached
+    }
+  }
+
+  // No paycheck that's past or under five days away changes.
+  claim every payday: Payday {
+    if time.days_between(today, paydays.date_of(payday)) < 5
+        and @payroll(today) returns now
+        and (old self).payroll(today) returns was {
+      now.paycheck(payday) == was.paycheck(payday)
     }
   }
 

@@ -1,3 +1,6 @@
+import random
+import ./invented { days_from, invent }
+import ./payroll_model
 import ./plans { Plan }
 import ./samples { dan, day, full_consent, theo }
 
@@ -94,6 +97,33 @@ test "changing how a signed form is paid keeps the signature, the baby and the b
   expect adds_theo(filed, today) and filed.payroll(day(today)).balance == 116.71
   expect settlements(signed_in_time(), today) == [100.00, 16.71]
   expect settlements(filed, today) == [116.71]
+}
+
+fn shares_of(filed: Filing, today: Date) -> List<(Date, Int)> {
+  taking = filed.payroll(today).listed().filter(it => it.settlement != 0)
+  taking.map(it => (it.payday, it.settlement.units))
+}
+
+// The days may run backward, as a device's clock can.
+test "however often the way changes, the paychecks take the back premium once" (seed: u32) {
+  set_time_limit(120s)
+  var rng = random.new(seed), today = days_from(day("2027-01-01"), rng.below(730))
+  var filed = Filing()
+  while filed.payroll(today).balance <= 100.00 {
+    given = invent(edit rng, today)
+    filed = Filing { form: given.form, signed_on: today }
+  }
+
+  owed = filed.payroll(today).balance.units
+  var expected = shares_of(filed, today)
+  for _ in 0..8 {
+    today = days_from(today, rng.between(-3, 12))
+    way: Repayment = if rng.chance(0.5) { :at_once } else { :installments }
+    filed.change_repayment(way, today)
+    filed = json.decode<Filing>(json.encode(filed))
+    expected = payroll_model.reshared(expected, way, today)
+    expect shares_of(filed, today) == expected and expected.sum(it => it.1) == owed
+  }
 }
 
 test "choosing the present way isn't a change, but going back is" {

@@ -4,6 +4,7 @@ import time { Date }
 import ./form { Form }
 import ./invented { Invented, days_from }
 import ./model { Model }
+import ./payroll { Repayment }
 
 // The amounts are in cents.
 pub data Earlier { payday: Date, old_amount: Int, right_amount: Int }
@@ -44,6 +45,27 @@ pub fn pay_for(plain: Model) -> Pay {
   }
 
   pay
+}
+
+// What each payday takes of a back premium, once the way of paying is changed on this day. Those
+// that take none are left out.
+pub fn reshared(shares: [(Date, Int)], way: Repayment, day: Date) -> List<(Date, Int)> {
+  var kept = List<(Date, Int)>(), left = shares.sum(it => it.1), payday = shares[0].0
+  while left > 0 {
+    share = if payday < days_from(day, 5) {
+      shares[kept.size].1
+    } else if way == :at_once {
+      left
+    } else {
+      min(left, 100_00)
+    }
+
+    kept.push((payday, share))
+    left -= share
+    payday = payday_after(payday)
+  }
+
+  kept
 }
 
 // What any payday from today on takes, even one beyond the list.
