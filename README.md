@@ -19,11 +19,6 @@ carries it forward.
 
 ## Questions that the brief leaves open
 
-- **Is it ever too late to change the way of paying?** No limit was given, so there's none, and the paychecks are
-  worked out from the signing day as if the new way had been chosen then. That's wrong once payroll has acted on the
-  old way. If Mar 15 took all of $315, and $100 a paycheck is chosen on Mar 20, the review and the next form show
-  $215 still to take. The other way round, they show nothing left, though $215 is. The handbook says to call the
-  benefits office in that case.
 - **Is aging out a change that needs an event?** Here the 26th birthday is its event. Nobody has to
   enter it, and it has no deadline.
 - **When does a deadline stop mattering?** When the form is signed. A draft loses a change the day after
@@ -69,8 +64,11 @@ For a signed form, "today" is its signing day in all of these.
 
 - The review of a signed form with a back premium offers the two ways to pay, under the balance. Step 4 stays shut,
   and points there. A draft's review doesn't offer them, and nor does one with a refund or no balance.
-- Choosing the other way keeps the signature and its day, and takes no name or tick. The choice is saved, and the
-  paychecks follow it. The coverage, the balance, its working and an earlier form's adjustments stay as they were.
+- Choosing the other way keeps the signature and its day, and takes no name or tick. The choice is saved. The
+  coverage, the balance, its working and an earlier form's adjustments stay as they were.
+- Each change reaches only the paydays that are five or more days after it, by the device's date, and shares out
+  what's left by then. Once those paydays have none of the back premium, the choice isn't offered, though the line
+  below stays. A change that was saved before this rule keeps the figures that it had.
 - The review then says "Way of paying changed on", with the device's date at the latest change, even if that went
   back to the way that was signed for. That line prints. The two choices, and a reminder to print the form again for
   the benefits office, are only on the screen.
@@ -111,8 +109,7 @@ what really happened:
 - A next form whose event reaches back before the last form's changes can have the wrong people and prices for
   those days. It can miss a loss, and charge or refund the wrong amount.
 - Nothing proves that a back premium is charged only once. It can be charged again if an event is entered again on
-  the next form, or if a form is reopened or its way of paying is changed after payroll has acted. Such a late change
-  can also drop part of what's owed.
+  the next form, or if a form is reopened after payroll has acted.
 
 [REVIEWS.md](REVIEWS.md) has cases of these.
 
@@ -186,10 +183,10 @@ what really happened:
     $100 a paycheck chosen.
 17. **Changing how a signed form is paid never changes anyone's coverage, the back premium or the signing day,**
     however much later the form is opened.
-    - Each paycheck keeps its premium and any earlier form's adjustment. The back premium is shared out as if the new
-      way had been chosen at signing, even over paydays that have passed.
-    - The choice and its day are recorded just when the form is signed, has a back premium and was being paid the
-      other way. Otherwise nothing changes. A draft never has such a day, and nor does a form that has just been signed.
+    - No paycheck that's past or under five days away changes. The others keep their premiums and any earlier form's
+      adjustments. With 14, that means that the back premium is taken exactly once, however often the way changes.
+    - The choice and its day are recorded just when the choice is offered and the form was being paid the other
+      way. Otherwise nothing changes. A draft never has such a day, and nor does a form that has just been signed.
 
 ### Where the claims are, and where they stop
 

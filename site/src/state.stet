@@ -19,7 +19,7 @@ pub var today = local_date()
 pub live form = @saved.value.form
 pub live is_unreadable = @saved.is_unreadable
 pub live signed_on = @saved.value.signed_on
-pub live can_change_repayment = @saved.value.can_change_repayment()
+pub live can_change_repayment = @saved.value.can_change_repayment(@today)
 pub live repayment_changed_on = @saved.value.repayment_changed_on
 pub live household = @form.household
 pub live family = @household.family

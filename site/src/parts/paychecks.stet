@@ -19,11 +19,14 @@ fn how_it_is_settled(paid: Payroll, is_signed: Bool) -> Text {
   arrival = "{subject} reaches payroll on {locale.date(paydays.date_of(paid.reached))}."
   if paid.balance == 0 { return arrival }
   if paid.balance < 0 { return "{arrival} That paycheck gives you the whole refund." }
-  if paid.repayment == :at_once {
+  gradually = "From then on, each paycheck takes {wording.money(installment)} of the back premium"
+  if paid.repayment == :installments { return "{arrival} {gradually}, or what's left." }
+  if paid.fixed_installments == 0 {
     return "{arrival} That paycheck takes the whole back premium, as you chose."
   }
 
-  "{arrival} From then on, each paycheck takes {wording.money(installment)} of the back premium, or what's left."
+  last = locale.date(paydays.date_of(paid.reached + paid.fixed_installments))
+  "{arrival} {gradually}, until the one on {last} takes all that's left, as you chose."
 }
 
 pub view Paychecks() {
@@ -34,7 +37,11 @@ pub view Paychecks() {
     </div>
     if state.can_change_repayment {
       <div class="screen-only">
-        <RepaymentPicker paid={state.payroll} on.choose={state.change_repayment(value)}/>
+        <RepaymentPicker
+          paid={state.payroll}
+          today={state.today}
+          on.choose={state.change_repayment(value)}
+        />
       </div>
     }
     if state.repayment_changed_on is some(day) {

@@ -1,5 +1,6 @@
 // The two ways to pay a back premium.
 import locale
+import time { Date }
 import ../rules/paydays
 import ../rules/payroll { Payroll, Repayment, installment }
 import ../wording
@@ -11,11 +12,13 @@ fn label_for(repayment: Repayment) -> Text {
   }
 }
 
-pub view RepaymentPicker(paid: Payroll, on.choose: Repayment) {
-  payday = locale.date(paydays.date_of(paid.reached))
+pub view RepaymentPicker(paid: Payroll, today: Date, on.choose: Repayment) {
+  first = paid.reached_by_choice(today)
+  what = if first == paid.reached { "it" } else { "what's left" }
+  payday = locale.date(paydays.date_of(first))
 
   <fieldset>
-    <legend>"How to pay it, " <span class="whole">"starting {payday}"</span></legend>
+    <legend>"How to pay {what}, " <span class="whole">"starting {payday}"</span></legend>
     for repayment in Repayment.all {
       <label>
         <input

@@ -17,8 +17,12 @@ pub type Filing {
   pub readonly signed_on: Date? = none,
   // The last day on which the way of paying was changed under this signature.
   pub readonly repayment_changed_on: Date? = none,
+  // How many paychecks that change came too late for. They all took $100, since after one that
+  // takes it all there's nothing to change.
+  fixed_installments: Size = 0,
 }
   claim @signed_on is not none or @repayment_changed_on is none
+  claim @repayment_changed_on is not none or @fixed_installments == 0
 
 pub Filing is Json
 
@@ -36,7 +40,7 @@ pub fn Filing.payroll(self, today: Date) -> Payroll {
   claim result.history == @history(today)
   claim result.repayment == @form.repayment and result.carried == @form.carried
 
-  Payroll(@history(today), @form.repayment, @form.carried)
+  Payroll(@history(today), @form.repayment, @form.carried, fixed_installments: @fixed_installments)
 }
 
 // Any edit removes the signature. Only `change_repayment` can change a form and keep it.
@@ -49,14 +53,21 @@ pub fn Filing.update(edit self, take edited: Form) {
   if edited != @form { self = Filing { form: edited } }
 }
 
-pub fn Filing.can_change_repayment(self) -> Bool {
-  @signed_on is some(day) and @payroll(day).balance > 0
+pub fn Filing.can_change_repayment(self, today: Date) -> Bool {
+  claim result
+    == (@signed_on is not none and any payday: Payday {
+      time.days_between(today, paydays.date_of(payday)) >= 5
+        and @payroll(today).paycheck(payday).settlement > 0
+    })
+
+  if @signed_on is none { return false }
+  paid = @payroll(today)
+  paid.balance > 0 and paid.settled_before(paid.reached_by_choice(today)) < paid.balance
 }
 
 // This does nothing unless the form offers the choice, since another tab may have just reopened it.
 pub fn Filing.change_repayment(edit self, repayment: Repayment, today: Date) {
-  spec is_offered = old @signed_on is not none and (old self).payroll(today).balance > 0
-  claim if is_offered and repayment != old @form.repayment {
+  claim if (old self).can_change_repayment(today) and repayment != old @form.repayment {
     @form.repayment == repayment and @repayment_changed_on == today
   } else {
     identical(self, old self)
@@ -87,9 +98,11 @@ pub fn Filing.change_repayment(edit self, repayment: Repayment, today: Date) {
     }
   }
 
-  if not @can_change_repayment() or repayment == @form.repayment { return }
+  if not @can_change_repayment(today) or repayment == @form.repayment { return }
+  paid = @payroll(today)
   @form.set_repayment(repayment)
   @repayment_changed_on = today
+  @fixed_installments = paid.reached_by_choice(today) - paid.reached
 }
 
 pub fn Filing.withdraw_signature(edit self) {
@@ -97,6 +110,7 @@ pub fn Filing.withdraw_signature(edit self) {
 
   @signed_on = none
   @repayment_changed_on = none
+  @fixed_installments = 0
 }
 
 pub type NotYet = unsigned | pending(first_day: Date)
@@ -119,9 +133,10 @@ pub fn Filing.next(self, today: Date) -> Filing {
       and @payroll(today).is_kept_by(result.form.carried, result.form.household, today)
   }
 
-  signed_on = @signed_on else fail NotYet.unsigned
+  if @signed_on is none { fail NotYet.unsigned }
   if carry.first_day(@history(today)) is some(day) and today < day { fail NotYet.pending(day) }
-  Filing { form: @form.carried_forward(signed_on, today), repayment_changed_on: none }
+  form = @form.carried_forward(@payroll(today), today)
+  Filing { form, repayment_changed_on: none, fixed_installments: 0 }
 }
 
 // What the employee was shown, and how they answered.
@@ -210,4 +225,5 @@ pub fn Filing.sign(edit self, consent: Consent, today: Date) {
   proof harms.no_spouse_is_covered_unwed(history, consent.shown)
   @signed_on = today
   @repayment_changed_on = none
+  @fixed_installments = 0
 }

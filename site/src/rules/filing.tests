@@ -90,13 +90,29 @@ fn settlements(filed: Filing, today: Str) -> List<Usd> {
 }
 
 test "changing how a signed form is paid keeps the signature, the baby and the balance" {
-  // These are the signing day, a day past the deadline, and clocks that are far out.
-  today = each("2027-02-25", "2027-02-26", "2200-12-31", "2020-01-01")
+  // These are the signing day, a day past the deadline, and a clock that's far behind.
+  today = each("2027-02-25", "2027-02-26", "2020-01-01")
   filed = changed_to_at_once(today)
   expect filed.signed_on == day("2027-02-25") and filed.repayment_changed_on == day(today)
   expect adds_theo(filed, today) and filed.payroll(day(today)).balance == 116.71
   expect settlements(signed_in_time(), today) == [100.00, 16.71]
   expect settlements(filed, today) == [116.71]
+}
+
+test "a choice that comes too late for the last installment does nothing" {
+  expect changed_to_at_once("2027-03-26").repayment_changed_on == day("2027-03-26")
+  expect changed_to_at_once(each("2027-03-27", "2200-12-31")) == signed_in_time()
+}
+
+test "a late change that was saved when it reached every payday opens with the figures it had" {
+  saved = json.encode(changed_to_at_once("2027-03-20")).replace(`,"fixed_installments":1`, "")
+  expect settlements(json.decode<Filing>(saved), "2027-03-20") == [116.71]
+}
+
+test "reopening forgets which paychecks a change came too late for" {
+  var filed = changed_to_at_once("2027-03-20")
+  filed.withdraw_signature()
+  expect settlements(filed, "2027-02-25") == [116.71]
 }
 
 fn shares_of(filed: Filing, today: Date) -> List<(Date, Int)> {
@@ -119,9 +135,10 @@ test "however often the way changes, the paychecks take the back premium once" (
   for _ in 0..8 {
     today = days_from(today, rng.between(-3, 12))
     way: Repayment = if rng.chance(0.5) { :at_once } else { :installments }
+    expect filed.can_change_repayment(today) == expected.any(it => it.0 >= days_from(today, 5))
+    if way != filed.form.repayment { expected = payroll_model.reshared(expected, way, today) }
     filed.change_repayment(way, today)
     filed = json.decode<Filing>(json.encode(filed))
-    expected = payroll_model.reshared(expected, way, today)
     expect shares_of(filed, today) == expected and expected.sum(it => it.1) == owed
   }
 }

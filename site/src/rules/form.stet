@@ -7,7 +7,6 @@ import ./carry
 import ./coverage { Election }
 import ./events { Event, Kind }
 import ./family { Person, PersonId, Relation }
-import ./history { History }
 import ./household { Household }
 import ./mistakes { Mistake }
 import ./payroll { Adjustment, Payroll, Repayment }
@@ -42,10 +41,12 @@ pub fn Form.clear(edit self) {
   self = Form { repayment: :installments, carried: [], next_id: @next_id }
 }
 
-pub fn Form.carried_forward(self, signed_on: Date, today: Date) -> Form {
-  signed = History(@household, @wishes, signed_on)
-  household = carry.forward(signed, today)
-  carried = Payroll(signed, @repayment, @carried).left_for(household, today)
+// `paid` is this form's paychecks, as they stand under its signature.
+pub fn Form.carried_forward(self, paid: Payroll, today: Date) -> Form {
+  proved require paid.history.household == @household
+
+  household = carry.forward(paid.history, today)
+  carried = paid.left_for(household, today)
   wishes = @wishes.under(household.events.map(event => event.id))
   Form { ..self, household, wishes, repayment: :installments, carried }
 }

@@ -38,6 +38,8 @@ pub spec fn Paycheck.cents(self) -> Int { @premium.units + @settlement.units + @
 pub type Payroll {
   pub readonly history: History,
   pub readonly repayment: Repayment,
+  // This many paychecks take $100 first, since the way of paying was changed too late for them.
+  pub readonly fixed_installments: Size,
   pub readonly carried: List<Adjustment>,
   // The payday on which the form reaches payroll.
   pub readonly reached: Payday,
@@ -49,7 +51,8 @@ pub type Payroll {
   pub readonly last_month: Month,
 }
   claim @last_month > paydays.month_of(@history.today)
-  claim settled_by(@balance, @repayment, 2 * @last_month - @reached) == @balance
+  claim settled_by(@balance, @repayment, @fixed_installments, 2 * @last_month - @reached)
+    == @balance
   claim every adjustment in @carried { paydays.month_of(adjustment.payday) < @last_month }
   claim every payday: Payday {
     (@reached <= payday) == (time.days_between(@history.today, paydays.date_of(payday)) >= 5)
@@ -66,8 +69,14 @@ pub spec fn shortfall(history: History, first: Payday, end: Payday) -> Int {
     - premiums.old_amount(history.household, end - 1).units
 }
 
-pub fn Payroll.new(history: History, repayment: Repayment, carried: [Adjustment]) -> Payroll {
+pub fn Payroll.new(
+  history: History,
+  repayment: Repayment,
+  carried: [Adjustment],
+  fixed_installments: Size = 0,
+) -> Payroll {
   claim result.history == history and result.repayment == repayment and result.carried == carried
+  claim result.fixed_installments == fixed_installments
   claim result.balance.units
     == result.working.sum(it => it.right_amount.units - it.old_amount.units)
 
@@ -83,9 +92,21 @@ pub fn Payroll.new(history: History, repayment: Repayment, carried: [Adjustment]
   }
 
   var month = paydays.month_of(history.today)
-  while settled_by(balance, repayment, 2 * month + 2 - reached) != balance { month += 1 }
+  while settled_by(balance, repayment, fixed_installments, 2 * month + 2 - reached) != balance {
+    month += 1
+  }
+
   for adjustment in carried { month = max(month, paydays.month_of(adjustment.payday)) }
-  Payroll { history, repayment, carried, reached, working, balance, last_month: month + 1 }
+  Payroll {
+    history,
+    repayment,
+    fixed_installments,
+    carried,
+    reached,
+    working,
+    balance,
+    last_month: month + 1,
+  }
 }
 
 // No entered event changes anything before this month.
@@ -112,13 +133,17 @@ pub fn Payroll.paycheck(self, payday: Payday) -> Paycheck {
       premiums.right_amount(@history, payday)
     }
 
+  spec earlier = payday - @reached
+  spec left = max(0, @balance.units - 100_00 * earlier)
   claim result.settlement.units
     == if result.is_too_soon {
       0
-    } else if @balance > 0 and @repayment == :installments {
-      max(0, min(100_00, @balance.units - 100_00 * (payday - @reached)))
+    } else if @balance < 0 {
+      if earlier == 0 { @balance.units } else { 0 }
+    } else if @repayment == :installments or earlier < @fixed_installments {
+      min(100_00, left)
     } else {
-      if payday == @reached { @balance.units } else { 0 }
+      if earlier == @fixed_installments { left } else { 0 }
     }
 
   // No paycheck takes over $100 of the back premium, unless the employee chose that.
@@ -142,13 +167,19 @@ pub fn amount_on(adjustments: [Adjustment], payday: Payday) -> Usd {
 
 // How much of the balance the paychecks before this one have taken or given back.
 pub fn Payroll.settled_before(self, payday: Int) -> Usd {
-  settled_by(@balance, @repayment, payday - @reached)
+  settled_by(@balance, @repayment, @fixed_installments, payday - @reached)
+}
+
+// The first payday that follows a way of paying that's chosen today.
+pub fn Payroll.reached_by_choice(self, today: Date) -> Payday {
+  max(@reached, paydays.reached_from(today))
 }
 
 // How much of a balance is settled by this many paychecks, once the form has reached payroll.
-fn settled_by(balance: Usd, repayment: Repayment, count: Int) -> Usd {
+fn settled_by(balance: Usd, repayment: Repayment, fixed_installments: Size, count: Int) -> Usd {
   if count <= 0 { return 0 }
-  if balance < 0 or repayment == :at_once { balance } else { min(balance, installment * count) }
+  if balance < 0 or (repayment == :at_once and count > fixed_installments) { return balance }
+  min(balance, installment * count)
 }
 
 // Each paycheck from today on.

@@ -96,6 +96,7 @@ view Balance() {
     if state.payroll.balance > 0 {
       <RepaymentPicker
         paid={state.payroll}
+        today={state.today}
         on.choose={state.change(form => form.set_repayment(value))}
       />
     } else if state.payroll.balance < 0 {

@@ -113,7 +113,7 @@ view PayrollRules() {
       "After you sign, you can still change how you pay a back premium, under the balance on your statement. You keep your signature, your coverage and the amount that you confirmed, even if a deadline has passed, and you can change your mind again. The statement gives the day of the latest change, so print it again for the benefits office."
     </li>
     <li>
-      "When you change how you pay, your paychecks are still worked out from the day that you signed. So if payroll has begun taking the back premium, or is about to, call the benefits office first."
+      "A change in how you pay reaches only the paydays that are at least {notice_days} days after it, and shares out what's left by then. Earlier paychecks stay as they were. Once those later paydays have none of the back premium, the choice is no longer offered."
     </li>
     <li>
       "If you've paid too much, you get the whole refund on that payday. If it's more than the paycheck would take, you get money back."

@@ -37,6 +37,7 @@ test "the handbook explains the paychecks, with payroll's own numbers" with test
     "“From an earlier form”",
     "After you sign, you can still change how you pay",
     "print it again for the benefits office",
+    "reaches only the paydays that are at least 5 days after it",
   ] {
     expect rules.contains(words)
   }

@@ -112,6 +112,15 @@ test "a change leaves a payday that's past or under five days away, and shares o
   expect paychecks(tab)[0] == "Mar 31, 2027 | $248.50 | +$215.00 From an earlier form | $463.50"
 }
 
+test "the review says from which payday a choice counts, and which one takes what's left" {
+  early = reopen_after(open_signed(gradually), 9)
+  expect early.texts(css("legend")) == ["How to pay it, starting Mar 15, 2027"]
+  tab = choose_after(early, 1, at_once)
+  expect tab.texts(css("legend")) == ["How to pay what's left, starting Mar 31, 2027"]
+  expect tab.texts(css(".balance p"))[0]
+    == "This form reaches payroll on Mar 15, 2027. From then on, each paycheck takes $100.00 of the back premium, until the one on Mar 31, 2027 takes all that's left, as you chose."
+}
+
 test "a change reaches a payday that's just five days away" {
   expect paychecks(choose_after(open_signed(gradually), 9, at_once)) == paid_at_once
 }
