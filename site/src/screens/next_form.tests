@@ -5,7 +5,7 @@ import ../rules/filing { Filing }
 import ../rules/form { Form }
 import ../rules/plans { Plan }
 import ../rules/samples { dan, day, full_consent, pia }
-import ./steps { add_child, add_event, hold, open_with_couple, start_next, tick_all_and_sign }
+import ./steps { add_child, add_event, hold, open_with_couple, start_next, tick_all_and_sign, warnings }
 
 with test_tabs
 
@@ -19,11 +19,6 @@ fn on_file(tab: BrowserTab) -> List<Text> {
 fn entries(tab: BrowserTab, stage: Str) -> List<Text> {
   tab.click(stage)
   tab.texts(css("li h2"))
-}
-
-fn warnings(tab: BrowserTab) -> List<Text> {
-  tab.click("Review")
-  tab.texts(css(".caution p"))
 }
 
 // Mia is born on December 1, and Dan adds her and signs on December 10.

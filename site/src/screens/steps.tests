@@ -54,10 +54,11 @@ pub fn hold(tab: BrowserTab, medical_plan: Str, dependents: [Str]) {
   for name in dependents { tab.click("Medical for {name}") }
 }
 
-// Dan and Pia are on the PPO, and he adds Mia on her 60th day, so he owes $315. This is step 4.
-pub fn open_owing_for_mia() -> BrowserTab {
+// Dan and Pia are on the PPO, and he adds Mia. Unless she's born later, that's on her 60th day, and
+// he owes $315. This is step 4.
+pub fn open_owing_for_mia(born: Str = "2026-12-31") -> BrowserTab {
   tab = open_with_couple()
-  add_child(tab, "Mia", "2026-12-31")
+  add_child(tab, "Mia", born)
   hold(tab, "Open PPO", ["Pia"])
   add_event(tab, "Birth", tick: ["Mia"])
   for target in ["Changes", "Medical for Mia"] { tab.click(target) }
@@ -100,4 +101,25 @@ pub fn reopen_after(tab: BrowserTab, days: Int) -> BrowserTab {
   tab.close()
   wait(24h * days)
   open_tab("/review")
+}
+
+// Dan signs on March 1 to add Mia, who was born on February 1, for $155. He starts his next form on
+// March 5.
+pub fn open_next_after_mia() -> BrowserTab {
+  first = open_owing_for_mia(born: "2027-02-01")
+  tick_all_and_sign(first)
+  tab = reopen_after(first, 4)
+  start_next(tab)
+  tab
+}
+
+pub fn warnings(tab: BrowserTab, stage: Str = "Review") -> List<Text> {
+  tab.click(stage)
+  tab.texts(css(".caution p"))
+}
+
+// Tries to sign, and returns the reason if that's refused.
+pub fn refusal_to_sign(tab: BrowserTab) -> List<Text> {
+  tick_all_and_sign(tab)
+  tab.texts(css("form .alert"))
 }
