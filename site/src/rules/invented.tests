@@ -38,6 +38,23 @@ pub fn invent(edit rng: Rng, today: Date) -> Invented {
   Invented { form: filled, asked, today }
 }
 
+// Fills in a next form: perhaps a new child, and an event or two with their choices.
+pub fn go_on(edit rng: Rng, edit filled: Form, today: Date) {
+  if rng.chance(0.5) {
+    born = min(lately(edit rng, today), today)
+    _ = filled.save_person(none, "Child {rng.below(1_000_000)}", :child, born)
+  }
+
+  people = copy filled.household.family.people
+  for _ in 0..=rng.below(2) {
+    id = add_event(edit filled, edit rng, today) else continue
+    for benefit in Benefit.all {
+      wanted = wish_at_random(edit rng, people)
+      filled.change_wish(id, benefit, wish => wish = wanted)
+    }
+  }
+}
+
 pub fn days_from(day: Date, days: Int) -> Date { Date.from_day_number(day.day_number() + days) }
 
 fn pick<T: Copy>(edit rng: Rng, choices: [T]) -> T { choices[rng.below(choices.size)] }
