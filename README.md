@@ -35,8 +35,7 @@ carries it forward.
   counts in the "Before" price and along the whole timeline. A stepchild or an adopted child also counts in any
   change before they arrived, since they may really have been covered. The form warns while their event is in time.
 - **Payroll is assumed to have been charging for the current coverage,** on every payday before the form reaches
-  it. The form can't see what was really taken. That goes for a next form too, so if one of its events reaches back
-  before the last form's changes, its working starts from the coverage that was carried forward.
+  it. The form can't see what was really taken.
 - **An adoption that names nobody within the age limit on its day opens nothing,** not even a place for the spouse.
   The page says why, once on each screen, as it does for lost coverage that names nobody who's eligible.
 - **A signed statement is worked out afresh** each time that it's shown, with its paychecks, so a release with other
@@ -94,6 +93,11 @@ can be done. Otherwise it gives an unsigned draft:
   on to later forms. They're outside the balance, its tick and the $100 limit, and go if the form is erased.
 - $100 a paycheck is chosen again.
 
+A next form can't be signed while a change under an entered event starts before the latest change that was carried
+forward from any earlier form. Starting that same day is fine. A 26th birthday counts if its change had started when
+the next form was begun. The warning comes ahead of other conflicts. It names the event and that day, and says to call
+the benefits office by the event's deadline. Of several such events, it names the one whose deadline comes first.
+
 The next form doesn't have the events that went, so it can't tell if one is entered again, who's a stepchild,
 or when the wedding was.
 
@@ -106,8 +110,6 @@ its signing day.
 and that payroll has charged just for that. So these rules hold for what the form works out, which can differ from
 what really happened:
 - Unticking someone in step 2, or reopening a form after a deadline, can take coverage away with no listed loss.
-- A next form whose event reaches back before the last form's changes can have the wrong people and prices for
-  those days. It can miss a loss, and charge or refund the wrong amount.
 - Nothing proves that a back premium is charged only once. It can be charged again if an event is entered again on
   the next form, or if a form is reopened after payroll has acted.
 
@@ -237,7 +239,8 @@ changed, the page says that it couldn't be read. It's proved that the form's own
 - Events apply in the order that their changes start. On one day, those that end eligibility go first. If
   one event drops someone and another adds them back that day, both are listed. So is the loss, which says
   that it's restored.
-- A form can't be signed while its entries conflict, and it says how to mend them. There are four kinds:
+- A form can't be signed while its entries conflict, and it says how to mend them. There are five kinds:
+  - A next form's change starts before an earlier form's, as above.
   - A divorce names a child whose birth or adoption is on the form, or leaves out any other child whom the
     marriage brought. An adoption counts once it has happened, if that's before the divorce's changes start.
   - A baby of up to 60 days is on the current coverage, but was born after one of the changes starts.

@@ -1,10 +1,11 @@
 // The words that several screens use for the same things.
 import locale
 import time { Date }
+import ./event_wording
 import ./rules/calendar
 import ./rules/conflicts { Conflict }
 import ./rules/events { Event }
-import ./rules/family { Person }
+import ./rules/family { Family, Person }
 import ./rules/filing { NotYet }
 import ./rules/form { Refusal }
 import ./rules/history { History }
@@ -57,6 +58,10 @@ pub fn age(person: Person, today: Date) -> Text {
 // The last day of any coverage that this event ends.
 pub fn last_day(event: Event) -> Text { locale.date(calendar.days_after(event.start(), -1)) }
 
+pub fn deadline(event: Event) -> Text {
+  locale.date(event.deadline() else panic("every event that can be entered has a deadline"))
+}
+
 pub fn refusal(reason: Refusal) -> Text {
   match reason {
     :mistake(:no_name) => "Enter a name."
@@ -81,8 +86,9 @@ pub fn not_yet(reason: NotYet) -> Text {
   }
 }
 
-pub fn conflict(found: Conflict) -> Text {
+pub fn conflict(found: Conflict, family: Family) -> Text {
   match found {
+    :reaches_back(event, day) => "“{event_wording.title(event, family)}” would change your coverage from before {locale.date(day)}, when an earlier form last changed it, so this form can't be signed with that change. Call the benefits office by {deadline(event)}."
     :own_child_divorced(child) => "{child.name} is your own child, so a divorce can't end their coverage. Before you sign, untick them in the divorce."
     :covered_before_birth(baby) => "{baby.name} is marked as covered already, but wasn't born when these changes start, so the prices would be wrong. Before you sign, untick them in step 2, and add them under their birth."
     :covered_before_wedding(spouse) => "{spouse.name} is marked as covered already, but you weren't married when these changes start, so the prices would be wrong. Before you sign, untick them in step 2, and add them under the marriage."

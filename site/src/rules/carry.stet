@@ -4,7 +4,7 @@ import time { Date }
 import ./events { Event }
 import ./family { Family, Person, PersonId }
 import ./history { History }
-import ./household { Household }
+import ./household { EarlierForms, Household }
 import ./statement { Statement }
 
 // The day on which the last signed change under an entered event starts. The next form has to wait
@@ -46,6 +46,7 @@ pub fn forward(signed: History, today: Date) -> Household {
   }
 
   claim if was.has_distinct_ids() { result.has_distinct_ids() }
+  claim result.earlier is some(earlier) and earlier.last_change == last_change(signed, today)
 
   home = signed.household
   family = home.family.without(person => leaves(signed, today, person))
@@ -62,7 +63,27 @@ pub fn forward(signed: History, today: Date) -> Household {
     events: events_left(signed, today, family),
     lives_in_area: past.stays_in_area(signed.today, signed.today),
     welcomed: welcomed.map(person => person.id),
+    earlier: EarlierForms { last_change: last_change(signed, today) },
   }
+}
+
+// The latest change that's carried forward, from this form or one before it. A 26th birthday that
+// has yet to take effect isn't one, since the next form has it as its own.
+pub fn last_change(signed: History, today: Date) -> Date? {
+  spec changes = Statement(signed).changes
+  spec inherited = signed.household.earlier?.last_change
+  claim every change in changes {
+    change.event.start() > today or (result is some(day) and change.event.start() <= day)
+  }
+
+  claim if inherited is some(before) { result is some(day) and before <= day }
+  claim result == inherited
+    or (result is some(day) and day <= today and any change in changes { change.event.start() == day })
+
+  starts = Statement(signed).changes.map(change => change.event.start())
+  var days = starts.filter(day => day <= today)
+  if signed.household.earlier?.last_change is some(day) { days.push(day) }
+  days.max()
 }
 
 // A stepchild who turns 26 in the month of the divorce may still be covered, since the next form

@@ -9,6 +9,7 @@ import ./household { Household }
 import ./statement { Change, Statement }
 
 pub type Conflict =
+  | reaches_back(event: Event, last_change: Date)
   | own_child_divorced(Person)
   | stepchild_kept(Person)
   | covered_before_birth(Person)
@@ -16,10 +17,20 @@ pub type Conflict =
   | covered_while_engaged(Person)
 
 pub spec fn has_none(history: History) -> Bool {
-  handbook.divorce_takes_the_right_children(history.household, history.today)
+  follows_earlier_forms(history, Statement(history).changes)
+    and handbook.divorce_takes_the_right_children(history.household, history.today)
     and are_babies_born_first(history, Statement(history).changes)
     and is_spouse_married_first(history, Statement(history).changes)
     and is_spouse_married_by_now(history)
+}
+
+// No change under an entered event starts before the latest one that was carried forward.
+pub spec fn follows_earlier_forms(history: History, changes: [Change]) -> Bool {
+  if history.household.earlier?.last_change is some(day) {
+    every change in changes { change.event.kind == :aged_out or day <= change.event.start() }
+  } else {
+    true
+  }
 }
 
 // Whoever is on file and is up to 60 days old was born by the day of the first change.
@@ -61,10 +72,22 @@ spec fn is_spouse_married_by_now(history: History) -> Bool {
 pub fn first(history: History) -> Conflict? {
   claim (result is none) == has_none(history)
 
-  if in_divorces(history) is some(conflict) { return conflict }
   changes = Statement(history).changes
+  if with_earlier_forms(history, changes) is some(conflict) { return conflict }
+  if in_divorces(history) is some(conflict) { return conflict }
   if in_births(history, changes) is some(conflict) { return conflict }
   in_weddings(history, changes)
+}
+
+// The coverage that was carried forward is right only from its last change on. An earlier change
+// would be worked out from plans and people that the family didn't have then.
+fn with_earlier_forms(history: History, changes: [Change]) -> Conflict? {
+  claim (result is none) == follows_earlier_forms(history, changes)
+
+  day = try history.household.earlier?.last_change
+  too_early = changes.filter(change => change.event.kind != :aged_out and change.event.start() < day)
+  most_urgent = try too_early.min_by(change => change.event.deadline() else day)
+  :reaches_back(most_urgent.event, day)
 }
 
 // The coverage on file has no dates, so a baby who's on it would count in the tier before the

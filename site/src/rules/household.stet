@@ -14,6 +14,14 @@ pub data Household {
   lives_in_area: Bool = true,
   // The children who came into the family on an earlier form, and haven't left with a divorce.
   welcomed: List<PersonId> = [],
+  // This is none on a first form, and on a next form that was saved before it was kept.
+  earlier: EarlierForms? = none,
+}
+
+// What a next form has to know of all the forms before it, whose events are gone.
+pub data EarlierForms {
+  // The day on which the latest change that's in the current coverage started.
+  last_change: Date? = none,
 }
 
 // Why a person can't be added on a given day, as things stand today.

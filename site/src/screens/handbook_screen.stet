@@ -55,6 +55,8 @@ view HandbookScreen() at "/handbook" in Layout {
     <Rates/>
     <h2>"Your paychecks"</h2>
     <PayrollRules/>
+    <h2>"After you sign"</h2>
+    <LaterRules/>
     <p><a class="button" href="/family">"Go to your form"</a></p>
   </div>
 }
@@ -120,6 +122,14 @@ view PayrollRules() {
     </li>
     <li>
       "You can start your next form before a balance is settled. Each paycheck keeps its total, and any difference from the new form's old amount is marked “From an earlier form”. Those adjustments stay whatever you then enter, even if you cancel every plan. They aren't part of the new form's balance, or of its {wording.money(installment)} limit."
+    </li>
+  </ul>
+}
+
+view LaterRules() {
+  <ul class="later">
+    <li>
+      "A change on your next form can't start before the latest change that was carried forward from any earlier form, counting 26th birthdays. The same day is fine. If it has to start earlier, the form can't be signed, so call the benefits office by that event's deadline."
     </li>
   </ul>
 }

@@ -42,3 +42,12 @@ test "the handbook explains the paychecks, with payroll's own numbers" with test
     expect rules.contains(words)
   }
 }
+
+test "the handbook gives the rules for what comes after signing" with test_tabs {
+  rules = open_tab("/handbook").texts(css(".later li")).join(" ")
+  for words in [
+    "can't start before the latest change that was carried forward",
+  ] {
+    expect rules.contains(words)
+  }
+}
