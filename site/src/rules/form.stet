@@ -30,6 +30,19 @@ pub type Form {
   claim @household.has_distinct_ids() and @household.has_ids_below(@next_id)
   // A birthday that could be entered would be a way to drop anyone, with no deadline.
   claim every event in @household.events { event.kind != :aged_out }
+  // Short of erasing a next form, no edit changes what the earlier forms left it.
+  claim every pub method except [clear] { keeps_what_was_carried(old self, self) }
+
+spec fn keeps_what_was_carried(was: Form, now: Form) -> Bool {
+  if was.household.earlier is not none {
+    now.household.current == was.household.current
+      and now.household.earlier == was.household.earlier
+      and now.household.welcomed == was.household.welcomed
+      and now.carried == was.carried
+  } else {
+    true
+  }
+}
 
 pub Form is Json
 

@@ -38,7 +38,8 @@ pub fn invent(edit rng: Rng, today: Date) -> Invented {
   Invented { form: filled, asked, today }
 }
 
-// Fills in a next form: perhaps a new child, and an event or two with their choices.
+// Fills in a next form: perhaps a new child or a slip in step 2, and an event or two with their
+// choices.
 pub fn go_on(edit rng: Rng, edit filled: Form, today: Date) {
   if rng.chance(0.5) {
     born = min(lately(edit rng, today), today)
@@ -46,6 +47,12 @@ pub fn go_on(edit rng: Rng, edit filled: Form, today: Date) {
   }
 
   people = copy filled.household.family.people
+  touched = pick(edit rng, Benefit.all)
+  if rng.chance(0.2) { filled.set_current_plan(touched, pick(edit rng, touched.choices())) }
+  for id in some_of(edit rng, people[1..], 0.1) {
+    filled.set_currently_covered(touched, id, rng.chance(0.5))
+  }
+
   for _ in 0..=rng.below(2) {
     id = add_event(edit filled, edit rng, today) else continue
     for benefit in Benefit.all {
