@@ -80,7 +80,10 @@ A signed form offers this beside reopening. It asks whether the form was handed 
 While a signed change under an entered event has yet to start, it's refused, and names the first day on which it
 can be done. Otherwise it gives an unsigned draft:
 
-- The current coverage is what the signed statement has in force today.
+- The current coverage is what the signed statement has in force today. Its plans and ticks can't be changed in step 2,
+  though the address can. If the cards differ, the only way on is to start over, which forgets the earlier forms.
+- Nobody whom an earlier form added is warned of as "covered already". Any other advice to untick someone in step 2 is
+  advice to start over. Unticking a child in a divorce is still done there.
 - Events dated up to the signing day go, with their choices, and the address follows the moves among them. Later
   events stay, with theirs.
 - A divorce that was late on the signing day stays, with its people and its warning, while anyone whom it made
@@ -109,7 +112,7 @@ its signing day.
 **Each form takes its current coverage on trust.** It assumes that the family has always had what's ticked in step 2,
 and that payroll has charged just for that. So these rules hold for what the form works out, which can differ from
 what really happened:
-- Unticking someone in step 2, or reopening a form after a deadline, can take coverage away with no listed loss.
+- Unticking someone in a first form's step 2, or reopening a form after a deadline, can take coverage away with no listed loss.
 - Nothing proves that a back premium is charged only once. It can be charged again if an event is entered again on
   the next form, or if a form is reopened after payroll has acted.
 

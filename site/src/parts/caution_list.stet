@@ -11,13 +11,13 @@ import ./frame { Stage }
 
 fn message(caution: Caution) -> Text {
   match caution {
-    :conflict(conflict) => wording.conflict(conflict, state.family)
+    :conflict(conflict) => wording.conflict(conflict, state.form)
     :unusable(event) if event.date > state.history.today => "“{event_wording.title(event, state.family)}” is left out until it happens, on {locale.date(event.date)}."
     :unusable(event) => "The deadline for “{event_wording.title(event, state.family)}” was {wording.deadline(event)}, so it's left out, along with anything chosen under it."
     :moot(event) => "“{event_wording.title(event, state.family)}” {event_wording.why_moot(event, state.household, state.history.today)} Anything chosen under it is left out."
     :unreported_birth(baby) => "To cover {baby.name} from birth, enter the birth as a life event."
     :left_out(person, event) => "{person.name} isn't being added to a medical plan. It isn't automatic, and the last day to do it is {wording.deadline(event)}."
-    :covered_too_soon(person, event) => "{person.name} joined your family on {locale.date(event.date)}, but is marked as covered already. If they aren't on your cards yet, untick them in step 2 so that this form adds them."
+    :covered_too_soon(person, event) => "{person.name} joined your family on {locale.date(event.date)}, but is marked as covered already. If they aren't on your cards yet, {wording.untick(state.form, and_then: " so that this form adds them")}."
     :covered_too_long(person) => "{person.name} hasn't been eligible since the divorce, but it's too late for this form to remove them. Call the benefits office."
     :hmo_out_of_area => "This leaves you on the Alder HMO, which has no doctors outside {hmo_area}. If no event lets you switch, call the benefits office."
     :hmo_open_again(move) => "Your move out put you on the {fallback_plan.label}. Since you've moved back, you can choose the Alder HMO under “{event_wording.title(move, state.family)}” until {wording.deadline(move)}."
@@ -25,7 +25,7 @@ fn message(caution: Caution) -> Text {
 }
 
 table where_to_mend(caution: Caution) -> Stage? {
-  :conflict(:reaches_back(_, _)) => none
+  :conflict(:reaches_back(_, _))           => none
   :conflict(:covered_before_birth(_))      => :coverage
   :conflict(:covered_before_wedding(_))    => :coverage
   :conflict(:covered_while_engaged(_))     => :coverage

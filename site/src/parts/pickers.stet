@@ -26,7 +26,8 @@ pub view BenefitHeading(benefit: Benefit, charge: Charge?) {
   </header>
 }
 
-// A tile that has a `lock` can't be chosen, and shows that reason in place of its price.
+// A tile that has a `lock` can't be chosen, and shows that reason in place of its price. One that
+// `is_fixed` can't be chosen either, but keeps its price.
 pub view PlanTile(
   group: HtmlName,
   benefit: Benefit,
@@ -34,17 +35,19 @@ pub view PlanTile(
   tier: Tier,
   is_chosen: Bool,
   lock: Text? = none,
+  is_fixed: Bool = false,
   on.choose,
 ) {
   label: Text = plan?.label else "No {benefit.name} plan"
+  is_locked = is_fixed or lock is not none
 
-  <label class="tile" class.locked={lock is not none}>
+  <label class="tile" class.locked={is_locked}>
     <input
       type="radio"
       name={group}
       aria-label={label}
       checked={is_chosen}
-      disabled={lock is not none}
+      disabled={is_locked}
       on.change={on.choose()}
     />
     <b>{label}</b>

@@ -11,7 +11,7 @@ import ../wording
 fn explain(reason: Unsigned) -> Text {
   match reason {
     :outdated => "The statement has just changed. Read it again before you sign."
-    :conflict(conflict) => wording.conflict(conflict, state.family)
+    :conflict(conflict) => wording.conflict(conflict, state.form)
     :no_changes => "There are no changes to sign for."
     :unacknowledged(name) => "Confirm that you've seen that {name} loses coverage."
     :unacknowledged_debt(amount) =>

@@ -57,13 +57,19 @@ pub fn forward(signed: History, today: Date) -> Household {
       and past.bar(person, signed.today, signed.today) != :divorced
   })
 
+  changes = Statement(signed).changes
+  added = family.people.filter(person => {
+    home.was_added_earlier(person)
+      or changes.any(change => change.person == person and change.before is none)
+  })
+
   Household {
     family,
     current: signed.on(today),
     events: events_left(signed, today, family),
     lives_in_area: past.stays_in_area(signed.today, signed.today),
     welcomed: welcomed.map(person => person.id),
-    earlier: EarlierForms { last_change: last_change(signed, today) },
+    earlier: EarlierForms { last_change: last_change(signed, today), added: added.map(person => person.id) },
   }
 }
 

@@ -18,7 +18,7 @@ pub type Caution =
   | unreported_birth(Person)
   // An event lets someone join the medical plan, and they haven't.
   | left_out(Person, Event)
-  // A newcomer is marked as covered already, so the form won't ask for them to be added.
+  // A newcomer whom no form added is marked as covered, so this one won't ask for them to be added.
   | covered_too_soon(Person, Event)
   // A divorce's deadline has passed, and someone whom it names is still covered.
   | covered_too_long(Person)
@@ -87,7 +87,7 @@ fn wrongly_covered(person: Person, event: Event, history: History) -> Caution? {
   match event.status(history.today) {
     :closed if event.must_drop(person) and is_overstaying(person, history) =>
       :covered_too_long(person)
-    :open if event.welcomes(person) and home.current.covers(person) =>
+    :open if event.welcomes(person) and home.current.covers(person) and not home.was_added_earlier(person) =>
       :covered_too_soon(person, event)
     else => none
   }

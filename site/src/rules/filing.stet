@@ -125,7 +125,9 @@ pub fn Filing.next(self, today: Date) -> Filing {
   claim succeeds == (@signed_on is not none and has_started)
   claim if fails :pending(day) { day == carry.first_day(signed) }
   claim if succeeds {
-    result.signed_on is none and result.form.household == carry.forward(signed, today)
+    result.signed_on is none
+      and result.form.is_next()
+      and result.form.household == carry.forward(signed, today)
   }
 
   claim if succeeds {

@@ -34,7 +34,7 @@ pub type Form {
   claim every pub method except [clear] { keeps_what_was_carried(old self, self) }
 
 spec fn keeps_what_was_carried(was: Form, now: Form) -> Bool {
-  if was.household.earlier is not none {
+  if was.is_next() {
     now.household.current == was.household.current
       and now.household.earlier == was.household.earlier
       and now.household.welcomed == was.household.welcomed
@@ -47,6 +47,12 @@ spec fn keeps_what_was_carried(was: Form, now: Form) -> Bool {
 pub Form is Json
 
 pub fn Form.new() -> Form { Form {} }
+
+// Whether this was started from an earlier form. One that was saved before `earlier` was kept is
+// known only if it was left a child or an adjustment.
+pub fn Form.is_next(self) -> Bool {
+  @household.earlier is not none or not @household.welcomed.is_empty() or not @carried.is_empty()
+}
 
 pub fn Form.clear(edit self) {
   claim @next_id == old @next_id
@@ -161,12 +167,15 @@ pub fn Form.remove_event(edit self, id: Int) {
   for benefit in Benefit.all { @wishes.set(id, benefit, Wish {}) }
 }
 
+// A next form has the coverage that was signed for, so these two leave it alone.
 pub fn Form.set_current_plan(edit self, benefit: Benefit, plan: Plan?) {
+  if @is_next() { return }
   dependents = if plan is none { [] } else { @household.current.of(benefit).dependents }
   @household.current.set(benefit, Election { plan, dependents })
 }
 
 pub fn Form.set_currently_covered(edit self, benefit: Benefit, id: PersonId, is_covered: Bool) {
+  if @is_next() { return }
   var election = copy @household.current.of(benefit)
   family.set_listed(edit election.dependents, id, is_covered)
   @household.current.set(benefit, election)

@@ -22,6 +22,13 @@ pub data Household {
 pub data EarlierForms {
   // The day on which the latest change that's in the current coverage started.
   last_change: Date? = none,
+  // Those whom a form put on a plan, which a tick in step 2 doesn't count as.
+  added: List<PersonId> = [],
+}
+
+// A next form that has no record of this goes by the children who arrived.
+pub fn Household.was_added_earlier(self, person: Person) -> Bool {
+  if @earlier is some(forms) { forms.added.has(person.id) } else { @welcomed.has(person.id) }
 }
 
 // Why a person can't be added on a given day, as things stand today.

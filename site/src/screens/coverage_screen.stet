@@ -14,11 +14,16 @@ fn set_covered(benefit: Benefit, id: PersonId, is_covered: Bool) {
   state.change(form => form.set_currently_covered(benefit, id, is_covered))
 }
 
+fn hint() -> Text {
+  if state.form.is_next() {
+    return "These plans and people come from your last form, so they can't be changed here. If your cards differ, {wording.start_over}."
+  }
+
+  "Copy this from your insurance cards, as they stand before any change. Leave out a new baby or a new spouse, whom you'll add in step 4."
+}
+
 view CoverageScreen() at "/coverage" in Layout {
-  <StagePage
-    stage={:coverage}
-    hint="Copy this from your insurance cards, as they stand before any change. Leave out a new baby or a new spouse, whom you'll add in step 4."
-  >
+  <StagePage stage={:coverage} hint={hint()}>
     for benefit in Benefit.all { <CurrentElection benefit={benefit}/> }
     <div class="row">
       <label>
@@ -52,6 +57,7 @@ view CurrentElection(benefit: Benefit) {
           plan={plan}
           tier={@charge?.tier else :employee_only}
           is_chosen={@election.plan == plan}
+          is_fixed={state.form.is_next()}
           on.choose={set_plan(benefit, plan)}
         />
       }
@@ -63,7 +69,7 @@ view CurrentElection(benefit: Benefit) {
             person={person}
             benefit={benefit}
             is_covered={@election.covers(person)}
-            is_locked={person.relation == :employee}
+            is_locked={person.relation == :employee or state.form.is_next()}
             note={
               if person.relation == :employee { "Holds the plan" } else { person.relation.label }
             }

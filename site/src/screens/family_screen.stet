@@ -54,7 +54,7 @@ view FamilyScreen() at "/family" in Layout {
 view PersonRow(person: Person, on.edit) {
   fn remove(id: PersonId) {
     state.change(form => form.remove_person(id)) catch refusal {
-      toasts.show(wording.refusal(refusal), kind: :warning, duration: 12s)
+      toasts.show(wording.refusal(refusal, state.form), kind: :warning, duration: 12s)
     }
   }
 

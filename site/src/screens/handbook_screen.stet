@@ -129,6 +129,9 @@ view PayrollRules() {
 view LaterRules() {
   <ul class="later">
     <li>
+      "Your next form starts from the coverage that you signed for, so its step 2 lets you change only your address. If your cards differ, {wording.start_over}."
+    </li>
+    <li>
       "A change on your next form can't start before the latest change that was carried forward from any earlier form, counting 26th birthdays. The same day is fine. If it has to start earlier, the form can't be signed, so call the benefits office by that event's deadline."
     </li>
   </ul>

@@ -47,6 +47,7 @@ test "the handbook gives the rules for what comes after signing" with test_tabs 
   rules = open_tab("/handbook").texts(css(".later li")).join(" ")
   for words in [
     "can't start before the latest change that was carried forward",
+    "lets you change only your address",
   ] {
     expect rules.contains(words)
   }

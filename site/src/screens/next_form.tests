@@ -5,7 +5,9 @@ import ../rules/filing { Filing }
 import ../rules/form { Form }
 import ../rules/plans { Plan }
 import ../rules/samples { dan, day, full_consent, pia }
-import ./steps { add_child, add_event, hold, open_with_couple, start_next, tick_all_and_sign, warnings }
+import ./steps {
+  add_child, add_event, hold, open_with_couple, start_next, tick_all_and_sign, warnings,
+}
 
 with test_tabs
 

@@ -91,10 +91,10 @@ test "a payday that was too soon, and a month that was prorated, keep their tota
     ]
 }
 
-test "an edit to the current coverage leaves what's carried, and erasing the form erases it" {
+test "an edit in step 2 leaves what's carried, and erasing the form erases it" {
   tab = open_second_form()
-  hold(tab, "No medical plan", [])
-  expect paychecks(tab)[0] == "Mar 31, 2027 | $0.00 | +$100.00 From an earlier form | $100.00"
+  for target in ["Coverage", "My address on file is in Alder County"] { tab.click(target) }
+  expect paychecks(tab)[0] == "Mar 31, 2027 | $248.50 | +$100.00 From an earlier form | $348.50"
   for target in ["Start over", "Erase it"] { tab.click(target) }
   steps.save_person(tab, "Dan", "1979-05-14")
   expect paychecks(tab)
