@@ -2,18 +2,22 @@
 import random { Rng }
 import time { Date }
 import ./carry
+import ./conflicts { Conflict }
+import ./events { Event }
 import ./filing { Filing }
 import ./history { History }
+import ./household { Household }
 import ./invented { days_from, go_on, invent }
 import ./paydays
 import ./payroll { Payroll }
 import ./plans { Benefit }
 import ./samples { day, full_consent }
 import ./statement { Statement }
+import ./wishes { Wishes }
 
-// `paid` is the form as it was signed. It has the last word on the paychecks from the day that it
+// A form as it was signed. It has the last word on the paychecks from the day that it
 // was `started`, and on the coverage from then or from its first change under an entered event.
-data Handed { started: Date, covers_from: Date, paid: Payroll }
+data Handed { filed: Filing, started: Date, covers_from: Date, paid: Payroll }
 
 const long_ago = day("2026-01-01")
 
@@ -25,7 +29,12 @@ fn is_signed(edit filed: Filing, today: Date) -> Bool {
 fn handed_in(filed: Filing, started: Date) -> Handed {
   paid = filed.payroll(started)
   entered = Statement(paid.history).changes.filter(change => change.event.kind != :aged_out)
-  Handed { started, covers_from: min(started, entered.first()?.event.start() else started), paid }
+  Handed {
+    filed,
+    started,
+    covers_from: min(started, entered.first()?.event.start() else started),
+    paid,
+  }
 }
 
 // There are up to four. Whatever the rules let him sign, he does.
@@ -107,6 +116,42 @@ test "a form names everyone who goes without what the forms before it gave them"
           }
         }
       }
+    }
+  }
+}
+
+fn wrong_child(home: Household, today: Date) -> Conflict? {
+  found = try conflicts.first(History(home, Wishes(), today))
+  if found is :own_child_divorced(_) | :stepchild_kept(_) { found } else { none }
+}
+
+// The events of these forms that had happened when they were signed.
+fn past_events(series: [Handed]) -> List<Event> {
+  series.flat_map(it => {
+    it.paid.history.household.events.filter(event => event.date <= it.paid.history.today)
+  })
+}
+
+test "a divorce takes the same children after a series of forms as it would on one" (seed: u32) {
+  set_time_limit(120s)
+  var rng = random.new(seed)
+  series = series_from(seed)
+  for at, last in series {
+    today = days_from(last.paid.history.today, 32)
+    next = last.filed.next(today).form.household
+    gone = past_events(series[..=at])
+    if (gone + next.events).any(event => event.kind == :divorce) { return }
+
+    // This may be as early as the last form's changes, and so come before an adoption on it.
+    for date in [next.earlier?.last_change else today, today] {
+      var named = List<Int>()
+      for person in next.family.dependents() {
+        if person.relation == :spouse or rng.chance(0.3) { named.push(person.id) }
+      }
+
+      events = next.events + [Event { id: 1000, kind: :divorce, date, named }]
+      on_one_form = Household { family: next.family, events: gone + events }
+      expect wrong_child(Household { ..next, events }, today) == wrong_child(on_one_form, today)
     }
   }
 }
