@@ -101,8 +101,11 @@ forward from any earlier form. Starting that same day is fine. A 26th birthday c
 the next form was begun. The warning comes ahead of other conflicts. It names the event and that day, and says to call
 the benefits office by the event's deadline. Of several such events, it names the one whose deadline comes first.
 
-The next form doesn't have the events that went, so it can't tell if one is entered again, who's a stepchild,
-or when the wedding was.
+Each later form remembers who's a stepchild and who was born or adopted, so a divorce has to name the same children
+as it would on one form. A child whom one divorce has taken isn't a stepchild in the next marriage.
+
+Those events open nothing any more, and the next form doesn't know when the wedding was. An event that's entered
+again opens its choices again, from the coverage that was carried forward.
 
 ## The rules, and what's proved
 
@@ -244,8 +247,8 @@ changed, the page says that it couldn't be read. It's proved that the form's own
   that it's restored.
 - A form can't be signed while its entries conflict, and it says how to mend them. There are five kinds:
   - A next form's change starts before an earlier form's, as above.
-  - A divorce names a child whose birth or adoption is on the form, or leaves out any other child whom the
-    marriage brought. An adoption counts once it has happened, if that's before the divorce's changes start.
+  - A divorce names a child whose birth or adoption is on this form or an earlier one, or leaves out any other child
+    whom the marriage brought. An adoption counts once it has happened, if that's before the divorce's changes start.
   - A baby of up to 60 days is on the current coverage, but was born after one of the changes starts.
   - A spouse whose marriage is in time is on the current coverage, but one of the changes starts before the wedding.
   - A spouse is on the current coverage, and the wedding is still to come.

@@ -57,19 +57,44 @@ pub fn forward(signed: History, today: Date) -> Household {
       and past.bar(person, signed.today, signed.today) != :divorced
   })
 
-  changes = Statement(signed).changes
+  events = events_left(signed, today, family)
+  Household {
+    family,
+    current: signed.on(today),
+    events,
+    lives_in_area: past.stays_in_area(signed.today, signed.today),
+    welcomed: welcomed.map(person => person.id),
+    earlier: remembered(signed, today, family, events),
+  }
+}
+
+// What a next form with this family and these events knows of this form and those before it.
+fn remembered(signed: History, today: Date, family: Family, left: [Event]) -> EarlierForms {
+  claim result.last_change == last_change(signed, today)
+
+  (home, changes) = (signed.household, Statement(signed).changes)
+  known = home.earlier else EarlierForms {}
+  past = home.events.filter(event => event.date <= signed.today)
   added = family.people.filter(person => {
     home.was_added_earlier(person)
       or changes.any(change => change.person == person and change.before is none)
   })
 
-  Household {
-    family,
-    current: signed.on(today),
-    events: events_left(signed, today, family),
-    lives_in_area: past.stays_in_area(signed.today, signed.today),
-    welcomed: welcomed.map(person => person.id),
-    earlier: EarlierForms { last_change: last_change(signed, today), added: added.map(person => person.id) },
+  // A divorce is done with a child once it stops naming them, and a later one has no say over them.
+  stepchildren = family.people.filter(person => {
+    person.relation == :child
+      and (known.stepchildren.has(person.id)
+        or past.any(event => event.kind == :marriage and event.named.has(person.id)))
+      and (not past.any(event => event.must_drop(person))
+        or left.any(event => event.must_drop(person)))
+  })
+
+  EarlierForms {
+    last_change: last_change(signed, today),
+    added: added.map(person => person.id),
+    stepchildren: stepchildren.map(person => person.id),
+    births_and_adoptions: known.births_and_adoptions
+      + past.filter(event => event.kind is :birth | :adoption),
   }
 }
 
@@ -84,7 +109,9 @@ pub fn last_change(signed: History, today: Date) -> Date? {
 
   claim if inherited is some(before) { result is some(day) and before <= day }
   claim result == inherited
-    or (result is some(day) and day <= today and any change in changes { change.event.start() == day })
+    or (result is some(day)
+      and day <= today
+      and any change in changes { change.event.start() == day })
 
   starts = Statement(signed).changes.map(change => change.event.start())
   var days = starts.filter(day => day <= today)

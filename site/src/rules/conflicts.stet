@@ -5,7 +5,7 @@ import ./events { Event }
 import ./family { Person }
 import ./handbook
 import ./history { History }
-import ./household { Household }
+import ./household { EarlierForms, Household }
 import ./statement { Change, Statement }
 
 pub type Conflict =
@@ -151,14 +151,16 @@ fn in_divorces(history: History) -> Conflict? {
 }
 
 fn in_divorce(home: Household, today: Date, divorce: Event, child: Person) -> Conflict? {
-  arrivals = home.events.filter(event => event.welcomes(child))
+  earlier = home.earlier else EarlierForms {}
+  arrivals = (earlier.births_and_adoptions + home.events).filter(event => event.welcomes(child))
+  is_stepchild = earlier.stepchildren.has(child.id) or home.events.any(it => it.kind == :marriage and it.welcomes(child))
 
   // A stepchild who's adopted before the divorce's changes start never has to leave.
   is_own =
     arrivals.any(it => it.kind != :marriage and it.date < divorce.start() and it.date <= today)
   if divorce.must_drop(child) {
     if is_own { return :own_child_divorced(child) }
-  } else if not is_own and arrivals.any(it => it.kind == :marriage) {
+  } else if not is_own and is_stepchild {
     return :stepchild_kept(child)
   }
 

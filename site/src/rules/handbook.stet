@@ -132,27 +132,30 @@ pub spec fn makes_leave(event: Event, person: Person) -> Bool {
   event.kind is :divorce | :aged_out and person.relation != :employee and event.named.has(person.id)
 }
 
-// A divorce takes away the stepchildren, and never the employee's own children. Where no event says
-// which a child is, the employee's word stands.
+// A divorce takes away the stepchildren, and never the employee's own children. Where no event on
+// this form or an earlier one says which a child is, the employee's word stands.
 pub spec fn divorce_takes_the_right_children(home: Household, today: Date) -> Bool {
   every divorce in home.events {
     every child in home.family.people {
-      is_own = any event in home.events {
-        event.kind is :birth | :adoption
-          and event.named.has(child.id)
-          and event.date < divorce.start()
-          and event.date <= today
-      }
+      is_own = (any event in home.events { makes_own(event, child, divorce, today) })
+        or (home.earlier is some(forms)
+          and any event in forms.births_and_adoptions { makes_own(event, child, divorce, today) })
 
-      came_by_marriage = any event in home.events {
-        event.kind == :marriage and event.named.has(child.id)
-      }
+      came_by_marriage = (home.earlier is some(forms) and forms.stepchildren.has(child.id))
+        or any event in home.events { event.kind == :marriage and event.named.has(child.id) }
 
       if divorce.kind == :divorce and divorce.date <= today and child.relation == :child {
         if makes_leave(divorce, child) { not is_own } else { is_own or not came_by_marriage }
       }
     }
   }
+}
+
+spec fn makes_own(event: Event, child: Person, divorce: Event, today: Date) -> Bool {
+  event.kind is :birth | :adoption
+    and event.named.has(child.id)
+    and event.date < divorce.start()
+    and event.date <= today
 }
 
 // Whether, as of today, this person can be put on a plan that starts on this day.

@@ -24,6 +24,9 @@ pub data EarlierForms {
   last_change: Date? = none,
   // Those whom a form put on a plan, which a tick in step 2 doesn't count as.
   added: List<PersonId> = [],
+  // These two say whom a divorce has to take, and whom it mustn't. They open no choices.
+  stepchildren: List<PersonId> = [],
+  births_and_adoptions: List<Event> = [],
 }
 
 // A next form that has no record of this goes by the children who arrived.
