@@ -1,0 +1,56 @@
+// What the question before reopening a signed form warns of.
+import test_tabs { BrowserTab, css, open_tab, wait }
+import ./steps { open_owing_for_mia, reopen_after, tick_all_and_sign }
+
+with test_tabs
+
+const mia_loses = "Mia would lose medical coverage."
+const twice = "If this form was handed in, signing again can count the same days twice."
+
+fn open_signed(born: Str = "2026-12-31") -> BrowserTab {
+  tab = open_owing_for_mia(born: born)
+  tick_all_and_sign(tab)
+  tab
+}
+
+// The question's sentences, apart from those that it always has.
+fn warned(tab: BrowserTab) -> List<Text> {
+  sentences = tab.texts(css("dialog p")).join(" ").replace(". ", ".\n").lines()
+  expect sentences.any(it => it.starts_with("Your signature will be removed"))
+  sentences
+    .filter(it => not it.starts_with("Your signature") and not it.ends_with("instead."))
+    .map(it => "{it}")
+}
+
+fn ask(tab: BrowserTab) -> List<Text> {
+  tab.click("Reopen the form")
+  warned(tab)
+}
+
+test "the question names a baby once her deadline has passed, and declining leaves it signed" {
+  signed = open_signed()
+  expect ask(signed) == []
+  tab = reopen_after(signed, 1)
+  expect ask(tab) == [mia_loses]
+  tab.click("Cancel")
+  expect tab.is_visible("Signed on Mar 1, 2027.")
+}
+
+test "from the payday that the form reaches, it warns of counting days twice" {
+  // These are March 14 and March 15.
+  early = reopen_after(open_signed(born: "2027-02-01"), 13)
+  expect ask(early) == []
+  expect ask(reopen_after(early, 1)) == [twice]
+}
+
+test "a yes that comes after the deadline's midnight is asked for again, with her name" {
+  open_signed().close()
+  wait(14h + 59m + 30s)
+  tab = open_tab("/review")
+  expect ask(tab) == []
+  wait(35s)
+  tab.click("Reopen")
+  expect warned(tab) == [mia_loses]
+  tab.click("Reopen")
+  expect not tab.is_visible("Signed on Mar 1, 2027.") and tab.count(css("dialog p")) == 0
+}
