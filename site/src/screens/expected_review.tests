@@ -15,7 +15,7 @@ fn dollars(cents: Int) -> Text { "${(cents / 100).with_commas()}.{(cents % 100).
 
 fn signed(cents: Int) -> Text { "{if cents < 0 { "−" } else { "+" }}{dollars(cents.abs())}" }
 
-fn in_a_sentence(words: [Text]) -> Text {
+pub fn in_a_sentence(words: [Text]) -> Text {
   if words.size <= 2 { return words.join(" and ") }
   "{words[..words.size - 1].join(", ")}, and {words[words.size - 1]}"
 }

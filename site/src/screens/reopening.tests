@@ -1,5 +1,13 @@
 // What the question before reopening a signed form warns of.
+import json
+import random
 import test_tabs { BrowserTab, css, open_tab, wait }
+import ../rules/invented { Invented, days_from, invent }
+import ../rules/model { Model }
+import ../rules/payroll_model
+import ../rules/plans { Benefit }
+import ../rules/samples { day }
+import ./expected_review { in_a_sentence }
 import ./steps { open_owing_for_mia, reopen_after, tick_all_and_sign }
 
 with test_tabs
@@ -53,4 +61,40 @@ test "a yes that comes after the deadline's midnight is asked for again, with he
   expect warned(tab) == [mia_loses]
   tab.click("Reopen")
   expect not tab.is_visible("Signed on Mar 1, 2027.") and tab.count(css("dialog p")) == 0
+}
+
+// Nothing that's invented starts more than 60 days before signing, or a month after reopening.
+fn expected_losses(signed: Model, draft: Model) -> List<Text> {
+  days = days_from(signed.given.today, -61).through(days_from(draft.given.today, 32))
+  signed.people.filter_map(person => {
+    lost = Benefit.all.filter(benefit => days.any(on => {
+      signed.plan_on(person, benefit, on) is not none and draft.plan_on(person, benefit, on) is none
+    }))
+
+    if lost.is_empty() { return none }
+    "{person.name} would lose {in_a_sentence(lost.map(benefit => "{benefit.name}"))} coverage."
+  })
+}
+
+test "it names just those whom the draft leaves without a benefit, on invented forms" {
+  set_time_limit(120s)
+  var rng = random.new(each(0..3)), named = 0
+  today = day("2027-03-01")
+  tab = open_tab("/family")
+  for _ in 0..25 {
+    given = invent(edit rng, days_from(today, -rng.below(45)))
+    saved = "\{\"form\": {json.encode(given.form)}, \"signed_on\": \"{given.today}\"}"
+    tab.store(:local, "benefits-change-form", saved)
+    signed = Model(given)
+    var expected = expected_losses(signed, Model(Invented { ..given, today }))
+    named += expected.size
+    if payroll_model.pay_for(signed).checks.any(it => not it.is_too_soon and it.payday <= today) {
+      expected.push(twice)
+    }
+
+    expect ask(tab) == expected
+    tab.click("Cancel")
+  }
+
+  expect named >= 5
 }
