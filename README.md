@@ -56,7 +56,6 @@ For a signed form, "today" is its signing day in all of these.
 - Signing takes a tick that names the back premium. The tick goes if the amount changes, even if it changes back.
 - The review has the balance, the earlier paydays whose amounts differ, and each payday from today on. That list
   ends with next month, or the month after the last adjustment if that's later.
-- Reopening a signed form works its balance out afresh, as if payroll had never had it.
 - A form that was saved before there were paychecks opens with $100 a paycheck chosen, and stays signed if it was.
 
 ## Changing how to pay after signing
@@ -73,6 +72,16 @@ For a signed form, "today" is its signing day in all of these.
   the benefits office, are only on the screen.
 - Reopening keeps the latest choice, and the next form carries the paychecks as they then stand. Either removes the line.
 - Any other edit to a signed form still removes the signature.
+
+## Reopening a signed form
+
+- The question names each person who'd go without a benefit that the signed form gives them, and the benefit. That
+  goes for any day, past or future, in the draft as it would be today. So it takes in a gap of a few days, and an
+  event that was only planned at signing and has happened since.
+- Reopening works the balance out afresh, as if payroll had never had the form. So from the payday that the form
+  reaches, the question also warns that if it was handed in, signing again can count the same days twice.
+- These are only warnings, and a yes still reopens the form. If they change while the question is open, as they can
+  at midnight, it's asked again.
 
 ## Starting the next form
 

@@ -9,6 +9,7 @@ import ./examples { Example }
 import ./rules/filing { Consent, Filing }
 import ./rules/form { Form }
 import ./rules/payroll { Repayment }
+import ./rules/reopening
 import ./rules/statement { Statement }
 import ./wording
 
@@ -70,10 +71,16 @@ pub fn confirm(question: Str, detail: Str, accept: Str, is_destructive: Bool = t
 pub action reopen() {
   skip if running
 
-  detail = "Your signature will be removed, along with any change whose deadline has passed. If you've already handed this form in, use “Start my next form” instead."
-  if await confirm("Reopen this form?", detail, "Reopen", is_destructive: false) {
-    @saved.change(filed => filed.withdraw_signature())
+  // A deadline or a payday can pass while the question is open, and then it's asked again.
+  loop {
+    risks = reopening.risks(@saved.value, local_date())
+    detail = wording.reopening(risks)
+    if not await confirm("Reopen this form?", detail, "Reopen", is_destructive: false) { return }
+    @today = local_date()
+    if reopening.risks(@saved.value, @today) == risks { break }
   }
+
+  @saved.change(filed => filed.withdraw_signature())
 }
 
 pub action start_next() {

@@ -10,6 +10,7 @@ import ./rules/filing { NotYet }
 import ./rules/form { Form, Refusal }
 import ./rules/history { History }
 import ./rules/plans { Benefit, Usd }
+import ./rules/reopening { Risks }
 import ./rules/statement { Loss, Period }
 
 pub fn money(amount: Usd) -> Text { locale.money(amount, "USD") }
@@ -84,6 +85,20 @@ pub fn refusal(reason: Refusal, form: Form) -> Text {
     :still_covered(name) => "{name} is on your current coverage, which only a life event can end. If that was a slip, {untick(form)}."
     :still_named(name) => "{name} is part of a life event. Change or remove that event first."
   }
+}
+
+pub fn reopening(risks: Risks) -> Text {
+  var text = ""
+  for forfeit in risks.forfeits {
+    text.add("{forfeit.person.name} would lose {benefits(forfeit.benefits)} coverage. ")
+  }
+
+  text.add("Your signature will be removed, along with any change whose deadline has passed. ")
+  if risks.has_reached_payroll {
+    text.add("If this form was handed in, signing again can count the same days twice. ")
+  }
+
+  "{text}If you've already handed this form in, use “Start my next form” instead."
 }
 
 pub fn not_yet(reason: NotYet) -> Text {

@@ -87,8 +87,10 @@ fn wrongly_covered(person: Person, event: Event, history: History) -> Caution? {
   match event.status(history.today) {
     :closed if event.must_drop(person) and is_overstaying(person, history) =>
       :covered_too_long(person)
-    :open if event.welcomes(person) and home.current.covers(person) and not home.was_added_earlier(person) =>
-      :covered_too_soon(person, event)
+    :open
+      if event.welcomes(person)
+        and home.current.covers(person)
+        and not home.was_added_earlier(person) => :covered_too_soon(person, event)
     else => none
   }
 }

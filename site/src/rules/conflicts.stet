@@ -27,7 +27,9 @@ pub spec fn has_none(history: History) -> Bool {
 // No change under an entered event starts before the latest one that was carried forward.
 pub spec fn follows_earlier_forms(history: History, changes: [Change]) -> Bool {
   if history.household.earlier?.last_change is some(day) {
-    every change in changes { change.event.kind == :aged_out or day <= change.event.start() }
+    every change in changes {
+      change.event.kind == :aged_out or day <= change.event.start()
+    }
   } else {
     true
   }
@@ -85,7 +87,8 @@ fn with_earlier_forms(history: History, changes: [Change]) -> Conflict? {
   claim (result is none) == follows_earlier_forms(history, changes)
 
   day = try history.household.earlier?.last_change
-  too_early = changes.filter(change => change.event.kind != :aged_out and change.event.start() < day)
+  too_early =
+    changes.filter(change => change.event.kind != :aged_out and change.event.start() < day)
   most_urgent = try too_early.min_by(change => change.event.deadline() else day)
   :reaches_back(most_urgent.event, day)
 }
@@ -153,7 +156,8 @@ fn in_divorces(history: History) -> Conflict? {
 fn in_divorce(home: Household, today: Date, divorce: Event, child: Person) -> Conflict? {
   earlier = home.earlier else EarlierForms {}
   arrivals = (earlier.births_and_adoptions + home.events).filter(event => event.welcomes(child))
-  is_stepchild = earlier.stepchildren.has(child.id) or home.events.any(it => it.kind == :marriage and it.welcomes(child))
+  is_stepchild = earlier.stepchildren.has(child.id)
+    or home.events.any(it => it.kind == :marriage and it.welcomes(child))
 
   // A stepchild who's adopted before the divorce's changes start never has to leave.
   is_own =

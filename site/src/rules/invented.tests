@@ -48,7 +48,10 @@ pub fn go_on(edit rng: Rng, edit filled: Form, today: Date) {
 
   people = copy filled.household.family.people
   touched = pick(edit rng, Benefit.all)
-  if rng.chance(0.2) { filled.set_current_plan(touched, pick(edit rng, touched.choices())) }
+  if rng.chance(0.2) {
+    filled.set_current_plan(touched, pick(edit rng, touched.choices()))
+  }
+
   for id in some_of(edit rng, people[1..], 0.1) {
     filled.set_currently_covered(touched, id, rng.chance(0.5))
   }

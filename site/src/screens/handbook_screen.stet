@@ -129,6 +129,9 @@ view PayrollRules() {
 view LaterRules() {
   <ul class="later">
     <li>
+      "Reopening a form removes your signature, and any change whose deadline has passed. You're first told who would go without a benefit that the signed form gives them. The form can't see what payroll has taken, so from the payday that it reaches, signing it again can count the same days twice. If you've handed it in, start your next form instead."
+    </li>
+    <li>
       "Your next form starts from the coverage that you signed for, so its step 2 lets you change only your address. If your cards differ, {wording.start_over}."
     </li>
     <li>

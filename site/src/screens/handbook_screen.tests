@@ -48,6 +48,7 @@ test "the handbook gives the rules for what comes after signing" with test_tabs 
   for words in [
     "can't start before the latest change that was carried forward",
     "lets you change only your address",
+    "signing it again can count the same days twice",
     "however many forms ago they joined your family",
   ] {
     expect rules.contains(words)

@@ -81,7 +81,7 @@ test "it names just those whom the draft leaves without a benefit, on invented f
   var rng = random.new(each(0..3)), named = 0
   today = day("2027-03-01")
   tab = open_tab("/family")
-  for _ in 0..25 {
+  while named < 8 {
     given = invent(edit rng, days_from(today, -rng.below(45)))
     saved = "\{\"form\": {json.encode(given.form)}, \"signed_on\": \"{given.today}\"}"
     tab.store(:local, "benefits-change-form", saved)
@@ -95,6 +95,4 @@ test "it names just those whom the draft leaves without a benefit, on invented f
     expect ask(tab) == expected
     tab.click("Cancel")
   }
-
-  expect named >= 5
 }
