@@ -1,12 +1,15 @@
 // Starting the next form changes nobody's coverage or price, on that day or any later one, until an
 // event on the new form does. That holds whenever the new form is looked at.
 import time { Date }
+import ./carry
+import ./conflicts
 import ./coverage
 import ./events
 import ./family { Person }
 import ./filing { Filing }
 import ./guarantees
 import ./history { History, Step }
+import ./household { Household }
 import ./plans { Benefit }
 import ./statement { Statement }
 
@@ -76,6 +79,77 @@ pub proof fn next_form_keeps_every_price(
     next.on(day).of(benefit),
     next.household.family,
   )
+}
+
+// `next` has what the edits of the form that was `begun` are proved to keep, and has no conflict.
+spec fn is_sound_edit_of(next: History, begun: Household) -> Bool {
+  next.household.current == begun.current
+    and next.household.earlier == begun.earlier
+    and conflicts.has_none(next)
+}
+
+// A next form that can be signed works out each past day that it changes from the very plans that
+// the last form gave for that day. So its balance has nothing that the last form charged for.
+pub proof fn next_form_starts_from_what_was_signed(
+  next: History,
+  filed: Filing,
+  started_on: Date,
+  person: Person,
+  benefit: Benefit,
+  day: Date,
+) {
+  require filed.next(started_on) succeeds
+  require is_sound_edit_of(next, filed.next(started_on).form.household)
+  require not is_uneventful_until(next, day) and day <= started_on
+  require filed.form.household.family.people.has(person)
+  claim next.household.current.of(benefit).plan_for(person)
+    == filed.history(started_on).on(day).of(benefit).plan_for(person)
+
+  signed = filed.history(started_on)
+  prove next.household.current == signed.on(started_on)
+  prove next.household.earlier?.last_change == carry.last_change(signed, started_on)
+  prove conflicts.follows_earlier_forms(next, Statement(next).changes)
+  prove (carry.last_change(signed, started_on) else day) <= day
+  if signed.on(day).of(benefit).plan_for(person)
+      != signed.on(started_on).of(benefit).plan_for(person) {
+    guarantees.every_change_is_listed(signed, Statement(signed), person, benefit, day, started_on)
+  }
+}
+
+// Whoever the last form covered on a day that the next one changes is covered still, or is among
+// its losses. `corrected` is the same person, with any edit to their name or date of birth.
+pub proof fn next_form_names_whoever_it_uncovers(
+  next: History,
+  filed: Filing,
+  started_on: Date,
+  person: Person,
+  corrected: Person,
+  benefit: Benefit,
+  day: Date,
+) {
+  require filed.next(started_on) succeeds
+  require is_sound_edit_of(next, filed.next(started_on).form.household)
+  require not is_uneventful_until(next, day)
+  require filed.form.household.family.people.has(person)
+    and next.household.family.people.has(corrected)
+  require corrected.id == person.id and corrected.relation == person.relation
+  require filed.history(started_on).on(day).of(benefit).covers(person)
+  require not next.on(day).of(benefit).covers(corrected)
+  claim any loss in Statement(next).losses {
+    loss.person == corrected and loss.benefits.has(benefit) and loss.event.start() <= day
+  }
+
+  signed = filed.history(started_on)
+  if day <= started_on {
+    next_form_starts_from_what_was_signed(next, filed, started_on, person, benefit, day)
+  } else {
+    unlisted_steps_are_quiet(signed, Statement(signed))
+    only_age_tells(signed, person, benefit, signed.steps_by(started_on), day)
+  }
+
+  prove next.household.current.of(benefit).covers(corrected)
+  at = guarantees.last_to_change(next, corrected, benefit, 0, next.steps_by(day))
+  prove statement.has_loss(Statement(next).losses, next.steps[at], corrected, benefit)
 }
 
 // No entered event has changed anything by this day.
