@@ -33,7 +33,8 @@ carries it forward.
   They can still sign. A choice of the PPO under the move out, or under a later event that opens it, counts as asking.
 - **Current coverage has no start dates,** whether it's typed or carried forward. So a newcomer who's ticked there
   counts in the "Before" price and along the whole timeline. A stepchild or an adopted child also counts in any
-  change before they arrived, since they may really have been covered. The form warns while their event is in time.
+  change before they arrived, since they may really have been covered. The form warns while their event is in time,
+  unless an earlier form added them.
 - **Payroll is assumed to have been charging for the current coverage,** on every payday before the form reaches
   it. The form can't see what was really taken.
 - **An adoption that names nobody within the age limit on its day opens nothing,** not even a place for the spouse.
@@ -113,22 +114,28 @@ the benefits office by the event's deadline. Of several such events, it names th
 Each later form remembers who's a stepchild and who was born or adopted, so a divorce has to name the same children
 as it would on one form. A child whom one divorce has taken isn't a stepchild in the next marriage.
 
-Those events open nothing any more, and the next form doesn't know when the wedding was. An event that's entered
-again opens its choices again, from the coverage that was carried forward.
+A next form has these limits:
+
+- It doesn't know when the wedding was. An event from before it can add the spouse from that day, if no earlier form
+  changed anything later.
+- An earlier form's events open nothing. One that's entered again opens its choices again, from the coverage that was
+  carried forward. That's also how to keep a stepchild who was adopted, on an earlier form, after a divorce's changes start.
+- If it was started in an older version of the page, it keeps its figures, but doesn't know the earlier forms' latest
+  change or who's a stepchild. So it can still reach back, and its divorce can take the wrong children. Its step 2 is
+  shut only if it was left an adjustment or a child who had joined the family, and only such a child counts as added.
+  The forms that follow it know what it had, and nothing from before.
 
 ## The rules, and what's proved
 
 The numbered rules are proved for every family, every set of choices and every day. For a signed form, "today" is
 its signing day.
 
-**Each form takes its current coverage on trust.** It assumes that the family has always had what's ticked in step 2,
-and that payroll has charged just for that. So these rules hold for what the form works out, which can differ from
-what really happened:
-- Unticking someone in a first form's step 2, or reopening a form after a deadline, can take coverage away with no listed loss.
-- Nothing proves that a back premium is charged only once. It can be charged again if an event is entered again on
-  the next form, or if a form is reopened after payroll has acted.
-
-[REVIEWS.md](REVIEWS.md) has cases of these.
+**A first form takes its current coverage on trust.** It assumes that the family has always had what's ticked in
+step 2, and that payroll has charged just for that. A next form assumes that the last one was handed in as it stood.
+So these rules hold for what the forms work out, which can differ from what really happened:
+- Unticking someone in a first form's step 2 can take coverage away with no listed loss.
+- Reopening a form that was handed in, or starting over, can charge for the same days again. The page only warns.
+- A next form from an older version of the page has the limits that are given above.
 
 ### Coverage
 
@@ -157,7 +164,7 @@ what really happened:
    - Each loss up to a year ahead has been ticked, and so has any back premium's exact amount.
    - The name is the employee's, and no entries conflict (see "Other rules" below).
 
-   What's signed is then the same on every later day, unless the way of paying is changed as in 17. **Any other edit
+   What's signed is then the same on every later day, unless the way of paying is changed as in 19. **Any other edit
    that changes the form removes the signature.** From its first change under an entered event, a signed form covers
    no dependent before they're born. Nor does it cover a spouse before their wedding, if that's on this form, and is
    in time or still to come.
@@ -180,30 +187,38 @@ what really happened:
       refusal names the day on which the last such change starts.
     - Only someone whom a divorce names leaves the family, and never one who's covered or has an adoption.
     - No event dated up to the signing day stays, except a late divorce.
+    - No edit of the new form, short of erasing it, changes its current coverage, its adjustments or what it
+      remembers of earlier forms.
+14. **A next form that can be signed starts from what the last one gave.** From its first change under an entered event
+    until the day that it was started, its current coverage is each person's plan on the last form. Anyone who's in its
+    family, and whom the last form covered from that change on, is covered still or is listed among its losses.
+15. **The question before reopening is given just those who'd lose something.** That's each person and benefit that the
+    signed form covers on some day when today's draft wouldn't.
 
 ### Money
 
-14. **A form's paychecks add up to their months' premiums,** to the cent. That counts the listed paychecks and the
+16. **A form's paychecks add up to their months' premiums,** to the cent. That counts the listed paychecks and the
     past ones at their old amounts, and leaves out an earlier form's adjustments.
     - A month's premium is the average of its days' totals, rounded halves up.
     - The balance is what the paydays before the form reaches payroll should have taken, less their old amounts. The
       working adds up to it.
     - Apart from those adjustments, a paycheck keeps its old amount unless an entered event has changed something by
       the end of its month.
-15. **No paycheck takes over $100 of this form's back premium, unless the employee chose that.** An earlier form's
+17. **No paycheck takes over $100 of this form's back premium, unless the employee chose that.** An earlier form's
     adjustment comes on top.
-    - From the payday that the form reaches, each takes $100 or what's left. A refund, or a back premium that's paid
-      at once, falls whole on that payday.
+    - From the payday that the form reaches, each takes $100 or what's left. A refund falls whole on that payday. So
+      does a back premium that's paid at once, unless that was chosen too late, when a later payday takes the rest.
     - Paydays less than five days after signing take the old amount, and none of the balance.
-16. **Starting the next form changes no paycheck's total,** from that day on, unless an event on the new form has
+18. **Starting the next form changes no paycheck's total,** from that day on, unless an event on the new form has
     changed something by the end of that paycheck's month. That includes what earlier forms left. The new form has
     $100 a paycheck chosen.
-17. **Changing how a signed form is paid never changes anyone's coverage, the back premium or the signing day,**
+19. **Changing how a signed form is paid never changes anyone's coverage, the back premium or the signing day,**
     however much later the form is opened.
     - No paycheck that's past or under five days away changes. The others keep their premiums and any earlier form's
-      adjustments. With 14, that means that the back premium is taken exactly once, however often the way changes.
-    - The choice and its day are recorded just when the choice is offered and the form was being paid the other
-      way. Otherwise nothing changes. A draft never has such a day, and nor does a form that has just been signed.
+      adjustments. With 16, that means that the back premium is taken exactly once, however often the way changes.
+    - The choice is offered just while the form is signed, and a payday five or more days away has some of the back
+      premium. It's recorded, with its day, just when it's offered and the form was being paid the other way. Otherwise
+      nothing changes. A draft never has such a day, and nor does a form that has just been signed.
 
 ### Where the claims are, and where they stop
 
@@ -214,12 +229,12 @@ The claims are in site/src/rules, on the functions and types that they're about,
 | [handbook.stet](site/src/rules/handbook.stet) | What each event permits and grants, and who's eligible, written apart from the code |
 | [guarantees.stet](site/src/rules/guarantees.stet) | The whole statement, set beside each day's coverage |
 | [review.stet](site/src/rules/review.stet) | The same, from the saved form to the shorter lists that the review draws |
-| [continuity.stet](site/src/rules/continuity.stet) | The next form's plans and prices, set beside the signed form's |
+| [continuity.stet](site/src/rules/continuity.stet) | The next form's plans, prices and losses, set beside the signed form's |
 | [accounts.stet](site/src/rules/accounts.stet) | The paychecks, set beside their months' premiums and the next form's paychecks |
 | [harms.stet](site/src/rules/harms.stet) | No baby or adopted child is turned away, and nobody is added or dropped unasked, whatever the handbook says |
 
 The proofs begin with a form and a date, and end with the lists and prices that a view is given. They cover calls
-that return, and don't rule out a panic. The sums in 14 and 16 are for a form that has its employee, as any with a
+that return, and don't rule out a panic. The sums in 16 and 18 are for a form that has its employee, as any with a
 review does.
 
 **Only tested:**
@@ -228,8 +243,17 @@ review does.
   own rules and prices. The statement itself is compared with that model on many more. The balance, its working
   and the paychecks are compared in both ways with [a plain model of payroll](site/src/rules/payroll_model.tests).
 - The rows of the working, that they're the same either way of paying, and that the list of paychecks ends no later
-  than it should. That no edit changes an earlier form's adjustments, that erasing removes them, and that the tick for
-  a back premium goes when its amount changes. That old saved forms still open.
+  than it should. That erasing removes an earlier form's adjustments, and that the tick for a back premium goes when
+  its amount changes. That old saved forms still open.
+- That a change in the way of paying takes effect on the very first payday that it can. Runs of changes are compared
+  with the model of payroll.
+- That a series of forms pays for each day's coverage once, give or take half a cent for each month that a form
+  prorates, and names every loss. [Series of up to four](site/src/rules/series.tests) are invented for this. Rule 14
+  is about one form and the next.
+- That a next form is told the right children: who was added, who's a stepchild and who's the employee's own. Given
+  those, it's proved that a divorce that takes the wrong ones can't be signed.
+- Which event the warning about reaching back names, and that it comes first. That the question before reopening is
+  about today's draft, and when it warns of counting days twice.
 - That the page passes the rules the right date, ticks and name, and that each click is saved as the right
   choice under the right event.
 - That each plan's tile has the price of choosing it, and that a divorce has to name the spouse.

@@ -138,7 +138,10 @@ view LaterRules() {
       "A change on your next form can't start before the latest change that was carried forward from any earlier form, counting 26th birthdays. The same day is fine. If it has to start earlier, the form can't be signed, so call the benefits office by that event's deadline."
     </li>
     <li>
-      "A divorce has to name your stepchildren, and can't name your own children, however many forms ago they joined your family. A stepchild whom you adopt before its changes start is your own. If none of your forms had a child's birth, adoption or wedding, your word stands."
+      "A divorce has to name your stepchildren, and can't name your own children, however many forms ago they joined your family. A stepchild whom you adopt before its changes start is your own. If none of your forms says how a child joined, your word stands."
+    </li>
+    <li>
+      "Your next form can't check against forms that you erased by starting over. Nor can one that you started before this page kept track of earlier changes and stepchildren. If you think that you're paying for the same days twice, call the benefits office."
     </li>
   </ul>
 }
