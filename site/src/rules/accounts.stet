@@ -212,6 +212,8 @@ proof fn next_form_keeps_the_premium(filed: Filing, started_on: Date, seen_on: D
   prove every day in paydays.days_of(month) {
     premiums.total_on(next, day) == premiums.total_on(signed, day)
   } by {
+    prove started_on <= day <= paydays.last_day(month)
+    prove is_uneventful_until(next, day)
     continuity.next_form_keeps_every_price(filed, started_on, seen_on, :medical, day)
     continuity.next_form_keeps_every_price(filed, started_on, seen_on, :dental, day)
     continuity.next_form_keeps_every_price(filed, started_on, seen_on, :vision, day)
