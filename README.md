@@ -193,7 +193,7 @@ So these rules hold for what the forms work out, which can differ from what real
     until the day that it was started, its current coverage is each person's plan on the last form. Anyone who's in its
     family, and whom the last form covered from that change on, is covered still or is listed among its losses.
 15. **The question before reopening is given just those who'd lose something.** That's each person and benefit that the
-    signed form covers on some day when today's draft wouldn't.
+    signed form covers on some day when the reopened draft wouldn't.
 
 ### Money
 

@@ -106,9 +106,8 @@ pub proof fn next_form_starts_from_what_was_signed(
     == filed.history(started_on).on(day).of(benefit).plan_for(person)
 
   signed = filed.history(started_on)
-  prove next.household.current == signed.on(started_on)
-  prove next.household.earlier?.last_change == carry.last_change(signed, started_on)
-  prove conflicts.follows_earlier_forms(next, Statement(next).changes)
+
+  // The day is no earlier than the last change that was carried forward, so none comes after it.
   prove (carry.last_change(signed, started_on) else day) <= day
   if signed.on(day).of(benefit).plan_for(person)
       != signed.on(started_on).of(benefit).plan_for(person) {
