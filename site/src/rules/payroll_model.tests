@@ -13,7 +13,8 @@ pub data Pay { working: List<Earlier> = [], balance: Int = 0, checks: List<Check
 
 pub fn Check.total(self) -> Int { @premium + @settlement }
 
-pub fn pay_for(plain: Model) -> Pay {
+// A form that was signed at $100 a paycheck may have gone to all at once on a later day.
+pub fn pay_for(plain: Model, at_once_on: Date? = none) -> Pay {
   today = plain.given.today
   unchanged = without_events(plain)
   var pay = Pay {}
@@ -36,7 +37,9 @@ pub fn pay_for(plain: Model) -> Pay {
 
   var left = pay.balance, last_adjusted = today
   while left != 0 or months_apart(last_adjusted, payday) <= 1 {
-    settlement = if plain.given.form.repayment == :at_once { left } else { min(left, 100_00) }
+    is_at_once = plain.given.form.repayment == :at_once
+      or (at_once_on is some(day) and payday >= days_from(day, 5))
+    settlement = if is_at_once { left } else { min(left, 100_00) }
     left -= settlement
     if settlement != 0 { last_adjusted = payday }
     premium = amount_on(plain, payday)

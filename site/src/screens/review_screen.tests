@@ -108,9 +108,10 @@ test "a loss that another event undoes that same day says so, in the list and in
 }
 
 // A form that was filled in on an earlier day. Some were signed that day, and the rest are drafts.
-fn filed_before(edit rng: Rng, today: Date) -> (Filing, Model) {
+fn filed_before(edit rng: Rng, today: Date, signed_within: Int = 500) -> (Filing, Model) {
   wants_to_sign = rng.chance(0.4)
-  given = invent(edit rng, days_from(today, -rng.below(if wants_to_sign { 500 } else { 3 })))
+  given =
+    invent(edit rng, days_from(today, -rng.below(if wants_to_sign { signed_within } else { 3 })))
   var filed = Filing()
   filed.update(given.form)
   plain = Model(given)
@@ -127,7 +128,7 @@ fn filed_before(edit rng: Rng, today: Date) -> (Filing, Model) {
   (filed, plain)
 }
 
-fn expect_review(tab: BrowserTab, plain: Model, is_signed: Bool) {
+fn expect_review(tab: BrowserTab, plain: Model, is_signed: Bool, at_once_on: Date? = none) {
   expect tab.texts(css(".hint"))[0].starts_with(expected.summary(plain, is_signed))
   expect tab.texts(css(".soon li")) == expected.losses_soon(plain)
   expect tab.texts(css(".later li")) == expected.losses_later(plain)
@@ -140,7 +141,7 @@ fn expect_review(tab: BrowserTab, plain: Model, is_signed: Bool) {
 
   expect rows(tab, "Events relied on") == expected.causes(plain)
   expect rows(tab, "What you pay") == expected.prices(plain)
-  pay = payroll_model.pay_for(plain)
+  pay = payroll_model.pay_for(plain, at_once_on: at_once_on)
   expect tab.texts(css(".balance h3")) == [expected.balance(pay)]
   expect rows(tab, "How the balance is worked out") == expected.working(pay)
   expect rows(tab, "Your paychecks") == expected.paychecks(pay)
@@ -199,21 +200,25 @@ test "so do those of invented forms where someone is dropped and put back on one
 
 test "so do those of invented forms whose way of paying is changed after signing" {
   set_time_limit(120s)
-  var rng = random.new(2), found = 0
+  today = samples.day("2027-03-01")
+  var rng = random.new(2), found = 0, too_late = 0, partway = 0
   tab = open_tab("/review")
-  while found < 8 {
-    (filed, plain) = filed_before(edit rng, samples.day("2027-03-01"))
+  while found < 8 or too_late == 0 or partway == 0 {
+    (filed, plain) = filed_before(edit rng, today, signed_within: 30)
     if filed.signed_on is none { continue }
     tab.store(:local, "benefits-change-form", json.encode(filed))
-    is_owing = payroll_model.pay_for(plain).balance > 0
-    expect tab.is_visible("All at once") == is_owing
-    if not is_owing { continue }
+    taking = payroll_model.pay_for(plain).checks.filter(it => it.settlement > 0)
+    fixed = taking.count(it => it.payday < days_from(today, 5))
+    expect tab.is_visible("All at once") == (fixed < taking.size)
+    if fixed == taking.size {
+      if fixed > 0 { too_late += 1 }
+      continue
+    }
 
     tab.click("All at once")
-    var given = copy plain.given
-    given.form.set_repayment(:at_once)
-    expect_review(tab, Model(given), true)
+    expect_review(tab, plain, true, at_once_on: today)
     expect tab.is_visible("Way of paying changed on Mar 1, 2027")
     found += 1
+    if fixed > 0 { partway += 1 }
   }
 }
