@@ -1,5 +1,5 @@
 import test_tabs { css, open_tab, role }
-import ./steps { open_with_family, save_person }
+import ./steps { add_child, open_with_couple, open_with_family, save_person }
 
 with test_tabs
 
@@ -16,6 +16,18 @@ test "the family is listed with their ages, and is still there after a reload" {
 
   expect tab.texts(css(".badge")) == ["Ages out after Jun 30, 2027"]
   expect not tab.is_visible("Add a spouse")
+}
+
+test "a child is a newborn for a month, and is then counted in months until their 2nd birthday" {
+  (born, age) = each(
+    ("2027-02-02", "newborn"),
+    ("2027-02-01", "1 month old"),
+    ("2025-03-02", "23 months old"),
+    ("2025-03-01", "age 2"),
+  )
+  tab = open_with_couple()
+  add_child(tab, "Mia", born)
+  expect tab.texts(css(".entry p"))[2].ends_with(" · {age}")
 }
 
 test "a half-filled or impossible person is refused, with the reason" {

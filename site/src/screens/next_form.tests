@@ -6,7 +6,8 @@ import ../rules/form { Form }
 import ../rules/plans { Plan }
 import ../rules/samples { dan, day, full_consent, pia }
 import ./steps {
-  add_child, add_event, hold, open_with_couple, start_next, tick_all_and_sign, warnings,
+  add_child, add_event, balance, hold, open_with_couple, paychecks, refusal_to_sign, save_person,
+  start_next, tick_all_and_sign, warnings,
 }
 
 with test_tabs
@@ -232,4 +233,24 @@ test "a baby who was only ticked in step 2 is still pointed out on the next form
   tick_all_and_sign(tab)
   start_next(tab)
   expect warnings(tab) == [report_theo]
+}
+
+test "after a divorce, the next form can add a new spouse" {
+  tab = open_with_couple()
+  hold(tab, "Open PPO", ["Pia"])
+  add_event(tab, "Divorce", date: "2027-02-05")
+  tick_all_and_sign(tab)
+  start_next(tab)
+  expect entries(tab, "Family") == ["Dan"]
+
+  tab.click("Add a spouse")
+  save_person(tab, "Ana", "1984-11-23")
+  add_event(tab, "Marriage", date: "2027-02-20")
+  for target in ["Changes", "Medical for Ana"] { tab.click(target) }
+  expect tab.texts(css(".costs :is(small, b)"))
+    == ["Before", "$148.00", "From Mar 1, 2027", "$342.00"]
+  expect warnings(tab) == [] and refusal_to_sign(tab) == []
+  expect tab.is_visible("Signed on Mar 1, 2027.")
+  expect balance(tab) == "This form has no balance to pay or refund."
+  expect paychecks(tab)[0] == "Mar 15, 2027 | $171.00 | None | $171.00"
 }

@@ -119,3 +119,17 @@ test "each new form begins with $100 a paycheck chosen" {
   for target in ["Changes", "ClearSight"] { tab.click(target) }
   expect tab.is_checked("$100.00 a paycheck")
 }
+
+test "a refund is still given once the next form is started" {
+  tab = open_with_couple()
+  hold(tab, "Open PPO", ["Pia"])
+  add_event(tab, "Divorce", date: "2027-01-05")
+  tick_all_and_sign(tab)
+  expect balance(tab) == "You're due a refund of $194.00."
+  start_next(tab)
+  expect balance(tab) == "This form has no balance to pay or refund."
+  expect paychecks(tab)[..2] == [
+    "Mar 15, 2027 | $74.00 | −$194.00 From an earlier form | $120.00 back",
+    "Mar 31, 2027 | $74.00 | None | $74.00",
+  ]
+}

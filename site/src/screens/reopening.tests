@@ -8,7 +8,10 @@ import ../rules/payroll_model
 import ../rules/plans { Benefit }
 import ../rules/samples { day }
 import ./expected_review { in_a_sentence }
-import ./steps { open_owing_for_mia, reopen_after, tick_all_and_sign }
+import ./steps {
+  add_child, add_event, balance, hold, open_next_after_mia, open_owing_for_mia, open_with_couple,
+  paychecks, reopen_after, tick_all_and_sign,
+}
 
 with test_tabs
 
@@ -61,6 +64,46 @@ test "a yes that comes after the deadline's midnight is asked for again, with he
   expect warned(tab) == [mia_loses]
   tab.click("Reopen")
   expect not tab.is_visible("Signed on Mar 1, 2027.") and tab.count(css("dialog p")) == 0
+}
+
+test "it names each person in turn, with all the benefits that they'd lose" {
+  signed = open_with_couple()
+  add_child(signed, "Wren", "2015-04-02")
+  hold(signed, "Open PPO", [])
+  add_event(signed, "Marriage", date: "2027-01-30", tick: ["Wren"])
+  for target in [
+    "Changes", "Medical for Pia", "Medical for Wren", "Dental Basic", "Dental for Wren",
+  ] {
+    signed.click(target)
+  }
+
+  tick_all_and_sign(signed)
+  expect balance(signed) == "You owe a back premium of $373.50."
+  tab = reopen_after(signed, 1)
+  tab.click("Reopen the form")
+  expect tab.texts(css("dialog p"))[0].starts_with(
+    "Dan would lose dental coverage. Pia would lose medical coverage. Wren would lose medical and dental coverage."
+  )
+}
+
+test "a next form that's reopened keeps what the earlier form left it" {
+  set_time_limit(120s)
+  signed = open_next_after_mia()
+  add_event(signed, "Birth", tick: ["Mia"])
+  for target in ["Changes", "ClearSight"] { signed.click(target) }
+  tick_all_and_sign(signed)
+
+  // This is March 15.
+  tab = reopen_after(signed, 10)
+  expect ask(tab) == [twice]
+  tab.click("Reopen")
+  expect balance(tab) == "You owe a back premium of $7.88."
+  expect paychecks(tab)[..2] == [
+    "Mar 15, 2027 Too soon for this form | $248.50 | +$100.00 From an earlier form | $348.50",
+    "Mar 31, 2027 | $251.12 | +$7.88 Back premium +$55.00 From an earlier form | $314.00",
+  ]
+  tab.click("Coverage")
+  expect tab.count(css(".tile input:enabled")) == 0
 }
 
 // Nothing that's invented starts more than 60 days before signing, or a month after reopening.
