@@ -56,7 +56,7 @@ pub proof fn next_form_keeps_every_paycheck(
 
   home = next.history.household
   prove next.paycheck(payday).cents()
-    == premiums.old_amount(home, payday).units + payroll.amount_on(next.carried, payday).units
+    == premiums.old_amount(home, payday).units + payroll.amount_on(home.adjustments(), payday).units
 
   // Past the adjustments, both forms take just the premium, for a month of the same prices.
   if month > max(signed.last_month, paydays.month_of(started_on)) {
@@ -69,7 +69,7 @@ pub proof fn next_form_keeps_every_paycheck(
 // Whichever way it's paid, a form has the same balance and reaches payroll on the same day. A
 // paycheck differs only in its part of the back premium.
 pub proof fn only_the_settlement_follows_the_way(one: Payroll, other: Payroll, payday: Payday) {
-  require one.history == other.history and one.carried == other.carried
+  require one.history == other.history
 
   spec (was, now) = (one.paycheck(payday), other.paycheck(payday))
   claim one.reached == other.reached and one.balance == other.balance

@@ -1,11 +1,13 @@
 // What a signed form leaves for the next one. Each `signed` history here is as of its signing day,
 // and `today` is when the next form is started.
 import time { Date }
+import ./earlier_forms { EarlierForms, Remembered }
 import ./events { Event }
 import ./family { Family, Person, PersonId }
 import ./history { History }
-import ./household { EarlierForms, Household }
-import ./statement { Statement }
+import ./household { Household }
+import ./payroll { Payroll }
+import ./statement { Change, Statement }
 
 // The day on which the last signed change under an entered event starts. The next form has to wait
 // for it, since the current coverage has no dates.
@@ -25,7 +27,9 @@ pub fn first_day(signed: History) -> Date? {
   entered.map(change => change.event.start()).max()
 }
 
-pub fn forward(signed: History, today: Date) -> Household {
+// `paid` is the signed form's paychecks, as they stand.
+pub fn forward(paid: Payroll, today: Date) -> Household {
+  spec signed = paid.history
   spec was = signed.household
   claim result.current == signed.on(today)
   claim every person in result.family.people { was.family.people.has(person) }
@@ -47,55 +51,55 @@ pub fn forward(signed: History, today: Date) -> Household {
 
   claim if was.has_distinct_ids() { result.has_distinct_ids() }
   claim result.earlier is some(earlier) and earlier.last_change == last_change(signed, today)
+  claim paid.is_kept_by(result.adjustments(), result, today)
 
-  home = signed.household
-  family = home.family.without(person => leaves(signed, today, person))
-  past = Household { ..home, events: home.events.filter(event => event.date <= signed.today) }
-  welcomed = family.people.filter(person => {
-    person.relation == :child
-      and (home.welcomed.has(person.id) or past.events.any(event => event.welcomes(person)))
-      and past.bar(person, signed.today, signed.today) != :divorced
-  })
-
-  events = events_left(signed, today, family)
-  Household {
+  (history, home) = (paid.history, paid.history.household)
+  past = Household { ..home, events: home.events.filter(event => event.date <= history.today) }
+  family = home.family.without(person => leaves(history, today, person))
+  next = Household {
     family,
-    current: signed.on(today),
-    events,
-    lives_in_area: past.stays_in_area(signed.today, signed.today),
-    welcomed: welcomed.map(person => person.id),
-    earlier: remembered(signed, today, family, events),
+    current: history.on(today),
+    events: events_left(history, today, family),
+    lives_in_area: past.stays_in_area(history.today, history.today),
   }
+
+  changes = Statement(history).changes
+  earlier = EarlierForms {
+    last_change: last_change(history, today),
+    people: family.people.map(
+      person => remember(person, past, history.today, changes, next.events)
+    ),
+    adjustments: paid.left_for(next, today),
+  }
+
+  Household { ..next, earlier }
 }
 
-// What a next form with this family and these events knows of this form and those before it.
-fn remembered(signed: History, today: Date, family: Family, left: [Event]) -> EarlierForms {
-  claim result.last_change == last_change(signed, today)
+// Adds what the signed form says of a person to what it knew of them. `past` has the events that
+// had happened by its signing day, and `left` has those that stay on the next form.
+fn remember(
+  person: Person,
+  past: Household,
+  signed_on: Date,
+  changes: [Change],
+  left: [Event],
+) -> Remembered {
+  known = past.remembered(person)
+  was_added = known.was_added or changes.any(it => it.person == person and it.before is none)
+  if person.relation != :child { return Remembered { id: person.id, was_added } }
 
-  (home, changes) = (signed.household, Statement(signed).changes)
-  known = home.earlier else EarlierForms {}
-  past = home.events.filter(event => event.date <= signed.today)
-  added = family.people.filter(person => {
-    home.was_added_earlier(person)
-      or changes.any(change => change.person == person and change.before is none)
-  })
+  arrivals = past.events.filter(event => event.welcomes(person))
+  has_joined = (known.has_joined or not arrivals.is_empty())
+    and past.bar(person, signed_on, signed_on) != :divorced
 
   // A divorce is done with a child once it stops naming them, and a later one has no say over them.
-  stepchildren = family.people.filter(person => {
-    person.relation == :child
-      and (known.stepchildren.has(person.id)
-        or past.any(event => event.kind == :marriage and event.named.has(person.id)))
-      and (not past.any(event => event.must_drop(person))
-        or left.any(event => event.must_drop(person)))
-  })
+  is_stepchild = (known.is_stepchild or arrivals.any(event => event.kind == :marriage))
+    and (not past.events.any(event => event.must_drop(person))
+      or left.any(event => event.must_drop(person)))
 
-  EarlierForms {
-    last_change: last_change(signed, today),
-    added: added.map(person => person.id),
-    stepchildren: stepchildren.map(person => person.id),
-    births_and_adoptions: known.births_and_adoptions
-      + past.filter(event => event.kind is :birth | :adoption),
-  }
+  var own_from = arrivals.filter(event => event.makes_own(person)).map(event => event.date)
+  if known.own_since is some(day) { own_from.push(day) }
+  Remembered { id: person.id, has_joined, was_added, is_stepchild, own_since: own_from.min() }
 }
 
 // The latest change that's carried forward, from this form or one before it. A 26th birthday that

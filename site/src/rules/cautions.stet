@@ -90,7 +90,7 @@ fn wrongly_covered(person: Person, event: Event, history: History) -> Caution? {
     :open
       if event.welcomes(person)
         and home.current.covers(person)
-        and not home.was_added_earlier(person) => :covered_too_soon(person, event)
+        and not home.remembered(person).was_added => :covered_too_soon(person, event)
     else => none
   }
 }
@@ -111,7 +111,7 @@ fn is_left_out(person: Person, event: Event, history: History) -> Bool {
 // A wedding that names the baby stands in for the birth only while it can be used to add them.
 fn is_unreported_baby(person: Person, history: History) -> Bool {
   home = history.household
-  is_carried_forward = home.welcomed.has(person.id) and home.current.medical.covers(person)
+  is_carried_forward = home.remembered(person).has_joined and home.current.medical.covers(person)
   person.relation == :child
     and not is_carried_forward
     and events.birth_of(person).status(history.today) == :open

@@ -5,7 +5,7 @@ import ./events { Event }
 import ./family { Person }
 import ./handbook
 import ./history { History }
-import ./household { EarlierForms, Household }
+import ./household { Household }
 import ./statement { Change, Statement }
 
 pub type Conflict =
@@ -154,14 +154,13 @@ fn in_divorces(history: History) -> Conflict? {
 }
 
 fn in_divorce(home: Household, today: Date, divorce: Event, child: Person) -> Conflict? {
-  earlier = home.earlier else EarlierForms {}
-  arrivals = (earlier.births_and_adoptions + home.events).filter(event => event.welcomes(child))
-  is_stepchild = earlier.stepchildren.has(child.id)
-    or home.events.any(it => it.kind == :marriage and it.welcomes(child))
+  known = home.remembered(child)
+  is_stepchild =
+    known.is_stepchild or home.events.any(it => it.kind == :marriage and it.welcomes(child))
 
   // A stepchild who's adopted before the divorce's changes start never has to leave.
-  is_own =
-    arrivals.any(it => it.kind != :marriage and it.date < divorce.start() and it.date <= today)
+  is_own = (known.own_since is some(day) and day < divorce.start() and day <= today)
+    or home.events.any(it => it.makes_own(child) and it.date < divorce.start() and it.date <= today)
   if divorce.must_drop(child) {
     if is_own { return :own_child_divorced(child) }
   } else if not is_own and is_stepchild {

@@ -83,6 +83,11 @@ pub fn Event.welcomes(self, person: Person) -> Bool {
   @kind is :birth | :adoption | :marriage and @named.has(person.id)
 }
 
+// Whether this is how the person became the employee's own child.
+pub fn Event.makes_own(self, person: Person) -> Bool {
+  @kind is :birth | :adoption and @named.has(person.id)
+}
+
 fn Event.includes(self, who: Who, person: Person) -> Bool {
   is_named = @named.has(person.id)
   match who {

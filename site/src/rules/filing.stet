@@ -24,7 +24,7 @@ pub type Filing {
   claim @signed_on is not none or @repayment_changed_on is none
   claim @repayment_changed_on is not none or @fixed_installments == 0
 
-pub Filing is Json
+pub Filing is Json { is_saved = true }
 
 pub fn Filing.new() -> Filing { Filing {} }
 
@@ -38,9 +38,9 @@ pub fn Filing.history(self, today: Date) -> History {
 
 pub fn Filing.payroll(self, today: Date) -> Payroll {
   claim result.history == @history(today)
-  claim result.repayment == @form.repayment and result.carried == @form.carried
+  claim result.repayment == @form.repayment
 
-  Payroll(@history(today), @form.repayment, @form.carried, fixed_installments: @fixed_installments)
+  Payroll(@history(today), @form.repayment, fixed_installments: @fixed_installments)
 }
 
 // Any edit removes the signature. Only `change_repayment` can change a form and keep it.
@@ -75,7 +75,6 @@ pub fn Filing.change_repayment(edit self, repayment: Repayment, today: Date) {
 
   claim @signed_on == old @signed_on
   claim @form.household == old @form.household and @form.wishes == old @form.wishes
-  claim @form.carried == old @form.carried
 
   // However much later the form is opened, nobody's coverage has changed, and nor has what's owed.
   claim every later: Date { @history(later) == (old self).history(later) }
@@ -127,12 +126,13 @@ pub fn Filing.next(self, today: Date) -> Filing {
   claim if succeeds {
     result.signed_on is none
       and result.form.is_next()
-      and result.form.household == carry.forward(signed, today)
+      and result.form.household == carry.forward(@payroll(today), today)
   }
 
   claim if succeeds {
     result.form.repayment == :installments
-      and @payroll(today).is_kept_by(result.form.carried, result.form.household, today)
+      and @payroll(today)
+        .is_kept_by(result.form.household.adjustments(), result.form.household, today)
   }
 
   if @signed_on is none { fail NotYet.unsigned }
@@ -170,7 +170,7 @@ pub fn Filing.sign(edit self, consent: Consent, today: Date) {
   spec has_name = old @form.household.family.people.first() is some(signer)
     and name_key(consent.typed_name) == name_key(signer.name)
   spec is_sound = conflicts.has_none(as_of_today)
-  spec pay = Payroll(as_of_today, old @form.repayment, old @form.carried)
+  spec pay = Payroll(as_of_today, old @form.repayment)
   spec is_current = consent.shown == Statement(as_of_today) and consent.paychecks == pay.listed()
   spec has_amount = pay.balance <= 0 or consent.agreed_to_owe == pay.balance
   claim @form == old @form
@@ -202,7 +202,7 @@ pub fn Filing.sign(edit self, consent: Consent, today: Date) {
 
   history = History(@form.household, @form.wishes, today)
   if Statement(history) != consent.shown { fail Unsigned.outdated }
-  paid = Payroll(history, @form.repayment, @form.carried)
+  paid = Payroll(history, @form.repayment)
   prove paid == pay
   if paid.listed() != consent.paychecks { fail Unsigned.outdated }
   if conflicts.first(history) is some(conflict) { fail Unsigned.conflict(conflict) }

@@ -180,6 +180,6 @@ test "a form that was saved before forms could be carried forward still opens" {
   saved = `{"form":{"household":{"family":{"people":[{"id":1,"name":"Dan","relation":"employee","born":"1979-05-14"},{"id":2,"name":"Theo","relation":"child","born":"2026-12-27"}]},"current":{"medical":{"plan":"saver","dependents":[]},"dental":{"dependents":[]},"vision":{"dependents":[]}},"events":[{"id":3,"kind":"birth","date":"2026-12-27","named":[2]}],"lives_in_area":true},"wishes":{"entries":[{"event":3,"benefit":"medical","wish":{"plan":"keep","added":[2],"dropped":[]}}]},"next_id":4},"signed_on":"2027-02-25"}`
   expect json.decode<Filing>(saved) == signed_in_time()
   opened = json.decode<Filing>(saved).form
-  expect opened.repayment == :installments and opened.carried == []
+  expect opened.repayment == :installments and opened.household.earlier is none
   expect json.decode<Filing>(saved).repayment_changed_on is none
 }

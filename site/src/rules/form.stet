@@ -9,8 +9,9 @@ import ./events { Event, Kind }
 import ./family { Person, PersonId, Relation }
 import ./household { Household }
 import ./mistakes { Mistake }
-import ./payroll { Adjustment, Payroll, Repayment }
+import ./payroll { Payroll, Repayment }
 import ./plans { Benefit, Plan }
+import ./upgrades { FormV1 }
 import ./wishes { Wish, Wishes }
 
 // `outdated` means that the edit was begun on a form that has since changed, as from another tab.
@@ -20,8 +21,6 @@ pub type Form {
   pub readonly household: Household = Household {},
   pub readonly wishes: Wishes = Wishes(),
   pub readonly repayment: Repayment = :installments,
-  // What earlier forms left on the paychecks. No edit changes it, short of erasing the form.
-  pub readonly carried: List<Adjustment> = [],
   // An id is never used twice, so an old wish can't come to mean someone else.
   next_id: Int = 1,
 }
@@ -37,37 +36,37 @@ spec fn keeps_what_was_carried(was: Form, now: Form) -> Bool {
   if was.is_next() {
     now.household.current == was.household.current
       and now.household.earlier == was.household.earlier
-      and now.household.welcomed == was.household.welcomed
-      and now.carried == was.carried
   } else {
     true
   }
 }
 
-pub Form is Json
+pub Form is Json {
+  version = 2
+  fn upgrade(take old: FormV1) -> Form {
+    household = old.upgraded_household()
+    Form { household, wishes: old.wishes, repayment: old.repayment, next_id: old.next_id }
+  }
+}
 
 pub fn Form.new() -> Form { Form {} }
 
-// Whether this was started from an earlier form. One that was saved before `earlier` was kept is
-// known only if it was left a child or an adjustment.
-pub fn Form.is_next(self) -> Bool {
-  @household.earlier is not none or not @household.welcomed.is_empty() or not @carried.is_empty()
-}
+// Whether this was started from an earlier form.
+pub fn Form.is_next(self) -> Bool { @household.earlier is not none }
 
 pub fn Form.clear(edit self) {
   claim @next_id == old @next_id
 
-  self = Form { repayment: :installments, carried: [], next_id: @next_id }
+  self = Form { next_id: @next_id }
 }
 
 // `paid` is this form's paychecks, as they stand under its signature.
 pub fn Form.carried_forward(self, paid: Payroll, today: Date) -> Form {
   proved require paid.history.household == @household
 
-  household = carry.forward(paid.history, today)
-  carried = paid.left_for(household, today)
+  household = carry.forward(paid, today)
   wishes = @wishes.under(household.events.map(event => event.id))
-  Form { ..self, household, wishes, repayment: :installments, carried }
+  Form { ..self, household, wishes, repayment: :installments }
 }
 
 // Adds a person, or corrects the `existing` one, as the caller last saw them. Returns their id.

@@ -2,6 +2,7 @@
 // nothing with the table in events.stet, so that one slip can't change both.
 import time { Date }
 import ./coverage { Election }
+import ./earlier_forms { Remembered }
 import ./events { Event }
 import ./family { Family, Person }
 import ./household { Household }
@@ -138,10 +139,12 @@ pub spec fn divorce_takes_the_right_children(home: Household, today: Date) -> Bo
   every divorce in home.events {
     every child in home.family.people {
       is_own = (any event in home.events { makes_own(event, child, divorce, today) })
-        or (home.earlier is some(forms)
-          and any event in forms.births_and_adoptions { makes_own(event, child, divorce, today) })
+        or (on_record(home, child) is some(known)
+          and known.own_since is some(day)
+          and day < divorce.start()
+          and day <= today)
 
-      came_by_marriage = (home.earlier is some(forms) and forms.stepchildren.has(child.id))
+      came_by_marriage = (on_record(home, child) is some(known) and known.is_stepchild)
         or any event in home.events { event.kind == :marriage and event.named.has(child.id) }
 
       if divorce.kind == :divorce and divorce.date <= today and child.relation == :child {
@@ -158,10 +161,17 @@ spec fn makes_own(event: Event, child: Person, divorce: Event, today: Date) -> B
     and event.date <= today
 }
 
+// What an earlier form says of this person, if there was one.
+spec fn on_record(home: Household, person: Person) -> Remembered? {
+  forms = try home.earlier
+  forms.people.first_where(known => known.id == person.id)
+}
+
 // Whether, as of today, this person can be put on a plan that starts on this day.
 pub spec fn is_eligible(home: Household, person: Person, day: Date, today: Date) -> Bool {
   if person.relation == :employee { return true }
-  came_earlier = person.relation == :child and home.welcomed.has(person.id)
+  came_earlier =
+    person.relation == :child and on_record(home, person) is some(known) and known.has_joined
   is_newcomer = not came_earlier and any event in home.events { brings_in(event, person) }
   has_arrived = any event in home.events {
     brings_in(event, person) and event.date <= day and event.date <= today

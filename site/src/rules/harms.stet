@@ -125,7 +125,7 @@ pub proof fn nobody_is_added_on_a_promise(
   require not history.household.current.of(benefit).covers(person)
   require history.on(day).of(benefit).covers(person)
   require any event in history.household.events { is_arrival(event, person) }
-  require person.relation == :spouse or not history.household.welcomed.has(person.id)
+  require person.relation == :spouse or not came_earlier(history, person)
   claim any event in history.household.events {
     is_arrival(event, person) and event.date <= history.today and event.date <= day
   }
@@ -152,6 +152,11 @@ pub spec fn is_in_county_today(history: History) -> Bool {
         any move in home.events { move.kind == :moved_in and left.date <= move.date <= today }
       }
     }
+}
+
+spec fn came_earlier(history: History, person: Person) -> Bool {
+  history.household.earlier is some(forms)
+    and any known in forms.people { known.id == person.id and known.has_joined }
 }
 
 spec fn is_arrival(event: Event, person: Person) -> Bool {

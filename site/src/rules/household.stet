@@ -1,8 +1,9 @@
 // The facts that the employee enters, and what follows from them before any choice is made.
 import time { Date }
 import ./coverage { Coverage }
+import ./earlier_forms { Adjustment, EarlierForms, Remembered }
 import ./events { Event }
-import ./family { Family, Person, PersonId }
+import ./family { Family, Person }
 import ./handbook
 
 pub data Household {
@@ -12,26 +13,21 @@ pub data Household {
   events: List<Event> = [],
   // Whether home is in the HMO's area. It only counts if no move says otherwise.
   lives_in_area: Bool = true,
-  // The children who came into the family on an earlier form, and haven't left with a divorce.
-  welcomed: List<PersonId> = [],
-  // This is none on a first form, and on a next form that was saved before it was kept.
+  // This is none just on a first form.
   earlier: EarlierForms? = none,
 }
 
-// What a next form has to know of all the forms before it, whose events are gone.
-pub data EarlierForms {
-  // The day on which the latest change that's in the current coverage started.
-  last_change: Date? = none,
-  // Those whom a form put on a plan, which a tick in step 2 doesn't count as.
-  added: List<PersonId> = [],
-  // These two say whom a divorce has to take, and whom it mustn't. They open no choices.
-  stepchildren: List<PersonId> = [],
-  births_and_adoptions: List<Event> = [],
+// It's blank if no earlier form had this person.
+pub fn Household.remembered(self, person: Person) -> Remembered {
+  if @earlier is some(forms) and forms.people.first_where(it => it.id == person.id) is some(known) {
+    return known
+  }
+
+  Remembered { id: person.id }
 }
 
-// A next form that has no record of this goes by the children who arrived.
-pub fn Household.was_added_earlier(self, person: Person) -> Bool {
-  if @earlier is some(forms) { forms.added.has(person.id) } else { @welcomed.has(person.id) }
+pub fn Household.adjustments(self) -> [Adjustment] {
+  if @earlier is some(forms) { forms.adjustments } else { [] }
 }
 
 // Why a person can't be added on a given day, as things stand today.
@@ -60,7 +56,7 @@ fn Household.has_left(self, person: Person, day: Date, today: Date) -> Bool {
 
 // Someone whom no event brings into the family has always been in it.
 fn Household.has_joined(self, person: Person, day: Date) -> Bool {
-  if person.relation == :child and @welcomed.has(person.id) { return true }
+  if person.relation == :child and @remembered(person).has_joined { return true }
   arrivals = @events.filter(event => event.welcomes(person))
   arrivals.is_empty() or arrivals.any(event => event.date <= day)
 }

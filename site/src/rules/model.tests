@@ -169,7 +169,8 @@ fn Model.is_family(self, person: Person, day: Date) -> Bool {
   arrivals = theirs.filter(event => event.kind is :birth | :adoption | :marriage)
   adoptions =
     arrivals.filter(event => event.kind == :adoption and event.date <= min(day, @given.today))
-  came_earlier = @given.form.household.welcomed.has(person.id)
+  came_earlier = @given.form.household.earlier is some(forms)
+    and forms.people.any(it => it.id == person.id and it.has_joined)
   joined = if came_earlier { none } else { arrivals.map(event => event.date).min() }
   (joined else person.born) <= min(day, @given.today)
     and not theirs.any(

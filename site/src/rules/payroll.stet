@@ -1,5 +1,6 @@
 // What each paycheck takes, including the balance that builds up before a form reaches payroll.
 import time { Date }
+import ./earlier_forms { Adjustment }
 import ./history { History }
 import ./household { Household }
 import ./paydays { Month, Payday }
@@ -10,9 +11,6 @@ pub const installment: Usd = 100.00
 
 // The two ways to pay a back premium.
 pub type Repayment = installments | at_once
-
-// What an earlier form adds to one paycheck, or takes off it.
-pub data Adjustment { payday: Date, amount: Usd }
 
 // A payday that comes before the form reaches payroll, and takes the wrong amount.
 pub data Correction { payday: Date, old_amount: Usd, right_amount: Usd }
@@ -40,7 +38,6 @@ pub type Payroll {
   pub readonly repayment: Repayment,
   // This many paychecks take $100 first, since the way of paying was changed too late for them.
   pub readonly fixed_installments: Size,
-  pub readonly carried: List<Adjustment>,
   // The payday on which the form reaches payroll.
   pub readonly reached: Payday,
   // The earlier paydays whose amounts differ.
@@ -53,7 +50,9 @@ pub type Payroll {
   claim @last_month > paydays.month_of(@history.today)
   claim settled_by(@balance, @repayment, @fixed_installments, 2 * @last_month - @reached)
     == @balance
-  claim every adjustment in @carried { paydays.month_of(adjustment.payday) < @last_month }
+  claim every adjustment in @history.household.adjustments() {
+    paydays.month_of(adjustment.payday) < @last_month
+  }
   claim every payday: Payday {
     (@reached <= payday) == (time.days_between(@history.today, paydays.date_of(payday)) >= 5)
   }
@@ -72,10 +71,9 @@ pub spec fn shortfall(history: History, first: Payday, end: Payday) -> Int {
 pub fn Payroll.new(
   history: History,
   repayment: Repayment,
-  carried: [Adjustment],
   fixed_installments: Size = 0,
 ) -> Payroll {
-  claim result.history == history and result.repayment == repayment and result.carried == carried
+  claim result.history == history and result.repayment == repayment
   claim result.fixed_installments == fixed_installments
   claim result.balance.units
     == result.working.sum(it => it.right_amount.units - it.old_amount.units)
@@ -96,12 +94,14 @@ pub fn Payroll.new(
     month += 1
   }
 
-  for adjustment in carried { month = max(month, paydays.month_of(adjustment.payday)) }
+  for adjustment in history.household.adjustments() {
+    month = max(month, paydays.month_of(adjustment.payday))
+  }
+
   Payroll {
     history,
     repayment,
     fixed_installments,
-    carried,
     reached,
     working,
     balance,
@@ -157,7 +157,7 @@ pub fn Payroll.paycheck(self, payday: Payday) -> Paycheck {
   }
 
   settlement = @settled_before(payday + 1) - @settled_before(payday)
-  carried = amount_on(@carried, payday)
+  carried = amount_on(@history.household.adjustments(), payday)
   Paycheck { payday: paydays.date_of(payday), is_too_soon, premium, settlement, carried }
 }
 

@@ -95,3 +95,13 @@ test "it still knows the day of the latest change" {
   for target in ["Changes", "Medical for Leo"] { tab.click(target) }
   expect warnings(tab) is [early] and early.contains("from before Feb 1, 2027")
 }
+
+test "an older form can't be read if its ids clash, or if a birthday has been entered in it" {
+  (sound, damaged) = each(
+    (`"id":4`, `"id":3`),
+    (`"next_id":5`, `"next_id":4`),
+    (`"kind":"birth"`, `"kind":"aged_out"`),
+  )
+  tab = open_saved(changed_to_at_once.replace(sound, damaged))
+  expect tab.has_text(css(".alert"), "couldn't be read")
+}
