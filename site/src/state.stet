@@ -8,8 +8,8 @@ import widgets/toasts
 import ./examples { Example }
 import ./rules/filing { Consent, Filing }
 import ./rules/form { Form }
-import ./rules/payroll { Repayment }
 import ./rules/reopening
+import ./rules/repayment { Repayment }
 import ./rules/statement { Statement }
 import ./wording
 
@@ -19,9 +19,9 @@ pub var today = local_date()
 
 pub live form = @saved.value.form
 pub live is_unreadable = @saved.is_unreadable
-pub live signed_on = @saved.value.signed_on
+pub live signed_on = @saved.value.signed_on()
 pub live can_change_repayment = @saved.value.can_change_repayment(@today)
-pub live repayment_changed_on = @saved.value.repayment_changed_on
+pub live repayment_changed_on = @saved.value.repayment_changed_on()
 pub live household = @form.household
 pub live family = @household.family
 pub live history = @saved.value.history(@today)

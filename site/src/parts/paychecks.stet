@@ -3,8 +3,9 @@ import fields
 import locale
 import extra/data_table { Column }
 import ../rules/paydays
-import ../rules/payroll { Correction, Paycheck, Payroll, installment }
+import ../rules/payroll { Correction, Paycheck, Payroll }
 import ../rules/plans { Usd }
+import ../rules/repayment { installment }
 import ../state
 import ../wording
 import ./repayment_picker { RepaymentPicker }
@@ -20,13 +21,14 @@ fn how_it_is_settled(paid: Payroll, is_signed: Bool) -> Text {
   if paid.balance == 0 { return arrival }
   if paid.balance < 0 { return "{arrival} That paycheck gives you the whole refund." }
   gradually = "From then on, each paycheck takes {wording.money(installment)} of the back premium"
-  if paid.repayment == :installments { return "{arrival} {gradually}, or what's left." }
-  if paid.fixed_installments == 0 {
-    return "{arrival} That paycheck takes the whole back premium, as you chose."
+  match paid.terms {
+    :installments => "{arrival} {gradually}, or what's left."
+    :at_once(0) => "{arrival} That paycheck takes the whole back premium, as you chose."
+    :at_once(installments_first) => {
+      last = locale.date(paydays.date_of(paid.reached + installments_first))
+      "{arrival} {gradually}, until the one on {last} takes all that's left, as you chose."
+    }
   }
-
-  last = locale.date(paydays.date_of(paid.reached + paid.fixed_installments))
-  "{arrival} {gradually}, until the one on {last} takes all that's left, as you chose."
 }
 
 pub view Paychecks() {
@@ -38,6 +40,7 @@ pub view Paychecks() {
     if state.can_change_repayment {
       <div class="screen-only">
         <RepaymentPicker
+          chosen={state.form.repayment}
           paid={state.payroll}
           today={state.today}
           on.choose={state.change_repayment(value)}

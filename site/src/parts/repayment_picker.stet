@@ -2,7 +2,8 @@
 import locale
 import time { Date }
 import ../rules/paydays
-import ../rules/payroll { Payroll, Repayment, installment }
+import ../rules/payroll { Payroll }
+import ../rules/repayment { Repayment, installment }
 import ../wording
 
 fn label_for(repayment: Repayment) -> Text {
@@ -12,7 +13,7 @@ fn label_for(repayment: Repayment) -> Text {
   }
 }
 
-pub view RepaymentPicker(paid: Payroll, today: Date, on.choose: Repayment) {
+pub view RepaymentPicker(chosen: Repayment, paid: Payroll, today: Date, on.choose: Repayment) {
   first = paid.reached_by_choice(today)
   what = if first == paid.reached { "it" } else { "what's left" }
   payday = locale.date(paydays.date_of(first))
@@ -24,7 +25,7 @@ pub view RepaymentPicker(paid: Payroll, today: Date, on.choose: Repayment) {
         <input
           type="radio"
           name="repayment"
-          checked={paid.repayment == repayment}
+          checked={repayment == chosen}
           on.change={on.choose(repayment)}
         />
         {label_for(repayment)}

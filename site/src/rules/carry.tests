@@ -74,7 +74,7 @@ test "the next form has the plans and prices that were signed for" (seed: u32) {
 test "the next form has the paychecks that were signed for, and lists all that's left" (seed: u32) {
   set_time_limit(120s)
   for Carried { plain, next, next_pay, .. } in carried_from(seed) {
-    expect next_pay.repayment == :installments
+    expect next_pay.terms == :installments
     listed = next_pay.listed()
     for owed in payroll_model.pay_for(plain).checks {
       if owed.payday >= next.today and owed.settlement != 0 {

@@ -8,59 +8,67 @@ import ./form { Form }
 import ./harms
 import ./history { History }
 import ./paydays { Payday }
-import ./payroll { Paycheck, Payroll, Repayment }
+import ./payroll { Paycheck, Payroll }
 import ./plans { Usd }
+import ./repayment { Repayment, RepaymentChange }
 import ./statement { Loss, Statement }
+import ./upgrades { FilingV1 }
 
-pub type Filing {
-  pub readonly form: Form = Form(),
-  pub readonly signed_on: Date? = none,
-  // The last day on which the way of paying was changed under this signature.
-  pub readonly repayment_changed_on: Date? = none,
-  // How many paychecks that change came too late for. They all took $100, since after one that
-  // takes it all there's nothing to change.
-  fixed_installments: Size = 0,
+// What a signature adds to a form. Whatever removes the signature removes all of this.
+pub data Signing { day: Date, repayment_change: RepaymentChange? = none }
+
+pub type Filing { pub readonly form: Form = Form(), signing: Signing? = none }
+
+pub Filing is Json {
+  is_saved = true
+  version = 2
+  fn upgrade(take old: FilingV1) -> Filing { Filing { form: old.form, signing: old.signing() } }
 }
-  claim @signed_on is not none or @repayment_changed_on is none
-  claim @repayment_changed_on is not none or @fixed_installments == 0
-
-pub Filing is Json { is_saved = true }
 
 pub fn Filing.new() -> Filing { Filing {} }
+
+pub fn Filing.signed_on(self) -> Date? { @signing?.day }
+
+// The last day on which the way of paying was changed under this signature.
+pub fn Filing.repayment_changed_on(self) -> Date? {
+  claim result is none or @signed_on() is not none
+
+  @signing?.repayment_change?.day
+}
 
 // A signature stops the clock, so a form that's signed in time keeps its changes.
 pub fn Filing.history(self, today: Date) -> History {
   claim result.household == @form.household and result.wishes == @form.wishes
-  claim if @signed_on is some(day) { result.today == day } else { result.today == today }
+  claim if @signed_on() is some(day) { result.today == day } else { result.today == today }
 
-  History(@form.household, @form.wishes, @signed_on else today)
+  History(@form.household, @form.wishes, @signed_on() else today)
 }
 
 pub fn Filing.payroll(self, today: Date) -> Payroll {
   claim result.history == @history(today)
-  claim result.repayment == @form.repayment
+  claim (result.terms == :installments) == (@form.repayment == :installments)
 
-  Payroll(@history(today), @form.repayment, fixed_installments: @fixed_installments)
+  Payroll(@history(today), @form.repayment.terms(change: @signing?.repayment_change))
 }
 
 // Any edit removes the signature. Only `change_repayment` can change a form and keep it.
 pub fn Filing.update(edit self, take edited: Form) {
   claim @form == edited
-  claim @signed_on is none or (@signed_on == old @signed_on and @form == old @form)
-  claim if @form == old @form { @signed_on == old @signed_on }
-  claim if @form == old @form { @repayment_changed_on == old @repayment_changed_on }
+  claim @signed_on() is none or (@signed_on() == old @signed_on() and @form == old @form)
+  claim if @form == old @form { @signed_on() == old @signed_on() }
+  claim if @form == old @form { @repayment_changed_on() == old @repayment_changed_on() }
 
   if edited != @form { self = Filing { form: edited } }
 }
 
 pub fn Filing.can_change_repayment(self, today: Date) -> Bool {
   claim result
-    == (@signed_on is not none and any payday: Payday {
+    == (@signed_on() is not none and any payday: Payday {
       time.days_between(today, paydays.date_of(payday)) >= 5
         and @payroll(today).paycheck(payday).settlement > 0
     })
 
-  if @signed_on is none { return false }
+  if @signed_on() is none { return false }
   paid = @payroll(today)
   paid.balance > 0 and paid.settled_before(paid.reached_by_choice(today)) < paid.balance
 }
@@ -68,20 +76,16 @@ pub fn Filing.can_change_repayment(self, today: Date) -> Bool {
 // This does nothing unless the form offers the choice, since another tab may have just reopened it.
 pub fn Filing.change_repayment(edit self, repayment: Repayment, today: Date) {
   claim if (old self).can_change_repayment(today) and repayment != old @form.repayment {
-    @form.repayment == repayment and @repayment_changed_on == today
+    @form.repayment == repayment and @repayment_changed_on() == today
   } else {
     identical(self, old self)
   }
 
-  claim @signed_on == old @signed_on
+  claim @signed_on() == old @signed_on()
   claim @form.household == old @form.household and @form.wishes == old @form.wishes
 
   // However much later the form is opened, nobody's coverage has changed, and nor has what's owed.
   claim every later: Date { @history(later) == (old self).history(later) }
-  claim every later: Date {
-    Statement(@history(later)) == Statement((old self).history(later))
-  }
-
   claim every later: Date {
     if @payroll(later) returns now and (old self).payroll(later) returns was {
       now.balance == was.balance and now.reached == was.reached
@@ -99,17 +103,19 @@ pub fn Filing.change_repayment(edit self, repayment: Repayment, today: Date) {
 
   if not @can_change_repayment(today) or repayment == @form.repayment { return }
   paid = @payroll(today)
+  change = RepaymentChange {
+    day: today,
+    paychecks_missed: paid.reached_by_choice(today) - paid.reached,
+  }
+
   @form.set_repayment(repayment)
-  @repayment_changed_on = today
-  @fixed_installments = paid.reached_by_choice(today) - paid.reached
+  if edit @signing is some(signing) { signing.repayment_change = change }
 }
 
 pub fn Filing.withdraw_signature(edit self) {
-  claim @signed_on is none and @form == old @form
+  claim @signed_on() is none and @form == old @form
 
-  @signed_on = none
-  @repayment_changed_on = none
-  @fixed_installments = 0
+  @signing = none
 }
 
 pub type NotYet = unsigned | pending(first_day: Date)
@@ -121,10 +127,10 @@ pub fn Filing.next(self, today: Date) -> Filing {
     change.event.kind == :aged_out or change.event.start() <= today
   }
 
-  claim succeeds == (@signed_on is not none and has_started)
+  claim succeeds == (@signed_on() is not none and has_started)
   claim if fails :pending(day) { day == carry.first_day(signed) }
   claim if succeeds {
-    result.signed_on is none
+    result.signed_on() is none
       and result.form.is_next()
       and result.form.household == carry.forward(@payroll(today), today)
   }
@@ -135,10 +141,9 @@ pub fn Filing.next(self, today: Date) -> Filing {
         .is_kept_by(result.form.household.adjustments(), result.form.household, today)
   }
 
-  if @signed_on is none { fail NotYet.unsigned }
+  if @signed_on() is none { fail NotYet.unsigned }
   if carry.first_day(@history(today)) is some(day) and today < day { fail NotYet.pending(day) }
-  form = @form.carried_forward(@payroll(today), today)
-  Filing { form, repayment_changed_on: none, fixed_installments: 0 }
+  Filing { form: @form.carried_forward(@payroll(today), today) }
 }
 
 // What the employee was shown, and how they answered.
@@ -170,12 +175,12 @@ pub fn Filing.sign(edit self, consent: Consent, today: Date) {
   spec has_name = old @form.household.family.people.first() is some(signer)
     and name_key(consent.typed_name) == name_key(signer.name)
   spec is_sound = conflicts.has_none(as_of_today)
-  spec pay = Payroll(as_of_today, old @form.repayment)
+  spec pay = Payroll(as_of_today, (old @form.repayment).terms())
   spec is_current = consent.shown == Statement(as_of_today) and consent.paychecks == pay.listed()
   spec has_amount = pay.balance <= 0 or consent.agreed_to_owe == pay.balance
   claim @form == old @form
-  claim @signed_on == if succeeds { some(today) } else { old @signed_on }
-  claim @repayment_changed_on == if succeeds { none } else { old @repayment_changed_on }
+  claim @signed_on() == if succeeds { some(today) } else { old @signed_on() }
+  claim @repayment_changed_on() == if succeeds { none } else { old @repayment_changed_on() }
   claim if succeeds { is_current }
   claim if succeeds {
     has_changes and has_ticks and has_amount and has_name and is_sound
@@ -202,7 +207,7 @@ pub fn Filing.sign(edit self, consent: Consent, today: Date) {
 
   history = History(@form.household, @form.wishes, today)
   if Statement(history) != consent.shown { fail Unsigned.outdated }
-  paid = Payroll(history, @form.repayment)
+  paid = Payroll(history, @form.repayment.terms())
   prove paid == pay
   if paid.listed() != consent.paychecks { fail Unsigned.outdated }
   if conflicts.first(history) is some(conflict) { fail Unsigned.conflict(conflict) }
@@ -225,7 +230,5 @@ pub fn Filing.sign(edit self, consent: Consent, today: Date) {
 
   proof harms.nobody_is_covered_unborn(history, consent.shown)
   proof harms.no_spouse_is_covered_unwed(history, consent.shown)
-  @signed_on = today
-  @repayment_changed_on = none
-  @fixed_installments = 0
+  @signing = Signing { day: today }
 }

@@ -49,7 +49,7 @@ test "an edit starts the clock again, unless it changes nothing" {
   expect adds_theo(filed, "2027-02-26")
   edited.set_lives_in_area(false)
   filed.update(edited)
-  expect filed.signed_on is none and not adds_theo(filed, "2027-02-26")
+  expect filed.signed_on() is none and not adds_theo(filed, "2027-02-26")
 }
 
 // December's premium is $52.71, and January's and February's are $98.00, against $44.00.
@@ -76,7 +76,7 @@ test "choosing how to pay in step 4 is an edit like any other" {
   var filed = signed_in_time(), edited = draft().form
   edited.set_repayment(:at_once)
   filed.update(edited)
-  expect filed.signed_on is none
+  expect filed.signed_on() is none
 }
 
 fn changed_to_at_once(today: Str) -> Filing {
@@ -93,19 +93,19 @@ test "changing how a signed form is paid keeps the signature, the baby and the b
   // These are the signing day, a day past the deadline, and a clock that's far behind.
   today = each("2027-02-25", "2027-02-26", "2020-01-01")
   filed = changed_to_at_once(today)
-  expect filed.signed_on == day("2027-02-25") and filed.repayment_changed_on == day(today)
+  expect filed.signed_on() == day("2027-02-25") and filed.repayment_changed_on() == day(today)
   expect adds_theo(filed, today) and filed.payroll(day(today)).balance == 116.71
   expect settlements(signed_in_time(), today) == [100.00, 16.71]
   expect settlements(filed, today) == [116.71]
 }
 
 test "a choice that comes too late for the last installment does nothing" {
-  expect changed_to_at_once("2027-03-26").repayment_changed_on == day("2027-03-26")
+  expect changed_to_at_once("2027-03-26").repayment_changed_on() == day("2027-03-26")
   expect changed_to_at_once(each("2027-03-27", "2200-12-31")) == signed_in_time()
 }
 
 test "a late change that was saved when it reached every payday opens with the figures it had" {
-  saved = json.encode(changed_to_at_once("2027-03-20")).replace(`,"fixed_installments":1`, "")
+  saved = `{"form":{"household":{"family":{"people":[{"id":1,"name":"Dan","relation":"employee","born":"1979-05-14"},{"id":2,"name":"Theo","relation":"child","born":"2026-12-27"}]},"current":{"medical":{"plan":"saver","dependents":[]},"dental":{"dependents":[]},"vision":{"dependents":[]}},"events":[{"id":3,"kind":"birth","date":"2026-12-27","named":[2]}],"lives_in_area":true},"wishes":{"entries":[{"event":3,"benefit":"medical","wish":{"plan":"keep","added":[2],"dropped":[]}}]},"repayment":"at_once","carried":[],"next_id":4},"signed_on":"2027-02-25","repayment_changed_on":"2027-03-20"}`
   expect settlements(json.decode<Filing>(saved), "2027-03-20") == [116.71]
 }
 
@@ -127,7 +127,7 @@ test "however often the way changes, the paychecks take the back premium once" (
   var filed = Filing()
   while filed.payroll(today).balance <= 100.00 {
     given = invent(edit rng, today)
-    filed = Filing { form: given.form, signed_on: today }
+    filed = Filing { form: given.form, signing: Signing { day: today } }
   }
 
   owed = filed.payroll(today).balance.units
@@ -148,7 +148,9 @@ test "choosing the present way isn't a change, but going back is" {
   filed.change_repayment(:at_once, day("2027-02-27"))
   expect filed == changed_to_at_once("2027-02-26")
   filed.change_repayment(:installments, day("2027-02-28"))
-  expect filed == Filing { ..signed_in_time(), repayment_changed_on: day("2027-02-28") }
+  repayment_change = RepaymentChange { day: day("2027-02-28"), paychecks_missed: 0 }
+  expect filed
+    == Filing { ..signed_in_time(), signing: Signing { day: day("2027-02-25"), repayment_change } }
 }
 
 test "a choice that comes after the form was reopened or carried forward does nothing" {
@@ -173,7 +175,7 @@ test "a new signature covers the way of paying as it stands" {
   var filed = changed_to_at_once("2027-02-25")
   consent = consent_on(filed, "2027-02-25")
   filed.sign(consent, day("2027-02-25"))
-  expect filed.form.repayment == :at_once and filed.repayment_changed_on is none
+  expect filed.form.repayment == :at_once and filed.repayment_changed_on() is none
 }
 
 test "a form that was saved before forms could be carried forward still opens" {
@@ -181,5 +183,5 @@ test "a form that was saved before forms could be carried forward still opens" {
   expect json.decode<Filing>(saved) == signed_in_time()
   opened = json.decode<Filing>(saved).form
   expect opened.repayment == :installments and opened.household.earlier is none
-  expect json.decode<Filing>(saved).repayment_changed_on is none
+  expect json.decode<Filing>(saved).repayment_changed_on() is none
 }

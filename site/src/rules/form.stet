@@ -9,8 +9,9 @@ import ./events { Event, Kind }
 import ./family { Person, PersonId, Relation }
 import ./household { Household }
 import ./mistakes { Mistake }
-import ./payroll { Payroll, Repayment }
+import ./payroll { Payroll }
 import ./plans { Benefit, Plan }
+import ./repayment { Repayment }
 import ./upgrades { FormV1 }
 import ./wishes { Wish, Wishes }
 

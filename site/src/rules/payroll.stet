@@ -6,11 +6,7 @@ import ./household { Household }
 import ./paydays { Month, Payday }
 import ./plans { Usd }
 import ./premiums
-
-pub const installment: Usd = 100.00
-
-// The two ways to pay a back premium.
-pub type Repayment = installments | at_once
+import ./repayment { Terms }
 
 // A payday that comes before the form reaches payroll, and takes the wrong amount.
 pub data Correction { payday: Date, old_amount: Usd, right_amount: Usd }
@@ -35,9 +31,7 @@ pub spec fn Paycheck.cents(self) -> Int { @premium.units + @settlement.units + @
 
 pub type Payroll {
   pub readonly history: History,
-  pub readonly repayment: Repayment,
-  // This many paychecks take $100 first, since the way of paying was changed too late for them.
-  pub readonly fixed_installments: Size,
+  pub readonly terms: Terms,
   // The payday on which the form reaches payroll.
   pub readonly reached: Payday,
   // The earlier paydays whose amounts differ.
@@ -48,8 +42,7 @@ pub type Payroll {
   pub readonly last_month: Month,
 }
   claim @last_month > paydays.month_of(@history.today)
-  claim settled_by(@balance, @repayment, @fixed_installments, 2 * @last_month - @reached)
-    == @balance
+  claim @terms.settled_by(@balance, 2 * @last_month - @reached) == @balance
   claim every adjustment in @history.household.adjustments() {
     paydays.month_of(adjustment.payday) < @last_month
   }
@@ -68,13 +61,8 @@ pub spec fn shortfall(history: History, first: Payday, end: Payday) -> Int {
     - premiums.old_amount(history.household, end - 1).units
 }
 
-pub fn Payroll.new(
-  history: History,
-  repayment: Repayment,
-  fixed_installments: Size = 0,
-) -> Payroll {
-  claim result.history == history and result.repayment == repayment
-  claim result.fixed_installments == fixed_installments
+pub fn Payroll.new(history: History, terms: Terms) -> Payroll {
+  claim result.history == history and result.terms == terms
   claim result.balance.units
     == result.working.sum(it => it.right_amount.units - it.old_amount.units)
 
@@ -90,23 +78,13 @@ pub fn Payroll.new(
   }
 
   var month = paydays.month_of(history.today)
-  while settled_by(balance, repayment, fixed_installments, 2 * month + 2 - reached) != balance {
-    month += 1
-  }
+  while terms.settled_by(balance, 2 * month + 2 - reached) != balance { month += 1 }
 
   for adjustment in history.household.adjustments() {
     month = max(month, paydays.month_of(adjustment.payday))
   }
 
-  Payroll {
-    history,
-    repayment,
-    fixed_installments,
-    reached,
-    working,
-    balance,
-    last_month: month + 1,
-  }
+  Payroll { history, terms, reached, working, balance, last_month: month + 1 }
 }
 
 // No entered event changes anything before this month.
@@ -140,14 +118,14 @@ pub fn Payroll.paycheck(self, payday: Payday) -> Paycheck {
       0
     } else if @balance < 0 {
       if earlier == 0 { @balance.units } else { 0 }
-    } else if @repayment == :installments or earlier < @fixed_installments {
-      min(100_00, left)
+    } else if @terms is :at_once(installments_first) and earlier >= installments_first {
+      if earlier == installments_first { left } else { 0 }
     } else {
-      if earlier == @fixed_installments { left } else { 0 }
+      min(100_00, left)
     }
 
   // No paycheck takes over $100 of the back premium, unless the employee chose that.
-  claim @repayment == :at_once or result.settlement <= 100.00
+  claim @terms is :at_once(_) or result.settlement <= 100.00
 
   is_too_soon = payday < @reached
   premium = if is_too_soon {
@@ -167,19 +145,12 @@ pub fn amount_on(adjustments: [Adjustment], payday: Payday) -> Usd {
 
 // How much of the balance the paychecks before this one have taken or given back.
 pub fn Payroll.settled_before(self, payday: Int) -> Usd {
-  settled_by(@balance, @repayment, @fixed_installments, payday - @reached)
+  @terms.settled_by(@balance, payday - @reached)
 }
 
 // The first payday that follows a way of paying that's chosen today.
 pub fn Payroll.reached_by_choice(self, today: Date) -> Payday {
   max(@reached, paydays.reached_from(today))
-}
-
-// How much of a balance is settled by this many paychecks, once the form has reached payroll.
-fn settled_by(balance: Usd, repayment: Repayment, fixed_installments: Size, count: Int) -> Usd {
-  if count <= 0 { return 0 }
-  if balance < 0 or (repayment == :at_once and count > fixed_installments) { return balance }
-  min(balance, installment * count)
 }
 
 // Each paycheck from today on.

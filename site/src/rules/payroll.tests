@@ -11,7 +11,7 @@ fn payrolls_from(seed: Int, count: Int) -> List<(Payroll, Model)> {
     var given = invent(edit rng, days_from(day("2026-01-01"), rng.below(900)))
     if rng.chance(0.3) { given.form.set_repayment(:at_once) }
     history = History(given.form.household, given.form.wishes, given.today)
-    all.push((Payroll(history, given.form.repayment), Model(given)))
+    all.push((Payroll(history, given.form.repayment.terms()), Model(given)))
   }
 
   all

@@ -4,7 +4,7 @@ import time { Date }
 import ./form { Form }
 import ./invented { Invented, days_from }
 import ./model { Model }
-import ./payroll { Repayment }
+import ./repayment { Repayment }
 
 // The amounts are in cents.
 pub data Earlier { payday: Date, old_amount: Int, right_amount: Int }

@@ -25,7 +25,7 @@ pub proof fn every_drawn_change_is_in_time(
   spec days_allowed = if event.kind is :birth | :adoption | :divorce { 60 } else { 30 }
   claim listed.events_by(history.horizon()).has(event) and filed.form.household.has_event(event)
   claim event.kind == :aged_out
-    or 0 <= time.days_between(event.date, filed.signed_on else today) <= days_allowed
+    or 0 <= time.days_between(event.date, filed.signed_on() else today) <= days_allowed
 
   guarantees.every_change_is_permitted(history, listed)
 }

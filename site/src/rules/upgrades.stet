@@ -6,9 +6,30 @@ import ./coverage { Coverage }
 import ./earlier_forms { Adjustment, EarlierForms, Remembered }
 import ./events { Event }
 import ./family { Family, Person, PersonId }
+import ./filing { Signing }
+import ./form { Form }
 import ./household { Household }
-import ./payroll { Repayment }
+import ./repayment { Repayment, RepaymentChange }
 import ./wishes { Wishes }
+
+// This kept the signature and the change in the way of paying side by side.
+pub type FilingV1 {
+  pub readonly form: Form = Form(),
+  signed_on: Date? = none,
+  repayment_changed_on: Date? = none,
+  fixed_installments: Size = 0,
+}
+  claim @signed_on is not none or @repayment_changed_on is none
+  claim @repayment_changed_on is not none or @fixed_installments == 0
+
+pub FilingV1 is Json
+
+pub fn FilingV1.signing(self) -> Signing? {
+  signed_on = try @signed_on
+  changed_on = @repayment_changed_on else return Signing { day: signed_on }
+  repayment_change = RepaymentChange { day: changed_on, paychecks_missed: @fixed_installments }
+  Signing { day: signed_on, repayment_change }
+}
 
 // This kept what earlier forms left in three places: `carried`, `welcomed` and `earlier`.
 pub type FormV1 {

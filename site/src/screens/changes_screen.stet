@@ -95,6 +95,7 @@ view Balance() {
     <h2>{wording.balance(state.payroll.balance)}</h2>
     if state.payroll.balance > 0 {
       <RepaymentPicker
+        chosen={state.form.repayment}
         paid={state.payroll}
         today={state.today}
         on.choose={state.change(form => form.set_repayment(value))}

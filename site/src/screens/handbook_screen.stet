@@ -7,8 +7,8 @@ import ../parts/whole_table { column, every_row }
 import ../rules/events { Kind }
 import ../rules/offer
 import ../rules/paydays { notice_days }
-import ../rules/payroll { installment }
 import ../rules/plans { Plan, Tier }
+import ../rules/repayment { installment }
 import ../wording
 
 data Rule { event: Text, deadline: Text, start: Text, permits: Text }

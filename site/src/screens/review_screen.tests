@@ -178,7 +178,7 @@ test "the names, dates, tiers and prices agree with the model, on invented forms
   for _ in 0..10 {
     (filed, plain) = filed_before(edit rng, today)
     tab.store(:local, "benefits-change-form", json.encode(filed))
-    expect_review(tab, plain, filed.signed_on is not none)
+    expect_review(tab, plain, filed.signed_on() is not none)
     expect_readouts(tab, plain)
   }
 }
@@ -193,7 +193,7 @@ test "so do those of invented forms where someone is dropped and put back on one
     drops = plain.rows.filter(row => row.after is none)
     if drops.all(row => plain.plan_on(row.person, row.benefit, row.from) is none) { continue }
     tab.store(:local, "benefits-change-form", json.encode(filed))
-    expect_review(tab, plain, filed.signed_on is not none)
+    expect_review(tab, plain, filed.signed_on() is not none)
     found += 1
   }
 }
@@ -205,7 +205,7 @@ test "so do those of invented forms whose way of paying is changed after signing
   tab = open_tab("/review")
   while found < 8 or too_late == 0 or partway == 0 {
     (filed, plain) = filed_before(edit rng, today, signed_within: 30)
-    if filed.signed_on is none { continue }
+    if filed.signed_on() is none { continue }
     tab.store(:local, "benefits-change-form", json.encode(filed))
     taking = payroll_model.pay_for(plain).checks.filter(it => it.settlement > 0)
     fixed = taking.count(it => it.payday < days_from(today, 5))
