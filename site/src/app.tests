@@ -1,5 +1,5 @@
 import test_tabs { BrowserTab, css, open_blank_tab, open_tab }
-import ./screens/steps { save_person }
+import ./screens/steps { click_each, save_person }
 
 with test_tabs
 
@@ -32,7 +32,7 @@ test "every screen fits a small phone, even with a long name" {
   set_time_limit(120s)
   tab = open_example()
   tab.resize(340, 700)
-  for target in ["Family", "Edit Maya Okafor"] { tab.click(target) }
+  click_each(tab, ["Family", "Edit Maya Okafor"])
   save_person(tab, "Maya".repeat(15), "2001-06-17")
   for address in ["/", "/family", "/coverage", "/events", "/changes", "/review", "/handbook"] {
     tab.visit(address)

@@ -1,6 +1,6 @@
 // Each of these begins something in one tab, and finishes it after another has changed the form.
 import test_tabs { css, open_tab }
-import ./screens/steps { add_event, open_with_coverage, open_with_family, save_person }
+import ./screens/steps { add_event, click_each, open_with_coverage, open_with_family, save_person }
 
 with test_tabs
 
@@ -22,7 +22,7 @@ test "nor can it undo a correction to an event" {
   for each_tab in [tab, other] { each_tab.click("Edit Marriage to Pia") }
   other.type("Date of the wedding", "2027-02-20")
   other.click("Save event")
-  for target in ["Maya", "Save event"] { tab.click(target) }
+  click_each(tab, ["Maya", "Save event"])
   expect other.texts(css(".badge")) == ["21 days left"]
   expect tab.has_text(css(".alert"), "changed in another tab")
 }
@@ -31,7 +31,7 @@ test "a question that was left open can't erase what another tab has signed sinc
   tab = open_with_coverage()
   add_event(tab, "Birth", tick: ["Theo"])
   (ask, answer) = each(("Remove Birth of Theo", "Remove"), ("Start over", "Erase it"))
-  for target in ["Changes", "Medical for Theo", "Back", ask] { tab.click(target) }
+  click_each(tab, ["Changes", "Medical for Theo", "Back", ask])
   other = open_tab("/review")
   other.click(css("form [type=checkbox]"))
   other.type("Type your name to sign", "Dan")

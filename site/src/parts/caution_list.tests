@@ -1,5 +1,7 @@
 import test_tabs { BrowserTab, css, open_tab, wait }
-import ../screens/steps { add_event, open_with_couple, open_with_coverage, tick_all_and_sign }
+import ../screens/steps {
+  add_event, click_each, open_with_couple, open_with_coverage, tick_all_and_sign,
+}
 
 with test_tabs
 
@@ -15,7 +17,7 @@ test "a new baby is pointed out at each stage, until they're on the medical plan
   expect shown(tab) == [
     "Theo isn't being added to a medical plan. It isn't automatic, and the last day to do it is Apr 18, 2027.",
   ]
-  for target in ["Review", "Go to step 4", "Medical for Theo"] { tab.click(target) }
+  click_each(tab, ["Review", "Go to step 4", "Medical for Theo"])
   expect shown(tab) == []
 }
 
@@ -29,7 +31,7 @@ test "a baby who's ticked as current coverage is pointed out" {
 test "a draft that's left past its deadline loses its changes, and says so" {
   tab = open_with_coverage()
   add_event(tab, "Birth", tick: ["Theo"])
-  for target in ["Changes", "Open PPO"] { tab.click(target) }
+  click_each(tab, ["Changes", "Open PPO"])
   tab.close()
   wait(24h * 49)
   later = open_tab("/events")
@@ -80,7 +82,7 @@ const hmo_is_open = "Your move out put you on the Open PPO. Since you've moved b
 
 fn after_moving_back() -> BrowserTab {
   tab = open_with_couple()
-  for target in ["Coverage", "Alder HMO", "Medical for Pia"] { tab.click(target) }
+  click_each(tab, ["Coverage", "Alder HMO", "Medical for Pia"])
   add_event(tab, "Move out of Alder County", date: "2027-02-03")
   add_event(tab, "Move into Alder County", date: "2027-02-20")
   tab.click("Review")

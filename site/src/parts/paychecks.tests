@@ -1,7 +1,7 @@
 // The figures here were worked out by hand. Today is March 1, 2027, unless a test waits.
 import test_tabs { BrowserTab, css }
 import ../screens/steps {
-  add_child, add_event, balance, hold, open_owing_for_mia, open_with_couple, paychecks,
+  add_child, add_event, balance, click_each, hold, open_owing_for_mia, open_with_couple, paychecks,
   reopen_after, rows, tick_all_and_sign,
 }
 
@@ -47,7 +47,7 @@ test "it can be paid all at once instead, and that choice is saved" {
     "Apr 30, 2027 | $248.50 | None | $248.50",
   ]
   expect tab.has_text(css(".balance p"), "That paycheck takes the whole back premium")
-  for target in ["Changes", "$100.00 a paycheck"] { tab.click(target) }
+  click_each(tab, ["Changes", "$100.00 a paycheck"])
   expect paychecks(tab)[0].ends_with("| $348.50")
 }
 
@@ -55,9 +55,9 @@ test "it can be paid all at once instead, and that choice is saved" {
 fn open_for_theo() -> BrowserTab {
   first = open_with_couple()
   add_child(first, "Theo", "2027-02-22")
-  for target in ["Coverage", "Alder HMO", "ClearSight"] { first.click(target) }
+  click_each(first, ["Coverage", "Alder HMO", "ClearSight"])
   add_event(first, "Birth", tick: ["Theo"])
-  for target in ["Changes", "Medical for Theo", "Vision for Theo"] { first.click(target) }
+  click_each(first, ["Changes", "Medical for Theo", "Vision for Theo"])
   reopen_after(first, 9)
 }
 
@@ -164,13 +164,13 @@ test "a plan that's chosen under an adoption is refunded for only if the adoptio
   add_child(tab, "Leo", "2001-02-01")
   hold(tab, "Alder HMO", [])
   add_event(tab, "Adoption", date: "2027-02-03", tick: ["Leo"])
-  for target in ["Changes", "Saver HDHP"] { tab.click(target) }
+  click_each(tab, ["Changes", "Saver HDHP"])
   expect balance(tab) == "You're due a refund of $48.29."
   expect working(tab)
     == ["Feb 15, 2027 | $48.00 | $23.86 | −$24.14", "Feb 28, 2027 | $48.00 | $23.85 | −$24.15"]
   expect paychecks(tab)[0] == "Mar 15, 2027 | $22.00 | −$48.29 Refund | $26.29 back"
 
-  for target in ["Family", "Edit Leo"] { tab.click(target) }
+  click_each(tab, ["Family", "Edit Leo"])
   steps.save_person(tab, "Leo", "2001-01-31")
   expect balance(tab) == no_balance and paychecks(tab) == each_to_april("$48.00")
 }

@@ -1,7 +1,7 @@
 import test_tabs { BrowserTab, css, open_tab, wait }
 import ../screens/steps {
-  add_child, add_event, open_with_couple, open_with_coverage, open_with_family, open_owing_for_mia,
-  sign, tick_all_and_sign,
+  add_child, add_event, click_each, open_owing_for_mia, open_with_couple, open_with_coverage,
+  open_with_family, sign, tick_all_and_sign,
 }
 
 with test_tabs
@@ -15,13 +15,13 @@ fn open_draft() -> BrowserTab {
   tab = open_with_coverage()
   tab.click("Medical for Pia")
   add_event(tab, "Marriage", date: "2027-01-30")
-  for target in ["Changes", "Medical for Pia", "Review"] { tab.click(target) }
+  click_each(tab, ["Changes", "Medical for Pia", "Review"])
   tab
 }
 
 fn open_signed() -> BrowserTab {
   tab = open_draft()
-  for tick in [maya_ages_out, owes_147] { tab.click(tick) }
+  click_each(tab, [maya_ages_out, owes_147])
   sign(tab, "Dan")
   tab
 }
@@ -30,7 +30,7 @@ test "signing takes a tick for each loss, and the employee's own name" {
   tab = open_draft()
   sign(tab, "Dan")
   expect tab.is_visible("Confirm that you've seen that Maya loses coverage.")
-  for tick in [maya_ages_out, owes_147] { tab.click(tick) }
+  click_each(tab, [maya_ages_out, owes_147])
   sign(tab, "Pia")
   expect tab.is_visible("Type your name as it is on this form: Dan.")
   sign(tab, " dan ")
@@ -61,7 +61,7 @@ test "a signed form keeps its changes past the deadline, until it's reopened" {
     css("dialog"),
     "If you've already handed this form in, use “Start my next form”",
   )
-  for target in ["Reopen", "Review"] { tab.click(target) }
+  click_each(tab, ["Reopen", "Review"])
   expect tab.texts(css(".statement .success")) == []
 }
 
@@ -89,7 +89,7 @@ const owes_315 = "I understand that I owe a back premium of $315.00."
 
 test "signing takes a tick that names the back premium, however it's paid" {
   tab = open_owing_for_mia()
-  for target in [each("$100.00 a paycheck", "All at once"), "Review"] { tab.click(target) }
+  click_each(tab, [each("$100.00 a paycheck", "All at once"), "Review"])
 
   // A tick that's taken back doesn't count.
   for _ in 0..each(0, 2) { tab.click(owes_315) }
@@ -102,7 +102,7 @@ test "signing takes a tick that names the back premium, however it's paid" {
 
 test "that tick goes when another tab changes the amount, and stays gone if it changes back" {
   tab = open_owing_for_mia()
-  for target in ["Review", owes_315] { tab.click(target) }
+  click_each(tab, ["Review", owes_315])
   other = open_tab("/changes")
   other.click("All at once")
   expect tab.is_checked(owes_315)
@@ -119,7 +119,7 @@ test "a back premium that grows at midnight has to be read and ticked again" {
   add_child(first, "Theo", "2027-02-01")
   steps.hold(first, "Alder HMO", [])
   add_event(first, "Birth", tick: ["Theo"])
-  for target in ["Changes", "Medical for Theo"] { first.click(target) }
+  click_each(first, ["Changes", "Medical for Theo"])
   first.close()
 
   // March 10 is the last day that reaches payroll by March 15.
@@ -136,7 +136,7 @@ test "a back premium that grows at midnight has to be read and ticked again" {
 
 test "starting over takes the signature away too" {
   tab = open_signed()
-  for target in ["Start over", "Erase it"] { tab.click(target) }
+  click_each(tab, ["Start over", "Erase it"])
   expect tab.is_visible("Start with yourself")
 }
 
@@ -150,15 +150,13 @@ test "a form with no changes has nothing to sign" {
 test "a divorce that drops the employee's own baby can't be signed until that's mended" {
   tab = open_with_coverage()
   add_event(tab, "Birth", tick: ["Theo"])
-  for target in ["Changes", "Medical for Theo"] { tab.click(target) }
+  click_each(tab, ["Changes", "Medical for Theo"])
   add_event(tab, "Divorce", date: "2027-02-20", tick: ["Theo"])
   tick_all_and_sign(tab)
   expect not tab.is_visible("Signed on Mar 1, 2027.")
   expect tab.has_text(css("form .alert"), "Theo is your own child")
 
-  for target in ["Go to step 3", "Edit Divorce from Pia", "Theo", "Save event"] {
-    tab.click(target)
-  }
+  click_each(tab, ["Go to step 3", "Edit Divorce from Pia", "Theo", "Save event"])
 
   tick_all_and_sign(tab)
   expect tab.is_visible("Signed on Mar 1, 2027.")
@@ -185,13 +183,13 @@ test "a stepchild who's adopted before the divorce's changes start can stay" {
 
 test "a statement that charges for a baby before the birth can't be signed until that's mended" {
   tab = open_with_coverage()
-  for target in ["Medical for Maya", "Medical for Theo"] { tab.click(target) }
+  click_each(tab, ["Medical for Maya", "Medical for Theo"])
   add_event(tab, "Move out of Alder County", date: "2027-01-31")
   tick_all_and_sign(tab)
   expect not tab.is_visible("Signed on Mar 1, 2027.")
   expect tab.has_text(css("form .alert"), "Theo is marked as covered already, but wasn't born")
 
-  for target in ["Go to step 2", "Medical for Theo"] { tab.click(target) }
+  click_each(tab, ["Go to step 2", "Medical for Theo"])
   add_event(tab, "Birth", tick: ["Theo"])
   tab.click("Changes")
   tab.click(css("[data-kind=birth] [aria-label='Medical for Theo']"))
@@ -202,7 +200,7 @@ test "a statement that charges for a baby before the birth can't be signed until
 
 test "a statement that charges for a spouse before the wedding can't be signed until that's mended" {
   tab = open_with_couple()
-  for target in ["Coverage", "Alder HMO", "Medical for Pia"] { tab.click(target) }
+  click_each(tab, ["Coverage", "Alder HMO", "Medical for Pia"])
   add_event(tab, "Move out of Alder County", date: "2027-01-31")
   add_event(tab, "Marriage", date: "2027-02-20")
   tick_all_and_sign(tab)
@@ -214,7 +212,7 @@ test "a statement that charges for a spouse before the wedding can't be signed u
   expect tab.has_text(css("form .alert"), "untick them in step 2, and add them under the marriage")
 
   tab.click(css(".losses + .caution a"))
-  for target in ["Medical for Pia", "Changes"] { tab.click(target) }
+  click_each(tab, ["Medical for Pia", "Changes"])
   tab.click(css("[data-kind=marriage] [aria-label='Medical for Pia']"))
   expect tab.texts(css(".costs small")) == ["Before", "From Feb 1, 2027", "From Mar 1, 2027"]
   expect tab.texts(css(".costs b")) == ["$96.00", "$148.00", "$342.00"]
@@ -230,9 +228,9 @@ test "a covered spouse stops the signing only if a change starts before a weddin
   )
   tab = open_with_couple()
   add_child(tab, "Theo", born)
-  for target in ["Coverage", "Alder HMO", "Dental Basic", "Dental for Pia"] { tab.click(target) }
+  click_each(tab, ["Coverage", "Alder HMO", "Dental Basic", "Dental for Pia"])
   add_event(tab, "Birth", tick: ["Theo"])
-  for target in ["Changes", "Medical for Theo"] { tab.click(target) }
+  click_each(tab, ["Changes", "Medical for Theo"])
   add_event(tab, "Marriage", date: wedding)
   tick_all_and_sign(tab)
   expect tab.is_visible("Signed on Mar 1, 2027.") == can_sign
@@ -240,7 +238,7 @@ test "a covered spouse stops the signing only if a change starts before a weddin
 
 test "a spouse who's ticked while the wedding is still to come stops the signing, until unticked" {
   tab = open_with_couple()
-  for target in ["Coverage", "Alder HMO", "Medical for Pia"] { tab.click(target) }
+  click_each(tab, ["Coverage", "Alder HMO", "Medical for Pia"])
   add_event(tab, "Move out of Alder County", date: "2027-02-03")
   add_event(tab, "Marriage", date: each("2027-03-02", "2027-04-20", "2200-12-31"))
   tick_all_and_sign(tab)
@@ -248,7 +246,7 @@ test "a spouse who's ticked while the wedding is still to come stops the signing
     "Pia is marked as covered already, but your wedding is still to come. Before you sign, untick them in step 2.",
   ]
 
-  for target in ["Go to step 2", "Medical for Pia", "Changes"] { tab.click(target) }
+  click_each(tab, ["Go to step 2", "Medical for Pia", "Changes"])
   expect tab.texts(css(".costs small")) == ["Before", "From Mar 1, 2027"]
   expect tab.texts(css(".costs b")) == ["$96.00", "$148.00"]
   tick_all_and_sign(tab)
@@ -257,7 +255,7 @@ test "a spouse who's ticked while the wedding is still to come stops the signing
 
 test "a spouse who's ticked doesn't stop it on the wedding day" {
   tab = open_with_couple()
-  for target in ["Coverage", "Alder HMO", "Medical for Pia"] { tab.click(target) }
+  click_each(tab, ["Coverage", "Alder HMO", "Medical for Pia"])
   add_event(tab, "Move out of Alder County", date: "2027-02-03")
   add_event(tab, "Marriage", date: "2027-03-01")
   tick_all_and_sign(tab)
@@ -267,7 +265,7 @@ test "a spouse who's ticked doesn't stop it on the wedding day" {
 test "a stepchild or an adopted child who's covered before arriving gets only a warning" {
   tab = open_with_couple()
   add_child(tab, "Wren", "2015-04-02")
-  for target in ["Coverage", "Alder HMO", "Medical for Wren"] { tab.click(target) }
+  click_each(tab, ["Coverage", "Alder HMO", "Medical for Wren"])
   add_event(tab, "Move out of Alder County", date: "2027-01-31")
   add_event(tab, each("Marriage", "Adoption"), date: "2027-02-20", tick: ["Wren"])
   tick_all_and_sign(tab)
@@ -277,9 +275,9 @@ test "a stepchild or an adopted child who's covered before arriving gets only a 
 
 test "the employee can sign with their name as the page shows it" {
   tab = open_draft()
-  for target in ["Family", "Edit Dan"] { tab.click(target) }
+  click_each(tab, ["Family", "Edit Dan"])
   steps.save_person(tab, each("Dan  Ray", "Dan\u{a0}Ray", "Dan Ray\u{202c}"), "1979-05-14")
-  for target in ["Review", maya_ages_out, owes_147] { tab.click(target) }
+  click_each(tab, ["Review", maya_ages_out, owes_147])
   sign(tab, "Dan Ray")
   expect tab.is_visible("Signed on Mar 1, 2027.")
 }

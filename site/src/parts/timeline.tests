@@ -1,5 +1,5 @@
 import test_tabs { BrowserTab, css }
-import ../screens/steps { add_event, open_with_coverage }
+import ../screens/steps { add_event, click_each, open_with_coverage }
 
 with test_tabs
 
@@ -7,7 +7,7 @@ with test_tabs
 fn open_timeline() -> BrowserTab {
   tab = open_with_coverage()
   add_event(tab, "Birth", tick: ["Theo"])
-  for target in ["Changes", "Medical for Theo", "Open PPO", "Review"] { tab.click(target) }
+  click_each(tab, ["Changes", "Medical for Theo", "Open PPO", "Review"])
   tab
 }
 
@@ -56,7 +56,7 @@ test "the slider reads off the people, the tier and the price on its day" {
 
 test "a child who aged out years ago doesn't stretch the chart, but is still listed" {
   tab = open_with_coverage()
-  for target in ["Family", "Edit Maya"] { tab.click(target) }
+  click_each(tab, ["Family", "Edit Maya"])
   steps.save_person(tab, "Maya", "1998-06-17")
   tab.click("Review")
   expect tab.texts(css(".month")) == ["Feb", "Mar", "Apr"]

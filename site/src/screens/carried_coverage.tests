@@ -2,7 +2,7 @@
 // there.
 import test_tabs { BrowserTab, css, open_tab }
 import ./steps {
-  add_child, add_event, balance, hold, open_next_after_mia, open_with_couple, paychecks,
+  add_child, add_event, balance, click_each, hold, open_next_after_mia, open_with_couple, paychecks,
   refusal_to_sign, save_person, start_next, tick_all_and_sign, warnings,
 }
 
@@ -30,7 +30,7 @@ test "a next form's plans and ticks can't be changed, though its address can" {
 
 test "after starting over, step 2 can be filled in again" {
   tab = open_next_after_mia()
-  for target in ["Start over", "Erase it"] { tab.click(target) }
+  click_each(tab, ["Start over", "Erase it"])
   save_person(tab, "Dan", "1979-05-14")
   hold(tab, "Saver HDHP", [])
   expect tab.texts(css(".total b")) == ["$44.00"] and tab.has_text(css(".hint"), "Copy this")
@@ -40,7 +40,7 @@ test "a birth that's entered again brings no warning, and February is paid for o
   set_time_limit(120s)
   tab = open_next_after_mia()
   add_event(tab, "Birth", tick: ["Mia"])
-  for target in ["Changes", "ClearSight"] { tab.click(target) }
+  click_each(tab, ["Changes", "ClearSight"])
   expect warnings(tab, stage: "Changes") == [] and warnings(tab) == []
   expect refusal_to_sign(tab) == [] and balance(tab) == "You owe a back premium of $5.25."
   expect paychecks(tab)[..2] == [
@@ -55,12 +55,12 @@ test "nor does a wedding that's entered again, even two forms later" {
   add_child(tab, "Wren", "2015-04-02")
   hold(tab, "Open PPO", [])
   add_event(tab, "Marriage", date: "2027-02-10", tick: ["Wren"])
-  for target in ["Changes", "Medical for Pia", "Medical for Wren"] { tab.click(target) }
+  click_each(tab, ["Changes", "Medical for Pia", "Medical for Wren"])
   for plan in ["Dental Basic", "ClearSight"] {
     tick_all_and_sign(tab)
     start_next(tab)
     add_event(tab, "Marriage", date: "2027-02-10", tick: ["Wren"])
-    for target in ["Changes", plan] { tab.click(target) }
+    click_each(tab, ["Changes", plan])
     expect warnings(tab) == []
   }
 }
@@ -85,7 +85,7 @@ test "for someone who was only ticked, advice to untick them becomes advice to s
     "Theo joined your family on Feb 17, 2027, but is marked as covered already. If they aren't on your cards yet, {start_over}",
   ]
 
-  for target in ["Family", "Remove Pia"] { tab.click(target) }
+  click_each(tab, ["Family", "Remove Pia"])
   expect tab.has_text(css(".toast"), "If that was a slip, {start_over}")
 
   add_event(tab, "Marriage", date: "2027-04-20")

@@ -7,7 +7,9 @@ import ../rules/history { History }
 import ../rules/invented { invent }
 import ../rules/plans { Plan }
 import ../rules/samples
-import ./steps { add_child, add_event, open_with_couple, open_with_coverage, open_owing_for_mia }
+import ./steps {
+  add_child, add_event, click_each, open_owing_for_mia, open_with_couple, open_with_coverage,
+}
 
 with test_tabs
 
@@ -45,13 +47,13 @@ test "a birth opens the baby's places and the medical plan, and nothing else" {
 
 test "the price on each date follows the choices, and goes back when they're undone" {
   tab = after_event("Birth", tick: ["Theo"])
-  for choice in ["Medical for Theo", "Open PPO", "Dental for Pia"] { tab.click(choice) }
+  click_each(tab, ["Medical for Theo", "Open PPO", "Dental for Pia"])
   expect tab.texts(css(".offer .tier")) == ["Family", "Family", "Not enrolled"]
   expect tab.texts(css(".costs small")) == ["Before", "From Feb 17, 2027", "From Jul 1, 2027"]
   expect tab.texts(css(".costs b")) == ["$358.50", "$534.00", "$518.00"]
   expect tab.texts(css(".costs .badge")) == ["+$175.50", "−$16.00"]
 
-  for choice in ["Medical for Theo", "Alder HMO", "Dental for Pia"] { tab.click(choice) }
+  click_each(tab, ["Medical for Theo", "Alder HMO", "Dental for Pia"])
   expect tab.texts(css(".costs b")) == ["$358.50", "$237.50"]
 }
 
@@ -67,7 +69,7 @@ test "the balance follows the choices, and only a back premium has ways to pay" 
   tab.click("Saver HDHP")
   expect tab.texts(css(".balance > *"))
     == ["You're due a refund of $310.94.", "If you sign today, you'll get it on Mar 15, 2027."]
-  for target in ["Open PPO", "Medical for Mia"] { tab.click(target) }
+  click_each(tab, ["Open PPO", "Medical for Mia"])
   expect tab.texts(css(".balance > *")) == ["This form has no balance to pay or refund."]
 }
 
@@ -80,9 +82,7 @@ test "a move out of the county puts the family on the PPO, and leaves dental shu
 
 test "the HMO is shut to someone whose address is outside the county" {
   tab = after_event("Birth", tick: ["Theo"])
-  for target in ["Coverage", "Open PPO", "My address on file is in Alder County", "Changes"] {
-    tab.click(target)
-  }
+  click_each(tab, ["Coverage", "Open PPO", "My address on file is in Alder County", "Changes"])
 
   expect tab.is_disabled("Alder HMO")
 }
@@ -113,7 +113,7 @@ test "a former spouse can't be kept on" {
 
 test "removing an event asks first, and takes its choices with it" {
   tab = after_event("Birth", tick: ["Theo"])
-  for target in ["Medical for Theo", "Back", "Remove Birth of Theo", "Remove"] { tab.click(target) }
+  click_each(tab, ["Medical for Theo", "Back", "Remove Birth of Theo", "Remove"])
   add_event(tab, "Birth", tick: ["Theo"])
   tab.click("Changes")
   expect not tab.is_checked("Medical for Theo")
@@ -131,7 +131,7 @@ test "when two events start on the same day, both show that day's tier" {
 
 test "a plan that's canceled and chosen again costs what its tile said" {
   tab = after_event("Gained other coverage", date: "2027-02-20", tick: ["Dan", "Maya"])
-  for target in ["Medical for Maya", "No medical plan"] { tab.click(target) }
+  click_each(tab, ["Medical for Maya", "No medical plan"])
   expect tab.texts(css(".cost"))[0] == "$334.00"
   tab.click("Alder HMO")
   expect tab.texts(css(".price b"))[0] == "$334.00"
@@ -139,9 +139,7 @@ test "a plan that's canceled and chosen again costs what its tile said" {
 
 test "a move that hasn't happened doesn't open the HMO under another event" {
   tab = after_event("Lost other coverage", date: "2027-03-01", tick: ["Pia"])
-  for target in ["Coverage", "Open PPO", "My address on file is in Alder County"] {
-    tab.click(target)
-  }
+  click_each(tab, ["Coverage", "Open PPO", "My address on file is in Alder County"])
 
   (date, is_open) = each(("2027-03-01", true), ("2027-03-02", false))
   add_event(tab, "Move into Alder County", date: date)
@@ -162,10 +160,10 @@ test "a wedding that hasn't happened doesn't let another event add the spouse" {
 fn after_loss_with(name: Str) -> BrowserTab {
   tab = open_with_couple()
   add_child(tab, "Leo", "2001-02-10")
-  for target in ["Coverage", "Alder HMO"] { tab.click(target) }
+  click_each(tab, ["Coverage", "Alder HMO"])
   add_event(tab, "Divorce", date: "2026-06-15")
   add_event(tab, "Lost other coverage", date: "2027-02-20", tick: ["Dan", name])
-  for target in ["Changes", "Saver HDHP"] { tab.click(target) }
+  click_each(tab, ["Changes", "Saver HDHP"])
   tab
 }
 
@@ -182,15 +180,13 @@ test "lost coverage that names nobody who's eligible opens nothing, and the form
     ("Leo", "Leo is over the age limit by then."),
   )
   tab = after_loss_with(name)
-  for target in [
+  click_each(tab, [
     "Back",
     "Edit Dan and {name} lost other coverage",
     "Dan",
     "Save event",
     "Changes",
-  ] {
-    tab.click(target)
-  }
+  ])
 
   reason = "opens no changes, since it names nobody who's eligible on Mar 1, 2027. {why}"
   expect tab.texts(css(".costs b")) == ["$96.00"] and tab.count(css(".tile")) == 0
@@ -208,9 +204,9 @@ test "lost coverage that names nobody who's eligible opens nothing, and the form
 fn after_adopting_leo() -> BrowserTab {
   tab = open_with_couple()
   add_child(tab, "Leo", "2001-02-01")
-  for target in ["Coverage", "Alder HMO"] { tab.click(target) }
+  click_each(tab, ["Coverage", "Alder HMO"])
   add_event(tab, "Adoption", date: "2027-02-03", tick: ["Leo"])
-  for target in ["Changes", "Saver HDHP"] { tab.click(target) }
+  click_each(tab, ["Changes", "Saver HDHP"])
   tab
 }
 
@@ -223,7 +219,7 @@ test "an adoption opens its choices to the end of the month of the 26th birthday
 
 test "an adoption of someone who's older opens nothing, even for the spouse, and the form says why" {
   tab = after_adopting_leo()
-  for target in ["Medical for Pia", "Family", "Edit Leo"] { tab.click(target) }
+  click_each(tab, ["Medical for Pia", "Family", "Edit Leo"])
   steps.save_person(tab, "Leo", "2001-01-31")
   tab.click("Changes")
 
@@ -240,7 +236,7 @@ test "an adoption of someone who's older opens nothing, even for the spouse, and
 
 test "a plan costs what its tile said, even if it brings back a tick that was out of sight" {
   tab = after_event("Birth", tick: ["Theo"])
-  for target in ["Medical for Theo", "Coverage", "No medical plan", "Changes"] { tab.click(target) }
+  click_each(tab, ["Medical for Theo", "Coverage", "No medical plan", "Changes"])
   promised = tab.texts(css(".cost"))[0]
   tab.click("Alder HMO")
   expect (promised, tab.texts(css(".price b"))[0]) == ("$187.00", "$187.00")
@@ -281,7 +277,7 @@ test "choosing a plan gives the tier that its tile was priced at, on invented fo
 
 test "twins are each covered from birth, for one price" {
   tab = after_event("Birth", tick: ["Theo"])
-  for target in ["Family", "Add a child"] { tab.click(target) }
+  click_each(tab, ["Family", "Add a child"])
   steps.save_person(tab, "Ivy", "2027-02-17")
   add_event(tab, "Birth", tick: ["Ivy"])
   tab.click("Changes")

@@ -1,8 +1,8 @@
 // A divorce on a next form, whose children came into the family on an earlier one.
 import test_tabs { BrowserTab, css }
 import ./steps {
-  add_child, add_event, hold, open_next_after_mia, open_with_couple, refusal_to_sign, reopen_after,
-  start_next, tick_all_and_sign, warnings,
+  add_child, add_event, click_each, hold, open_next_after_mia, open_with_couple, refusal_to_sign,
+  reopen_after, start_next, tick_all_and_sign, warnings,
 }
 
 with test_tabs
@@ -13,7 +13,7 @@ fn open_married() -> BrowserTab {
   add_child(tab, "Wren", "2015-04-02")
   hold(tab, "Open PPO", [])
   add_event(tab, "Marriage", date: "2027-02-10", tick: ["Wren"])
-  for target in ["Changes", "Medical for Pia", "Medical for Wren"] { tab.click(target) }
+  click_each(tab, ["Changes", "Medical for Pia", "Medical for Wren"])
   tick_all_and_sign(tab)
   tab
 }
@@ -25,7 +25,7 @@ fn next_after(signed: BrowserTab, days: Int) -> BrowserTab {
 }
 
 fn toggle_in_divorce(tab: BrowserTab, child: Str) {
-  for target in ["Life events", "Edit Divorce from Pia", child, "Save event"] { tab.click(target) }
+  click_each(tab, ["Life events", "Edit Divorce from Pia", child, "Save event"])
 }
 
 fn first_change(tab: BrowserTab) -> List<Text> {
@@ -42,7 +42,7 @@ test "a divorce has to take a stepchild, however many forms later" {
   if has_moved {
     start_next(married)
     add_event(married, "Move out of Alder County", date: "2027-05-03")
-    for target in ["Changes", "Saver HDHP"] { married.click(target) }
+    click_each(married, ["Changes", "Saver HDHP"])
     tick_all_and_sign(married)
   }
 
@@ -74,7 +74,7 @@ test "a stepchild whom he adopts is his own, on the divorce's form or on one bef
   tab = next_after(open_married(), 4)
   add_event(tab, "Adoption", date: "2027-03-02", tick: ["Wren"])
   if each(false, true) {
-    for target in ["Changes", "ClearSight"] { tab.click(target) }
+    click_each(tab, ["Changes", "ClearSight"])
     tick_all_and_sign(tab)
     start_next(tab)
   }

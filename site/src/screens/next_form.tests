@@ -6,8 +6,8 @@ import ../rules/form { Form }
 import ../rules/plans { Plan }
 import ../rules/samples { dan, day, full_consent, pia }
 import ./steps {
-  add_child, add_event, balance, hold, open_with_couple, paychecks, refusal_to_sign, save_person,
-  start_next, tick_all_and_sign, warnings,
+  add_child, add_event, balance, click_each, hold, open_with_couple, paychecks, refusal_to_sign,
+  save_person, start_next, tick_all_and_sign, warnings,
 }
 
 with test_tabs
@@ -51,7 +51,7 @@ test "a baby whom one form added is among the losses when the next one cancels t
   expect entries(tab, "Life events") == []
 
   add_event(tab, "Gained other coverage", date: "2027-02-20", tick: ["Dan", "Pia"])
-  for target in ["Changes", "No medical plan"] { tab.click(target) }
+  click_each(tab, ["Changes", "No medical plan"])
   expect tab.texts(css(".costs b")) == ["$497.00", "$0.00"]
   tab.click("Review")
   expect tab.texts(css(".soon li")) == ["Dan", "Pia", "Mia"].map(name => {
@@ -76,7 +76,7 @@ test "the next form waits for the last signed change to start, and names that da
   first = open_with_couple()
   hold(first, "Alder HMO", [])
   add_event(first, "Marriage", date: "2027-03-01")
-  for target in ["Changes", "Medical for Pia"] { first.click(target) }
+  click_each(first, ["Changes", "Medical for Pia"])
   tick_all_and_sign(first)
   first.close()
 
@@ -166,7 +166,7 @@ test "a stepchild whose adoption is planned is still family once the marriage ha
   add_child(tab, "Wren", "2015-04-02")
   hold(tab, "Alder HMO", [])
   add_event(tab, "Marriage", date: "2027-02-20", tick: ["Wren"])
-  for target in ["Changes", "Medical for Pia"] { tab.click(target) }
+  click_each(tab, ["Changes", "Medical for Pia"])
   add_event(tab, "Adoption", date: "2027-06-01", tick: ["Wren"])
   tick_all_and_sign(tab)
   start_next(tab)
@@ -204,7 +204,7 @@ test "a yes does nothing if another tab has reopened the form meanwhile" {
   tab = open_signed_for_mia()
   tab.click("Start my next form")
   other = open_tab("/review")
-  for target in ["Reopen the form", "Reopen"] { other.click(target) }
+  click_each(other, ["Reopen the form", "Reopen"])
   tab.click("Yes, I handed it in")
   expect tab.has_text(css("body"), "changed in another tab")
   expect entries(other, "Life events") == ["Birth of Mia"]
@@ -218,7 +218,7 @@ test "the next form asks for a reported birth again only if the baby has no medi
   add_child(tab, "Theo", "2027-02-17")
   hold(tab, "Alder HMO", [])
   add_event(tab, "Birth", tick: ["Theo"])
-  for target in ["Changes", "Open PPO"] { tab.click(target) }
+  click_each(tab, ["Changes", "Open PPO"])
   if is_added { tab.click("Medical for Theo") }
   tick_all_and_sign(tab)
   start_next(tab)
@@ -246,7 +246,7 @@ test "after a divorce, the next form can add a new spouse" {
   tab.click("Add a spouse")
   save_person(tab, "Ana", "1984-11-23")
   add_event(tab, "Marriage", date: "2027-02-20")
-  for target in ["Changes", "Medical for Ana"] { tab.click(target) }
+  click_each(tab, ["Changes", "Medical for Ana"])
   expect tab.texts(css(".costs :is(small, b)"))
     == ["Before", "$148.00", "From Mar 1, 2027", "$342.00"]
   expect warnings(tab) == [] and refusal_to_sign(tab) == []

@@ -1,7 +1,7 @@
 // What a signed form leaves on the paychecks of the forms that follow it.
 import test_tabs { BrowserTab, css }
 import ./steps {
-  add_child, add_event, balance, hold, open_owing_for_mia, open_with_couple, paychecks,
+  add_child, add_event, balance, click_each, hold, open_owing_for_mia, open_with_couple, paychecks,
   reopen_after, start_next, tick_all_and_sign,
 }
 
@@ -28,7 +28,7 @@ test "a back premium goes on being taken, even if every plan is canceled" {
   ]
 
   add_event(tab, "Gained other coverage", date: "2027-03-18", tick: ["Dan", "Pia"])
-  for target in ["Changes", "No medical plan"] { tab.click(target) }
+  click_each(tab, ["Changes", "No medical plan"])
   canceled: List<Text> = [
     "Mar 31, 2027 | $248.50 | +$100.00 From an earlier form | $348.50",
     "Apr 15, 2027 | $0.00 | +$100.00 From an earlier form | $100.00",
@@ -52,7 +52,7 @@ test "what's carried is outside the new form's balance, tick and limit, and pass
   // The vision plan costs $5.25 a month from February 1, and three paydays have missed it.
   add_child(tab, "Wren", "2015-04-02")
   add_event(tab, "Adoption", date: "2027-02-01", tick: ["Wren"])
-  for target in ["Changes", "ClearSight"] { tab.click(target) }
+  click_each(tab, ["Changes", "ClearSight"])
   expect paychecks(tab)[..2] == [
     "Mar 31, 2027 | $251.12 | +$7.88 Back premium +$100.00 From an earlier form | $359.00",
     "Apr 15, 2027 | $251.13 | +$100.00 From an earlier form | $351.13",
@@ -70,7 +70,7 @@ test "a payday that was too soon, and a month that was prorated, keep their tota
   add_child(tab, "Mia", "2027-03-11")
   hold(tab, "Open PPO", ["Pia"])
   add_event(tab, "Birth", tick: ["Mia"])
-  for target in ["Changes", "Medical for Mia"] { tab.click(target) }
+  click_each(tab, ["Changes", "Medical for Mia"])
   tick_all_and_sign(tab)
   april: List<Text> = [
     "Apr 15, 2027 | $248.50 | None | $248.50",
@@ -93,9 +93,9 @@ test "a payday that was too soon, and a month that was prorated, keep their tota
 
 test "an edit in step 2 leaves what's carried, and erasing the form erases it" {
   tab = open_second_form()
-  for target in ["Coverage", "My address on file is in Alder County"] { tab.click(target) }
+  click_each(tab, ["Coverage", "My address on file is in Alder County"])
   expect paychecks(tab)[0] == "Mar 31, 2027 | $248.50 | +$100.00 From an earlier form | $348.50"
-  for target in ["Start over", "Erase it"] { tab.click(target) }
+  click_each(tab, ["Start over", "Erase it"])
   steps.save_person(tab, "Dan", "1979-05-14")
   expect paychecks(tab)
     == ["Mar 31", "Apr 15", "Apr 30"].map(day => "{day}, 2027 | $0.00 | None | $0.00")
@@ -110,13 +110,13 @@ test "each new form begins with $100 a paycheck chosen" {
     expect paychecks(tab)[0] == "Mar 15, 2027 | $248.50 | +$315.00 From an earlier form | $563.50"
     tab.click("Family")
   } else {
-    for target in ["Start over", "Erase it"] { tab.click(target) }
+    click_each(tab, ["Start over", "Erase it"])
     steps.save_person(tab, "Dan", "1979-05-14")
   }
 
   add_child(tab, "Wren", "2015-04-02")
   add_event(tab, "Adoption", date: "2027-02-01", tick: ["Wren"])
-  for target in ["Changes", "ClearSight"] { tab.click(target) }
+  click_each(tab, ["Changes", "ClearSight"])
   expect tab.is_checked("$100.00 a paycheck")
 }
 

@@ -1,7 +1,7 @@
 // A next form whose event would change days from before an earlier form's changes.
 import test_tabs { BrowserTab }
 import ./steps {
-  add_child, add_event, balance, hold, open_next_after_mia, open_with_couple, paychecks,
+  add_child, add_event, balance, click_each, hold, open_next_after_mia, open_with_couple, paychecks,
   refusal_to_sign, reopen_after, start_next, tick_all_and_sign, warnings,
 }
 
@@ -17,7 +17,7 @@ fn add_to_medical(tab: BrowserTab, child: Str, born: Str, adopted: Str? = none) 
   tab.click("Family")
   add_child(tab, child, born)
   add_event(tab, if adopted is none { "Birth" } else { "Adoption" }, date: adopted, tick: [child])
-  for target in ["Changes", "Medical for {child}"] { tab.click(target) }
+  click_each(tab, ["Changes", "Medical for {child}"])
 }
 
 test "an adoption from before the last form's baby is sent to the benefits office" {

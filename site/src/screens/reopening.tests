@@ -9,8 +9,8 @@ import ../rules/plans { Benefit }
 import ../rules/samples { day }
 import ./expected_review { in_a_sentence }
 import ./steps {
-  add_child, add_event, balance, hold, open_next_after_mia, open_owing_for_mia, open_with_couple,
-  paychecks, reopen_after, tick_all_and_sign,
+  add_child, add_event, balance, click_each, hold, open_next_after_mia, open_owing_for_mia,
+  open_with_couple, paychecks, reopen_after, tick_all_and_sign,
 }
 
 with test_tabs
@@ -71,11 +71,9 @@ test "it names each person in turn, with all the benefits that they'd lose" {
   add_child(signed, "Wren", "2015-04-02")
   hold(signed, "Open PPO", [])
   add_event(signed, "Marriage", date: "2027-01-30", tick: ["Wren"])
-  for target in [
+  click_each(signed, [
     "Changes", "Medical for Pia", "Medical for Wren", "Dental Basic", "Dental for Wren",
-  ] {
-    signed.click(target)
-  }
+  ])
 
   tick_all_and_sign(signed)
   expect balance(signed) == "You owe a back premium of $373.50."
@@ -90,7 +88,7 @@ test "a next form that's reopened keeps what the earlier form left it" {
   set_time_limit(120s)
   signed = open_next_after_mia()
   add_event(signed, "Birth", tick: ["Mia"])
-  for target in ["Changes", "ClearSight"] { signed.click(target) }
+  click_each(signed, ["Changes", "ClearSight"])
   tick_all_and_sign(signed)
 
   // This is March 15.

@@ -1,7 +1,7 @@
 // Changing how a signed form's back premium is paid. The figures are the ticket's.
 import test_tabs { BrowserTab, css, open_tab, wait }
 import ./steps {
-  add_child, add_event, balance, hold, open_owing_for_mia, open_with_couple, paychecks,
+  add_child, add_event, balance, click_each, hold, open_owing_for_mia, open_with_couple, paychecks,
   reopen_after, rows, sign, start_next, tick_all_and_sign,
 }
 
@@ -240,9 +240,9 @@ test "changing how the next form is paid leaves the amounts from an earlier form
   signed = open_next_form(at_once, 1, gradually)
   add_child(signed, "Leo", "2020-06-01")
   add_event(signed, "Adoption", date: "2027-01-10", tick: ["Leo"])
-  for target in ["Changes", "Medical for Leo", "Dental Plus", "Dental for Pia", "Dental for Leo"] {
-    signed.click(target)
-  }
+  click_each(signed, [
+    "Changes", "Medical for Leo", "Dental Plus", "Dental for Pia", "Dental for Leo",
+  ])
 
   tick_all_and_sign(signed)
   later: List<Text> = [
@@ -272,12 +272,12 @@ test "reopening keeps the latest choice and removes the line, which signing does
   add_child(signed, "Mia", "2027-02-01")
   hold(signed, "Open PPO", ["Pia"])
   add_event(signed, "Birth", tick: ["Mia"])
-  for target in ["Changes", "Medical for Mia"] { signed.click(target) }
+  click_each(signed, ["Changes", "Medical for Mia"])
   tick_all_and_sign(signed)
   tab = choose_after(signed, 1, at_once)
   expect notice(tab) == changed_on("Mar 2")
 
-  for target in ["Reopen the form", "Reopen"] { tab.click(target) }
+  click_each(tab, ["Reopen the form", "Reopen"])
   expect notice(tab) == [] and offered(tab) == []
   expect paychecks(tab)[0] == "Mar 15, 2027 | $248.50 | +$155.00 Back premium | $403.50"
   tab.click("Changes")

@@ -8,14 +8,14 @@ import ../rules/model { Model }
 import ../rules/payroll_model
 import ../rules/samples
 import ./expected_review as expected
-import ./steps { add_event, open_with_coverage, open_with_family, rows }
+import ./steps { add_event, click_each, open_with_coverage, open_with_family, rows }
 
 with test_tabs
 
 test "each person's statement has a date and an event for every change" {
   tab = open_with_coverage()
   add_event(tab, "Birth", tick: ["Theo"])
-  for target in ["Changes", "Medical for Theo", "Dental for Pia"] { tab.click(target) }
+  click_each(tab, ["Changes", "Medical for Theo", "Dental for Pia"])
   add_event(tab, "Move out of Alder County", date: "2027-03-01")
   tab.click("Review")
 
@@ -54,7 +54,7 @@ test "each person's statement has a date and an event for every change" {
 test "when the employee cancels a plan, everyone on it is named" {
   tab = open_with_coverage()
   add_event(tab, "Gained other coverage", date: "2027-03-01", tick: ["Dan"])
-  for target in ["Changes", "No medical plan", "Review"] { tab.click(target) }
+  click_each(tab, ["Changes", "No medical plan", "Review"])
   expect tab.texts(css(".losses b")) == ["Dan", "Pia", "Maya", "Maya"]
   expect not tab.is_visible("Nobody loses coverage in the next year")
 }
@@ -70,7 +70,7 @@ test "a family with no coverage has nothing to lose or to pay" {
 test "a loss counts as in the next year up to the end of this month a year on" {
   tab = open_with_coverage()
   for (born, list) in [("2002-03-31", ".soon li"), ("2002-04-01", ".later li")] {
-    for target in ["Family", "Edit Maya"] { tab.click(target) }
+    click_each(tab, ["Family", "Edit Maya"])
     steps.save_person(tab, "Maya", born)
     tab.click("Review")
     expect tab.count(css(list)) == 1 and tab.count(css(".losses li")) == 1
@@ -81,7 +81,7 @@ test "a plan that another event replaces on its first day is marked, and never c
   tab = open_with_coverage()
   tab.click("Medical for Pia")
   add_event(tab, "Marriage", date: "2027-02-13")
-  for target in ["Changes", "Medical for Pia"] { tab.click(target) }
+  click_each(tab, ["Changes", "Medical for Pia"])
   add_event(tab, "Move out of Alder County", date: "2027-02-20")
   tab.click("Review")
   expect rows(tab, "Statement for Pia")[..2] == [
@@ -94,7 +94,7 @@ test "a plan that another event replaces on its first day is marked, and never c
 test "a loss that another event undoes that same day says so, in the list and in the tick" {
   tab = open_with_coverage()
   add_event(tab, "Gained other coverage", date: "2027-02-05", tick: ["Maya"])
-  for target in ["Changes", "Medical for Maya", "Dental for Maya"] { tab.click(target) }
+  click_each(tab, ["Changes", "Medical for Maya", "Dental for Maya"])
   add_event(tab, "Lost other coverage", date: "2027-02-20", tick: ["Maya"])
   tab.click("Changes")
   tab.click(css("[data-kind=lost_other] [aria-label='Medical for Maya']"))

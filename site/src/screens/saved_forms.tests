@@ -1,7 +1,8 @@
 // Forms as earlier versions of the page saved them, which have to open as they did then.
 import test_tabs { BrowserTab, css, open_tab }
 import ./steps {
-  add_child, add_event, balance, paychecks, refusal_to_sign, reopen_after, start_next, warnings,
+  add_child, add_event, balance, click_each, paychecks, refusal_to_sign, reopen_after, start_next,
+  warnings,
 }
 
 with test_tabs
@@ -35,7 +36,7 @@ test "one that was left only a child counts her as added, and so does the form a
   tab = open_saved(left_a_child)
   expect is_step_2_shut(tab) and warnings(tab) == []
   add_event(tab, "Birth", tick: ["Mia"])
-  for target in ["Changes", "ClearSight"] { tab.click(target) }
+  click_each(tab, ["Changes", "ClearSight"])
   expect warnings(tab) == [] and refusal_to_sign(tab) == []
   expect balance(tab) == "You owe a back premium of $5.25."
   expect paychecks(tab)[0] == "Mar 15, 2027 | $251.13 | +$5.25 Back premium | $256.38"
@@ -92,7 +93,7 @@ test "it still knows the day of the latest change" {
   tab.click("Family")
   add_child(tab, "Leo", "2027-01-31")
   add_event(tab, "Birth", tick: ["Leo"])
-  for target in ["Changes", "Medical for Leo"] { tab.click(target) }
+  click_each(tab, ["Changes", "Medical for Leo"])
   expect warnings(tab) is [early] and early.contains("from before Feb 1, 2027")
 }
 

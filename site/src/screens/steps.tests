@@ -1,6 +1,10 @@
 // The steps that the page tests share. Their clock starts on March 1, 2027.
 import test_tabs { BrowserTab, css, open_tab, wait }
 
+pub fn click_each(tab: BrowserTab, targets: [Str]) {
+  for target in targets { tab.click(target) }
+}
+
 pub fn save_person(tab: BrowserTab, name: Str, born: Str) {
   tab.type("Full name", name)
   tab.type("Date of birth", born)
@@ -31,12 +35,10 @@ pub fn open_with_family() -> BrowserTab {
 // Everyone but Theo has the HMO, Dan and Maya have dental, and nobody has vision.
 pub fn open_with_coverage() -> BrowserTab {
   tab = open_with_family()
-  for target in [
+  click_each(tab, [
     "Next: Coverage", "Alder HMO", "Medical for Pia", "Medical for Maya", "Dental Basic",
     "Dental for Maya",
-  ] {
-    tab.click(target)
-  }
+  ])
 
   tab
 }
@@ -45,12 +47,12 @@ pub fn add_event(tab: BrowserTab, kind: Str, date: Str? = none, tick: [Str] = []
   tab.click("Life events")
   tab.click(kind)
   if date is some(day) { tab.type(css("input[type=date]"), day) }
-  for name in tick { tab.click(name) }
+  click_each(tab, tick)
   tab.click("Save event")
 }
 
 pub fn hold(tab: BrowserTab, medical_plan: Str, dependents: [Str]) {
-  for target in ["Coverage", medical_plan] { tab.click(target) }
+  click_each(tab, ["Coverage", medical_plan])
   for name in dependents { tab.click("Medical for {name}") }
 }
 
@@ -61,7 +63,7 @@ pub fn open_owing_for_mia(born: Str = "2026-12-31") -> BrowserTab {
   add_child(tab, "Mia", born)
   hold(tab, "Open PPO", ["Pia"])
   add_event(tab, "Birth", tick: ["Mia"])
-  for target in ["Changes", "Medical for Mia"] { tab.click(target) }
+  click_each(tab, ["Changes", "Medical for Mia"])
   tab
 }
 
@@ -72,7 +74,7 @@ pub fn sign(tab: BrowserTab, name: Str) {
 
 pub fn tick_all_and_sign(tab: BrowserTab) {
   tab.click("Review")
-  for tick in tab.texts(css("form > label")) { tab.click(tick) }
+  click_each(tab, tab.texts(css("form > label")))
   sign(tab, "Dan")
 }
 
@@ -94,7 +96,7 @@ pub fn paychecks(tab: BrowserTab) -> List<Text> {
 }
 
 pub fn start_next(tab: BrowserTab) {
-  for target in ["Start my next form", "Yes, I handed it in"] { tab.click(target) }
+  click_each(tab, ["Start my next form", "Yes, I handed it in"])
 }
 
 pub fn reopen_after(tab: BrowserTab, days: Int) -> BrowserTab {

@@ -1,5 +1,5 @@
 import test_tabs { css, open_tab }
-import ./steps { open_with_family }
+import ./steps { click_each, open_with_family }
 
 with test_tabs
 
@@ -22,12 +22,10 @@ test "an example opens with its choices made" {
 test "neither an example nor starting over erases a form without asking" {
   tab = open_with_family()
   tab.visit("/")
-  for target in ["Try this example", "Cancel", "Start over", "Cancel", "Continue your form"] {
-    tab.click(target)
-  }
+  click_each(tab, ["Try this example", "Cancel", "Start over", "Cancel", "Continue your form"])
 
   expect tab.texts(css(".entry h2")) == ["Dan", "Pia", "Maya", "Theo"]
-  for target in ["Start over", "Erase it"] { tab.click(target) }
+  click_each(tab, ["Start over", "Erase it"])
   tab.reload()
   expect tab.is_visible("Start with yourself")
 }
