@@ -1,31 +1,28 @@
 import test_tabs { BrowserTab, css, open_tab, wait }
 import ../screens/steps {
-  add_event, click_each, open_with_couple, open_with_coverage, tick_all_and_sign,
+  add_event, click_each, open_with_couple, open_with_coverage, tick_all_and_sign, warnings,
 }
 
 with test_tabs
 
-fn shown(tab: BrowserTab) -> List<Text> {
-  tab.click("Changes")
-  tab.texts(css(".caution p"))
-}
-
 test "a new baby is pointed out at each stage, until they're on the medical plan" {
   tab = open_with_coverage()
-  expect shown(tab) == ["To cover Theo from birth, enter the birth as a life event."]
+  expect warnings(tab, stage: "Changes")
+    == ["To cover Theo from birth, enter the birth as a life event."]
   add_event(tab, "Birth", tick: ["Theo"])
-  expect shown(tab) == [
+  expect warnings(tab, stage: "Changes") == [
     "Theo isn't being added to a medical plan. It isn't automatic, and the last day to do it is Apr 18, 2027.",
   ]
   click_each(tab, ["Review", "Go to step 4", "Medical for Theo"])
-  expect shown(tab) == []
+  expect warnings(tab, stage: "Changes") == []
 }
 
 test "a baby who's ticked as current coverage is pointed out" {
   tab = open_with_coverage()
   tab.click("Medical for Theo")
   add_event(tab, "Birth", tick: ["Theo"])
-  expect shown(tab) is [only] and only.starts_with("Theo joined your family on Feb 17, 2027, but")
+  expect warnings(tab, stage: "Changes") is [only]
+    and only.starts_with("Theo joined your family on Feb 17, 2027, but")
 }
 
 test "a draft that's left past its deadline loses its changes, and says so" {
@@ -35,7 +32,7 @@ test "a draft that's left past its deadline loses its changes, and says so" {
   tab.close()
   wait(24h * 49)
   later = open_tab("/events")
-  expect shown(later) is [only]
+  expect warnings(later, stage: "Changes") is [only]
     and only.starts_with("The deadline for “Birth of Theo” was Apr 18, 2027")
   expect later.texts(css(".costs b")) == ["$358.50", "$237.50"]
 }
@@ -44,7 +41,7 @@ test "a divorce or a move that's reported too late is sent to the benefits offic
   tab = open_with_coverage()
   add_event(tab, "Divorce", date: "2026-11-01")
   add_event(tab, "Move out of Alder County", date: "2026-11-01")
-  office = shown(tab).filter(text => text.ends_with("the benefits office."))
+  office = warnings(tab, stage: "Changes").filter(text => text.ends_with("the benefits office."))
   expect office is [divorce, moved]
     and divorce.starts_with("Pia hasn't")
     and moved.contains("Alder HMO")
@@ -54,28 +51,32 @@ test "a plan to move back next year doesn't hide that the HMO is out of reach no
   tab = open_with_coverage()
   add_event(tab, "Move out of Alder County", date: "2026-11-01")
   add_event(tab, "Move into Alder County", date: "2028-03-20")
-  expect shown(tab).any(text => text.starts_with("This leaves you on the Alder HMO"))
+  expect warnings(tab, stage: "Changes")
+    .any(text => text.starts_with("This leaves you on the Alder HMO"))
 }
 
 test "a former stepchild who has been adopted since isn't called ineligible" {
   tab = open_with_coverage()
   add_event(tab, "Divorce", date: "2026-11-01", tick: ["Maya"])
-  expect shown(tab).any(text => text.starts_with("Maya hasn't been eligible"))
+  expect warnings(tab, stage: "Changes").any(text => text.starts_with("Maya hasn't been eligible"))
   add_event(tab, "Adoption", date: "2026-12-10", tick: ["Maya"])
-  expect not shown(tab).any(text => text.starts_with("Maya hasn't been eligible"))
+  expect not warnings(tab, stage: "Changes")
+    .any(text => text.starts_with("Maya hasn't been eligible"))
 }
 
 test "a baby who has only dental so far is still pointed out as having no medical plan" {
   tab = open_with_coverage()
   tab.click("Dental for Theo")
   add_event(tab, "Birth", tick: ["Theo"])
-  expect shown(tab).any(text => text.starts_with("Theo isn't being added to a medical plan."))
+  expect warnings(tab, stage: "Changes")
+    .any(text => text.starts_with("Theo isn't being added to a medical plan."))
 }
 
 test "a wedding that's months away doesn't hide an unreported birth" {
   tab = open_with_coverage()
   add_event(tab, "Marriage", date: "2027-06-05", tick: ["Theo"])
-  expect shown(tab).has("To cover Theo from birth, enter the birth as a life event.")
+  expect warnings(tab, stage: "Changes")
+    .has("To cover Theo from birth, enter the birth as a life event.")
 }
 
 const hmo_is_open = "Your move out put you on the Open PPO. Since you've moved back, you can choose the Alder HMO under “Move into Alder County” until Mar 22, 2027."

@@ -1,8 +1,8 @@
 // The figures here were worked out by hand. Today is March 1, 2027, unless a test waits.
 import test_tabs { BrowserTab, css }
 import ../screens/steps {
-  add_child, add_event, balance, click_each, hold, open_owing_for_mia, open_with_couple, paychecks,
-  reopen_after, rows, tick_all_and_sign,
+  add_child, add_event, balance, click_each, hold, open_owing_for_mia, open_signed_for_mia,
+  open_with_couple, paychecks, reopen_after, rows, tick_all_and_sign,
 }
 
 with test_tabs
@@ -96,8 +96,7 @@ test "a signed form keeps the figures of its signing day" {
 
 test "the paychecks fit a small phone, and are printed with the statement" {
   set_time_limit(120s)
-  tab = open_owing_for_mia()
-  tick_all_and_sign(tab)
+  tab = open_signed_for_mia()
   tab.resize(340, 700)
   for part in ["html", ".balance", ".schedule"] {
     expect (part, tab.overflows_horizontally(css(part))) == (part, false)

@@ -1,9 +1,8 @@
 // Invented forms are carried forward, and set beside the model of the form that was signed.
-import json
 import random
 import ./cautions
 import ./conflicts
-import ./filing { Filing }
+import ./filing { signed_unchecked }
 import ./invented { days_from, invent }
 import ./mistakes
 import ./model { Model }
@@ -24,8 +23,7 @@ fn carried_from(seed: Int) -> List<Carried> {
     var given = invent(edit rng, signed_on)
     if rng.chance(0.3) { given.form.set_repayment(:at_once) }
     plain = Model(given)
-    saved = "\{\"form\": {json.encode(plain.given.form)}, \"signed_on\": \"{signed_on}\"}"
-    filed = json.decode<Filing>(saved)
+    filed = signed_unchecked(given.form, signed_on)
     var today = days_from(signed_on, if rng.chance(0.5) { 0 } else { rng.below(70) })
     starts = plain.rows.filter(row => row.event.kind != :aged_out).map(row => row.from)
     if starts.max() is some(last) and today < last {

@@ -4,6 +4,11 @@ import ./payroll_model
 import ./plans { Plan }
 import ./samples { dan, day, full_consent, theo }
 
+// Signs with none of the checks, as an earlier version of the page might have.
+pub fn signed_unchecked(form: Form, day: Date) -> Filing {
+  Filing { form, signing: Signing { day } }
+}
+
 // The last day to add Theo is February 25.
 fn draft() -> Filing {
   var filled = Form()
@@ -127,7 +132,7 @@ test "however often the way changes, the paychecks take the back premium once" (
   var filed = Filing()
   while filed.payroll(today).balance <= 100.00 {
     given = invent(edit rng, today)
-    filed = Filing { form: given.form, signing: Signing { day: today } }
+    filed = signed_unchecked(given.form, today)
   }
 
   owed = filed.payroll(today).balance.units

@@ -2,8 +2,9 @@
 // there.
 import test_tabs { BrowserTab, css, open_tab }
 import ./steps {
-  add_child, add_event, balance, click_each, hold, open_next_after_mia, open_with_couple, paychecks,
-  refusal_to_sign, save_person, start_next, tick_all_and_sign, warnings,
+  add_child, add_event, balance, click_each, hold, open_married, open_next_after_mia,
+  open_with_couple, paychecks, refusal_to_sign, save_person, start_next, tick_all_and_sign,
+  warnings,
 }
 
 with test_tabs
@@ -51,11 +52,7 @@ test "a birth that's entered again brings no warning, and February is paid for o
 
 test "nor does a wedding that's entered again, even two forms later" {
   set_time_limit(120s)
-  tab = open_with_couple()
-  add_child(tab, "Wren", "2015-04-02")
-  hold(tab, "Open PPO", [])
-  add_event(tab, "Marriage", date: "2027-02-10", tick: ["Wren"])
-  click_each(tab, ["Changes", "Medical for Pia", "Medical for Wren"])
+  tab = open_married()
   for plan in ["Dental Basic", "ClearSight"] {
     tick_all_and_sign(tab)
     start_next(tab)

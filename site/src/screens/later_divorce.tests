@@ -1,26 +1,15 @@
 // A divorce on a next form, whose children came into the family on an earlier one.
 import test_tabs { BrowserTab, css }
 import ./steps {
-  add_child, add_event, click_each, hold, open_next_after_mia, open_with_couple, refusal_to_sign,
-  reopen_after, start_next, tick_all_and_sign, warnings,
+  add_child, add_event, click_each, hold, next_after, open_married, open_next_after_mia,
+  open_with_couple, refusal_to_sign, reopen_after, start_next, tick_all_and_sign, warnings,
 }
 
 with test_tabs
 
-// Dan, alone on the PPO, signs on March 1 to add Pia and her daughter Wren.
-fn open_married() -> BrowserTab {
-  tab = open_with_couple()
-  add_child(tab, "Wren", "2015-04-02")
-  hold(tab, "Open PPO", [])
-  add_event(tab, "Marriage", date: "2027-02-10", tick: ["Wren"])
-  click_each(tab, ["Changes", "Medical for Pia", "Medical for Wren"])
+fn open_signed_for_wedding() -> BrowserTab {
+  tab = open_married()
   tick_all_and_sign(tab)
-  tab
-}
-
-fn next_after(signed: BrowserTab, days: Int) -> BrowserTab {
-  tab = reopen_after(signed, days)
-  start_next(tab)
   tab
 }
 
@@ -38,7 +27,7 @@ test "a divorce has to take a stepchild, however many forms later" {
   (has_moved, price) = each((false, "$148.00"), (true, "$44.00"))
 
   // These are May 5 and September 7.
-  married = reopen_after(open_married(), 65)
+  married = reopen_after(open_signed_for_wedding(), 65)
   if has_moved {
     start_next(married)
     add_event(married, "Move out of Alder County", date: "2027-05-03")
@@ -71,7 +60,7 @@ test "it can't take a baby who was born on an earlier form" {
 
 test "a stepchild whom he adopts is his own, on the divorce's form or on one before it" {
   set_time_limit(120s)
-  tab = next_after(open_married(), 4)
+  tab = next_after(open_signed_for_wedding(), 4)
   add_event(tab, "Adoption", date: "2027-03-02", tick: ["Wren"])
   if each(false, true) {
     click_each(tab, ["Changes", "ClearSight"])

@@ -25,7 +25,7 @@ fn entries(tab: BrowserTab, stage: Str) -> List<Text> {
 }
 
 // Mia is born on December 1, and Dan adds her and signs on December 10.
-fn open_signed_for_mia() -> BrowserTab {
+fn open_signed_in_december() -> BrowserTab {
   var filled = Form(), filed = Filing()
   for adult in [dan, pia] {
     _ = filled.save_person(none, adult.name, adult.relation, adult.born)
@@ -45,7 +45,7 @@ fn open_signed_for_mia() -> BrowserTab {
 }
 
 test "a baby whom one form added is among the losses when the next one cancels the plan" {
-  tab = open_signed_for_mia()
+  tab = open_signed_in_december()
   start_next(tab)
   expect on_file(tab) == ["Open PPO", "Dan", "Pia", "Mia", "$497.00"]
   expect entries(tab, "Life events") == []
@@ -62,7 +62,7 @@ test "a baby whom one form added is among the losses when the next one cancels t
 }
 
 test "the employee is told to print first, and declining changes nothing" {
-  tab = open_signed_for_mia()
+  tab = open_signed_in_december()
   before = tab.stored(:local, "benefits-change-form")
   tab.click("Start my next form")
   expect tab.has_text(css("dialog"), "Have you handed this form in?")
@@ -201,7 +201,7 @@ test "a later event forgets a former spouse, and goes if it named nobody else" {
 }
 
 test "a yes does nothing if another tab has reopened the form meanwhile" {
-  tab = open_signed_for_mia()
+  tab = open_signed_in_december()
   tab.click("Start my next form")
   other = open_tab("/review")
   click_each(other, ["Reopen the form", "Reopen"])

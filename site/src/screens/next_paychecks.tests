@@ -1,23 +1,15 @@
-// What a signed form leaves on the paychecks of the forms that follow it.
+// What a signed form leaves on the paychecks of the forms that follow it. Most of these begin
+// with Dan signing for $315 on March 1, and starting his next form on March 20.
 import test_tabs { BrowserTab, css }
 import ./steps {
-  add_child, add_event, balance, click_each, hold, open_owing_for_mia, open_with_couple, paychecks,
-  reopen_after, start_next, tick_all_and_sign,
+  add_child, add_event, balance, click_each, hold, next_after, open_signed_for_mia,
+  open_with_couple, paychecks, reopen_after, start_next, tick_all_and_sign,
 }
 
 with test_tabs
 
-// Dan signs for $315 on March 1, and starts his next form on March 20.
-fn open_second_form() -> BrowserTab {
-  first = open_owing_for_mia()
-  tick_all_and_sign(first)
-  tab = reopen_after(first, 19)
-  start_next(tab)
-  tab
-}
-
 test "a back premium goes on being taken, even if every plan is canceled" {
-  tab = open_second_form()
+  tab = next_after(open_signed_for_mia(), 19)
   expect balance(tab) == "This form has no balance to pay or refund."
   expect paychecks(tab) == [
     "Mar 31, 2027 | $248.50 | +$100.00 From an earlier form | $348.50",
@@ -41,13 +33,11 @@ test "a back premium goes on being taken, even if every plan is canceled" {
   tick_all_and_sign(tab)
   expect tab.is_visible("Signed on Mar 20, 2027.")
 
-  third = reopen_after(tab, 12)
-  start_next(third)
-  expect paychecks(third) == canceled[1..]
+  expect paychecks(next_after(tab, 12)) == canceled[1..]
 }
 
 test "what's carried is outside the new form's balance, tick and limit, and passes on with them" {
-  tab = open_second_form()
+  tab = next_after(open_signed_for_mia(), 19)
 
   // The vision plan costs $5.25 a month from February 1, and three paydays have missed it.
   add_child(tab, "Wren", "2015-04-02")
@@ -92,7 +82,7 @@ test "a payday that was too soon, and a month that was prorated, keep their tota
 }
 
 test "an edit in step 2 leaves what's carried, and erasing the form erases it" {
-  tab = open_second_form()
+  tab = next_after(open_signed_for_mia(), 19)
   click_each(tab, ["Coverage", "My address on file is in Alder County"])
   expect paychecks(tab)[0] == "Mar 31, 2027 | $248.50 | +$100.00 From an earlier form | $348.50"
   click_each(tab, ["Start over", "Erase it"])
@@ -102,9 +92,7 @@ test "an edit in step 2 leaves what's carried, and erasing the form erases it" {
 }
 
 test "each new form begins with $100 a paycheck chosen" {
-  tab = open_owing_for_mia()
-  tab.click("All at once")
-  tick_all_and_sign(tab)
+  tab = open_signed_for_mia(way: "All at once")
   if each(true, false) {
     start_next(tab)
     expect paychecks(tab)[0] == "Mar 15, 2027 | $248.50 | +$315.00 From an earlier form | $563.50"

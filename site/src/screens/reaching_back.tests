@@ -1,8 +1,9 @@
 // A next form whose event would change days from before an earlier form's changes.
 import test_tabs { BrowserTab }
 import ./steps {
-  add_child, add_event, balance, click_each, hold, open_next_after_mia, open_with_couple, paychecks,
-  refusal_to_sign, reopen_after, start_next, tick_all_and_sign, warnings,
+  add_child, add_event, balance, click_each, hold, next_after, open_next_after_mia,
+  open_with_couple, paychecks, refusal_to_sign, reopen_after, start_next, tick_all_and_sign,
+  warnings,
 }
 
 with test_tabs
@@ -70,8 +71,7 @@ test "so does a change that the next form had to wait for" {
   hold(first, "Alder HMO", ["Pia"])
   add_event(first, "Move out of Alder County", date: "2027-03-02")
   tick_all_and_sign(first)
-  tab = reopen_after(first, 29)
-  start_next(tab)
+  tab = next_after(first, 29)
   add_to_medical(tab, "Mia", "2027-03-10")
   expect_refused(tab, "Birth of Mia", "Apr 1", "May 9")
 }

@@ -2,6 +2,7 @@
 import json
 import random
 import test_tabs { BrowserTab, css, open_tab, wait }
+import ../rules/filing { signed_unchecked }
 import ../rules/invented { Invented, days_from, invent }
 import ../rules/model { Model }
 import ../rules/payroll_model
@@ -9,20 +10,14 @@ import ../rules/plans { Benefit }
 import ../rules/samples { day }
 import ./expected_review { in_a_sentence }
 import ./steps {
-  add_child, add_event, balance, click_each, hold, open_next_after_mia, open_owing_for_mia,
-  open_with_couple, paychecks, reopen_after, tick_all_and_sign,
+  add_event, balance, click_each, open_married, open_next_after_mia, open_signed_for_mia, paychecks,
+  reopen_after, tick_all_and_sign,
 }
 
 with test_tabs
 
 const mia_loses = "Mia would lose medical coverage."
 const twice = "If this form was handed in, signing again can count the same days twice."
-
-fn open_signed(born: Str = "2026-12-31") -> BrowserTab {
-  tab = open_owing_for_mia(born: born)
-  tick_all_and_sign(tab)
-  tab
-}
 
 // The question's sentences, apart from those that it always has.
 fn warned(tab: BrowserTab) -> List<Text> {
@@ -39,7 +34,7 @@ fn ask(tab: BrowserTab) -> List<Text> {
 }
 
 test "the question names a baby once her deadline has passed, and declining leaves it signed" {
-  signed = open_signed()
+  signed = open_signed_for_mia()
   expect ask(signed) == []
   tab = reopen_after(signed, 1)
   expect ask(tab) == [mia_loses]
@@ -49,13 +44,13 @@ test "the question names a baby once her deadline has passed, and declining leav
 
 test "from the payday that the form reaches, it warns of counting days twice" {
   // These are March 14 and March 15.
-  early = reopen_after(open_signed(born: "2027-02-01"), 13)
+  early = reopen_after(open_signed_for_mia(born: "2027-02-01"), 13)
   expect ask(early) == []
   expect ask(reopen_after(early, 1)) == [twice]
 }
 
 test "a yes that comes after the deadline's midnight is asked for again, with her name" {
-  open_signed().close()
+  open_signed_for_mia().close()
   wait(14h + 59m + 30s)
   tab = open_tab("/review")
   expect ask(tab) == []
@@ -67,14 +62,8 @@ test "a yes that comes after the deadline's midnight is asked for again, with he
 }
 
 test "it names each person in turn, with all the benefits that they'd lose" {
-  signed = open_with_couple()
-  add_child(signed, "Wren", "2015-04-02")
-  hold(signed, "Open PPO", [])
-  add_event(signed, "Marriage", date: "2027-01-30", tick: ["Wren"])
-  click_each(signed, [
-    "Changes", "Medical for Pia", "Medical for Wren", "Dental Basic", "Dental for Wren",
-  ])
-
+  signed = open_married(wedding: "2027-01-30")
+  click_each(signed, ["Dental Basic", "Dental for Wren"])
   tick_all_and_sign(signed)
   expect balance(signed) == "You owe a back premium of $373.50."
   tab = reopen_after(signed, 1)
@@ -124,8 +113,11 @@ test "it names just those whom the draft leaves without a benefit, on invented f
   tab = open_tab("/family")
   while named < 8 {
     given = invent(edit rng, days_from(today, -rng.below(45)))
-    saved = "\{\"form\": {json.encode(given.form)}, \"signed_on\": \"{given.today}\"}"
-    tab.store(:local, "benefits-change-form", saved)
+    tab.store(
+      :local,
+      "benefits-change-form",
+      json.encode(signed_unchecked(given.form, given.today)),
+    )
     signed = Model(given)
     var expected = expected_losses(signed, Model(Invented { ..given, today }))
     named += expected.size

@@ -1,8 +1,9 @@
 // Changing how a signed form's back premium is paid. The figures are the ticket's.
 import test_tabs { BrowserTab, css, open_tab, wait }
 import ./steps {
-  add_child, add_event, balance, click_each, hold, open_owing_for_mia, open_with_couple, paychecks,
-  reopen_after, rows, sign, start_next, tick_all_and_sign,
+  add_child, add_event, balance, click_each, hold, next_after, open_owing_for_mia,
+  open_signed_for_mia, open_with_couple, paychecks, reopen_after, rows, sign, start_next,
+  tick_all_and_sign,
 }
 
 with test_tabs
@@ -27,14 +28,6 @@ const paid_at_once: List<Text> = [
   "Apr 30, 2027 | $248.50 | None | $248.50",
 ]
 
-// Dan signs for $315 on March 1, which is the last day to add Mia.
-fn open_signed(way: Str) -> BrowserTab {
-  tab = open_owing_for_mia()
-  tab.click(way)
-  tick_all_and_sign(tab)
-  tab
-}
-
 fn choose_after(before: BrowserTab, days: Int, way: Str) -> BrowserTab {
   tab = reopen_after(before, days)
   tab.click(way)
@@ -56,7 +49,7 @@ fn statement_and_working(tab: BrowserTab) -> List<Text> {
 }
 
 test "Dan can go to $100 a paycheck after the deadline, and Mia stays covered" {
-  signed = open_signed(at_once)
+  signed = open_signed_for_mia(way: at_once)
   expect offered(signed) == [gradually, at_once]
   expect signed.is_checked(at_once) and not signed.is_checked(gradually)
   before = statement_and_working(signed)
@@ -73,7 +66,7 @@ test "Dan can go to $100 a paycheck after the deadline, and Mia stays covered" {
 
 test "the line is printed, and the two choices and the reminder aren't" {
   set_time_limit(120s)
-  tab = choose_after(open_signed(at_once), 1, gradually)
+  tab = choose_after(open_signed_for_mia(way: at_once), 1, gradually)
   tab.resize(340, 700)
   expect not tab.overflows_horizontally(css("html"))
   for text in [gradually, at_once, print_again] { expect tab.is_visible(text) }
@@ -83,7 +76,7 @@ test "the line is printed, and the two choices and the reminder aren't" {
 }
 
 test "he can change his mind again, and the line gives the latest day" {
-  signed = open_signed(gradually)
+  signed = open_signed_for_mia(way: gradually)
   signed.click(gradually)
   expect notice(signed) == []
   first = choose_after(signed, 2, at_once)
@@ -96,7 +89,7 @@ test "he can change his mind again, and the line gives the latest day" {
 test "a change leaves a payday that's past or under five days away, and shares out what's left" {
   set_time_limit(120s)
   days = each(10, 19)
-  changed = choose_after(open_signed(gradually), days, at_once)
+  changed = choose_after(open_signed_for_mia(way: gradually), days, at_once)
   expected: List<Text> = [
     "Mar 15, 2027 | $248.50 | +$100.00 Back premium | $348.50",
     "Mar 31, 2027 | $248.50 | +$215.00 Back premium | $463.50",
@@ -113,7 +106,7 @@ test "a change leaves a payday that's past or under five days away, and shares o
 }
 
 test "the review says from which payday a choice counts, and which one takes what's left" {
-  early = reopen_after(open_signed(gradually), 9)
+  early = reopen_after(open_signed_for_mia(way: gradually), 9)
   expect early.texts(css("legend")) == ["How to pay it, starting Mar 15, 2027"]
   tab = choose_after(early, 1, at_once)
   expect tab.texts(css("legend")) == ["How to pay what's left, starting Mar 31, 2027"]
@@ -122,12 +115,12 @@ test "the review says from which payday a choice counts, and which one takes wha
 }
 
 test "a change reaches a payday that's just five days away" {
-  expect paychecks(choose_after(open_signed(gradually), 9, at_once)) == paid_at_once
+  expect paychecks(choose_after(open_signed_for_mia(way: gradually), 9, at_once)) == paid_at_once
 }
 
 test "the two ways aren't offered once it's too late to change the paycheck that takes it all" {
   set_time_limit(120s)
-  early = reopen_after(open_signed(at_once), 9)
+  early = reopen_after(open_signed_for_mia(way: at_once), 9)
   expect offered(early) == [gradually, at_once]
   late = reopen_after(early, 1)
   expect offered(late) == [] and paychecks(late) == paid_at_once
@@ -143,7 +136,7 @@ test "the two ways aren't offered once it's too late to change the paycheck that
 
 test "each of several changes reaches its own paydays, and the line outlasts the choice" {
   set_time_limit(120s)
-  changed = choose_after(choose_after(open_signed(at_once), 9, gradually), 17, at_once)
+  changed = choose_after(choose_after(open_signed_for_mia(way: at_once), 9, gradually), 17, at_once)
   expect notice(changed) == changed_on("Mar 27")
   expect paychecks(changed) == [
     "Mar 15, 2027 | $248.50 | +$100.00 Back premium | $348.50",
@@ -162,7 +155,7 @@ test "each of several changes reaches its own paydays, and the line outlasts the
 }
 
 test "a change just after midnight has the new date, before the page has noticed it" {
-  open_signed(at_once).close()
+  open_signed_for_mia(way: at_once).close()
   wait(14h + 59m + 30s)
   tab = open_tab("/review")
   wait(35s)
@@ -171,7 +164,7 @@ test "a change just after midnight has the new date, before the page has noticed
 }
 
 test "step 4 of a signed form stays shut, and says where to change how to pay" {
-  tab = choose_after(open_signed(at_once), 1, gradually)
+  tab = choose_after(open_signed_for_mia(way: at_once), 1, gradually)
   tab.click("Changes")
   expect tab.count(css("input")) == 0 and tab.has_text(css(".empty"), "no need to reopen it")
   tab.click("See your statement")
@@ -199,7 +192,7 @@ test "nor does that of a signed form with a refund, or with no balance" {
 }
 
 test "two tabs follow each other's choice, and a question that was left open can't undo it" {
-  tab = open_signed(at_once)
+  tab = open_signed_for_mia(way: at_once)
   other = open_tab("/review")
   tab.click("Start my next form")
   other.click(gradually)
@@ -219,17 +212,12 @@ test "a form that was signed before this could be done opens, and its way can be
   expect tab.is_visible("Signed on Feb 25, 2027.") and notice(tab) == changed_on("Mar 1")
 }
 
-// Dan changes his way of paying this many days after signing, and starts the next form on March 5.
-fn open_next_form(signed_for: Str, days: Int, changed_to: Str) -> BrowserTab {
-  tab = reopen_after(choose_after(open_signed(signed_for), days, changed_to), 4 - days)
-  start_next(tab)
-  tab
-}
-
 test "the next form carries the paychecks as they then stand, and has no line" {
   (signed_for, days, changed_to, expected) =
     each((at_once, 1, gradually, paid_gradually), (gradually, 2, at_once, paid_at_once))
-  tab = open_next_form(signed_for, days, changed_to)
+
+  // The next form is started on March 5.
+  tab = next_after(choose_after(open_signed_for_mia(way: signed_for), days, changed_to), 4 - days)
   expect balance(tab) == "This form has no balance to pay or refund."
   expect notice(tab) == [] and offered(tab) == []
   expect paychecks(tab) == expected.map(row => row.replace("Back premium", "From an earlier form"))
@@ -237,7 +225,7 @@ test "the next form carries the paychecks as they then stand, and has no line" {
 
 test "changing how the next form is paid leaves the amounts from an earlier form" {
   set_time_limit(120s)
-  signed = open_next_form(at_once, 1, gradually)
+  signed = next_after(choose_after(open_signed_for_mia(way: at_once), 1, gradually), 3)
   add_child(signed, "Leo", "2020-06-01")
   add_event(signed, "Adoption", date: "2027-01-10", tick: ["Leo"])
   click_each(signed, [
@@ -268,12 +256,7 @@ test "changing how the next form is paid leaves the amounts from an earlier form
 }
 
 test "reopening keeps the latest choice and removes the line, which signing doesn't bring back" {
-  signed = open_with_couple()
-  add_child(signed, "Mia", "2027-02-01")
-  hold(signed, "Open PPO", ["Pia"])
-  add_event(signed, "Birth", tick: ["Mia"])
-  click_each(signed, ["Changes", "Medical for Mia"])
-  tick_all_and_sign(signed)
+  signed = open_signed_for_mia(born: "2027-02-01")
   tab = choose_after(signed, 1, at_once)
   expect notice(tab) == changed_on("Mar 2")
 

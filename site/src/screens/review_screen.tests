@@ -2,7 +2,7 @@ import json
 import random { Rng }
 import test_tabs { BrowserTab, css, open_tab, wait }
 import time { Date }
-import ../rules/filing { Filing }
+import ../rules/filing { Filing, signed_unchecked }
 import ../rules/invented { Invented, days_from, invent }
 import ../rules/model { Model }
 import ../rules/payroll_model
@@ -121,8 +121,7 @@ fn filed_before(edit rng: Rng, today: Date, signed_within: Int = 500) -> (Filing
 
   filed.sign(samples.full_consent(filed, given.today), given.today) catch :conflict(_) {
     // An earlier version of the page could have signed this, and it still has to be drawn.
-    saved = "\{\"form\": {json.encode(given.form)}, \"signed_on\": \"{given.today}\"}"
-    return (json.decode<Filing>(saved), plain)
+    return (signed_unchecked(given.form, given.today), plain)
   }
 
   (filed, plain)

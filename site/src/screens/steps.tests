@@ -67,6 +67,24 @@ pub fn open_owing_for_mia(born: Str = "2026-12-31") -> BrowserTab {
   tab
 }
 
+// He signs that form on March 1, having first clicked any `way` to pay.
+pub fn open_signed_for_mia(born: Str = "2026-12-31", way: Str? = none) -> BrowserTab {
+  tab = open_owing_for_mia(born: born)
+  if way is some(label) { tab.click(label) }
+  tick_all_and_sign(tab)
+  tab
+}
+
+// Dan is alone on the PPO, and adds Pia and her daughter Wren under the wedding. This is step 4.
+pub fn open_married(wedding: Str = "2027-02-10") -> BrowserTab {
+  tab = open_with_couple()
+  add_child(tab, "Wren", "2015-04-02")
+  hold(tab, "Open PPO", [])
+  add_event(tab, "Marriage", date: wedding, tick: ["Wren"])
+  click_each(tab, ["Changes", "Medical for Pia", "Medical for Wren"])
+  tab
+}
+
 pub fn sign(tab: BrowserTab, name: Str) {
   tab.type("Type your name to sign", name)
   tab.click("Sign the statement")
@@ -105,14 +123,17 @@ pub fn reopen_after(tab: BrowserTab, days: Int) -> BrowserTab {
   open_tab("/review")
 }
 
+// Waits this many days after the form was signed, and starts the next one.
+pub fn next_after(signed: BrowserTab, days: Int) -> BrowserTab {
+  tab = reopen_after(signed, days)
+  start_next(tab)
+  tab
+}
+
 // Dan signs on March 1 to add Mia, who was born on February 1, for $155. He starts his next form on
 // March 5.
 pub fn open_next_after_mia() -> BrowserTab {
-  first = open_owing_for_mia(born: "2027-02-01")
-  tick_all_and_sign(first)
-  tab = reopen_after(first, 4)
-  start_next(tab)
-  tab
+  next_after(open_signed_for_mia(born: "2027-02-01"), 4)
 }
 
 pub fn warnings(tab: BrowserTab, stage: Str = "Review") -> List<Text> {
