@@ -1,6 +1,6 @@
 import random
 import ./invented { days_from, invent }
-import ./payroll_model
+import ./payroll_model { Chosen }
 import ./plans { Plan }
 import ./samples { dan, day, full_consent, theo }
 
@@ -136,12 +136,14 @@ test "however often the way changes, the paychecks take the back premium once" (
   }
 
   owed = filed.payroll(today).balance.units
-  var expected = shares_of(filed, today)
+  var expected = shares_of(filed, today), choices = List<Chosen>()
+  (first, signed_for) = (expected[0].0, filed.form.repayment)
   for _ in 0..8 {
     today = days_from(today, rng.between(-3, 12))
     way: Repayment = if rng.chance(0.5) { :at_once } else { :installments }
     expect filed.can_change_repayment(today) == expected.any(it => it.0 >= days_from(today, 5))
-    if way != filed.form.repayment { expected = payroll_model.reshared(expected, way, today) }
+    if way != filed.form.repayment { choices.push(Chosen { way, day: today }) }
+    expected = payroll_model.shares(owed, first, signed_for, choices)
     filed.change_repayment(way, today)
     filed = json.decode<Filing>(json.encode(filed))
     expect shares_of(filed, today) == expected and expected.sum(it => it.1) == owed

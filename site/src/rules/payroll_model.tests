@@ -13,8 +13,10 @@ pub data Pay { working: List<Earlier> = [], balance: Int = 0, checks: List<Check
 
 pub fn Check.total(self) -> Int { @premium + @settlement }
 
-// A form that was signed at $100 a paycheck may have gone to all at once on a later day.
-pub fn pay_for(plain: Model, at_once_on: Date? = none) -> Pay {
+// A way of paying that was chosen on this day, after signing.
+pub data Chosen { way: Repayment, day: Date }
+
+pub fn pay_for(plain: Model, choices: [Chosen] = []) -> Pay {
   today = plain.given.today
   unchanged = without_events(plain)
   var pay = Pay {}
@@ -35,13 +37,10 @@ pub fn pay_for(plain: Model, at_once_on: Date? = none) -> Pay {
     payday = payday_after(payday)
   }
 
-  var left = pay.balance, last_adjusted = today
-  while left != 0 or months_apart(last_adjusted, payday) <= 1 {
-    is_at_once = plain.given.form.repayment == :at_once
-      or (at_once_on is some(day) and payday >= days_from(day, 5))
-    settlement = if is_at_once { left } else { min(left, 100_00) }
-    left -= settlement
-    if settlement != 0 { last_adjusted = payday }
+  taken = shares(pay.balance, payday, plain.given.form.repayment, choices)
+  last_adjusted = taken.last()?.0 else today
+  while months_apart(last_adjusted, payday) <= 1 {
+    settlement = taken.first_where(it => it.0 == payday)?.1 else 0
     premium = amount_on(plain, payday)
     pay.checks.push(Check { payday, is_too_soon: false, premium, settlement })
     payday = payday_after(payday)
@@ -50,25 +49,24 @@ pub fn pay_for(plain: Model, at_once_on: Date? = none) -> Pay {
   pay
 }
 
-// What each payday takes of a back premium, once the way of paying is changed on this day. Those
-// that take none are left out.
-pub fn reshared(shares: [(Date, Int)], way: Repayment, day: Date) -> List<(Date, Int)> {
-  var kept = List<(Date, Int)>(), left = shares.sum(it => it.1), payday = shares[0].0
-  while left > 0 {
-    share = if payday < days_from(day, 5) {
-      shares[kept.size].1
-    } else if way == :at_once {
-      left
-    } else {
-      min(left, 100_00)
-    }
-
-    kept.push((payday, share))
+// What each payday takes of a balance, from the `first` until it's settled. Each follows the last
+// of the `choices` that was made five or more days before it, or else the way that was signed for.
+pub fn shares(
+  balance: Int,
+  first: Date,
+  signed_for: Repayment,
+  choices: [Chosen],
+) -> List<(Date, Int)> {
+  var taken = List<(Date, Int)>(), left = balance, payday = first
+  while left != 0 {
+    way = choices.last_where(it => payday >= days_from(it.day, 5))?.way else signed_for
+    share = if way == :at_once { left } else { min(left, 100_00) }
+    taken.push((payday, share))
     left -= share
     payday = payday_after(payday)
   }
 
-  kept
+  taken
 }
 
 // What any payday from today on takes, even one beyond the list.

@@ -5,7 +5,7 @@ import time { Date }
 import ../rules/filing { Filing, signed_unchecked }
 import ../rules/invented { Invented, days_from, invent }
 import ../rules/model { Model }
-import ../rules/payroll_model
+import ../rules/payroll_model { Chosen }
 import ../rules/samples
 import ./expected_review as expected
 import ./steps { add_event, click_each, open_with_coverage, open_with_family, rows }
@@ -127,7 +127,7 @@ fn filed_before(edit rng: Rng, today: Date, signed_within: Int = 500) -> (Filing
   (filed, plain)
 }
 
-fn expect_review(tab: BrowserTab, plain: Model, is_signed: Bool, at_once_on: Date? = none) {
+fn expect_review(tab: BrowserTab, plain: Model, is_signed: Bool, choices: [Chosen] = []) {
   expect tab.texts(css(".hint"))[0].starts_with(expected.summary(plain, is_signed))
   expect tab.texts(css(".soon li")) == expected.losses_soon(plain)
   expect tab.texts(css(".later li")) == expected.losses_later(plain)
@@ -140,7 +140,7 @@ fn expect_review(tab: BrowserTab, plain: Model, is_signed: Bool, at_once_on: Dat
 
   expect rows(tab, "Events relied on") == expected.causes(plain)
   expect rows(tab, "What you pay") == expected.prices(plain)
-  pay = payroll_model.pay_for(plain, at_once_on: at_once_on)
+  pay = payroll_model.pay_for(plain, choices: choices)
   expect tab.texts(css(".balance h3")) == [expected.balance(pay)]
   expect rows(tab, "How the balance is worked out") == expected.working(pay)
   expect rows(tab, "Your paychecks") == expected.paychecks(pay)
@@ -215,7 +215,7 @@ test "so do those of invented forms whose way of paying is changed after signing
     }
 
     tab.click("All at once")
-    expect_review(tab, plain, true, at_once_on: today)
+    expect_review(tab, plain, true, choices: [Chosen { way: :at_once, day: today }])
     expect tab.is_visible("Way of paying changed on Mar 1, 2027")
     found += 1
     if fixed > 0 { partway += 1 }
