@@ -12,9 +12,9 @@ import ./frame { Stage }
 fn message(caution: Caution) -> Text {
   match caution {
     :conflict(conflict) => wording.conflict(conflict, state.form)
-    :unusable(event) if event.date > state.history.today => "“{event_wording.title(event, state.family)}” is left out until it happens, on {locale.date(event.date)}."
+    :unusable(event) if event.date > state.history.as_of => "“{event_wording.title(event, state.family)}” is left out until it happens, on {locale.date(event.date)}."
     :unusable(event) => "The deadline for “{event_wording.title(event, state.family)}” was {wording.deadline(event)}, so it's left out, along with anything chosen under it."
-    :moot(event) => "“{event_wording.title(event, state.family)}” {event_wording.why_moot(event, state.household, state.history.today)} Anything chosen under it is left out."
+    :moot(event) => "“{event_wording.title(event, state.family)}” {event_wording.why_moot(event, state.household, state.history.as_of)} Anything chosen under it is left out."
     :unreported_birth(baby) => "To cover {baby.name} from birth, enter the birth as a life event."
     :left_out(person, event) => "{person.name} isn't being added to a medical plan. It isn't automatic, and the last day to do it is {wording.deadline(event)}."
     :covered_too_soon(person, event) => "{person.name} joined your family on {locale.date(event.date)}, but is marked as covered already. If they aren't on your cards yet, {wording.untick(state.form, and_then: " so that this form adds them")}."

@@ -104,7 +104,7 @@ view Schedule(listed: [Paycheck]) {
   live table = data_table.table(@lines, line => line.payday, @columns, every_row(@lines.size))
 
   <div class="card stack schedule">
-    <h3>"Each payday from {locale.date(state.history.today)} on"</h3>
+    <h3>"Each payday from {locale.date(state.history.as_of)} on"</h3>
     <data_table.Table table={@table} label="Your paychecks">
       view cell(line, field) {
         match field {

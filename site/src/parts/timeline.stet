@@ -19,14 +19,14 @@ pub view Timeline(history: History, is_signed: Bool = false) {
   live day = if @picked is some(chosen) and @chart.from <= chosen < @chart.until {
     chosen
   } else {
-    history.today
+    history.as_of
   }
 
   family = history.household.family
 
   <div class="card timeline">
     <div class="row jumps">
-      <button class="small" aria-pressed={@day == history.today} on.click={@picked = none}>
+      <button class="small" aria-pressed={@day == history.as_of} on.click={@picked = none}>
         if is_signed { "Day signed" } else { "Today" }
       </button>
       for cause in @chart.events {

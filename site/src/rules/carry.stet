@@ -1,5 +1,5 @@
-// What a signed form leaves for the next one. Each `signed` history here is as of its signing day,
-// and `today` is when the next form is started.
+// What a signed form leaves for the next one, which is `started_on` the signing day or later. Each
+// `signed` history here is as of its signing day.
 import time { Date }
 import ./earlier_forms { EarlierForms, Remembered }
 import ./events { Event }
@@ -9,9 +9,9 @@ import ./household { Household }
 import ./payroll { Payroll }
 import ./statement { Change, Statement }
 
-// The day on which the last signed change under an entered event starts. The next form has to wait
-// for it, since the current coverage has no dates.
-pub fn first_day(signed: History) -> Date? {
+// The first day on which the next form can be started, if it has to wait. It waits for the last
+// signed change under an entered event to start, since the current coverage has no dates.
+pub fn next_form_opens_on(signed: History) -> Date? {
   spec changes = Statement(signed).changes
   claim every change in changes {
     change.event.kind == :aged_out or (result is some(day) and change.event.start() <= day)
@@ -28,48 +28,48 @@ pub fn first_day(signed: History) -> Date? {
 }
 
 // `paid` is the signed form's paychecks, as they stand.
-pub fn forward(paid: Payroll, today: Date) -> Household {
-  spec signed = paid.history
-  spec was = signed.household
-  claim result.current == signed.on(today)
+pub fn forward(paid: Payroll, started_on: Date) -> Household {
+  spec was = paid.history.household
+  claim result.current == paid.history.on(started_on)
   claim every person in result.family.people { was.family.people.has(person) }
 
   // Only a divorce takes anyone out of the family, and never someone who's covered or adopted.
   claim every person in was.family.people {
     result.family.people.has(person)
       or (not result.current.covers(person)
-        and (any event in was.events { event.must_drop(person) and event.date <= signed.today })
+        and (any event in was.events {
+          event.must_drop(person) and event.date <= paid.history.as_of
+        })
         and not any event in was.events { event.kind == :adoption and event.named.has(person.id) })
   }
 
   // Only later events and a late divorce stay.
   claim every event in result.events {
     (any known in was.events { event == Event { ..known, named: event.named } })
-      and (event.date > signed.today
-        or (event.kind == :divorce and event.status(signed.today) == :closed))
+      and (event.date > paid.history.as_of
+        or (event.kind == :divorce and event.status(paid.history.as_of) == :closed))
   }
 
   claim if was.has_distinct_ids() { result.has_distinct_ids() }
-  claim result.earlier is some(earlier) and earlier.last_change == last_change(signed, today)
-  claim paid.is_kept_by(result.adjustments(), result, today)
+  claim result.earlier is some(earlier)
+    and earlier.last_change == last_carried_change(paid.history, started_on)
+  claim paid.is_kept_by(result.adjustments(), result, started_on)
 
-  (history, home) = (paid.history, paid.history.household)
-  past = Household { ..home, events: home.events.filter(event => event.date <= history.today) }
-  family = home.family.without(person => leaves(history, today, person))
+  (signed, home) = (paid.history, paid.history.household)
+  past = Household { ..home, events: home.events.filter(event => event.date <= signed.as_of) }
+  family = home.family.without(person => leaves(signed, started_on, person))
   next = Household {
     family,
-    current: history.on(today),
-    events: events_left(history, today, family),
-    lives_in_area: past.stays_in_area(history.today, history.today),
+    current: signed.on(started_on),
+    events: events_left(signed, started_on, family),
+    lives_in_area: past.stays_in_area(signed.as_of, signed.as_of),
   }
 
-  changes = Statement(history).changes
+  changes = Statement(signed).changes
   earlier = EarlierForms {
-    last_change: last_change(history, today),
-    people: family.people.map(
-      person => remember(person, past, history.today, changes, next.events)
-    ),
-    adjustments: paid.left_for(next, today),
+    last_change: last_carried_change(signed, started_on),
+    people: family.people.map(person => remember(person, past, signed.as_of, changes, next.events)),
+    adjustments: paid.left_for(next, started_on),
   }
 
   Household { ..next, earlier }
@@ -104,72 +104,72 @@ fn remember(
 
 // The latest change that's carried forward, from this form or one before it. A 26th birthday that
 // has yet to take effect isn't one, since the next form has it as its own.
-pub fn last_change(signed: History, today: Date) -> Date? {
+pub fn last_carried_change(signed: History, started_on: Date) -> Date? {
   spec changes = Statement(signed).changes
   spec inherited = signed.household.earlier?.last_change
   claim every change in changes {
-    change.event.start() > today or (result is some(day) and change.event.start() <= day)
+    change.event.start() > started_on or (result is some(day) and change.event.start() <= day)
   }
 
   claim if inherited is some(before) { result is some(day) and before <= day }
   claim result == inherited
     or (result is some(day)
-      and day <= today
+      and day <= started_on
       and any change in changes { change.event.start() == day })
 
   starts = Statement(signed).changes.map(change => change.event.start())
-  var days = starts.filter(day => day <= today)
+  var days = starts.filter(day => day <= started_on)
   if signed.household.earlier?.last_change is some(day) { days.push(day) }
   days.max()
 }
 
 // A stepchild who turns 26 in the month of the divorce may still be covered, since the next form
 // doesn't wait for a birthday's change to start.
-fn leaves(signed: History, today: Date, person: Person) -> Bool {
+fn leaves(signed: History, started_on: Date, person: Person) -> Bool {
   events = signed.household.events
-  events.any(event => event.must_drop(person) and not stays(signed, today, event))
+  events.any(event => event.must_drop(person) and not stays(signed, started_on, event))
     and not events.any(event => event.kind == :adoption and event.named.has(person.id))
-    and not signed.on(today).covers(person)
+    and not signed.on(started_on).covers(person)
 }
 
-fn stays(signed: History, today: Date, event: Event) -> Bool {
-  if event.date > signed.today { return true }
+fn stays(signed: History, started_on: Date, event: Event) -> Bool {
+  if event.date > signed.as_of { return true }
   home = signed.household
-  event.status(signed.today) == :closed and home.family.people.any(person => {
+  event.status(signed.as_of) == :closed and home.family.people.any(person => {
     event.must_drop(person)
-      and signed.on(today).covers(person)
-      and not is_adopted_by(home, person.id, today)
+      and signed.on(started_on).covers(person)
+      and not is_adopted_by(home, person.id, started_on)
   })
 }
 
-fn events_left(signed: History, today: Date, family: Family) -> List<Event> {
+fn events_left(signed: History, started_on: Date, family: Family) -> List<Event> {
   spec events = signed.household.events
   claim every rest in result {
-    any event in events { remainder(signed, today, event, family) == rest }
+    any event in events { remainder(signed, started_on, event, family) == rest }
   }
 
   claim if events.all_distinct(event => event.id) { result.all_distinct(event => event.id) }
 
   var left = List<Event>()
   for event in signed.household.events {
-    if remainder(signed, today, event, family) is some(rest) { left.push(rest) }
+    if remainder(signed, started_on, event, family) is some(rest) { left.push(rest) }
   }
 
   left
 }
 
 // What's left of an event on the next form, which has this family.
-fn remainder(signed: History, today: Date, event: Event, family: Family) -> Event? {
+fn remainder(signed: History, started_on: Date, event: Event, family: Family) -> Event? {
   claim if result is some(rest) {
-    stays(signed, today, event) and rest == Event { ..event, named: rest.named }
+    stays(signed, started_on, event) and rest == Event { ..event, named: rest.named }
   }
 
-  if not stays(signed, today, event) { return none }
+  if not stays(signed, started_on, event) { return none }
   var named = event.named.filter(id => family.find(id) is not none)
 
   // A late divorce outlasts the adoption that made a stepchild eligible again.
-  if event.date <= signed.today {
-    named.retain(id => not is_adopted_by(signed.household, id, signed.today))
+  if event.date <= signed.as_of {
+    named.retain(id => not is_adopted_by(signed.household, id, signed.as_of))
   }
 
   // The form would refuse every edit while it had an event that happened to nobody.

@@ -51,7 +51,7 @@ test "the next form has the plans and prices that were signed for" (seed: u32) {
     family = next.household.family
     entered = Statement(next).changes.filter(change => change.event.kind != :aged_out)
     for from in plain.period_starts() {
-      day = max(from else next.today, next.today)
+      day = max(from else next.as_of, next.as_of)
       if entered.any(change => change.event.start() <= day) { continue }
       expect next.on(day).monthly_total(family).units == plain.total_cents(day)
       for person in plain.people {
@@ -75,7 +75,7 @@ test "the next form has the paychecks that were signed for, and lists all that's
     expect next_pay.terms == :installments
     listed = next_pay.listed()
     for owed in payroll_model.pay_for(plain).checks {
-      if owed.payday >= next.today and owed.settlement != 0 {
+      if owed.payday >= next.as_of and owed.settlement != 0 {
         expect listed.any(it => it.payday == owed.payday)
       }
     }
@@ -98,7 +98,7 @@ test "the next form has the later events with their choices, the new address, an
     for event in signed.household.events.sorted_by(it => it.date) {
       is_kept =
         home.events.any(it => (it.id, it.kind, it.date) == (event.id, event.kind, event.date))
-      if event.date > signed.today {
+      if event.date > signed.as_of {
         expect is_kept
           == (event.named.is_empty() or home.family.people.any(it => event.named.has(it.id)))
       } else {
@@ -124,7 +124,7 @@ test "the next form makes nobody eligible or ineligible, and warns of whoever ov
   for Carried { plain, signed, next, .. } in carried_from(seed) {
     // A divorce that names the employee's own child is itself wrong about who's eligible.
     if conflicts.first(signed) is some(:own_child_divorced(_) | :stepchild_kept(_)) { continue }
-    today = next.today
+    today = next.as_of
     for person in plain.people {
       bar = signed.household.bar(person, today, today)
 

@@ -36,9 +36,9 @@ pub fn find(history: History) -> List<Caution> {
   var found = List<Caution>()
   if conflicts.first(history) is some(conflict) { found.push(:conflict(conflict)) }
   for event in home.events {
-    if event.status(history.today) != :open {
+    if event.status(history.as_of) != :open {
       found.push(:unusable(event))
-    } else if home.is_moot(event, history.today) {
+    } else if home.is_moot(event, history.as_of) {
       found.push(:moot(event))
     }
 
@@ -55,7 +55,7 @@ pub fn find(history: History) -> List<Caution> {
 
   horizon = history.horizon()
   if history.on(horizon).medical.plan == :alder_hmo
-      and not home.stays_in_area(horizon, history.today) {
+      and not home.stays_in_area(horizon, history.as_of) {
     found.push(:hmo_out_of_area)
   }
 
@@ -84,7 +84,7 @@ fn way_back_to_hmo(history: History) -> Event? {
 
 fn wrongly_covered(person: Person, event: Event, history: History) -> Caution? {
   home = history.household
-  match event.status(history.today) {
+  match event.status(history.as_of) {
     :closed if event.must_drop(person) and is_overstaying(person, history) =>
       :covered_too_long(person)
     :open
@@ -96,15 +96,15 @@ fn wrongly_covered(person: Person, event: Event, history: History) -> Caution? {
 }
 
 fn is_overstaying(person: Person, history: History) -> Bool {
-  today = history.today
+  today = history.as_of
   history.household.bar(person, today, today) == :divorced and history.on(today).covers(person)
 }
 
 fn is_left_out(person: Person, event: Event, history: History) -> Bool {
   start = event.start()
-  event.status(history.today) == :open
+  event.status(history.as_of) == :open
     and event.may_add(person)
-    and history.household.bar(person, start, history.today) is none
+    and history.household.bar(person, start, history.as_of) is none
     and not history.on(start).medical.covers(person)
 }
 
@@ -114,9 +114,9 @@ fn is_unreported_baby(person: Person, history: History) -> Bool {
   is_carried_forward = home.remembered(person).has_joined and home.current.medical.covers(person)
   person.relation == :child
     and not is_carried_forward
-    and events.birth_of(person).status(history.today) == :open
+    and events.birth_of(person).status(history.as_of) == :open
     and not home.events.any(
       event => event.welcomes(person)
-        and (event.kind != :marriage or event.status(history.today) == :open)
+        and (event.kind != :marriage or event.status(history.as_of) == :open)
     )
 }

@@ -26,7 +26,7 @@ fn month_start(day: Date, months_later: Int) -> Date {
 // for a child who aged out long ago.
 pub fn Chart.new(history: History) -> Chart {
   changing = Statement(history).events_by(history.horizon())
-  var (earliest, latest) = (history.today, history.today)
+  var (earliest, latest) = (history.as_of, history.as_of)
   for event in changing {
     if event.kind != :aged_out { earliest = min(earliest, event.start()) }
     latest = max(latest, event.start())

@@ -18,7 +18,7 @@ pub type Conflict =
 
 pub spec fn has_none(history: History) -> Bool {
   follows_earlier_forms(history, Statement(history).changes)
-    and handbook.divorce_takes_the_right_children(history.household, history.today)
+    and handbook.divorce_takes_the_right_children(history.household, history.as_of)
     and are_babies_born_first(history, Statement(history).changes)
     and is_spouse_married_first(history, Statement(history).changes)
     and is_spouse_married_by_now(history)
@@ -40,7 +40,7 @@ spec fn are_babies_born_first(history: History, changes: [Change]) -> Bool {
   every person in history.household.family.people {
     if person.relation != :employee
         and history.household.current.covers(person)
-        and time.days_between(person.born, history.today) <= 60 {
+        and time.days_between(person.born, history.as_of) <= 60 {
       every change in changes { person.born <= change.event.start() }
     }
   }
@@ -52,7 +52,7 @@ spec fn is_spouse_married_first(history: History, changes: [Change]) -> Bool {
   every wedding in history.household.events {
     every person in history.household.family.people {
       if wedding.kind == :marriage
-          and 0 <= time.days_between(wedding.date, history.today) <= 30
+          and 0 <= time.days_between(wedding.date, history.as_of) <= 30
           and person.relation == :spouse
           and history.household.current.covers(person) {
         every change in changes { wedding.date <= change.event.start() }
@@ -66,7 +66,7 @@ spec fn is_spouse_married_by_now(history: History) -> Bool {
   home = history.household
   every person in home.family.people {
     if person.relation == :spouse and home.current.covers(person) {
-      every event in home.events { event.kind != :marriage or event.date <= history.today }
+      every event in home.events { event.kind != :marriage or event.date <= history.as_of }
     }
   }
 }
@@ -101,7 +101,7 @@ fn in_births(history: History, changes: [Change]) -> Conflict? {
 
   home = history.household
   for person in home.family.people {
-    if person.relation == :employee or events.birth_of(person).status(history.today) == :closed {
+    if person.relation == :employee or events.birth_of(person).status(history.as_of) == :closed {
       continue
     }
 
@@ -122,12 +122,12 @@ fn in_weddings(history: History, changes: [Change]) -> Conflict? {
   home = history.household
   spouse =
     try home.family.people.first_where(it => it.relation == :spouse and home.current.covers(it))
-  if home.events.any(event => event.kind == :marriage and event.date > history.today) {
+  if home.events.any(event => event.kind == :marriage and event.date > history.as_of) {
     return :covered_while_engaged(spouse)
   }
 
   for event in home.events {
-    if event.kind != :marriage or event.status(history.today) != :open { continue }
+    if event.kind != :marriage or event.status(history.as_of) != :open { continue }
     if changes.any(change => change.event.start() < event.date) {
       return :covered_before_wedding(spouse)
     }
@@ -138,9 +138,9 @@ fn in_weddings(history: History, changes: [Change]) -> Conflict? {
 
 fn in_divorces(history: History) -> Conflict? {
   claim (result is none)
-    == handbook.divorce_takes_the_right_children(history.household, history.today)
+    == handbook.divorce_takes_the_right_children(history.household, history.as_of)
 
-  (home, today) = (history.household, history.today)
+  (home, today) = (history.household, history.as_of)
   for event in home.events {
     if event.kind != :divorce or event.date > today { continue }
     for person in home.family.people {

@@ -108,7 +108,7 @@ pub proof fn next_form_starts_from_what_was_signed(
   signed = filed.history(started_on)
 
   // The day is no earlier than the last change that was carried forward, so none comes after it.
-  prove (carry.last_change(signed, started_on) else day) <= day
+  prove (carry.last_carried_change(signed, started_on) else day) <= day
   if signed.on(day).of(benefit).plan_for(person)
       != signed.on(started_on).of(benefit).plan_for(person) {
     guarantees.every_change_is_listed(signed, Statement(signed), person, benefit, day, started_on)

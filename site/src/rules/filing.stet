@@ -39,7 +39,7 @@ pub fn Filing.repayment_changed_on(self) -> Date? {
 // A signature stops the clock, so a form that's signed in time keeps its changes.
 pub fn Filing.history(self, today: Date) -> History {
   claim result.household == @form.household and result.wishes == @form.wishes
-  claim if @signed_on() is some(day) { result.today == day } else { result.today == today }
+  claim if @signed_on() is some(day) { result.as_of == day } else { result.as_of == today }
 
   History(@form.household, @form.wishes, @signed_on() else today)
 }
@@ -128,7 +128,7 @@ pub fn Filing.next(self, today: Date) -> Filing {
   }
 
   claim succeeds == (@signed_on() is not none and has_started)
-  claim if fails :pending(day) { day == carry.first_day(signed) }
+  claim if fails :pending(day) { day == carry.next_form_opens_on(signed) }
   claim if succeeds {
     result.signed_on() is none
       and result.form.is_next()
@@ -142,7 +142,10 @@ pub fn Filing.next(self, today: Date) -> Filing {
   }
 
   if @signed_on() is none { fail NotYet.unsigned }
-  if carry.first_day(@history(today)) is some(day) and today < day { fail NotYet.pending(day) }
+  if carry.next_form_opens_on(@history(today)) is some(day) and today < day {
+    fail NotYet.pending(day)
+  }
+
   Filing { form: @form.carried_forward(@payroll(today), today) }
 }
 

@@ -14,7 +14,7 @@ pub proof fn every_change_is_permitted(history: History, listed: Statement) {
   spec home = history.household
   claim every change in listed.changes {
     home.has_event(change.event)
-      and change.event.status(history.today) == :open
+      and change.event.status(history.as_of) == :open
       and any step in history.steps {
         change == statement.change_of(step, change.person, change.benefit)
           and handbook.permits(
@@ -215,7 +215,7 @@ pub proof fn nobody_is_covered_past_a_divorce(
   day: Date,
 ) {
   require history.household.events.has(divorce) and divorce.kind == :divorce
-  require divorce.status(history.today) == :open and divorce.start() <= day
+  require divorce.status(history.as_of) == :open and divorce.start() <= day
   require history.household.family.people.has(person) and person.relation != :employee
   require divorce.named.has(person.id)
   require not handbook.is_adopted_between(history.household, person, divorce.date, day)
@@ -232,7 +232,7 @@ pub proof fn ineligible_loss_changes_nothing(history: History, listed: Statement
   require listed == Statement(history) and lost.kind == :lost_other
   require every person in history.household.family.people {
     not (lost.named.has(person.id)
-      and handbook.is_eligible(history.household, person, lost.start(), history.today))
+      and handbook.is_eligible(history.household, person, lost.start(), history.as_of))
   }
 
   claim every step in history.steps {
@@ -253,7 +253,7 @@ pub proof fn ineligible_loss_changes_nothing(history: History, listed: Statement
       if step.event == lost { step.after.of(benefit).plan == step.before.of(benefit).plan }
     }
   } by {
-    prove step.follows(history.household, history.today, history.wishes)
+    prove step.follows(history.household, history.as_of, history.wishes)
   }
 }
 
@@ -275,7 +275,7 @@ pub proof fn overage_adoption_changes_nothing(
       if step.event == adoption { step.after.of(benefit).plan == step.before.of(benefit).plan }
     }
   } by {
-    prove step.follows(history.household, history.today, history.wishes)
+    prove step.follows(history.household, history.as_of, history.wishes)
   }
 
   prove every step in history.steps {
@@ -287,7 +287,7 @@ pub proof fn overage_adoption_changes_nothing(
       }
     }
   } by {
-    prove step.follows(history.household, history.today, history.wishes)
+    prove step.follows(history.household, history.as_of, history.wishes)
   }
 }
 
@@ -359,11 +359,11 @@ proof fn stays_off(history: History, person: Person, benefit: Benefit, at: Size,
   decreases count
 
   // The last step either drops them, or finds them uncovered and barred from joining.
-  prove history.steps[count - 1].heeds_eligibility(history.household, history.today)
+  prove history.steps[count - 1].heeds_eligibility(history.household, history.as_of)
 
   if count - 1 > at {
     stays_off(history, person, benefit, at, count - 1)
-    prove history.household.bar(person, history.steps[count - 1].event.start(), history.today)
+    prove history.household.bar(person, history.steps[count - 1].event.start(), history.as_of)
       is not none
   }
 }

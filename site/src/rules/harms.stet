@@ -19,7 +19,7 @@ pub proof fn no_baby_is_turned_away(
   require history.household.family.people.has(baby) and baby.relation == :child
   require history.household.events.has(birth) and birth.kind == :birth
   require birth.named.has(baby.id) and birth.date == baby.born
-  require 0 <= time.days_between(baby.born, history.today) <= 60
+  require 0 <= time.days_between(baby.born, history.as_of) <= 60
   require history.wishes.get(birth.id, benefit).added.has(baby.id)
   require keeps_a_plan(history, benefit) and stays_in_family(history, baby, baby.born)
   claim history.on(baby.born).of(benefit).covers(baby)
@@ -28,8 +28,8 @@ pub proof fn no_baby_is_turned_away(
   if history.steps.find_where(step => step.event == birth) is some(at) {
     // The employee still has a plan, so the birth puts the baby on it.
     plan_is_kept(history, benefit, at)
-    prove history.steps[at].follows(history.household, history.today, history.wishes)
-    prove handbook.lets_add(history.household, history.today, birth, baby)
+    prove history.steps[at].follows(history.household, history.as_of, history.wishes)
+    prove handbook.lets_add(history.household, history.as_of, birth, baby)
     prove history.steps[at].after.of(benefit).covers(baby)
 
     // Only a birth or an adoption can follow on that day, and those drop nobody.
@@ -52,7 +52,7 @@ pub proof fn no_adopted_child_is_turned_away(
   require history.household.events.has(adoption) and adoption.kind == :adoption
   require adoption.named.has(child.id)
   require child.born <= adoption.date and not child.is_too_old(adoption.date)
-  require 0 <= time.days_between(adoption.date, history.today) <= 60
+  require 0 <= time.days_between(adoption.date, history.as_of) <= 60
   require history.wishes.get(adoption.id, benefit).added.has(child.id)
   require keeps_a_plan(history, benefit)
   claim history.on(adoption.date).of(benefit).covers(child)
@@ -60,15 +60,15 @@ pub proof fn no_adopted_child_is_turned_away(
   count = history.steps_by(adoption.date)
   if history.steps.find_where(step => step.event == adoption) is some(at) {
     plan_is_kept(history, benefit, at)
-    prove history.steps[at].follows(history.household, history.today, history.wishes)
-    prove handbook.lets_add(history.household, history.today, adoption, child)
+    prove history.steps[at].follows(history.household, history.as_of, history.wishes)
+    prove handbook.lets_add(history.household, history.as_of, adoption, child)
     prove history.steps[at].after.of(benefit).covers(child)
 
     if not is_covered(history, child, benefit, count) {
       later = last_to_flip(history, child, benefit, at + 1, count)
       prove handbook.is_in_order(adoption, history.steps[later].event)
       prove history.steps[later].event.kind is :birth | :adoption
-      prove history.steps[later].follows(history.household, history.today, history.wishes)
+      prove history.steps[later].follows(history.household, history.as_of, history.wishes)
     }
   }
 }
@@ -111,7 +111,7 @@ pub proof fn nobody_is_added_unasked(
   }
 
   at = last_to_flip(history, person, benefit, 0, history.steps_by(day))
-  prove history.steps[at].follows(history.household, history.today, history.wishes)
+  prove history.steps[at].follows(history.household, history.as_of, history.wishes)
 }
 
 // Someone who comes into the family on this form isn't added while that's still only planned.
@@ -127,11 +127,11 @@ pub proof fn nobody_is_added_on_a_promise(
   require any event in history.household.events { is_arrival(event, person) }
   require person.relation == :spouse or not came_earlier(history, person)
   claim any event in history.household.events {
-    is_arrival(event, person) and event.date <= history.today and event.date <= day
+    is_arrival(event, person) and event.date <= history.as_of and event.date <= day
   }
 
   at = last_to_flip(history, person, benefit, 0, history.steps_by(day))
-  prove history.steps[at].heeds_eligibility(history.household, history.today)
+  prove history.steps[at].heeds_eligibility(history.household, history.as_of)
 }
 
 // No event puts a family on the HMO while they live beyond its doctors.
@@ -140,12 +140,12 @@ pub proof fn nobody_joins_the_hmo_from_outside(history: History, step: Step) {
   require step.before.medical.plan != :alder_hmo and step.after.medical.plan == :alder_hmo
   claim is_in_county_today(history)
 
-  prove history.household.stays_in_area(step.event.start(), history.today)
+  prove history.household.stays_in_area(step.event.start(), history.as_of)
 }
 
 // By today the family has moved in, if it began outside, and has come back from any move out.
 pub spec fn is_in_county_today(history: History) -> Bool {
-  (home, today) = (history.household, history.today)
+  (home, today) = (history.household, history.as_of)
   (home.lives_in_area or any move in home.events { move.kind == :moved_in and move.date <= today })
     and every left in home.events {
       if left.kind == :moved_out and left.date <= today {
@@ -168,7 +168,7 @@ pub proof fn nobody_is_covered_unborn(history: History, listed: Statement) {
   claim spares_the_unborn(history, listed.changes)
 
   prove every change in listed.changes {
-    change.event.kind == :aged_out or time.days_between(change.event.start(), history.today) <= 60
+    change.event.kind == :aged_out or time.days_between(change.event.start(), history.as_of) <= 60
   }
 
   prove every person in history.household.family.people {
@@ -252,13 +252,13 @@ spec fn is_newlywed(history: History, person: Person) -> Bool {
   person.relation == :spouse and any event in history.household.events {
     event.kind == :marriage
       and event.named.has(person.id)
-      and time.days_between(event.date, history.today) <= 30
+      and time.days_between(event.date, history.as_of) <= 30
   }
 }
 
 spec fn has_arrived(history: History, person: Person, day: Date) -> Bool {
   any event in history.household.events {
-    is_arrival(event, person) and event.date <= day and event.date <= history.today
+    is_arrival(event, person) and event.date <= day and event.date <= history.as_of
   }
 }
 
@@ -320,7 +320,7 @@ proof fn drop_has_a_cause(history: History, person: Person, benefit: Benefit, at
     person.is_too_old(event.start()) or not stays_in_family(history, person, event.start())
   }
 
-  prove history.steps[at].follows(history.household, history.today, history.wishes)
+  prove history.steps[at].follows(history.household, history.as_of, history.wishes)
 }
 
 proof fn plan_is_kept(history: History, benefit: Benefit, at: Size) {

@@ -28,24 +28,24 @@ pub spec fn Step.is_permitted(self, home: Household) -> Bool {
 }
 
 // Whoever has to leave does, and nobody joins who isn't eligible.
-pub spec fn Step.heeds_eligibility(self, home: Household, today: Date) -> Bool {
+pub spec fn Step.heeds_eligibility(self, home: Household, as_of: Date) -> Bool {
   every person in home.family.people {
     every benefit: Benefit {
       if @after.of(benefit).covers(person) {
         not @event.must_drop(person)
           and (@before.of(benefit).covers(person)
-            or home.bar(person, @event.start(), today) is none)
+            or home.bar(person, @event.start(), as_of) is none)
       }
     }
   }
 }
 
 // The step does what was asked under its own event, as far as that's permitted, and no more.
-pub spec fn Step.follows(self, home: Household, today: Date, wishes: Wishes) -> Bool {
+pub spec fn Step.follows(self, home: Household, as_of: Date, wishes: Wishes) -> Bool {
   every benefit: Benefit {
     handbook.grants(
       home,
-      today,
+      as_of,
       @event,
       benefit,
       wishes.get(@event.id, benefit),
@@ -55,13 +55,13 @@ pub spec fn Step.follows(self, home: Household, today: Date, wishes: Wishes) -> 
   }
 }
 
-fn take_step(home: Household, today: Date, event: Event, before: Coverage, wishes: Wishes) -> Step {
+fn take_step(home: Household, as_of: Date, event: Event, before: Coverage, wishes: Wishes) -> Step {
   claim result.event == event and result.before == before
-  claim result.is_permitted(home) and result.heeds_eligibility(home, today)
-  claim result.follows(home, today, wishes)
+  claim result.is_permitted(home) and result.heeds_eligibility(home, as_of)
+  claim result.follows(home, as_of, wishes)
 
   after = coverage.build(benefit => {
-    Offer { household: home, today, event, benefit, before: before.of(benefit) }.grant(
+    Offer { household: home, as_of, event, benefit, before: before.of(benefit) }.grant(
       wishes.get(event.id, benefit)
     )
   })
@@ -72,7 +72,8 @@ fn take_step(home: Household, today: Date, event: Event, before: Coverage, wishe
 pub type History {
   pub readonly household: Household,
   pub readonly wishes: Wishes,
-  pub readonly today: Date,
+  // The day on which deadlines are judged: today for a draft, and the signing day once it's signed.
+  pub readonly as_of: Date,
   pub readonly steps: List<Step>,
 }
   // The steps start from the coverage on file, and follow each other in order with no gaps.
@@ -85,19 +86,19 @@ pub type History {
   claim every i in 0..@steps.size {
     every j in 0..i { handbook.is_in_order(@steps[j].event, @steps[i].event) }
   }
-  // Each comes from one of the household's events, which is open today and permits it.
+  // Each comes from one of the household's events, which is open on that day and permits it.
   claim every step in @steps {
-    @household.has_event(step.event) and step.event.status(@today) == :open
+    @household.has_event(step.event) and step.event.status(@as_of) == :open
   }
   claim every step in @steps {
-    step.is_permitted(@household) and step.heeds_eligibility(@household, @today)
+    step.is_permitted(@household) and step.heeds_eligibility(@household, @as_of)
   }
-  claim every step in @steps { step.follows(@household, @today, @wishes) }
+  claim every step in @steps { step.follows(@household, @as_of, @wishes) }
   // No event is used twice.
   claim if @household.has_distinct_ids() { @steps.all_distinct(step => step.event.id) }
   // No open event is missed, and nor is any child's 26th birthday.
   claim every event in @household.events {
-    if event.status(@today) == :open {
+    if event.status(@as_of) == :open {
       any step in @steps { step.event == event }
     }
   }
@@ -107,22 +108,22 @@ pub type History {
     }
   }
 
-pub fn History.new(home: Household, wishes: Wishes, today: Date) -> History {
-  claim result.household == home and result.wishes == wishes and result.today == today
+pub fn History.new(home: Household, wishes: Wishes, as_of: Date) -> History {
+  claim result.household == home and result.wishes == wishes and result.as_of == as_of
 
   var steps = List<Step>()
-  for event in home.open_events(today) {
+  for event in home.open_events(as_of) {
     before = steps.last()?.after else home.current
-    steps.push(take_step(home, today, event, before, wishes))
+    steps.push(take_step(home, as_of, event, before, wishes))
   }
 
-  History { household: home, wishes, today, steps }
+  History { household: home, wishes, as_of, steps }
 }
 
 // The choices that were open at one of the steps.
 pub fn History.offer(self, step: Step, benefit: Benefit) -> Offer {
   before = step.before.of(benefit)
-  Offer { household: @household, today: @today, event: step.event, benefit, before }
+  Offer { household: @household, as_of: @as_of, event: step.event, benefit, before }
 }
 
 // How many of the steps have started by this day.
@@ -149,14 +150,14 @@ pub fn History.tier_if_chosen(self, offered: Offer, plan: Plan?) -> Tier? {
   wish = Wish { ..@wishes.get(event.id, benefit), plan: offered.wish_for(plan) }
   var wanted = copy @wishes
   wanted.set(event.id, benefit, wish)
-  that_day = History(@household, wanted, @today).on(event.start()).of(benefit)
+  that_day = History(@household, wanted, @as_of).on(event.start()).of(benefit)
   if that_day.plan is none { return offered.grant(wish).charge(family)?.tier }
   that_day.charge(family)?.tier
 }
 
 // Every child ages out in the end, so the form dwells only on the changes that start by this day.
 pub fn History.horizon(self) -> Date {
-  claim result.day == 1 and result.year * 12 + result.month == @today.year * 12 + @today.month + 13
+  claim result.day == 1 and result.year * 12 + result.month == @as_of.year * 12 + @as_of.month + 13
 
-  calendar.first_of_next_month(calendar.years_after(@today, 1))
+  calendar.first_of_next_month(calendar.years_after(@as_of, 1))
 }

@@ -13,7 +13,7 @@ pub const fallback_plan = Plan.open_ppo
 
 pub data Offer {
   household: Household,
-  today: Date,
+  as_of: Date,
   event: Event,
   benefit: Benefit,
   before: Election,
@@ -25,14 +25,14 @@ pub type Lock = not_opened | outside_area
 // A plan of none stands for having no coverage.
 pub fn Offer.lock(self, plan: Plan?) -> Lock? {
   claim (result is none)
-    == handbook.lets_choose(@household, @today, @event, @benefit, @before.plan, plan)
+    == handbook.lets_choose(@household, @as_of, @event, @benefit, @before.plan, plan)
 
   if plan == @before.plan {
     return if @must_switch() { :outside_area } else { none }
   }
 
   if not @opens(plan) { return :not_opened }
-  if plan == :alder_hmo and not @household.stays_in_area(@event.start(), @today) {
+  if plan == :alder_hmo and not @household.stays_in_area(@event.start(), @as_of) {
     return :outside_area
   }
 
@@ -40,7 +40,7 @@ pub fn Offer.lock(self, plan: Plan?) -> Lock? {
 }
 
 fn Offer.opens(self, plan: Plan?) -> Bool {
-  if @household.is_moot(@event, @today) { return false }
+  if @household.is_moot(@event, @as_of) { return false }
   employee = @household.family.people.first() else return false
   chosen = plan else return @event.may_drop(employee)
   if chosen.benefit != @benefit { return false }
@@ -57,7 +57,7 @@ pub type Option = may_add | may_drop | must_drop | stays_on | stays_off | barred
 pub fn Offer.option(self, person: Person) -> Option {
   spec is_covered = @before.covers(person)
   claim (result == :may_add)
-    == (not is_covered and handbook.lets_add(@household, @today, @event, person))
+    == (not is_covered and handbook.lets_add(@household, @as_of, @event, person))
   claim (result == :must_drop) == (is_covered and handbook.makes_leave(@event, person))
   claim (result is :may_drop | :must_drop) == (is_covered and handbook.lets_leave(@event, person))
 
@@ -67,8 +67,8 @@ pub fn Offer.option(self, person: Person) -> Option {
   }
 
   if @event.must_drop(person) { return :stays_off }
-  if @household.bar(person, @event.start(), @today) is some(bar) { return :barred(bar) }
-  if @household.is_moot(@event, @today) { return :stays_off }
+  if @household.bar(person, @event.start(), @as_of) is some(bar) { return :barred(bar) }
+  if @household.is_moot(@event, @as_of) { return :stays_off }
   if @event.may_add(person) { :may_add } else { :stays_off }
 }
 
@@ -109,7 +109,7 @@ fn Offer.keeps(self, person: Person, wish: Wish) -> Bool {
 
 pub fn Offer.grant(self, wish: Wish) -> Election {
   spec people = @household.family.people
-  claim handbook.grants(@household, @today, @event, @benefit, wish, @before, result)
+  claim handbook.grants(@household, @as_of, @event, @benefit, wish, @before, result)
   claim every person in people {
     handbook.permits(@event, @household.family, person, @benefit, @before, result)
   }
@@ -117,7 +117,7 @@ pub fn Offer.grant(self, wish: Wish) -> Election {
   // A dependent joins only if they were asked for, and are eligible.
   claim every person in people {
     if person.relation != :employee and result.covers(person) and not @before.covers(person) {
-      wish.added.has(person.id) and @household.bar(person, @event.start(), @today) is none
+      wish.added.has(person.id) and @household.bar(person, @event.start(), @as_of) is none
     }
   }
 

@@ -6,7 +6,7 @@ const everyone: List<PersonId> = [pia.id, maya.id, theo.id]
 
 fn medical(happened: Event, before: Election = hmo_with_maya) -> Offer {
   home = Household { family: family_of([dan, pia, maya, theo]), events: [happened] }
-  Offer { household: home, today: happened.date, event: happened, benefit: :medical, before }
+  Offer { household: home, as_of: happened.date, event: happened, benefit: :medical, before }
 }
 
 test "a birth adds the baby and the spouse, and drops nobody" {

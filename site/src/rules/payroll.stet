@@ -41,13 +41,13 @@ pub type Payroll {
   // The list ends with next month, or the month after the last adjustment if that's later.
   pub readonly last_month: Month,
 }
-  claim @last_month > paydays.month_of(@history.today)
+  claim @last_month > paydays.month_of(@history.as_of)
   claim @terms.settled_by(@balance, 2 * @last_month - @reached) == @balance
   claim every adjustment in @history.household.adjustments() {
     paydays.month_of(adjustment.payday) < @last_month
   }
   claim every payday: Payday {
-    (@reached <= payday) == (time.days_between(@history.today, paydays.date_of(payday)) >= 5)
+    (@reached <= payday) == (time.days_between(@history.as_of, paydays.date_of(payday)) >= 5)
   }
   claim @balance.units == shortfall(@history, 2 * first_month(@history), @reached)
 
@@ -66,7 +66,7 @@ pub fn Payroll.new(history: History, terms: Terms) -> Payroll {
   claim result.balance.units
     == result.working.sum(it => it.right_amount.units - it.old_amount.units)
 
-  reached = paydays.reached_from(history.today)
+  reached = paydays.reached_from(history.as_of)
   var working = List<Correction>(), balance: Usd = 0
   for payday in 2 * first_month(history)..reached {
     old_amount = premiums.old_amount(history.household, payday)
@@ -77,7 +77,7 @@ pub fn Payroll.new(history: History, terms: Terms) -> Payroll {
     }
   }
 
-  var month = paydays.month_of(history.today)
+  var month = paydays.month_of(history.as_of)
   while terms.settled_by(balance, 2 * month + 2 - reached) != balance { month += 1 }
 
   for adjustment in history.household.adjustments() {
@@ -89,20 +89,20 @@ pub fn Payroll.new(history: History, terms: Terms) -> Payroll {
 
 // No entered event changes anything before this month.
 pub fn first_month(history: History) -> Month {
-  claim result <= paydays.month_of(history.today)
+  claim result <= paydays.month_of(history.as_of)
   claim every step in history.steps {
     step.event.kind == :aged_out or result <= paydays.month_of(step.event.start())
   }
 
   at = history.steps.find_where(step => step.event.kind != :aged_out)
-    else return paydays.month_of(history.today)
-  paydays.month_of(min(history.steps[at].event.start(), history.today))
+    else return paydays.month_of(history.as_of)
+  paydays.month_of(min(history.steps[at].event.start(), history.as_of))
 }
 
 // This goes for any payday, past or future.
 pub fn Payroll.paycheck(self, payday: Payday) -> Paycheck {
   claim result.payday == paydays.date_of(payday)
-  claim result.is_too_soon == (time.days_between(@history.today, result.payday) < 5)
+  claim result.is_too_soon == (time.days_between(@history.as_of, result.payday) < 5)
 
   claim result.premium
     == if result.is_too_soon {
@@ -155,11 +155,11 @@ pub fn Payroll.reached_by_choice(self, today: Date) -> Payday {
 
 // Each paycheck from today on.
 pub fn Payroll.listed(self) -> List<Paycheck> {
-  spec from = paydays.first_from(@history.today)
+  spec from = paydays.first_from(@history.as_of)
   claim from + result.size == 2 * @last_month + 2
   claim every at, paycheck in result { paycheck == @paycheck(from + at) }
 
-  first = paydays.first_from(@history.today)
+  first = paydays.first_from(@history.as_of)
   paydays.between(first, 2 * @last_month + 2).map(payday => @paycheck(payday))
 }
 

@@ -43,7 +43,7 @@ fn series_from(seed: Int) -> List<Handed> {
   while not is_signed(edit filed, today) { filed.update(invent(edit rng, today).form) }
   var series: List<Handed> = [handed_in(filed, long_ago)]
   for _ in 0..3 {
-    first_day = carry.first_day(filed.history(today)) else today
+    first_day = carry.next_form_opens_on(filed.history(today)) else today
     started = days_from(max(today, first_day), rng.below(20))
     today = days_from(started, rng.below(10))
     filed = filled_in(edit rng, filed.next(started), today) else break
@@ -71,7 +71,7 @@ fn in_force(series: [Handed], on: Date) -> History {
 test "the paychecks of a series of forms pay for each day's coverage once" (seed: u32) {
   set_time_limit(120s)
   series = series_from(seed)
-  first = paydays.month_of(series[0].paid.history.today) - 3
+  first = paydays.month_of(series[0].paid.history.as_of) - 3
   var taken = 0, due = 0.0, split_months = 0
   for month in first..=(series.map(it => it.paid.last_month).max() else first) {
     for payday in 2 * month..2 * month + 2 {
@@ -105,7 +105,7 @@ test "a form names everyone who goes without what the forms before it gave them"
   for at in 1..series.size {
     (from, now) = (series[at].covers_from, series[at].paid.history)
     losses = Statement(now).losses
-    for on in from.through(days_from(now.today, 31)) {
+    for on in from.through(days_from(now.as_of, 31)) {
       was = in_force(series[..at], on)
       for person in was.household.family.people {
         for benefit in Benefit.all {
@@ -128,7 +128,7 @@ fn wrong_child(home: Household, today: Date) -> Conflict? {
 // The events of these forms that had happened when they were signed.
 fn past_events(series: [Handed]) -> List<Event> {
   series.flat_map(it => {
-    it.paid.history.household.events.filter(event => event.date <= it.paid.history.today)
+    it.paid.history.household.events.filter(event => event.date <= it.paid.history.as_of)
   })
 }
 
@@ -137,7 +137,7 @@ test "a divorce takes the same children after a series of forms as it would on o
   var rng = random.new(seed)
   series = series_from(seed)
   for at, last in series {
-    today = days_from(last.paid.history.today, 32)
+    today = days_from(last.paid.history.as_of, 32)
     next = last.filed.next(today).form.household
     gone = past_events(series[..=at])
     if (gone + next.events).any(event => event.kind == :divorce) { return }
