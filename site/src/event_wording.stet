@@ -3,7 +3,7 @@ import locale
 import time { Date }
 import ./rules/events { Event, Kind }
 import ./rules/family { Family, age_limit }
-import ./rules/household { Bar, Household }
+import ./rules/household { Household, Ineligibility }
 import ./rules/plans { hmo_area }
 
 pub fn label(kind: Kind) -> Text {
@@ -55,15 +55,16 @@ pub fn why_moot(event: Event, home: Household, today: Date) -> Text {
   var text =
     "opens no changes, since it names nobody who's eligible on {locale.date(event.start())}."
   for person in home.family.people {
-    if event.named.has(person.id) and home.bar(person, event.start(), today) is some(bar) {
-      text.add(" {person.name} {why_barred(bar)}.")
+    if event.named.has(person.id)
+        and home.why_ineligible(person, event.start(), today) is some(reason) {
+      text.add(" {person.name} {explain(reason)}.")
     }
   }
 
   text
 }
 
-table why_barred(bar: Bar) -> Str {
+table explain(reason: Ineligibility) -> Str {
   :not_born or :not_joined => "isn't yet part of your family"
   :divorced                => "isn't eligible after the divorce"
   :too_old                 => "is over the age limit by then"

@@ -102,9 +102,9 @@ fn note(offered: Offer, after: Election, person: Person) -> Text {
     :may_drop => "Can be dropped"
     :stays_on => "Stays covered"
     :stays_off | :must_drop => "Not for this event"
-    :barred(:not_born) => "Not yet born then"
-    :barred(:not_joined) => "Not yet family"
-    :barred(:divorced) => "No longer eligible"
-    :barred(:too_old) => "Over the age limit"
+    :ineligible(:not_born) => "Not yet born then"
+    :ineligible(:not_joined) => "Not yet family"
+    :ineligible(:divorced) => "No longer eligible"
+    :ineligible(:too_old) => "Over the age limit"
   }
 }

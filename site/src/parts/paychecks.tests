@@ -2,7 +2,7 @@
 import test_tabs { BrowserTab, css }
 import ../screens/steps {
   add_child, add_event, balance, click_each, hold, open_owing_for_mia, open_signed_for_mia,
-  open_with_couple, paychecks, reopen_after, rows, tick_all_and_sign,
+  open_with_couple, paychecks, open_days_later, rows, tick_all_and_sign,
 }
 
 with test_tabs
@@ -58,7 +58,7 @@ fn open_for_theo() -> BrowserTab {
   click_each(first, ["Coverage", "Alder HMO", "ClearSight"])
   add_event(first, "Birth", tick: ["Theo"])
   click_each(first, ["Changes", "Medical for Theo", "Vision for Theo"])
-  reopen_after(first, 9)
+  open_days_later(first, 9)
 }
 
 fn expect_march_10(tab: BrowserTab) {
@@ -76,7 +76,7 @@ fn expect_march_10(tab: BrowserTab) {
 test "a draft misses a payday once that's less than five days away" {
   early = open_for_theo()
   expect_march_10(early)
-  tab = reopen_after(early, 1)
+  tab = open_days_later(early, 1)
   expect balance(tab) == "You owe a back premium of $73.13."
   expect working(tab)[2..] == ["Mar 15, 2027 | $50.63 | $99.38 | +$48.75"]
   expect paychecks(tab)[..2] == [
@@ -88,7 +88,7 @@ test "a draft misses a payday once that's less than five days away" {
 test "a signed form keeps the figures of its signing day" {
   early = open_for_theo()
   tick_all_and_sign(early)
-  tab = reopen_after(early, 30)
+  tab = open_days_later(early, 30)
   expect_march_10(tab)
   expect tab.has_text(css(".balance p"), "This form reaches payroll on Mar 15, 2027.")
   expect tab.texts(css(".schedule h3")) == ["Each payday from Mar 10, 2027 on"]

@@ -23,7 +23,7 @@ pub fn next_form_opens_on(signed: History) -> Date? {
     }
   }
 
-  entered = Statement(signed).changes.filter(change => change.event.kind != :aged_out)
+  entered = Statement(signed).changes.filter(change => change.event.is_entered())
   entered.map(change => change.event.start()).max()
 }
 
@@ -90,7 +90,7 @@ fn remember(
 
   arrivals = past.events.filter(event => event.welcomes(person))
   has_joined = (known.has_joined or not arrivals.is_empty())
-    and past.bar(person, signed_on, signed_on) != :divorced
+    and past.why_ineligible(person, signed_on, signed_on) != :divorced
 
   // A divorce is done with a child once it stops naming them, and a later one has no say over them.
   is_stepchild = (known.is_stepchild or arrivals.any(event => event.kind == :marriage))

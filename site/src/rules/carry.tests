@@ -126,16 +126,16 @@ test "the next form makes nobody eligible or ineligible, and warns of whoever ov
     if conflicts.first(signed) is some(:own_child_divorced(_) | :stepchild_kept(_)) { continue }
     today = next.as_of
     for person in plain.people {
-      bar = signed.household.bar(person, today, today)
+      reason = signed.household.why_ineligible(person, today, today)
 
       // A stepchild who is about to age out stays on without the divorce.
       is_ending =
         plain.rows.any(row => row.person == person and today < row.from <= days_from(today, 31))
-      if bar == :divorced and is_ending { continue }
+      if reason == :divorced and is_ending { continue }
       is_eligible = next.household.family.people.has(person)
-        and next.household.bar(person, today, today) is none
-      expect is_eligible == (bar is none)
-      if bar == :divorced
+        and next.household.why_ineligible(person, today, today) is none
+      expect is_eligible == (reason is none)
+      if reason == :divorced
           and cautions.find(signed).has(:covered_too_long(person))
           and next.on(today).covers(person) {
         expect cautions.find(next).has(:covered_too_long(person))

@@ -97,14 +97,15 @@ fn wrongly_covered(person: Person, event: Event, history: History) -> Caution? {
 
 fn is_overstaying(person: Person, history: History) -> Bool {
   today = history.as_of
-  history.household.bar(person, today, today) == :divorced and history.on(today).covers(person)
+  history.household.why_ineligible(person, today, today) == :divorced
+    and history.on(today).covers(person)
 }
 
 fn is_left_out(person: Person, event: Event, history: History) -> Bool {
   start = event.start()
   event.status(history.as_of) == :open
     and event.may_add(person)
-    and history.household.bar(person, start, history.as_of) is none
+    and history.household.why_ineligible(person, start, history.as_of) is none
     and not history.on(start).medical.covers(person)
 }
 

@@ -28,7 +28,7 @@ pub fn Chart.new(history: History) -> Chart {
   changing = Statement(history).events_by(history.horizon())
   var (earliest, latest) = (history.as_of, history.as_of)
   for event in changing {
-    if event.kind != :aged_out { earliest = min(earliest, event.start()) }
+    if event.is_entered() { earliest = min(earliest, event.start()) }
     latest = max(latest, event.start())
   }
 

@@ -76,7 +76,7 @@ test "the bars and the prices agree with each day's coverage" (entries: [Entered
     for benefit in Benefit.all {
       bars = drawn.bars(person, benefit)
       for date in days {
-        expect bars.first_where(bar => bar.from <= date < bar.until)?.plan
+        expect bars.first_where(reason => reason.from <= date < reason.until)?.plan
           == history.on(date).of(benefit).plan_for(person)
       }
     }
@@ -101,6 +101,6 @@ test "a month without coverage shows as a gap between two bars" {
   returned = Entered { ..left, kind: :lost_other, days_ago: 2, added: [3], dropped: [] }
   filled = filled_with([left, returned])
   bars = Chart(History(filled.household, filled.wishes, today)).bars(maya, :medical)
-  expect bars.map(bar => "{bar.from} {bar.until}")
+  expect bars.map(reason => "{reason.from} {reason.until}")
     == ["2026-12-01 2027-01-01", "2027-02-01 2027-05-01"]
 }

@@ -87,8 +87,7 @@ fn with_earlier_forms(history: History, changes: [Change]) -> Conflict? {
   claim (result is none) == follows_earlier_forms(history, changes)
 
   day = try history.household.earlier?.last_change
-  too_early =
-    changes.filter(change => change.event.kind != :aged_out and change.event.start() < day)
+  too_early = changes.filter(change => change.event.is_entered() and change.event.start() < day)
   most_urgent = try too_early.min_by(change => change.event.deadline() else day)
   :reaches_back(most_urgent.event, day)
 }

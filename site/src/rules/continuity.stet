@@ -1,5 +1,8 @@
-// Starting the next form changes nobody's coverage or price, on that day or any later one, until an
-// event on the new form does. That holds whenever the new form is looked at.
+// The next form, set beside the one that was signed, whenever the new form is looked at.
+// - Starting it changes nobody's coverage or price, on that day or any later one, until an event on
+//   the new form does.
+// - If it can be signed, it works out each past day from the plans that the last form gave.
+// - If it can be signed, anyone whom it leaves without what the last form gave is among its losses.
 import time { Date }
 import ./carry
 import ./conflicts

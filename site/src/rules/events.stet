@@ -43,6 +43,10 @@ pub fn birth_of(person: Person) -> Event {
   Event { id: person.id, kind: :birth, date: person.born, named: [person.id] }
 }
 
+// Whether the employee entered this, which is so of every event but a 26th birthday. Claims spell
+// that out, so that a slip here would show.
+pub fn Event.is_entered(self) -> Bool { @kind != :aged_out }
+
 // The first day on which the event's changes apply.
 pub fn Event.start(self) -> Date {
   claim result >= @date

@@ -358,12 +358,15 @@ proof fn stays_off(history: History, person: Person, benefit: Benefit, at: Size,
   claim not history.after_steps(count).of(benefit).covers(person)
   decreases count
 
-  // The last step either drops them, or finds them uncovered and barred from joining.
+  // The last step either drops them, or finds them uncovered and ineligible to join.
   prove history.steps[count - 1].heeds_eligibility(history.household, history.as_of)
 
   if count - 1 > at {
     stays_off(history, person, benefit, at, count - 1)
-    prove history.household.bar(person, history.steps[count - 1].event.start(), history.as_of)
-      is not none
+    prove history.household.why_ineligible(
+      person,
+      history.steps[count - 1].event.start(),
+      history.as_of,
+    ) is not none
   }
 }

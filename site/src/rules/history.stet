@@ -34,7 +34,7 @@ pub spec fn Step.heeds_eligibility(self, home: Household, as_of: Date) -> Bool {
       if @after.of(benefit).covers(person) {
         not @event.must_drop(person)
           and (@before.of(benefit).covers(person)
-            or home.bar(person, @event.start(), as_of) is none)
+            or home.why_ineligible(person, @event.start(), as_of) is none)
       }
     }
   }

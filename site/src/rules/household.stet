@@ -31,9 +31,9 @@ pub fn Household.adjustments(self) -> [Adjustment] {
 }
 
 // Why a person can't be added on a given day, as things stand today.
-pub type Bar = not_born | not_joined | divorced | too_old
+pub type Ineligibility = not_born | not_joined | divorced | too_old
 
-pub fn Household.bar(self, person: Person, day: Date, today: Date) -> Bar? {
+pub fn Household.why_ineligible(self, person: Person, day: Date, today: Date) -> Ineligibility? {
   claim (result is none) == handbook.is_eligible(self, person, day, today)
 
   if person.relation == :employee { return none }
@@ -66,7 +66,7 @@ fn Household.has_joined(self, person: Person, day: Date) -> Bool {
 pub fn Household.is_moot(self, event: Event, today: Date) -> Bool {
   match event.kind {
     :lost_other => not @family.people.any(person => {
-      event.named.has(person.id) and @bar(person, event.start(), today) is none
+      event.named.has(person.id) and @why_ineligible(person, event.start(), today) is none
     })
     :adoption => not @family.people.any(person => {
       event.named.has(person.id) and not person.is_too_old(event.date)

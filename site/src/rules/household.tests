@@ -8,20 +8,20 @@ fn home(happened: List<Event>) -> Household {
 }
 
 test "nobody can be added before they're born, or once they've aged out" {
-  expect home([]).bar(theo, day("2026-12-26"), afterward) == :not_born
-  expect home([]).bar(theo, day("2026-12-27"), afterward) is none
-  expect home([]).bar(maya, day("2027-04-30"), afterward) is none
-  expect home([]).bar(maya, day("2027-05-01"), afterward) == :too_old
+  expect home([]).why_ineligible(theo, day("2026-12-26"), afterward) == :not_born
+  expect home([]).why_ineligible(theo, day("2026-12-27"), afterward) is none
+  expect home([]).why_ineligible(maya, day("2027-04-30"), afterward) is none
+  expect home([]).why_ineligible(maya, day("2027-05-01"), afterward) == :too_old
 }
 
 test "a spouse can be added from the wedding until the divorce" {
   brief =
     home([event(10, :marriage, "2027-01-02", [pia]), event(11, :divorce, "2027-03-05", [pia])])
-  expect brief.bar(pia, day("2027-01-01"), afterward) == :not_joined
-  expect brief.bar(pia, day("2027-01-02"), afterward) is none
-  expect brief.bar(pia, day("2027-03-04"), afterward) is none
-  expect brief.bar(pia, day("2027-03-05"), afterward) == :divorced
-  expect brief.bar(maya, day("2027-01-01"), afterward) is none
+  expect brief.why_ineligible(pia, day("2027-01-01"), afterward) == :not_joined
+  expect brief.why_ineligible(pia, day("2027-01-02"), afterward) is none
+  expect brief.why_ineligible(pia, day("2027-03-04"), afterward) is none
+  expect brief.why_ineligible(pia, day("2027-03-05"), afterward) == :divorced
+  expect brief.why_ineligible(maya, day("2027-01-01"), afterward) is none
 }
 
 test "the last move across the county line says whether the HMO can be chosen" {
@@ -54,5 +54,5 @@ test "a stepchild who's adopted later has been family since the wedding" {
     event(10, :marriage, "2027-01-02", [pia, theo]),
     event(11, :adoption, "2027-02-20", [theo]),
   ])
-  expect blended.bar(theo, day("2027-02-01"), afterward) is none
+  expect blended.why_ineligible(theo, day("2027-02-01"), afterward) is none
 }

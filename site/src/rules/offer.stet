@@ -4,7 +4,7 @@ import ./coverage { Election }
 import ./events { Event }
 import ./family { Person }
 import ./handbook
-import ./household { Bar, Household }
+import ./household { Household, Ineligibility }
 import ./plans { Benefit, Plan }
 import ./wishes { PlanWish, Wish }
 
@@ -52,7 +52,7 @@ pub fn Offer.must_switch(self) -> Bool {
 }
 
 // What can happen to one dependent.
-pub type Option = may_add | may_drop | must_drop | stays_on | stays_off | barred(Bar)
+pub type Option = may_add | may_drop | must_drop | stays_on | stays_off | ineligible(Ineligibility)
 
 pub fn Offer.option(self, person: Person) -> Option {
   spec is_covered = @before.covers(person)
@@ -67,7 +67,10 @@ pub fn Offer.option(self, person: Person) -> Option {
   }
 
   if @event.must_drop(person) { return :stays_off }
-  if @household.bar(person, @event.start(), @as_of) is some(bar) { return :barred(bar) }
+  if @household.why_ineligible(person, @event.start(), @as_of) is some(reason) {
+    return :ineligible(reason)
+  }
+
   if @household.is_moot(@event, @as_of) { return :stays_off }
   if @event.may_add(person) { :may_add } else { :stays_off }
 }
@@ -103,7 +106,7 @@ fn Offer.keeps(self, person: Person, wish: Wish) -> Bool {
     :may_add => wish.added.has(person.id)
     :may_drop => not wish.dropped.has(person.id)
     :stays_on => true
-    :must_drop | :stays_off | :barred(_) => false
+    :must_drop | :stays_off | :ineligible(_) => false
   }
 }
 
@@ -117,7 +120,8 @@ pub fn Offer.grant(self, wish: Wish) -> Election {
   // A dependent joins only if they were asked for, and are eligible.
   claim every person in people {
     if person.relation != :employee and result.covers(person) and not @before.covers(person) {
-      wish.added.has(person.id) and @household.bar(person, @event.start(), @as_of) is none
+      wish.added.has(person.id)
+        and @household.why_ineligible(person, @event.start(), @as_of) is none
     }
   }
 

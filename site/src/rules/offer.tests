@@ -56,5 +56,5 @@ test "an adoption opens its choices if just one of those whom it names is within
 
 test "a child who is too old by the start can't be added" {
   offer = medical(event(10, :lost_other, "2027-04-02", [maya]), before: Election { plan: :saver })
-  expect offer.option(maya) == :barred(:too_old)
+  expect offer.option(maya) == :ineligible(:too_old)
 }

@@ -94,7 +94,7 @@ pub fn first_month(history: History) -> Month {
     step.event.kind == :aged_out or result <= paydays.month_of(step.event.start())
   }
 
-  at = history.steps.find_where(step => step.event.kind != :aged_out)
+  at = history.steps.find_where(step => step.event.is_entered())
     else return paydays.month_of(history.as_of)
   paydays.month_of(min(history.steps[at].event.start(), history.as_of))
 }

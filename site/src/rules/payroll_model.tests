@@ -1,5 +1,5 @@
-// A slow, plain version of payroll, written from the ticket's words. It walks the calendar a day at
-// a time, and takes its prices from the model of the handbook.
+// A slow, plain version of payroll, written from the handbook's words. It walks the calendar a day
+// at a time, and takes its prices from the model of the handbook.
 import time { Date }
 import ./form { Form }
 import ./invented { Invented, days_from }

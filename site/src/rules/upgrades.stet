@@ -40,7 +40,8 @@ pub type FormV1 {
   pub readonly next_id: Int = 1,
 }
   // allow(slow-guard): A form has a handful of people and events.
-  claim @household.entered().has_distinct_ids() and @household.entered().has_ids_below(@next_id)
+  claim @household.as_first_form().has_distinct_ids()
+    and @household.as_first_form().has_ids_below(@next_id)
   claim every event in @household.events { event.kind != :aged_out }
 
 pub FormV1 is Json
@@ -61,12 +62,12 @@ data EarlierFormsV1 {
   births_and_adoptions: List<Event> = [],
 }
 
-fn HouseholdV1.entered(self) -> Household {
+fn HouseholdV1.as_first_form(self) -> Household {
   Household { family: @family, current: @current, events: @events, lives_in_area: @lives_in_area }
 }
 
 pub fn FormV1.upgraded_household(self) -> Household {
-  Household { ..@household.entered(), earlier: @earlier_forms() }
+  Household { ..@household.as_first_form(), earlier: @earlier_forms() }
 }
 
 fn FormV1.earlier_forms(self) -> EarlierForms? {

@@ -14,7 +14,7 @@ import ../wording
 
 // A birthday gets a card only if it's near, and ends someone's coverage.
 fn is_shown(step: Step) -> Bool {
-  if step.event.kind != :aged_out { return true }
+  if step.event.is_entered() { return true }
   step.event.start() <= state.history.horizon()
     and state.statement.losses.any(loss => loss.event == step.event)
 }
@@ -26,7 +26,7 @@ view ChangesScreen() at "/changes" in Layout {
   >
     <div class="workspace">
       <div class="stack">
-        if state.history.steps.all(step => step.event.kind == :aged_out) {
+        if not state.history.steps.any(step => step.event.is_entered()) {
           <div class="card empty">
             <p>"You have no open life event, so there's nothing to choose."</p>
             <a class="button" href="/events">"Add a life event"</a>

@@ -2,7 +2,7 @@
 import test_tabs { BrowserTab, css }
 import ./steps {
   add_child, add_event, click_each, hold, next_after, open_married, open_next_after_mia,
-  open_with_couple, refusal_to_sign, reopen_after, start_next, tick_all_and_sign, warnings,
+  open_with_couple, refusal_to_sign, open_days_later, start_next, tick_all_and_sign, warnings,
 }
 
 with test_tabs
@@ -27,7 +27,7 @@ test "a divorce has to take a stepchild, however many forms later" {
   (has_moved, price) = each((false, "$148.00"), (true, "$44.00"))
 
   // These are May 5 and September 7.
-  married = reopen_after(open_signed_for_wedding(), 65)
+  married = open_days_later(open_signed_for_wedding(), 65)
   if has_moved {
     start_next(married)
     add_event(married, "Move out of Alder County", date: "2027-05-03")

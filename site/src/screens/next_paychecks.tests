@@ -3,7 +3,7 @@
 import test_tabs { BrowserTab, css }
 import ./steps {
   add_child, add_event, balance, click_each, hold, next_after, open_signed_for_mia,
-  open_with_couple, paychecks, reopen_after, start_next, tick_all_and_sign,
+  open_with_couple, paychecks, open_days_later, start_next, tick_all_and_sign,
 }
 
 with test_tabs
@@ -55,7 +55,7 @@ test "what's carried is outside the new form's balance, tick and limit, and pass
 }
 
 test "a payday that was too soon, and a month that was prorated, keep their totals" {
-  tab = reopen_after(open_with_couple(), 11)
+  tab = open_days_later(open_with_couple(), 11)
   tab.click("Family")
   add_child(tab, "Mia", "2027-03-11")
   hold(tab, "Open PPO", ["Pia"])

@@ -2,7 +2,7 @@
 import test_tabs { BrowserTab }
 import ./steps {
   add_child, add_event, balance, click_each, hold, next_after, open_next_after_mia,
-  open_with_couple, paychecks, refusal_to_sign, reopen_after, start_next, tick_all_and_sign,
+  open_with_couple, paychecks, refusal_to_sign, open_days_later, start_next, tick_all_and_sign,
   warnings,
 }
 
@@ -67,7 +67,7 @@ test "a 26th birthday counts as an earlier form's change" {
 
 test "so does a change that the next form had to wait for" {
   set_time_limit(120s)
-  first = reopen_after(open_with_couple(), 2)
+  first = open_days_later(open_with_couple(), 2)
   hold(first, "Alder HMO", ["Pia"])
   add_event(first, "Move out of Alder County", date: "2027-03-02")
   tick_all_and_sign(first)

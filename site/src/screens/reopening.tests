@@ -11,7 +11,7 @@ import ../rules/samples { day }
 import ./expected_review { in_a_sentence }
 import ./steps {
   add_event, balance, click_each, open_married, open_next_after_mia, open_signed_for_mia, paychecks,
-  reopen_after, tick_all_and_sign,
+  open_days_later, tick_all_and_sign,
 }
 
 with test_tabs
@@ -36,7 +36,7 @@ fn ask(tab: BrowserTab) -> List<Text> {
 test "the question names a baby once her deadline has passed, and declining leaves it signed" {
   signed = open_signed_for_mia()
   expect ask(signed) == []
-  tab = reopen_after(signed, 1)
+  tab = open_days_later(signed, 1)
   expect ask(tab) == [mia_loses]
   tab.click("Cancel")
   expect tab.is_visible("Signed on Mar 1, 2027.")
@@ -44,9 +44,9 @@ test "the question names a baby once her deadline has passed, and declining leav
 
 test "from the payday that the form reaches, it warns of counting days twice" {
   // These are March 14 and March 15.
-  early = reopen_after(open_signed_for_mia(born: "2027-02-01"), 13)
+  early = open_days_later(open_signed_for_mia(born: "2027-02-01"), 13)
   expect ask(early) == []
-  expect ask(reopen_after(early, 1)) == [twice]
+  expect ask(open_days_later(early, 1)) == [twice]
 }
 
 test "a yes that comes after the deadline's midnight is asked for again, with her name" {
@@ -66,7 +66,7 @@ test "it names each person in turn, with all the benefits that they'd lose" {
   click_each(signed, ["Dental Basic", "Dental for Wren"])
   tick_all_and_sign(signed)
   expect balance(signed) == "You owe a back premium of $373.50."
-  tab = reopen_after(signed, 1)
+  tab = open_days_later(signed, 1)
   tab.click("Reopen the form")
   expect tab.texts(css("dialog p"))[0].starts_with(
     "Dan would lose dental coverage. Pia would lose medical coverage. Wren would lose medical and dental coverage."
@@ -81,7 +81,7 @@ test "a next form that's reopened keeps what the earlier form left it" {
   tick_all_and_sign(signed)
 
   // This is March 15.
-  tab = reopen_after(signed, 10)
+  tab = open_days_later(signed, 10)
   expect ask(tab) == [twice]
   tab.click("Reopen")
   expect balance(tab) == "You owe a back premium of $7.88."

@@ -1,8 +1,9 @@
-// Changing how a signed form's back premium is paid. The figures are the ticket's.
+// Changing how a signed form's back premium is paid. Unless a test says otherwise, Dan signs for
+// $315 on March 1, which is the last day to add Mia.
 import test_tabs { BrowserTab, css, open_tab, wait }
 import ./steps {
   add_child, add_event, balance, click_each, hold, next_after, open_owing_for_mia,
-  open_signed_for_mia, open_with_couple, paychecks, reopen_after, rows, sign, start_next,
+  open_signed_for_mia, open_with_couple, paychecks, open_days_later, rows, sign, start_next,
   tick_all_and_sign,
 }
 
@@ -29,7 +30,7 @@ const paid_at_once: List<Text> = [
 ]
 
 fn choose_after(before: BrowserTab, days: Int, way: Str) -> BrowserTab {
-  tab = reopen_after(before, days)
+  tab = open_days_later(before, days)
   tab.click(way)
   tab
 }
@@ -99,14 +100,14 @@ test "a change leaves a payday that's past or under five days away, and shares o
   expect balance(changed) == "You owe a back premium of $315.00." and paychecks(changed) == expected
 
   // This is March 20.
-  tab = reopen_after(changed, 19 - days)
+  tab = open_days_later(changed, 19 - days)
   expect paychecks(tab) == expected
   start_next(tab)
   expect paychecks(tab)[0] == "Mar 31, 2027 | $248.50 | +$215.00 From an earlier form | $463.50"
 }
 
 test "the review says from which payday a choice counts, and which one takes what's left" {
-  early = reopen_after(open_signed_for_mia(way: gradually), 9)
+  early = open_days_later(open_signed_for_mia(way: gradually), 9)
   expect early.texts(css("legend")) == ["How to pay it, starting Mar 15, 2027"]
   tab = choose_after(early, 1, at_once)
   expect tab.texts(css("legend")) == ["How to pay what's left, starting Mar 31, 2027"]
@@ -120,13 +121,13 @@ test "a change reaches a payday that's just five days away" {
 
 test "the two ways aren't offered once it's too late to change the paycheck that takes it all" {
   set_time_limit(120s)
-  early = reopen_after(open_signed_for_mia(way: at_once), 9)
+  early = open_days_later(open_signed_for_mia(way: at_once), 9)
   expect offered(early) == [gradually, at_once]
-  late = reopen_after(early, 1)
+  late = open_days_later(early, 1)
   expect offered(late) == [] and paychecks(late) == paid_at_once
 
   // This is March 20.
-  tab = reopen_after(late, 9)
+  tab = open_days_later(late, 9)
   expect offered(tab) == [] and paychecks(tab) == paid_at_once
   tab.click("Changes")
   expect not tab.has_text(css(".empty"), "no need to reopen it")
@@ -148,9 +149,9 @@ test "each of several changes reaches its own paydays, and the line outlasts the
   ]
 
   // These are April 10 and April 11.
-  early = reopen_after(changed, 14)
+  early = open_days_later(changed, 14)
   expect offered(early) == [gradually, at_once]
-  late = reopen_after(early, 1)
+  late = open_days_later(early, 1)
   expect offered(late) == [] and notice(late) == changed_on("Mar 27")
 }
 

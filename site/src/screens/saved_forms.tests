@@ -1,8 +1,8 @@
 // Forms as earlier versions of the page saved them, which have to open as they did then.
 import test_tabs { BrowserTab, css, open_tab }
 import ./steps {
-  add_child, add_event, balance, click_each, paychecks, refusal_to_sign, reopen_after, start_next,
-  warnings,
+  add_child, add_event, balance, click_each, paychecks, refusal_to_sign, open_days_later,
+  start_next, warnings,
 }
 
 with test_tabs
@@ -56,7 +56,7 @@ test "one that was left neither can't be told from a first form" {
 const changed_to_at_once = `{"form":{"household":{"family":{"people":[{"id":1,"name":"Dan","relation":"employee","born":"1979-05-14"},{"id":2,"name":"Pia","relation":"spouse","born":"1986-09-02"},{"id":3,"name":"Mia","relation":"child","born":"2026-12-31"}]},"current":{"medical":{"plan":"open_ppo","dependents":[2]},"dental":{"dependents":[]},"vision":{"dependents":[]}},"events":[{"id":4,"kind":"birth","date":"2026-12-31","named":[3]}],"lives_in_area":true,"welcomed":[]},"wishes":{"entries":[{"event":4,"benefit":"medical","wish":{"plan":"keep","added":[3],"dropped":[]}}]},"repayment":"at_once","carried":[],"next_id":5},"signed_on":"2027-03-01","repayment_changed_on":"2027-03-20","fixed_installments":1}`
 
 test "a change in the way of paying keeps its day, and the paycheck that it came too late for" {
-  tab = reopen_after(open_saved(changed_to_at_once), 19)
+  tab = open_days_later(open_saved(changed_to_at_once), 19)
   expect paychecks(tab)[..2] == [
     "Mar 15, 2027 | $248.50 | +$100.00 Back premium | $348.50",
     "Mar 31, 2027 | $248.50 | +$215.00 Back premium | $463.50",
@@ -74,7 +74,7 @@ test "a change in the way of paying can't be read without its signature, or with
 const after_a_wedding = `{"form":{"household":{"family":{"people":[{"id":1,"name":"Dan","relation":"employee","born":"1979-05-14"},{"id":2,"name":"Pia","relation":"spouse","born":"1986-09-02"},{"id":3,"name":"Wren","relation":"child","born":"2015-04-02"}]},"current":{"medical":{"plan":"open_ppo","dependents":[2,3]},"dental":{"dependents":[]},"vision":{"dependents":[]}},"events":[],"lives_in_area":true,"welcomed":[3],"earlier":{"last_change":"2027-03-01","added":[2,3],"stepchildren":[3],"births_and_adoptions":[]}},"wishes":{"entries":[]},"repayment":"installments","carried":[],"next_id":5},"fixed_installments":0}`
 
 test "a next form still knows its stepchild" {
-  tab = reopen_after(open_saved(after_a_wedding), 4)
+  tab = open_days_later(open_saved(after_a_wedding), 4)
   add_event(tab, "Divorce", date: "2027-03-03")
   expect refusal_to_sign(tab) is [reason] and reason.starts_with("Wren is your stepchild")
 }

@@ -117,7 +117,8 @@ pub fn start_next(tab: BrowserTab) {
   click_each(tab, ["Start my next form", "Yes, I handed it in"])
 }
 
-pub fn reopen_after(tab: BrowserTab, days: Int) -> BrowserTab {
+// Closes the tab, and opens the review in a new one this many days later.
+pub fn open_days_later(tab: BrowserTab, days: Int) -> BrowserTab {
   tab.close()
   wait(24h * days)
   open_tab("/review")
@@ -125,7 +126,7 @@ pub fn reopen_after(tab: BrowserTab, days: Int) -> BrowserTab {
 
 // Waits this many days after the form was signed, and starts the next one.
 pub fn next_after(signed: BrowserTab, days: Int) -> BrowserTab {
-  tab = reopen_after(signed, days)
+  tab = open_days_later(signed, days)
   start_next(tab)
   tab
 }
