@@ -21,8 +21,9 @@ test "a baby who's ticked as current coverage is pointed out" {
   tab = open_with_coverage()
   tab.click("Medical for Theo")
   add_event(tab, "Birth", tick: ["Theo"])
-  expect warnings(tab, stage: "Changes") is [only]
-    and only.starts_with("Theo joined your family on Feb 17, 2027, but")
+  expect warnings(tab, stage: "Changes") == [
+    "Theo joined your family on Feb 17, 2027, but is marked as covered already. If they aren't on your cards yet, untick them in step 2 so that this form adds them.",
+  ]
 }
 
 test "a draft that's left past its deadline loses its changes, and says so" {

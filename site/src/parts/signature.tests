@@ -187,7 +187,9 @@ test "a statement that charges for a baby before the birth can't be signed until
   add_event(tab, "Move out of Alder County", date: "2027-01-31")
   tick_all_and_sign(tab)
   expect not tab.is_visible("Signed on Mar 1, 2027.")
-  expect tab.has_text(css("form .alert"), "Theo is marked as covered already, but wasn't born")
+  expect tab.texts(css("form .alert")) == [
+    "Theo is marked as covered already, but wasn't born when these changes start, so the prices would be wrong. Before you sign, untick them in step 2, and add them under their birth.",
+  ]
 
   click_each(tab, ["Go to step 2", "Medical for Theo"])
   add_event(tab, "Birth", tick: ["Theo"])
@@ -205,11 +207,9 @@ test "a statement that charges for a spouse before the wedding can't be signed u
   add_event(tab, "Marriage", date: "2027-02-20")
   tick_all_and_sign(tab)
   expect not tab.is_visible("Signed on Mar 1, 2027.")
-  expect tab.has_text(
-    css("form .alert"),
-    "Pia is marked as covered already, but you weren't married",
-  )
-  expect tab.has_text(css("form .alert"), "untick them in step 2, and add them under the marriage")
+  expect tab.texts(css("form .alert")) == [
+    "Pia is marked as covered already, but you weren't married when these changes start, so the prices would be wrong. Before you sign, untick them in step 2, and add them under the marriage.",
+  ]
 
   tab.click(css(".losses + .caution a"))
   click_each(tab, ["Medical for Pia", "Changes"])

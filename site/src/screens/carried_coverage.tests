@@ -83,7 +83,10 @@ test "for someone who was only ticked, advice to untick them becomes advice to s
   ]
 
   click_each(tab, ["Family", "Remove Pia"])
-  expect tab.has_text(css(".toast"), "If that was a slip, {start_over}")
+  expect tab.has_text(
+    css(".toast"),
+    "Pia is on your current coverage, which only a life event can end. If that was a slip, {start_over}",
+  )
 
   add_event(tab, "Marriage", date: "2027-04-20")
   engaged = "Pia is marked as covered already, but your wedding is still to come. Before you sign, {start_over}"
@@ -95,15 +98,15 @@ test "so it does when a change starts before a birth or a wedding" {
   tab = open_with_couple()
   add_child(tab, "Maya", "2001-06-10")
   add_child(tab, "Theo", "2027-02-17")
-  ticked = each("Theo", "Pia")
+  (ticked, fault) = each(("Theo", "wasn't born"), ("Pia", "you weren't married"))
   hold(tab, "Alder HMO", ["Maya", ticked])
   tick_all_and_sign(tab)
   start_next(tab)
   add_event(tab, "Marriage", date: "2027-02-20")
   add_event(tab, "Move out of Alder County", date: "2027-01-31")
-  expect refusal_to_sign(tab) is [reason]
-    and reason.starts_with("{ticked} is marked as covered already")
-    and reason.ends_with("Before you sign, {start_over}")
+  expect refusal_to_sign(tab) == [
+    "{ticked} is marked as covered already, but {fault} when these changes start, so the prices would be wrong. Before you sign, {start_over}",
+  ]
 }
 
 test "a next form that was saved before step 2 was shut keeps its figures, and is shut too" {

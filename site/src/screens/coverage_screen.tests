@@ -27,7 +27,10 @@ test "someone who's covered can't be dropped by deleting them" {
   tab = open_with_coverage()
   tab.click("Back")
   tab.click("Remove Pia")
-  expect tab.has_text(css(".toast"), "Pia is on your current coverage")
+  expect tab.has_text(
+    css(".toast"),
+    "Pia is on your current coverage, which only a life event can end. If that was a slip, untick them in step 2.",
+  )
   expect tab.count(css(".entry h2")) == 4
 }
 

@@ -1,5 +1,5 @@
 import test_tabs { css, open_tab, role }
-import ./steps { add_child, open_with_couple, open_with_family, save_person }
+import ./steps { add_child, add_event, click_each, open_with_couple, open_with_family, save_person }
 
 with test_tabs
 
@@ -66,4 +66,15 @@ test "two tabs can't each add a spouse" {
   save_person(second, "Pat", "1986-09-02")
   expect second.has_text(css(".alert"), "changed in another tab")
   expect first.texts(css(".entry h2")) == ["Dan", "Pia"]
+}
+
+test "someone whom an event names can't be removed" {
+  tab = open_with_family()
+  add_event(tab, "Birth", tick: ["Theo"])
+  click_each(tab, ["Family", "Remove Theo"])
+  expect tab.has_text(
+    css(".toast"),
+    "Theo is part of a life event. Change or remove that event first.",
+  )
+  expect tab.count(css(".entry h2")) == 4
 }
