@@ -6,9 +6,9 @@ import time { Date }
 import widgets/dialog
 import widgets/toasts
 import ./examples { Example }
-import ./rules/filing { Consent, Filing }
+import ./rules/filing { Consent, Filing, NotYet }
 import ./rules/form { Form }
-import ./rules/reopening
+import ./rules/reopening { Risks }
 import ./rules/repayment { Repayment }
 import ./rules/statement { Statement }
 import ./wording
@@ -68,19 +68,40 @@ pub fn confirm(question: Str, detail: Str, accept: Str, is_destructive: Bool = t
   false
 }
 
+fn warning_for(risks: Risks) -> Text {
+  var text = ""
+  for forfeit in risks.forfeits {
+    text.add("{forfeit.person.name} would lose {wording.benefits(forfeit.benefits)} coverage. ")
+  }
+
+  text.add("Your signature will be removed, along with any change whose deadline has passed. ")
+  if risks.has_reached_payroll {
+    text.add("If this form was handed in, signing again can count the same days twice. ")
+  }
+
+  "{text}If you've already handed this form in, use “Start my next form” instead."
+}
+
 pub action reopen() {
   skip if running
 
   // A deadline or a payday can pass while the question is open, and then it's asked again.
   loop {
     risks = reopening.risks(@saved.value, local_date())
-    detail = wording.reopening(risks)
+    detail = warning_for(risks)
     if not await confirm("Reopen this form?", detail, "Reopen", is_destructive: false) { return }
     @today = local_date()
     if reopening.risks(@saved.value, @today) == risks { break }
   }
 
   @saved.change(filed => filed.withdraw_signature())
+}
+
+fn explain(reason: NotYet) -> Text {
+  match reason {
+    :unsigned => "Sign this form before you start the next one."
+    :pending(day) => "A change that you signed for has yet to start. You can start your next form on {locale.date(day)}."
+  }
 }
 
 pub action start_next() {
@@ -96,7 +117,7 @@ pub action start_next() {
     @saved.change(filed => filed = (copy filed).next(day))
     router.push("/family")
   } catch reason {
-    toasts.show(wording.not_yet(reason), kind: :warning, duration: 12s)
+    toasts.show(explain(reason), kind: :warning, duration: 12s)
   }
 }
 

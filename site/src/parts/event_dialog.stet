@@ -62,7 +62,7 @@ pub view EventDialog(subject: EventEdit, on.close) {
     }
 
     _ = state.change(form => form.save_event(known, kind, day, people)) catch refusal {
-      @problem = wording.refusal(refusal, state.form)
+      @problem = wording.refusal(refusal)
       return
     }
 

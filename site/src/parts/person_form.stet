@@ -26,7 +26,7 @@ pub view PersonForm(subject: PersonEdit, on.save: PersonId, children: view()) {
 
     (known, typed, relation) = (subject.existing, @name, subject.relation)
     id = state.change(form => form.save_person(known, typed, relation, date)) catch refusal {
-      @problem = wording.refusal(refusal, state.form)
+      @problem = wording.refusal(refusal)
       return
     }
 

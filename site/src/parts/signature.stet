@@ -7,11 +7,12 @@ import ../rules/plans { Usd }
 import ../rules/statement { Loss }
 import ../state
 import ../wording
+import ./caution_list { conflict_message }
 
 fn explain(reason: Unsigned) -> Text {
   match reason {
     :outdated => "The statement has just changed. Read it again before you sign."
-    :conflict(conflict) => wording.conflict(conflict, state.form)
+    :conflict(conflict) => conflict_message(conflict)
     :no_changes => "There are no changes to sign for."
     :unacknowledged(name) => "Confirm that you've seen that {name} loses coverage."
     :unacknowledged_debt(amount) =>

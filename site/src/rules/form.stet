@@ -15,8 +15,12 @@ import ./repayment { Repayment }
 import ./upgrades { FormV1 }
 import ./wishes { Wish, Wishes }
 
-// `outdated` means that the edit was begun on a form that has since changed, as from another tab.
-pub type Refusal = mistake(Mistake) | outdated | still_covered(name: Text) | still_named(name: Text)
+// Why a person or an event can't be saved. `outdated` means that the edit was begun on a form that
+// has since changed, as from another tab.
+pub type Refusal = mistake(Mistake) | outdated
+
+// Why a person can't be removed.
+pub type InUse = still_covered(name: Text) | still_named(name: Text)
 
 pub type Form {
   pub readonly household: Household = Household {},
@@ -153,9 +157,9 @@ pub fn Form.remove_person(edit self, id: PersonId) {
   claim @household.current == old @household.current
 
   person = @household.family.find(id) else return
-  if @household.current.covers(person) { fail Refusal.still_covered(person.name) }
+  if @household.current.covers(person) { fail InUse.still_covered(person.name) }
 
-  if @household.events.any(event => event.named.has(id)) { fail Refusal.still_named(person.name) }
+  if @household.events.any(event => event.named.has(id)) { fail InUse.still_named(person.name) }
   @household.family.remove(id)
 }
 

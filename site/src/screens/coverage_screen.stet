@@ -16,7 +16,7 @@ fn set_covered(benefit: Benefit, id: PersonId, is_covered: Bool) {
 
 fn hint() -> Text {
   if state.form.is_next() {
-    return "These plans and people come from your last form, so they can't be changed here. If your cards differ, {wording.start_over}."
+    return "These plans and people come from your last form, so they can't be changed here. If your cards differ, start over, which forgets what earlier forms still take from your paychecks."
   }
 
   "Copy this from your insurance cards, as they stand before any change. Leave out a new baby or a new spouse, whom you'll add in step 4."

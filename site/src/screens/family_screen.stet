@@ -7,6 +7,7 @@ import ../parts/frame { Layout, StagePage }
 import ../parts/person_form { PersonDialog, PersonEdit, PersonForm }
 import ../rules/events
 import ../rules/family { Person, PersonId, age_limit }
+import ../rules/form { InUse }
 import ../state
 import ../wording
 
@@ -51,10 +52,18 @@ view FamilyScreen() at "/family" in Layout {
   </StagePage>
 }
 
+fn explain(reason: InUse) -> Text {
+  match reason {
+    :still_covered(name) if state.form.is_next() => "{name} is on your current coverage, which only a life event can end. If that was a slip, start over, which forgets what earlier forms still take from your paychecks."
+    :still_covered(name) => "{name} is on your current coverage, which only a life event can end. If that was a slip, untick them in step 2."
+    :still_named(name) => "{name} is part of a life event. Change or remove that event first."
+  }
+}
+
 view PersonRow(person: Person, on.edit) {
   fn remove(id: PersonId) {
-    state.change(form => form.remove_person(id)) catch refusal {
-      toasts.show(wording.refusal(refusal, state.form), kind: :warning, duration: 12s)
+    state.change(form => form.remove_person(id)) catch reason {
+      toasts.show(explain(reason), kind: :warning, duration: 12s)
     }
   }
 

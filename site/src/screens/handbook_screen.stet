@@ -132,7 +132,7 @@ view LaterRules() {
       "Reopening a form removes your signature, and any change whose deadline has passed. You're first told who would go without a benefit that the signed form gives them. The form can't see what payroll has taken, so from the payday that it reaches, signing it again can count the same days twice. If you've handed it in, start your next form instead."
     </li>
     <li>
-      "Your next form starts from the coverage that you signed for, so its step 2 lets you change only your address. If your cards differ, {wording.start_over}."
+      "Your next form starts from the coverage that you signed for, so its step 2 lets you change only your address. If your cards differ, start over, which forgets what earlier forms still take from your paychecks."
     </li>
     <li>
       "A change on your next form can't start before the latest change that was carried forward from any earlier form, counting 26th birthdays. The same day is fine. If it has to start earlier, the form can't be signed, so call the benefits office by that event's deadline."
