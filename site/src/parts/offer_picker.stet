@@ -6,7 +6,7 @@ import ../rules/offer { Lock, Offer }
 import ../rules/plans { Plan }
 import ../rules/wishes { Wish }
 import ../state
-import ./pickers { BenefitHeading, PersonTile, PlanTile }
+import ./pickers { Access, BenefitHeading, PersonTile, PlanTile }
 
 fn change_wish(offered: Offer, change: pure fn(edit Wish)) {
   state.change(form => form.change_wish(offered.event.id, offered.benefit, change))
@@ -47,7 +47,7 @@ pub view OfferPicker(offered: Offer, after: Election) {
             plan={plan}
             tier={state.history.tier_if_chosen(offered, plan) else :employee_only}
             is_chosen={after.plan == plan}
-            lock={offered.lock(plan).map(lock_reason)}
+            access={access_for(offered.lock(plan))}
             on.choose={choose(offered, plan)}
           />
         }
@@ -82,10 +82,11 @@ view People(offered: Offer, after: Election) {
   </div>
 }
 
-fn lock_reason(lock: Lock) -> Text {
+fn access_for(lock: Lock?) -> Access {
   match lock {
-    :not_opened => "Not for this event"
-    :outside_area => "Outside its area"
+    none => :open
+    some(:not_opened) => :locked("Not for this event")
+    some(:outside_area) => :locked("Outside its area")
   }
 }
 

@@ -26,20 +26,21 @@ pub view BenefitHeading(benefit: Benefit, charge: Charge?) {
   </header>
 }
 
-// A tile that has a `lock` can't be chosen, and shows that reason in place of its price. One that
-// `is_fixed` can't be chosen either, but keeps its price.
+// Only an open tile can be chosen. A fixed one keeps its price, and a locked one shows the reason in
+// its place.
+pub type Access = open | fixed | locked(reason: Text)
+
 pub view PlanTile(
   group: HtmlName,
   benefit: Benefit,
   plan: Plan?,
   tier: Tier,
   is_chosen: Bool,
-  lock: Text? = none,
-  is_fixed: Bool = false,
+  access: Access,
   on.choose,
 ) {
   label: Text = plan?.label else "No {benefit.name} plan"
-  is_locked = is_fixed or lock is not none
+  is_locked = access != :open
 
   <label class="tile" class.locked={is_locked}>
     <input
@@ -52,7 +53,7 @@ pub view PlanTile(
     />
     <b>{label}</b>
     <small>{plan?.summary else "Nobody is covered"}</small>
-    if lock is some(reason) {
+    if access is :locked(reason) {
       <span class="cost"><Icon name={icons.lock}/>{reason}</span>
     } else {
       <span class="cost">{wording.money(plan?.monthly_price(tier) else 0)}</span>

@@ -57,7 +57,7 @@ view CurrentElection(benefit: Benefit) {
           plan={plan}
           tier={@charge?.tier else :employee_only}
           is_chosen={@election.plan == plan}
-          is_fixed={state.form.is_next()}
+          access={if state.form.is_next() { :fixed } else { :open }}
           on.choose={set_plan(benefit, plan)}
         />
       }
