@@ -47,6 +47,7 @@ pub fn Filing.history(self, today: Date) -> History {
 pub fn Filing.payroll(self, today: Date) -> Payroll {
   claim result.history == @history(today)
   claim (result.terms == :installments) == (@form.repayment == :installments)
+  claim if @repayment_changed_on() is none { result.terms is :installments | :at_once(0) }
 
   Payroll(@history(today), @form.repayment.terms(change: @signing?.repayment_change))
 }
