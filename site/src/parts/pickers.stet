@@ -26,8 +26,8 @@ pub view BenefitHeading(benefit: Benefit, charge: Charge?) {
   </header>
 }
 
-// Only an open tile can be chosen. A fixed one keeps its price, and a locked one shows the reason in
-// its place.
+// Only an open tile can be chosen. A fixed one keeps its price, and a locked one shows the reason
+// in its place.
 pub type Access = open | fixed | locked(reason: Text)
 
 pub view PlanTile(

@@ -66,9 +66,10 @@ pub fn forward(paid: Payroll, started_on: Date) -> Household {
   }
 
   changes = Statement(signed).changes
+  people = family.people.map(person => remember(person, past, signed.as_of, changes, next.events))
   earlier = EarlierForms {
     last_change: last_carried_change(signed, started_on),
-    people: family.people.map(person => remember(person, past, signed.as_of, changes, next.events)),
+    people: people.filter(it => not it.is_blank()),
     adjustments: paid.left_for(next, started_on),
   }
 

@@ -8,7 +8,7 @@ pub data EarlierForms {
   // The day on which the latest change that's in the current coverage started. No change under an
   // entered event may start before it.
   last_change: Date?,
-  // One for each person who was in the family when this form was started.
+  // One for each person of whom there's anything to remember.
   people: List<Remembered>,
   adjustments: List<Adjustment>,
 }
@@ -27,6 +27,8 @@ pub data Remembered {
   // The day of this child's birth or adoption. A divorce whose changes start later can't name them.
   own_since: Date? = none,
 }
+
+pub fn Remembered.is_blank(self) -> Bool { self == Remembered { id: @id } }
 
 // What an earlier form adds to one paycheck, or takes off it.
 pub data Adjustment { payday: Date, amount: Usd }

@@ -17,7 +17,7 @@ pub data Household {
   earlier: EarlierForms? = none,
 }
 
-// It's blank if no earlier form had this person.
+// It's blank on a first form, and for someone of whom the earlier forms say nothing.
 pub fn Household.remembered(self, person: Person) -> Remembered {
   if @earlier is some(forms) and forms.people.first_where(it => it.id == person.id) is some(known) {
     return known

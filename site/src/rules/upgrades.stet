@@ -77,9 +77,10 @@ fn FormV1.earlier_forms(self) -> EarlierForms? {
   // adjustment, and only such a child counts as added.
   if home.earlier is none and home.welcomed.is_empty() and @carried.is_empty() { return none }
   known = home.earlier else EarlierFormsV1 { added: home.welcomed }
+  people = home.family.people.map(person => remembered(person, home.welcomed, known))
   EarlierForms {
     last_change: known.last_change,
-    people: home.family.people.map(person => remembered(person, home.welcomed, known)),
+    people: people.filter(it => not it.is_blank()),
     adjustments: @carried,
   }
 }
